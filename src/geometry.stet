@@ -1,0 +1,71 @@
+// Positions on a flat grid, in whole millimetres, so that comparing them is exact.
+
+// This is 100,000 km, which leaves room for an easting that begins with its zone's number.
+pub const max_coordinate = 100_000_000_000
+
+pub type Coordinate = Int where -max_coordinate <= it <= max_coordinate
+pub type Length = Int where 0 <= it <= max_coordinate
+pub data Point { east: Coordinate, north: Coordinate, height: Coordinate }
+pub data Tolerance { horizontal: Length, vertical: Length }
+
+pub fn is_near(a: Point, b: Point, radius: Length) -> Bool {
+  east = i128(a.east - b.east)
+  north = i128(a.north - b.north)
+  east * east + north * north <= i128(radius) * i128(radius)
+}
+
+pub fn agree(a: Point, b: Point, tolerance: Tolerance) -> Bool {
+  claim result == are_within(a, b, tolerance)
+
+  is_near(a, b, tolerance.horizontal) and (a.height - b.height).abs() <= tolerance.vertical
+}
+
+pub spec fn are_within(a: Point, b: Point, tolerance: Tolerance) -> Bool {
+  east = a.east - b.east
+  north = a.north - b.north
+  east * east + north * north <= tolerance.horizontal * tolerance.horizontal
+    and -tolerance.vertical <= a.height - b.height <= tolerance.vertical
+}
+
+// The horizontal distance, to the nearest millimetre. It's for showing, and not for deciding.
+pub fn distance(a: Point, b: Point) -> Int {
+  F64(a.east - b.east).hypot(F64(a.north - b.north)).round().to_int()
+    else panic("coordinates are bounded, so their distance is too")
+}
+
+// Whether `value` is the mean of `values`, to the nearest millimetre.
+pub spec fn is_mean_of(value: Int, values: [Coordinate]) -> Bool {
+  -values.size <= 2 * (value * values.size - values.sum()) <= values.size
+}
+
+fn mean_of(values: [Coordinate]) -> Coordinate {
+  require not values.is_empty()
+  claim is_mean_of(result, values)
+
+  (2 * values.sum() + values.size).floor_div(2 * values.size)
+}
+
+pub fn mean(points: [Point]) -> Point {
+  require not points.is_empty()
+  claim is_mean_of(result.east, points.map(point => point.east))
+  claim is_mean_of(result.north, points.map(point => point.north))
+  claim is_mean_of(result.height, points.map(point => point.height))
+
+  Point {
+    east: mean_of(points.map(point => point.east)),
+    north: mean_of(points.map(point => point.north)),
+    height: mean_of(points.map(point => point.height)),
+  }
+}
+
+// Takes the lower of two middle values, since the value between them was never observed.
+pub fn median(points: [Point]) -> Point {
+  require not points.is_empty()
+
+  middle = (points.size - 1) / 2
+  Point {
+    east: points.map(point => point.east).sorted()[middle],
+    north: points.map(point => point.north).sorted()[middle],
+    height: points.map(point => point.height).sorted()[middle],
+  }
+}
