@@ -1,4 +1,5 @@
 // Positions on a flat grid, in whole millimetres, so that comparing them is exact.
+part proofs/centre
 
 // This is 100,000 km, which leaves room for an easting that begins with its zone's number.
 pub const max_coordinate = 100_000_000_000
@@ -20,10 +21,12 @@ pub fn agree(a: Point, b: Point, tolerance: Tolerance) -> Bool {
   is_near(a, b, tolerance.horizontal) and (a.height - b.height).abs() <= tolerance.vertical
 }
 
+pub spec fn is_in_circle(east: Int, north: Int, radius: Int) -> Bool {
+  east * east + north * north <= radius * radius
+}
+
 pub spec fn are_within(a: Point, b: Point, tolerance: Tolerance) -> Bool {
-  east = a.east - b.east
-  north = a.north - b.north
-  east * east + north * north <= tolerance.horizontal * tolerance.horizontal
+  is_in_circle(a.east - b.east, a.north - b.north, tolerance.horizontal)
     and -tolerance.vertical <= a.height - b.height <= tolerance.vertical
 }
 
@@ -34,8 +37,14 @@ pub fn distance(a: Point, b: Point) -> Int {
 }
 
 // Whether `value` is the mean of `values`, to the nearest millimetre.
-pub spec fn is_mean_of(value: Int, values: [Coordinate]) -> Bool {
+spec fn is_mean_of(value: Int, values: [Coordinate]) -> Bool {
   -values.size <= 2 * (value * values.size - values.sum()) <= values.size
+}
+
+pub spec fn is_centre_of(centre: Point, points: [Point]) -> Bool {
+  is_mean_of(centre.east, points.map(point => point.east))
+    and is_mean_of(centre.north, points.map(point => point.north))
+    and is_mean_of(centre.height, points.map(point => point.height))
 }
 
 fn mean_of(values: [Coordinate]) -> Coordinate {
@@ -47,9 +56,7 @@ fn mean_of(values: [Coordinate]) -> Coordinate {
 
 pub fn mean(points: [Point]) -> Point {
   require not points.is_empty()
-  claim is_mean_of(result.east, points.map(point => point.east))
-  claim is_mean_of(result.north, points.map(point => point.north))
-  claim is_mean_of(result.height, points.map(point => point.height))
+  claim is_centre_of(result, points)
 
   Point {
     east: mean_of(points.map(point => point.east)),
