@@ -1,0 +1,46 @@
+const header = "time,status,east,north,height,pole\n"
+
+fn problem(text: Str) -> Text {
+  _ = parse(text) catch e { return "{e.line}: {e.message}" }
+  "none"
+}
+
+test "a pole height is taken off the antenna's, and holds until the next is given" {
+  readings = parse(
+    header + """
+      2027-01-09T10:00:00Z,fixed,10.0004,-20.5,102,2
+      2027-01-09T10:00:01Z,float,10,-20.5,102,
+      2027-01-09T10:00:01Z,reset,,,,2.5
+      2027-01-09T10:00:02Z,lost,0,0,0,
+      2027-01-09T11:00:03+01:00,fixed,10,-20.5,102.5,
+      """
+  )
+  ground = Point { east: 10_000, north: -20_500, height: 100_000 }
+  expect readings.map(each => each.position?.ground) == [ground, ground, none, none, ground]
+  expect readings.map(each => each.position?.pole) == [2000, 2000, none, none, 2500]
+  expect readings[4].time - readings[0].time == 3s
+}
+
+test "columns are found by name, however a spreadsheet saved them" {
+  readings = parse(
+    "\u{feff}Pole, Time,PDOP,sats,accuracy,status,east,north,height,battery\r\n,,,,,,,,,\r\n"
+      + "2, 2027-01-09 10:00:00Z,1.5,,0.014,FIXED,1,2,3,80%\r\n"
+  )
+  expect readings.map(each => each.signal) == [Signal { pdop: 1.5, accuracy: 14 }]
+}
+
+test "a damaged log is refused, with its line" {
+  start = header + "2027-01-09T10:00:00Z,"
+  expect problem("") == "1: the header has no column named time"
+  expect problem("time,status,east,north,height\n") == "1: the header has no column named pole"
+  expect problem(start + "fixed,1,2,3,") == "2: no pole height has been given yet"
+  expect problem(start + "fixed,1,,3,2") == "2: north is blank"
+  expect problem(start + "fixed,1,2").starts_with("2: ")
+  expect problem(start + "4,1,2,3,2").starts_with("2: status must be one of fixed, float,")
+  expect problem(start + "fixed,1,2,3,-2").starts_with("2: pole must be a number from 0 to")
+  expect problem(start + "fixed,{each("nan", "inf", "1e9", "1m")},2,3,2")
+    .starts_with("2: east must")
+  expect problem(header + ",reset,,,,") == "2: time is blank"
+  expect problem(header + "2027-01-09T10:00:00,reset,,,,").starts_with("2: time must be like")
+  expect problem(start + "lost,,,,\n2027-01-09T09:59:59Z,lost,,,,") == "3: time goes backwards"
+}

@@ -1,0 +1,52 @@
+// What the log and the notes share: CSV with a header, and errors that name a line.
+import csv
+import time
+
+pub data Invalid { line: Int, message: Text }
+
+// Calls `handle` on each row that isn't blank. The header needs every column in `required`.
+pub fn each_row(text: Str, required: [Str], handle: fn(csv.Reader) fails Invalid) {
+  var rows = open(text) catch e { fail malformed(e) }
+  for column in required {
+    if not rows.names.has(column) {
+      fail Invalid { line: rows.line, message: "the header has no column named {column}" }
+    }
+  }
+
+  while (rows.next() catch e { fail malformed(e) }) {
+    if not rows.row.all(each => each.is_blank()) { handle(rows) }
+  }
+}
+
+fn open(text: Str) -> csv.Reader {
+  var rows = csv.named_reader(text, ',')
+  rows.rename_columns(name => name.trim().lower_ascii())
+  rows
+}
+
+fn malformed(error: csv.ParseError) -> Invalid {
+  Invalid { line: error.line, message: "{error.kind.message()}" }
+}
+
+pub fn invalid(row: csv.Reader, message: Str) -> Invalid { Invalid { line: row.line, message } }
+
+// Returns none if the cell is blank, or there's no such column.
+pub fn cell(row: csv.Reader, column: Str) -> Str? {
+  text = (try row.get(column)).trim()
+  if text.is_empty() { none } else { text }
+}
+
+pub fn number(row: csv.Reader, column: Str, low: F64, high: F64) -> F64? {
+  text = try cell(row, column)
+  if text.to_float() is some(value) and low <= value <= high { return value }
+  fail invalid(row, "{column} must be a number from {low} to {high}, but is \"{text}\"")
+}
+
+// A time has to give its zone, since logs are often in UTC while notes are in local time.
+pub fn moment(row: csv.Reader) -> Moment? {
+  text = try cell(row, "time")
+  time.parse(text) else fail invalid(
+    row,
+    "time must be like 2027-01-09T10:30:00Z or 2027-01-09T11:30:00+01:00, but is \"{text}\"",
+  )
+}
