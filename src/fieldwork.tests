@@ -1,0 +1,54 @@
+// Acts out a day in the field, and gives the log that it would leave, at one reading a second.
+import ./geometry { Coordinate, Length, Point, Tolerance }
+import ./receiver_log { Position, Reading, Signal, Status }
+import ./criteria { Criteria }
+
+pub const usual = Criteria {
+  tolerance: Tolerance { horizontal: 30, vertical: 60 },
+  quorum: 2,
+  min_loss: 5s,
+  min_stay: 10s,
+  max_gap: 2m,
+  steady: 100,
+  radius: 3000,
+  min_satellites: 5,
+  max_pdop: 6.0,
+  max_accuracy: 50,
+}
+
+// Everything happens along a line that runs east.
+pub data Day {
+  readings: List<Reading> = [],
+  seconds: Int = 0,
+  east: Coordinate = 0,
+  height: Coordinate = 0,
+  pole: Length = 2000,
+  signal: Signal = Signal {},
+}
+
+pub fn at_second(seconds: Int) -> Moment { Moment.epoch() + 1s * seconds }
+
+// `error` is how far east of the truth the receiver believes itself to be.
+pub fn Day.stand(edit self, seconds: Int, status: Status = :fixed, error: Int = 0) {
+  ground = Point { east: @east + error, north: 0, height: @height }
+  position: Position? = if status is :lost | :reset {
+    none
+  } else {
+    Position { ground, pole: @pole }
+  }
+
+  for _ in 0..seconds {
+    @readings.push(Reading { time: at_second(@seconds), status, position, signal: @signal })
+    @seconds += 1
+  }
+}
+
+// Walks at half a metre a second.
+pub fn Day.walk_to(edit self, east: Coordinate, status: Status = :fixed) {
+  while @east != east {
+    @east += (east - @east).clamp(-500, 500)
+    @stand(1, status)
+  }
+}
+
+pub fn Day.reset(edit self) { @stand(1, :reset) }
