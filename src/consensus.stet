@@ -15,7 +15,9 @@ pub type Verdict =
   | disputed
 
 pub spec fn are_independent(measurements: [Measurement]) -> Bool {
-  every a in measurements { measurements.count(b => b.fix == a.fix) == 1 }
+  every b in 0..measurements.size {
+    every a in 0..b { measurements[a].fix != measurements[b].fix }
+  }
 }
 
 pub spec fn all_agree(measurements: [Measurement], tolerance: Tolerance) -> Bool {
@@ -37,6 +39,10 @@ fn count_objections(point: Point, candidates: [Candidate], tolerance: Tolerance)
 fn drop_worst(candidates: [Candidate], worst: Int, tolerance: Tolerance) -> List<Candidate> {
   proved require are_tallied(candidates, tolerance)
   claim are_tallied(result, tolerance)
+  claim if are_independent(candidates.map(each => each.measurement)) {
+    are_independent(result.map(each => each.measurement))
+  }
+
   claim every kept in result {
     any each in candidates { each.measurement == kept.measurement }
   }
@@ -63,6 +69,7 @@ fn drop_worst(candidates: [Candidate], worst: Int, tolerance: Tolerance) -> List
 fn agreeing_core(measurements: [Measurement], tolerance: Tolerance) -> List<Measurement> {
   claim all_agree(result, tolerance)
   claim every kept in result { measurements.has(kept) }
+  claim if are_independent(measurements) { are_independent(result) }
   claim if all_agree(measurements, tolerance) { result == measurements }
 
   steady = measurements.filter(each => each.is_steady)
@@ -73,6 +80,10 @@ fn agreeing_core(measurements: [Measurement], tolerance: Tolerance) -> List<Meas
 
   while candidates.map(each => each.objections).max() is some(worst) and worst > 0 {
     invariant are_tallied(candidates, tolerance)
+    invariant if are_independent(measurements) {
+      are_independent(candidates.map(each => each.measurement))
+    }
+
     invariant every each in candidates { steady.has(each.measurement) }
     invariant if all_agree(measurements, tolerance) {
       candidates.map(each => each.measurement) == measurements
@@ -92,8 +103,10 @@ fn outnumbers_rivals(accepted: Size, rejected: [Measurement], tolerance: Toleran
 }
 
 pub fn judge(measurements: [Measurement], tolerance: Tolerance, quorum: Quorum) -> Verdict {
+  proved require are_independent(measurements)
   claim if result is :confirmed(_, accepted) {
     accepted.size >= quorum
+      and are_independent(accepted)
       and all_agree(accepted, tolerance)
       and every each in accepted { measurements.has(each) }
       and 2 * accepted.size > measurements.size
