@@ -9,6 +9,10 @@ pub type Length = Int where 0 <= it <= max_coordinate
 pub data Point { east: Coordinate, north: Coordinate, height: Coordinate }
 pub data Tolerance { horizontal: Length, vertical: Length }
 
+type Metres = Decimal(3)
+
+pub fn metres(millimetres: Int) -> Text { Metres.units(millimetres).text() }
+
 pub fn is_near(a: Point, b: Point, radius: Length) -> Bool {
   east = i128(a.east - b.east)
   north = i128(a.north - b.north)

@@ -24,3 +24,4 @@ expect distance(at(1, 1), at(4, 5, 900)) == 5
 expect mean([at(0, -10, 5), at(1, -11, 5), at(1, -11, 8)]) == at(1, -11, 6)
 expect median([at(1, 9, 5), at(900, 8, 6), at(2, -900, 4)]) == at(2, 8, 5)
 expect median([at(0, 0), at(80, 0)]) == at(0, 0)
+expect metres(-50) == "-0.050"

@@ -1,0 +1,102 @@
+// The report that the crew reads before it leaves.
+import unicode { Align }
+import ./consensus { Measurement }
+import ./criteria { Criteria }
+import ./geometry { Point, Tolerance, metres }
+import ./survey { Marker, Survey }
+
+pub fn text(survey: Survey, criteria: Criteria) -> Text {
+  headline(survey, criteria) + accepted_section(survey) + revisit_section(survey, criteria)
+}
+
+fn headline(survey: Survey, criteria: Criteria) -> Text {
+  confirmed = survey.markers.count(marker => marker.is_confirmed())
+  "{confirmed} of {survey.markers.size.with_noun("marker", "markers")} confirmed, "
+    + "by at least {criteria.quorum} fixes within {metres(criteria.tolerance.horizontal)} m "
+    + "({metres(criteria.tolerance.vertical)} m in height).\n"
+}
+
+// An empty section is left out.
+fn section(title: Str, header: List<Text>, alignments: [Align], rows: List<List<Text>>) -> Text {
+  if rows.is_empty() { return "" }
+  "\n{title}\n{unicode.format_table([header] + rows, alignments)}"
+}
+
+fn coordinates(point: Point) -> List<Text> {
+  [metres(point.east), metres(point.north), metres(point.height)]
+}
+
+// The greatest differences between any two measurements.
+data Spread { horizontal: Int = 0, vertical: Int = 0 }
+
+fn spread(measurements: [Measurement]) -> Spread {
+  var widest = Spread {}
+  for at, a in measurements {
+    for b in measurements[..at] {
+      widest.horizontal = max(widest.horizontal, geometry.distance(a.point, b.point))
+      widest.vertical = max(widest.vertical, (a.point.height - b.point.height).abs())
+    }
+  }
+
+  widest
+}
+
+fn accepted_section(survey: Survey) -> Text {
+  var rows = List<List<Text>>()
+  for marker in survey.markers {
+    :confirmed(point, accepted) = marker.verdict else continue
+    widest = spread(accepted)
+    rows.push(
+      [marker.name] + coordinates(point) + [
+        "{accepted.size} of {marker.measurements.size}",
+        metres(widest.horizontal),
+        metres(widest.vertical),
+      ]
+    )
+  }
+
+  section(
+    "ACCEPTED COORDINATES",
+    ["marker", "east", "north", "height", "fixes", "spread", "in height"],
+    [:left, :right, :right, :right, :right, :right, :right],
+    rows,
+  )
+}
+
+fn revisit_section(survey: Survey, criteria: Criteria) -> Text {
+  var rows = List<List<Text>>()
+  for marker in survey.markers {
+    match marker.verdict {
+      :confirmed(_, _) => {}
+      :too_few => rows.push([marker.name, shortfall(marker, criteria)])
+      :disputed => rows.push([marker.name, dispute(marker.measurements, criteria.tolerance)])
+    }
+  }
+
+  section("VISIT AGAIN", ["marker", "why"], [], rows)
+}
+
+fn shortfall(marker: Marker, criteria: Criteria) -> Text {
+  if marker.stops.is_empty() { return "no stop in the log has a note for it" }
+  if marker.stops.any(stop => stop.is_shared()) {
+    return "its stop also has a note for another marker: mend the notes, or lower --radius"
+  }
+
+  count = marker.measurements.size
+  if count == 0 { return "no usable fix" }
+  "only {count.with_noun("independent fix", "independent fixes")}: "
+    + "reset the receiver, and take {criteria.quorum - count} more"
+}
+
+fn dispute(measurements: [Measurement], tolerance: Tolerance) -> Text {
+  widest = spread(measurements)
+  if not measurements.all(
+    a => measurements.all(b => geometry.is_near(a.point, b.point, tolerance.horizontal))
+  ) {
+    "its {measurements.size} fixes conflict, by up to {metres(widest.horizontal)} m"
+  } else if widest.vertical > tolerance.vertical {
+    "its {measurements.size} fixes conflict only in height, by up to {metres(widest.vertical)} m: check the pole heights"
+  } else {
+    "too few steady fixes: {measurements.count(each => not each.is_steady)} of {measurements.size} gave more than one position"
+  }
+}
