@@ -45,6 +45,10 @@ test "markers that need a visit are listed, and the exit code says so" with scen
     result = run_command("log notes")
     expect result.exit_code == 1
     expect result.stdout.contains("""
+      REJECTED SPELLS
+      marker  fix  from (UTC)             for  readings     east    north  height   pole  why
+      B         2  2027-01-09 10:15:00  1m00s         2  180.000  200.000  52.500  2.500  no other fix agrees
+
       VISIT AGAIN
       marker  why
       B       only 1 independent fix: reset the receiver, and take 1 more

@@ -1,12 +1,17 @@
 // The report that the crew reads before it leaves.
+import time
 import unicode { Align }
 import ./consensus { Measurement }
 import ./criteria { Criteria }
 import ./geometry { Point, Tolerance, metres }
+import ./rejections { Reason }
 import ./survey { Marker, Survey }
 
 pub fn text(survey: Survey, criteria: Criteria) -> Text {
-  headline(survey, criteria) + accepted_section(survey) + revisit_section(survey, criteria)
+  headline(survey, criteria)
+    + accepted_section(survey)
+    + rejected_section(survey, criteria)
+    + revisit_section(survey, criteria)
 }
 
 fn headline(survey: Survey, criteria: Criteria) -> Text {
@@ -61,6 +66,50 @@ fn accepted_section(survey: Survey) -> Text {
     [:left, :right, :right, :right, :right, :right, :right],
     rows,
   )
+}
+
+fn rejected_section(survey: Survey, criteria: Criteria) -> Text {
+  var rows = List<List<Text>>()
+  for marker in survey.markers {
+    for rejection in rejections.list(marker, criteria) {
+      spell = rejection.spell
+      fix = if spell.is_fixed() { "{spell.fix}" } else { "-" }
+      rows.push(
+        [marker.name, fix, clock(spell.start), length(spell.duration()), "{spell.readings}"]
+          + coordinates(spell.point)
+          + [metres(spell.pole), explain(rejection.reason)]
+      )
+    }
+  }
+
+  section(
+    "REJECTED SPELLS",
+    ["marker", "fix", "from (UTC)", "for", "readings", "east", "north", "height", "pole", "why"],
+    [:left, :right, :left, :right, :right, :right, :right, :right, :right],
+    rows,
+  )
+}
+
+fn explain(reason: Reason) -> Text {
+  match reason {
+    :defective(:not_fixed) => "not fixed"
+    :defective(:too_short) => "too short"
+    :defective(:weak_signal) => "weak signal"
+    :shared_stop => "the stop has two markers' notes"
+    :repeated => "repeats the same fix"
+    :unsteady => "this fix gave more than one position"
+    :outvoted(horizontal, vertical) =>
+      "outvoted: {metres(horizontal)} m away, {metres(vertical)} m in height"
+    :unconfirmed(0) => "no other fix agrees"
+    :unconfirmed(supporters) =>
+      "only {supporters.with_noun("other fix agrees", "other fixes agree")}"
+  }
+}
+
+fn clock(moment: Moment) -> Text { time.format(moment).first_bytes(19).replace("T", " ") }
+
+fn length(duration: Duration) -> Text {
+  "{duration.seconds() / 60}m{(duration.seconds() % 60).zero_pad(2)}s"
 }
 
 fn revisit_section(survey: Survey, criteria: Criteria) -> Text {

@@ -1,0 +1,47 @@
+import ./fieldwork { Day, at_second, usual }
+import ./notes { Note }
+
+fn reasons(day: Day, names: [Str] = ["A"]) -> List<Reason> {
+  written = names.map(marker => Note { line: 2, marker, time: at_second(5) })
+  list(survey.run(day.readings, written, usual).markers[0], usual).map(each => each.reason)
+}
+
+fn day_with_fixes(errors: [Int]) -> Day {
+  var day = Day {}
+  for error in errors {
+    day.reset()
+    day.stand(30, error: error)
+  }
+
+  day
+}
+
+test "a false fix is listed with its offset, and the accepted ones aren't" {
+  expect reasons(day_with_fixes([0, 705, 10])) == [:outvoted(700, 0)]
+}
+
+test "each side of a conflict shows its support" {
+  expect reasons(day_with_fixes([0, 700, 0, 700, -900]))
+    == [:unconfirmed(1), :unconfirmed(1), :unconfirmed(1), :unconfirmed(1), :unconfirmed(0)]
+}
+
+test "a fix that comes back after a flicker is a repeat, or else unsteady" {
+  (error, expected) =
+    each((0, [Reason.unconfirmed(0), :repeated]), (500, [Reason.unsteady, :unsteady]))
+  var day = day_with_fixes([0])
+  day.stand(2, :float)
+  day.stand(30, error: error)
+  expect reasons(day) == expected
+}
+
+test "a wait and a brief fix are listed, but the steps of leaving aren't" {
+  var day = day_with_fixes([0, 0])
+  day.stand(40, :float)
+  day.stand(4)
+  day.walk_to(10_000)
+  expect reasons(day) == [:defective(:not_fixed), :defective(:too_short)]
+}
+
+test "a shared stop's fixes are all rejected" {
+  expect reasons(day_with_fixes([0, 0]), ["A", "B"]) == [:shared_stop, :shared_stop]
+}
