@@ -34,6 +34,10 @@ test "the crew may leave when every marker is confirmed" with scenarios {
         marker     east    north  height   fixes  spread  in height
         A       100.010  200.000  50.020  2 of 2   0.020      0.040
 
+        STOPS WITHOUT A NOTE (each at its first fix, unchecked)
+        from (UTC)             for  fixes     east    north  height  nearest marker
+        2027-01-09 10:15:00  1m00s      1  180.000  200.000  52.500  79.990 m from A
+
         """,
     }
   })
@@ -57,6 +61,19 @@ test "markers that need a visit are listed, and the exit code says so" with scen
 
     write_file("notes", note_a + "2027-01-09T10:01:10Z,B\n")
     expect run_command("log notes").stdout.contains("A       its stop also has a note for another")
+  })
+}
+
+test "a note in the wrong time zone is listed, and names nothing" with scenarios {
+  with_tool(() => {
+    write_file("notes", "time,marker\n2027-01-09T10:00:10+01:00,A\n")
+    result = run_command("log notes")
+    expect result.exit_code == 1
+    expect result.stdout.contains("""
+      NOTES MADE AT NO STOP
+      line  marker  time (UTC)
+         2  A       2027-01-09 09:00:10
+      """)
   })
 }
 

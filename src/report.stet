@@ -11,6 +11,8 @@ pub fn text(survey: Survey, criteria: Criteria) -> Text {
   headline(survey, criteria)
     + accepted_section(survey)
     + rejected_section(survey, criteria)
+    + unnamed_section(survey)
+    + stray_section(survey)
     + revisit_section(survey, criteria)
 }
 
@@ -110,6 +112,56 @@ fn clock(moment: Moment) -> Text { time.format(moment).first_bytes(19).replace("
 
 fn length(duration: Duration) -> Text {
   "{duration.seconds() / 60}m{(duration.seconds() % 60).zero_pad(2)}s"
+}
+
+// One of these may be a marker whose note was forgotten, or a false fix from beyond the radius.
+fn unnamed_section(survey: Survey) -> Text {
+  var rows = List<List<Text>>()
+  for visit in survey.unnamed {
+    usable = visit.spells.filter(spell => spell.is_usable())
+    point = usable[0].point
+    fixes = Set.of(usable.map(spell => spell.fix)).size
+    rows.push(
+      [clock(visit.start()), length(visit.end() - visit.start()), "{fixes}"]
+        + coordinates(point)
+        + [nearest_marker(survey, point)]
+    )
+  }
+
+  section(
+    "STOPS WITHOUT A NOTE (each at its first fix, unchecked)",
+    ["from (UTC)", "for", "fixes", "east", "north", "height", "nearest marker"],
+    [:left, :right, :right, :right, :right, :right],
+    rows,
+  )
+}
+
+fn nearest_marker(survey: Survey, point: Point) -> Text {
+  var nearest = "-", shortest = Int.max_value()
+  for marker in survey.markers {
+    places: List<Point> = if marker.verdict is :confirmed(accepted, _) {
+      [accepted]
+    } else {
+      marker.measurements.map(each => each.point)
+    }
+
+    distance = places.map(place => geometry.distance(place, point)).min() else continue
+    if distance < shortest {
+      (nearest, shortest) = ("{metres(distance)} m from {marker.name}", distance)
+    }
+  }
+
+  nearest
+}
+
+fn stray_section(survey: Survey) -> Text {
+  var rows = List<List<Text>>()
+  for note in survey.stray_notes {
+    written = note.time else panic("a stray note has a time")
+    rows.push(["{note.line}", note.marker, clock(written)])
+  }
+
+  section("NOTES MADE AT NO STOP", ["line", "marker", "time (UTC)"], [:right], rows)
 }
 
 fn revisit_section(survey: Survey, criteria: Criteria) -> Text {
