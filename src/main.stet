@@ -26,7 +26,7 @@ fn read<T: Owned>(file: cli.File, parse: fn(Str) -> T fails sheet.Invalid) -> T 
 }
 
 fn run(options: Options) -> u8 {
-  readings = read(options.log, text => receiver_log.parse(text))
+  log = read(options.log, text => receiver_log.parse(text))
   written = read(options.notes, text => notes.parse(text))
 
   // Otherwise the wrong file could tell the crew that there's nothing left to do.
@@ -35,8 +35,8 @@ fn run(options: Options) -> u8 {
   }
 
   criteria = options.criteria()
-  outcome = survey.run(readings, written, criteria)
-  io.with_stdout(print => print(report.text(outcome, criteria))) catch e {
+  outcome = survey.run(log.readings, written, criteria)
+  io.with_stdout(print => print(report.text(outcome, log.frame, criteria))) catch e {
     fail Failure { exit_code: output_lost, message: "the output is incomplete: {e.text()}" }
   }
 

@@ -77,6 +77,26 @@ test "a note in the wrong time zone is listed, and names nothing" with scenarios
   })
 }
 
+test "a log in degrees is answered in degrees" with scenarios {
+  with_tool(() => {
+    write_file(
+      "log",
+      """
+        time,status,lat,lon,height,pole
+        2027-01-09T10:00:00Z,fixed,-43.5000000,172.6000000,52,2
+        2027-01-09T10:00:30Z,fixed,-43.5000000,172.6000000,52,
+        2027-01-09T10:00:40Z,reset,,,,
+        2027-01-09T10:01:00Z,fixed,-43.5000002,172.6000000,52,
+        2027-01-09T10:01:30Z,fixed,-43.5000002,172.6000000,52,
+        """,
+    )
+    expect run_command("log notes").stdout.contains("""
+      marker           lat           lon  height   fixes  spread  in height
+      A       -43.50000010  172.60000000  50.000  2 of 2   0.022      0.000
+      """)
+  })
+}
+
 test "each threshold can withhold a confirmation" with scenarios {
   (option, why) = each(
     ("-t 0.019", "its 2 fixes conflict, by up to 0.020 m"),

@@ -9,12 +9,13 @@ pub data Note { line: Int, marker: Text, time: Moment? }
 // Names that differ only in case are one marker, which keeps its first spelling.
 pub fn parse(text: Str) -> List<Note> {
   var notes = List<Note>(), spellings = Map<Text, Text>()
-  sheet.each_row(text, ["time", "marker"], row => {
+  var row = sheet.open(text, ["time", "marker"])
+  while sheet.next(edit row) {
     name = unicode.trim(sheet.cell(row, "marker") else "")
     if name.is_empty() { fail sheet.invalid(row, "marker is blank") }
     marker = copy spellings.get_or_insert(unicode.name_key(name), name)
     notes.push(Note { line: row.line, marker, time: sheet.moment(row) })
-  })
+  }
 
   notes
 }

@@ -1,5 +1,6 @@
 // Reads the receiver's log.
 import csv
+import ./frame { Degrees, Frame }
 import ./geometry { Coordinate, Length, Point }
 import ./sheet
 
@@ -13,12 +14,18 @@ pub data Position { ground: Point, pole: Length }
 
 pub data Reading { time: Moment, status: Status, position: Position?, signal: Signal = Signal {} }
 
+pub data ReceiverLog { frame: Frame, readings: List<Reading> }
+
+fn Status.has_position(self) -> Bool { not (self is :lost | :reset) }
+
 const max_metres = 100_000_000.0
 const max_height = 100_000.0
 
-pub fn parse(text: Str) -> List<Reading> {
+pub fn parse(text: Str) -> ReceiverLog {
+  log_frame = choose_frame(text)
   var readings = List<Reading>(), pole: Length? = none
-  sheet.each_row(text, ["time", "status", "east", "north", "height", "pole"], row => {
+  var row = sheet.open(text, log_frame.columns() + ["pole"])
+  while sheet.next(edit row) {
     time = sheet.moment(row) else fail sheet.invalid(row, "time is blank")
 
     // A stretch of log that was pasted in twice would otherwise pass for independent fixes.
@@ -28,11 +35,28 @@ pub fn parse(text: Str) -> List<Reading> {
 
     if sheet.number(row, "pole", 0.0, max_height) is some(metres) { pole = millimetres(metres) }
     status = read_status(row)
-    position: Position? = if status is :lost | :reset { none } else { read_position(row, pole) }
+    position: Position? = read_position(row, status, log_frame, pole)
     readings.push(Reading { time, status, position, signal: read_signal(row) })
-  })
+  }
 
-  readings
+  ReceiverLog { frame: log_frame, readings }
+}
+
+// A geographic log's origin is its first fixed position, since one from before that can be
+// anywhere.
+fn choose_frame(text: Str) -> Frame {
+  var row = sheet.open(text, ["time", "status"])
+  if row.names.has("east") or not row.names.has("lat") { return :grid }
+
+  row = sheet.open(text, ["lat", "lon"])
+  var latest = Degrees { latitude: 0.0, longitude: 0.0 }
+  while sheet.next(edit row) {
+    status = read_status(row)
+    if status.has_position() { latest = read_degrees(row) }
+    if status is :fixed { break }
+  }
+
+  :geographic(latest)
 }
 
 fn read_status(row: csv.Reader) -> Status {
@@ -43,15 +67,36 @@ fn read_status(row: csv.Reader) -> Status {
   )
 }
 
-fn read_position(row: csv.Reader, known_pole: Length?) -> Position {
+fn read_position(
+  row: csv.Reader,
+  status: Status,
+  log_frame: Frame,
+  known_pole: Length?,
+) -> Position? {
+  if not status.has_position() { return none }
+
   pole = known_pole else fail sheet.invalid(row, "no pole height has been given yet")
-  ground = Point {
-    east: millimetres(required_number(row, "east", max_metres)),
-    north: millimetres(required_number(row, "north", max_metres)),
-    height: millimetres(required_number(row, "height", max_height)) - pole,
+  height = millimetres(required_number(row, "height", max_height)) - pole
+  (east, north) = match log_frame {
+    :grid => (required_number(row, "east", max_metres), required_number(row, "north", max_metres))
+    :geographic(origin) => frame.project(read_degrees(row), origin) else {
+      // A receiver that's starting up may report 0, 0, which says no more than `lost` does.
+      if status is not :fixed { return none }
+      fail sheet.invalid(
+        row,
+        "this is over {frame.reach_km} km from the first fix: split the log by site",
+      )
+    }
   }
 
-  Position { ground, pole }
+  Position { ground: Point { east: millimetres(east), north: millimetres(north), height }, pole }
+}
+
+fn read_degrees(row: csv.Reader) -> Degrees {
+  Degrees {
+    latitude: required_number(row, "lat", 90.0),
+    longitude: required_number(row, "lon", 180.0),
+  }
 }
 
 fn read_signal(row: csv.Reader) -> Signal {

@@ -14,7 +14,7 @@ test "a pole height is taken off the antenna's, and holds until the next is give
       2027-01-09T10:00:02Z,lost,0,0,0,
       2027-01-09T11:00:03+01:00,fixed,10,-20.5,102.5,
       """
-  )
+  ).readings
   ground = Point { east: 10_000, north: -20_500, height: 100_000 }
   expect readings.map(each => each.position?.ground) == [ground, ground, none, none, ground]
   expect readings.map(each => each.position?.pole) == [2000, 2000, none, none, 2500]
@@ -25,7 +25,7 @@ test "columns are found by name, however a spreadsheet saved them" {
   readings = parse(
     "\u{feff}Pole, Time,PDOP,sats,accuracy,status,east,north,height,battery\r\n,,,,,,,,,\r\n"
       + "2, 2027-01-09 10:00:00Z,1.5,,0.014,FIXED,1,2,3,80%\r\n"
-  )
+  ).readings
   expect readings.map(each => each.signal) == [Signal { pdop: 1.5, accuracy: 14 }]
 }
 
@@ -43,4 +43,23 @@ test "a damaged log is refused, with its line" {
   expect problem(header + ",reset,,,,") == "2: time is blank"
   expect problem(header + "2027-01-09T10:00:00,reset,,,,").starts_with("2: time must be like")
   expect problem(start + "lost,,,,\n2027-01-09T09:59:59Z,lost,,,,") == "3: time goes backwards"
+}
+
+test "degrees are measured from the first fix, whatever came before it" {
+  text = """
+    time,status,lat,lon,height,pole
+    2027-01-09T10:00:00Z,single,0,0,0,2
+    2027-01-09T10:00:01Z,fixed,60,25,102,
+    2027-01-09T10:00:02Z,fixed,60.00001,24.99999,102,
+    """
+
+  // At this latitude, a degree is 111,412 m northward and 55,800 m eastward.
+  expect parse(text).readings.map(each => each.position?.ground) == [
+    none,
+    Point { east: 0, north: 0, height: 100_000 },
+    Point { east: -558, north: 1114, height: 100_000 },
+  ]
+  expect problem(text + "\n2027-01-09T11:00:00Z,fixed,63,25,1,")
+    .starts_with("5: this is over 250 km")
+  expect problem(text + "\n2027-01-09T11:00:00Z,fixed,91,25,1,").starts_with("5: lat must be")
 }

@@ -3,15 +3,16 @@ import time
 import unicode { Align }
 import ./consensus { Measurement }
 import ./criteria { Criteria }
+import ./frame { Frame }
 import ./geometry { Point, Tolerance, metres }
 import ./rejections { Reason }
 import ./survey { Marker, Survey }
 
-pub fn text(survey: Survey, criteria: Criteria) -> Text {
+pub fn text(survey: Survey, frame: Frame, criteria: Criteria) -> Text {
   headline(survey, criteria)
-    + accepted_section(survey)
-    + rejected_section(survey, criteria)
-    + unnamed_section(survey)
+    + accepted_section(survey, frame)
+    + rejected_section(survey, frame, criteria)
+    + unnamed_section(survey, frame)
     + stray_section(survey)
     + revisit_section(survey, criteria)
 }
@@ -29,10 +30,6 @@ fn section(title: Str, header: List<Text>, alignments: [Align], rows: List<List<
   "\n{title}\n{unicode.format_table([header] + rows, alignments)}"
 }
 
-fn coordinates(point: Point) -> List<Text> {
-  [metres(point.east), metres(point.north), metres(point.height)]
-}
-
 // The greatest differences between any two measurements.
 data Spread { horizontal: Int = 0, vertical: Int = 0 }
 
@@ -48,13 +45,13 @@ fn spread(measurements: [Measurement]) -> Spread {
   widest
 }
 
-fn accepted_section(survey: Survey) -> Text {
+fn accepted_section(survey: Survey, frame: Frame) -> Text {
   var rows = List<List<Text>>()
   for marker in survey.markers {
     :confirmed(point, accepted) = marker.verdict else continue
     widest = spread(accepted)
     rows.push(
-      [marker.name] + coordinates(point) + [
+      [marker.name] + frame.cells(point) + [
         "{accepted.size} of {marker.measurements.size}",
         metres(widest.horizontal),
         metres(widest.vertical),
@@ -64,13 +61,13 @@ fn accepted_section(survey: Survey) -> Text {
 
   section(
     "ACCEPTED COORDINATES",
-    ["marker", "east", "north", "height", "fixes", "spread", "in height"],
+    ["marker"] + frame.columns() + ["fixes", "spread", "in height"],
     [:left, :right, :right, :right, :right, :right, :right],
     rows,
   )
 }
 
-fn rejected_section(survey: Survey, criteria: Criteria) -> Text {
+fn rejected_section(survey: Survey, frame: Frame, criteria: Criteria) -> Text {
   var rows = List<List<Text>>()
   for marker in survey.markers {
     for rejection in rejections.list(marker, criteria) {
@@ -78,7 +75,7 @@ fn rejected_section(survey: Survey, criteria: Criteria) -> Text {
       fix = if spell.is_fixed() { "{spell.fix}" } else { "-" }
       rows.push(
         [marker.name, fix, clock(spell.start), length(spell.duration()), "{spell.readings}"]
-          + coordinates(spell.point)
+          + frame.cells(spell.point)
           + [metres(spell.pole), explain(rejection.reason)]
       )
     }
@@ -86,7 +83,7 @@ fn rejected_section(survey: Survey, criteria: Criteria) -> Text {
 
   section(
     "REJECTED SPELLS",
-    ["marker", "fix", "from (UTC)", "for", "readings", "east", "north", "height", "pole", "why"],
+    ["marker", "fix", "from (UTC)", "for", "readings"] + frame.columns() + ["pole", "why"],
     [:left, :right, :left, :right, :right, :right, :right, :right, :right],
     rows,
   )
@@ -115,7 +112,7 @@ fn length(duration: Duration) -> Text {
 }
 
 // One of these may be a marker whose note was forgotten, or a false fix from beyond the radius.
-fn unnamed_section(survey: Survey) -> Text {
+fn unnamed_section(survey: Survey, frame: Frame) -> Text {
   var rows = List<List<Text>>()
   for visit in survey.unnamed {
     usable = visit.spells.filter(spell => spell.is_usable())
@@ -123,14 +120,14 @@ fn unnamed_section(survey: Survey) -> Text {
     fixes = Set.of(usable.map(spell => spell.fix)).size
     rows.push(
       [clock(visit.start()), length(visit.end() - visit.start()), "{fixes}"]
-        + coordinates(point)
+        + frame.cells(point)
         + [nearest_marker(survey, point)]
     )
   }
 
   section(
     "STOPS WITHOUT A NOTE (each at its first fix, unchecked)",
-    ["from (UTC)", "for", "fixes", "east", "north", "height", "nearest marker"],
+    ["from (UTC)", "for", "fixes"] + frame.columns() + ["nearest marker"],
     [:left, :right, :right, :right, :right, :right],
     rows,
   )

@@ -4,24 +4,26 @@ import time
 
 pub data Invalid { line: Int, message: Text }
 
-// Calls `handle` on each row that isn't blank. The header needs every column in `required`.
-pub fn each_row(text: Str, required: [Str], handle: fn(csv.Reader) fails Invalid) {
-  var rows = open(text) catch e { fail malformed(e) }
+// Reads the header, which needs every column in `required`.
+pub fn open(text: Str, required: [Text]) -> csv.Reader {
+  var rows = csv.named_reader(text, ',') catch e { fail malformed(e) }
+  rows.rename_columns(name => name.trim().lower_ascii()) catch e { fail malformed(e) }
   for column in required {
     if not rows.names.has(column) {
-      fail Invalid { line: rows.line, message: "the header has no column named {column}" }
+      fail invalid(rows, "the header has no column named {column}")
     }
   }
 
-  while (rows.next() catch e { fail malformed(e) }) {
-    if not rows.row.all(each => each.is_blank()) { handle(rows) }
-  }
+  rows
 }
 
-fn open(text: Str) -> csv.Reader {
-  var rows = csv.named_reader(text, ',')
-  rows.rename_columns(name => name.trim().lower_ascii())
-  rows
+// Moves on to the next row that isn't blank, and returns false if there's none.
+pub fn next(edit rows: csv.Reader) -> Bool {
+  while (rows.next() catch e { fail malformed(e) }) {
+    if not rows.row.all(each => each.is_blank()) { return true }
+  }
+
+  false
 }
 
 fn malformed(error: csv.ParseError) -> Invalid {
