@@ -36,11 +36,26 @@ fn run(options: Options) -> u8 {
 
   criteria = options.criteria()
   outcome = survey.run(log.readings, written, criteria)
-  io.with_stdout(print => print(report.text(outcome, log.frame, criteria))) catch e {
+  output = if options.csv {
+    report.accepted_csv(outcome, log.frame)
+  } else {
+    report.text(outcome, log.frame, criteria)
+  }
+
+  io.with_stdout(print => print(output)) catch e {
     fail Failure { exit_code: output_lost, message: "the output is incomplete: {e.text()}" }
   }
 
-  if outcome.markers.all(marker => marker.is_confirmed()) { all_confirmed } else { needs_a_visit }
+  unconfirmed =
+    outcome.markers.filter(marker => not marker.is_confirmed()).map(marker => marker.name)
+  if unconfirmed.is_empty() { return all_confirmed }
+
+  // The CSV leaves these out, so they have to be named somewhere else.
+  if options.csv {
+    Log.line("standover: visit again: {system.unquoted_line(unconfirmed.join(", "))}")
+  }
+
+  needs_a_visit
 }
 
 fn main() -> u8 {

@@ -97,6 +97,20 @@ test "a log in degrees is answered in degrees" with scenarios {
   })
 }
 
+test "the CSV has only confirmed markers, and the rest are named beside it" with scenarios {
+  with_tool(() => {
+    write_file(
+      "notes",
+      "time,marker\n2027-01-09T10:00:10Z,\"Pin, NE\"\n2027-01-09T10:15:30Z,B\n,C\n",
+    )
+    expect run_command("log notes --csv") == CommandResult {
+      exit_code: 1,
+      stdout: "marker,east,north,height,fixes\n\"Pin, NE\",100.010,200.000,50.020,2\n",
+      stderr: "standover: visit again: B, C\n",
+    }
+  })
+}
+
 test "each threshold can withhold a confirmation" with scenarios {
   (option, why) = each(
     ("-t 0.019", "its 2 fixes conflict, by up to 0.020 m"),

@@ -15,6 +15,7 @@ type Pdop = F64 where it > 0.0, "must be above 0"
 pub data Options {
   log: cli.File,
   notes: cli.File,
+  csv: Bool,                    // print only the accepted coordinates, as CSV
   tolerance: Metres = 0.03,     // how far apart two fixes may be horizontally, and still agree
   height_tolerance: Metres?,    // the same for heights (twice the tolerance by default)
   fixes: Quorum = 2,            // how many independent fixes have to agree

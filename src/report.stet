@@ -1,4 +1,5 @@
 // The report that the crew reads before it leaves.
+import csv
 import time
 import unicode { Align }
 import ./consensus { Measurement }
@@ -15,6 +16,18 @@ pub fn text(survey: Survey, frame: Frame, criteria: Criteria) -> Text {
     + unnamed_section(survey, frame)
     + stray_section(survey)
     + revisit_section(survey, criteria)
+}
+
+// Names are written unchanged, for a mapping program to match.
+pub fn accepted_csv(survey: Survey, frame: Frame) -> Text {
+  var writer = csv.Writer.for_programs(',', line_ending: :lf)
+  writer.write_row(["marker"] + frame.columns() + ["fixes"])
+  for marker in survey.markers {
+    :confirmed(point, accepted) = marker.verdict else continue
+    writer.write_row([marker.name] + frame.cells(point) + ["{accepted.size}"])
+  }
+
+  writer.take_text()
 }
 
 fn headline(survey: Survey, criteria: Criteria) -> Text {
