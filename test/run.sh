@@ -18,6 +18,10 @@ expect_text() {
   grep -qF -- "$2" "$1" || { echo "expected '$2' in $1, but got: $(cat "$1")"; exit 1; }
 }
 
+example=$(dirname "$0")/../example
+expect_exit 1 "$PROGRAM" "$example/log.csv" "$example/notes.csv"
+diff "$example/report.txt" out
+
 expect_exit 2 "$PROGRAM" missing missing
 expect_text err 'no such file or folder'
 

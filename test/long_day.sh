@@ -1,0 +1,44 @@
+#!/bin/sh
+# Runs the built program on long, noisy logs whose true answers are known.
+set -eu
+
+helpers='
+  function clock(t) {
+    return sprintf("2027-01-09T%02d:%02d:%02d.%dZ", t / 36000, t / 600 % 60, t / 10 % 60, t % 10)
+  }
+  function noise() { return (rand() + rand() - 1) * 0.03 }
+  function row(status, east) {
+    printf "%s,%s,%.4f,%.4f,%.4f,2\n", clock(now), status, east + noise(), noise(), 52 + 2 * noise()
+    now += step
+  }
+  function stand(status, east, readings) { while (readings-- > 0) row(status, east) }
+  function reset() { print clock(now) ",reset,,,," }
+  BEGIN { srand(1); print "time,status,east,north,height,pole"; print "time,marker" > "notes" }
+'
+
+# A whole day at 10 readings a second. Each of 200 markers has a long false fix, and two true ones.
+awk "$helpers"'BEGIN {
+  step = 1
+  for (marker = 0; marker < 200; marker++) {
+    east = marker * 50
+    reset()
+    print clock(now + 100) ",M" marker > "notes"
+    stand("fixed", east + 0.6, 2700)
+    for (again = 0; again < 2; again++) { reset(); stand("float", east - 0.9, 200); stand("fixed", east, 300) }
+    for (walked = 1; walked <= 500; walked++) row("fixed", east + walked / 10)
+  }
+}' > log
+"$PROGRAM" log notes --csv > out
+awk -F, 'NR > 1 && ($2 - (NR - 2) * 50) ^ 2 + $3 ^ 2 < 0.01 ^ 2 && $5 == 2 { right++ }
+  END { if (right != 200) { print "only " right " markers are right"; exit 1 } }' out
+
+# A receiver that's left on one marker all day, and solves afresh 5,000 times, each a little apart.
+awk "$helpers"'BEGIN {
+  step = 50
+  print clock(100) ",Base" > "notes"
+  for (fix = 0; fix < 5000; fix++) { reset(); stand("fixed", rand() * 2, 3) }
+}' > log
+code=0
+"$PROGRAM" log notes > out || code=$?
+test "$code" = 1
+grep -q 'fixes conflict' out
