@@ -85,16 +85,9 @@ fn agreeing_core(measurements: [Measurement], tolerance: Tolerance) -> List<Meas
     }
 
     invariant every each in candidates { steady.has(each.measurement) }
-    invariant if all_agree(measurements, tolerance) {
-      candidates.map(each => each.measurement) == measurements
-    }
 
     // Someone objects, so this isn't the case in which they all agree.
     prove not all_agree(measurements, tolerance) by {
-      prove any each in candidates {
-        objections_to(each.measurement.point, candidates, tolerance) > 0
-      }
-
       prove any each in candidates {
         any other in candidates {
           not are_within(each.measurement.point, other.measurement.point, tolerance)

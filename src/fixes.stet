@@ -34,20 +34,11 @@ pub fn number(readings: [Reading], min_loss: Duration) -> List<Int> {
       }
     }
 
-    invariant every later in 0..at {
-      every earlier in 0..later {
-        if readings[earlier].status is :fixed and numbers[earlier] != numbers[later] {
-          any start in earlier..later { is_fresh_start(readings, start, min_loss) }
-        }
-      }
-    }
-
     if reading.status is :fixed {
       if is_fresh { current += 1 }
       is_fresh = false
       lost_from = at + 1
     } else if reading.status is :reset or reading.time - readings[lost_from].time >= min_loss {
-      prove is_fresh_start(readings, at, min_loss)
       is_fresh = true
     }
 

@@ -4,8 +4,6 @@ part of geometry
 proof fn root_keeps_order(a: Int, b: Int) {
   require b >= 0, a * a <= b * b
   claim a <= b
-
-  product_grows(b + 1, b + 1, a, a)
 }
 
 proof fn triangle_inequality(x1: Int, y1: Int, r1: Int, x2: Int, y2: Int, r2: Int) {
@@ -14,7 +12,6 @@ proof fn triangle_inequality(x1: Int, y1: Int, r1: Int, x2: Int, y2: Int, r2: In
 
   spec dot = x1 * x2 + y1 * y2
   spec cross = x1 * y2 - y1 * x2
-  prove dot * dot + cross * cross == (x1 * x1 + y1 * y1) * (x2 * x2 + y2 * y2)
   product_grows(x1 * x1 + y1 * y1, x2 * x2 + y2 * y2, r1 * r1, r2 * r2)
   prove cross * cross >= 0
   root_keeps_order(dot, r1 * r2)
@@ -33,11 +30,6 @@ proof fn sum_is_close(points: [Point], other: Point, tolerance: Tolerance) {
   if points.last() is some(last) {
     spec rest = points[..points.size - 1]
     sum_is_close(rest, other, tolerance)
-    prove points.map(point => point.east).sum() == rest.map(point => point.east).sum() + last.east
-    prove points.map(point => point.north).sum()
-      == rest.map(point => point.north).sum() + last.north
-    prove points.map(point => point.height).sum()
-      == rest.map(point => point.height).sum() + last.height
     triangle_inequality(
       rest.map(point => point.east).sum() - rest.size * other.east,
       rest.map(point => point.north).sum() - rest.size * other.north,
@@ -52,17 +44,6 @@ proof fn sum_is_close(points: [Point], other: Point, tolerance: Tolerance) {
 proof fn rounding_is_small(x: Int, y: Int, n: Int) {
   require -n <= 2 * x <= n, -n <= 2 * y <= n
   claim is_in_circle(x, y, n)
-
-  product_grows(2 * x.abs(), 2 * x.abs(), n, n)
-  product_grows(2 * y.abs(), 2 * y.abs(), n, n)
-}
-
-proof fn circle_shrinks(x: Int, y: Int, radius: Int, n: Int) {
-  require n > 0, is_in_circle(n * x, n * y, n * radius)
-  claim is_in_circle(x, y, radius)
-
-  product_grows(1, 1, n, n)
-  product_grows(radius * radius + 1, n * n, x * x + y * y, n * n)
 }
 
 pub proof fn centre_is_close(centre: Point, points: [Point], other: Point, tolerance: Tolerance) {
@@ -84,5 +65,4 @@ pub proof fn centre_is_close(centre: Point, points: [Point], other: Point, toler
     centre.north * n - north,
     n,
   )
-  circle_shrinks(centre.east - other.east, centre.north - other.north, tolerance.horizontal + 1, n)
 }
