@@ -169,3 +169,85 @@ test "a damaged log is reported on or refused, and never crashes" (position: u16
     expect (result.exit_code == 2) == result.stdout.is_empty()
   })
 }
+
+// One row of a log for each of these seconds after 09:00. An empty `east` gives no position.
+fn rows(status: Str, east: Str, seconds: [Int]) -> Text {
+  position = if east.is_empty() { ",,," } else { "{east},500.000,52.000,2.000" }
+  seconds.map(second => "{clock(second)},{status},{position}\n").join("")
+}
+
+fn clock(second: Int) -> Text { "2027-01-08T09:0{second / 60}:{(second % 60).zero_pad(2)}Z" }
+
+// Checks the exit code, and the rows that --csv prints under its header.
+fn expect_csv(readings: [Text], written: [(Int, Str)], exit_code: Int, accepted: Str) {
+  write_file("log", "time,status,east,north,height,pole\n" + readings.join(""))
+  write_file("notes", "time,marker\n" + written.map(note => "{clock(note.0)},{note.1}\n").join(""))
+  result = run_command("log notes --csv")
+  expect result.stdout == "marker,east,north,height,fixes\n{accepted}"
+  expect result.exit_code == exit_code
+}
+
+fn two_fixes_in_an_opening() -> List<Text> {
+  [
+    rows("fixed", "100.000", [0, 10, 20]),
+    rows("reset", "", [21]),
+    rows("fixed", "100.004", [30, 40, 50]),
+  ]
+}
+
+fn carried_and_reset() -> List<Text> {
+  two_fixes_in_an_opening() + [
+    rows("fixed", "100.500", [51]),
+    rows("fixed", "101.000", [52]),
+    rows("fixed", "101.500", [53]),
+    rows("fixed", "102.000", [54, 56]),
+    rows("reset", "", [57]),
+  ]
+}
+
+test "fixes in an opening don't confirm the pin that one was carried to" with scenarios {
+  readings = carried_and_reset() + [rows("fixed", "102.000", [70, 80, 90])]
+  with_tool(() => expect_csv(readings, [(80, "Pin")], 1, ""))
+}
+
+test "a note made while waiting where a fix was carried to is for that spot" with scenarios {
+  readings = carried_and_reset() + [
+    rows("float", "101.800", [60]),
+    rows("float", "101.900", [65]),
+    rows("fixed", "102.000", [70, 80, 90]),
+    rows("reset", "", [91]),
+    rows("fixed", "102.006", [100, 110, 120]),
+  ]
+  with_tool(() => expect_csv(readings, [(62, "Pin")], 0, "Pin,102.003,500.000,50.000,2\n"))
+}
+
+test "carrying a fresh fix from one pin to the next makes two stops" with scenarios {
+  readings = two_fixes_in_an_opening() + [
+    rows("reset", "", [51]),
+    rows("fixed", "100.002", [60, 62]),
+    rows("fixed", "100.500", [63]),
+    rows("fixed", "101.000", [64]),
+    rows("fixed", "101.500", [65]),
+    rows("fixed", "102.000", [66, 76, 86]),
+    rows("reset", "", [87]),
+    rows("fixed", "102.006", [100, 110, 120]),
+  ]
+  accepted = "Old pin,100.002,500.000,50.000,2\nNew pin,102.003,500.000,50.000,2\n"
+  with_tool(() => expect_csv(readings, [(10, "Old pin"), (75, "New pin")], 0, accepted))
+}
+
+test "tipping the pole, or carrying a fresh fix back, is still one stop" with scenarios {
+  readings = [
+    rows("fixed", "100.000", [0, 10, 20]),
+    rows("fixed", "100.400", [21]),
+    rows("fixed", "100.900", [22]),
+    rows("lost", "", [23, 30]),
+    rows("fixed", "100.004", [40, 50, 60]),
+    rows("reset", "", [61]),
+    rows("fixed", "102.000", [70]),
+    rows("fixed", "101.300", [71]),
+    rows("fixed", "100.600", [72]),
+    rows("fixed", "100.008", [73, 83, 93]),
+  ]
+  with_tool(() => expect_csv(readings, [(10, "Pin")], 0, "Pin,100.004,500.000,50.000,3\n"))
+}
