@@ -135,3 +135,81 @@ fn model(name: Str, places: [Int]) -> Text {
 
   "{name} is disputed"
 }
+
+// Most of these are within the radius of each other, so only the carrying tells them apart.
+table Pin | east: Int {
+  p       | 0
+  q       | 1500
+  r       | 2500
+  s       | 6000
+}
+
+type Pause = Int where 0 <= it <= 25
+type Glimpse = Int where 1 <= it <= 10  // This many readings are too few for a stay.
+type Refix = reset_in_place | tip_the_pole(is_eastward: Bool) | fetch_from_nearby(is_eastward: Bool)
+
+data Leg {
+  pin: Pin,
+  fresh_fix_to_leave_with: Glimpse?,
+  pause_on_arrival: Pause,
+  wait_after_reset: Pause,
+  is_wait_behind: Bool,
+  more_fixes: List<Refix>,
+  note_delay: u8,  // This picks any second from the arrival on.
+}
+
+fn refix(edit day: Day, how: Refix) {
+  here = day.east
+  match how {
+    :reset_in_place => day.reset()
+    :tip_the_pole(is_eastward) => {
+      day.walk_to(here + if is_eastward { 1000 } else { -1000 })
+      day.stand(8, :lost)
+      day.east = here
+    }
+    :fetch_from_nearby(is_eastward) => {
+      day.reset()
+      day.east += if is_eastward { 2000 } else { -2000 }
+      day.stand(3)
+      day.walk_to(here)
+    }
+  }
+}
+
+// The model counts the fixes that stood on each pin, and never looks at the log.
+test "each pin gets just the fixes that stood on it, however they came" (legs: List<Leg>) {
+  var day = Day { east: -2000 }, notes = List<Note>(), fix = 0, held = Map<Pin, Set<Int>>()
+  measure(edit day, [0, 0])
+  for leg in legs {
+    if leg.pin.east == day.east { continue }
+    if leg.fresh_fix_to_leave_with is some(seconds) {
+      day.reset()
+      day.stand(seconds)
+      fix += 1
+    }
+
+    day.walk_to(leg.pin.east)
+    arrived = day.seconds - 1
+    edit fixes = held.get_or_insert(leg.pin, Set())
+    day.stand(leg.pause_on_arrival)
+    if leg.pause_on_arrival >= 10 { fixes.add(fix) }
+
+    day.reset()
+    day.stand(leg.wait_after_reset, :float, error: if leg.is_wait_behind { -900 } else { 900 })
+    day.stand(15)
+    fix += 1
+    fixes.add(fix)
+    for how in leg.more_fixes {
+      refix(edit day, how)
+      day.stand(15)
+      fix += 1
+      fixes.add(fix)
+    }
+
+    written = at_second(arrived + Int(leg.note_delay) % (day.seconds - arrived))
+    notes.push(Note { line: notes.size + 2, marker: leg.pin.name, time: written })
+  }
+
+  expect outcomes(run(day.readings, notes, usual))
+    == held.map((pin, fixes) => model(pin.name, List.filled(fixes.size, pin.east)))
+}
