@@ -1,13 +1,10 @@
 # Notes
 
 ## Open questions
-- **May one cluster outvote another?** The spec only forbids averaging them. If a second cluster
-  always blocked a marker, no further visit could settle it. So the larger one is accepted once it
-  holds more than half of the fixes, and twice as many as the other: 4 against 2, but not 3 against 2.
-- **What shows that the receiver solved afresh?** A logged reset is trusted, and so is a loss of fix
-  that the log shows for 5 seconds. A shorter flicker or a silence in the log isn't, since a receiver
-  can come back from those with the same wrong solution.
-- **Which formats?** The spec names none, and NMEA has no pole heights. Both files are CSV.
+- **What if no fix stands at the new spot?** A carrying only shows as one between two fixes that each
+  stand for `--min-stay`. If I carry a fix 2 m, lose it, never get another there, and take my next
+  one in the other direction or not at all, it looks like tipping the pole. My note there then gets
+  the spot that I came from. So does a note that I write on the way, within its radius.
 
 ## Rules that must always hold
 1. One unbroken fix counts as one measurement, however long I stand there, and even if I walk away
@@ -18,8 +15,12 @@
 5. Every marker in my notes is either confirmed or listed for another visit.
 6. A marker never gets the coordinates of a stop that my notes give to another marker.
 7. A damaged or disordered file is refused, with its line, and never half used.
+8. When the log shows that I carried a fix to a new spot and measured there, the two spots are two
+   visits, however soon I reset.
 
 ## Other rules that a user would notice
+- A cluster outvotes another at two to one: 4 against 2, but not 3 against 2.
+- A logged reset is trusted. A silence in the log doesn't start a new fix.
 - Positions are rounded to the millimetre as they're read, and a difference equal to the tolerance agrees.
 - A spell's position is the median of its strong readings. It's weak if fewer than half are strong.
 - A blank quality cell counts as strong.
@@ -27,6 +28,13 @@
   is unsteady: it confirms nothing, but counts when a majority is worked out.
 - Fixes that are equally at odds with the rest are dropped together, so their order never decides.
 - A leap under one fix, with no fixed reading along the way, stays in the same visit.
+- A fixed reading is along the way if it's more than `--steady` from both ends, so a fix that only
+  flickers isn't carried. If the fix stood for `--min-stay` at both ends, any spell between will do.
+- If several fixes are carried towards the new spot, the old visit ends with the first carrying,
+  unless a later one sets out from nearer the old spot than the new.
+- The new visit reaches back to the end of the carrying only within its own radius and `--max-gap`.
+  Beyond those, a note made there belongs to neither visit. After a walk that left the old visit's
+  radius, the new one also takes in the last steps, within its own.
 - A visit ends after `--max-gap` without a position inside its radius.
 - A false fix from beyond the radius ends the visit, and shows as a stop without a note.
 - A stop without a note counts for no marker, and is listed only if it has a usable fix.

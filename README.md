@@ -32,7 +32,12 @@ names a marker that has to be measured, so that it isn't forgotten.
 These are the defaults.
 - **A fix** lasts until a reset, or until the log shows it lost for 5 s. It's one measurement of a
   marker, provided that it stood still there for 10 s with a good signal.
-- **A visit** takes in the fixes within 3 m of its first. Carrying one fix to a new spot ends it.
+- **A visit** takes in the fixes within 3 m of its first. Carrying a fix to a new spot ends it.
+- **A fix was carried** if, between two spells that each stood fixed for 10 s, it has fixed readings
+  along the way, and ends more than 0.1 m from the first spell, and farther from it than it began.
+  If the second spell is nearer to that end than to the first spell, it's in a new visit, which
+  begins when the carrying ends. So you may reset as soon as you arrive, but write your note after
+  arriving. Tipping the pole and putting it back, or carrying a fresh fix back, is still one visit.
 - **Two fixes agree** if they're within 0.03 m horizontally and 0.06 m in height.
 - **A marker is confirmed** by at least two fixes that all agree, from any of its visits. They have
   to be more than half of its fixes, and twice as many as any rival cluster. Its coordinates are
@@ -40,7 +45,7 @@ These are the defaults.
 
 No log can show that two independent fixes are wrong in the same way. For a doubtful marker, come
 back when the satellites have moved, and ask for `--fixes 3`. Keep other stops more than 3 m from a
-marker, or lower `--radius`: if the fix is lost between the two, they look like one stop.
+marker, or lower `--radius`: if the log shows no fix carried between the two, they look like one stop.
 
 ## What's proved, and what's only tested
 Proved, for every input that gets a verdict:

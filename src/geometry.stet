@@ -13,10 +13,19 @@ type Metres = Decimal(3)
 
 pub fn metres(millimetres: Int) -> Text { Metres.units(millimetres).text() }
 
-pub fn is_near(a: Point, b: Point, radius: Length) -> Bool {
+fn squared_distance(a: Point, b: Point) -> i128 {
   east = i128(a.east - b.east)
   north = i128(a.north - b.north)
-  east * east + north * north <= i128(radius) * i128(radius)
+  east * east + north * north
+}
+
+pub fn is_near(a: Point, b: Point, radius: Length) -> Bool {
+  squared_distance(a, b) <= i128(radius) * i128(radius)
+}
+
+// Whether `point` is nearer to `to` than to `than`, horizontally. A tie isn't nearer.
+pub fn is_nearer(point: Point, to: Point, than: Point) -> Bool {
+  squared_distance(point, to) < squared_distance(point, than)
 }
 
 pub fn agree(a: Point, b: Point, tolerance: Tolerance) -> Bool {

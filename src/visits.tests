@@ -71,3 +71,86 @@ test "a stop without a fix is a visit of its own, even between two fixes nearby"
   day.stand(30)
   expect places(day) == [[0, 0], []]
 }
+
+// Stands at 0, carries that fix to `east`, and resets at once.
+fn carried_to(east: Int) -> Day {
+  var day = Day {}
+  day.stand(30)
+  day.walk_to(east)
+  day.reset()
+  day
+}
+
+test "the next fix starts a visit only if it's nearer to where the carrying ended" {
+  (east, count) = each((999, 1), (1000, 1), (1001, 2))
+  var day = carried_to(2000)
+  day.east = east
+  day.height = each(0, 5000)
+  day.stand(30)
+  expect visits_of(day).size == count
+}
+
+test "a carrying has to end beyond --steady" {
+  (east, count) = each((100, 1), (101, 2))
+  var day = Day {}
+  day.stand(30)
+  day.walk_to(1000)
+  day.walk_to(east)
+  day.reset()
+  day.stand(30)
+  expect visits_of(day).size == count
+}
+
+test "a fresh fix that ends no farther away than it began wasn't carried away" {
+  var day = carried_to(0)
+  day.east = each(-2000, 2900)
+  day.stand(1)
+  day.walk_to(2000)
+  day.stand(30)
+  expect places(day) == [[0, 2000]]
+}
+
+test "a brief leap isn't a carrying, and nor is a false fix that flickers" {
+  var day = Day {}
+  day.stand(30)
+  day.stand(3, error: 1000)
+  day.reset()
+  for error in [1000, 1002] {
+    day.stand(3, error: error)
+    day.stand(2, :float)
+  }
+
+  day.stand(30, error: 1004)
+  expect places(day) == [[0, 1004]]
+}
+
+test "the new visit begins on arrival, though the fix flickers there" {
+  var day = Day {}
+  day.stand(30)
+  day.walk_to(2000)
+  day.stand(2, :float)
+  day.stand(3)
+  if each(true, false) { day.reset() }
+  day.stand(30)
+  expect visits_of(day).map(visit => visit.start()) == [at_second(0), at_second(33)]
+}
+
+test "a carrying in two stages ends the visit with the first, unless the pole went back" {
+  (resumed_at, began) = each((1500, 32), (0, 39))
+  var day = carried_to(1500)
+  day.east = resumed_at
+  day.stand(1)
+  day.walk_to(2500)
+  day.stand(30)
+  expect visits_of(day).map(visit => visit.start()) == [at_second(0), at_second(began)]
+}
+
+test "the old visit doesn't keep the wait, though the next fix is far off or long after" {
+  var day = carried_to(2000)
+  day.stand(30, :float)
+  if each(true, false) { day.seconds += 300 } else { day.walk_to(50_000, :float) }
+  day.stand(30)
+  visits = visits_of(day)
+  expect visits[0].end() == at_second(32)
+  expect visits[visits.size - 1].start() > at_second(65)
+}
