@@ -251,3 +251,43 @@ test "tipping the pole, or carrying a fresh fix back, is still one stop" with sc
   ]
   with_tool(() => expect_csv(readings, [(10, "Pin")], 0, "Pin,100.004,500.000,50.000,3\n"))
 }
+
+test "a note made while the position wanders between two fixes is for their stop" with scenarios {
+  readings = [
+    rows("fixed", "100.000", [0, 10, 20]),
+    rows("reset", "", [21]),
+    rows("single", "104.000", [25]),
+    rows("single", "104.200", [35]),
+    rows("single", "103.900", [45]),
+    rows("float", "100.400", [50]),
+    rows("fixed", "100.004", [60, 70, 80]),
+  ]
+  with_tool(() => expect_csv(readings, [(38, "Pin")], 0, "Pin,100.002,500.000,50.000,2\n"))
+}
+
+test "a note made while waiting reaches 10 m, and no farther" with scenarios {
+  (east, exit_code, accepted) =
+    each(("110.400", 0, "Pin,100.002,500.000,50.000,2\n"), ("110.401", 1, ""))
+  readings = [
+    rows("single", east, [0, 10]),
+    rows("float", "100.400", [20]),
+    rows("fixed", "100.000", [30, 40, 50]),
+    rows("reset", "", [51]),
+    rows("fixed", "100.004", [60, 70, 80]),
+  ]
+  with_tool(() => expect_csv(readings, [(5, "Pin")], exit_code, accepted))
+}
+
+test "a wait that ends at a stop without a fix gains none from the next stop" with scenarios {
+  readings = [
+    rows("single", "104.000", [0, 10]),
+    rows("float", "108.000", [20]),
+    rows("float", "108.200", [30]),
+    rows("float", "108.100", [40]),
+    rows("float", "104.000", [45]),
+    rows("fixed", "100.000", [50, 60, 70]),
+    rows("reset", "", [71]),
+    rows("fixed", "100.004", [80, 90, 100]),
+  ]
+  with_tool(() => expect_csv(readings, [(5, "Pin")], 1, ""))
+}
