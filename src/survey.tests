@@ -213,3 +213,46 @@ test "each pin gets just the fixes that stood on it, however they came" (legs: L
   expect outcomes(run(day.readings, notes, usual))
     == held.map((pin, fixes) => model(pin.name, List.filled(fixes.size, pin.east)))
 }
+
+type Offset = Int where -9000 <= it <= 9000
+type Seconds = Int where 1 <= it <= 30
+data Drift { error: Offset, seconds: Seconds, is_dgps: Bool }
+type Drifts = List<Drift> where 1 <= it.size <= 4  // Together they last no longer than --max-gap.
+
+data Wait {
+  follows_a_fix: Bool,
+  drifts: Drifts,
+  ends_in_float: Bool,
+  note_delay: u8,  // This picks any second of the wait.
+}
+
+// Each marker has two true fixes or more, and is at least 20 m from the next.
+test "a note made at any moment of a wait gets its own marker's fixes" (waits: List<Wait>) {
+  var day = Day {}, notes = List<Note>(), expected = List<Text>()
+  for index, wait in waits {
+    day.walk_to(20_000 * index, :single)
+    if wait.follows_a_fix { measure(edit day, [0]) }
+
+    day.reset()
+    began = day.seconds
+    for drift in wait.drifts {
+      day.stand(drift.seconds, if drift.is_dgps { :dgps } else { :single }, error: drift.error)
+    }
+
+    written = at_second(began + Int(wait.note_delay) % (day.seconds - began))
+    notes.push(Note { line: notes.size + 2, marker: "M{index}", time: written })
+
+    // A float reading within the radius of the drift belongs to the drift's own stop, which has no
+    // fix. The rule gives such a note none, so here the drift has to be well off to one side.
+    is_well_off = [-1, 1].any(side => wait.drifts.all(drift => side * drift.error > 3400))
+    if wait.ends_in_float and is_well_off { day.stand(5, :float, error: 400) }
+
+    day.stand(30)
+    if not wait.follows_a_fix { measure(edit day, [0]) }
+    expected.push("M{index} at {day.east}")
+  }
+
+  survey = run(day.readings, notes, usual)
+  expect outcomes(survey) == expected
+  expect survey.stray_notes.is_empty()
+}
