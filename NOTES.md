@@ -5,6 +5,10 @@
   stand for `--min-stay`. If I carry a fix 2 m, lose it, never get another there, and take my next
   one in the other direction or not at all, it looks like tipping the pole. My note there then gets
   the spot that I came from. So does a note that I write on the way, within its radius.
+- **Should a float reading be able to end a wait at the wandering position's own stop?** One that's
+  within `--radius` of the wandering position is part of that stop, which has no fix. So if `single`
+  positions stay 3.2 m off for `--min-stay`, and the next float is 0.4 m off on the same side, the
+  note stays there and I'm sent back. That's the rule as it was given.
 
 ## Rules that must always hold
 1. One unbroken fix counts as one measurement, however long I stand there, and even if I walk away
@@ -17,6 +21,7 @@
 7. A damaged or disordered file is refused, with its line, and never half used.
 8. When the log shows that I carried a fix to a new spot and measured there, the two spots are two
    visits, however soon I reset.
+9. Within the limits that README.md gives, writing my note while I wait for a fix doesn't send me back.
 
 ## Other rules that a user would notice
 - A cluster outvotes another at two to one: 4 against 2, but not 3 against 2.
@@ -38,8 +43,10 @@
 - A visit ends after `--max-gap` without a position inside its radius.
 - A false fix from beyond the radius ends the visit, and shows as a stop without a note.
 - A stop without a note counts for no marker, and is listed only if it has a usable fix.
-- A stop with notes for two markers counts for neither.
-- A note made at no stop is listed, and isn't moved to the nearest one. It doesn't undo a confirmation.
+- A stop with notes for two markers counts for neither, even if one of them came to it from a wait.
+- A stop has a fix if one stood there for `--min-stay`, even with a weak signal.
+- A note that belongs to no stop is listed, and isn't moved to the nearest one. It doesn't undo a
+  confirmation.
 - Marker names that differ only in case are one marker. Notes that name no marker are refused.
 - Times are reported in UTC.
 - A log with both grid and geographic columns is read by its grid.

@@ -38,6 +38,11 @@ These are the defaults.
   If the second spell is nearer to that end than to the first spell, it's in a new visit, which
   begins when the carrying ends. So you may reset as soon as you arrive, but write your note after
   arriving. Tipping the pole and putting it back, or carrying a fresh fix back, is still one visit.
+- **A note** belongs to the visit that was under way. If that's none, or a stop without a fix, and its
+  latest reading is `single` or `dgps`, you may have been waiting. So the next `float` or `fixed`
+  reading decides. If it comes within 2 minutes (`--max-gap`) and 10 m of that reading, limits
+  included, and during a visit, the note belongs where one made at that moment would. If that visit
+  has no fix, the marker gains none.
 - **Two fixes agree** if they're within 0.03 m horizontally and 0.06 m in height.
 - **A marker is confirmed** by at least two fixes that all agree, from any of its visits. They have
   to be more than half of its fixes, and twice as many as any rival cluster. Its coordinates are
@@ -45,7 +50,12 @@ These are the defaults.
 
 No log can show that two independent fixes are wrong in the same way. For a doubtful marker, come
 back when the satellites have moved, and ask for `--fixes 3`. Keep other stops more than 3 m from a
-marker, or lower `--radius`: if the log shows no fix carried between the two, they look like one stop.
+marker, or lower `--radius`: unless a fix is carried between the two, they look like one stop.
+
+Nor can a log always tell a wandering position from a trip. If you write a note during `single` or
+`dgps` readings, get no better one there, and walk to another stop within 10 m and `--max-gap`, the
+note is taken for that stop's. Give that stop a note of its own, and it then counts for neither
+marker. If the position wandered farther or for longer, the note stays where it fell.
 
 ## What's proved, and what's only tested
 Proved, for every input that gets a verdict:
@@ -58,9 +68,13 @@ Proved, for every input that gets a verdict:
 - The accepted point is their mean, and is within the tolerance of every one of them, plus 1 mm for
   rounding. So it's never out between two clusters.
 - If a marker has enough measurements, and they're all steady and agree, it's confirmed.
-- Every marker in the notes gets a verdict, and a note is only matched to a visit that was under way.
+- Every marker in the notes gets a verdict.
+- A note is only matched to a visit that was under way, or to one in which its wait ended, within
+  the limits above. One that falls at a stop with a fix stays there. If the log is in order, and its
+  wait ended at a stop with a fix, it's matched to a stop with a fix.
 
-Only tested: reading the files, converting degrees, that a reset does start a new fix, finding spells
-and visits and giving them their fix numbers and names, that a large enough majority does outvote
-false fixes, and printing the report. The tests include generated days of fieldwork that are compared
-with what really happened, and a day-long log of 840,000 readings.
+Only tested: reading the files, converting degrees, that a reset does start a new fix, finding spells,
+carried fixes and visits and giving them their fix numbers and names, which stops have a fix, that a
+large enough majority does outvote false fixes, and printing the report. The tests include generated
+days of fieldwork that are compared with what really happened, among them days of carrying fixes
+between close pins and of writing notes while waiting, and a day-long log of 840,000 readings.

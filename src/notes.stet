@@ -1,7 +1,14 @@
 // Reads the surveyor's notes, and finds the visit that each was made at.
 import unicode
+import ./criteria { Criteria }
+import ./geometry
+import ./receiver_log { Reading }
 import ./sheet
 import ./visits { Visit }
+
+// How far a `single` or `dgps` position may lie from the next better one, and still count as a
+// wait.
+const max_wander = 10_000
 
 // A note without a time names a marker that has to be measured, whether or not it was visited.
 pub data Note { line: Int, marker: Text, time: Moment? }
@@ -20,14 +27,102 @@ pub fn parse(text: Str) -> List<Note> {
   notes
 }
 
-// Returns the index of the visit that was under way. If one lies inside another, it's the inner
-// one. The nearest visit won't do, since that could give a marker the coordinates of some other
-// stop.
-pub fn Note.visit(self, visits: [Visit]) -> Int? {
+// Returns the index of the visit that was under way. If that gives the note no fix, and it was made
+// while waiting for one, it's the visit in which the wait ended. The nearest visit won't do, since
+// that could give a marker the coordinates of some other stop.
+pub fn Note.visit(self, visits: [Visit], readings: [Reading], criteria: Criteria) -> Int? {
   claim if result is some(at) {
-    0 <= at < visits.size and @time is some(time) and visits[at].start() <= time <= visits[at].end()
+    0 <= at < visits.size
+      and @time is some(time)
+      and (spans(visits[at], time) or any from in 0..readings.size {
+        any to in 0..readings.size {
+          is_wait(time, readings, from, to, criteria.max_gap)
+            and spans(visits[at], readings[to].time)
+        }
+      })
+  }
+
+  // A note that falls at a stop with a fix stays there.
+  claim every at in 0..visits.size {
+    if @time is some(time) and is_innermost(visits, at, time) and visits[at].has_fix(criteria) {
+      result == at
+    }
+  }
+
+  // A note that was made while waiting isn't left without a fix, if the wait ended at one.
+  claim every from in 0..readings.size {
+    every to in 0..readings.size {
+      every at in 0..visits.size {
+        if @time is some(time)
+            and is_in_order(readings)
+            and is_wait(time, readings, from, to, criteria.max_gap)
+            and is_innermost(visits, at, readings[to].time)
+            and visits[at].has_fix(criteria) {
+          result is some(found) and visits[found].has_fix(criteria)
+        }
+      }
+    }
   }
 
   time = try @time
+  under_way = visit_at(time, visits)
+  if under_way is some(at) and visits[at].has_fix(criteria) { return under_way }
+
+  ended = end_of_wait(time, readings, criteria.max_gap) else return under_way
+  visit_at(ended, visits) else under_way
+}
+
+// If one visit lies inside another, it's the inner one.
+fn visit_at(time: Moment, visits: [Visit]) -> Int? {
   visits.find_last_where(visit => visit.start() <= time <= visit.end())
+}
+
+// If the position was only wandering at `time`, returns when it settled nearby. The log can't tell
+// that from a short trip, so the limits decide.
+fn end_of_wait(time: Moment, readings: [Reading], max_gap: Duration) -> Moment? {
+  after = readings.partition_point(reading => reading.time <= time)
+  latest = try readings[..after].last()
+  if not (latest.status is :single | :dgps) { return none }
+
+  for next in readings[after..] {
+    if next.time - latest.time > max_gap { break }
+    if next.status is :float | :fixed {
+      (from, to) = (try latest.position, try next.position)
+      return if geometry.is_near(from.ground, to.ground, max_wander) { next.time } else { none }
+    }
+  }
+
+  none
+}
+
+// Whether `from` is the latest reading at `time`, and has only a rough position, and `to` is the
+// next better one, within `max_gap` and 10 m of it.
+spec fn is_wait(time: Moment, readings: [Reading], from: Int, to: Int, max_gap: Duration) -> Bool {
+  0 <= from < to < readings.size
+    and readings[from].time <= time < readings[from + 1].time
+    and (readings[from].status is :single | :dgps)
+    and (readings[to].status is :float | :fixed)
+    and every between in from..to { not (readings[between].status is :float | :fixed) }
+    and readings[to].time - readings[from].time <= max_gap
+    and readings[from].position is some(a)
+    and readings[to].position is some(b)
+    and geometry.is_in_circle(
+      a.ground.east - b.ground.east,
+      a.ground.north - b.ground.north,
+      10_000,
+    )
+}
+
+spec fn spans(visit: Visit, time: Moment) -> Bool { visit.start() <= time <= visit.end() }
+
+spec fn is_innermost(visits: [Visit], at: Int, time: Moment) -> Bool {
+  0 <= at < visits.size
+    and spans(visits[at], time)
+    and every later in at + 1..visits.size { not spans(visits[later], time) }
+}
+
+spec fn is_in_order(readings: [Reading]) -> Bool {
+  every later in 0..readings.size {
+    every earlier in 0..later { readings[earlier].time <= readings[later].time }
+  }
 }

@@ -27,6 +27,9 @@ test "a note belongs to the visit that was under way, and to no other" {
   day.stand(30)
   found = visits.find(spells.find(day.readings, usual), usual)
   times = [-1, 0, 45, 89, 90, 999, 1000]
-  expect times.map(second => Note { line: 2, marker: "Oak", time: at_second(second) }.visit(found))
-    == [none, 0, 1, 0, none, none, 2]
+  expect times.map(
+    second => Note { line: 2, marker: "Oak", time: at_second(second) }.visit(
+      found, day.readings, usual,
+    )
+  ) == [none, 0, 1, 0, none, none, 2]
 }

@@ -32,21 +32,30 @@ pub fn run(readings: [Reading], notes: [Note], criteria: Criteria) -> Survey {
   }
 
   found = visits.find(spells.find(readings, criteria), criteria)
-  stops = name_stops(found, notes)
+  stops = name_stops(found, notes, readings, criteria)
   names = Set.of(notes.map(note => note.marker)).keys()
   Survey {
     markers: names.map(name => assess(name, stops, criteria)),
     unnamed: stops
       .filter(stop => stop.names.is_empty() and stop.visit.spells.any(spell => spell.is_usable()))
       .map(stop => stop.visit),
-    stray_notes: notes.filter(note => note.time is not none and note.visit(found) is none),
+    stray_notes: notes.filter(
+      note => note.time is not none and note.visit(found, readings, criteria) is none
+    ),
   }
 }
 
-fn name_stops(found: [Visit], notes: [Note]) -> List<Stop> {
+fn name_stops(
+  found: [Visit],
+  notes: [Note],
+  readings: [Reading],
+  criteria: Criteria,
+) -> List<Stop> {
   var stops = found.map(visit => Stop { visit, names: [] })
   for note in notes {
-    if note.visit(found) is some(at) { stops[at].names.push_unique(note.marker) }
+    if note.visit(found, readings, criteria) is some(at) {
+      stops[at].names.push_unique(note.marker)
+    }
   }
 
   stops

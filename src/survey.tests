@@ -1,4 +1,5 @@
 import ./fieldwork { Day, at_second, usual }
+import ./receiver_log { Status }
 
 // Writes a note now, on the line after the others.
 fn note(edit notes: List<Note>, marker: Str, day: Day) {
@@ -255,4 +256,73 @@ test "a note made at any moment of a wait gets its own marker's fixes" (waits: L
   survey = run(day.readings, notes, usual)
   expect outcomes(survey) == expected
   expect survey.stray_notes.is_empty()
+}
+
+// Two fixes that agree, and then a note while the receiver gives this status from 5 m off.
+fn note_while_off(edit day: Day, status: Status) -> List<Note> {
+  var notes = List<Note>()
+  measure(edit day, [0, 0])
+  day.reset()
+  day.stand(20, status, error: 5000)
+  note(edit notes, "A", day)
+  day.stand(1, status, error: 5000)
+  notes
+}
+
+test "a wait runs for --max-gap from the note's latest reading, past losses and resets" {
+  (seconds, expected) = each((120, "A at 0"), (121, "A has 0"))
+  var day = Day {}
+  notes = note_while_off(edit day, each(Status.single, :dgps))
+  day.stand(seconds - 2, :lost)
+  day.reset()
+  day.stand(30)
+  measure(edit day, [0])
+  expect outcomes(run(day.readings, notes, usual)) == [expected]
+}
+
+test "a note whose latest reading is float or lost isn't moved" {
+  var day = Day {}, notes = List<Note>()
+  day.stand(20, :single, error: 5000)
+  note(edit notes, "A", day)
+  day.stand(1, each(Status.float, :lost), error: 5000)
+  day.stand(20, :single, error: 5000)
+  measure(edit day, [0, 0])
+  expect outcomes(run(day.readings, notes, usual)) == ["A has 0"]
+}
+
+test "a note stays where it is if the wait ends at no stop, or never ends" {
+  var day = Day {}
+  notes = note_while_off(edit day, :single)
+  if each(true, false) { day.stand(1, :float, error: 9000) }
+  survey = run(day.readings, notes, usual)
+  expect outcomes(survey) == ["A has 0"]
+  expect survey.markers[0].stops.size == 1 and survey.stray_notes.is_empty()
+}
+
+test "a note at a stop with a fix isn't moved to the next stop" {
+  var day = Day {}
+  notes = note_while_off(edit day, :single)
+  day.stand(1, :single)
+  day.east = 8000
+  measure(edit day, [0, 0])
+  expect outcomes(run(day.readings, [Note { ..notes[0], time: at_second(84) }], usual))
+    == ["A at 0"]
+}
+
+test "a wait that ends at another marker's stop gives its coordinates to neither" {
+  var day = Day {}
+  var notes = note_while_off(edit day, :single)
+  day.stand(30)
+  note(edit notes, "B", day)
+  day.stand(30)
+  expect outcomes(run(day.readings, notes, usual)) == ["A has 0", "B has 0"]
+}
+
+test "a float reading within the radius of the wandering position is part of its stop" {
+  (error, expected) = each((2000, "A has 0"), (1999, "A at 0"))
+  var day = Day {}
+  notes = note_while_off(edit day, :single)
+  day.stand(5, :float, error: error)
+  day.stand(30)
+  expect outcomes(run(day.readings, notes, usual)) == [expected]
 }

@@ -12,6 +12,11 @@ pub data Visit { spells: List<Spell> } where not spells.is_empty()
 pub fn Visit.start(self) -> Moment { @spells[0].start }
 pub fn Visit.end(self) -> Moment { @spells[@spells.size - 1].end }
 
+// A fix that was too brief to be a stay doesn't count, but a weak one does.
+pub fn Visit.has_fix(self, criteria: Criteria) -> Bool {
+  @spells.any(spell => is_fixed_stay(spell, criteria))
+}
+
 // Returns the visits in order of their starts. A stop without a fix may lie inside another visit,
 // since the log can't tell a wandering position from a short trip.
 pub fn find(spells: [Spell], criteria: Criteria) -> List<Visit> {
