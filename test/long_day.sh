@@ -42,3 +42,20 @@ code=0
 "$PROGRAM" log notes > out || code=$?
 test "$code" = 1
 grep -q 'fixes conflict' out
+
+# A whole day among 1,000 pins that are 2 m apart. Each fix is carried to the next pin and reset on
+# arrival, and the note is written while the position wanders 5 m off.
+awk "$helpers"'BEGIN {
+  step = 1
+  for (pin = 0; pin < 1000; pin++) {
+    east = pin * 2
+    print clock(now + 100) ",P" pin > "notes"
+    for (again = 0; again < 2; again++) {
+      reset(); stand("single", east - 5, 200); stand("float", east - 0.4, 50); stand("fixed", east, 150)
+    }
+    for (walked = 1; walked <= 40; walked++) row("fixed", east + walked / 20)
+  }
+}' > log
+"$PROGRAM" log notes --csv > out
+awk -F, 'NR > 1 && ($2 - (NR - 2) * 2) ^ 2 + $3 ^ 2 < 0.01 ^ 2 && $5 == 2 { right++ }
+  END { if (right != 1000) { print "only " right " pins are right"; exit 1 } }' out
