@@ -5,10 +5,10 @@
   stand for `--min-stay`. If I carry a fix 2 m, lose it, never get another there, and take my next
   one in the other direction or not at all, it looks like tipping the pole. My note there then gets
   the spot that I came from. So does a note that I write on the way, within its radius.
-- **Should a float reading be able to end a wait at the wandering position's own stop?** One that's
-  within `--radius` of the wandering position is part of that stop, which has no fix. So if `single`
-  positions stay 3.2 m off for `--min-stay`, and the next float is 0.4 m off on the same side, the
-  note stays there and I'm sent back. That's the rule as it was given.
+- **Should a wait look past a float reading that's close to the wandering position?** One within
+  `--radius` of it is part of the same stop, which has no fix, so the rule gives the marker none. If
+  `single` positions stay 3.2 m off for `--min-stay`, and the next float is 0.4 m off on the same
+  side, I'm still sent back.
 
 ## Rules that must always hold
 1. One unbroken fix counts as one measurement, however long I stand there, and even if I walk away
