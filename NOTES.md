@@ -40,7 +40,7 @@
 - The new visit reaches back to the end of the carrying only within its own radius and `--max-gap`.
   Beyond those, a note made there belongs to neither visit. After a walk that left the old visit's
   radius, the new one also takes in the last steps, within its own.
-- A visit ends after `--max-gap` without a position inside its radius.
+- A visit ends after `--max-gap` without a spell inside its radius, even during a wait.
 - A false fix from beyond the radius ends the visit, and shows as a stop without a note.
 - A stop without a note counts for no marker, and is listed only if it has a usable fix.
 - A stop with notes for two markers counts for neither, even if one of them came to it from a wait.

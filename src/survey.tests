@@ -248,8 +248,11 @@ test "a note made at any moment of a wait gets its own marker's fixes" (waits: L
     is_well_off = [-1, 1].any(side => wait.drifts.all(drift => side * drift.error > 3400))
     if wait.ends_in_float and is_well_off { day.stand(5, :float, error: 400) }
 
+    // More than --max-gap between two fixes can end the first one's visit, whatever the note says.
+    last_fixed = began - 2
+    keeps_first_fix = wait.follows_a_fix and day.seconds - last_fixed <= 120
     day.stand(30)
-    if not wait.follows_a_fix { measure(edit day, [0]) }
+    if not keeps_first_fix { measure(edit day, [0]) }
     expected.push("M{index} at {day.east}")
   }
 
@@ -323,6 +326,18 @@ test "a float reading within the radius of the wandering position is part of its
   var day = Day {}
   notes = note_while_off(edit day, :single)
   day.stand(5, :float, error: error)
+  day.stand(30)
+  expect outcomes(run(day.readings, notes, usual)) == [expected]
+}
+
+test "a wait joins the fixes on either side of it, unless they're over --max-gap apart" {
+  (seconds, expected) = each((28, "A at 0"), (29, "A has 1"))
+  var day = Day {}, notes = List<Note>()
+  measure(edit day, [0])
+  day.reset()
+  note(edit notes, "A", day)
+  for error in [-3001, -1, -3001] { day.stand(30, :single, error: error) }
+  day.stand(seconds, :single)
   day.stand(30)
   expect outcomes(run(day.readings, notes, usual)) == [expected]
 }
