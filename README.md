@@ -52,6 +52,13 @@ No log can show that two independent fixes are wrong in the same way. For a doub
 back when the satellites have moved, and ask for `--fixes 3`. Keep other stops more than 3 m from a
 marker, or lower `--radius`: unless a fix is carried between the two, they look like one stop.
 
+**A marker can be confirmed at the spot that you carried a fix from, with exit 0.** A carrying only
+shows once a fix has stood at the new spot for 10 s. If you take two fixes in an opening, carry the
+second 2 m to the pin, lose it within 10 s and get only `float` after that, it looks like tipping the
+pole, and your note at the pin gets the opening's coordinates. So does a note that you write on the
+way, within 3 m of the opening. Write your note only once a fix has stood on the pin for 10 s. If
+none does, leave its time blank, and the marker is listed for another visit.
+
 Nor can a log always tell a wandering position from a trip. If you write a note during `single` or
 `dgps` readings, get no better one there, and walk to another stop within 10 m and `--max-gap`, the
 note is taken for that stop's. Give that stop a note of its own, and it then counts for neither

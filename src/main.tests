@@ -291,3 +291,21 @@ test "a wait that ends at a stop without a fix gains none from the next stop" wi
   ]
   with_tool(() => expect_csv(readings, [(5, "Pin")], 1, ""))
 }
+
+// The second fix is carried 2 m to the pin, and stands there for `seconds`. The note comes 5 s
+// after arriving, and there's only float after that.
+fn carried_and_lost(seconds: Int) -> List<Text> {
+  two_fixes_in_an_opening() + [
+    rows("fixed", "100.500", [51]),
+    rows("fixed", "101.000", [52]),
+    rows("fixed", "101.500", [53]),
+    rows("fixed", "102.000", [54, 54 + seconds]),
+    rows("float", "102.200", [70, 80, 90]),
+  ]
+}
+
+// The first case is a wrong answer that README.md warns of, and NOTES.md has as an open question.
+test "a carrying is missed if no fix stands at its end for --min-stay" with scenarios {
+  (seconds, exit_code, accepted) = each((9, 0, "Pin,100.002,500.000,50.000,2\n"), (10, 1, ""))
+  with_tool(() => expect_csv(carried_and_lost(seconds), [(59, "Pin")], exit_code, accepted))
+}
