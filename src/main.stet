@@ -19,8 +19,8 @@ const output_lost: u8 = 3
 type Failure { exit_code: u8, message: Text }
 
 fn read<T: Owned>(file: cli.File, parse: fn(Str) -> T fails sheet.Invalid) -> T {
-  text = io.read_text(file.path()) catch e { fail Failure { exit_code: bad_input, message: "{e}" } }
-  parse(text) catch e {
+  bytes = io.read(file.path()) catch e { fail Failure { exit_code: bad_input, message: "{e}" } }
+  parse(sheet.decode(bytes)) catch e {
     fail Failure { exit_code: bad_input, message: "{file.text()}:{e.line}: {e.message}" }
   }
 }

@@ -167,6 +167,28 @@ test "a damaged log is reported on or refused, and never crashes" (position: u16
     result = run_command("log notes")
     expect result.exit_code <= 2
     expect (result.exit_code == 2) == result.stdout.is_empty()
+    if result.exit_code == 2 { expect result.stderr.starts_with("standover: log:") }
+  })
+}
+
+test "a byte that no cell can hold is refused with its line, wherever it falls" with scenarios {
+  byte: u8 = each(0xff, '"')
+  with_tool(() => {
+    for at in 0..log.size {
+      var damaged = copy log.bytes
+      damaged[at] = byte
+      write_file("log", damaged)
+      result = run_command("log notes")
+      expect result.exit_code == 2 and result.stdout == ""
+      expect result.stderr.starts_with("standover: log:{log[..at].count("\n") + 1}: ")
+    }
+  })
+}
+
+test "notes that were saved as Latin-1 are refused with their line" with scenarios {
+  with_tool(() => {
+    write_file("notes", concat([note_a, ",M", [0xe4], "nty\n"]))
+    expect run_command("log notes") == refusal("notes:3: this isn't UTF-8 text")
   })
 }
 

@@ -4,6 +4,14 @@ import time
 
 pub data Invalid { line: Int, message: Text }
 
+pub fn decode(bytes: [u8]) -> Str {
+  if bytes.utf8() is some(text) { return text }
+
+  at = bytes.split('\n').list().find_where(line => line.utf8() is none)
+    else panic("lines of UTF-8 join up as UTF-8")
+  fail Invalid { line: at + 1, message: "this isn't UTF-8 text" }
+}
+
 // Reads the header, which needs every column in `required`.
 pub fn open(text: Str, required: [Text]) -> csv.Reader {
   var rows = csv.named_reader(text, ',') catch e { fail malformed(e) }
