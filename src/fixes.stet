@@ -1,5 +1,5 @@
 // Divides the log wherever the receiver solved its position afresh.
-import ./receiver_log { Reading }
+import ./receiver_log { Reading, is_in_order }
 
 // Whether the reading at `at` is a reset, or ends a run without a fix that lasted `min_loss`.
 pub spec fn is_fresh_start(readings: [Reading], at: Int, min_loss: Duration) -> Bool {
@@ -8,6 +8,11 @@ pub spec fn is_fresh_start(readings: [Reading], at: Int, min_loss: Duration) -> 
       readings[at].time - readings[from].time >= min_loss
         and every between in from..=at { readings[between].status is not :fixed }
     })
+}
+
+// Whether the log shows a fresh start between these two readings.
+pub spec fn is_broken(readings: [Reading], from: Int, to: Int, min_loss: Duration) -> Bool {
+  any at in from..to { is_fresh_start(readings, at, min_loss) }
 }
 
 // Gives each reading the number of the latest fix, counting from 1. Readings before the first
@@ -19,7 +24,19 @@ pub fn number(readings: [Reading], min_loss: Duration) -> List<Int> {
   claim every later in 0..readings.size {
     every earlier in 0..later {
       if readings[earlier].status is :fixed and result[earlier] != result[later] {
-        any at in earlier..later { is_fresh_start(readings, at, min_loss) }
+        is_broken(readings, earlier, later, min_loss)
+      }
+    }
+  }
+
+  // After a fresh start, the next fixed reading has a new number.
+  claim every later in 0..readings.size {
+    every earlier in 0..later {
+      if is_in_order(readings)
+          and readings[later].status is :fixed
+          and is_broken(readings, earlier, later, min_loss)
+          and readings[earlier].status is :fixed {
+        result[earlier] < result[later]
       }
     }
   }
@@ -28,6 +45,16 @@ pub fn number(readings: [Reading], min_loss: Duration) -> List<Int> {
   for at, reading in readings {
     invariant numbers.size == at and 0 <= lost_from <= at
     invariant every between in lost_from..at { readings[between].status is not :fixed }
+    invariant lost_from == 0 or readings[lost_from - 1].status is :fixed
+    invariant every earlier in 0..at { numbers[earlier] <= current }
+    invariant every start in 0..at {
+      every earlier in 0..=start {
+        if is_in_order(readings) and is_fresh_start(readings, start, min_loss) {
+          is_fresh or numbers[earlier] < current
+        }
+      }
+    }
+
     invariant every earlier in 0..at {
       if readings[earlier].status is :fixed and (is_fresh or numbers[earlier] != current) {
         any start in earlier..at { is_fresh_start(readings, start, min_loss) }

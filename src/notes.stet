@@ -2,7 +2,7 @@
 import unicode
 import ./criteria { Criteria }
 import ./geometry
-import ./receiver_log { Reading }
+import ./receiver_log { Reading, is_in_order }
 import ./sheet
 import ./visits { Visit }
 
@@ -119,10 +119,4 @@ spec fn is_innermost(visits: [Visit], at: Int, time: Moment) -> Bool {
   0 <= at < visits.size
     and spans(visits[at], time)
     and every later in at + 1..visits.size { not spans(visits[later], time) }
-}
-
-spec fn is_in_order(readings: [Reading]) -> Bool {
-  every later in 0..readings.size {
-    every earlier in 0..later { readings[earlier].time <= readings[later].time }
-  }
 }

@@ -14,7 +14,14 @@ pub data Position { ground: Point, pole: Length }
 
 pub data Reading { time: Moment, status: Status, position: Position?, signal: Signal = Signal {} }
 
-pub data ReceiverLog { frame: Frame, readings: List<Reading> }
+pub type ReceiverLog { pub readonly frame: Frame, pub readonly readings: List<Reading> }
+  claim is_in_order(@readings)
+
+pub spec fn is_in_order(readings: [Reading]) -> Bool {
+  every later in 0..readings.size {
+    every earlier in 0..later { readings[earlier].time <= readings[later].time }
+  }
+}
 
 fn Status.has_position(self) -> Bool { not (self is :lost | :reset) }
 
@@ -26,6 +33,8 @@ pub fn parse(text: Str) -> ReceiverLog {
   var readings = List<Reading>(), pole: Length? = none
   var row = sheet.open(text, log_frame.columns() + ["pole"])
   while sheet.next(edit row) {
+    invariant is_in_order(readings)
+
     time = sheet.moment(row) else fail sheet.invalid(row, "time is blank")
 
     // A stretch of log that was pasted in twice would otherwise pass for independent fixes.
