@@ -18,7 +18,7 @@ pub spec fn is_broken(readings: [Reading], from: Int, to: Int, min_loss: Duratio
 // Gives each reading the number of the latest fix, counting from 1. Readings before the first
 // fix get 0.
 pub fn number(readings: [Reading], min_loss: Duration) -> List<Int> {
-  claim result.size == readings.size
+  claim result.size == readings.size and result.is_sorted()
 
   // A fixed reading keeps its number until the log shows a fresh start.
   claim every later in 0..readings.size {

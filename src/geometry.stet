@@ -81,6 +81,9 @@ pub fn mean(points: [Point]) -> Point {
 // Takes the lower of two middle values, since the value between them was never observed.
 pub fn median(points: [Point]) -> Point {
   require not points.is_empty()
+  claim any point in points { point.east == result.east }
+  claim any point in points { point.north == result.north }
+  claim any point in points { point.height == result.height }
 
   middle = (points.size - 1) / 2
   Point {

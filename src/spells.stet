@@ -1,14 +1,18 @@
 // Cuts the log into spells, in each of which the position, the fix and the pole stay the same.
 import ./fixes
 import ./geometry { Length, Point, Tolerance }
-import ./receiver_log { Position, Reading, Signal }
+import ./receiver_log { Position, Reading, Signal, is_in_order }
 import ./criteria { Criteria }
+
+part proofs/runs
 
 // Why a spell can't be a measurement.
 pub type Defect = not_fixed | too_short | weak_signal
 
 // A walk is a series of very short spells. If a spell is :not_fixed, `fix` is the one before it.
 pub data Spell {
+  first: Size,  // This and `last` are indexes of the log's readings.
+  last: Size,
   start: Moment,
   end: Moment,
   readings: Size,
@@ -22,18 +26,104 @@ pub fn Spell.duration(self) -> Duration { @end - @start }
 pub fn Spell.is_usable(self) -> Bool { @defect is none }
 pub fn Spell.is_fixed(self) -> Bool { @defect != :not_fixed }
 
+// Whether the spell is a true account of its stretch of the log.
+pub spec fn is_logged(spell: Spell, readings: [Reading], min_stay: Duration) -> Bool {
+  spell.first <= spell.last < readings.size
+    and spell.start == readings[spell.first].time
+    and spell.end == readings[spell.last].time
+    and every at in spell.first..=spell.last {
+      readings[at].position is none or (readings[at].status is :fixed) == spell.is_fixed()
+    }
+    and (not spell.is_usable() or spell.end - spell.start >= min_stay)
+    and is_observed(spell.point, readings, spell.first, spell.last)
+}
+
+// Whether each of the point's coordinates is that of one of these readings.
+spec fn is_observed(point: Point, readings: [Reading], first: Size, last: Size) -> Bool {
+  last < readings.size
+    and any at in first..=last { readings[at].position?.ground.east == point.east }
+    and any at in first..=last { readings[at].position?.ground.north == point.north }
+    and any at in first..=last { readings[at].position?.ground.height == point.height }
+}
+
+// Whether each spell comes after those before it, and shares no reading with them.
+pub spec fn are_in_order(spells: [Spell]) -> Bool {
+  every spell in spells { spell.first <= spell.last } and every later in 0..spells.size {
+    every earlier in 0..later { spells[earlier].last < spells[later].first }
+  }
+}
+
 // A reading that has a position.
-data Sample { time: Moment, fix: Int, is_fixed: Bool, is_strong: Bool, position: Position }
+data Sample {
+  at: Size,
+  time: Moment,
+  fix: Int,
+  is_fixed: Bool,
+  is_strong: Bool,
+  position: Position,
+}
 
 // A spell that's still growing. The sums give its centre so far.
 type Run { samples: List<Sample> = [], east: Int = 0, north: Int = 0, height: Int = 0 }
 
 pub fn find(readings: [Reading], criteria: Criteria) -> List<Spell> {
-  numbers = fixes.number(readings, criteria.min_loss)
+  proved require is_in_order(readings)
+  claim are_in_order(result)
+  claim every spell in result { is_logged(spell, readings, criteria.min_stay) }
+
+  // No position is left out.
+  claim every at, reading in readings {
+    reading.position is none or any spell in result { spell.first <= at <= spell.last }
+  }
+
+  // Two fixed spells have different numbers only if the log shows a fresh start between them.
+  claim every a in result {
+    every b in result {
+      if a.is_fixed() and a.last < b.first and a.fix != b.fix {
+        fixes.is_broken(readings, a.last, b.first, criteria.min_loss)
+      }
+    }
+  }
+
+  // And one number never reaches across a fresh start, within a spell or from one to another.
+  claim every a in result {
+    every b in result {
+      if a.is_fixed() and b.is_fixed() and a.fix == b.fix {
+        not fixes.is_broken(readings, a.first, b.last, criteria.min_loss)
+      }
+    }
+  }
+
+  cut(readings, fixes.number(readings, criteria.min_loss), criteria)
+}
+
+fn cut(readings: [Reading], numbers: [Int], criteria: Criteria) -> List<Spell> {
+  require numbers.size == readings.size
+  proved require is_in_order(readings) and numbers.is_sorted()
+  claim are_in_order(result)
+  claim every spell in result { is_logged(spell, readings, criteria.min_stay) }
+  claim every spell in result { has_ends(spell, readings, numbers) }
+  claim every at, reading in readings {
+    reading.position is none or any spell in result { spell.first <= at <= spell.last }
+  }
+
   var spells = List<Spell>(), run = Run {}
   for at, reading in readings {
+    invariant are_in_order(spells)
+    invariant every spell in spells { is_logged(spell, readings, criteria.min_stay) }
+    invariant every spell in spells { has_ends(spell, readings, numbers) }
+    invariant is_run(run.samples, readings, numbers, at)
+    invariant every spell in spells { run.samples.size > 0 and spell.last < run.samples[0].at }
+    invariant every done in 0..at {
+      readings[done].position is none
+        or (run.samples.size > 0
+          and run.samples[0].at <= done <= run.samples[run.samples.size - 1].at)
+        or any spell in spells { spell.first <= done <= spell.last }
+    }
+
     position = reading.position else continue
     sample = Sample {
+      at,
       time: reading.time,
       fix: numbers[at],
       is_fixed: reading.status is :fixed,
@@ -86,6 +176,10 @@ fn Run.is_ended_by(self, next: Sample, criteria: Criteria) -> Bool {
 }
 
 fn Run.spell(self, criteria: Criteria) -> Spell {
+  claim any each in @samples { each.position.ground.east == result.point.east }
+  claim any each in @samples { each.position.ground.north == result.point.north }
+  claim any each in @samples { each.position.ground.height == result.point.height }
+
   first = @samples[0]
   last = @samples[@samples.size - 1]
   strong = @samples.filter(each => each.is_strong)
@@ -102,6 +196,8 @@ fn Run.spell(self, criteria: Criteria) -> Spell {
 
   used = if is_weak { @samples[..] } else { strong[..] }
   Spell {
+    first: first.at,
+    last: last.at,
     start: first.time,
     end: last.time,
     readings: @samples.size,

@@ -3,7 +3,7 @@ import ./consensus { Measurement, Verdict }
 import ./criteria { Criteria }
 import ./measurements
 import ./notes { Note }
-import ./receiver_log { Reading }
+import ./receiver_log { Reading, is_in_order }
 import ./spells { Spell }
 import ./visits { Visit }
 
@@ -27,6 +27,7 @@ pub fn Stop.is_shared(self) -> Bool { @names.size > 1 }
 pub fn Marker.is_confirmed(self) -> Bool { @verdict is :confirmed(_, _) }
 
 pub fn run(readings: [Reading], notes: [Note], criteria: Criteria) -> Survey {
+  proved require is_in_order(readings)
   claim every note in notes {
     any marker in result.markers { marker.name == note.marker }
   }

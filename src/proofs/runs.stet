@@ -1,0 +1,38 @@
+// What stays true of the spells, and of the one that's growing, as the log is cut up.
+part of spells
+
+// Whether both ends of the spell are readings of its kind, with its fix's number.
+spec fn has_ends(spell: Spell, readings: [Reading], numbers: [Int]) -> Bool {
+  spell.first <= spell.last < readings.size
+    and numbers.size == readings.size
+    and (readings[spell.first].status is :fixed) == spell.is_fixed()
+    and (readings[spell.last].status is :fixed) == spell.is_fixed()
+    and numbers[spell.first] == spell.fix
+    and numbers[spell.last] == spell.fix
+}
+
+spec fn is_sample(sample: Sample, readings: [Reading], numbers: [Int]) -> Bool {
+  sample.at < readings.size
+    and numbers.size == readings.size
+    and sample.time == readings[sample.at].time
+    and sample.fix == numbers[sample.at]
+    and sample.is_fixed == (readings[sample.at].status is :fixed)
+    and readings[sample.at].position == sample.position
+}
+
+// Whether the samples, and all other positions from the first of them up to `end`, are alike.
+spec fn is_run(samples: [Sample], readings: [Reading], numbers: [Int], end: Int) -> Bool {
+  if samples.size == 0 { return true }
+
+  (first, last) = (samples[0], samples[samples.size - 1])
+  last.at < end <= readings.size
+    and every sample in samples {
+      is_sample(sample, readings, numbers)
+        and first.at <= sample.at <= last.at
+        and sample.fix == first.fix
+        and sample.is_fixed == first.is_fixed
+    }
+    and every at in first.at..end {
+      readings[at].position is none or (readings[at].status is :fixed) == first.is_fixed
+    }
+}
