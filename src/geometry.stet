@@ -20,6 +20,8 @@ fn squared_distance(a: Point, b: Point) -> i128 {
 }
 
 pub fn is_near(a: Point, b: Point, radius: Length) -> Bool {
+  claim result == are_near(a, b, radius)
+
   squared_distance(a, b) <= i128(radius) * i128(radius)
 }
 
@@ -36,6 +38,10 @@ pub fn agree(a: Point, b: Point, tolerance: Tolerance) -> Bool {
 
 pub spec fn is_in_circle(east: Int, north: Int, radius: Int) -> Bool {
   east * east + north * north <= radius * radius
+}
+
+pub spec fn are_near(a: Point, b: Point, radius: Int) -> Bool {
+  is_in_circle(a.east - b.east, a.north - b.north, radius)
 }
 
 pub spec fn are_within(a: Point, b: Point, tolerance: Tolerance) -> Bool {

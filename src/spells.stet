@@ -48,9 +48,15 @@ spec fn is_observed(point: Point, readings: [Reading], first: Size, last: Size) 
 
 // Whether each spell comes after those before it, and shares no reading with them.
 pub spec fn are_in_order(spells: [Spell]) -> Bool {
-  every spell in spells { spell.first <= spell.last } and every later in 0..spells.size {
-    every earlier in 0..later { spells[earlier].last < spells[later].first }
+  every later, spell in spells {
+    spell.first <= spell.last
+      and spell.start <= spell.end
+      and every earlier in 0..later { precedes(spells[earlier], spell) }
   }
+}
+
+pub spec fn precedes(a: Spell, b: Spell) -> Bool {
+  a.last < b.first and a.end <= b.start and a.fix <= b.fix
 }
 
 // A reading that has a position.

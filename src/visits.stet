@@ -3,8 +3,10 @@
 // When the receiver solves afresh, its position can leap though the pole stays put, so a visit
 // takes in everything within a radius. But movement under one unbroken fix is real, however small.
 import ./criteria { Criteria }
-import ./geometry { Point }
-import ./spells { Spell }
+import ./geometry { Point, are_near }
+import ./spells { Spell, are_in_order, precedes }
+
+part proofs/gathering
 
 // The spells are in order of time.
 pub data Visit { spells: List<Spell> } where not spells.is_empty()
@@ -17,28 +19,116 @@ pub fn Visit.has_fix(self, criteria: Criteria) -> Bool {
   @spells.any(spell => is_fixed_stay(spell, criteria))
 }
 
+// Whether the visit has just the log's own spells, in order, all within the radius of one stay. It
+// passes over no fixed stay, so stops with a fix never overlap.
+pub spec fn is_one_stop(visit: Visit, spells: [Spell], criteria: Criteria) -> Bool {
+  are_in_order(visit.spells)
+    and every spell in visit.spells { spells.has(spell) }
+    and any centre in visit.spells {
+      is_stay(centre, criteria)
+        and every spell in visit.spells { are_near(centre.point, spell.point, criteria.radius) }
+    }
+    and every spell in spells {
+      if is_fixed_stay(spell, criteria) and reaches_over(visit, spell) { visit.spells.has(spell) }
+    }
+}
+
+pub spec fn reaches_over(visit: Visit, spell: Spell) -> Bool {
+  visit.spells[0].first <= spell.first <= visit.spells[visit.spells.size - 1].first
+}
+
+// Whether no spell is in two of the visits.
+pub spec fn are_apart(visits: [Visit]) -> Bool {
+  every a in 0..visits.size {
+    every b in 0..visits.size {
+      a == b or every spell in visits[a].spells { not visits[b].spells.has(spell) }
+    }
+  }
+}
+
 // Returns the visits in order of their starts. A stop without a fix may lie inside another visit,
 // since the log can't tell a wandering position from a short trip.
 pub fn find(spells: [Spell], criteria: Criteria) -> List<Visit> {
+  proved require are_in_order(spells)
+  claim every visit in result { is_one_stop(visit, spells, criteria) }
+  claim are_apart(result)
+  claim every spell in spells {
+    if is_stay(spell, criteria) {
+      any visit in result { visit.spells.has(spell) }
+    }
+  }
+
+  claim every at in 1..result.size { result[at - 1].start() <= result[at].start() }
+
   var is_taken = List.filled(spells.size, false), visits = List<Visit>()
   carried_to = carrying_ends(spells, criteria)
 
   // Fixed spells go first, so that a position without a fix can't divide a visit.
-  for wants_fixed in [true, false] {
+  for pass, wants_fixed in [true, false] {
+    invariant is_record_of(is_taken, visits, spells) and are_apart(visits)
+    invariant every visit in visits { is_one_stop(visit, spells, criteria) }
+    invariant every at, spell in spells {
+      if is_stay(spell, criteria) and pass > (if spell.is_fixed() { 0 } else { 1 }) { is_taken[at] }
+    }
+
     for seed, spell in spells {
+      invariant is_record_of(is_taken, visits, spells) and are_apart(visits)
+      invariant every visit in visits { is_one_stop(visit, spells, criteria) }
+      invariant every at, other in spells {
+        if is_stay(other, criteria)
+            and (if other.is_fixed() == wants_fixed { at < seed } else { other.is_fixed() }) {
+          is_taken[at]
+        }
+      }
+
       if is_taken[seed] or spell.is_fixed() != wants_fixed or not is_stay(spell, criteria) {
         continue
       }
 
-      members = arrival(spells, seed, is_taken, criteria)
-        + [seed]
-        + remainder(spells, seed, is_taken, carried_to, criteria)
-      for at in members { is_taken[at] = true }
-      visits.push(Visit { spells: members.map(at => spells[at]) })
+      visits.push(take_visit(spells, seed, edit is_taken, carried_to, criteria))
     }
   }
 
   visits.sorted_by(visit => visit.start())
+}
+
+// Gathers the visit around `seed`, and marks its spells as taken.
+fn take_visit(
+  spells: [Spell],
+  seed: Int,
+  edit is_taken: List<Bool>,
+  carried_to: Set<Int>,
+  criteria: Criteria,
+) -> Visit {
+  proved require are_in_order(spells) and is_taken.size == spells.size
+  proved require 0 <= seed < spells.size and not is_taken[seed] and is_stay(spells[seed], criteria)
+  proved require every at in 0..seed {
+    if is_fixed_stay(spells[at], criteria) { is_taken[at] }
+  }
+
+  claim is_one_stop(result, spells, criteria)
+  claim is_taken.size == spells.size and is_taken[seed]
+  claim every at, spell in spells {
+    if result.spells.has(spell) {
+      is_taken[at] and not (old is_taken)[at]
+    } else {
+      is_taken[at] == (old is_taken)[at]
+    }
+  }
+
+  members = arrival(spells, seed, is_taken, criteria)
+    + [seed]
+    + remainder(spells, seed, is_taken, carried_to, criteria)
+  for done, at in members {
+    invariant is_taken.size == spells.size
+    invariant every other in 0..spells.size {
+      is_taken[other] == ((old is_taken)[other] or members[..done].has(other))
+    }
+
+    is_taken[at] = true
+  }
+
+  Visit { spells: members.map(at => spells[at]) }
 }
 
 fn is_stay(spell: Spell, criteria: Criteria) -> Bool { spell.duration() >= criteria.min_stay }
@@ -49,8 +139,26 @@ fn is_fixed_stay(spell: Spell, criteria: Criteria) -> Bool {
 
 // The indexes of the spells before `seed` that belong to its visit.
 fn arrival(spells: [Spell], seed: Int, is_taken: [Bool], criteria: Criteria) -> List<Int> {
+  proved require 0 <= seed < spells.size and is_taken.size == spells.size
+  claim is_rising(result)
+  claim every member in result {
+    0 <= member < seed
+      and are_near(spells[seed].point, spells[member].point, criteria.radius)
+      and every at in member..seed { not is_taken[at] }
+  }
+
   var members = List<Int>(), first_seen = spells[seed].start
   for at in reverse 0..seed {
+    invariant every later in 0..members.size {
+      every earlier in 0..later { members[earlier] > members[later] }
+    }
+
+    invariant every member in members {
+      at <= member < seed and are_near(spells[seed].point, spells[member].point, criteria.radius)
+    }
+
+    invariant every passed in at..seed { not is_taken[passed] }
+
     if is_taken[at] or first_seen - spells[at].end > criteria.max_gap { break }
     if not geometry.is_near(spells[seed].point, spells[at].point, criteria.radius) { continue }
     members.push(at)
@@ -68,8 +176,27 @@ fn remainder(
   carried_to: Set<Int>,
   criteria: Criteria,
 ) -> List<Int> {
+  proved require 0 <= seed < spells.size and is_taken.size == spells.size
+  claim is_rising(result)
+  claim every member in result {
+    seed < member < spells.size
+      and are_near(spells[seed].point, spells[member].point, criteria.radius)
+      and every at in seed + 1..=member {
+        not is_taken[at] and (result.has(at) or not is_fixed_stay(spells[at], criteria))
+      }
+  }
+
   var members = List<Int>(), last_seen = spells[seed].end
   for at in seed + 1..spells.size {
+    invariant is_rising(members)
+    invariant every member in members {
+      seed < member < at and are_near(spells[seed].point, spells[member].point, criteria.radius)
+    }
+
+    invariant every passed in seed + 1..at {
+      not is_taken[passed] and (members.has(passed) or not is_fixed_stay(spells[passed], criteria))
+    }
+
     spell = spells[at]
     if is_taken[at] or carried_to.has(at) or spell.start - last_seen > criteria.max_gap { break }
 
