@@ -25,6 +25,9 @@ pub data Spell {
 pub fn Spell.duration(self) -> Duration { @end - @start }
 pub fn Spell.is_usable(self) -> Bool { @defect is none }
 pub fn Spell.is_fixed(self) -> Bool { @defect != :not_fixed }
+pub fn Spell.is_stay(self, criteria: Criteria) -> Bool { @duration() >= criteria.min_stay }
+
+pub fn Spell.is_fixed_stay(self, criteria: Criteria) -> Bool { @is_fixed() and @is_stay(criteria) }
 
 // Whether the spell is a true account of its stretch of the log.
 pub spec fn is_logged(spell: Spell, readings: [Reading], min_stay: Duration) -> Bool {

@@ -2,9 +2,10 @@
 //
 // When the receiver solves afresh, its position can leap though the pole stays put, so a visit
 // takes in everything within a radius. But movement under one unbroken fix is real, however small.
+import ./carrying
 import ./criteria { Criteria }
-import ./geometry { Point, are_near }
-import ./spells { Spell, are_in_order, precedes }
+import ./geometry { are_near }
+import ./spells { Spell, are_in_order }
 
 part proofs/gathering
 
@@ -16,7 +17,7 @@ pub fn Visit.end(self) -> Moment { @spells[@spells.size - 1].end }
 
 // A fix that was too brief to be a stay doesn't count, but a weak one does.
 pub fn Visit.has_fix(self, criteria: Criteria) -> Bool {
-  @spells.any(spell => is_fixed_stay(spell, criteria))
+  @spells.any(spell => spell.is_fixed_stay(criteria))
 }
 
 // Whether the visit has just the log's own spells, in order, all within the radius of one stay. It
@@ -25,11 +26,11 @@ pub spec fn is_one_stop(visit: Visit, spells: [Spell], criteria: Criteria) -> Bo
   are_in_order(visit.spells)
     and every spell in visit.spells { spells.has(spell) }
     and any centre in visit.spells {
-      is_stay(centre, criteria)
+      centre.is_stay(criteria)
         and every spell in visit.spells { are_near(centre.point, spell.point, criteria.radius) }
     }
     and every spell in spells {
-      if is_fixed_stay(spell, criteria) and reaches_over(visit, spell) { visit.spells.has(spell) }
+      if spell.is_fixed_stay(criteria) and reaches_over(visit, spell) { visit.spells.has(spell) }
     }
 }
 
@@ -53,7 +54,7 @@ pub fn find(spells: [Spell], criteria: Criteria) -> List<Visit> {
   claim every visit in result { is_one_stop(visit, spells, criteria) }
   claim are_apart(result)
   claim every spell in spells {
-    if is_stay(spell, criteria) {
+    if spell.is_stay(criteria) {
       any visit in result { visit.spells.has(spell) }
     }
   }
@@ -61,27 +62,27 @@ pub fn find(spells: [Spell], criteria: Criteria) -> List<Visit> {
   claim every at in 1..result.size { result[at - 1].start() <= result[at].start() }
 
   var is_taken = List.filled(spells.size, false), visits = List<Visit>()
-  carried_to = carrying_ends(spells, criteria)
+  carried_to = carrying.ends(spells, criteria)
 
   // Fixed spells go first, so that a position without a fix can't divide a visit.
   for pass, wants_fixed in [true, false] {
     invariant is_record_of(is_taken, visits, spells) and are_apart(visits)
     invariant every visit in visits { is_one_stop(visit, spells, criteria) }
     invariant every at, spell in spells {
-      if is_stay(spell, criteria) and pass > (if spell.is_fixed() { 0 } else { 1 }) { is_taken[at] }
+      if spell.is_stay(criteria) and pass > (if spell.is_fixed() { 0 } else { 1 }) { is_taken[at] }
     }
 
     for seed, spell in spells {
       invariant is_record_of(is_taken, visits, spells) and are_apart(visits)
       invariant every visit in visits { is_one_stop(visit, spells, criteria) }
       invariant every at, other in spells {
-        if is_stay(other, criteria)
+        if other.is_stay(criteria)
             and (if other.is_fixed() == wants_fixed { at < seed } else { other.is_fixed() }) {
           is_taken[at]
         }
       }
 
-      if is_taken[seed] or spell.is_fixed() != wants_fixed or not is_stay(spell, criteria) {
+      if is_taken[seed] or spell.is_fixed() != wants_fixed or not spell.is_stay(criteria) {
         continue
       }
 
@@ -101,9 +102,9 @@ fn take_visit(
   criteria: Criteria,
 ) -> Visit {
   proved require are_in_order(spells) and is_taken.size == spells.size
-  proved require 0 <= seed < spells.size and not is_taken[seed] and is_stay(spells[seed], criteria)
+  proved require 0 <= seed < spells.size and not is_taken[seed] and spells[seed].is_stay(criteria)
   proved require every at in 0..seed {
-    if is_fixed_stay(spells[at], criteria) { is_taken[at] }
+    if spells[at].is_fixed_stay(criteria) { is_taken[at] }
   }
 
   claim is_one_stop(result, spells, criteria)
@@ -129,12 +130,6 @@ fn take_visit(
   }
 
   Visit { spells: members.map(at => spells[at]) }
-}
-
-fn is_stay(spell: Spell, criteria: Criteria) -> Bool { spell.duration() >= criteria.min_stay }
-
-fn is_fixed_stay(spell: Spell, criteria: Criteria) -> Bool {
-  spell.is_fixed() and is_stay(spell, criteria)
 }
 
 // The indexes of the spells before `seed` that belong to its visit.
@@ -182,7 +177,7 @@ fn remainder(
     seed < member < spells.size
       and are_near(spells[seed].point, spells[member].point, criteria.radius)
       and every at in seed + 1..=member {
-        not is_taken[at] and (result.has(at) or not is_fixed_stay(spells[at], criteria))
+        not is_taken[at] and (result.has(at) or not spells[at].is_fixed_stay(criteria))
       }
   }
 
@@ -194,7 +189,7 @@ fn remainder(
     }
 
     invariant every passed in seed + 1..at {
-      not is_taken[passed] and (members.has(passed) or not is_fixed_stay(spells[passed], criteria))
+      not is_taken[passed] and (members.has(passed) or not spells[passed].is_fixed_stay(criteria))
     }
 
     spell = spells[at]
@@ -203,64 +198,10 @@ fn remainder(
     if geometry.is_near(spells[seed].point, spell.point, criteria.radius) {
       members.push(at)
       last_seen = spell.end
-    } else if is_fixed_stay(spell, criteria) {
+    } else if spell.is_fixed_stay(criteria) {
       break
     }
   }
 
   members
-}
-
-// The indexes of the spells at which a carried fix reached a new spot.
-fn carrying_ends(spells: [Spell], criteria: Criteria) -> Set<Int> {
-  var ends = Set<Int>(), last_stay: Int? = none
-  for at, spell in spells {
-    if not is_fixed_stay(spell, criteria) { continue }
-    if last_stay is some(from) and carrying_end(spells[from..=at], criteria) is some(offset) {
-      ends.add(from + offset)
-    }
-
-    last_stay = at
-  }
-
-  ends
-}
-
-// `path` runs from one fixed stay to the next. If a fix was carried from the first towards the
-// second, this returns the index of the spell at which it came to rest.
-fn carrying_end(path: [Spell], criteria: Criteria) -> Int? {
-  (from, to) = (path[0], path[path.size - 1])
-  var fixed = List<Int>(), found: Int? = none
-  for at, spell in path {
-    if spell.is_fixed() { fixed.push(at) }
-  }
-
-  for track in fixed.chunks_by(at => path[at].fix) {
-    points = track.map(at => path[at].point)
-    (began, ended) = (points[0], points[points.size - 1])
-    is_carried = is_followed(points, from.fix == to.fix, criteria)
-      and not geometry.is_near(from.point, ended, criteria.steady)
-      and geometry.is_nearer(from.point, began, than: ended)
-    if not is_carried or not geometry.is_nearer(to.point, ended, than: from.point) { continue }
-
-    // Of several carryings, the first ends the visit, unless a later one set out from it again.
-    if found is none or geometry.is_nearer(began, from.point, than: to.point) {
-      last_step = points.find_last_where(
-        point => not geometry.is_near(ended, point, criteria.steady)
-      ) else panic("a carried fix has been somewhere else")
-      found = track[last_step + 1]
-    }
-  }
-
-  found
-}
-
-// Whether one fix, which was at these points in turn, has readings along the way. A leap without
-// any may be the receiver changing its mind. A flicker also cuts a fix into spells, so unless the
-// fix stood at both ends, one of them has to be clear of both.
-fn is_followed(points: [Point], stood_at_both_ends: Bool, criteria: Criteria) -> Bool {
-  if stood_at_both_ends { return points.size > 2 }
-
-  ends = [points[0], points[points.size - 1]]
-  points.any(point => not ends.any(end => geometry.is_near(end, point, criteria.steady)))
 }
