@@ -27,6 +27,8 @@ pub fn is_near(a: Point, b: Point, radius: Length) -> Bool {
 
 // Whether `point` is nearer to `to` than to `than`, horizontally. A tie isn't nearer.
 pub fn is_nearer(point: Point, to: Point, than: Point) -> Bool {
+  claim result == lies_nearer(point, to, than)
+
   squared_distance(point, to) < squared_distance(point, than)
 }
 
@@ -42,6 +44,12 @@ pub spec fn is_in_circle(east: Int, north: Int, radius: Int) -> Bool {
 
 pub spec fn are_near(a: Point, b: Point, radius: Int) -> Bool {
   is_in_circle(a.east - b.east, a.north - b.north, radius)
+}
+
+pub spec fn lies_nearer(point: Point, to: Point, than: Point) -> Bool {
+  (east, north) = (point.east - to.east, point.north - to.north)
+  (other_east, other_north) = (point.east - than.east, point.north - than.north)
+  east * east + north * north < other_east * other_east + other_north * other_north
 }
 
 pub spec fn are_within(a: Point, b: Point, tolerance: Tolerance) -> Bool {
