@@ -2,7 +2,7 @@
 //
 // When the receiver solves afresh, its position can leap though the pole stays put, so a visit
 // takes in everything within a radius. But movement under one unbroken fix is real, however small.
-import ./carrying
+import ./carrying { are_successive, is_carried }
 import ./criteria { Criteria }
 import ./geometry { are_near }
 import ./spells { Spell, are_in_order }
@@ -38,6 +38,29 @@ pub spec fn reaches_over(visit: Visit, spell: Spell) -> Bool {
   visit.spells[0].first <= spell.first <= visit.spells[visit.spells.size - 1].first
 }
 
+// Whether the visit ends where a fix was carried to a new spot. If none was, it has to go on to the
+// next fixed stay, provided that this comes within `max_gap`, and within the radius of the others.
+pub spec fn follows_the_pole(visit: Visit, spells: [Spell], criteria: Criteria) -> Bool {
+  every to in 0..spells.size {
+    every from in 0..to {
+      if are_successive(spells, from, to, criteria) and visit.spells.has(spells[from]) {
+        if is_carried(spells, from, to, criteria) {
+          not visit.spells.has(spells[to])
+        } else if spells[to].start - spells[from].end <= criteria.max_gap
+            and is_near_fixes(spells[to], visit, criteria) {
+          visit.spells.has(spells[to])
+        }
+      }
+    }
+  }
+}
+
+spec fn is_near_fixes(next: Spell, visit: Visit, criteria: Criteria) -> Bool {
+  every spell in visit.spells {
+    if spell.is_fixed_stay(criteria) { are_near(spell.point, next.point, criteria.radius) }
+  }
+}
+
 // Whether no spell is in two of the visits.
 pub spec fn are_apart(visits: [Visit]) -> Bool {
   every a in 0..visits.size {
@@ -52,6 +75,7 @@ pub spec fn are_apart(visits: [Visit]) -> Bool {
 pub fn find(spells: [Spell], criteria: Criteria) -> List<Visit> {
   proved require are_in_order(spells)
   claim every visit in result { is_one_stop(visit, spells, criteria) }
+  claim every visit in result { follows_the_pole(visit, spells, criteria) }
   claim are_apart(result)
   claim every spell in spells {
     if spell.is_stay(criteria) {
@@ -68,6 +92,8 @@ pub fn find(spells: [Spell], criteria: Criteria) -> List<Visit> {
   for pass, wants_fixed in [true, false] {
     invariant is_record_of(is_taken, visits, spells) and are_apart(visits)
     invariant every visit in visits { is_one_stop(visit, spells, criteria) }
+    invariant every visit in visits { follows_the_pole(visit, spells, criteria) }
+    invariant has_no_fix_left_behind(is_taken, spells, criteria)
     invariant every at, spell in spells {
       if spell.is_stay(criteria) and pass > (if spell.is_fixed() { 0 } else { 1 }) { is_taken[at] }
     }
@@ -75,6 +101,8 @@ pub fn find(spells: [Spell], criteria: Criteria) -> List<Visit> {
     for seed, spell in spells {
       invariant is_record_of(is_taken, visits, spells) and are_apart(visits)
       invariant every visit in visits { is_one_stop(visit, spells, criteria) }
+      invariant every visit in visits { follows_the_pole(visit, spells, criteria) }
+      invariant has_no_fix_left_behind(is_taken, spells, criteria)
       invariant every at, other in spells {
         if other.is_stay(criteria)
             and (if other.is_fixed() == wants_fixed { at < seed } else { other.is_fixed() }) {
@@ -107,7 +135,15 @@ fn take_visit(
     if spells[at].is_fixed_stay(criteria) { is_taken[at] }
   }
 
+  proved require spells[seed].is_fixed() or every at, spell in spells {
+    if spell.is_fixed_stay(criteria) { is_taken[at] }
+  }
+
+  proved require has_no_fix_left_behind(is_taken, spells, criteria)
+  proved require carrying.marks_carryings(carried_to, spells, criteria)
   claim is_one_stop(result, spells, criteria)
+  claim follows_the_pole(result, spells, criteria)
+  claim has_no_fix_left_behind(is_taken, spells, criteria)
   claim is_taken.size == spells.size and is_taken[seed]
   claim every at, spell in spells {
     if result.spells.has(spell) {
@@ -172,13 +208,28 @@ fn remainder(
   criteria: Criteria,
 ) -> List<Int> {
   proved require 0 <= seed < spells.size and is_taken.size == spells.size
+  proved require are_in_order(spells)
   claim is_rising(result)
   claim every member in result {
     seed < member < spells.size
       and are_near(spells[seed].point, spells[member].point, criteria.radius)
       and every at in seed + 1..=member {
-        not is_taken[at] and (result.has(at) or not spells[at].is_fixed_stay(criteria))
+        not is_taken[at]
+          and not carried_to.has(at)
+          and (result.has(at) or not spells[at].is_fixed_stay(criteria))
       }
+  }
+
+  claim every to in seed + 1..spells.size {
+    every from in seed..to {
+      if (from == seed or result.has(from))
+          and are_successive(spells, from, to, criteria)
+          and spells[to].start - spells[from].end <= criteria.max_gap
+          and are_near(spells[seed].point, spells[to].point, criteria.radius)
+          and every at in from + 1..=to { not is_taken[at] and not carried_to.has(at) } {
+        result.has(to)
+      }
+    }
   }
 
   var members = List<Int>(), last_seen = spells[seed].end
@@ -189,8 +240,14 @@ fn remainder(
     }
 
     invariant every passed in seed + 1..at {
-      not is_taken[passed] and (members.has(passed) or not spells[passed].is_fixed_stay(criteria))
+      not is_taken[passed]
+        and not carried_to.has(passed)
+        and (members.has(passed) or not spells[passed].is_fixed_stay(criteria))
     }
+
+    invariant spells[seed].end <= last_seen
+      and every member in members { spells[member].end <= last_seen }
+    invariant last_seen == spells[members.last() else seed].end
 
     spell = spells[at]
     if is_taken[at] or carried_to.has(at) or spell.start - last_seen > criteria.max_gap { break }
