@@ -1,21 +1,38 @@
 // Turns the spells on one marker into one measurement for each unbroken fix.
-import ./consensus { Measurement, are_independent }
-import ./geometry { Tolerance }
+import ./consensus { Measurement, all_agree, are_independent }
+import ./geometry { Tolerance, are_within }
 import ./spells { Spell }
 
 // Whether the measurement is the position of one of its fix's usable spells.
 pub spec fn comes_from(measurement: Measurement, spells: [Spell]) -> Bool {
-  any spell in spells {
-    spell.defect is none and spell.fix == measurement.fix and spell.point == measurement.point
+  any spell in spells { speaks_for(spell, measurement) }
+}
+
+pub spec fn speaks_for(spell: Spell, measurement: Measurement) -> Bool {
+  spell.defect is none and spell.fix == measurement.fix and spell.point == measurement.point
+}
+
+// Whether the fix of each usable spell has a measurement.
+pub spec fn counts_every_fix(measurements: [Measurement], spells: [Spell]) -> Bool {
+  every spell in spells {
+    spell.defect is not none or any each in measurements { each.fix == spell.fix }
+  }
+}
+
+// Whether each usable spell of `these` agrees with each of `those`.
+pub spec fn spells_agree(these: [Spell], those: [Spell], tolerance: Tolerance) -> Bool {
+  every a in these {
+    every b in those {
+      if a.defect is none and b.defect is none { are_within(a.point, b.point, tolerance) }
+    }
   }
 }
 
 pub fn collect(spells: [Spell], tolerance: Tolerance) -> List<Measurement> {
   claim are_independent(result)
   claim every each in result { comes_from(each, spells) }
-  claim every spell in spells {
-    spell.defect is not none or any each in result { each.fix == spell.fix }
-  }
+  claim counts_every_fix(result, spells)
+  claim if spells_agree(spells, spells, tolerance) { all_agree(result, tolerance) }
 
   var measurements = List<Measurement>()
   for spell in spells {
@@ -31,6 +48,7 @@ pub fn collect(spells: [Spell], tolerance: Tolerance) -> List<Measurement> {
 fn measure(member: Spell, spells: [Spell], tolerance: Tolerance) -> Measurement {
   require member.is_usable(), spells.has(member)
   claim result.fix == member.fix and comes_from(result, spells)
+  claim if spells_agree(spells, spells, tolerance) { result.is_steady }
 
   same_fix = spells.filter(spell => spell.is_usable() and spell.fix == member.fix)
   longest = same_fix.max_by(spell => spell.duration()) else panic("`member` is one of them")

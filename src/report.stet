@@ -127,7 +127,7 @@ fn length(duration: Duration) -> Text {
 // One of these may be a marker whose note was forgotten, or a false fix from beyond the radius.
 fn unnamed_section(survey: Survey, frame: Frame) -> Text {
   var rows = List<List<Text>>()
-  for visit in survey.unnamed {
+  for visit in survey.unnamed() {
     usable = visit.spells.filter(spell => spell.is_usable())
     point = usable[0].point
     fixes = Set.of(usable.map(spell => spell.fix)).size

@@ -19,51 +19,128 @@ pub data Marker {
 
 pub data Survey {
   markers: List<Marker>,  // These are in the order of the notes.
-  unnamed: List<Visit>,   // These have a usable fix, but no note.
+  stops: List<Stop>,
   stray_notes: List<Note>,
 }
 
 pub fn Stop.is_shared(self) -> Bool { @names.size > 1 }
 pub fn Marker.is_confirmed(self) -> Bool { @verdict is :confirmed(_, _) }
 
+// The visits that have a usable fix, but no note.
+pub fn Survey.unnamed(self) -> List<Visit> {
+  @stops
+    .filter(stop => stop.names.is_empty() and stop.visit.spells.any(spell => spell.is_usable()))
+    .map(stop => stop.visit)
+}
+
+// Whether there's a stop for each visit, which has the names of just the notes that were matched to
+// it, once each.
+spec fn are_named(stops: [Stop], found: [Visit], notes: [Note], matches: [Int?]) -> Bool {
+  stops.size == found.size and matches.size == notes.size and every at, stop in stops {
+    stop.visit == found[at]
+      and stop.names.all_distinct(name => name)
+      and every index, note in notes {
+        if matches[index] == at { stop.names.has(note.marker) }
+      }
+      and every name in stop.names {
+        any index, note in notes { matches[index] == at and note.marker == name }
+      }
+  }
+}
+
+// Whether the marker has one measurement for each usable fix at the stops that have only its name,
+// and no others.
+spec fn is_measured_at_own_stops(marker: Marker, stops: [Stop]) -> Bool {
+  consensus.are_independent(marker.measurements)
+    and every each in marker.measurements {
+      any stop in stops {
+        is_own(stop, marker) and measurements.comes_from(each, stop.visit.spells)
+      }
+    }
+    and every stop in stops {
+      if is_own(stop, marker) {
+        measurements.counts_every_fix(marker.measurements, stop.visit.spells)
+      }
+    }
+}
+
+spec fn is_own(stop: Stop, marker: Marker) -> Bool { stop.names == [marker.name] }
+
+// Whether the marker has enough fixes, and every usable spell at its own stops agrees with the
+// rest.
+spec fn is_beyond_doubt(marker: Marker, stops: [Stop], criteria: Criteria) -> Bool {
+  marker.measurements.size >= criteria.quorum and every a in stops {
+    every b in stops {
+      if is_own(a, marker) and is_own(b, marker) {
+        measurements.spells_agree(a.visit.spells, b.visit.spells, criteria.tolerance)
+      }
+    }
+  }
+}
+
 pub fn run(readings: [Reading], notes: [Note], criteria: Criteria) -> Survey {
   proved require is_in_order(readings)
+  spec all_visits = visits.find(spells.find(readings, criteria), criteria)
+
+  // The markers are those in the notes, once each.
   claim every note in notes {
     any marker in result.markers { marker.name == note.marker }
   }
 
-  found = visits.find(spells.find(readings, criteria), criteria)
-  stops = name_stops(found, notes, readings, criteria)
-  names = Set.of(notes.map(note => note.marker)).keys()
-  Survey {
-    markers: names.map(name => assess(name, stops, criteria)),
-    unnamed: stops
-      .filter(stop => stop.names.is_empty() and stop.visit.spells.any(spell => spell.is_usable()))
-      .map(stop => stop.visit),
-    stray_notes: notes.filter(
-      note => note.time is not none and note.visit(found, readings, criteria) is none
-    ),
+  claim every marker in result.markers {
+    any note in notes { marker.name == note.marker }
   }
+
+  claim result.markers.all_distinct(marker => marker.name)
+
+  // Each step's answer is what the next one is given, from the log to the verdict.
+  claim are_named(
+    result.stops,
+    all_visits,
+    notes,
+    notes.map(note => note.visit(all_visits, readings, criteria)),
+  )
+  claim every marker in result.markers { is_measured_at_own_stops(marker, result.stops) }
+  claim every marker in result.markers {
+    marker.verdict == consensus.judge(marker.measurements, criteria.tolerance, criteria.quorum)
+  }
+
+  // Enough fixes that agree don't send anyone back.
+  claim every marker in result.markers {
+    if is_beyond_doubt(marker, result.stops, criteria) { marker.is_confirmed() }
+  }
+
+  found = visits.find(spells.find(readings, criteria), criteria)
+  matches = notes.map(note => note.visit(found, readings, criteria))
+  stops = name_stops(found, notes, matches)
+  names = Set.of(notes.map(note => note.marker)).keys()
+  var stray_notes = List<Note>()
+  for index, note in notes {
+    if note.time is not none and matches[index] is none { stray_notes.push(note) }
+  }
+
+  Survey { markers: names.map(name => assess(name, stops, criteria)), stops, stray_notes }
 }
 
-fn name_stops(
-  found: [Visit],
-  notes: [Note],
-  readings: [Reading],
-  criteria: Criteria,
-) -> List<Stop> {
+// `matches` has the index of each note's visit.
+fn name_stops(found: [Visit], notes: [Note], matches: [Int?]) -> List<Stop> {
+  require matches.size == notes.size
+  claim are_named(result, found, notes, matches)
+
   var stops = found.map(visit => Stop { visit, names: [] })
-  for note in notes {
-    if note.visit(found, readings, criteria) is some(at) {
-      stops[at].names.push_unique(note.marker)
-    }
+  for index, note in notes {
+    invariant are_named(stops, found, notes[..index], matches[..index])
+
+    if matches[index] is some(at) { stops[at].names.push_unique(note.marker) }
   }
 
   stops
 }
 
 fn assess(name: Text, all_stops: [Stop], criteria: Criteria) -> Marker {
-  claim result.name == name
+  claim result.name == name and is_measured_at_own_stops(result, all_stops)
+  claim result.verdict == consensus.judge(result.measurements, criteria.tolerance, criteria.quorum)
+  claim if is_beyond_doubt(result, all_stops, criteria) { result.is_confirmed() }
 
   // A confirmation rests on different fixes that agree, each from a stop that has only this name.
   claim if result.verdict is :confirmed(_, accepted) {
@@ -80,10 +157,15 @@ fn assess(name: Text, all_stops: [Stop], criteria: Criteria) -> Marker {
   stops = all_stops.filter(stop => stop.names.has(name))
   own_spells = stops.filter(stop => not stop.is_shared()).flat_map(stop => stop.visit.spells)
   collected = measurements.collect(own_spells, criteria.tolerance)
-  Marker {
-    name,
-    stops,
-    measurements: collected,
-    verdict: consensus.judge(collected, criteria.tolerance, criteria.quorum),
+  verdict = consensus.judge(collected, criteria.tolerance, criteria.quorum)
+  marker = Marker { name, stops, measurements: collected, verdict }
+  prove every spell in own_spells {
+    any stop in all_stops { is_own(stop, marker) and stop.visit.spells.has(spell) }
   }
+
+  prove if is_beyond_doubt(marker, all_stops, criteria) {
+    measurements.spells_agree(own_spells, own_spells, criteria.tolerance)
+  }
+
+  marker
 }

@@ -56,7 +56,7 @@ test "fixes taken in a clearing beside the marker don't confirm it" {
   day.stand(30)
   survey = run(day.readings, notes, usual)
   expect outcomes(survey) == ["A has 1"]
-  expect survey.unnamed.size == 1
+  expect survey.unnamed().size == 1
 }
 
 test "a stop with two names counts for neither" {
