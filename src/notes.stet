@@ -4,6 +4,7 @@ import ./criteria { Criteria }
 import ./geometry
 import ./receiver_log { Reading, is_in_order }
 import ./sheet
+import ./spells { Spell }
 import ./visits { Visit }
 
 // How far a `single` or `dgps` position may lie from the next better one, and still count as a
@@ -49,6 +50,15 @@ pub fn Note.visit(self, visits: [Visit], readings: [Reading], criteria: Criteria
     }
   }
 
+  // So one that's made while a fix stands goes to that fix's visit, whatever lies around it.
+  claim every at, visit in visits {
+    every spell in visit.spells {
+      if @is_during(spell) and spell.is_fixed_stay(criteria) and is_only_in(spell, at, visits) {
+        result == at
+      }
+    }
+  }
+
   // A note that was made while waiting isn't left without a fix, if the wait ended at one.
   claim every from in 0..readings.size {
     every to in 0..readings.size {
@@ -62,6 +72,11 @@ pub fn Note.visit(self, visits: [Visit], readings: [Reading], criteria: Criteria
         }
       }
     }
+  }
+
+  // Nor is it given to any stop but that one.
+  claim every at in 0..visits.size {
+    if is_in_order(readings) and @waits_for(at, visits, readings, criteria) { result == at }
   }
 
   time = try @time
@@ -95,6 +110,31 @@ fn end_of_wait(time: Moment, readings: [Reading], max_gap: Duration) -> Moment? 
   none
 }
 
+// Whether the note falls at no stop with a fix, and was made in a wait that ended in visit `at`.
+pub spec fn Note.waits_for(
+  self,
+  at: Int,
+  visits: [Visit],
+  readings: [Reading],
+  criteria: Criteria,
+) -> Bool {
+  @time is some(time)
+    and every other in 0..visits.size {
+      not (is_innermost(visits, other, time) and visits[other].has_fix(criteria))
+    }
+    and any from in 0..readings.size {
+      any to in 0..readings.size {
+        is_wait(time, readings, from, to, criteria.max_gap)
+          and is_innermost(visits, at, readings[to].time)
+      }
+    }
+}
+
+// Whether the note was made after the spell's first reading, and before its last.
+pub spec fn Note.is_during(self, spell: Spell) -> Bool {
+  @time is some(time) and spell.start < time < spell.end
+}
+
 // Whether `from` is the latest reading at `time`, and has only a rough position, and `to` is the
 // next better one, within `max_gap` and 10 m of it.
 spec fn is_wait(time: Moment, readings: [Reading], from: Int, to: Int, max_gap: Duration) -> Bool {
@@ -119,4 +159,15 @@ spec fn is_innermost(visits: [Visit], at: Int, time: Moment) -> Bool {
   0 <= at < visits.size
     and spans(visits[at], time)
     and every later in at + 1..visits.size { not spans(visits[later], time) }
+}
+
+// Whether no visit but `at` is under way during the spell.
+pub spec fn is_only_in(spell: Spell, at: Int, visits: [Visit]) -> Bool {
+  every other, visit in visits {
+    if other == at {
+      visit.start() <= spell.start and spell.end <= visit.end()
+    } else {
+      visit.end() <= spell.start or spell.end <= visit.start()
+    }
+  }
 }

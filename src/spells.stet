@@ -62,6 +62,22 @@ pub spec fn precedes(a: Spell, b: Spell) -> Bool {
   a.last < b.first and a.end <= b.start and a.fix <= b.fix
 }
 
+// Whether a fixed spell's number differs from a later one's only if a fresh start lies between
+// them.
+pub spec fn change_only_at_fresh_starts(
+  spells: [Spell],
+  readings: [Reading],
+  min_loss: Duration,
+) -> Bool {
+  every a in spells {
+    every b in spells {
+      if a.is_fixed() and a.last < b.first and a.fix != b.fix {
+        fixes.is_broken(readings, a.last, b.first, min_loss)
+      }
+    }
+  }
+}
+
 // A reading that has a position.
 data Sample {
   at: Size,
@@ -85,14 +101,7 @@ pub fn find(readings: [Reading], criteria: Criteria) -> List<Spell> {
     reading.position is none or any spell in result { spell.first <= at <= spell.last }
   }
 
-  // Two fixed spells have different numbers only if the log shows a fresh start between them.
-  claim every a in result {
-    every b in result {
-      if a.is_fixed() and a.last < b.first and a.fix != b.fix {
-        fixes.is_broken(readings, a.last, b.first, criteria.min_loss)
-      }
-    }
-  }
+  claim change_only_at_fresh_starts(result, readings, criteria.min_loss)
 
   // And one number never reaches across a fresh start, within a spell or from one to another.
   claim every a in result {

@@ -1,11 +1,15 @@
 // Puts the log and the notes together, and reaches a verdict on every marker.
 import ./consensus { Measurement, Verdict }
 import ./criteria { Criteria }
+import ./fixes
+import ./geometry
 import ./measurements
-import ./notes { Note }
+import ./notes { Note, is_only_in }
 import ./receiver_log { Reading, is_in_order }
 import ./spells { Spell }
 import ./visits { Visit }
+
+part proofs/evidence
 
 // A visit, and the markers that the notes name during it.
 pub data Stop { visit: Visit, names: List<Text> }
@@ -78,6 +82,31 @@ spec fn is_beyond_doubt(marker: Marker, stops: [Stop], criteria: Criteria) -> Bo
   }
 }
 
+spec fn are_separate_fixes(all: [Measurement], readings: [Reading], criteria: Criteria) -> Bool {
+  every b in 0..all.size {
+    every a in 0..b { are_two_fixes(all[a], all[b], readings, criteria) }
+  }
+}
+
+// Whether the log shows two fixes standing at these measurements, with a fresh start between them.
+spec fn are_two_fixes(
+  a: Measurement,
+  b: Measurement,
+  readings: [Reading],
+  criteria: Criteria,
+) -> Bool {
+  any x: Spell {
+    any y: Spell {
+      measurements.speaks_for(x, a)
+        and measurements.speaks_for(y, b)
+        and spells.is_logged(x, readings, criteria.min_stay)
+        and spells.is_logged(y, readings, criteria.min_stay)
+        and (fixes.is_broken(readings, x.last, y.first, criteria.min_loss)
+          or fixes.is_broken(readings, y.last, x.first, criteria.min_loss))
+    }
+  }
+}
+
 pub fn run(readings: [Reading], notes: [Note], criteria: Criteria) -> Survey {
   proved require is_in_order(readings)
   spec all_visits = visits.find(spells.find(readings, criteria), criteria)
@@ -110,7 +139,40 @@ pub fn run(readings: [Reading], notes: [Note], criteria: Criteria) -> Survey {
     if is_beyond_doubt(marker, result.stops, criteria) { marker.is_confirmed() }
   }
 
-  found = visits.find(spells.find(readings, criteria), criteria)
+  // One unbroken fix is never two of a marker's measurements.
+  claim every marker in result.markers {
+    are_separate_fixes(marker.measurements, readings, criteria)
+  }
+
+  // A confirmation rests on enough of them, which all agree, and gives their mean.
+  claim every marker in result.markers {
+    if marker.verdict is :confirmed(point, accepted) {
+      accepted.size >= criteria.quorum
+        and consensus.are_independent(accepted)
+        and every each in accepted { marker.measurements.has(each) }
+        and consensus.all_agree(accepted, criteria.tolerance)
+        and geometry.is_centre_of(point, accepted.map(each => each.point))
+    }
+  }
+
+  // A note that's made while a fix stands names that fix's stop.
+  claim every note in notes {
+    every stop in result.stops {
+      every spell in stop.visit.spells {
+        if spell.is_fixed_stay(criteria) and note.is_during(spell) { stop.names.has(note.marker) }
+      }
+    }
+  }
+
+  // A note that's made while waiting names the stop at which the wait ended.
+  claim every note in notes {
+    every at, stop in result.stops {
+      if note.waits_for(at, all_visits, readings, criteria) { stop.names.has(note.marker) }
+    }
+  }
+
+  all_spells = spells.find(readings, criteria)
+  found = visits.find(all_spells, criteria)
   matches = notes.map(note => note.visit(found, readings, criteria))
   stops = name_stops(found, notes, matches)
   names = Set.of(notes.map(note => note.marker)).keys()
@@ -119,7 +181,24 @@ pub fn run(readings: [Reading], notes: [Note], criteria: Criteria) -> Survey {
     if note.time is not none and matches[index] is none { stray_notes.push(note) }
   }
 
-  Survey { markers: names.map(name => assess(name, stops, criteria)), stops, stray_notes }
+  markers = names.map(name => assess(name, stops, criteria))
+  prove every stop in stops {
+    every spell in stop.visit.spells { all_spells.has(spell) }
+  }
+
+  prove every marker in markers { are_separate_fixes(marker.measurements, readings, criteria) } by {
+    marker_has_separate_fixes(marker, stops, all_spells, readings, criteria)
+  }
+
+  prove every at, visit in found {
+    every spell in visit.spells {
+      if spell.is_fixed_stay(criteria) { is_only_in(spell, at, found) }
+    }
+  } by {
+    stay_has_one_visit(spell, at, found, all_spells, criteria)
+  }
+
+  Survey { markers, stops, stray_notes }
 }
 
 // `matches` has the index of each note's visit.
