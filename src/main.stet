@@ -26,6 +26,16 @@ fn read<T: Owned>(file: cli.File, parse: fn(Str) -> T fails sheet.Invalid) -> T 
 }
 
 fn run(options: Options) -> u8 {
+  // The crew is told that it may leave exactly when every marker is confirmed.
+  claim if succeeds {
+    any survey.run(_, _, _) returned surveyed {
+      (result == 0) == surveyed.markers.all(marker => marker.verdict is :confirmed(_, _))
+    }
+  }
+
+  claim survey.run.calls.size <= 1
+  claim never fails Failure { exit_code: 0, .. }
+
   log = read(options.log, text => receiver_log.parse(text))
   written = read(options.notes, text => notes.parse(text))
 
