@@ -1,5 +1,6 @@
 // These tests run the real main on a simulated machine.
 import server/scenarios { CommandResult, run_command, write_file }
+import ./forest { Forest, Pin, Place, Plan }
 
 // Two fixes on A, which are 20 mm apart, and then one on B.
 const log = """
@@ -330,4 +331,54 @@ fn carried_and_lost(seconds: Int) -> List<Text> {
 test "a carrying is missed if no fix stands at its end for --min-stay" with scenarios {
   (seconds, exit_code, accepted) = each((9, 0, "Pin,100.002,500.000,50.000,2\n"), (10, 1, ""))
   with_tool(() => expect_csv(carried_and_lost(seconds), [(59, "Pin")], exit_code, accepted))
+}
+
+// The place that wins the vote, by the rule in README.md.
+fn winner(places: [Place]) -> Place? {
+  places.first_where(place => {
+    votes = places.count(each => each == place)
+    votes >= 2
+      and 2 * votes > places.size
+      and places.all(other => other == place or 2 * places.count(each => each == other) <= votes)
+  })
+}
+
+// The words of the report's row for this marker, in the section with this title.
+fn row_of(report: Str, title: Str, marker: Str) -> List<Text>? {
+  section = try report.split_text("\n\n").first_where(each => each.starts_with(title))
+  row = try section.lines().first_where(line => line.starts_with("{marker} "))
+  row.words().map(word => copy word)
+}
+
+fn is_about(metres: Str, millimetres: Int, limit: F64) -> Bool {
+  metres.to_float() is some(value) and (value * 1000.0 - F64(millimetres)).abs() < limit + 0.5
+}
+
+test "on a noisy slope, the report matches what really happened" (plan: Plan) with scenarios {
+  day = Forest(plan)
+  with_tool(() => {
+    write_file("log", day.log)
+    write_file("notes", day.notes)
+    result = run_command("log notes")
+    var confirmed = 0
+    for pin in Pin.all {
+      places = day.measured.get(pin)?.values() else []
+      accepted = row_of(result.stdout, "ACCEPTED COORDINATES", pin.name)
+      expect (row_of(result.stdout, "VISIT AGAIN", pin.name) is none)
+        == (winner(places) is not none)
+      if winner(places) is some(place) {
+        confirmed += 1
+        some([_, east, north, height, votes, "of", total, _, _]) =
+          accepted else panic("no row for {pin.name}")
+        expect is_about(east, place.east, 10.0) and is_about(north, place.north, 10.0)
+        expect is_about(height, place.height, 20.0)
+        expect (votes, total) == ("{places.count(each => each == place)}", "{places.size}")
+      } else {
+        expect accepted is none
+      }
+    }
+
+    expect result.exit_code == if confirmed == Pin.all.size { 0 } else { 1 }
+    expect not result.stdout.contains("NOTES MADE AT NO STOP")
+  })
 }
