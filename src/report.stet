@@ -15,7 +15,7 @@ pub fn text(survey: Survey, frame: Frame, criteria: Criteria) -> Text {
     + rejected_section(survey, frame, criteria)
     + unnamed_section(survey, frame)
     + stray_section(survey)
-    + revisit_section(survey, criteria)
+    + section("VISIT AGAIN", ["marker", "why"], [], revisit_rows(survey, criteria))
 }
 
 // Names are written unchanged, for a mapping program to match.
@@ -174,7 +174,13 @@ fn stray_section(survey: Survey) -> Text {
   section("NOTES MADE AT NO STOP", ["line", "marker", "time (UTC)"], [:right], rows)
 }
 
-fn revisit_section(survey: Survey, criteria: Criteria) -> Text {
+fn revisit_rows(survey: Survey, criteria: Criteria) -> List<List<Text>> {
+  // Just the markers that aren't confirmed get a row.
+  claim result.map(row => row.first() else "")
+    == survey.markers
+      .filter(marker => marker.verdict is not :confirmed(_, _))
+      .map(marker => marker.name)
+
   var rows = List<List<Text>>()
   for marker in survey.markers {
     match marker.verdict {
@@ -184,7 +190,7 @@ fn revisit_section(survey: Survey, criteria: Criteria) -> Text {
     }
   }
 
-  section("VISIT AGAIN", ["marker", "why"], [], rows)
+  rows
 }
 
 fn shortfall(marker: Marker, criteria: Criteria) -> Text {

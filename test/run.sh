@@ -25,5 +25,16 @@ diff "$example/report.txt" out
 expect_exit 2 "$PROGRAM" missing missing
 expect_text err 'no such file or folder'
 
+# A report that was lost mustn't pass for one that was read.
+if [ -w /dev/full ]; then
+  expect_exit 3 sh -c '"$@" > /dev/full' sh "$PROGRAM" "$example/log.csv" "$example/notes.csv"
+  expect_text err 'the output is incomplete'
+fi
+
+# With --csv, this line is all that names the markers to visit again, so it can't be cut short.
+{ echo time,marker; seq 3000 | sed 's/^/,Marker /'; } > many
+expect_exit 1 "$PROGRAM" "$example/log.csv" many --csv
+test "$(grep -o 'Marker [0-9]*' err | sort -u | wc -l)" -eq 3000
+
 expect_exit 0 "$PROGRAM" --help
 expect_text out usage
