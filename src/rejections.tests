@@ -42,6 +42,15 @@ test "a wait and a brief fix are listed, but the steps of leaving aren't" {
   expect reasons(day) == [:defective(:not_fixed), :defective(:too_short)]
 }
 
+test "a fix that never settled is listed by its longest spell" {
+  var day = day_with_fixes([0, 0])
+  day.reset()
+  for (seconds, error) in [(2, 300), (6, 600), (3, 900)] { day.stand(seconds, error: error) }
+  notes = [Note { line: 2, marker: "A", time: at_second(5) }]
+  listed = list(survey.run(day.readings, notes, usual).markers[0], usual)
+  expect listed.map(each => (each.spell.readings, each.reason)) == [(6, :defective(:too_short))]
+}
+
 test "a shared stop's fixes are all rejected" {
   expect reasons(day_with_fixes([0, 0]), ["A", "B"]) == [:shared_stop, :shared_stop]
 }

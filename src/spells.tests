@@ -40,6 +40,19 @@ test "a jump, a new pole height or a silence divides a fix's readings" {
   expect summary(day) == ["20 of fix 1 at 0 usable", "30 of fix 1 at {day.east} usable"]
 }
 
+test "a jump or a silence that's just at its limit doesn't" {
+  var day = Day {}
+  day.stand(30)
+  match each(0..3) {
+    0 => day.east = 100
+    1 => day.height = 200
+    else => day.seconds += 119
+  }
+
+  day.stand(20)
+  expect summary(day) == ["50 of fix 1 at 0 usable"]
+}
+
 test "a walk has nothing usable in it" {
   var day = Day {}
   day.walk_to(50_000)

@@ -302,6 +302,14 @@ test "a note stays where it is if the wait ends at no stop, or never ends" {
   expect survey.markers[0].stops.size == 1 and survey.stray_notes.is_empty()
 }
 
+test "a wait that ends too far off doesn't go on to a nearer reading" {
+  var day = Day {}
+  notes = note_while_off(edit day, :single)
+  day.stand(1, :float, error: 15_001)
+  day.stand(30)
+  expect outcomes(run(day.readings, notes, usual)) == ["A has 0"]
+}
+
 test "a note at a stop with a fix isn't moved to the next stop" {
   var day = Day {}
   notes = note_while_off(edit day, :single)

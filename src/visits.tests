@@ -1,4 +1,5 @@
 import ./fieldwork { Day, at_second, usual }
+import ./receiver_log { Signal }
 
 fn visits_of(day: Day) -> List<Visit> { find(spells.find(day.readings, usual), usual) }
 
@@ -153,4 +154,32 @@ test "the old visit doesn't keep the wait, though the next fix is far off or lon
   visits = visits_of(day)
   expect visits[0].end() == at_second(32)
   expect visits[visits.size - 1].start() > at_second(65)
+}
+
+test "a visit reaches back over a long wait, one spell after another" {
+  var day = Day {}
+  for _ in 0..4 {
+    day.stand(60, :float, error: 2000)
+    day.stand(60, :float, error: -2000)
+  }
+
+  day.stand(30)
+  expect visits_of(day).map(visit => visit.start()) == [at_second(0)]
+}
+
+test "a stop has a fix if one stood there for --min-stay, however weak" {
+  (readings, expected) = each((10, false), (11, true))
+  var day = Day { signal: Signal { satellites: each(4.0, 9.0) } }
+  day.stand(30, :float)
+  day.stand(readings)
+  expect visits_of(day).map(visit => visit.has_fix(usual)) == [expected]
+}
+
+test "the new visit begins on arrival, though a flicker there is far off" {
+  var day = Day {}
+  day.stand(30)
+  day.walk_to(2000)
+  day.stand(2, :float, error: 900)
+  day.stand(30)
+  expect visits_of(day).map(visit => visit.start()) == [at_second(0), at_second(33)]
 }
