@@ -4,7 +4,9 @@
 - **What if no fix stands at the new spot?** A carrying only shows as one between two fixes that each
   stand for `--min-stay`. If I carry a fix 2 m, lose it, never get another there, and take my next
   one in the other direction or not at all, it looks like tipping the pole. My note there then gets
-  the spot that I came from. So does a note that I write on the way, within its radius.
+  the spot that I came from, and can end in exit 0. So does a note that I write on the way, within
+  its radius. Leaving such a note without a stop would be safer, but would also send me back when I
+  write it as I tip the pole or walk off, and my rule was that the visit goes on.
 - **Should a wait look past a float reading that's close to the wandering position?** One within
   `--radius` of it is part of the same stop, which has no fix, so the rule gives the marker none. If
   `single` positions stay 3.2 m off for `--min-stay`, and the next float is 0.4 m off on the same
@@ -48,6 +50,8 @@
 - A note that belongs to no stop is listed, and isn't moved to the nearest one. It doesn't undo a
   confirmation.
 - Marker names that differ only in case are one marker. Notes that name no marker are refused.
+- A file needn't end with a line break. So one that was cut off between rows, or in a row's last
+  cell, is accepted if what's left can be read.
 - Times are reported in UTC.
 - A log with both grid and geographic columns is read by its grid.
 - A log in degrees has to keep its fixes within 250 km of the first, since it's projected on one plane.

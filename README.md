@@ -13,8 +13,8 @@ coordinates. `--help` lists every threshold. It exits with 0 if every marker is 
 needs a visit, 2 for bad input, and 3 if the output couldn't be written.
 
 ## The two files
-Both are CSV with a header. Columns can be in any order, and others are ignored. Lengths are in
-metres, and a time needs its zone, as in `2027-01-08T09:00:00Z` or `2027-01-08T11:00:00+02:00`.
+Both are CSV in UTF-8, with a header. Columns can be in any order, and others are ignored. Lengths are
+in metres, and a time needs its zone, as in `2027-01-08T09:00:00Z` or `2027-01-08T11:00:00+02:00`.
 
 | Log column | Holds |
 |-|-|
@@ -65,23 +65,54 @@ note is taken for that stop's. Give that stop a note of its own, and it then cou
 marker. If the position wandered farther or for longer, the note stays where it fell.
 
 ## What's proved, and what's only tested
-Proved, for every input that gets a verdict:
-- Fixed readings keep one fix number unless a reset or a long enough loss of fix lies between them.
-- A confirmed marker rests on at least `--fixes` measurements with different fix numbers. Each is
-  within the tolerance of all the others, and comes from a usable spell at a stop that has no other
-  marker's name.
-- They're more than half of the marker's measurements, and at least twice as many as any group of
-  rejected ones that agree.
+These are proved for every log and set of notes that gets a verdict. The proofs begin with the rows
+as they were read, and end before the report is laid out. A *stay* is a spell that lasts `--min-stay`.
+
+**Fixes and spells**
+- A log that's accepted is in order of time.
+- Every position is in just one spell. A spell is all fixed or all not, and each of its coordinates
+  is one of its readings'. A usable spell is a fixed stay.
+- Two fixed spells have the same fix number exactly when no reset or long enough loss of fix lies
+  between them.
+
+**Visits**
+- A spell is in one visit at most, and every stay is in one. A visit's spells are within `--radius`
+  of one of its stays, and it passes over no fixed stay.
+- If a fix was carried from one fixed stay to the next, by the rule above, they're in two visits. If
+  not, they're in the same one, provided that the second comes within `--max-gap`, and within
+  `--radius` of that visit's fixed stays. A carrying that the rule misses isn't covered.
+
+**Notes**
+- A stop's names are those of the notes that were matched to it, and no others.
+- A note is only matched to a visit that was under way, or to one in which its wait ended, within
+  the limits above. One that falls at a stop with a fix stays there. Otherwise, if its wait ended
+  during a visit, it names that one.
+- A note written between the first and last readings of a fixed stay names that stay's stop.
+
+**Verdicts**
+- A marker has one measurement for each usable fix at the stops that have only its name, and no
+  others. Any two of them are two fixed stays in the log, with a reset or a long enough loss between.
+- A confirmed marker rests on at least `--fixes` of them, each within the tolerance of all the others.
+  They're more than half of its measurements, and at least twice as many as any group of rejected
+  ones that agree.
 - The accepted point is their mean, and is within the tolerance of every one of them, plus 1 mm for
   rounding. So it's never out between two clusters.
-- If a marker has enough measurements, and they're all steady and agree, it's confirmed.
-- Every marker in the notes gets a verdict.
-- A note is only matched to a visit that was under way, or to one in which its wait ended, within
-  the limits above. One that falls at a stop with a fix stays there. If the log is in order, and its
-  wait ended at a stop with a fix, it's matched to a stop with a fix.
+- If a marker has enough fixes, and all the usable spells at its own stops agree, it's confirmed.
+- Every marker in the notes gets one verdict, and just those that aren't confirmed get a row for
+  VISIT AGAIN. Once the output is written, the exit code is 0 exactly when all are confirmed.
 
-Only tested: reading the files, converting degrees, that a reset does start a new fix, finding spells,
-carried fixes and visits and giving them their fix numbers and names, which stops have a fix, that a
-large enough majority does outvote false fixes, and printing the report. The tests include generated
-days of fieldwork that are compared with what really happened, among them days of carrying fixes
-between close pins and of writing notes while waiting, and a day-long log of 840,000 readings.
+Only tested:
+- Reading the options and the files, refusing a damaged file with its line, and converting degrees.
+- Where one spell ends and the next begins, which spells are weak, that a good stay is usable, and
+  that a spell's position is the median.
+- Which spells besides fixed stays a visit takes in, and so the moment at which it begins and ends.
+  That decides where a note goes if it's written on arriving or while waiting.
+- Which stops have a fix, which of a fix's spells speaks for it, that one which disagrees makes it
+  unsteady, and that a large enough majority does outvote false fixes.
+- Printing the report and the CSV, and the lists of rejected spells and of stops and notes left over.
+
+The tests include generated days of fieldwork that are compared with what really happened, and
+day-long logs of 840,000 readings. Some of those days have fixes carried between close pins, or notes
+written while waiting. Others run from the two files to the printed report, on a slope with pins in
+any direction, at 0.2 to 10 readings a second, with scatter, weak signal and false fixes. Among close
+pins, their fixes are false only in height. No test uses a real receiver's log.
