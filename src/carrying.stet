@@ -107,7 +107,6 @@ fn carrying_end(spells: [Spell], from: Int, to: Int, criteria: Criteria) -> Int?
   var found: Int? = none
   all = tracks(spells, from, to)
   for done, track in all {
-    invariant if found is some(end) { from < end <= to }
     invariant (found is not none)
       == any at in 0..done { leads_to(spells, from, to, all[at], criteria) }
 

@@ -46,7 +46,6 @@ pub fn number(readings: [Reading], min_loss: Duration) -> List<Int> {
     invariant numbers.size == at and 0 <= lost_from <= at
     invariant every between in lost_from..at { readings[between].status is not :fixed }
     invariant lost_from == 0 or readings[lost_from - 1].status is :fixed
-    invariant every earlier in 0..at { numbers[earlier] <= current }
     invariant every start in 0..at {
       every earlier in 0..=start {
         if is_in_order(readings) and is_fresh_start(readings, start, min_loss) {

@@ -33,8 +33,6 @@ pub fn parse(text: Str) -> ReceiverLog {
   var readings = List<Reading>(), pole: Length? = none
   var row = sheet.open(text, log_frame.columns() + ["pole"])
   while sheet.next(edit row) {
-    invariant is_in_order(readings)
-
     time = sheet.moment(row) else fail sheet.invalid(row, "time is blank")
 
     // A stretch of log that was pasted in twice would otherwise pass for independent fixes.

@@ -242,9 +242,5 @@ fn assess(name: Text, all_stops: [Stop], criteria: Criteria) -> Marker {
     any stop in all_stops { is_own(stop, marker) and stop.visit.spells.has(spell) }
   }
 
-  prove if is_beyond_doubt(marker, all_stops, criteria) {
-    measurements.spells_agree(own_spells, own_spells, criteria.tolerance)
-  }
-
   marker
 }

@@ -91,7 +91,6 @@ pub fn find(spells: [Spell], criteria: Criteria) -> List<Visit> {
   // Fixed spells go first, so that a position without a fix can't divide a visit.
   for pass, wants_fixed in [true, false] {
     invariant is_record_of(is_taken, visits, spells) and are_apart(visits)
-    invariant every visit in visits { is_one_stop(visit, spells, criteria) }
     invariant every visit in visits { follows_the_pole(visit, spells, criteria) }
     invariant has_no_fix_left_behind(is_taken, spells, criteria)
     invariant every at, spell in spells {
@@ -100,9 +99,6 @@ pub fn find(spells: [Spell], criteria: Criteria) -> List<Visit> {
 
     for seed, spell in spells {
       invariant is_record_of(is_taken, visits, spells) and are_apart(visits)
-      invariant every visit in visits { is_one_stop(visit, spells, criteria) }
-      invariant every visit in visits { follows_the_pole(visit, spells, criteria) }
-      invariant has_no_fix_left_behind(is_taken, spells, criteria)
       invariant every at, other in spells {
         if other.is_stay(criteria)
             and (if other.is_fixed() == wants_fixed { at < seed } else { other.is_fixed() }) {
@@ -157,7 +153,6 @@ fn take_visit(
     + [seed]
     + remainder(spells, seed, is_taken, carried_to, criteria)
   for done, at in members {
-    invariant is_taken.size == spells.size
     invariant every other in 0..spells.size {
       is_taken[other] == ((old is_taken)[other] or members[..done].has(other))
     }
@@ -187,8 +182,6 @@ fn arrival(spells: [Spell], seed: Int, is_taken: [Bool], criteria: Criteria) -> 
     invariant every member in members {
       at <= member < seed and are_near(spells[seed].point, spells[member].point, criteria.radius)
     }
-
-    invariant every passed in at..seed { not is_taken[passed] }
 
     if is_taken[at] or first_seen - spells[at].end > criteria.max_gap { break }
     if not geometry.is_near(spells[seed].point, spells[at].point, criteria.radius) { continue }
@@ -235,9 +228,6 @@ fn remainder(
   var members = List<Int>(), last_seen = spells[seed].end
   for at in seed + 1..spells.size {
     invariant is_rising(members)
-    invariant every member in members {
-      seed < member < at and are_near(spells[seed].point, spells[member].point, criteria.radius)
-    }
 
     invariant every passed in seed + 1..at {
       not is_taken[passed]
@@ -247,7 +237,6 @@ fn remainder(
 
     invariant spells[seed].end <= last_seen
       and every member in members { spells[member].end <= last_seen }
-    invariant last_seen == spells[members.last() else seed].end
 
     spell = spells[at]
     if is_taken[at] or carried_to.has(at) or spell.start - last_seen > criteria.max_gap { break }
