@@ -103,8 +103,8 @@ as they were read, and end before the report is laid out. A *stay* is a spell th
 
 Only tested:
 - Reading the options and the files, refusing a damaged file with its line, and converting degrees.
-- Where one spell ends and the next begins, which spells are weak, that a good stay is usable, and
-  that a spell's position is the median.
+- Where one spell ends and the next begins, which spells are weak, which count as stays, that a
+  good stay is usable, and that a spell's position is the median.
 - Which spells besides fixed stays a visit takes in, and so the moment at which it begins and ends.
   That decides where a note goes if it's written on arriving or while waiting.
 - Which stops have a fix, which of a fix's spells speaks for it, that one which disagrees makes it
