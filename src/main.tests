@@ -333,6 +333,18 @@ test "a carrying is missed if no fix stands at its end for --min-stay" with scen
   with_tool(() => expect_csv(carried_and_lost(seconds), [(59, "Pin")], exit_code, accepted))
 }
 
+test "a note at a pin 20 m off isn't for the opening that the crew comes back to" with scenarios {
+  readings = [
+    rows("fixed", "100.000", [0, 10, 20]),
+    rows("fixed", "110.000", [30]),
+    rows("fixed", "120.000", [40, 45]),
+    rows("lost", "", [50, 60, 70]),
+    rows("float", "110.000", [80]),
+    rows("fixed", "100.004", [90, 100, 110]),
+  ]
+  with_tool(() => expect_csv(readings, [(each(42, 60), "Pin")], 1, ""))
+}
+
 // The place that wins the vote, by the rule in README.md.
 fn winner(places: [Place]) -> Place? {
   places.first_where(place => {
