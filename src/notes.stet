@@ -43,6 +43,21 @@ pub fn Note.visit(self, visits: [Visit], readings: [Reading], criteria: Criteria
       })
   }
 
+  // A note that's made at a fixed reading never goes to a stop that's somewhere else.
+  claim every latest, reading in readings {
+    if result is some(at)
+        and @time is some(time)
+        and is_in_order(readings)
+        and is_latest(latest, time, readings)
+        and reading.status is :fixed
+        and reading.position is some(position) {
+      any spell in visits[at].spells {
+        geometry.are_near(spell.point, position.ground, criteria.radius)
+          or (spell.is_fixed() and spell.start <= time <= spell.end)
+      }
+    }
+  }
+
   // A note that falls at a stop with a fix stays there.
   claim every at in 0..visits.size {
     if @time is some(time) and is_innermost(visits, at, time) and visits[at].has_fix(criteria) {
@@ -151,6 +166,12 @@ spec fn is_wait(time: Moment, readings: [Reading], from: Int, to: Int, max_gap: 
       a.ground.north - b.ground.north,
       10_000,
     )
+}
+
+spec fn is_latest(at: Int, time: Moment, readings: [Reading]) -> Bool {
+  0 <= at < readings.size
+    and readings[at].time <= time
+    and (at + 1 == readings.size or time < readings[at + 1].time)
 }
 
 spec fn spans(visit: Visit, time: Moment) -> Bool { visit.start() <= time <= visit.end() }

@@ -349,3 +349,48 @@ test "a wait joins the fixes on either side of it, unless they're over --max-gap
   day.stand(30)
   expect outcomes(run(day.readings, notes, usual)) == [expected]
 }
+
+type Distance = Int where 3000 < it <= 20_000  // The round trip then fits in --max-gap.
+type Fixes = Int where 0 <= it <= 2
+
+table Cover | status: Status {
+  clear     | :fixed
+  thin      | :float
+  thick     | :single
+  closed    | :lost
+}
+
+data Trip {
+  fixes_before: Fixes,  // Two more are taken afterwards.
+  distance: Distance,
+  way_out: Cover,
+  at_pin: Cover,
+  way_back: Cover,
+  seconds: Seconds,
+  note_delay: u8,  // This picks any second at the pin.
+}
+
+// No fix stands on the pin, which is beyond the radius of the opening.
+test "a pin never gets the fixes of an opening that the log shows was left" (trip: Trip) {
+  // README.md says which trips a log can't tell from a wandering position, or from a wait.
+  is_far = trip.distance > 10_500
+  covers = [trip.way_out, trip.at_pin, trip.way_back]
+  if not (covers.has(:clear) or (is_far and covers.has(:thin))) { return }
+  if trip.at_pin is :thick and not is_far { return }
+
+  var day = Day {}, notes = List<Note>()
+  day.stand(1, :float)
+  measure(edit day, List.filled(trip.fixes_before, 0))
+  day.walk_to(trip.distance, trip.way_out.status)
+  seconds = if trip.at_pin is :clear { min(trip.seconds, 7) } else { trip.seconds }
+  written = at_second(day.seconds + Int(trip.note_delay) % seconds)
+  notes.push(Note { line: 2, marker: "Pin", time: written })
+  day.stand(seconds, trip.at_pin.status)
+  day.stand(1, trip.way_back.status)
+  day.walk_to(0, trip.way_back.status)
+  measure(edit day, [0])
+  note(edit notes, "Opening", day)
+  measure(edit day, [0])
+  expect outcomes(run(day.readings, notes[..1], usual)) == ["Pin has 0"]
+  expect outcomes(run(day.readings, notes, usual)) == ["Pin has 0", "Opening at 0"]
+}
