@@ -7,6 +7,13 @@
   the spot that I came from, and can end in exit 0. So does a note that I write on the way, within
   its radius. Leaving such a note without a stop would be safer, but would also send me back when I
   write it as I tip the pole or walk off, and my rule was that the visit goes on.
+- **Should a note made on a trip be left without a stop?** My rule was that notes outside a wait are
+  matched as before. That confirmed a pin at an opening 20 m away, if I came back there within
+  `--max-gap`. So a note now gets no stop when `fixed` or `float` readings show a trip. That also
+  sends me back if I write it while fetching a fix, or next to a brief false fix from beyond the
+  radius. A trip with only `single`, `dgps` or `lost` readings, or `float` ones within 10 m, can still
+  give the pin the opening's coordinates, with exit 0. Counting those too would send me back when
+  the position only wanders.
 - **Should a wait look past a float reading that's close to the wandering position?** One within
   `--radius` of it is part of the same stop, which has no fix, so the rule gives the marker none. If
   `single` positions stay 3.2 m off for `--min-stay`, and the next float is 0.4 m off on the same
@@ -24,6 +31,8 @@
 8. When the log shows that I carried a fix to a new spot and measured there, the two spots are two
    visits, however soon I reset.
 9. Within the limits that README.md gives, writing my note while I wait for a fix doesn't send me back.
+10. A note that I write on a trip that the log shows doesn't get the spot that I left, unless the
+    rule for waits gives it that.
 
 ## Other rules that a user would notice
 - A cluster outvotes another at two to one: 4 against 2, but not 3 against 2.
@@ -43,6 +52,7 @@
   Beyond those, a note made there belongs to neither visit. After a walk that left the old visit's
   radius, the new one also takes in the last steps, within its own.
 - A visit ends after `--max-gap` without a spell inside its radius, even during a wait.
+- A trip lasts from the last position inside the visit's radius to the next, whatever their status.
 - A false fix from beyond the radius ends the visit, and shows as a stop without a note.
 - A stop without a note counts for no marker, and is listed only if it has a usable fix.
 - A stop with notes for two markers counts for neither, even if one of them came to it from a wait.

@@ -38,6 +38,8 @@ These are the defaults.
   If the second spell is nearer to that end than to the first spell, it's in a new visit, which
   begins when the carrying ends. So you may reset as soon as you arrive, but write your note after
   arriving. Tipping the pole and putting it back, or carrying a fresh fix back, is still one visit.
+- **A trip** shows as a `fixed` reading beyond a visit's 3 m, or a `float` one beyond 10 m. The visit
+  goes on if you're back within 2 minutes, but it isn't under way while you're outside those 3 m.
 - **A note** belongs to the visit that was under way. If that's none, or a stop without a fix, and its
   latest reading is `single` or `dgps`, you may have been waiting. So the next `float` or `fixed`
   reading decides. If it comes within 2 minutes (`--max-gap`) and 10 m of that reading, limits
@@ -56,8 +58,9 @@ marker, or lower `--radius`: unless a fix is carried between the two, they look 
 shows once a fix has stood at the new spot for 10 s. If you take two fixes in an opening, carry the
 second 2 m to the pin, lose it within 10 s and get only `float` after that, it looks like tipping the
 pole, and your note at the pin gets the opening's coordinates. So does a note that you write on the
-way, within 3 m of the opening. Write your note only once a fix has stood on the pin for 10 s. If
-none does, leave its time blank, and the marker is listed for another visit.
+way, within 3 m of the opening. So can one at a pin much farther off, if you're back in the opening
+within 2 minutes and no reading shows the trip. Write your note only once a fix has stood on the pin
+for 10 s. If none does, leave its time blank, and the marker is listed for another visit.
 
 Nor can a log always tell a wandering position from a trip. If you write a note during `single` or
 `dgps` readings, get no better one there, and walk to another stop within 10 m and `--max-gap`, the
@@ -87,6 +90,8 @@ as they were read, and end before the report is laid out. A *stay* is a spell th
 - A note is only matched to a visit that was under way, or to one in which its wait ended, within
   the limits above. One that falls at a stop with a fix stays there. Otherwise, if its wait ended
   during a visit, it names that one.
+- A note written during a trip isn't matched to the visit that was left, except by a wait. If its
+  latest reading is fixed, its stop has a spell within `--radius` of that reading, or is that spell's.
 - A note written between the first and last readings of a fixed stay names that stay's stop.
 
 **Verdicts**

@@ -5,11 +5,8 @@ import ./geometry
 import ./receiver_log { Reading, is_in_order }
 import ./sheet
 import ./spells { Spell }
+import ./trips { is_away, is_latest, max_wander }
 import ./visits { Visit }
-
-// How far a `single` or `dgps` position may lie from the next better one, and still count as a
-// wait.
-const max_wander = 10_000
 
 // A note without a time names a marker that has to be measured, whether or not it was visited.
 pub data Note { line: Int, marker: Text, time: Moment? }
@@ -35,10 +32,10 @@ pub fn Note.visit(self, visits: [Visit], readings: [Reading], criteria: Criteria
   claim if result is some(at) {
     0 <= at < visits.size
       and @time is some(time)
-      and (spans(visits[at], time) or any from in 0..readings.size {
+      and (is_under_way(visits[at], time, readings, criteria) or any from in 0..readings.size {
         any to in 0..readings.size {
           is_wait(time, readings, from, to, criteria.max_gap)
-            and spans(visits[at], readings[to].time)
+            and is_under_way(visits[at], readings[to].time, readings, criteria)
         }
       })
   }
@@ -60,7 +57,9 @@ pub fn Note.visit(self, visits: [Visit], readings: [Reading], criteria: Criteria
 
   // A note that falls at a stop with a fix stays there.
   claim every at in 0..visits.size {
-    if @time is some(time) and is_innermost(visits, at, time) and visits[at].has_fix(criteria) {
+    if @time is some(time)
+        and falls_at(visits, at, time, readings, criteria)
+        and visits[at].has_fix(criteria) {
       result == at
     }
   }
@@ -81,7 +80,7 @@ pub fn Note.visit(self, visits: [Visit], readings: [Reading], criteria: Criteria
         if @time is some(time)
             and is_in_order(readings)
             and is_wait(time, readings, from, to, criteria.max_gap)
-            and is_innermost(visits, at, readings[to].time)
+            and falls_at(visits, at, readings[to].time, readings, criteria)
             and visits[at].has_fix(criteria) {
           result is some(found) and visits[found].has_fix(criteria)
         }
@@ -95,16 +94,17 @@ pub fn Note.visit(self, visits: [Visit], readings: [Reading], criteria: Criteria
   }
 
   time = try @time
-  under_way = visit_at(time, visits)
+  under_way = visit_at(time, visits, readings, criteria)
   if under_way is some(at) and visits[at].has_fix(criteria) { return under_way }
 
   ended = end_of_wait(time, readings, criteria.max_gap) else return under_way
-  visit_at(ended, visits) else under_way
+  visit_at(ended, visits, readings, criteria) else under_way
 }
 
 // If one visit lies inside another, it's the inner one.
-fn visit_at(time: Moment, visits: [Visit]) -> Int? {
-  visits.find_last_where(visit => visit.start() <= time <= visit.end())
+fn visit_at(time: Moment, visits: [Visit], readings: [Reading], criteria: Criteria) -> Int? {
+  at = try visits.find_last_where(visit => visit.start() <= time <= visit.end())
+  if is_away(visits[at], time, readings, criteria.radius) { none } else { at }
 }
 
 // If the position was only wandering at `time`, returns when it settled nearby. The log can't tell
@@ -135,12 +135,12 @@ pub spec fn Note.waits_for(
 ) -> Bool {
   @time is some(time)
     and every other in 0..visits.size {
-      not (is_innermost(visits, other, time) and visits[other].has_fix(criteria))
+      not (falls_at(visits, other, time, readings, criteria) and visits[other].has_fix(criteria))
     }
     and any from in 0..readings.size {
       any to in 0..readings.size {
         is_wait(time, readings, from, to, criteria.max_gap)
-          and is_innermost(visits, at, readings[to].time)
+          and falls_at(visits, at, readings[to].time, readings, criteria)
       }
     }
 }
@@ -168,17 +168,22 @@ spec fn is_wait(time: Moment, readings: [Reading], from: Int, to: Int, max_gap: 
     )
 }
 
-spec fn is_latest(at: Int, time: Moment, readings: [Reading]) -> Bool {
-  0 <= at < readings.size
-    and readings[at].time <= time
-    and (at + 1 == readings.size or time < readings[at + 1].time)
-}
-
 spec fn spans(visit: Visit, time: Moment) -> Bool { visit.start() <= time <= visit.end() }
 
-spec fn is_innermost(visits: [Visit], at: Int, time: Moment) -> Bool {
+spec fn is_under_way(visit: Visit, time: Moment, readings: [Reading], criteria: Criteria) -> Bool {
+  spans(visit, time) and not is_away(visit, time, readings, criteria.radius)
+}
+
+// Whether visit `at` is under way, and no other lies inside it then.
+spec fn falls_at(
+  visits: [Visit],
+  at: Int,
+  time: Moment,
+  readings: [Reading],
+  criteria: Criteria,
+) -> Bool {
   0 <= at < visits.size
-    and spans(visits[at], time)
+    and is_under_way(visits[at], time, readings, criteria)
     and every later in at + 1..visits.size { not spans(visits[later], time) }
 }
 

@@ -394,3 +394,47 @@ test "a pin never gets the fixes of an opening that the log shows was left" (tri
   expect outcomes(run(day.readings, notes[..1], usual)) == ["Pin has 0"]
   expect outcomes(run(day.readings, notes, usual)) == ["Pin has 0", "Opening at 0"]
 }
+
+// Takes a fix, gets one reading that's `error` off with a loss on each side, and takes another.
+// Returns the outcome for a note that's made `delay` seconds after the first loss begins.
+fn outcome_around(status: Status, error: Int, delay: Int) -> List<Text> {
+  var day = Day {}
+  measure(edit day, [0])
+  written = Note { line: 2, marker: "A", time: at_second(day.seconds + delay) }
+  day.stand(1, :lost)
+  day.stand(1, status, error: error)
+  day.stand(1, :lost)
+  measure(edit day, [0])
+  outcomes(run(day.readings, [written], usual))
+}
+
+test "a trip shows as a fixed reading beyond the radius, or a float one beyond 10 m" {
+  (status, limit) = each((Status.fixed, 3000), (Status.float, 10_000))
+  delay = each(0..=3)
+  expect outcome_around(status, limit, delay) == ["A at 0"]
+  expect outcome_around(status, limit + 1, delay) == ["A has 0"]
+  expect outcome_around(status, limit + 1, each(-1, 4)) == ["A at 0"]
+}
+
+// README.md warns of this, and NOTES.md has it as an open question.
+test "a single or dgps position never shows a trip" {
+  expect outcome_around(each(Status.single, :dgps), 25_000, each(0..=3)) == ["A at 0"]
+}
+
+test "a note made while waiting, after a trip or on arriving from afar, finds its stop" {
+  var day = Day { east: -20_000 }, notes = List<Note>()
+  day.walk_to(each(-4000, -15_000), :float)
+  day.stand(5, :single, error: -day.east)
+  day.stand(1, :lost)
+  notes.push(Note { line: 2, marker: "A", time: at_second(day.seconds - 1) })
+  day.east = 0
+  measure(edit day, [0])
+  day.walk_to(8000)
+  day.stand(16, :lost)
+  day.east = 0
+  note(edit notes, "A", day)
+  day.stand(5, :single, error: 6000)
+  measure(edit day, [0])
+  survey = run(day.readings, notes, usual)
+  expect outcomes(survey) == ["A at 0"] and survey.stray_notes.is_empty()
+}

@@ -4,16 +4,21 @@
 // takes in everything within a radius. But movement under one unbroken fix is real, however small.
 import ./carrying { are_successive, is_carried }
 import ./criteria { Criteria }
-import ./geometry { are_near }
+import ./geometry { Point, are_near }
 import ./spells { Spell, are_in_order }
 
 part proofs/gathering
 
-// The spells are in order of time.
-pub data Visit { spells: List<Spell> } where not spells.is_empty()
+// The spells are in order of time. `centre` is that of the stay which they were gathered around.
+pub data Visit { spells: List<Spell>, centre: Point }
+  where spells.any(spell => spell.point == centre)
 
 pub fn Visit.start(self) -> Moment { @spells[0].start }
 pub fn Visit.end(self) -> Moment { @spells[@spells.size - 1].end }
+
+// These are indexes of the log's readings.
+pub fn Visit.first(self) -> Size { @spells[0].first }
+pub fn Visit.last(self) -> Size { @spells[@spells.size - 1].last }
 
 // A fix that was too brief to be a stay doesn't count, but a weak one does.
 pub fn Visit.has_fix(self, criteria: Criteria) -> Bool {
@@ -25,10 +30,8 @@ pub fn Visit.has_fix(self, criteria: Criteria) -> Bool {
 pub spec fn is_one_stop(visit: Visit, spells: [Spell], criteria: Criteria) -> Bool {
   are_in_order(visit.spells)
     and every spell in visit.spells { spells.has(spell) }
-    and any centre in visit.spells {
-      centre.is_stay(criteria)
-        and every spell in visit.spells { are_near(centre.point, spell.point, criteria.radius) }
-    }
+    and any stay in visit.spells { stay.is_stay(criteria) and stay.point == visit.centre }
+    and every spell in visit.spells { are_near(visit.centre, spell.point, criteria.radius) }
     and every spell in spells {
       if spell.is_fixed_stay(criteria) and reaches_over(visit, spell) { visit.spells.has(spell) }
     }
@@ -110,7 +113,12 @@ pub fn find(spells: [Spell], criteria: Criteria) -> List<Visit> {
         continue
       }
 
-      visits.push(take_visit(spells, seed, edit is_taken, carried_to, criteria))
+      visit = take_visit(spells, seed, edit is_taken, carried_to, criteria)
+      prove every other in visits {
+        every member in visit.spells { not other.spells.has(member) }
+      }
+
+      visits.push(visit)
     }
   }
 
@@ -160,7 +168,7 @@ fn take_visit(
     is_taken[at] = true
   }
 
-  Visit { spells: members.map(at => spells[at]) }
+  Visit { spells: members.map(at => spells[at]), centre: spells[seed].point }
 }
 
 // The indexes of the spells before `seed` that belong to its visit.
