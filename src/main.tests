@@ -345,6 +345,19 @@ test "a note at a pin 20 m off isn't for the opening that the crew comes back to
   with_tool(() => expect_csv(readings, [(each(42, 60), "Pin")], 1, ""))
 }
 
+test "fixes taken 30 cm from a pin don't confirm it, if one was carried there" with scenarios {
+  readings = two_fixes_in_an_opening() + [
+    rows("fixed", "100.080", [51]),
+    rows("fixed", "100.160", [52]),
+    rows("fixed", "100.230", [53]),
+    rows("fixed", "100.290", [54]),
+    rows("fixed", "100.300", [55, 56]),
+    rows("reset", "", [57]),
+    rows("fixed", "100.300", [70, 80, 90]),
+  ]
+  with_tool(() => expect_csv(readings, [(80, "Pin")], 1, ""))
+}
+
 // The place that wins the vote, by the rule in README.md.
 fn winner(places: [Place]) -> Place? {
   places.first_where(place => {
