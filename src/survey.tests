@@ -438,3 +438,38 @@ test "a note made while waiting, after a trip or on arriving from afar, finds it
   survey = run(day.readings, notes, usual)
   expect outcomes(survey) == ["A at 0"] and survey.stray_notes.is_empty()
 }
+
+type Reach = Int where 200 < it <= 1000
+type Pace = Int where 25 <= it <= 500  // Any slower, and the pole would count as standing.
+type Rest = none_at_all | a_second | long_enough
+
+data Shift { reach: Reach, pace: Pace, is_fix_fresh: Bool, rest: Rest }
+
+// Two fixes are taken beside the pin, and then one is carried onto it.
+test "a pin gets just its own fixes, however short and slow the carrying" (shift: Shift) {
+  way = List.filled_by((shift.reach - 1) / shift.pace, step => (step + 1) * shift.pace)
+  if not way.any(east => 100 < east < shift.reach - 100) { return }
+
+  var day = Day {}, notes = List<Note>()
+  measure(edit day, [0, 0])
+  if shift.is_fix_fresh {
+    day.reset()
+    day.stand(1)
+  }
+
+  for east in way + [shift.reach] {
+    day.east = east
+    day.stand(1)
+  }
+
+  match shift.rest {
+    :none_at_all => {}
+    :a_second => day.stand(1)
+    :long_enough => day.stand(30)
+  }
+
+  note(edit notes, "Pin", day)
+  measure(edit day, [0])
+  expect outcomes(run(day.readings, notes, usual))
+    == [if shift.rest is :long_enough { "Pin at {shift.reach}" } else { "Pin has 1" }]
+}
