@@ -46,6 +46,8 @@
 - A leap under one fix, with no fixed reading along the way, stays in the same visit.
 - A fixed reading is along the way if it's more than `--steady` from both ends, so a fix that only
   flickers isn't carried. If the fix stood for `--min-stay` at both ends, any spell between will do.
+- A carrying begins and ends at the fix's first and last readings, or at the position of a spell in
+  which it stood for `--min-stay`.
 - If several fixes are carried towards the new spot, the old visit ends with the first carrying,
   unless a later one sets out from nearer the old spot than the new.
 - The new visit reaches back to the end of the carrying only within its own radius and `--max-gap`.

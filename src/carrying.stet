@@ -1,10 +1,16 @@
 // Finds where an unbroken fix was carried from one stay towards the next.
+//
+// A spell on the move is about twice `steady` long, so the way is followed reading by reading.
 import ./criteria { Criteria }
-import ./geometry { are_near, is_near, is_nearer, lies_nearer }
+import ./geometry { Length, Point, are_near, is_near, is_nearer, lies_nearer }
+import ./receiver_log { Reading }
 import ./spells { Spell, are_in_order }
 
 // The indexes of the first and last fixed spell that one fix has between two stays, or at them.
 data Track { began: Size, ended: Size }
+
+// Where a track began and ended, and the indexes of its readings from the one place to the other.
+data Way { began: Point, ended: Point, first: Size, last: Size }
 
 // Whether these are two fixed stays, with no other between them.
 pub spec fn are_successive(spells: [Spell], from: Int, to: Int, criteria: Criteria) -> Bool {
@@ -15,10 +21,16 @@ pub spec fn are_successive(spells: [Spell], from: Int, to: Int, criteria: Criter
 }
 
 // Whether the log shows that a fix was carried from the first stay to the spot of the second.
-pub spec fn is_carried(spells: [Spell], from: Int, to: Int, criteria: Criteria) -> Bool {
+pub spec fn is_carried(
+  spells: [Spell],
+  from: Int,
+  to: Int,
+  readings: [Reading],
+  criteria: Criteria,
+) -> Bool {
   opaque
   any track: Track {
-    is_track(spells, from, to, track) and leads_to(spells, from, to, track, criteria)
+    is_track(spells, from, to, track) and leads_to(spells, from, to, track, readings, criteria)
   }
 }
 
@@ -34,37 +46,68 @@ spec fn is_track(spells: [Spell], from: Int, to: Int, track: Track) -> Bool {
 }
 
 // This is the rule as README.md gives it.
-spec fn leads_to(spells: [Spell], from: Int, to: Int, track: Track, criteria: Criteria) -> Bool {
+spec fn leads_to(
+  spells: [Spell],
+  from: Int,
+  to: Int,
+  track: Track,
+  readings: [Reading],
+  criteria: Criteria,
+) -> Bool {
+  opaque
   if not 0 <= from <= track.began <= track.ended <= to < spells.size { return false }
 
   (old_spot, new_spot) = (spells[from].point, spells[to].point)
-  (began, ended) = (spells[track.began].point, spells[track.ended].point)
-  not are_near(old_spot, ended, criteria.steady)
+  began = if track.began == from { old_spot } else { spells[track.began].first_point }
+  ended = if track.ended == to { new_spot } else { spells[track.ended].last_point }
+  from < track.ended
+    and not are_near(old_spot, ended, criteria.steady)
     and lies_nearer(old_spot, began, than: ended)
     and lies_nearer(new_spot, ended, than: old_spot)
-    and any at in track.began + 1..track.ended {
-      spells[at].is_fixed()
-        and (spells[from].fix == spells[to].fix
-          or not (are_near(began, spells[at].point, criteria.steady)
-            or are_near(ended, spells[at].point, criteria.steady)))
+    and ((spells[from].fix == spells[to].fix
+        and any at in track.began + 1..track.ended { spells[at].is_fixed() })
+      or any at, reading in readings {
+        spells[track.began].first <= at <= spells[track.ended].last
+          and (track.began != from
+            or avoids(old_spot, readings, at, spells[from].last, criteria.steady))
+          and (track.ended != to
+            or avoids(new_spot, readings, spells[to].first, at, criteria.steady))
+          and reading.status is :fixed
+          and reading.position is some(position)
+          and not are_near(began, position.ground, criteria.steady)
+          and not are_near(ended, position.ground, criteria.steady)
+      })
+}
+
+// Whether none of the readings from `first` to `last` is within `steady` of the spot.
+spec fn avoids(spot: Point, readings: [Reading], first: Int, last: Int, steady: Int) -> Bool {
+  every at, reading in readings {
+    if first <= at <= last and reading.position is some(position) {
+      not are_near(spot, position.ground, steady)
     }
+  }
 }
 
 // Whether `ends` parts just those successive stays that a fix was carried between.
-pub spec fn marks_carryings(ends: Set<Int>, spells: [Spell], criteria: Criteria) -> Bool {
+pub spec fn marks_carryings(
+  ends: Set<Int>,
+  spells: [Spell],
+  readings: [Reading],
+  criteria: Criteria,
+) -> Bool {
   every to in 0..spells.size {
     every from in 0..to {
       if are_successive(spells, from, to, criteria) {
-        is_carried(spells, from, to, criteria) == any at in from + 1..=to { ends.has(at) }
+        is_carried(spells, from, to, readings, criteria) == any at in from + 1..=to { ends.has(at) }
       }
     }
   }
 }
 
 // The indexes of the spells at which a carried fix reached a new spot.
-pub fn ends(spells: [Spell], criteria: Criteria) -> Set<Int> {
+pub fn ends(spells: [Spell], readings: [Reading], criteria: Criteria) -> Set<Int> {
   proved require are_in_order(spells)
-  claim marks_carryings(result, spells, criteria)
+  claim marks_carryings(result, spells, readings, criteria)
 
   var found = Set<Int>(), last_stay: Int? = none
   for at, spell in spells {
@@ -80,13 +123,14 @@ pub fn ends(spells: [Spell], criteria: Criteria) -> Set<Int> {
     invariant every to in 0..at {
       every from in 0..to {
         if are_successive(spells, from, to, criteria) {
-          is_carried(spells, from, to, criteria) == any end in from + 1..=to { found.has(end) }
+          is_carried(spells, from, to, readings, criteria)
+            == any end in from + 1..=to { found.has(end) }
         }
       }
     }
 
     if not spell.is_fixed_stay(criteria) { continue }
-    if last_stay is some(from) and carrying_end(spells, from, at, criteria) is some(end) {
+    if last_stay is some(from) and carrying_end(spells, from, at, readings, criteria) is some(end) {
       found.add(end)
     }
 
@@ -98,9 +142,15 @@ pub fn ends(spells: [Spell], criteria: Criteria) -> Set<Int> {
 
 // If a fix was carried from the stay at `from` towards the one at `to`, this returns the index of
 // the spell at which it came to rest.
-fn carrying_end(spells: [Spell], from: Int, to: Int, criteria: Criteria) -> Int? {
+fn carrying_end(
+  spells: [Spell],
+  from: Int,
+  to: Int,
+  readings: [Reading],
+  criteria: Criteria,
+) -> Int? {
   proved require are_in_order(spells) and 0 <= from < to < spells.size
-  claim (result is not none) == is_carried(spells, from, to, criteria)
+  claim (result is not none) == is_carried(spells, from, to, readings, criteria)
   claim if result is some(end) { from < end <= to }
 
   (old_spot, new_spot) = (spells[from].point, spells[to].point)
@@ -108,16 +158,12 @@ fn carrying_end(spells: [Spell], from: Int, to: Int, criteria: Criteria) -> Int?
   all = tracks(spells, from, to)
   for done, track in all {
     invariant (found is not none)
-      == any at in 0..done { leads_to(spells, from, to, all[at], criteria) }
+      == any at in 0..done { leads_to(spells, from, to, all[at], readings, criteria) }
 
-    (began, ended) = (spells[track.began].point, spells[track.ended].point)
-    is_carried_away = is_followed(spells, track, spells[from].fix == spells[to].fix, criteria)
-      and not is_near(old_spot, ended, criteria.steady)
-      and is_nearer(old_spot, began, than: ended)
-    if not is_carried_away or not is_nearer(new_spot, ended, than: old_spot) { continue }
+    way = way_carried(track, spells, from, to, readings, criteria) else continue
 
     // Of several carryings, the first ends the visit, unless a later one set out from it again.
-    if found is none or is_nearer(began, old_spot, than: new_spot) {
+    if found is none or is_nearer(way.began, old_spot, than: new_spot) {
       found = resting_place(spells, track, criteria)
     }
   }
@@ -158,30 +204,106 @@ fn tracks(spells: [Spell], from: Int, to: Int) -> List<Track> {
   found
 }
 
-// Whether the fix has readings along the way. A leap without any may be the receiver changing its
-// mind. A flicker also cuts a fix into spells, so unless the fix stood at both ends, one of them
-// has to be clear of both.
-fn is_followed(
-  spells: [Spell],
+// Returns none unless the track carried its fix from the stay at `from` towards the one at `to`.
+fn way_carried(
   track: Track,
-  stood_at_both_ends: Bool,
+  spells: [Spell],
+  from: Int,
+  to: Int,
+  readings: [Reading],
   criteria: Criteria,
-) -> Bool {
-  (began, ended) = (spells[track.began].point, spells[track.ended].point)
-  for at in track.began + 1..track.ended {
-    point = spells[at].point
-    is_clear =
-      not is_near(began, point, criteria.steady) and not is_near(ended, point, criteria.steady)
-    if spells[at].is_fixed() and (stood_at_both_ends or is_clear) { return true }
+) -> Way? {
+  proved require are_in_order(spells)
+    and 0 <= from <= track.began <= track.ended <= to < spells.size
+  claim (result is not none) == leads_to(spells, from, to, track, readings, criteria)
+  claim if result is not none { from < track.ended }
+
+  if track.ended == from { return none }
+
+  (old_spot, new_spot) = (spells[from].point, spells[to].point)
+  way = way_of(track, spells, from, to, readings, criteria.steady)
+  is_followed = (spells[from].fix == spells[to].fix
+      and track.began < track.ended
+      and spells[track.began + 1..track.ended].any(spell => spell.is_fixed()))
+    or readings[way.first..way.last + 1].any(reading => way.passes(reading, criteria.steady))
+  is_carried_away = is_followed
+    and not is_near(old_spot, way.ended, criteria.steady)
+    and is_nearer(old_spot, way.began, than: way.ended)
+  if is_carried_away and is_nearer(new_spot, way.ended, than: old_spot) { way } else { none }
+}
+
+// A stay counts as one place. Any other spell may be on the move, so its end is a single reading.
+fn way_of(
+  track: Track,
+  spells: [Spell],
+  from: Int,
+  to: Int,
+  readings: [Reading],
+  steady: Length,
+) -> Way {
+  proved require are_in_order(spells)
+
+  (opening, closing) = (spells[track.began], spells[track.ended])
+  (began, first) = if track.began == from {
+    (opening.point, departure(opening, readings, steady))
+  } else {
+    (opening.first_point, opening.first)
   }
 
-  false
+  (ended, last) = if track.ended == to {
+    (closing.point, arrival(closing, readings, steady))
+  } else {
+    (closing.last_point, closing.last)
+  }
+
+  Way { began, ended, first, last }
+}
+
+// Whether this is a fixed reading along the way. A leap without any may be the receiver changing
+// its mind.
+fn Way.passes(self, reading: Reading, steady: Length) -> Bool {
+  reading.status is :fixed
+    and reading.position is some(position)
+    and not is_near(@began, position.ground, steady)
+    and not is_near(@ended, position.ground, steady)
+}
+
+fn is_at(reading: Reading, spot: Point, steady: Length) -> Bool {
+  reading.position is some(position) and is_near(spot, position.ground, steady)
+}
+
+// The index of the stay's last reading at its spot. Any after that are the start of the way out.
+fn departure(stay: Spell, readings: [Reading], steady: Length) -> Size {
+  proved require stay.first <= stay.last
+  claim stay.first <= result <= stay.last
+  claim avoids(stay.point, readings, result + 1, stay.last, steady)
+  claim result == stay.first or not avoids(stay.point, readings, result, result, steady)
+
+  for at in reverse stay.first..stay.last + 1 {
+    if is_at(readings[at], stay.point, steady) { return at }
+  }
+
+  stay.first
+}
+
+// The index of the stay's first reading at its spot. Any before that are the end of the way in.
+fn arrival(stay: Spell, readings: [Reading], steady: Length) -> Size {
+  proved require stay.first <= stay.last
+  claim stay.first <= result <= stay.last
+  claim avoids(stay.point, readings, stay.first, result - 1, steady)
+  claim result == stay.last or not avoids(stay.point, readings, result, result, steady)
+
+  for at in stay.first..stay.last + 1 {
+    if is_at(readings[at], stay.point, steady) { return at }
+  }
+
+  stay.last
 }
 
 // The index of the fixed spell from which the track stays within `steady` of its end.
 fn resting_place(spells: [Spell], track: Track, criteria: Criteria) -> Int {
-  proved require track.began < track.ended < spells.size
-  claim track.began < result <= track.ended
+  proved require track.ended < spells.size
+  claim result == track.ended or track.began < result < track.ended
 
   var rest = track.ended
   for at in reverse track.began + 1..track.ended {

@@ -18,6 +18,8 @@ pub data Spell {
   readings: Size,
   fix: Int,
   point: Point,
+  first_point: Point,  // This and `last_point` are where those two readings lay.
+  last_point: Point,
   pole: Length,
   defect: Defect?,
 }
@@ -34,6 +36,8 @@ pub spec fn is_logged(spell: Spell, readings: [Reading], min_stay: Duration) -> 
   spell.first <= spell.last < readings.size
     and spell.start == readings[spell.first].time
     and spell.end == readings[spell.last].time
+    and readings[spell.first].position?.ground == spell.first_point
+    and readings[spell.last].position?.ground == spell.last_point
     and every at in spell.first..=spell.last {
       readings[at].position is none or (readings[at].status is :fixed) == spell.is_fixed()
     }
@@ -221,6 +225,8 @@ fn Run.spell(self, criteria: Criteria) -> Spell {
     readings: @samples.size,
     fix: first.fix,
     point: geometry.median(used.map(each => each.position.ground)),
+    first_point: first.position.ground,
+    last_point: last.position.ground,
     pole: first.position.pole,
     defect,
   }

@@ -109,7 +109,7 @@ spec fn are_two_fixes(
 
 pub fn run(readings: [Reading], notes: [Note], criteria: Criteria) -> Survey {
   proved require is_in_order(readings)
-  spec all_visits = visits.find(spells.find(readings, criteria), criteria)
+  spec all_visits = visits.find(spells.find(readings, criteria), readings, criteria)
 
   // The markers are those in the notes, once each.
   claim every note in notes {
@@ -172,7 +172,7 @@ pub fn run(readings: [Reading], notes: [Note], criteria: Criteria) -> Survey {
   }
 
   all_spells = spells.find(readings, criteria)
-  found = visits.find(all_spells, criteria)
+  found = visits.find(all_spells, readings, criteria)
   matches = notes.map(note => note.visit(found, readings, criteria))
   stops = name_stops(found, notes, matches)
   names = Set.of(notes.map(note => note.marker)).keys()

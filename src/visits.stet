@@ -5,6 +5,7 @@
 import ./carrying { are_successive, is_carried }
 import ./criteria { Criteria }
 import ./geometry { Point, are_near }
+import ./receiver_log { Reading }
 import ./spells { Spell, are_in_order }
 
 part proofs/gathering
@@ -43,11 +44,16 @@ pub spec fn reaches_over(visit: Visit, spell: Spell) -> Bool {
 
 // Whether the visit ends where a fix was carried to a new spot. If none was, it has to go on to the
 // next fixed stay, provided that this comes within `max_gap`, and within the radius of the others.
-pub spec fn follows_the_pole(visit: Visit, spells: [Spell], criteria: Criteria) -> Bool {
+pub spec fn follows_the_pole(
+  visit: Visit,
+  spells: [Spell],
+  readings: [Reading],
+  criteria: Criteria,
+) -> Bool {
   every to in 0..spells.size {
     every from in 0..to {
       if are_successive(spells, from, to, criteria) and visit.spells.has(spells[from]) {
-        if is_carried(spells, from, to, criteria) {
+        if is_carried(spells, from, to, readings, criteria) {
           not visit.spells.has(spells[to])
         } else if spells[to].start - spells[from].end <= criteria.max_gap
             and is_near_fixes(spells[to], visit, criteria) {
@@ -75,10 +81,10 @@ pub spec fn are_apart(visits: [Visit]) -> Bool {
 
 // Returns the visits in order of their starts. A stop without a fix may lie inside another visit,
 // since the log can't tell a wandering position from a short trip.
-pub fn find(spells: [Spell], criteria: Criteria) -> List<Visit> {
+pub fn find(spells: [Spell], readings: [Reading], criteria: Criteria) -> List<Visit> {
   proved require are_in_order(spells)
   claim every visit in result { is_one_stop(visit, spells, criteria) }
-  claim every visit in result { follows_the_pole(visit, spells, criteria) }
+  claim every visit in result { follows_the_pole(visit, spells, readings, criteria) }
   claim are_apart(result)
   claim every spell in spells {
     if spell.is_stay(criteria) {
@@ -89,12 +95,12 @@ pub fn find(spells: [Spell], criteria: Criteria) -> List<Visit> {
   claim every at in 1..result.size { result[at - 1].start() <= result[at].start() }
 
   var is_taken = List.filled(spells.size, false), visits = List<Visit>()
-  carried_to = carrying.ends(spells, criteria)
+  carried_to = carrying.ends(spells, readings, criteria)
 
   // Fixed spells go first, so that a position without a fix can't divide a visit.
   for pass, wants_fixed in [true, false] {
     invariant is_record_of(is_taken, visits, spells) and are_apart(visits)
-    invariant every visit in visits { follows_the_pole(visit, spells, criteria) }
+    invariant every visit in visits { follows_the_pole(visit, spells, readings, criteria) }
     invariant has_no_fix_left_behind(is_taken, spells, criteria)
     invariant every at, spell in spells {
       if spell.is_stay(criteria) and pass > (if spell.is_fixed() { 0 } else { 1 }) { is_taken[at] }
@@ -113,7 +119,7 @@ pub fn find(spells: [Spell], criteria: Criteria) -> List<Visit> {
         continue
       }
 
-      visit = take_visit(spells, seed, edit is_taken, carried_to, criteria)
+      visit = take_visit(spells, seed, edit is_taken, carried_to, readings, criteria)
       prove every other in visits {
         every member in visit.spells { not other.spells.has(member) }
       }
@@ -131,6 +137,7 @@ fn take_visit(
   seed: Int,
   edit is_taken: List<Bool>,
   carried_to: Set<Int>,
+  readings: [Reading],
   criteria: Criteria,
 ) -> Visit {
   proved require are_in_order(spells) and is_taken.size == spells.size
@@ -144,9 +151,9 @@ fn take_visit(
   }
 
   proved require has_no_fix_left_behind(is_taken, spells, criteria)
-  proved require carrying.marks_carryings(carried_to, spells, criteria)
+  proved require carrying.marks_carryings(carried_to, spells, readings, criteria)
   claim is_one_stop(result, spells, criteria)
-  claim follows_the_pole(result, spells, criteria)
+  claim follows_the_pole(result, spells, readings, criteria)
   claim has_no_fix_left_behind(is_taken, spells, criteria)
   claim is_taken.size == spells.size and is_taken[seed]
   claim every at, spell in spells {

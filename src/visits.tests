@@ -1,7 +1,9 @@
 import ./fieldwork { Day, at_second, usual }
 import ./receiver_log { Signal }
 
-fn visits_of(day: Day) -> List<Visit> { find(spells.find(day.readings, usual), usual) }
+fn visits_of(day: Day) -> List<Visit> {
+  find(spells.find(day.readings, usual), day.readings, usual)
+}
 
 // The eastings of each visit's usable spells.
 fn places(day: Day) -> List<List<Int>> {
