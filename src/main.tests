@@ -358,6 +358,20 @@ test "fixes taken 30 cm from a pin don't confirm it, if one was carried there" w
   with_tool(() => expect_csv(readings, [(80, "Pin")], 1, ""))
 }
 
+test "a fix that flickers and then leaps doesn't hide the fixes that come after it" with scenarios {
+  readings = two_fixes_in_an_opening() + [
+    rows("float", "100.100", [51]),
+    rows("fixed", "100.004", [52, 54]),
+    rows("float", "100.300", [55]),
+    rows("fixed", "100.500", [56, 66, 76]),
+    rows("reset", "", [77]),
+    rows("fixed", "100.502", [80, 90, 100]),
+    rows("reset", "", [101]),
+    rows("fixed", "100.498", [110, 120, 130]),
+  ]
+  with_tool(() => expect_csv(readings, [(10, "Pin")], 1, ""))
+}
+
 // The place that wins the vote, by the rule in README.md.
 fn winner(places: [Place]) -> Place? {
   places.first_where(place => {
