@@ -473,3 +473,40 @@ test "a pin gets just its own fixes, however short and slow the carrying" (shift
   expect outcomes(run(day.readings, notes, usual))
     == [if shift.rest is :long_enough { "Pin at {shift.reach}" } else { "Pin has 1" }]
 }
+
+type Belief = truth | east_of_it | west_of_it
+type Break = flicker | blink | raise_pole | silence | reset
+
+data Glitch { after: Break, belief: Belief, seconds: Seconds }
+
+// The receiver changes its mind at most once in a fix, so no reading is clear of both ends. It may
+// be interrupted in any way, at any time.
+test "a pole that never moves makes one stop, whatever the receiver does" (glitches: List<Glitch>) {
+  var day = Day {}, error = 0, has_leapt = false
+  day.stand(30)
+  for glitch in glitches {
+    match glitch.after {
+      :flicker => day.stand(2, :float)
+      :blink => day.stand(2, :lost)
+      :raise_pole => day.pole += 100
+      :silence => day.seconds += 5
+      :reset => day.reset()
+    }
+
+    believed = match glitch.belief {
+      :truth => 0
+      :east_of_it => 500
+      :west_of_it => -1200
+    }
+
+    if glitch.after is :reset {
+      (error, has_leapt) = (believed, false)
+    } else if not has_leapt {
+      (error, has_leapt) = (believed, believed != error)
+    }
+
+    day.stand(glitch.seconds, error: error)
+  }
+
+  expect run(day.readings, [], usual).stops.size == 1
+}
