@@ -45,7 +45,7 @@
 - Fixes that are equally at odds with the rest are dropped together, so their order never decides.
 - A leap under one fix, with no fixed reading along the way, stays in the same visit.
 - A fixed reading is along the way if it's more than `--steady` from both ends, so a fix that only
-  flickers isn't carried. If the fix stood for `--min-stay` at both ends, any spell between will do.
+  flickers isn't carried.
 - A carrying begins and ends at the fix's first and last readings, or at the position of a spell in
   which it stood for `--min-stay`.
 - If several fixes are carried towards the new spot, the old visit ends with the first carrying,

@@ -64,19 +64,16 @@ spec fn leads_to(
     and not are_near(old_spot, ended, criteria.steady)
     and lies_nearer(old_spot, began, than: ended)
     and lies_nearer(new_spot, ended, than: old_spot)
-    and ((spells[from].fix == spells[to].fix
-        and any at in track.began + 1..track.ended { spells[at].is_fixed() })
-      or any at, reading in readings {
-        spells[track.began].first <= at <= spells[track.ended].last
-          and (track.began != from
-            or avoids(old_spot, readings, at, spells[from].last, criteria.steady))
-          and (track.ended != to
-            or avoids(new_spot, readings, spells[to].first, at, criteria.steady))
-          and reading.status is :fixed
-          and reading.position is some(position)
-          and not are_near(began, position.ground, criteria.steady)
-          and not are_near(ended, position.ground, criteria.steady)
-      })
+    and any at, reading in readings {
+      spells[track.began].first <= at <= spells[track.ended].last
+        and (track.began != from
+          or avoids(old_spot, readings, at, spells[from].last, criteria.steady))
+        and (track.ended != to or avoids(new_spot, readings, spells[to].first, at, criteria.steady))
+        and reading.status is :fixed
+        and reading.position is some(position)
+        and not are_near(began, position.ground, criteria.steady)
+        and not are_near(ended, position.ground, criteria.steady)
+    }
 }
 
 // Whether none of the readings from `first` to `last` is within `steady` of the spot.
@@ -222,10 +219,7 @@ fn way_carried(
 
   (old_spot, new_spot) = (spells[from].point, spells[to].point)
   way = way_of(track, spells, from, to, readings, criteria.steady)
-  is_followed = (spells[from].fix == spells[to].fix
-      and track.began < track.ended
-      and spells[track.began + 1..track.ended].any(spell => spell.is_fixed()))
-    or readings[way.first..way.last + 1].any(reading => way.passes(reading, criteria.steady))
+  is_followed = readings[way.first..=way.last].any(reading => way.passes(reading, criteria.steady))
   is_carried_away = is_followed
     and not is_near(old_spot, way.ended, criteria.steady)
     and is_nearer(old_spot, way.began, than: way.ended)
