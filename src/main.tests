@@ -193,6 +193,18 @@ test "notes that were saved as Latin-1 are refused with their line" with scenari
   })
 }
 
+test "two ditto marks in the notes don't swallow the marker between them" with scenarios {
+  with_tool(() => {
+    write_file(
+      "notes",
+      "time,marker,remark\n,A,iron pin\n2027-01-09T10:00:10Z,A,\"\n2027-01-09T10:15:30Z,B,\"\n",
+    )
+    result = run_command("log notes")
+    expect result.exit_code == 2 and result.stdout == ""
+    expect result.stderr.starts_with("standover: notes:3: ")
+  })
+}
+
 // One row of a log for each of these seconds after 09:00. An empty `east` gives no position.
 fn rows(status: Str, east: Str, seconds: [Int]) -> Text {
   position = if east.is_empty() { ",,," } else { "{east},500.000,52.000,2.000" }
