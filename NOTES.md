@@ -64,6 +64,8 @@
 - Marker names that differ only in case are one marker. Notes that name no marker are refused.
 - A file needn't end with a line break. So one that was cut off between rows, or in a row's last
   cell, is accepted if what's left can be read.
+- A quoted cell may have several lines. But if the row's first and last lines each have the commas
+  of a whole row, it's refused, since two stray quotes would otherwise swallow the rows between.
 - Times are reported in UTC.
 - A log with both grid and geographic columns is read by its grid.
 - A log in degrees has to keep its fixes within 250 km of the first, since it's projected on one plane.

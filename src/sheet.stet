@@ -15,6 +15,7 @@ pub fn decode(bytes: [u8]) -> Str {
 // Reads the header, which needs every column in `required`.
 pub fn open(text: Str, required: [Text]) -> csv.Reader {
   var rows = csv.named_reader(text, ',') catch e { fail malformed(e) }
+  check_quotes(rows, rows.names)
   rows.rename_columns(name => name.trim().lower_ascii()) catch e { fail malformed(e) }
   for column in required {
     if not rows.names.has(column) {
@@ -28,10 +29,24 @@ pub fn open(text: Str, required: [Text]) -> csv.Reader {
 // Moves on to the next row that isn't blank, and returns false if there's none.
 pub fn next(edit rows: csv.Reader) -> Bool {
   while (rows.next() catch e { fail malformed(e) }) {
+    check_quotes(rows, rows.row)
     if not rows.row.all(each => each.is_blank()) { return true }
   }
 
   false
+}
+
+// Two stray quotes, such as ditto marks, make one cell of all the rows between them. A cell that's
+// meant to have several lines seldom has enough commas to pass for that.
+fn check_quotes(row: csv.Reader, cells: [Text]) {
+  if not cells.any(each => each.has('\n')) { return }
+
+  text = cells.join(",")
+  (first, _) = text.cut('\n')
+  last = text.cut_last('\n').1 else panic("one of the cells has a line break")
+  if [first, last].all(line => line.count(",") >= cells.size - 1) {
+    fail invalid(row, "a quote isn't closed on this line, and takes in what looks like another row")
+  }
 }
 
 fn malformed(error: csv.ParseError) -> Invalid {

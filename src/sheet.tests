@@ -30,3 +30,13 @@ test "stray quotes never leave a file with fewer rows" (quotes: List<Quote>, is_
   read = first_cells(cells.map(row => row.join(",")).join(if is_crlf { "\r\n" } else { "\n" }))
   expect read.starts_with("refused") or read.count(" ") == 3
 }
+
+test "a cell may have several lines, unless the last could be a row of its own" {
+  (remark, expected) = each(
+    ("bent, rusty\nby the oak, north side", "a b"),
+    ("bent\r\n", "a b"),
+    ("bent\nby the oak, north side, low", "refused at 2"),
+  )
+  expect first_cells("marker,time,remark\na,,\"{remark}\"\nb,,\n") == expected
+  expect first_cells("marker,remark,time\na,\"bent\nand low, by the oak\",\nb,,\n") == "a b"
+}
