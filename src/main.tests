@@ -384,6 +384,17 @@ test "a fix that flickers and then leaps doesn't hide the fixes that come after 
   with_tool(() => expect_csv(readings, [(10, "Pin")], 1, ""))
 }
 
+test "a note made as the pole comes down on the pin isn't for the opening" with scenarios {
+  readings = two_fixes_in_an_opening() + [
+    rows("fixed", "100.700", [51]),
+    rows("fixed", "101.400", [52]),
+    rows("fixed", "101.850", [53]),
+    rows("fixed", "101.940", [54]),
+    rows("fixed", "102.000", [55, 65, 75]),
+  ]
+  with_tool(() => expect_csv(readings, [(54, "Pin")], 1, ""))
+}
+
 // The place that wins the vote, by the rule in README.md.
 fn winner(places: [Place]) -> Place? {
   places.first_where(place => {
