@@ -510,3 +510,26 @@ test "a pole that never moves makes one stop, whatever the receiver does" (glitc
 
   expect run(day.readings, [], usual).stops.size == 1
 }
+
+type Scatter = Int where -100 <= it <= 100
+type Steps = Int where 1 <= it <= 20
+
+data Landing { pace: Pace, steps: Steps, scatter: Scatter, flickers: Bool }
+
+// The first reading on the pin may be anywhere within --steady of those that follow.
+test "a note made at the first reading on a pin is for the pin" (landing: Landing) {
+  var day = Day {}
+  measure(edit day, [0, 0])
+  day.walk_to(1000)
+  for _ in 0..landing.steps {
+    day.east += landing.pace
+    day.stand(1)
+  }
+
+  written = Note { line: 2, marker: "Pin", time: at_second(day.seconds - 1) }
+  if landing.flickers { day.stand(2, :float) }
+  day.east += landing.scatter
+  day.stand(30)
+  measure(edit day, [0])
+  expect outcomes(run(day.readings, [written], usual)) == ["Pin at {day.east}"]
+}
