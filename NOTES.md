@@ -48,6 +48,8 @@
   flickers isn't carried.
 - A carrying begins and ends at the fix's first and last readings, or at the position of a spell in
   which it stood for `--min-stay`.
+- A carried fix has arrived once it stays within `--steady` of its end. The new visit takes in the
+  whole of the spell in which that begins.
 - If several fixes are carried towards the new spot, the old visit ends with the first carrying,
   unless a later one sets out from nearer the old spot than the new.
 - The new visit reaches back to the end of the carrying only within its own radius and `--max-gap`.

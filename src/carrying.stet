@@ -161,7 +161,7 @@ fn carrying_end(
 
     // Of several carryings, the first ends the visit, unless a later one set out from it again.
     if found is none or is_nearer(way.began, old_spot, than: new_spot) {
-      found = resting_place(spells, track, criteria)
+      found = resting_place(spells, track, way.ended, criteria.steady)
     }
   }
 
@@ -294,15 +294,20 @@ fn arrival(stay: Spell, readings: [Reading], steady: Length) -> Size {
   stay.last
 }
 
-// The index of the fixed spell from which the track stays within `steady` of its end.
-fn resting_place(spells: [Spell], track: Track, criteria: Criteria) -> Int {
+// The index of the fixed spell from which the track stays within `steady` of its end. The one in
+// which it arrives may have only its last reading there.
+fn resting_place(spells: [Spell], track: Track, end: Point, steady: Length) -> Int {
   proved require track.ended < spells.size
   claim result == track.ended or track.began < result < track.ended
 
   var rest = track.ended
   for at in reverse track.began + 1..track.ended {
-    if not spells[at].is_fixed() { continue }
-    if not is_near(spells[track.ended].point, spells[at].point, criteria.steady) { break }
+    spell = spells[at]
+    if not spell.is_fixed() { continue }
+    if not is_near(end, spell.point, steady) and not is_near(end, spell.last_point, steady) {
+      break
+    }
+
     rest = at
   }
 
