@@ -14,6 +14,21 @@
   radius. A trip with only `single`, `dgps` or `lost` readings, or `float` ones within 10 m, can still
   give the pin the opening's coordinates, with exit 0. Counting those too would send me back when
   the position only wanders.
+- **Should fixes without a note be able to dispute a marker?** If I take two false fixes, lose the
+  signal for over `--max-gap`, and take three true ones without a new note, the marker is confirmed at
+  the false position, with exit 0. The true ones are listed as a stop without a note, 0.5 m away. So
+  it is after a false fix from beyond the radius, or one that drifts or scatters by over `--steady`.
+  Letting nearby stops dispute it would send me back whenever I take fixes in an opening beside a pin.
+- **Should a fix be outvoted if it's where the one before it leapt to?** A move of twice `--steady` or
+  less, or one between two readings, looks like a leap. If I take two fixes, step onto the pin like
+  that, reset at once and take one more, the pin is confirmed at the first spot, with exit 0. Asking
+  for another visit would also do so when the receiver only changes its mind.
+- **Should two markers be confirmed at the same place?** If I stop at a pin twice, and give the second
+  stop another marker's name by mistake, both get its coordinates, with exit 0. Refusing that would
+  rule out two names for one pin.
+- **Should a file have to end with a line break?** It needn't, so notes that are cut off can lose a
+  marker unnoticed, or turn `P12` into `P1`. Requiring one would catch a cut inside a row, but also
+  refuse some files that were typed by hand.
 - **Should a wait look past a float reading that's close to the wandering position?** One within
   `--radius` of it is part of the same stop, which has no fix, so the rule gives the marker none. If
   `single` positions stay 3.2 m off for `--min-stay`, and the next float is 0.4 m off on the same
@@ -72,3 +87,4 @@
 - A log with both grid and geographic columns is read by its grid.
 - A log in degrees has to keep its fixes within 250 km of the first, since it's projected on one plane.
 - `--tolerance` has to be less than `--radius`, which catches one that was typed in millimetres.
+  `--height-tolerance` and `--steady` have no such check.

@@ -53,6 +53,13 @@ These are the defaults.
 No log can show that two independent fixes are wrong in the same way. For a doubtful marker, come
 back when the satellites have moved, and ask for `--fixes 3`. Keep other stops more than 3 m from a
 marker, or lower `--radius`: unless a fix is carried between the two, they look like one stop.
+A carrying needs a fixed reading that's more than 0.1 m from both of its ends. So one of 0.2 m or less
+is missed, as is one that falls between two readings, and the old spot's fixes can outvote the pin's.
+
+**Read STOPS WITHOUT A NOTE before you leave, even with exit 0.** A visit can end while you stand on
+the marker: after 2 minutes without a position inside its radius, at a false fix from beyond it, or
+when a fix drifts or scatters as if it were carried. The later fixes then count for nothing, even if
+they conflict with the accepted ones, and `--csv` doesn't list them. A note for each fix avoids this.
 
 **A marker can be confirmed at the spot that you carried a fix from, with exit 0.** A carrying only
 shows once a fix has stood at the new spot for 10 s. If you take two fixes in an opening, carry the
@@ -120,4 +127,5 @@ The tests include generated days of fieldwork that are compared with what really
 day-long logs of 840,000 readings. Some of those days have fixes carried between close pins, or notes
 written while waiting. Others run from the two files to the printed report, on a slope with pins in
 any direction, at 0.2 to 10 readings a second, with scatter, weak signal and false fixes. Among close
-pins, their fixes are false only in height. No test uses a real receiver's log.
+pins, their fixes are false only in height. Round trips, short carryings and flickers before a leap
+are drawn too, without scatter. No test uses a real receiver's log.
