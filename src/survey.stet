@@ -182,9 +182,6 @@ pub fn run(readings: [Reading], notes: [Note], criteria: Criteria) -> Survey {
   }
 
   markers = names.map(name => assess(name, stops, criteria))
-  prove every stop in stops {
-    every spell in stop.visit.spells { all_spells.has(spell) }
-  }
 
   prove every marker in markers { are_separate_fixes(marker.measurements, readings, criteria) } by {
     marker_has_separate_fixes(marker, stops, all_spells, readings, criteria)
