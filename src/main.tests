@@ -206,17 +206,23 @@ test "two ditto marks in the notes don't swallow the marker between them" with s
 }
 
 // One row of a log for each of these seconds after 09:00. An empty `east` gives no position.
-fn rows(status: Str, east: Str, seconds: [Int]) -> Text {
-  position = if east.is_empty() { ",,," } else { "{east},500.000,52.000,2.000" }
+fn rows(status: Str, east: Str, seconds: [Int], height: Str = "52.000") -> Text {
+  position = if east.is_empty() { ",,," } else { "{east},500.000,{height},2.000" }
   seconds.map(second => "{clock(second)},{status},{position}\n").join("")
 }
 
-fn clock(second: Int) -> Text { "2027-01-08T09:0{second / 60}:{(second % 60).zero_pad(2)}Z" }
+fn clock(second: Int) -> Text {
+  "2027-01-08T09:{(second / 60).zero_pad(2)}:{(second % 60).zero_pad(2)}Z"
+}
+
+fn write_day(readings: [Text], written: [(Int, Str)]) {
+  write_file("log", "time,status,east,north,height,pole\n" + readings.join(""))
+  write_file("notes", "time,marker\n" + written.map(note => "{clock(note.0)},{note.1}\n").join(""))
+}
 
 // Checks the exit code, and the rows that --csv prints under its header.
 fn expect_csv(readings: [Text], written: [(Int, Str)], exit_code: Int, accepted: Str) {
-  write_file("log", "time,status,east,north,height,pole\n" + readings.join(""))
-  write_file("notes", "time,marker\n" + written.map(note => "{clock(note.0)},{note.1}\n").join(""))
+  write_day(readings, written)
   result = run_command("log notes --csv")
   expect result.stdout == "marker,east,north,height,fixes\n{accepted}"
   expect result.exit_code == exit_code
@@ -478,4 +484,117 @@ test "a lone unsteady fix is listed for another visit, with each of its spells" 
         """,
     }
   })
+}
+
+// A fix of 10 s at each easting, one every 30 s from `start`, with a reset between them.
+fn fixes_from(start: Int, eastings: [Str], height: Str = "52.000") -> Text {
+  var text = ""
+  for index, east in eastings {
+    second = start + 30 * index
+    if index > 0 { text.add(rows("reset", "", [second - 10])) }
+    text.add(rows("fixed", east, [second, second + 10], height))
+  }
+
+  text
+}
+
+// The signal goes for three minutes, and the next fix can stand 190 s after `start`.
+fn outage(start: Int) -> Text { rows("lost", "", [start]) + rows("reset", "", [start + 180]) }
+
+test "true fixes after a long loss hold back a pin that false ones confirm" with scenarios {
+  readings = [
+    fixes_from(0, ["100.500"]),
+    rows("reset", "", [20]),
+    fixes_from(30, ["100.500"], height: "52.004"),
+    outage(50),
+    fixes_from(240, ["100.000", "100.002", "100.004"]),
+  ]
+  with_tool(() => {
+    write_day(readings, [(5, "A")])
+    expect run_command("log notes") == CommandResult {
+      exit_code: 1,
+      stdout: """
+        0 of 1 marker confirmed, by at least 2 fixes within 0.030 m (0.060 m in height).
+
+        REJECTED SPELLS
+        marker  fix  from (UTC)             for  readings     east    north  height   pole  why
+        A         1  2027-01-08 09:00:00  0m10s         2  100.500  500.000  50.000  2.000  held back
+        A         2  2027-01-08 09:00:30  0m10s         2  100.500  500.000  50.004  2.000  held back
+
+        STOPS WITHOUT A NOTE (each at its first fix, unchecked)
+        from (UTC)             for  fixes     east    north  height  nearest marker
+        2027-01-08 09:04:00  1m10s      3  100.000  500.000  50.000  0.500 m from A
+
+        VISIT AGAIN
+        marker  why
+        A       fixes without a note conflict with it: give their stop a note
+
+        """,
+    }
+  })
+}
+
+test "true fixes after a far false one hold a pin back, and don't move it" with scenarios {
+  eastings = ["100.500", "100.504", "104.000", "100.000", "100.002", "100.004", "100.006"]
+  with_tool(() => {
+    write_day([fixes_from(0, eastings)], [(5, "A")])
+    expect run_command("log notes --csv") == CommandResult {
+      exit_code: 1,
+      stdout: "marker,east,north,height,fixes\n",
+      stderr: "standover: visit again: A\n",
+    }
+  })
+}
+
+test "fixes without a note count as far as --radius, even before the note" with scenarios {
+  readings = [
+    fixes_from(0, ["103.000", "103.000"]),
+    outage(50),
+    fixes_from(240, ["100.000", "100.000"]),
+    outage(290),
+    fixes_from(480, ["200.000", "200.000"]),
+    outage(530),
+    fixes_from(720, ["203.001", "203.001"]),
+  ]
+  with_tool(() => expect_csv(readings, [(245, "A"), (485, "B")], 1, "B,200.000,500.000,50.000,2\n"))
+}
+
+test "fixes without a note never confirm a marker, move it or add to its count" with scenarios {
+  readings = [
+    fixes_from(0, ["100.000", "100.004"]),
+    outage(50),
+    fixes_from(240, ["100.500", "100.020"]),
+    outage(290),
+    fixes_from(480, ["200.000"]),
+    outage(500),
+    fixes_from(690, ["200.002", "200.004"]),
+  ]
+  with_tool(() => expect_csv(readings, [(5, "A"), (485, "B")], 1, "A,100.002,500.000,50.000,2\n"))
+}
+
+test "fixes in an opening don't hold back the pin that one was carried to" with scenarios {
+  readings = [
+    fixes_from(0, ["102.000", "102.004"]),
+    outage(50),
+    fixes_from(240, ["102.002"]),
+    rows("fixed", "101.500", [260]),
+    rows("fixed", "101.000", [261]),
+    rows("fixed", "100.500", [262]),
+    rows("fixed", "100.000", [263, 273]),
+    rows("reset", "", [283]),
+    fixes_from(293, ["100.004"]),
+  ]
+  with_tool(() => expect_csv(readings, [(268, "A")], 0, "A,100.002,500.000,50.000,2\n"))
+}
+
+test "fixes beyond another marker's stop don't hold a pin back" with scenarios {
+  readings = [
+    fixes_from(0, ["100.000", "100.004"]),
+    outage(50),
+    fixes_from(240, ["200.000", "200.004"]),
+    outage(290),
+    fixes_from(480, ["101.000", "101.004"]),
+  ]
+  accepted = "A,100.002,500.000,50.000,2\nB,200.002,500.000,50.000,2\n"
+  with_tool(() => expect_csv(readings, [(5, "A"), (245, "B")], 0, accepted))
 }
