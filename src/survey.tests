@@ -533,3 +533,130 @@ test "a note made at the first reading on a pin is for the pin" (landing: Landin
   measure(edit day, [0])
   expect outcomes(run(day.readings, [written], usual)) == ["Pin at {day.east}"]
 }
+
+// With the errors below, a fix beside the pin is just within --radius of it, or just beyond.
+table Site   | east: Int {
+  on_the_pin | 0
+  beside_it  | 2500
+  far_off    | 20_000
+}
+
+table Slip | error: Int {
+  exact    | 0
+  short    | 500
+  long     | 540
+}
+
+type Naming = unnoted | as_a | as_b | as_both
+
+fn Naming.names(self) -> List<Text> {
+  match self {
+    :unnoted => []
+    :as_a => ["A"]
+    :as_b => ["B"]
+    :as_both => ["A", "B"]
+  }
+}
+
+type Repeats = Int where 1 <= it <= 3
+type Clusters = List<(Slip, Repeats)> where 1 <= it.size <= 2
+type Approach = after_a_loss | after_a_far_false_fix | carrying_a_fix
+
+data Halt {
+  approach: Approach,
+  stop_without_a_fix: Naming?,  // This comes on the way.
+  site: Site,
+  naming: Naming?,  // This is optional so that more stops are drawn without a note.
+  clusters: Clusters,
+  is_weak: Bool,
+}
+
+// What really happened at a stop with a fix. `places` has one easting for each good fix.
+data Happening { names: List<Text>, places: List<Int>, was_carried_to: Bool }
+
+type Outing { day: Day = Day {}, notes: List<Note> = [], happenings: List<Happening> = [] }
+
+fn Outing.halt(edit self, halt: Halt) {
+  places =
+    halt.clusters.flat_map(((slip, repeats)) => List.filled(repeats, halt.site.east + slip.error))
+  was_carried_to = halt.approach is :carrying_a_fix
+    and not @happenings.is_empty()
+    and (places[0] - @day.east).abs() > 1000
+  if was_carried_to {
+    @day.walk_to(places[0])
+  } else if halt.approach is :after_a_far_false_fix {
+    measure(edit @day, [-9000])
+  } else {
+    @day.seconds += 180
+  }
+
+  @day.reset()
+  if halt.stop_without_a_fix is some(naming) {
+    for name in naming.names() { note(edit @notes, name, @day) }
+    @day.stand(11, :float, error: 50_000)
+  }
+
+  names = (halt.naming else :unnoted).names()
+  @day.signal.satellites = if halt.is_weak { 4.0 } else { 9.0 }
+  for place in places {
+    @day.reset()
+    @day.east = place
+    for name in names { note(edit @notes, name, @day) }
+    @day.stand(11)
+  }
+
+  @happenings.push(Happening {
+    names,
+    places: if halt.is_weak { [] } else { places },
+    was_carried_to,
+  })
+}
+
+// The fixes without a note that the ticket's walk comes to, from any of the marker's own stops.
+fn places_on_the_way(name: Text, happenings: [Happening]) -> List<Int> {
+  var reached = Set<Int>()
+  for start, own in happenings {
+    if own.names != [name] { continue }
+    for step in [1, -1] {
+      var at = start
+      while happenings.get(at + step) is some(next) {
+        if happenings[max(at, at + step)].was_carried_to { break }
+        if next.names.any(other => other != name) { break }
+        at += step
+        if next.names.is_empty() { reached.add(at) }
+      }
+    }
+  }
+
+  reached.keys().flat_map(at => happenings[at].places)
+}
+
+fn own_places(name: Text, happenings: [Happening]) -> List<Int> {
+  happenings.filter(each => each.names == [name]).flat_map(each => each.places)
+}
+
+// The marker's easting and its count of fixes, if it's to be confirmed.
+fn confirmation(name: Text, happenings: [Happening]) -> (Int, Int)? {
+  own = own_places(name, happenings)
+  place = try own.first_where(each => model(name, own) == "{name} at {each}")
+  nearby = places_on_the_way(name, happenings).filter(each => (each - place).abs() <= 3000)
+  if model(name, own + nearby) != model(name, own) { return none }
+  (place, own.count(each => each == place))
+}
+
+type Halts = List<Halt> where it.size <= 7
+
+// The model knows where each fix stood and when one was carried, and never looks at the log.
+test "a marker is confirmed just when nothing around it contradicts its fixes" (halts: Halts) {
+  var outing = Outing {}
+  for halt in halts { outing.halt(halt) }
+
+  for marker in run(outing.day.readings, outing.notes, usual).markers {
+    found: (Int, Int)? = match marker.verdict {
+      :confirmed(point, accepted) => (point.east, accepted.size)
+      else => none
+    }
+
+    expect found == confirmation(marker.name, outing.happenings)
+  }
+}
