@@ -137,6 +137,18 @@ pub fn ends(spells: [Spell], readings: [Reading], criteria: Criteria) -> Set<Int
   found
 }
 
+// Whether the spell at `to` is a fixed stay that a fix was carried to, from the one before it.
+pub fn is_destination(spells: [Spell], to: Int, readings: [Reading], criteria: Criteria) -> Bool {
+  proved require are_in_order(spells) and 0 <= to < spells.size
+  claim result == any from in 0..to {
+    are_successive(spells, from, to, criteria) and is_carried(spells, from, to, readings, criteria)
+  }
+
+  if not spells[to].is_fixed_stay(criteria) { return false }
+  from = spells[..to].find_last_where(spell => spell.is_fixed_stay(criteria)) else return false
+  carrying_end(spells, from, to, readings, criteria) is not none
+}
+
 // If a fix was carried from the stay at `from` towards the one at `to`, this returns the index of
 // the spell at which it came to rest.
 fn carrying_end(

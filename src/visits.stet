@@ -11,7 +11,7 @@ import ./spells { Spell, are_in_order }
 part proofs/gathering
 
 // The spells are in order of time. `centre` is that of the stay which they were gathered around.
-pub data Visit { spells: List<Spell>, centre: Point }
+pub data Visit { spells: List<Spell>, centre: Point, was_carried_to: Bool }
   where spells.any(spell => spell.point == centre)
 
 pub fn Visit.start(self) -> Moment { @spells[0].start }
@@ -64,6 +64,22 @@ pub spec fn follows_the_pole(
   }
 }
 
+// Whether a fix was carried to one of the visit's stays.
+pub spec fn ends_a_carrying(
+  visit: Visit,
+  spells: [Spell],
+  readings: [Reading],
+  criteria: Criteria,
+) -> Bool {
+  opaque
+  any to in 0..spells.size {
+    visit.spells.has(spells[to]) and any from in 0..to {
+      are_successive(spells, from, to, criteria)
+        and is_carried(spells, from, to, readings, criteria)
+    }
+  }
+}
+
 spec fn is_near_fixes(next: Spell, visit: Visit, criteria: Criteria) -> Bool {
   every spell in visit.spells {
     if spell.is_fixed_stay(criteria) { are_near(spell.point, next.point, criteria.radius) }
@@ -85,6 +101,10 @@ pub fn find(spells: [Spell], readings: [Reading], criteria: Criteria) -> List<Vi
   proved require are_in_order(spells)
   claim every visit in result { is_one_stop(visit, spells, criteria) }
   claim every visit in result { follows_the_pole(visit, spells, readings, criteria) }
+  claim every visit in result {
+    visit.was_carried_to == ends_a_carrying(visit, spells, readings, criteria)
+  }
+
   claim are_apart(result)
   claim every spell in spells {
     if spell.is_stay(criteria) {
@@ -154,6 +174,7 @@ fn take_visit(
   proved require carrying.marks_carryings(carried_to, spells, readings, criteria)
   claim is_one_stop(result, spells, criteria)
   claim follows_the_pole(result, spells, readings, criteria)
+  claim result.was_carried_to == ends_a_carrying(result, spells, readings, criteria)
   claim has_no_fix_left_behind(is_taken, spells, criteria)
   claim is_taken.size == spells.size and is_taken[seed]
   claim every at, spell in spells {
@@ -175,7 +196,11 @@ fn take_visit(
     is_taken[at] = true
   }
 
-  Visit { spells: members.map(at => spells[at]), centre: spells[seed].point }
+  Visit {
+    spells: members.map(at => spells[at]),
+    centre: spells[seed].point,
+    was_carried_to: carrying.is_destination(spells, seed, readings, criteria),
+  }
 }
 
 // The indexes of the spells before `seed` that belong to its visit.

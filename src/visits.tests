@@ -1,5 +1,5 @@
 import ./fieldwork { Day, at_second, usual }
-import ./receiver_log { Signal }
+import ./receiver_log { Signal, Status }
 
 fn visits_of(day: Day) -> List<Visit> {
   find(spells.find(day.readings, usual), day.readings, usual)
@@ -184,4 +184,19 @@ test "the new visit begins on arrival, though a flicker there is far off" {
   day.stand(2, :float, error: 900)
   day.stand(30)
   expect visits_of(day).map(visit => visit.start()) == [at_second(0), at_second(33)]
+}
+
+test "a visit knows whether a fix was carried to it, however long it then waited" {
+  (status, expected) = each((Status.fixed, true), (Status.float, false))
+  var day = Day {}
+  day.stand(30)
+  day.walk_to(20_000, status)
+  day.reset()
+  day.stand(30, :float, error: 5000)
+  day.seconds += each(0, 300)
+  day.stand(30)
+  day.seconds += 300
+  day.stand(30)
+  with_a_fix = visits_of(day).filter(visit => visit.has_fix(usual))
+  expect with_a_fix.map(visit => visit.was_carried_to) == [false, expected, false]
 }
