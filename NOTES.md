@@ -14,11 +14,6 @@
   radius. A trip with only `single`, `dgps` or `lost` readings, or `float` ones within 10 m, can still
   give the pin the opening's coordinates, with exit 0. Counting those too would send me back when
   the position only wanders.
-- **Should fixes without a note be able to dispute a marker?** If I take two false fixes, lose the
-  signal for over `--max-gap`, and take three true ones without a new note, the marker is confirmed at
-  the false position, with exit 0. The true ones are listed as a stop without a note, 0.5 m away. So
-  it is after a false fix from beyond the radius, or one that drifts or scatters by over `--steady`.
-  Letting nearby stops dispute it would send me back whenever I take fixes in an opening beside a pin.
 - **Should a fix be outvoted if it's where the one before it leapt to?** A move of twice `--steady` or
   less, or one between two readings, looks like a leap. If I take two fixes, step onto the pin like
   that, reset at once and take one more, the pin is confirmed at the first spot, with exit 0. Asking
@@ -39,7 +34,8 @@
    and come back with it.
 2. A marker is confirmed only by at least two independent fixes, all within my tolerance of each other.
 3. Two conflicting clusters are never averaged into a point between them.
-4. If I have enough independent fixes and they all agree, I'm not sent back.
+4. If I have enough independent fixes and they all agree, I'm not sent back, unless rule 11 holds
+   the marker back.
 5. Every marker in my notes is either confirmed or listed for another visit.
 6. A marker never gets the coordinates of a stop that my notes give to another marker.
 7. A damaged or disordered file is refused, with its line, and never half used.
@@ -48,6 +44,9 @@
 9. Within the limits that README.md gives, writing my note while I wait for a fix doesn't send me back.
 10. A note that I write on a trip that the log shows doesn't get the spot that I left, unless the
     rule for waits gives it that.
+11. A marker that the nearby fixes without a note would overturn, by the rule in README.md, is never
+    confirmed.
+12. A marker that isn't held back gets the verdict and coordinates that its own fixes give it.
 
 ## Other rules that a user would notice
 - A cluster outvotes another at two to one: 4 against 2, but not 3 against 2.
@@ -73,7 +72,12 @@
 - A visit ends after `--max-gap` without a spell inside its radius, even during a wait.
 - A trip lasts from the last position inside the visit's radius to the next, whatever their status.
 - A false fix from beyond the radius ends the visit, and shows as a stop without a note.
-- A stop without a note counts for no marker, and is listed only if it has a usable fix.
+- A stop without a note is listed only if it has a usable fix. Its distance from a marker that's held
+  back is measured to the point that would have been accepted.
+- Only a carrying that ends a visit ends the search for fixes without a note. Tipping the pole, or
+  carrying a fresh fix back, doesn't.
+- A fix that goes on from a marker's stop to one without a note is still one fix when it's judged
+  again. If it leaps there, within the radius, it's unsteady and no longer accepted.
 - A stop with notes for two markers counts for neither, even if one of them came to it from a wait.
 - A stop has a fix if one stood there for `--min-stay`, even with a weak signal.
 - A note that belongs to no stop is listed, and isn't moved to the nearest one. It doesn't undo a

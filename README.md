@@ -49,6 +49,14 @@ These are the defaults.
 - **A marker is confirmed** by at least two fixes that all agree, from any of its visits. They have
   to be more than half of its fixes, and twice as many as any rival cluster. Its coordinates are
   their mean, with one vote for each.
+- **Fixes without a note can hold it back.** From each of its own stops, the log is followed both
+  ways until a fix is carried or another marker's stop comes. A shared stop is another marker's, and
+  stops without a fix play no part. At the stops without a note on the way, the usable spells within
+  3 m of its accepted point are taken, limit included. It's judged again as if they were its own too,
+  and is held back unless that confirms it and accepts every fix that was accepted before. Those
+  spells never confirm a marker, move it or add to its count.
+- **A marker that's held back** isn't confirmed, in the report, the CSV or the exit code. The spells
+  that would have been accepted are listed as `held back`.
 
 No log can show that two independent fixes are wrong in the same way. For a doubtful marker, come
 back when the satellites have moved, and ask for `--fixes 3`. Keep other stops more than 3 m from a
@@ -58,8 +66,10 @@ is missed, as is one that falls between two readings, and the old spot's fixes c
 
 **Read STOPS WITHOUT A NOTE before you leave, even with exit 0.** A visit can end while you stand on
 the marker: after 2 minutes without a position inside its radius, at a false fix from beyond it, or
-when a fix drifts or scatters as if it were carried. The later fixes then count for nothing, even if
-they conflict with the accepted ones, and `--csv` doesn't list them. A note for each fix avoids this.
+when a fix drifts or scatters as if it were carried. The later fixes can then only hold the marker
+back. They count for nothing if they're beyond `--radius` of the accepted point, or come after drift
+that passes for a carrying, even if they conflict with it, and `--csv` doesn't list them. A note for
+each fix avoids this.
 
 **A marker can be confirmed at the spot that you carried a fix from, with exit 0.** A carrying only
 shows once a fix has stood at the new spot for 10 s. If you take two fixes in an opening, carry the
@@ -91,6 +101,7 @@ as they were read, and end before the report is laid out. A *stay* is a spell th
 - If a fix was carried from one fixed stay to the next, by the rule above, they're in two visits. If
   not, they're in the same one, provided that the second comes within `--max-gap`, and within
   `--radius` of that visit's fixed stays. A carrying that the rule misses isn't covered.
+- A visit counts as one that a fix was carried to exactly when that rule says so.
 
 **Notes**
 - A stop's names are those of the notes that were matched to it, and no others.
@@ -109,7 +120,12 @@ as they were read, and end before the report is laid out. A *stay* is a spell th
   ones that agree.
 - The accepted point is their mean, and is within the tolerance of every one of them, plus 1 mm for
   rounding. So it's never out between two clusters.
-- If a marker has enough fixes, and all the usable spells at its own stops agree, it's confirmed.
+- If a marker has enough fixes, and all the usable spells at its own stops agree, it's confirmed or
+  held back. A marker that isn't held back has the verdict and coordinates of its own fixes alone.
+- The spells without a note that are weighed against a marker are just those of the rule above. If
+  there are any, and it's confirmed, more than half of the fixes there and at its own stops all
+  agree, and its accepted fixes are among them. They don't hold it back if they and its own usable
+  spells all agree.
 - Every marker in the notes gets one verdict, and just those that aren't confirmed get a row for
   VISIT AGAIN. Once the output is written, the exit code is 0 exactly when all are confirmed.
 
@@ -121,6 +137,8 @@ Only tested:
   That decides where a note goes if it's written on arriving or while waiting.
 - Which stops have a fix, which of a fix's spells speaks for it, that one which disagrees makes it
   unsteady, and that a large enough majority does outvote false fixes.
+- That fixes without a note hold a marker back in just the cases between those two, as when they make
+  a rival cluster too large.
 - Printing the report and the CSV, and the lists of rejected spells and of stops and notes left over.
 
 The tests include generated days of fieldwork that are compared with what really happened, and
@@ -128,4 +146,4 @@ day-long logs of 840,000 readings. Some of those days have fixes carried between
 written while waiting. Others run from the two files to the printed report, on a slope with pins in
 any direction, at 0.2 to 10 readings a second, with scatter, weak signal and false fixes. Among close
 pins, their fixes are false only in height. Round trips, short carryings and flickers before a leap
-are drawn too, without scatter. No test uses a real receiver's log.
+are drawn too, without scatter, and so are runs of stops with and without notes. No test uses a real receiver's log.

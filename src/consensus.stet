@@ -13,6 +13,15 @@ pub type Verdict =
   | confirmed(point: Point, accepted: List<Measurement>)
   | too_few  // The fixes agree, but there aren't enough of them.
   | disputed
+  | held_back(point: Point, accepted: List<Measurement>, hold: Hold)
+
+// Why a marker isn't confirmed, though its own fixes would do so.
+pub type Hold = unnoted_conflict
+
+// What the marker's own fixes say, which is all that `judge` looks at.
+pub fn Verdict.without_hold(self) -> Verdict {
+  if self is :held_back(point, accepted, _) { :confirmed(point, accepted) } else { self }
+}
 
 pub spec fn are_independent(measurements: [Measurement]) -> Bool {
   every b in 0..measurements.size {
@@ -110,6 +119,7 @@ fn outnumbers_rivals(accepted: Size, rejected: [Measurement], tolerance: Toleran
 
 pub fn judge(measurements: [Measurement], tolerance: Tolerance, quorum: Quorum) -> Verdict {
   proved require are_independent(measurements)
+  claim result is not :held_back(_, _, _)
   claim if result is :confirmed(_, accepted) {
     accepted.size >= quorum
       and are_independent(accepted)

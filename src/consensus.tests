@@ -14,6 +14,7 @@ fn outcome(eastings: [Coordinate], quorum: Quorum = 2) -> Text {
     :confirmed(point, accepted) => "{point.east} from {accepted.size}"
     :too_few => "too few"
     :disputed => "disputed"
+    :held_back(_, _, _) => "held back"
   }
 }
 

@@ -10,6 +10,7 @@ pub type Reason =
   | shared_stop
   | repeated  // Another spell of the same fix speaks for it.
   | unsteady
+  | held_back                                 // It would have been accepted.
   | outvoted(horizontal: Int, vertical: Int)  // This is its offset from the accepted point.
   | unconfirmed(supporters: Int)              // This many other fixes agree with it.
 
@@ -56,10 +57,13 @@ fn reason_for(spell: Spell, marker: Marker, edit counted: Set<Int>, criteria: Cr
   if not measurement.is_steady { return :unsteady }
   if spell.point != measurement.point or not counted.add(spell.fix) { return :repeated }
 
-  :confirmed(point, accepted) =
-    marker.verdict else return :unconfirmed(supporters(measurement, marker.measurements, criteria))
+  :confirmed(point, accepted) = marker.verdict.without_hold()
+    else return :unconfirmed(supporters(measurement, marker.measurements, criteria))
 
-  if accepted.has(measurement) { return none }
+  if accepted.has(measurement) {
+    return if marker.is_confirmed() { none } else { :held_back }
+  }
+
   :outvoted(geometry.distance(point, spell.point), spell.point.height - point.height)
 }
 

@@ -2,7 +2,7 @@
 import csv
 import time
 import unicode { Align }
-import ./consensus { Measurement }
+import ./consensus { Hold, Measurement }
 import ./criteria { Criteria }
 import ./frame { Frame }
 import ./geometry { Point, Tolerance, metres }
@@ -110,6 +110,7 @@ fn explain(reason: Reason) -> Text {
     :shared_stop => "the stop has two markers' notes"
     :repeated => "repeats the same fix"
     :unsteady => "this fix gave more than one position"
+    :held_back => "held back"
     :outvoted(horizontal, vertical) =>
       "outvoted: {metres(horizontal)} m away, {metres(vertical)} m in height"
     :unconfirmed(0) => "no other fix agrees"
@@ -149,7 +150,7 @@ fn unnamed_section(survey: Survey, frame: Frame) -> Text {
 fn nearest_marker(survey: Survey, point: Point) -> Text {
   var nearest = "-", shortest = Int.max_value()
   for marker in survey.markers {
-    places: List<Point> = if marker.verdict is :confirmed(accepted, _) {
+    places: List<Point> = if marker.verdict.without_hold() is :confirmed(accepted, _) {
       [accepted]
     } else {
       marker.measurements.map(each => each.point)
@@ -187,10 +188,17 @@ fn revisit_rows(survey: Survey, criteria: Criteria) -> List<List<Text>> {
       :confirmed(_, _) => {}
       :too_few => rows.push([marker.name, shortfall(marker, criteria)])
       :disputed => rows.push([marker.name, dispute(marker.measurements, criteria.tolerance)])
+      :held_back(_, _, hold) => rows.push([marker.name, contradiction(hold)])
     }
   }
 
   rows
+}
+
+fn contradiction(hold: Hold) -> Text {
+  match hold {
+    :unnoted_conflict => "fixes without a note conflict with it: give their stop a note"
+  }
 }
 
 fn shortfall(marker: Marker, criteria: Criteria) -> Text {

@@ -3,6 +3,7 @@ import ./consensus { Measurement, Verdict }
 import ./criteria { Criteria }
 import ./fixes
 import ./geometry
+import ./holds
 import ./measurements
 import ./notes { Note, is_only_in }
 import ./receiver_log { Reading, is_in_order }
@@ -28,6 +29,7 @@ pub data Survey {
 }
 
 pub fn Stop.is_shared(self) -> Bool { @names.size > 1 }
+pub fn Stop.is_only_for(self, name: Str) -> Bool { @names.size == 1 and @names[0] == name }
 pub fn Marker.is_confirmed(self) -> Bool { @verdict is :confirmed(_, _) }
 
 // The visits that have a usable fix, but no note.
@@ -129,14 +131,48 @@ pub fn run(readings: [Reading], notes: [Note], criteria: Criteria) -> Survey {
     notes,
     notes.map(note => note.visit(all_visits, readings, criteria)),
   )
-  claim every marker in result.markers { is_measured_at_own_stops(marker, result.stops) }
   claim every marker in result.markers {
-    marker.verdict == consensus.judge(marker.measurements, criteria.tolerance, criteria.quorum)
+    marker.stops == result.stops.filter(stop => stop.names.has(marker.name))
   }
 
-  // Enough fixes that agree don't send anyone back.
+  claim every marker in result.markers { is_measured_at_own_stops(marker, result.stops) }
   claim every marker in result.markers {
-    if is_beyond_doubt(marker, result.stops, criteria) { marker.is_confirmed() }
+    marker.verdict.without_hold()
+      == consensus.judge(marker.measurements, criteria.tolerance, criteria.quorum)
+  }
+
+  // A marker is held back just when the nearby fixes without a note would overturn it.
+  claim every marker in result.markers {
+    (marker.verdict is :held_back(_, _, _))
+      == holds.is_overturned(marker, with_a_fix(result.stops, criteria), criteria)
+  }
+
+  // So a confirmed marker's fixes are in a majority that agrees, with the nearby ones counted too.
+  claim every marker in result.markers {
+    if marker.verdict is :confirmed(point, accepted) {
+      nearby =
+        holds.nearby_spells(marker.name, point, with_a_fix(result.stops, criteria), criteria.radius)
+      nearby.is_empty()
+        or holds.are_in_majority(accepted, own_spells(marker.stops) + nearby, criteria.tolerance)
+    }
+  }
+
+  // Enough fixes that agree don't send anyone back, unless the marker is held back.
+  claim every marker in result.markers {
+    if is_beyond_doubt(marker, result.stops, criteria) {
+      marker.verdict is :confirmed(_, _) | :held_back(_, _, _)
+    }
+  }
+
+  // Fixes without a note don't hold it back if they agree with its own, and with each other.
+  claim every marker in result.markers {
+    if marker.verdict is :held_back(point, _, :unnoted_conflict) {
+      nearby =
+        holds.nearby_spells(marker.name, point, with_a_fix(result.stops, criteria), criteria.radius)
+      together = own_spells(marker.stops) + nearby
+      not nearby.is_empty()
+        and not measurements.spells_agree(together, together, criteria.tolerance)
+    }
   }
 
   // One unbroken fix is never two of a marker's measurements.
@@ -181,11 +217,18 @@ pub fn run(readings: [Reading], notes: [Note], criteria: Criteria) -> Survey {
     if note.time is not none and matches[index] is none { stray_notes.push(note) }
   }
 
-  markers = names.map(name => assess(name, stops, criteria))
-
-  prove every marker in markers { are_separate_fixes(marker.measurements, readings, criteria) } by {
+  assessed = names.map(name => assess(name, stops, criteria))
+  prove every marker in assessed {
+    are_separate_fixes(marker.measurements, readings, criteria)
+  } by {
     marker_has_separate_fixes(marker, stops, all_spells, readings, criteria)
   }
+
+  fixed_stops = with_a_fix(stops, criteria)
+  markers = assessed.map(marker => Marker {
+    ..marker,
+    verdict: holds.review(marker, fixed_stops, criteria),
+  })
 
   prove every at, visit in found {
     every spell in visit.spells {
@@ -196,6 +239,10 @@ pub fn run(readings: [Reading], notes: [Note], criteria: Criteria) -> Survey {
   }
 
   Survey { markers, stops, stray_notes }
+}
+
+fn with_a_fix(stops: [Stop], criteria: Criteria) -> List<Stop> {
+  stops.filter(stop => stop.visit.has_fix(criteria))
 }
 
 // `matches` has the index of each note's visit.
@@ -213,8 +260,14 @@ fn name_stops(found: [Visit], notes: [Note], matches: [Int?]) -> List<Stop> {
   stops
 }
 
+// `stops` are one marker's.
+pub fn own_spells(stops: [Stop]) -> List<Spell> {
+  stops.filter(stop => not stop.is_shared()).flat_map(stop => stop.visit.spells)
+}
+
 fn assess(name: Text, all_stops: [Stop], criteria: Criteria) -> Marker {
   claim result.name == name and is_measured_at_own_stops(result, all_stops)
+  claim result.stops == all_stops.filter(stop => stop.names.has(name))
   claim result.verdict == consensus.judge(result.measurements, criteria.tolerance, criteria.quorum)
   claim if is_beyond_doubt(result, all_stops, criteria) { result.is_confirmed() }
 
@@ -231,11 +284,11 @@ fn assess(name: Text, all_stops: [Stop], criteria: Criteria) -> Marker {
   }
 
   stops = all_stops.filter(stop => stop.names.has(name))
-  own_spells = stops.filter(stop => not stop.is_shared()).flat_map(stop => stop.visit.spells)
-  collected = measurements.collect(own_spells, criteria.tolerance)
+  own = own_spells(stops)
+  collected = measurements.collect(own, criteria.tolerance)
   verdict = consensus.judge(collected, criteria.tolerance, criteria.quorum)
   marker = Marker { name, stops, measurements: collected, verdict }
-  prove every spell in own_spells {
+  prove every spell in own {
     any stop in all_stops { is_own(stop, marker) and stop.visit.spells.has(spell) }
   }
 

@@ -19,6 +19,7 @@ fn outcomes(survey: Survey) -> List<Text> {
     :confirmed(point, _) => "{marker.name} at {point.east}"
     :too_few => "{marker.name} has {marker.measurements.size}"
     :disputed => "{marker.name} is disputed"
+    :held_back(_, _, _) => "{marker.name} is held back"
   })
 }
 

@@ -1,0 +1,66 @@
+import ./fieldwork { Day, at_second, usual }
+import ./notes { Note }
+import ./survey
+
+// Takes a fresh fix at each easting, and then leaves the log silent for long enough to end a visit.
+fn take_fixes(edit day: Day, eastings: [Int]) {
+  for east in eastings {
+    day.reset()
+    day.stand(30, error: east)
+  }
+
+  day.seconds += 180
+}
+
+// The verdict on A, which has a note at each of these seconds.
+fn verdict(day: Day, seconds: [Int]) -> Verdict {
+  written = seconds.map(second => Note { line: 2, marker: "A", time: at_second(second) })
+  survey.run(day.readings, written, usual).markers[0].verdict
+}
+
+fn is_held_back(day: Day, second: Int = 5) -> Bool {
+  verdict(day, [second]) is :held_back(_, _, :unnoted_conflict)
+}
+
+test "a marker is held back if it would be confirmed again without one of its fixes" {
+  (east, expected) = each((30, false), (31, true))
+  var day = Day {}
+  take_fixes(edit day, [0, 20])
+  take_fixes(edit day, [east, east, east])
+  expect verdict(day, [5, 250]) is :confirmed(_, _)
+  expect is_held_back(day) == expected
+}
+
+test "fixes without a note conflict in height too" {
+  (height, expected) = each((60, false), (61, true))
+  var day = Day {}
+  take_fixes(edit day, [0, 0])
+  day.height = height
+  take_fixes(edit day, [0, 0])
+  expect is_held_back(day) == expected
+}
+
+test "an outvoted fix that goes on at a stop without a note still counts once" {
+  var day = Day {}
+  take_fixes(edit day, [0, 0, 700])
+  day.stand(30, error: 700)
+  expect verdict(day, [5]) is :confirmed(_, _)
+}
+
+test "an accepted fix that leaps at a stop without a note holds its marker back" {
+  var day = Day {}
+  take_fixes(edit day, [0, 0, 0])
+  day.stand(30, error: 700)
+  expect is_held_back(day)
+}
+
+test "the same spell speaks for a fix as if its earlier stop had a note" {
+  (readings, expected) = each((29, false), (30, true), (31, true))
+  var day = Day {}
+  day.stand(readings, error: -25)
+  day.seconds = 200
+  day.stand(30)
+  take_fixes(edit day, [25])
+  expect (verdict(day, [5, 205]) is :disputed) == expected
+  expect is_held_back(day, 205) == expected
+}
