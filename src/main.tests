@@ -598,3 +598,47 @@ test "fixes beyond another marker's stop don't hold a pin back" with scenarios {
   accepted = "A,100.002,500.000,50.000,2\nB,200.002,500.000,50.000,2\n"
   with_tool(() => expect_csv(readings, [(5, "A"), (245, "B")], 0, accepted))
 }
+
+test "two markers at one place are both held back, whatever their heights" with scenarios {
+  readings = [
+    fixes_from(0, ["100.000", "100.000", "100.600"]),
+    outage(80),
+    fixes_from(270, ["100.030", "100.030"], height: "52.200"),
+  ]
+  with_tool(() => {
+    write_day(readings, [(5, "A"), (275, "B")])
+    expect run_command("log notes") == CommandResult {
+      exit_code: 1,
+      stdout: """
+        0 of 2 markers confirmed, by at least 2 fixes within 0.030 m (0.060 m in height).
+
+        REJECTED SPELLS
+        marker  fix  from (UTC)             for  readings     east    north  height   pole  why
+        A         1  2027-01-08 09:00:00  0m10s         2  100.000  500.000  50.000  2.000  held back
+        A         2  2027-01-08 09:00:30  0m10s         2  100.000  500.000  50.000  2.000  held back
+        A         3  2027-01-08 09:01:00  0m10s         2  100.600  500.000  50.000  2.000  outvoted: 0.600 m away, 0.000 m in height
+        B         4  2027-01-08 09:04:30  0m10s         2  100.030  500.000  50.200  2.000  held back
+        B         5  2027-01-08 09:05:00  0m10s         2  100.030  500.000  50.200  2.000  held back
+
+        VISIT AGAIN
+        marker  why
+        A       same place as B: mend the notes
+        B       same place as A: mend the notes
+
+        """,
+    }
+  })
+}
+
+test "a marker isn't held back by one beyond the tolerance, or one that's unconfirmed"
+    with scenarios {
+  readings = [
+    fixes_from(0, ["100.000", "100.000"]),
+    outage(50),
+    fixes_from(240, ["100.031", "100.031"]),
+    outage(290),
+    fixes_from(480, ["100.000"]),
+  ]
+  accepted = "A,100.000,500.000,50.000,2\nB,100.031,500.000,50.000,2\n"
+  with_tool(() => expect_csv(readings, [(5, "A"), (245, "B"), (485, "C")], 1, accepted))
+}
