@@ -157,6 +157,17 @@ pub fn run(readings: [Reading], notes: [Note], criteria: Criteria) -> Survey {
     }
   }
 
+  // No two markers are confirmed at one place.
+  claim every a in result.markers {
+    every b in result.markers {
+      if a.name != b.name
+          and a.verdict is :confirmed(here, _)
+          and b.verdict is :confirmed(there, _) {
+        not geometry.are_near(here, there, criteria.tolerance.horizontal)
+      }
+    }
+  }
+
   // Enough fixes that agree don't send anyone back, unless the marker is held back.
   claim every marker in result.markers {
     if is_beyond_doubt(marker, result.stops, criteria) {

@@ -636,10 +636,17 @@ fn own_places(name: Text, happenings: [Happening]) -> List<Int> {
   happenings.filter(each => each.names == [name]).flat_map(each => each.places)
 }
 
+fn own_place(name: Text, happenings: [Happening]) -> Int? {
+  own = own_places(name, happenings)
+  own.first_where(each => model(name, own) == "{name} at {each}")
+}
+
 // The marker's easting and its count of fixes, if it's to be confirmed.
 fn confirmation(name: Text, happenings: [Happening]) -> (Int, Int)? {
   own = own_places(name, happenings)
-  place = try own.first_where(each => model(name, own) == "{name} at {each}")
+  place = try own_place(name, happenings)
+  if ["A", "B"].all(each => own_place(each, happenings) == place) { return none }
+
   nearby = places_on_the_way(name, happenings).filter(each => (each - place).abs() <= 3000)
   if model(name, own + nearby) != model(name, own) { return none }
   (place, own.count(each => each == place))
