@@ -18,9 +18,6 @@
   less, or one between two readings, looks like a leap. If I take two fixes, step onto the pin like
   that, reset at once and take one more, the pin is confirmed at the first spot, with exit 0. Asking
   for another visit would also do so when the receiver only changes its mind.
-- **Should two markers be confirmed at the same place?** If I stop at a pin twice, and give the second
-  stop another marker's name by mistake, both get its coordinates, with exit 0. Refusing that would
-  rule out two names for one pin.
 - **Should a file have to end with a line break?** It needn't, so notes that are cut off can lose a
   marker unnoticed, or turn `P12` into `P1`. Requiring one would catch a cut inside a row, but also
   refuse some files that were typed by hand.
@@ -34,8 +31,8 @@
    and come back with it.
 2. A marker is confirmed only by at least two independent fixes, all within my tolerance of each other.
 3. Two conflicting clusters are never averaged into a point between them.
-4. If I have enough independent fixes and they all agree, I'm not sent back, unless rule 11 holds
-   the marker back.
+4. If I have enough independent fixes and they all agree, I'm not sent back, unless rule 11 or 12
+   holds the marker back.
 5. Every marker in my notes is either confirmed or listed for another visit.
 6. A marker never gets the coordinates of a stop that my notes give to another marker.
 7. A damaged or disordered file is refused, with its line, and never half used.
@@ -46,7 +43,8 @@
     rule for waits gives it that.
 11. A marker that the nearby fixes without a note would overturn, by the rule in README.md, is never
     confirmed.
-12. A marker that isn't held back gets the verdict and coordinates that its own fixes give it.
+12. No two confirmed markers are within my tolerance of each other horizontally.
+13. A marker that neither of those holds back gets the verdict and coordinates that its own fixes give it.
 
 ## Other rules that a user would notice
 - A cluster outvotes another at two to one: 4 against 2, but not 3 against 2.

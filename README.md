@@ -55,6 +55,9 @@ These are the defaults.
   3 m of its accepted point are taken, limit included. It's judged again as if they were its own too,
   and is held back unless that confirms it and accepts every fix that was accepted before. Those
   spells never confirm a marker, move it or add to its count.
+- **Two markers at one place are both held back,** if their own fixes confirm them within 0.03 m of
+  each other horizontally, limit included, whatever their heights. Each row names the first such
+  marker in the notes. This applies even if the rule above holds one back, and is the reason shown.
 - **A marker that's held back** isn't confirmed, in the report, the CSV or the exit code. The spells
   that would have been accepted are listed as `held back`.
 
@@ -122,10 +125,13 @@ as they were read, and end before the report is laid out. A *stay* is a spell th
   rounding. So it's never out between two clusters.
 - If a marker has enough fixes, and all the usable spells at its own stops agree, it's confirmed or
   held back. A marker that isn't held back has the verdict and coordinates of its own fixes alone.
-- The spells without a note that are weighed against a marker are just those of the rule above. If
-  there are any, and it's confirmed, more than half of the fixes there and at its own stops all
-  agree, and its accepted fixes are among them. They don't hold it back if they and its own usable
-  spells all agree.
+- A marker is only held back by the two rules above.
+- The spells without a note that are weighed against a marker are just those that the rule gives. If
+  there are any, and it's confirmed, then more than half of its own fixes and theirs, taken together,
+  all agree, and its accepted fixes are among them. They don't hold it back if they and its own
+  usable spells all agree.
+- No two confirmed markers are within the tolerance of each other horizontally. A marker is held back
+  for being at another's place exactly when the rule says so, and for the first such marker.
 - Every marker in the notes gets one verdict, and just those that aren't confirmed get a row for
   VISIT AGAIN. Once the output is written, the exit code is 0 exactly when all are confirmed.
 
@@ -137,8 +143,9 @@ Only tested:
   That decides where a note goes if it's written on arriving or while waiting.
 - Which stops have a fix, which of a fix's spells speaks for it, that one which disagrees makes it
   unsteady, and that a large enough majority does outvote false fixes.
-- That fixes without a note hold a marker back in just the cases between those two, as when they make
-  a rival cluster too large.
+- Whether fixes without a note hold a marker back when some disagree, but a majority is left. That
+  turns on the size of a rival cluster, and on which spell speaks for a fix.
+- That markers are in the order of the notes, and that stops with a fix are in the order of the log.
 - Printing the report and the CSV, and the lists of rejected spells and of stops and notes left over.
 
 The tests include generated days of fieldwork that are compared with what really happened, and

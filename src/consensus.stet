@@ -16,7 +16,7 @@ pub type Verdict =
   | held_back(point: Point, accepted: List<Measurement>, hold: Hold)
 
 // Why a marker isn't confirmed, though its own fixes would do so.
-pub type Hold = unnoted_conflict
+pub type Hold = unnoted_conflict | same_place(other_marker: Text)
 
 // What the marker's own fixes say, which is all that `judge` looks at.
 pub fn Verdict.without_hold(self) -> Verdict {

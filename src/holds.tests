@@ -1,3 +1,4 @@
+import ./consensus { Hold }
 import ./fieldwork { Day, at_second, usual }
 import ./notes { Note }
 import ./survey
@@ -63,4 +64,35 @@ test "the same spell speaks for a fix as if its earlier stop had a note" {
   take_fixes(edit day, [25])
   expect (verdict(day, [5, 205]) is :disputed) == expected
   expect is_held_back(day, 205) == expected
+}
+
+// Each marker gets a stop with two fixes at its easting, and a note.
+fn note_stops(edit day: Day, stops: [(Str, Int)]) -> List<Note> {
+  var written = List<Note>()
+  for (marker, east) in stops {
+    written.push(Note { line: written.size + 2, marker, time: at_second(day.seconds + 5) })
+    take_fixes(edit day, [east, east])
+  }
+
+  written
+}
+
+fn holds_of(day: Day, written: [Note]) -> List<Hold?> {
+  survey.run(day.readings, written, usual).markers
+    .map(marker => if marker.verdict is :held_back(_, _, hold) { some(hold) } else { none })
+}
+
+test "the marker that's named is the first in the notes, and not the nearest or earliest" {
+  var day = Day {}
+  written = note_stops(edit day, [("A", 0), ("B", 5), ("C", 30), ("D", 60), ("E", 91)])
+  expect holds_of(day, [Note { line: 1, marker: "C", time: none }] + written)
+    == [:same_place("A"), :same_place("C"), :same_place("C"), :same_place("C"), none]
+}
+
+test "a marker that's overturned still holds back another at its place, and gives that reason" {
+  var day = Day {}
+  take_fixes(edit day, [500, 500, 500])
+  written = note_stops(edit day, [("A", 0), ("B", 0)])
+  expect holds_of(day, [written[0], Note { ..written[1], marker: "A" }]) == [:unnoted_conflict]
+  expect holds_of(day, written) == [:same_place("B"), :same_place("A")]
 }

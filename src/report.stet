@@ -198,6 +198,7 @@ fn revisit_rows(survey: Survey, criteria: Criteria) -> List<List<Text>> {
 fn contradiction(hold: Hold) -> Text {
   match hold {
     :unnoted_conflict => "fixes without a note conflict with it: give their stop a note"
+    :same_place(other) => "same place as {other}: mend the notes"
   }
 }
 

@@ -141,21 +141,13 @@ pub fn run(readings: [Reading], notes: [Note], criteria: Criteria) -> Survey {
       == consensus.judge(marker.measurements, criteria.tolerance, criteria.quorum)
   }
 
-  // A marker is held back just when the nearby fixes without a note would overturn it.
+  // A marker is held back just when another is at the same place, and then the first is named, or
+  // else when the nearby fixes without a note would overturn it.
   claim every marker in result.markers {
-    (marker.verdict is :held_back(_, _, _))
-      == holds.is_overturned(marker, with_a_fix(result.stops, criteria), criteria)
+    holds.names_first_twin(marker, result.markers, criteria.tolerance)
   }
 
-  // So a confirmed marker's fixes are in a majority that agrees, with the nearby ones counted too.
-  claim every marker in result.markers {
-    if marker.verdict is :confirmed(point, accepted) {
-      nearby =
-        holds.nearby_spells(marker.name, point, with_a_fix(result.stops, criteria), criteria.radius)
-      nearby.is_empty()
-        or holds.are_in_majority(accepted, own_spells(marker.stops) + nearby, criteria.tolerance)
-    }
-  }
+  claim every marker in result.markers { holds.heeds_nearby_fixes(marker, result.stops, criteria) }
 
   // No two markers are confirmed at one place.
   claim every a in result.markers {
@@ -172,17 +164,6 @@ pub fn run(readings: [Reading], notes: [Note], criteria: Criteria) -> Survey {
   claim every marker in result.markers {
     if is_beyond_doubt(marker, result.stops, criteria) {
       marker.verdict is :confirmed(_, _) | :held_back(_, _, _)
-    }
-  }
-
-  // Fixes without a note don't hold it back if they agree with its own, and with each other.
-  claim every marker in result.markers {
-    if marker.verdict is :held_back(point, _, :unnoted_conflict) {
-      nearby =
-        holds.nearby_spells(marker.name, point, with_a_fix(result.stops, criteria), criteria.radius)
-      together = own_spells(marker.stops) + nearby
-      not nearby.is_empty()
-        and not measurements.spells_agree(together, together, criteria.tolerance)
     }
   }
 
@@ -235,11 +216,8 @@ pub fn run(readings: [Reading], notes: [Note], criteria: Criteria) -> Survey {
     marker_has_separate_fixes(marker, stops, all_spells, readings, criteria)
   }
 
-  fixed_stops = with_a_fix(stops, criteria)
-  markers = assessed.map(marker => Marker {
-    ..marker,
-    verdict: holds.review(marker, fixed_stops, criteria),
-  })
+  markers = holds.apply(assessed, stops, criteria)
+  prove markers.size == names.size and every at, marker in markers { marker.name == names[at] }
 
   prove every at, visit in found {
     every spell in visit.spells {
@@ -250,10 +228,6 @@ pub fn run(readings: [Reading], notes: [Note], criteria: Criteria) -> Survey {
   }
 
   Survey { markers, stops, stray_notes }
-}
-
-fn with_a_fix(stops: [Stop], criteria: Criteria) -> List<Stop> {
-  stops.filter(stop => stop.visit.has_fix(criteria))
 }
 
 // `matches` has the index of each note's visit.
@@ -273,6 +247,10 @@ fn name_stops(found: [Visit], notes: [Note], matches: [Int?]) -> List<Stop> {
 
 // `stops` are one marker's.
 pub fn own_spells(stops: [Stop]) -> List<Spell> {
+  claim every spell in result {
+    any stop in stops { not stop.is_shared() and stop.visit.spells.has(spell) }
+  }
+
   stops.filter(stop => not stop.is_shared()).flat_map(stop => stop.visit.spells)
 }
 
@@ -280,6 +258,7 @@ fn assess(name: Text, all_stops: [Stop], criteria: Criteria) -> Marker {
   claim result.name == name and is_measured_at_own_stops(result, all_stops)
   claim result.stops == all_stops.filter(stop => stop.names.has(name))
   claim result.verdict == consensus.judge(result.measurements, criteria.tolerance, criteria.quorum)
+  claim holds.rests_on_own_spells(result, criteria.quorum)
   claim if is_beyond_doubt(result, all_stops, criteria) { result.is_confirmed() }
 
   // A confirmation rests on different fixes that agree, each from a stop that has only this name.
