@@ -196,6 +196,20 @@ fn take_visit(
     is_taken[at] = true
   }
 
+  prove every at in 0..spells.size {
+    members.map(each => spells[each]).has(spells[at]) == members.has(at)
+  }
+
+  prove every at in members { at >= seed or not spells[at].is_fixed_stay(criteria) }
+  prove every at in seed + 1..spells.size {
+    if members.has(at) {
+      every from in 0..at {
+        not (are_successive(spells, from, at, criteria)
+          and is_carried(spells, from, at, readings, criteria))
+      }
+    }
+  }
+
   Visit {
     spells: members.map(at => spells[at]),
     centre: spells[seed].point,
