@@ -1,30 +1,7 @@
 # Notes
 
 ## Open questions
-- **What if no fix stands at the new spot?** A carrying only shows as one between two fixes that each
-  stand for `--min-stay`. If I carry a fix 2 m, lose it, never get another there, and take my next
-  one in the other direction or not at all, it looks like tipping the pole. My note there then gets
-  the spot that I came from, and can end in exit 0. So does a note that I write on the way, within
-  its radius. Leaving such a note without a stop would be safer, but would also send me back when I
-  write it as I tip the pole or walk off, and my rule was that the visit goes on.
-- **Should a note made on a trip be left without a stop?** My rule was that notes outside a wait are
-  matched as before. That confirmed a pin at an opening 20 m away, if I came back there within
-  `--max-gap`. So a note now gets no stop when `fixed` or `float` readings show a trip. That also
-  sends me back if I write it while fetching a fix, or next to a brief false fix from beyond the
-  radius. A trip with only `single`, `dgps` or `lost` readings, or `float` ones within 10 m, can still
-  give the pin the opening's coordinates, with exit 0. Counting those too would send me back when
-  the position only wanders.
-- **Should a fix be outvoted if it's where the one before it leapt to?** A move of twice `--steady` or
-  less, or one between two readings, looks like a leap. If I take two fixes, step onto the pin like
-  that, reset at once and take one more, the pin is confirmed at the first spot, with exit 0. Asking
-  for another visit would also do so when the receiver only changes its mind.
-- **Should a file have to end with a line break?** It needn't, so notes that are cut off can lose a
-  marker unnoticed, or turn `P12` into `P1`. Requiring one would catch a cut inside a row, but also
-  refuse some files that were typed by hand.
-- **Should a wait look past a float reading that's close to the wandering position?** One within
-  `--radius` of it is part of the same stop, which has no fix, so the rule gives the marker none. If
-  `single` positions stay 3.2 m off for `--min-stay`, and the next float is 0.4 m off on the same
-  side, I'm still sent back.
+None.
 
 ## Rules that must always hold
 1. One unbroken fix counts as one measurement, however long I stand there, and even if I walk away
@@ -35,7 +12,8 @@
    holds the marker back.
 5. Every marker in my notes is either confirmed or listed for another visit.
 6. A marker never gets the coordinates of a stop that my notes give to another marker.
-7. A damaged or disordered file is refused, with its line, and never half used.
+7. A file with a row that can't be read, or a log that's out of order, is refused, with its line, and
+   none of it is used. A file that was cut off is only refused if what's left can't be read.
 8. When the log shows that I carried a fix to a new spot and measured there, the two spots are two
    visits, however soon I reset.
 9. Within the limits that README.md gives, writing my note while I wait for a fix doesn't send me back.
@@ -81,12 +59,8 @@
 - A note that belongs to no stop is listed, and isn't moved to the nearest one. It doesn't undo a
   confirmation.
 - Marker names that differ only in case are one marker. Notes that name no marker are refused.
-- A file needn't end with a line break. So one that was cut off between rows, or in a row's last
-  cell, is accepted if what's left can be read.
 - A quoted cell may have several lines. But if the row's first and last lines each have the commas
   of a whole row, it's refused, since two stray quotes would otherwise swallow the rows between.
 - Times are reported in UTC.
 - A log with both grid and geographic columns is read by its grid.
 - A log in degrees has to keep its fixes within 250 km of the first, since it's projected on one plane.
-- `--tolerance` has to be less than `--radius`, which catches one that was typed in millimetres.
-  `--height-tolerance` and `--steady` have no such check.

@@ -12,6 +12,9 @@ The first run prints [example/report.txt](example/report.txt), and the second ju
 coordinates. `--help` lists every threshold. It exits with 0 if every marker is confirmed, 1 if any
 needs a visit, 2 for bad input, and 3 if the output couldn't be written.
 
+`--tolerance` has to be less than `--radius`, which catches one that was typed in millimetres.
+`--height-tolerance` and `--steady` have no such check, so `--height-tolerance 60` allows 60 m.
+
 ## The two files
 Both are CSV in UTF-8, with a header. Columns can be in any order, and others are ignored. Lengths are
 in metres, and a time needs its zone, as in `2027-01-08T09:00:00Z` or `2027-01-08T11:00:00+02:00`.
@@ -28,6 +31,10 @@ in metres, and a time needs its zone, as in `2027-01-08T09:00:00Z` or `2027-01-0
 The notes have `time` and `marker`. Write a note during each stop at a marker. A note with no time
 names a marker that has to be measured, so that it isn't forgotten.
 
+A file with a row that can't be read is refused, with its line. But a file needn't end with a line
+break, so one that was cut off between rows, or in a row's last cell, is accepted if what's left can
+be read. Notes that are cut off can lose a marker unnoticed, or turn `P12` into `P1`.
+
 ## How it decides
 These are the defaults.
 - **A fix** lasts until a reset, or until the log shows it lost for 5 s. It's one measurement of a
@@ -40,6 +47,8 @@ These are the defaults.
   arriving. Tipping the pole and putting it back, or carrying a fresh fix back, is still one visit.
 - **A trip** shows as a `fixed` reading beyond a visit's 3 m, or a `float` one beyond 10 m. The visit
   goes on if you're back within 2 minutes, but it isn't under way while you're outside those 3 m.
+  So a note made then gets no stop, even if you were only fetching a fix, or the reading was a brief
+  false fix.
 - **A note** belongs to the visit that was under way. If that's none, or a stop without a fix, and its
   latest reading is `single` or `dgps`, you may have been waiting. So the next `float` or `fixed`
   reading decides. If it comes within 2 minutes (`--max-gap`) and 10 m of that reading, limits
@@ -63,9 +72,11 @@ These are the defaults.
 
 No log can show that two independent fixes are wrong in the same way. For a doubtful marker, come
 back when the satellites have moved, and ask for `--fixes 3`. Keep other stops more than 3 m from a
-marker, or lower `--radius`: unless a fix is carried between the two, they look like one stop.
+marker, or lower `--radius`: unless a fix is carried between the two, they look like one stop, or
+after a longer gap the other's fixes can hold the marker back.
 A carrying needs a fixed reading that's more than 0.1 m from both of its ends. So one of 0.2 m or less
-is missed, as is one that falls between two readings, and the old spot's fixes can outvote the pin's.
+looks like a leap, as does one that falls between two readings, and the old spot's fixes can outvote
+the pin's, with exit 0.
 
 **Read STOPS WITHOUT A NOTE before you leave, even with exit 0.** A visit can end while you stand on
 the marker: after 2 minutes without a position inside its radius, at a false fix from beyond it, or
@@ -79,13 +90,19 @@ shows once a fix has stood at the new spot for 10 s. If you take two fixes in an
 second 2 m to the pin, lose it within 10 s and get only `float` after that, it looks like tipping the
 pole, and your note at the pin gets the opening's coordinates. So does a note that you write on the
 way, within 3 m of the opening. So can one at a pin much farther off, if you're back in the opening
-within 2 minutes and no reading shows the trip. Write your note only once a fix has stood on the pin
-for 10 s. If none does, leave its time blank, and the marker is listed for another visit.
+within 2 minutes and no reading shows the trip, as when all are `single`, `dgps` or `lost`, or `float`
+within 10 m. Write your note only once a fix has stood on the pin for 10 s. If none does, leave its
+time blank, and the marker is listed for another visit.
 
 Nor can a log always tell a wandering position from a trip. If you write a note during `single` or
 `dgps` readings, get no better one there, and walk to another stop within 10 m and `--max-gap`, the
 note is taken for that stop's. Give that stop a note of its own, and it then counts for neither
 marker. If the position wandered farther or for longer, the note stays where it fell.
+
+**A wait can still send you back.** If the position stays more than 3 m off for 10 s, it makes a stop
+without a fix, and a `float` reading within 3 m of it is part of that stop. A wait that ends at such a
+reading gives the marker no fix, as when `single` stays 3.2 m off and the next `float` is 0.4 m off on
+the same side. Write the note again once you have a fix.
 
 ## What's proved, and what's only tested
 These are proved for every log and set of notes that gets a verdict. The proofs begin with the rows
@@ -136,7 +153,7 @@ as they were read, and end before the report is laid out. A *stay* is a spell th
   VISIT AGAIN. Once the output is written, the exit code is 0 exactly when all are confirmed.
 
 Only tested:
-- Reading the options and the files, refusing a damaged file with its line, and converting degrees.
+- Reading the options and the files, refusing a row that can't be read with its line, and converting degrees.
 - Where one spell ends and the next begins, which spells are weak, which count as stays, that a
   good stay is usable, and that a spell's position is the median.
 - Which spells besides fixed stays a visit takes in, and so the moment at which it begins and ends.

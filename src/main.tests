@@ -345,7 +345,7 @@ fn carried_and_lost(seconds: Int) -> List<Text> {
   ]
 }
 
-// The first case is a wrong answer that README.md warns of, and NOTES.md has as an open question.
+// The first case is a wrong answer that README.md warns of.
 test "a carrying is missed if no fix stands at its end for --min-stay" with scenarios {
   (seconds, exit_code, accepted) = each((9, 0, "Pin,100.002,500.000,50.000,2\n"), (10, 1, ""))
   with_tool(() => expect_csv(carried_and_lost(seconds), [(59, "Pin")], exit_code, accepted))

@@ -417,7 +417,7 @@ test "a trip shows as a fixed reading beyond the radius, or a float one beyond 1
   expect outcome_around(status, limit + 1, each(-1, 4)) == ["A at 0"]
 }
 
-// README.md warns of this, and NOTES.md has it as an open question.
+// README.md warns of this.
 test "a single or dgps position never shows a trip" {
   expect outcome_around(each(Status.single, :dgps), 25_000, each(0..=3)) == ["A at 0"]
 }
