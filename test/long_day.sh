@@ -59,3 +59,23 @@ awk "$helpers"'BEGIN {
 "$PROGRAM" log notes --csv > out
 awk -F, 'NR > 1 && ($2 - (NR - 2) * 2) ^ 2 + $3 ^ 2 < 0.01 ^ 2 && $5 == 2 { right++ }
   END { if (right != 1000) { print "only " right " pins are right"; exit 1 } }' out
+
+# A whole day at 300 pins, with two false fixes at each, a long silence, and three true ones without
+# a note at every third pin. The last stop is the second pin again, under another name.
+awk "$helpers"'BEGIN {
+  step = 1
+  for (pin = 0; pin <= 300; pin++) {
+    east = (pin < 300 ? pin : 1) * 50
+    print clock(now + 50) ",P" pin > "notes"
+    for (again = 0; again < 2; again++) { reset(); stand("fixed", east + 0.5, 300) }
+    stand("float", east + 20, 1300)
+    if (pin < 300 && pin % 3 == 0) for (again = 0; again < 3; again++) { reset(); stand("fixed", east, 300) }
+  }
+}' > log
+code=0
+"$PROGRAM" log notes > out || code=$?
+test "$code" = 1
+grep -q '^199 of 301 markers confirmed' out
+test "$(grep -c 'fixes without a note conflict' out)" = 100
+grep -q '^P1  *same place as P300:' out
+grep -q '^P300  *same place as P1:' out
