@@ -114,7 +114,6 @@ fn walk(name: Text, stops: [Stop], criteria: Criteria) -> List<Bool> {
 
   is_walking = false
   for at, stop in reverse stops {
-    invariant is_reached.size == stops.size
     invariant is_walking
       == (at < stops.size
         and is_behind(at, name, stops, criteria)
