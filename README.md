@@ -153,7 +153,8 @@ as they were read, and end before the report is laid out. A *stay* is a spell th
   VISIT AGAIN. Once the output is written, the exit code is 0 exactly when all are confirmed.
 
 Only tested:
-- Reading the options and the files, refusing a row that can't be read with its line, and converting degrees.
+- Reading the options and the files, refusing a row that can't be read with its line, and converting
+  degrees.
 - Where one spell ends and the next begins, which spells are weak, which count as stays, that a
   good stay is usable, and that a spell's position is the median.
 - Which spells besides fixed stays a visit takes in, and so the moment at which it begins and ends.
@@ -170,4 +171,5 @@ day-long logs of 840,000 readings. Some of those days have fixes carried between
 written while waiting. Others run from the two files to the printed report, on a slope with pins in
 any direction, at 0.2 to 10 readings a second, with scatter, weak signal and false fixes. Among close
 pins, their fixes are false only in height. Round trips, short carryings and flickers before a leap
-are drawn too, without scatter, and so are runs of stops with and without notes. No test uses a real receiver's log.
+are drawn too, without scatter, and so are runs of stops with and without notes. No test uses a
+real receiver's log.

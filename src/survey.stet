@@ -251,6 +251,10 @@ pub fn own_spells(stops: [Stop]) -> List<Spell> {
     any stop in stops { not stop.is_shared() and stop.visit.spells.has(spell) }
   }
 
+  claim every stop in stops {
+    stop.is_shared() or every spell in stop.visit.spells { result.has(spell) }
+  }
+
   stops.filter(stop => not stop.is_shared()).flat_map(stop => stop.visit.spells)
 }
 
