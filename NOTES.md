@@ -1,7 +1,11 @@
 # Notes
 
 ## Open questions
-None.
+- Should a noted reset go to the nearest loss of fix, and not the earliest? It goes to the earliest
+  within 10 s, as the ticket says. If the fix flickered before the real reset, it's divided at the
+  flicker, and if it then stood for `--min-stay`, that one fix counts twice and can confirm a marker.
+- Should a GST with one error blank, and the other too large, be weak? It counts as strong, since it
+  gives no accuracy.
 
 ## Rules that must always hold
 1. One unbroken fix counts as one measurement, however long I stand there, and even if I walk away
@@ -23,6 +27,10 @@ None.
     confirmed.
 12. No two confirmed markers are within my tolerance of each other horizontally.
 13. A marker that neither of those holds back gets the verdict and coordinates that its own fixes give it.
+14. An NMEA log that's accepted gets the report, CSV and exit code that the same readings get from a
+    CSV log.
+15. No value from a damaged sentence is ever used.
+16. A reset in my notes never divides a run of readings that are all fixed.
 
 ## Other rules that a user would notice
 - A cluster outvotes another at two to one: 4 against 2, but not 3 against 2.
@@ -64,3 +72,14 @@ None.
 - Times are reported in UTC.
 - A log with both grid and geographic columns is read by its grid.
 - A log in degrees has to keep its fixes within 250 km of the first, since it's projected on one plane.
+- In an NMEA log, CR and LF both break a sentence, but only LF counts towards a line's number. A `*`
+  that no correct checksum follows doesn't end a sentence.
+- Damaged sentences are reported even if the log is then refused.
+- An address that begins with `P` is a maker's own, and has no talker. So `$PGRMC` isn't an RMC.
+- These values are needed: a reading's time, quality and satellite count, its position and heights
+  unless it's `lost`, the time and date of every RMC with status `A`, and the PDOP and the two errors
+  of every GSA and GST, even one that a later one replaces. A field that's left off is blank.
+- A quality is one digit, and a blank one is refused. So is a leap second, as in a CSV log. NMEA
+  values and pole heights have the ranges that they have in a CSV log.
+- A reading that's exactly 12 hours from its RMC has that RMC's date.
+- A row of the notes with a marker and a `reset` is both a note and a reset.
