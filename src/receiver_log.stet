@@ -23,10 +23,17 @@ pub spec fn is_in_order(readings: [Reading]) -> Bool {
   }
 }
 
-fn Status.has_position(self) -> Bool { not (self is :lost | :reset) }
+pub fn ReceiverLog.new(log_frame: Frame, take readings: List<Reading>) -> ReceiverLog {
+  proved require is_in_order(readings)
 
-const max_metres = 100_000_000.0
-const max_height = 100_000.0
+  ReceiverLog { frame: log_frame, readings }
+}
+
+pub fn Status.has_position(self) -> Bool { not (self is :lost | :reset) }
+
+pub const max_metres = 100_000_000.0
+pub const max_height = 100_000.0
+pub const max_satellites = 1000.0
 
 pub fn parse(text: Str) -> ReceiverLog {
   log_frame = choose_frame(text)
@@ -86,17 +93,22 @@ fn read_position(
   height = millimetres(required_number(row, "height", max_height)) - pole
   (east, north) = match log_frame {
     :grid => (required_number(row, "east", max_metres), required_number(row, "north", max_metres))
-    :geographic(origin) => frame.project(read_degrees(row), origin) else {
-      // A receiver that's starting up may report 0, 0, which says no more than `lost` does.
-      if status is not :fixed { return none }
-      fail sheet.invalid(
-        row,
-        "this is over {frame.reach_km} km from the first fix: split the log by site",
-      )
-    }
+    :geographic(origin) => try project(read_degrees(row), origin, status, row.line)
   }
 
   Position { ground: Point { east: millimetres(east), north: millimetres(north), height }, pole }
+}
+
+// Returns metres east and north of the origin, or none if the reading counts as having no position.
+pub fn project(place: Degrees, origin: Degrees, status: Status, line: Int) -> (F64, F64)? {
+  if frame.project(place, origin) is some(offset) { return offset }
+
+  // A receiver that's starting up may report 0, 0, which says no more than `lost` does.
+  if status is not :fixed { return none }
+  fail sheet.Invalid {
+    line,
+    message: "this is over {frame.reach_km} km from the first fix: split the log by site",
+  }
 }
 
 fn read_degrees(row: csv.Reader) -> Degrees {
@@ -108,7 +120,7 @@ fn read_degrees(row: csv.Reader) -> Degrees {
 
 fn read_signal(row: csv.Reader) -> Signal {
   Signal {
-    satellites: sheet.number(row, "sats", 0.0, 1000.0),
+    satellites: sheet.number(row, "sats", 0.0, max_satellites),
     pdop: sheet.number(row, "pdop", 0.0, max_metres),
     accuracy: sheet.number(row, "accuracy", 0.0, max_metres).map(metres => millimetres(metres)),
   }
@@ -118,7 +130,7 @@ fn required_number(row: csv.Reader, column: Str, limit: F64) -> F64 {
   sheet.number(row, column, -limit, limit) else fail sheet.invalid(row, "{column} is blank")
 }
 
-fn millimetres(metres: F64) -> Coordinate {
+pub fn millimetres(metres: F64) -> Coordinate {
   (metres * 1000.0).round().to_int(-geometry.max_coordinate, geometry.max_coordinate)
     else panic("the range was checked when the cell was read")
 }
