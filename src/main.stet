@@ -4,10 +4,14 @@
 import cli
 import io
 import system
-import ./notes
+import ./geometry { Length, Tolerance }
+import ./nmea
+import ./notes { Note }
 import ./options { Options }
-import ./receiver_log
+import ./poles
+import ./receiver_log { ReceiverLog }
 import ./report
+import ./sentences
 import ./sheet
 import ./survey
 
@@ -18,11 +22,53 @@ const output_lost: u8 = 3
 
 type Failure { exit_code: u8, message: Text }
 
+fn read_bytes(file: cli.File) -> List<u8> {
+  io.read(file.path()) catch e { fail Failure { exit_code: bad_input, message: "{e}" } }
+}
+
+fn bad_line(file: cli.File, invalid: sheet.Invalid) -> Failure {
+  Failure { exit_code: bad_input, message: "{file.text()}:{invalid.line}: {invalid.message}" }
+}
+
+fn warn(file: cli.File, message: Str) {
+  Log.line("standover: {system.unquoted_line("{file.text()}: {message}")}")
+}
+
 fn read<T: Owned>(file: cli.File, parse: fn(Str) -> T fails sheet.Invalid) -> T {
-  bytes = io.read(file.path()) catch e { fail Failure { exit_code: bad_input, message: "{e}" } }
-  parse(sheet.decode(bytes)) catch e {
-    fail Failure { exit_code: bad_input, message: "{file.text()}:{e.line}: {e.message}" }
+  bytes = read_bytes(file)
+  parse(sheet.decode(bytes)) catch e { fail bad_line(file, e) }
+}
+
+fn read_recording(file: cli.File, tolerance: Tolerance) -> ReceiverLog {
+  bytes = read_bytes(file)
+  scanned = sentences.scan(bytes)
+  if scanned.damage is some(damage) {
+    warn(file, "{damage.count} damaged, first on line {damage.first_line}")
   }
+
+  nmea.parse(scanned.sound, tolerance) catch e {
+    fail match e {
+      sheet.Invalid(invalid) => bad_line(file, invalid)
+      nmea.Missing(missing) => Failure {
+        exit_code: bad_input,
+        message: "{file.text()}: {missing.message}",
+      }
+    }
+  }
+}
+
+fn read_nmea(options: Options, pole: Length) -> (ReceiverLog, List<Note>) {
+  recorded = read_recording(options.log, options.criteria().tolerance)
+  written = read(options.notes, text => notes.parse(text))
+  (ReceiverLog(recorded.frame, poles.take_off(recorded.readings, pole)), written)
+}
+
+fn read_both(options: Options) -> (ReceiverLog, List<Note>) {
+  // --pole is given exactly when --nmea is.
+  if options.pole is some(metres) { return read_nmea(options, receiver_log.millimetres(metres)) }
+
+  log = read(options.log, text => receiver_log.parse(text))
+  (log, read(options.notes, text => notes.parse(text)))
 }
 
 fn run(options: Options) -> u8 {
@@ -36,8 +82,7 @@ fn run(options: Options) -> u8 {
   claim survey.run.calls.size <= 1
   claim never fails Failure { exit_code: 0, .. }
 
-  log = read(options.log, text => receiver_log.parse(text))
-  written = read(options.notes, text => notes.parse(text))
+  (log, written) = read_both(options)
 
   // Otherwise the wrong file could tell the crew that there's nothing left to do.
   if written.is_empty() {

@@ -1,6 +1,7 @@
 // These tests run the real main on a simulated machine.
 import server/scenarios { CommandResult, run_command, write_file }
 import ./forest { Forest, Pin, Place, Plan }
+import ./recording { gga, gsa, gst, lost, record, rmc, sentence }
 
 // Two fixes on A, which are 20 mm apart, and then one on B.
 const log = """
@@ -641,4 +642,149 @@ test "a marker isn't held back by one beyond the tolerance, or one that's unconf
   ]
   accepted = "A,100.000,500.000,50.000,2\nB,100.031,500.000,50.000,2\n"
   with_tool(() => expect_csv(readings, [(5, "A"), (245, "B"), (485, "C")], 1, accepted))
+}
+
+// Checks all that's printed for this recording and these notes.
+fn expect_nmea(recorded: [u8], written: Str, flags: Str, expected: CommandResult) {
+  with_tool(() => {
+    write_file("log", recorded)
+    write_file("notes", written)
+    expect run_command("log notes --nmea {flags}") == expected
+  })
+}
+
+const note_at_five = "time,marker\n2027-01-08T09:00:05Z,A\n"
+
+test "an NMEA log is judged as a log in degrees" with scenarios {
+  recorded = record([
+    "GNGGA,,,,,,0,00,99.99,,,,,,",
+    "GNRMC,085955.00,V,,,,,0.0,,060180,,,N",
+    gga(0),
+    rmc(),
+    "GPGSV,1,1,01,02,45,120,40",
+    gga(10),
+    lost(15),
+    gga(20, 5, minutes: "24.0002000"),
+    gga(30, 4, "52.010", "24.0000060"),
+    gga(40, 4, "52.010", "24.0000060"),
+  ])
+  stdout = """
+    1 of 1 marker confirmed, by at least 2 fixes within 0.030 m (0.060 m in height).
+
+    ACCEPTED COORDINATES
+    marker          lat          lon  height   fixes  spread  in height
+    A       60.40000005  25.10000000  68.005  2 of 2   0.011      0.010
+
+    """
+  expect_nmea(recorded, note_at_five, "--pole 2", CommandResult { stdout })
+}
+
+test "an NMEA log may cross midnight, and go on another day" with scenarios {
+  place = "3924.0000000,S,07212.0000000,W"
+  recorded = record([
+    "GPGGA,235950.00,{place},4,12,0.8,52.000,M,,M,1.0,0000",
+    "GPGGA,000000.00,{place},4,12,0.8,52.000,M,,M,1.0,0000",
+    "GPRMC,000000.00,A,{place},0.0,,010127,,,R",
+    "GPGGA,000005.00,,,,,0,00,99.99,,,,,,",
+    "GPGGA,000010.00,,,,,0,00,99.99,,,,,,",
+    "GPGGA,150000.00,{place},4,12,0.8,52.500,M,,M,1.0,0000",
+    "GPRMC,150000.00,A,{place},0.0,,020127,,,R",
+    "GPGGA,150010.00,{place},4,12,0.8,52.500,M,,M,1.0,0000",
+  ])
+  written = "time,marker\n2026-12-31T20:59:55-03:00,A\n2027-01-02T12:00:05-03:00,A\n"
+  stdout = """
+    0 of 1 marker confirmed, by at least 2 fixes within 0.030 m (0.060 m in height).
+
+    REJECTED SPELLS
+    marker  fix  from (UTC)             for  readings           lat           lon  height   pole  why
+    A         1  2026-12-31 23:59:50  0m10s         2  -39.40000000  -72.20000000  52.000  0.000  no other fix agrees
+    A         2  2027-01-02 15:00:00  0m10s         2  -39.40000000  -72.20000000  52.500  0.000  no other fix agrees
+
+    VISIT AGAIN
+    marker  why
+    A       its 2 fixes conflict only in height, by up to 0.500 m: check the pole heights
+
+    """
+  expect_nmea(recorded, written, "--pole 0", CommandResult { exit_code: 1, stdout })
+}
+
+test "damaged sentences are counted, and change nothing else" with scenarios {
+  recorded = concat([
+    "0000,E,4,12,0.8,52.000,M,18.000,M,1.0,0000*55\r\n",
+    record([rmc(), gga(0)]),
+    sentence(gga(5)).replace("52.000", "57.000"),
+    [0xc2, 0xb5, 'b', 1, 7, 0xff],
+    record([gga(10), lost(15)]),
+    "$GNGGA,090018.00,6024.0000000,",
+    record([gga(20, 5), gga(30, 4, "52.008"), gga(40, 4, "52.008")]),
+    "${gga(50)}",
+  ])
+  expected = CommandResult {
+    stdout: "marker,lat,lon,height,fixes\nA,60.40000000,25.10000000,68.004,2\n",
+    stderr: "standover: log: 3 damaged, first on line 4\n",
+  }
+
+  expect_nmea(recorded, note_at_five, "--pole 2 --csv", expected)
+}
+
+test "GSA, GST and the satellite count can each make a fix weak" with scenarios {
+  recorded = record(
+    [rmc(), gga(0), gsa("6.0"), gst("0.030", "0.040"), gga(10), gga(15, 5), gga(20, 5)]
+      + [gga(30), gsa("6.1"), gga(40), gga(45, 5), gga(50, 5)]
+      + [gga(60), gsa("1.7"), gst("0.040", "0.040"), gga(70), gga(75, 7), gga(80, 7)]
+      + [gga(90, satellites: "04"), gst("0.010", "0.010"), gga(100, satellites: "04")]
+  )
+  stdout = """
+    0 of 1 marker confirmed, by at least 2 fixes within 0.030 m (0.060 m in height).
+
+    REJECTED SPELLS
+    marker  fix  from (UTC)             for  readings          lat          lon  height   pole  why
+    A         1  2027-01-08 09:00:00  0m10s         2  60.40000000  25.10000000  68.000  2.000  no other fix agrees
+    A         2  2027-01-08 09:00:30  0m10s         2  60.40000000  25.10000000  68.000  2.000  weak signal
+    A         3  2027-01-08 09:01:00  0m10s         2  60.40000000  25.10000000  68.000  2.000  weak signal
+    A         4  2027-01-08 09:01:30  0m10s         2  60.40000000  25.10000000  68.000  2.000  weak signal
+
+    VISIT AGAIN
+    marker  why
+    A       only 1 independent fix: reset the receiver, and take 1 more
+
+    """
+  expect_nmea(recorded, note_at_five, "--pole 2", CommandResult { exit_code: 1, stdout })
+}
+
+fn two_fixes(second_altitude: Str = "52.000") -> List<Text> {
+  [
+    rmc(),
+    gga(0),
+    gga(10),
+    lost(15),
+    lost(20),
+    gga(30, 4, second_altitude),
+    gga(40, 4, second_altitude),
+  ]
+}
+
+test "fixes that only agree by rounding are refused" with scenarios {
+  recorded = record(two_fixes().map(body => body.replace(".0000000", ".0000")))
+  expected = refusal("log:2: the position is too coarse for --tolerance: log more decimals")
+  expect_nmea(recorded, note_at_five, "--pole 2", expected)
+}
+
+test "a log with no reading or no date is refused, and its damage is still counted" with scenarios {
+  (recorded, message) = each(
+    (record([gga(0)]), "no RMC sentence has status A, so there's no date"),
+    (
+      "$GNGGA\n",
+      "1 damaged, first on line 1\nstandover: log: no GGA sentence has a time, so there's no reading",
+    ),
+  )
+  expect_nmea(recorded, note_at_five, "--pole 2", refusal("log: {message}"))
+}
+
+test "--nmea and --pole need each other, and a height that makes sense" with scenarios {
+  flags = each("--nmea", "--pole 2", "--nmea --pole -1", "--nmea --pole nan", "--nmea --pole 2m")
+  with_tool(() => {
+    result = run_command("log notes {flags}")
+    expect result.exit_code == 2 and result.stdout == "" and result.stderr.contains("--pole")
+  })
 }

@@ -3,12 +3,14 @@ import cli
 import ./consensus { Quorum }
 import ./criteria { Criteria }
 import ./geometry { Tolerance }
+import ./receiver_log { max_height }
 
 type Millimetric = Decimal(3)
 type Metres = Millimetric where 0 < it <= 1000, "must be above 0 and at most 1000 metres"
 type Wait = Duration where it >= 0s, "can't be negative"
 type Satellites = Int where it >= 0, "can't be negative"
 type Pdop = F64 where it > 0.0, "must be above 0"
+type Pole = F64 where 0.0 <= it <= max_height, "must be from 0 to 100000 metres"
 
 // Confirms boundary markers from a receiver's LOG and a surveyor's NOTES, which are CSV files.
 // Lengths are in metres. Exits with 0 if every marker is confirmed, and 1 if any needs a visit.
@@ -16,6 +18,8 @@ pub data Options {
   log: cli.File,
   notes: cli.File,
   csv: Bool,                    // print only the accepted coordinates, as CSV
+  nmea: Bool,                   // read LOG as NMEA 0183, as the receiver recorded it
+  pole: Pole?,                  // with --nmea, the pole's height at the start
   tolerance: Metres = 0.03,     // how far apart two fixes may be horizontally, and still agree
   height_tolerance: Metres?,    // the same for heights (twice the tolerance by default)
   fixes: Quorum = 2,            // how many independent fixes have to agree
@@ -29,7 +33,9 @@ pub data Options {
   max_accuracy: Metres = 0.05,  // a reading that reports a larger error is weak
 }
   // This catches `--tolerance 30`, which was meant as millimetres and would confirm any false fix.
-  where tolerance < radius, "--tolerance is in metres, and must be less than --radius"
+  where tolerance < radius, "--tolerance is in metres, and must be less than --radius",
+    not nmea or pole is not none, "--nmea needs --pole, the pole's height at the start",
+    nmea or pole is none, "--pole is only for --nmea: a CSV log has its own pole column"
 
 pub Options is cli.Cli {
   log as "LOG", notes as "NOTES", tolerance as "-t --tolerance"
