@@ -6,9 +6,9 @@ import io
 import system
 import ./geometry { Length, Tolerance }
 import ./nmea
+import ./notebook
 import ./notes { Note }
 import ./options { Options }
-import ./poles
 import ./receiver_log { ReceiverLog }
 import ./report
 import ./sentences
@@ -59,8 +59,8 @@ fn read_recording(file: cli.File, tolerance: Tolerance) -> ReceiverLog {
 
 fn read_nmea(options: Options, pole: Length) -> (ReceiverLog, List<Note>) {
   recorded = read_recording(options.log, options.criteria().tolerance)
-  written = read(options.notes, text => notes.parse(text))
-  (ReceiverLog(recorded.frame, poles.take_off(recorded.readings, pole)), written)
+  book = read(options.notes, text => notebook.parse(text, pole))
+  (ReceiverLog(recorded.frame, book.poles.take_off(recorded.readings)), book.notes)
 }
 
 fn read_both(options: Options) -> (ReceiverLog, List<Note>) {

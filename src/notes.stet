@@ -1,4 +1,5 @@
 // Reads the surveyor's notes, and finds the visit that each was made at.
+import csv
 import unicode
 import ./criteria { Criteria }
 import ./geometry
@@ -11,18 +12,25 @@ import ./visits { Visit }
 // A note without a time names a marker that has to be measured, whether or not it was visited.
 pub data Note { line: Int, marker: Text, time: Moment? }
 
-// Names that differ only in case are one marker, which keeps its first spelling.
 pub fn parse(text: Str) -> List<Note> {
   var notes = List<Note>(), spellings = Map<Text, Text>()
   var row = sheet.open(text, ["time", "marker"])
   while sheet.next(edit row) {
-    name = unicode.trim(sheet.cell(row, "marker") else "")
-    if name.is_empty() { fail sheet.invalid(row, "marker is blank") }
-    marker = copy spellings.get_or_insert(unicode.name_key(name), name)
-    notes.push(Note { line: row.line, marker, time: sheet.moment(row) })
+    note = read_row(row, edit spellings) else fail sheet.invalid(row, "marker is blank")
+    notes.push(note)
   }
 
   notes
+}
+
+// Returns none if the row has no marker. Names that differ only in case are one marker, which keeps
+// its first spelling.
+pub fn read_row(row: csv.Reader, edit spellings: Map<Text, Text>) -> Note? {
+  name = unicode.trim(sheet.cell(row, "marker") else "")
+  if name.is_empty() { return none }
+
+  marker = copy spellings.get_or_insert(unicode.name_key(name), name)
+  Note { line: row.line, marker, time: sheet.moment(row) }
 }
 
 // Returns the index of the visit that was under way. If that gives the note no fix, and it was made

@@ -1,0 +1,50 @@
+// Reads the notes that go with an NMEA log, which also give what the receiver doesn't record.
+import csv
+import ./geometry { Length, metres }
+import ./notes { Note }
+import ./poles { Poles }
+import ./receiver_log { max_height, millimetres }
+import ./sheet
+
+pub data Notebook { notes: List<Note>, poles: Poles }
+
+pub fn parse(text: Str, first_pole: Length) -> Notebook {
+  var written = List<Note>(), spellings = Map<Text, Text>()
+  var changes = List<poles.Row>(), checks = List<poles.Row>()
+  var row = sheet.open(text, ["time", "marker"])
+  while sheet.next(edit row) {
+    (note, pole) = (notes.read_row(row, edit spellings), read_pole(row))
+    if note is none and pole is none { fail sheet.invalid(row, "marker is blank") }
+
+    if pole is some(given) {
+      if note is none { changes.push(given) } else { checks.push(given) }
+    }
+
+    if note is some(named) { written.push(named) }
+  }
+
+  heights = Poles(first_pole, changes)
+  for check in checks { check_pole(check, heights) }
+  Notebook { notes: written, poles: heights }
+}
+
+// A marker's note is written some time after the pole is raised, so it can't say when that was.
+fn check_pole(check: poles.Row, heights: Poles) {
+  in_force = heights.at(check.time)
+  if check.height != in_force {
+    fail sheet.Invalid {
+      line: check.line,
+      message: "pole is {metres(check.height)}, but {metres(in_force)} is in force then: "
+        + "give the change its own row",
+    }
+  }
+}
+
+fn read_pole(row: csv.Reader) -> poles.Row? {
+  height = millimetres(try sheet.number(row, "pole", 0.0, max_height))
+  poles.Row { line: row.line, time: required_time(row, "pole"), height }
+}
+
+fn required_time(row: csv.Reader, column: Str) -> Moment {
+  sheet.moment(row) else fail sheet.invalid(row, "a row with a {column} needs a time")
+}

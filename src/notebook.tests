@@ -1,0 +1,43 @@
+import ./fieldwork { at_second }
+
+// `@` stands for the start of a time in the first minute.
+fn book(text: Str) -> Notebook { parse(text.replace("@", "1970-01-01T00:00:"), 2000) }
+
+fn problem(text: Str) -> Text {
+  _ = book(text) catch e { return "{e.line}: {e.message}" }
+  "none"
+}
+
+test "notes without the new columns are read as they always were" {
+  text = "time,marker\n1970-01-01T00:00:05Z,Oak\n,oak\n"
+  expect book(text).notes == notes.parse(text)
+}
+
+test "a pole without a marker applies from that moment on, and the later row wins a tie" {
+  heights = book("time,marker,pole\n@30Z,,0\n@10Z,,3.5\n@20Z,,4\n@10Z,,3\n").poles
+  expect [9, 10, 19, 20, 30, 999].map(second => heights.at(at_second(second)))
+    == [2000, 3000, 3000, 4000, 0, 0]
+}
+
+test "a pole beside a marker has to be the one in force, wherever its change is written" {
+  (time, pole, is_right) =
+    each(("09", "2", true), ("09", "3", false), ("10", "3.000", true), ("10", "3.001", false))
+  found = problem("time,marker,pole\n@{time}Z,Oak,{pole}\n@10Z,,3\n")
+  expect (found == "none") == is_right
+  expect is_right or (found.starts_with("2: ") and found.ends_with("give the change its own row"))
+}
+
+test "a bad row is refused, with its line" {
+  start = "time,marker,pole\n,Oak,\n"
+  expect problem(start + "@10Z,,") == "3: marker is blank"
+  expect problem(start + ",{each("", "Oak")},2") == "3: a row with a pole needs a time"
+  expect problem(start + "@10Z,,{each("-1", "2m", "nan", "1e9")}").starts_with("3: pole must be")
+}
+
+test "notes for a CSV log take no notice of a pole" {
+  expect notes.parse("time,marker,pole\n,Oak,tall\n").size == 1
+  expect notes.parse("time,marker,pole\n1970-01-01T00:00:05Z,,2\n") fails sheet.Invalid {
+    line: 2,
+    ..,
+  }
+}
