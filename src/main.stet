@@ -11,6 +11,7 @@ import ./notes { Note }
 import ./options { Options }
 import ./receiver_log { ReceiverLog }
 import ./report
+import ./resets
 import ./sentences
 import ./sheet
 import ./survey
@@ -60,7 +61,14 @@ fn read_recording(file: cli.File, tolerance: Tolerance) -> ReceiverLog {
 fn read_nmea(options: Options, pole: Length) -> (ReceiverLog, List<Note>) {
   recorded = read_recording(options.log, options.criteria().tolerance)
   book = read(options.notes, text => notebook.parse(text, pole))
-  (ReceiverLog(recorded.frame, book.poles.take_off(recorded.readings)), book.notes)
+  for reset in book.resets {
+    if reset.find(recorded.readings) is none {
+      warn(options.notes, "reset on line {reset.line} not seen in the log")
+    }
+  }
+
+  readings = resets.insert(book.poles.take_off(recorded.readings), book.resets)
+  (ReceiverLog(recorded.frame, readings), book.notes)
 }
 
 fn read_both(options: Options) -> (ReceiverLog, List<Note>) {

@@ -813,3 +813,48 @@ test "notes that only change the pole name no marker" with scenarios {
   written = "time,marker,pole\n2027-01-08T09:00:35Z,,3.6\n"
   expect_nmea(record(two_fixes()), written, "--pole 2", refusal("notes: no marker is named"))
 }
+
+test "a noted reset divides a fix at a short loss, and only if the log shows one" with scenarios {
+  at_b = [(200, 4), (210, 4), (211, 5), (212, 4), (222, 4)]
+  recorded = record(
+    [rmc(), gga(0), gga(10), gga(11, 5), gga(12, 4, "52.004"), gga(22, 4, "52.004")]
+      + at_b.map(((second, quality)) => gga(second, quality, minutes: "24.0600000"))
+  )
+  written = """
+    time,marker,reset
+    2027-01-08T09:00:05Z,A,
+    2027-01-08T09:00:21Z,,YES
+    2027-01-08T09:03:42Z,,yes
+    2027-01-08T09:03:25Z,B,
+    """
+  stdout = """
+    1 of 2 markers confirmed, by at least 2 fixes within 0.030 m (0.060 m in height).
+
+    ACCEPTED COORDINATES
+    marker          lat          lon  height   fixes  spread  in height
+    A       60.40000000  25.10000000  68.002  2 of 2   0.000      0.004
+
+    REJECTED SPELLS
+    marker  fix  from (UTC)             for  readings          lat          lon  height   pole  why
+    B         2  2027-01-08 09:03:20  0m10s         2  60.40100000  25.10000000  68.000  2.000  no other fix agrees
+    B         2  2027-01-08 09:03:32  0m10s         2  60.40100000  25.10000000  68.000  2.000  repeats the same fix
+
+    VISIT AGAIN
+    marker  why
+    B       only 1 independent fix: reset the receiver, and take 1 more
+
+    """
+  stderr = "standover: notes: reset on line 4 not seen in the log\n"
+  expect_nmea(recorded, written, "--pole 2", CommandResult { exit_code: 1, stdout, stderr })
+}
+
+test "no noted reset makes two fixes of an unbroken one" (seconds: List<u8>) with scenarios {
+  recorded = record([rmc(), gga(0, 5)] + List.filled_by(50, at => gga(5 * at + 1)) + [lost(250)])
+  noted = seconds.map(second => "{clock(second)},,yes\n").join("")
+  with_tool(() => {
+    write_file("log", recorded)
+    write_file("notes", "time,marker,reset\n{clock(5)},A,\n{noted}")
+    result = run_command("log notes --nmea --pole 2")
+    expect result.exit_code == 1 and result.stdout.contains("A       only 1 independent fix")
+  })
+}

@@ -4,28 +4,32 @@ import ./geometry { Length, metres }
 import ./notes { Note }
 import ./poles { Poles }
 import ./receiver_log { max_height, millimetres }
+import ./resets { Reset }
 import ./sheet
 
-pub data Notebook { notes: List<Note>, poles: Poles }
+pub data Notebook { notes: List<Note>, poles: Poles, resets: List<Reset> }
 
 pub fn parse(text: Str, first_pole: Length) -> Notebook {
   var written = List<Note>(), spellings = Map<Text, Text>()
-  var changes = List<poles.Row>(), checks = List<poles.Row>()
+  var changes = List<poles.Row>(), checks = List<poles.Row>(), noted = List<Reset>()
   var row = sheet.open(text, ["time", "marker"])
   while sheet.next(edit row) {
-    (note, pole) = (notes.read_row(row, edit spellings), read_pole(row))
-    if note is none and pole is none { fail sheet.invalid(row, "marker is blank") }
+    (note, pole, reset) = (notes.read_row(row, edit spellings), read_pole(row), read_reset(row))
+    if note is none and pole is none and reset is none {
+      fail sheet.invalid(row, "marker is blank")
+    }
 
     if pole is some(given) {
       if note is none { changes.push(given) } else { checks.push(given) }
     }
 
+    if reset is some(given) { noted.push(given) }
     if note is some(named) { written.push(named) }
   }
 
   heights = Poles(first_pole, changes)
   for check in checks { check_pole(check, heights) }
-  Notebook { notes: written, poles: heights }
+  Notebook { notes: written, poles: heights, resets: noted }
 }
 
 // A marker's note is written some time after the pole is raised, so it can't say when that was.
@@ -43,6 +47,15 @@ fn check_pole(check: poles.Row, heights: Poles) {
 fn read_pole(row: csv.Reader) -> poles.Row? {
   height = millimetres(try sheet.number(row, "pole", 0.0, max_height))
   poles.Row { line: row.line, time: required_time(row, "pole"), height }
+}
+
+fn read_reset(row: csv.Reader) -> Reset? {
+  word = try sheet.cell(row, "reset")
+  if not word.equals_no_case_ascii("yes") {
+    fail sheet.invalid(row, "reset must be blank or yes, but is \"{word}\"")
+  }
+
+  Reset { line: row.line, time: required_time(row, "reset") }
 }
 
 fn required_time(row: csv.Reader, column: Str) -> Moment {

@@ -34,8 +34,21 @@ test "a bad row is refused, with its line" {
   expect problem(start + "@10Z,,{each("-1", "2m", "nan", "1e9")}").starts_with("3: pole must be")
 }
 
-test "notes for a CSV log take no notice of a pole" {
-  expect notes.parse("time,marker,pole\n,Oak,tall\n").size == 1
+test "a reset is yes in either case, alone or beside a marker or a pole" {
+  read = book("time,marker,pole,reset\n@30Z,,,YES\n@10Z,Oak,,yes\n@15Z,Oak,,\n@20Z,,3, Yes\n")
+  expect read.resets.map(reset => (reset.line, reset.time))
+    == [(2, at_second(30)), (3, at_second(10)), (5, at_second(20))]
+  expect read.notes.size == 2 and read.poles.at(at_second(20)) == 3000
+}
+
+test "any other reset is refused, and so is one without a time" {
+  start = "time,marker,reset\n,Oak,\n"
+  expect problem(start + "@10Z,Oak,{each("no", "y", "1")}").starts_with("3: reset must be blank or")
+  expect problem(start + ",{each("", "Oak")},yes") == "3: a row with a reset needs a time"
+}
+
+test "notes for a CSV log take no notice of a pole or a reset" {
+  expect notes.parse("time,marker,pole,reset\n,Oak,tall,maybe\n").size == 1
   expect notes.parse("time,marker,pole\n1970-01-01T00:00:05Z,,2\n") fails sheet.Invalid {
     line: 2,
     ..,
