@@ -2,6 +2,7 @@
 import server/scenarios { CommandResult, run_command, write_file }
 import ./forest { Forest, Pin, Place, Plan }
 import ./recording { gga, gsa, gst, lost, record, rmc, sentence }
+import ./twin_logs { Files, Twins }
 
 // Two fixes on A, which are 20 mm apart, and then one on B.
 const log = """
@@ -856,5 +857,37 @@ test "no noted reset makes two fixes of an unbroken one" (seconds: List<u8>) wit
     write_file("notes", "time,marker,reset\n{clock(5)},A,\n{noted}")
     result = run_command("log notes --nmea --pole 2")
     expect result.exit_code == 1 and result.stdout.contains("A       only 1 independent fix")
+  })
+}
+
+fn run_on(files: Files, flags: Str) -> CommandResult {
+  write_file("log", files.log)
+  write_file("notes", files.notes)
+  run_command("log notes {flags}")
+}
+
+test "an NMEA log gets what the same readings get from a CSV log" (seed: u32) with scenarios {
+  twins = Twins(seed)
+  with_tool(() => {
+    for flags in ["", "--csv", "--min-stay 0s -t 0.002"] {
+      (direct, converted) =
+        (run_on(twins.nmea, "--nmea --pole 2 {flags}"), run_on(twins.csv, flags))
+      expect converted.exit_code < 2
+      expect direct.stdout == converted.stdout and direct.exit_code == converted.exit_code
+      expect twins.damaged == 0 or direct.stderr.contains("log: {twins.damaged} damaged, first")
+    }
+  })
+}
+
+test "a sound sentence with any byte in it is reported on or refused" (position: u16, byte: u8?)
+    with scenarios {
+  bodies = two_fixes() + [gsa("1.7"), gst("0.01", "0.01")]
+  var changed = bodies.join("\n").into_bytes()
+  at = Int(position) % changed.size
+  if byte is some(value) { changed[at] = value } else { changed.remove(at) }
+  recorded = record(changed.utf8_lossy().lines().map(line => copy line))
+  with_tool(() => {
+    result = run_on(Files { log: recorded.bytes, notes: note_at_five }, "--nmea --pole 2")
+    expect result.exit_code <= 2 and (result.exit_code == 2) == result.stdout.is_empty()
   })
 }
