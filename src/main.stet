@@ -41,6 +41,13 @@ fn read<T: Owned>(file: cli.File, parse: fn(Str) -> T fails sheet.Invalid) -> T 
 }
 
 fn read_recording(file: cli.File, tolerance: Tolerance) -> ReceiverLog {
+  claim if succeeds { resets.has_none(result.readings) }
+
+  // The readings are made from the sound sentences alone.
+  claim before nmea.parse(given, _) {
+    any sentences.scan(_) returned scanned { identical(given, scanned.sound) }
+  }
+
   bytes = read_bytes(file)
   scanned = sentences.scan(bytes)
   if scanned.damage is some(damage) {
@@ -72,6 +79,8 @@ fn read_nmea(options: Options, pole: Length) -> (ReceiverLog, List<Note>) {
 }
 
 fn read_both(options: Options) -> (ReceiverLog, List<Note>) {
+  claim never fails Failure { exit_code: 0, .. }
+
   // --pole is given exactly when --nmea is.
   if options.pole is some(metres) { return read_nmea(options, receiver_log.millimetres(metres)) }
 

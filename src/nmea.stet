@@ -5,6 +5,7 @@ import ./frame { Degrees }
 import ./geometry { Length, Point, Tolerance }
 import ./receiver_log { Position, Reading, ReceiverLog, Signal, Status, millimetres }
 import ./receiver_log { max_height, max_metres, max_satellites }
+import ./resets
 import ./sentences { Sentence }
 import ./sheet
 
@@ -17,18 +18,22 @@ pub table Missing | message: Text {
 // `height` is in metres above the ellipsoid.
 data Antenna { place: Degrees, height: F64 }
 
+type Quality = Status where it is not :reset
+
 // A reading that has yet to be dated and projected.
 data Gga {
   line: Int,
   time: TimeOfDay,
   stamps_before: Size,
-  status: Status,
+  status: Quality,
   antenna: Antenna?,
   signal: Signal,
 }
 
 // The recording doesn't know the pole's height, so every reading has a pole of 0.
 pub fn parse(sound: [Sentence], tolerance: Tolerance) -> ReceiverLog {
+  claim if succeeds { resets.has_none(result.readings) }
+
   (all, stamps) = gather(sound, tolerance)
   if all.is_empty() { fail Missing.reading }
 
@@ -81,7 +86,7 @@ fn kind(sentence: Sentence) -> [u8] {
   if address.size == 5 and address[0] != 'P' { address[2..] } else { [] }
 }
 
-fn read_status(gga: Fields) -> Status {
+fn read_status(gga: Fields) -> Quality {
   match gga.text(6) {
     ['4'] => :fixed
     ['5'] => :float

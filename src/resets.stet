@@ -30,10 +30,30 @@ pub spec fn has_none(readings: [Reading]) -> Bool {
   every reading in readings { reading.status is not :reset }
 }
 
+spec fn is_reset_before(reading: Reading, at: Int, log: [Reading]) -> Bool {
+  0 <= at < log.size - 1
+    and log[at].status is :reset
+    and log[at].time == reading.time
+    and identical(log[at + 1], reading)
+}
+
 pub fn insert(readings: [Reading], noted: [Reset]) -> List<Reading> {
   proved require is_in_order(readings) and has_none(readings)
   claim is_in_order(result)
   claim identical(result.filter(reading => reading.status is not :reset), readings)
+
+  // A reset goes before the reading that was found for each, and before no other.
+  claim every reset in noted {
+    if reset.find(readings) is some(found) {
+      any at in 0..result.size { is_reset_before(readings[found], at, result) }
+    }
+  }
+
+  claim every at in 0..result.size {
+    result[at].status is not :reset or any reset in noted {
+      reset.find(readings) is some(found) and is_reset_before(readings[found], at, result)
+    }
+  }
 
   // A run of readings that are all fixed never gets a reset.
   claim every last in 0..result.size {
@@ -45,9 +65,20 @@ pub fn insert(readings: [Reading], noted: [Reset]) -> List<Reading> {
     }
   }
 
-  places = Set.of(noted.filter_map(reset => reset.find(readings)))
+  places = find_all(noted, readings)
   var merged = List<Reading>()
   for at, reading in readings {
+    invariant every done in 0..at {
+      not places.has(done)
+        or any before in 0..merged.size { is_reset_before(readings[done], before, merged) }
+    }
+
+    invariant every before in 0..merged.size {
+      merged[before].status is not :reset or any done in 0..at {
+        places.has(done) and is_reset_before(readings[done], before, merged)
+      }
+    }
+
     if places.has(at) {
       merged.push(Reading { time: reading.time, status: :reset, position: none })
     }
@@ -56,4 +87,18 @@ pub fn insert(readings: [Reading], noted: [Reset]) -> List<Reading> {
   }
 
   merged
+}
+
+fn find_all(noted: [Reset], readings: [Reading]) -> Set<Int> {
+  proved require is_in_order(readings)
+  claim every at: Int {
+    result.has(at) == any reset in noted { reset.find(readings) == at }
+  }
+
+  var places = Set<Int>()
+  for reset in noted {
+    if reset.find(readings) is some(at) { places.add(at) }
+  }
+
+  places
 }
