@@ -16,8 +16,9 @@ needs a visit, 2 for bad input, and 3 if the output couldn't be written.
 `--height-tolerance` and `--steady` have no such check, so `--height-tolerance 60` allows 60 m.
 
 ## The two files
-Both are CSV in UTF-8, with a header. Columns can be in any order, and others are ignored. Lengths are
-in metres, and a time needs its zone, as in `2027-01-08T09:00:00Z` or `2027-01-08T11:00:00+02:00`.
+Both are CSV in UTF-8, with a header, unless the log is [NMEA](#the-receivers-own-nmea-log). Columns
+can be in any order, and others are ignored. Lengths are in metres, and a time needs its zone, as in
+`2027-01-08T09:00:00Z` or `2027-01-08T11:00:00+02:00`.
 
 | Log column | Holds |
 |-|-|
@@ -34,6 +35,54 @@ names a marker that has to be measured, so that it isn't forgotten.
 A file with a row that can't be read is refused, with its line. But a file needn't end with a line
 break, so one that was cut off between rows, or in a row's last cell, is accepted if what's left can
 be read. Notes that are cut off can lose a marker unnoticed, or turn `P12` into `P1`.
+
+## The receiver's own NMEA log
+    tmp/standover example/log.nmea example/nmea-notes.csv --nmea --pole 2
+
+This prints [example/nmea-report.txt](example/nmea-report.txt). `--nmea` reads the log as it was
+recorded, and judges it as a log in degrees. It needs `--pole`, the pole's height at the start, which
+may be 0. **Reported heights are above the ellipsoid,** since each is the altitude plus the geoid
+separation, which is 0 if blank.
+
+Turn these on in the receiver. Any talker will do, and other sentences and binary data are skipped.
+
+| Turn on | For |
+|-|-|
+| GGA, at least once a second, and also while there's no fix | The readings: each GGA that has a time is one. Quality 4 is `fixed`, 5 `float`, 2 and 9 `dgps`, 1 and 3 `single`, and other digits `lost`. |
+| RMC | The date. A reading takes it from the RMC with status `A` before or after it, whichever is nearer in time of day, and is put within 12 hours of that. Years are 2000 to 2099. |
+| GSA | PDOP. |
+| GST | Accuracy: the root of the summed squares of the latitude and longitude errors. |
+| High-precision output | Enough decimals. The default tolerances need 5 in the minutes and 2 in the altitude, but 7 and 3 are better. |
+
+Have it report the antenna's position, with its own pole height at 0, or the pole is taken off twice.
+A reading has the last GSA and GST before the next reading, however old. Blank or absent values count
+as strong, so without those two, only the satellite count can show a weak signal.
+
+A sentence that's cut off or has a wrong checksum is skipped, and standard error says `3 damaged,
+first on line 7`. The log is judged as if it had never been there. A checksum has only 256 values, so
+about one in 256 badly garbled sentences passes for sound.
+
+A log with no reading, or no RMC with status `A`, is refused. These are refused with their line:
+- A sound sentence in which a value that's needed can't be read.
+- A reading whose time goes backwards.
+- A fixed reading that's `too coarse`, since rounding makes fixes agree. That's when the last digit of
+  either coordinate's minutes, at 1,852 m a minute, is worth more than `--tolerance`, or the
+  altitude's more than the height tolerance.
+
+With `--nmea`, the notes may have `pole` and `reset` columns, as in
+[example/nmea-notes.csv](example/nmea-notes.csv). A row that fills either needs a time, but no marker.
+Rows can be in any order.
+- **A `pole` without a marker** applies to the readings from that moment on. The later row wins a tie.
+- **A `pole` beside a marker** is only a check. If it isn't the height in force then, the row is
+  refused: give the change its own row.
+- **`reset`** is blank or `yes`, in either case. It counts as a logged reset just before the earliest
+  reading within 10 s of it, either way, that isn't fixed. If there's none, it counts for nothing, and
+  standard error says `reset on line 4 not seen in the log`. Warnings change neither the output nor
+  the exit code.
+
+**A noted reset is trusted.** If the fix flickered in the 10 s before your note, it's divided at the
+flicker. Should it then stand for `--min-stay` before the real reset, that one fix counts twice, and
+can confirm a marker. So write the note as you reset, and not ahead of it.
 
 ## How it decides
 These are the defaults.
@@ -108,6 +157,15 @@ the same side. Write the note again once you have a fix.
 These are proved for every log and set of notes that gets a verdict. The proofs begin with the rows
 as they were read, and end before the report is laid out. A *stay* is a spell that lasts `--min-stay`.
 
+**An NMEA log.** Each of these steps is proved by itself, and the rules that follow hold for it too.
+- The sentences that are passed on to be read are all sound, and no sound one is missed. Every other
+  `$` is counted as damaged.
+- Of two RMCs, the one that's nearer in time of day dates a reading, and the one before wins a tie.
+  The reading keeps its time of day, and is within 12 hours of that RMC.
+- Every position has the pole that's in force at its time taken off, whatever the order of the changes.
+- A noted reset goes just before the earliest reading within 10 s that isn't fixed, and nowhere else.
+  No reading is lost or changed by that, and a run of fixed readings is never divided.
+
 **Fixes and spells**
 - A log that's accepted is in order of time.
 - Every position is in just one spell. A spell is all fixed or all not, and each of its coordinates
@@ -155,6 +213,9 @@ as they were read, and end before the report is laid out. A *stay* is a spell th
 Only tested:
 - Reading the options and the files, refusing a row that can't be read with its line, and converting
   degrees.
+- That an NMEA log gets the report, CSV and exit code of the same readings in CSV. That takes in reading
+  a sentence's values, which RMCs, GSA and GST go with a reading, the refusals, the warnings and their
+  lines, and which rows of the notes are changes, checks and resets.
 - Where one spell ends and the next begins, which spells are weak, which count as stays, that a
   good stay is usable, and that a spell's position is the median.
 - Which spells besides fixed stays a visit takes in, and so the moment at which it begins and ends.
@@ -171,5 +232,6 @@ day-long logs of 840,000 readings. Some of those days have fixes carried between
 written while waiting. Others run from the two files to the printed report, on a slope with pins in
 any direction, at 0.2 to 10 readings a second, with scatter, weak signal and false fixes. Among close
 pins, their fixes are false only in height. Round trips, short carryings and flickers before a leap
-are drawn too, without scatter, and so are runs of stops with and without notes. No test uses a
-real receiver's log.
+are drawn too, without scatter, and so are runs of stops with and without notes. Other days are
+written both as NMEA, with damage, and as CSV, and their reports compared. No test uses a real
+receiver's log.

@@ -18,7 +18,7 @@ pub data Options {
   log: cli.File,
   notes: cli.File,
   csv: Bool,                    // print only the accepted coordinates, as CSV
-  nmea: Bool,                   // read LOG as NMEA 0183, as the receiver recorded it
+  nmea: Bool,                   // read LOG as NMEA 0183 instead, and poles and resets from NOTES
   pole: Pole?,                  // with --nmea, the pole's height at the start
   tolerance: Metres = 0.03,     // how far apart two fixes may be horizontally, and still agree
   height_tolerance: Metres?,    // the same for heights (twice the tolerance by default)

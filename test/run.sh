@@ -21,6 +21,9 @@ expect_text() {
 example=$(dirname "$0")/../example
 expect_exit 1 "$PROGRAM" "$example/log.csv" "$example/notes.csv"
 diff "$example/report.txt" out
+expect_exit 0 "$PROGRAM" "$example/log.nmea" "$example/nmea-notes.csv" --nmea --pole 2
+diff "$example/nmea-report.txt" out
+test ! -s err
 
 expect_exit 2 "$PROGRAM" missing missing
 expect_text err 'no such file or folder'
