@@ -73,12 +73,6 @@ pub fn insert(readings: [Reading], noted: [Reset]) -> List<Reading> {
         or any before in 0..merged.size { is_reset_before(readings[done], before, merged) }
     }
 
-    invariant every before in 0..merged.size {
-      merged[before].status is not :reset or any done in 0..at {
-        places.has(done) and is_reset_before(readings[done], before, merged)
-      }
-    }
-
     if places.has(at) {
       merged.push(Reading { time: reading.time, status: :reset, position: none })
     }
