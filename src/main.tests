@@ -849,6 +849,58 @@ test "a noted reset divides a fix at a short loss, and only if the log shows one
   expect_nmea(recorded, written, "--pole 2", CommandResult { exit_code: 1, stdout, stderr })
 }
 
+const reset_at_thirty = "time,marker,reset\n2027-01-08T09:00:05Z,A,\n2027-01-08T09:00:30Z,,yes\n"
+
+fn fits_more_than_one(line: Int) -> Text {
+  "standover: notes: reset on line {line} fits more than one loss of fix\n"
+}
+
+// It's 0.557 m north of the pin, and is `float` for one reading, at second 21.
+fn flickering_false_fix() -> List<Text> {
+  [(0, 4), (20, 4), (21, 5), (22, 4), (32, 4)].map(
+    ((second, quality)) => gga(second, quality, minutes: "24.0003000")
+  )
+}
+
+test "a flicker before a noted reset doesn't let a false fix outvote a true one" with scenarios {
+  recorded = record([rmc()] + flickering_false_fix() + [gga(33, 5), gga(40, 5), gga(41), gga(55)])
+  stdout = """
+    0 of 1 marker confirmed, by at least 2 fixes within 0.030 m (0.060 m in height).
+
+    REJECTED SPELLS
+    marker  fix  from (UTC)             for  readings          lat          lon  height   pole  why
+    A         1  2027-01-08 09:00:00  0m20s         2  60.40000500  25.10000000  68.000  2.000  no other fix agrees
+    A         1  2027-01-08 09:00:22  0m10s         2  60.40000500  25.10000000  68.000  2.000  repeats the same fix
+    A         2  2027-01-08 09:00:41  0m14s         2  60.40000000  25.10000000  68.000  2.000  no other fix agrees
+
+    VISIT AGAIN
+    marker  why
+    A       its 2 fixes conflict, by up to 0.557 m
+
+    """
+  expected = CommandResult { exit_code: 1, stdout, stderr: fits_more_than_one(3) }
+  expect_nmea(recorded, reset_at_thirty, "--pole 2", expected)
+}
+
+test "a flicker before a noted reset doesn't let one fix confirm a marker" with scenarios {
+  recorded = record([rmc()] + flickering_false_fix() + [lost(33), lost(59)])
+  stdout = """
+    0 of 1 marker confirmed, by at least 2 fixes within 0.030 m (0.060 m in height).
+
+    REJECTED SPELLS
+    marker  fix  from (UTC)             for  readings          lat          lon  height   pole  why
+    A         1  2027-01-08 09:00:00  0m20s         2  60.40000500  25.10000000  68.000  2.000  no other fix agrees
+    A         1  2027-01-08 09:00:22  0m10s         2  60.40000500  25.10000000  68.000  2.000  repeats the same fix
+
+    VISIT AGAIN
+    marker  why
+    A       only 1 independent fix: reset the receiver, and take 1 more
+
+    """
+  expected = CommandResult { exit_code: 1, stdout, stderr: fits_more_than_one(3) }
+  expect_nmea(recorded, reset_at_thirty, "--pole 2", expected)
+}
+
 test "no noted reset makes two fixes of an unbroken one" (seconds: List<u8>) with scenarios {
   recorded = record([rmc(), gga(0, 5)] + List.filled_by(50, at => gga(5 * at + 1)) + [lost(250)])
   noted = seconds.map(second => "{clock(second)},,yes\n").join("")
