@@ -912,6 +912,50 @@ test "no noted reset makes two fixes of an unbroken one" (seconds: List<u8>) wit
   })
 }
 
+type Stay = Int where 1 <= it <= 20
+type ShortLoss = Int where 1 <= it <= 5
+type Slip = Int where -10 <= it <= 10
+
+// A fix stands for some seconds, and then is lost too briefly for that to start a new one. With a
+// `note`, the loss is a real reset, which is noted this many seconds after it begins.
+data Turn { stay: Stay, loss: ShortLoss, is_float: Bool, note: Slip? }
+type Turns = List<Turn> where it.size <= 8
+
+test "a reset that's noted within 10 s never makes one fix count twice" (turns: Turns)
+    with scenarios {
+  // Each real fix has a height of its own, so they all conflict.
+  var bodies = [rmc()] + List.filled_by(11, second => gga(second, 4, "50.000"))
+  var written = "time,marker,reset\n{clock(5)},A,\n", now = 11, real_fixes = 1
+  for turn in turns + [Turn { stay: 20, loss: 1, is_float: false, note: none }] {
+    for second in now..now + turn.stay { bodies.push(gga(second, 4, "{49 + real_fixes}.000")) }
+    now += turn.stay
+    if turn.note is some(slip) {
+      written.add("{clock(now + slip)},,yes\n")
+      real_fixes += 1
+    }
+
+    for second in now..now + turn.loss {
+      bodies.push(if turn.is_float { gga(second, 5) } else { lost(second) })
+    }
+
+    now += turn.loss
+  }
+
+  with_tool(() => {
+    result = run_on(Files { log: record(bodies).bytes, notes: written }, "--nmea --pole 2")
+    expect result.exit_code == 1
+
+    // So every spell is listed as rejected, and those at one height must have one fix number.
+    var fix_at_height = Map<Text, Text>()
+    for line in result.stdout.lines() {
+      ["A", fix, "2027-01-08", _, _, _, _, _, height, ..] = line.words().list() else continue
+      expect fix_at_height.get_or_insert(height, fix) == fix
+    }
+
+    expect fix_at_height.has("66.000")
+  })
+}
+
 fn run_on(files: Files, flags: Str) -> CommandResult {
   write_file("log", files.log)
   write_file("notes", files.notes)

@@ -37,6 +37,13 @@ spec fn is_reset_before(reading: Reading, at: Int, log: [Reading]) -> Bool {
     and identical(log[at + 1], reading)
 }
 
+// Whether no fixed reading lies between these two, in either order.
+spec fn is_same_loss(log: [Reading], a: Int, b: Int) -> Bool {
+  every at, reading in log {
+    if a < at < b or b < at < a { reading.status is not :fixed }
+  }
+}
+
 pub fn insert(readings: [Reading], noted: [Reset]) -> List<Reading> {
   proved require is_in_order(readings) and has_none(readings)
   claim is_in_order(result)
@@ -61,6 +68,16 @@ pub fn insert(readings: [Reading], noted: [Reset]) -> List<Reading> {
       if result[last].status is :fixed
           and every at in first..last { result[at].status is :fixed | :reset } {
         every at in first..last { result[at].status is :fixed }
+      }
+    }
+  }
+
+  // Any reading that shows a noted reset may be the real one. Whichever it is, the note divides the
+  // fixed readings just where the real reset did, so it never makes one fix count twice.
+  claim every at in 0..result.size {
+    result[at].status is not :reset or any reset in noted {
+      reset.is_shown_by(result[at]) and every real in 0..result.size {
+        if reset.is_shown_by(result[real]) { is_same_loss(result, at, real) }
       }
     }
   }
