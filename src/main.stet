@@ -69,9 +69,13 @@ fn read_nmea(options: Options, pole: Length) -> (ReceiverLog, List<Note>) {
   recorded = read_recording(options.log, options.criteria().tolerance)
   book = read(options.notes, text => notebook.parse(text, pole))
   for reset in book.resets {
-    if reset.find(recorded.readings) is none {
-      warn(options.notes, "reset on line {reset.line} not seen in the log")
+    problem = match reset.find(recorded.readings) {
+      :before(_) => continue
+      :unseen => "not seen in the log"
+      :ambiguous => "fits more than one loss of fix"
     }
+
+    warn(options.notes, "reset on line {reset.line} {problem}")
   }
 
   readings = resets.insert(book.poles.take_off(recorded.readings), book.resets)

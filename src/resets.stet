@@ -5,25 +5,48 @@ pub data Reset { line: Int, time: Moment }
 
 const reach = 10s
 
-// Returns the index of the reading that the reset goes before, or none if the log doesn't show it.
-pub fn Reset.find(self, readings: [Reading]) -> Size? {
+// Where the log shows a noted reset.
+pub type Sighting =
+  | before(Size)  // It goes before the reading with this index.
+  | unseen
+  | ambiguous  // It fits more than one loss of fix, and the log can't say which was the reset.
+
+pub fn Reset.find(self, readings: [Reading]) -> Sighting {
   proved require is_in_order(readings)
-  claim if result is some(at) { at < readings.size and @is_shown_by(readings[at]) }
-  claim every at, reading in readings {
-    if @is_shown_by(reading) { result is some(found) and found <= at }
+  claim (result is :unseen) == every reading in readings { not @is_shown_by(reading) }
+  claim (result is :ambiguous) == @fits_two_losses(readings)
+  claim if result is :before(found) {
+    found < readings.size
+      and @is_shown_by(readings[found])
+      and every at in 0..found { not @is_shown_by(readings[at]) }
   }
 
   first = readings.partition_point(reading => @time - reading.time > reach)
+  var sighting = Sighting.unseen
   for at in first..readings.size {
     if readings[at].time - @time > reach { break }
-    if readings[at].status is not :fixed { return at }
+    if readings[at].status is :fixed { continue }
+
+    if sighting is :unseen {
+      sighting = :before(at)
+    } else if readings[at - 1].status is :fixed {
+      return :ambiguous
+    }
   }
 
-  none
+  sighting
 }
 
 spec fn Reset.is_shown_by(self, reading: Reading) -> Bool {
   reading.status is not :fixed and -10s <= reading.time - @time <= 10s
+}
+
+spec fn Reset.fits_two_losses(self, readings: [Reading]) -> Bool {
+  any a in 0..readings.size {
+    any b in 0..readings.size {
+      @is_shown_by(readings[a]) and @is_shown_by(readings[b]) and not is_same_loss(readings, a, b)
+    }
+  }
 }
 
 pub spec fn has_none(readings: [Reading]) -> Bool {
@@ -51,14 +74,14 @@ pub fn insert(readings: [Reading], noted: [Reset]) -> List<Reading> {
 
   // A reset goes before the reading that was found for each, and before no other.
   claim every reset in noted {
-    if reset.find(readings) is some(found) {
+    if reset.find(readings) is :before(found) {
       any at in 0..result.size { is_reset_before(readings[found], at, result) }
     }
   }
 
   claim every at in 0..result.size {
     result[at].status is not :reset or any reset in noted {
-      reset.find(readings) is some(found) and is_reset_before(readings[found], at, result)
+      reset.find(readings) is :before(found) and is_reset_before(readings[found], at, result)
     }
   }
 
@@ -103,12 +126,12 @@ pub fn insert(readings: [Reading], noted: [Reset]) -> List<Reading> {
 fn find_all(noted: [Reset], readings: [Reading]) -> Set<Int> {
   proved require is_in_order(readings)
   claim every at: Int {
-    result.has(at) == any reset in noted { reset.find(readings) == at }
+    result.has(at) == any reset in noted { reset.find(readings) is :before(found) and found == at }
   }
 
   var places = Set<Int>()
   for reset in noted {
-    if reset.find(readings) is some(at) { places.add(at) }
+    if reset.find(readings) is :before(at) { places.add(at) }
   }
 
   places

@@ -103,14 +103,18 @@ fn pole_at(moment: Moment, rows: [Row]) -> Int {
   pole
 }
 
-fn write_csv(epochs: [Epoch], rows: [Row]) -> Text {
-  resets = rows.filter(row => row.remark is :reset).map(row => {
-    epochs.find_where(epoch => epoch.quality != 4 and (epoch.time - row.time).abs() <= 10s)
-  })
+// Among the epochs within 10 s, returns where each unbroken run of those without a fix begins.
+fn losses_near(moment: Moment, epochs: [Epoch]) -> List<Int> {
+  near = List.filled_by(epochs.size, at => at).filter(at => (epochs[at].time - moment).abs() <= 10s)
+  unfixed = near.filter(at => epochs[at].quality != 4)
+  unfixed.filter(at => not unfixed.has(at - 1))
+}
 
+fn write_csv(epochs: [Epoch], rows: [Row]) -> Text {
+  resets = rows.filter(row => row.remark is :reset).map(row => losses_near(row.time, epochs))
   var log = "time,status,lat,lon,height,pole,sats,pdop,accuracy\n", pdop = "", accuracy = ""
   for at, epoch in epochs {
-    for _ in 0..resets.count(each => each == at) { log.add("{epoch.time},reset,,,,,,,\n") }
+    for _ in 0..resets.count(losses => losses == [at]) { log.add("{epoch.time},reset,,,,,,,\n") }
     if epoch.pdop is some(given) { pdop = given }
     if epoch.errors is some((a, b)) { accuracy = metres((a * a + b * b).isqrt()) }
     log.add("{epoch.time},{statuses[epoch.quality]},60.{epoch.north.zero_pad(9)},-25.1,")
