@@ -901,6 +901,86 @@ test "a flicker before a noted reset doesn't let one fix confirm a marker" with 
   expect_nmea(recorded, reset_at_thirty, "--pole 2", expected)
 }
 
+const two_agree = "marker,lat,lon,height,fixes\nA,60.40000000,25.10000000,68.005,2\n"
+
+test "a long loss starts a new fix beside a flicker, and the row's marker counts" with scenarios {
+  recorded = record(
+    [rmc(), gga(0), gga(20), gga(21, 5), gga(22), gga(32), lost(33), lost(38)]
+      + [gga(39, 4, "52.010"), gga(55, 4, "52.010")]
+  )
+  expected = CommandResult { stdout: two_agree, stderr: fits_more_than_one(2) }
+  expect_nmea(recorded, "time,marker,reset\n{clock(30)},A,yes\n", "--pole 2 --csv", expected)
+}
+
+test "the pole counts on a row whose reset fits more than one loss" with scenarios {
+  recorded = record(
+    [rmc(), gga(0), gga(20), gga(21, 5), gga(22), gga(29), lost(33), lost(38)]
+      + [gga(39, 4, "53.610"), gga(55, 4, "53.610")]
+  )
+  written = "time,marker,pole,reset\n{clock(5)},A,,\n{clock(30)},,3.6,yes\n"
+  expected = CommandResult { stdout: two_agree, stderr: fits_more_than_one(3) }
+  expect_nmea(recorded, written, "--pole 2 --csv", expected)
+}
+
+test "a flicker exactly 10 s before the note leaves a short reset uncounted" with scenarios {
+  recorded = record(
+    [rmc(), gga(0), gga(19), gga(20, 5), gga(21), gga(29), gga(30, 5)]
+      + [gga(32, 4, "52.010"), gga(50, 4, "52.010")]
+  )
+  stdout = """
+    0 of 1 marker confirmed, by at least 2 fixes within 0.030 m (0.060 m in height).
+
+    REJECTED SPELLS
+    marker  fix  from (UTC)             for  readings          lat          lon  height   pole  why
+    A         1  2027-01-08 09:00:00  0m19s         2  60.40000000  25.10000000  68.000  2.000  no other fix agrees
+    A         1  2027-01-08 09:00:32  0m18s         2  60.40000000  25.10000000  68.010  2.000  repeats the same fix
+
+    VISIT AGAIN
+    marker  why
+    A       only 1 independent fix: reset the receiver, and take 1 more
+
+    """
+  expected = CommandResult { exit_code: 1, stdout, stderr: fits_more_than_one(3) }
+  expect_nmea(recorded, reset_at_thirty, "--pole 2", expected)
+}
+
+test "a flicker exactly 10 s after the note leaves a short reset uncounted" with scenarios {
+  recorded =
+    record([rmc(), gga(0), gga(29), lost(30), gga(32), gga(39), lost(40), gga(41), gga(55)])
+  stdout = """
+    0 of 1 marker confirmed, by at least 2 fixes within 0.030 m (0.060 m in height).
+
+    REJECTED SPELLS
+    marker  fix  from (UTC)             for  readings          lat          lon  height   pole  why
+    A         1  2027-01-08 09:00:00  0m55s         6  60.40000000  25.10000000  68.000  2.000  no other fix agrees
+
+    VISIT AGAIN
+    marker  why
+    A       only 1 independent fix: reset the receiver, and take 1 more
+
+    """
+  expected = CommandResult { exit_code: 1, stdout, stderr: fits_more_than_one(3) }
+  expect_nmea(recorded, reset_at_thirty, "--pole 2", expected)
+}
+
+test "flickers just over 10 s from the note leave its reset counted" with scenarios {
+  (early, late) = (gga(19, 5).replace("19.00", "19.99"), lost(40).replace("40.00", "40.01"))
+  recorded = record(
+    [rmc(), gga(0), gga(19), early, gga(21), gga(29), gga(30, 5), gga(32, 4, "52.010")]
+      + [gga(40, 4, "52.010"), late, gga(41, 4, "52.010"), gga(50, 4, "52.010")]
+  )
+  expect_nmea(recorded, reset_at_thirty, "--pole 2 --csv", CommandResult { stdout: two_agree })
+}
+
+test "a noted reset counts when its one loss is a mix of statuses" with scenarios {
+  recorded = record(
+    [rmc(), gga(0), gga(29), lost(30), gga(31, 1), gga(32, 2), gga(33, 5)]
+      + [gga(34, 4, "52.010"), gga(50, 4, "52.010")]
+  )
+  written = "time,marker,reset\n{clock(5)},A,\n{clock(27)},,yes\n"
+  expect_nmea(recorded, written, "--pole 2 --csv", CommandResult { stdout: two_agree })
+}
+
 test "no noted reset makes two fixes of an unbroken one" (seconds: List<u8>) with scenarios {
   recorded = record([rmc(), gga(0, 5)] + List.filled_by(50, at => gga(5 * at + 1)) + [lost(250)])
   noted = seconds.map(second => "{clock(second)},,yes\n").join("")
