@@ -3,7 +3,8 @@
 set -eu
 
 # A whole day at 10 readings a second, from noon to noon. Each of 200 markers has a long false fix
-# and two true ones, which only noted resets divide. The pole is raised for the last of them.
+# and two true ones, which only noted resets divide. The pole is raised for the last of them. The
+# false fix flickers twice, 12 s apart, and a noted reset between those mustn't divide it.
 awk '
   # Plain awk has no xor, so it is looked up.
   function xor8(a, b,   bit, sum) {
@@ -47,7 +48,10 @@ awk '
       note(now, ",2,"); pole = 2
       note(now + 100, "M" marker ",2,")
       note(now + 1000, ",,yes")
-      stand(4, north + 0.0003, 3600)
+      note(now + 2060, ",,yes")
+      stand(4, north + 0.0003, 2000); stand(5, north + 0.0003, 1)
+      stand(4, north + 0.0003, 119); stand(5, north + 0.0003, 1)
+      stand(4, north + 0.0003, 1479)
       for (again = 0; again < 2; again++) {
         note(now + 30, ",,yes")
         if (again) { note(now, ",3.6,"); pole = 3.6 }
@@ -63,6 +67,7 @@ awk -F, 'NR > 1 && ($2 - 60 - (NR - 2) / 1000) ^ 2 < 1e-14 && $4 == "68.000" && 
   END { if (right != 200) { print "only " right " markers are right"; exit 1 } }' out
 grep -q 'log: 200 damaged, first on line 16961$' err
 test "$(grep -c 'not seen in the log' err)" = 200
+test "$(grep -c 'fits more than one loss of fix' err)" = 200
 
 # Warnings that can't be written change nothing either.
 if [ -w /dev/full ]; then
