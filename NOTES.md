@@ -1,11 +1,10 @@
 # Notes
 
 ## Open questions
-- Should a noted reset go to the nearest loss of fix, and not the earliest? It goes to the earliest
-  within 10 s, as the ticket says. If the fix flickered before the real reset, it's divided at the
-  flicker, and if it then stood for `--min-stay`, that one fix counts twice and can confirm a marker.
-- Should a GST with one error blank, and the other too large, be weak? It counts as strong, since it
-  gives no accuracy.
+- Should a noted reset that fits more than one loss also hold its marker back? It counts for nothing,
+  as the ticket says, so two true fixes with a short reset between them get one vote. Two false fixes
+  that agree then outvote them, and the marker is confirmed at the false position with exit 0 and the
+  warning, where 2 against 2 would have sent me back.
 
 ## Rules that must always hold
 1. One unbroken fix counts as one measurement, however long I stand there, and even if I walk away
@@ -13,7 +12,7 @@
 2. A marker is confirmed only by at least two independent fixes, all within my tolerance of each other.
 3. Two conflicting clusters are never averaged into a point between them.
 4. If I have enough independent fixes and they all agree, I'm not sent back, unless rule 11 or 12
-   holds the marker back.
+   holds the marker back, or rule 19 leaves a reset uncounted.
 5. Every marker in my notes is either confirmed or listed for another visit.
 6. A marker never gets the coordinates of a stop that my notes give to another marker.
 7. A file with a row that can't be read, or a log that's out of order, is refused, with its line, and
@@ -31,6 +30,10 @@
     CSV log.
 15. No value from a damaged sentence is ever used.
 16. A reset in my notes never divides a run of readings that are all fixed.
+17. If my reset shows in the log within 10 s of my note, that note never makes one unbroken fix count
+    twice.
+18. A noted reset with just one loss of fix within 10 s counts as a logged reset in that loss.
+19. A noted reset with more than one loss within 10 s counts for nothing, and I'm warned.
 
 ## Other rules that a user would notice
 - A cluster outvotes another at two to one: 4 against 2, but not 3 against 2.
@@ -83,3 +86,5 @@
   values and pole heights have the ranges that they have in a CSV log.
 - A reading that's exactly 12 hours from its RMC has that RMC's date.
 - A row of the notes with a marker and a `reset` is both a note and a reset.
+- Each noted reset is judged by itself. One that fits two losses doesn't undo another that fits just
+  one of them.

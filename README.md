@@ -56,7 +56,8 @@ Turn these on in the receiver. Any talker will do, and other sentences and binar
 
 Have it report the antenna's position, with its own pole height at 0, or the pole is taken off twice.
 A reading has the last GSA and GST before the next reading, however old. Blank or absent values count
-as strong, so without those two, only the satellite count can show a weak signal.
+as strong, so without those two, only the satellite count can show a weak signal. A GST with one error
+blank counts as strong too, however large the other is.
 
 A sentence that's cut off or has a wrong checksum is skipped, and standard error says `3 damaged,
 first on line 7`. The log is judged as if it had never been there. A checksum has only 256 values, so
@@ -75,14 +76,23 @@ Rows can be in any order.
 - **A `pole` without a marker** applies to the readings from that moment on. The later row wins a tie.
 - **A `pole` beside a marker** is only a check. If it isn't the height in force then, the row is
   refused: give the change its own row.
-- **`reset`** is blank or `yes`, in either case. It counts as a logged reset just before the earliest
-  reading within 10 s of it, either way, that isn't fixed. If there's none, it counts for nothing, and
-  standard error says `reset on line 4 not seen in the log`. Warnings change neither the output nor
-  the exit code.
+- **`reset`** is blank or `yes`, in either case. Take the readings within 10 s of it, either way, limit
+  included. Among them, a *loss* is an unbroken run that isn't fixed, whatever its mix of statuses.
+  - With just one loss, it counts as a logged reset just before that run's first reading.
+  - With none, it counts for nothing, and standard error says `reset on line 4 not seen in the log`.
+  - With more, the log can't say which was yours. So it counts for nothing, and standard error says
+    `reset on line 4 fits more than one loss of fix`.
 
-**A noted reset is trusted.** If the fix flickered in the 10 s before your note, it's divided at the
-flicker. Should it then stand for `--min-stay` before the real reset, that one fix counts twice, and
-can confirm a marker. So write the note as you reset, and not ahead of it.
+  Warnings change neither the output nor the exit code, and the row's marker and pole still count. A
+  loss that lasts `--min-loss` starts a new fix by itself.
+
+**If your real reset doesn't show within 10 s of your note, a lone flicker there is taken for it.** One
+fix can then count twice, and confirm a marker. So write the note within 10 s of resetting.
+
+**A reset with a flicker beside it isn't counted, unless its loss lasts `--min-loss`.** The fixes on
+either side of it are then one, so you may be sent back. If both were true, they also have just one
+vote, and two false fixes that agree can outvote them, with exit 0. So take another fix if you're told
+that a reset `fits more than one loss of fix`.
 
 ## How it decides
 These are the defaults.
@@ -163,8 +173,11 @@ as they were read, and end before the report is laid out. A *stay* is a spell th
 - Of two RMCs, the one that's nearer in time of day dates a reading, and the one before wins a tie.
   The reading keeps its time of day, and is within 12 hours of that RMC.
 - Every position has the pole that's in force at its time taken off, whatever the order of the changes.
-- A noted reset goes just before the earliest reading within 10 s that isn't fixed, and nowhere else.
-  No reading is lost or changed by that, and a run of fixed readings is never divided.
+- A noted reset counts exactly when there's just one loss within 10 s. It goes just before the earliest
+  reading within 10 s that isn't fixed, and nowhere else. No reading is lost or changed by that, and a
+  run of fixed readings is never divided.
+- If your real reset shows within 10 s of its note, as a reading that isn't fixed, the note can only
+  put a reset in that same loss. So it never divides a fix at a flicker.
 
 **Fixes and spells**
 - A log that's accepted is in order of time.
@@ -233,5 +246,6 @@ written while waiting. Others run from the two files to the printed report, on a
 any direction, at 0.2 to 10 readings a second, with scatter, weak signal and false fixes. Among close
 pins, their fixes are false only in height. Round trips, short carryings and flickers before a leap
 are drawn too, without scatter, and so are runs of stops with and without notes. Other days are
-written both as NMEA, with damage, and as CSV, and their reports compared. No test uses a real
+written both as NMEA, with damage, and as CSV, and their reports compared. Fixes with flickers and real
+resets, noted up to 10 s early or late, are drawn to check that none counts twice. No test uses a real
 receiver's log.

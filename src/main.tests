@@ -981,6 +981,24 @@ test "a noted reset counts when its one loss is a mix of statuses" with scenario
   expect_nmea(recorded, written, "--pole 2 --csv", CommandResult { stdout: two_agree })
 }
 
+// README.md gives these two as limits of the rule for noted resets.
+test "a lone flicker is taken for a reset that doesn't show within 10 s of its note"
+    with scenarios {
+  recorded = record([rmc()] + flickering_false_fix() + [lost(41)])
+  stdout = "marker,lat,lon,height,fixes\nA,60.40000500,25.10000000,68.000,2\n"
+  expect_nmea(recorded, reset_at_thirty, "--pole 2 --csv", CommandResult { stdout })
+}
+
+test "two true fixes with an uncounted reset between them have just one vote" with scenarios {
+  two_false = two_fixes().map(body => body.replace("24.0000000", "24.0003000"))
+  two_true = [gga(50), gga(65), gga(66, 5), gga(67), gga(70, 5), gga(71), gga(85)]
+  recorded = record(two_false + [lost(41), lost(49)] + two_true)
+  written = "time,marker,reset\n{clock(5)},A,\n{clock(70)},,yes\n"
+  stdout = "marker,lat,lon,height,fixes\nA,60.40000500,25.10000000,68.000,2\n"
+  expected = CommandResult { stdout, stderr: fits_more_than_one(3) }
+  expect_nmea(recorded, written, "--pole 2 --csv", expected)
+}
+
 test "no noted reset makes two fixes of an unbroken one" (seconds: List<u8>) with scenarios {
   recorded = record([rmc(), gga(0, 5)] + List.filled_by(50, at => gga(5 * at + 1)) + [lost(250)])
   noted = seconds.map(second => "{clock(second)},,yes\n").join("")
