@@ -1,10 +1,12 @@
 # Notes
 
 ## Open questions
-- Should a noted reset that fits more than one loss also hold its marker back? It counts for nothing,
-  as the ticket says, so two true fixes with a short reset between them get one vote. Two false fixes
-  that agree then outvote them, and the marker is confirmed at the false position with exit 0 and the
-  warning, where 2 against 2 would have sent me back.
+- Should a note that's written while the pole is off the pin name the pin, even if the slip looks like
+  a carrying? The log can't tell that slip from a walk between the pin and an opening, so rule 8 is
+  kept: the note names the spot where it was written. If every fix there is ignored, and the pin has
+  no other note, I'm sent back.
+- Should a stretch that holds no position divide the spell that it falls in? It doesn't, so a row
+  that `ignores 0 positions` changes no verdict.
 
 ## Rules that must always hold
 1. One unbroken fix counts as one measurement, however long I stand there, and even if I walk away
@@ -33,7 +35,10 @@
 17. If my reset shows in the log within 10 s of my note, that note never makes one unbroken fix count
     twice.
 18. A noted reset with just one loss of fix within 10 s counts as a logged reset in that loss.
-19. A noted reset with more than one loss within 10 s counts for nothing, and I'm warned.
+19. A noted reset with more than one loss within 10 s counts for nothing, and I'm warned. It
+    doesn't hold its marker back.
+20. An ignored position never counts towards a marker's coordinates.
+21. Notes that give no stretch get the answers that they'd get without an `ignore_until` column.
 
 ## Other rules that a user would notice
 - A cluster outvotes another at two to one: 4 against 2, but not 3 against 2.
@@ -88,3 +93,8 @@
 - A row of the notes with a marker and a `reset` is both a note and a reset.
 - Each noted reset is judged by itself. One that fits two losses doesn't undo another that fits just
   one of them.
+- A stretch ignores positions, and not statuses: resets and losses in it count, and fixes keep their
+  numbers. Ignored positions still show stops, carryings and trips, since rules 6, 8 and 10 need them.
+- A reading in a stretch is still checked, so one that can't be read, is too coarse or is too far off
+  is refused. A log in degrees is projected around its first fix even if that's ignored.
+- A stop without a note is timed from its first position to its last, ignored or not.
