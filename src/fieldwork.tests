@@ -2,6 +2,7 @@
 import ./geometry { Coordinate, Length, Point, Tolerance }
 import ./receiver_log { Position, Reading, Signal, Status }
 import ./criteria { Criteria }
+import ./stretches { Stretch }
 
 pub const usual = Criteria {
   tolerance: Tolerance { horizontal: 30, vertical: 60 },
@@ -27,6 +28,11 @@ pub data Day {
 }
 
 pub fn at_second(seconds: Int) -> Moment { Moment.epoch() + 1s * seconds }
+
+// A stretch from one second to another, as the first row of the notes would give it.
+pub fn between(from: Int, until: Int) -> Stretch {
+  Stretch { line: 2, from: at_second(from), until: at_second(until) }
+}
 
 // `error` is how far east of the truth the receiver believes itself to be.
 pub fn Day.stand(edit self, seconds: Int, status: Status = :fixed, error: Int = 0) {

@@ -68,10 +68,10 @@ pub fn number(row: csv.Reader, column: Str, low: F64, high: F64) -> F64? {
 }
 
 // A time has to give its zone, since logs are often in UTC while notes are in local time.
-pub fn moment(row: csv.Reader) -> Moment? {
-  text = try cell(row, "time")
+pub fn moment(row: csv.Reader, column: Str = "time") -> Moment? {
+  text = try cell(row, column)
   time.parse(text) else fail invalid(
     row,
-    "time must be like 2027-01-09T10:30:00Z or 2027-01-09T11:30:00+01:00, but is \"{text}\"",
+    "{column} must be like 2027-01-09T10:30:00Z or 2027-01-09T11:30:00+01:00, but is \"{text}\"",
   )
 }

@@ -1,0 +1,30 @@
+// The stretches of the log whose positions the notes say to ignore.
+import csv
+import ./receiver_log { Reading, is_in_order }
+import ./sheet
+
+// Both ends are included.
+pub data Stretch { line: Int, from: Moment, until: Moment } where from <= until
+
+// Returns none if the row gives no stretch.
+pub fn read_row(row: csv.Reader) -> Stretch? {
+  until = try sheet.moment(row, "ignore_until")
+  from = sheet.moment(row) else fail sheet.invalid(row, "a row with an ignore_until needs a time")
+  if until < from { fail sheet.invalid(row, "ignore_until is earlier than time") }
+  Stretch { line: row.line, from, until }
+}
+
+// Says of each reading whether it's in any of the stretches.
+pub fn cover(stretches: [Stretch], readings: [Reading]) -> List<Bool> {
+  proved require is_in_order(readings)
+
+  // Of the stretches that aren't over yet, `next` is the first to begin.
+  sorted = stretches.sorted_by(stretch => stretch.from)
+  var is_covered = List<Bool>(), next = 0
+  for reading in readings {
+    while next < sorted.size and sorted[next].until < reading.time { next += 1 }
+    is_covered.push(next < sorted.size and sorted[next].from <= reading.time)
+  }
+
+  is_covered
+}
