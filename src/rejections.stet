@@ -34,19 +34,18 @@ pub fn list(marker: Marker, criteria: Criteria) -> List<Rejection> {
   rejections
 }
 
-// Leaves out the steps of arriving and leaving. But a fix that never settled keeps its longest
-// spell, since the surveyor may have been counting on it.
+// Leaves out what's ignored, and the steps of arriving and leaving. But a fix that never settled
+// keeps its longest spell, since the surveyor may have been counting on it.
 fn notable_spells(stop: Stop, criteria: Criteria) -> List<Spell> {
+  kept = stop.visit.spells.filter(spell => not spell.is_ignored)
   var longest = Map<Int, Spell>()
-  for spell in stop.visit.spells {
+  for spell in kept {
     if not spell.is_fixed() { continue }
     edit best = longest.get_or_insert(spell.fix, spell)
     if spell.duration() > best.duration() { best = spell }
   }
 
-  stop.visit.spells.filter(
-    spell => spell.duration() >= criteria.min_stay or longest.get(spell.fix) == spell
-  )
+  kept.filter(spell => spell.duration() >= criteria.min_stay or longest.get(spell.fix) == spell)
 }
 
 // `counted` has the fixes whose measurement has been met already. Returns none for an accepted

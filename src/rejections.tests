@@ -1,4 +1,4 @@
-import ./fieldwork { Day, at_second, usual }
+import ./fieldwork { Day, at_second, between, usual }
 import ./notes { Note }
 
 fn reasons(day: Day, names: [Str] = ["A"]) -> List<Reason> {
@@ -53,4 +53,14 @@ test "a fix that never settled is listed by its longest spell" {
 
 test "a shared stop's fixes are all rejected" {
   expect reasons(day_with_fixes([0, 0]), ["A", "B"]) == [:shared_stop, :shared_stop]
+}
+
+test "an ignored spell isn't listed, but what's left of its fix is" {
+  var day = day_with_fixes([0, 0])
+  day.stand(30, :float, error: 400)
+  day.stand(35, error: 700)
+  written = [Note { line: 2, marker: "A", time: at_second(5) }]
+  marker = survey.run(day.readings, written, usual, [between(62, 121)]).markers[0]
+  expect list(marker, usual).map(each => (each.spell.start, each.reason))
+    == [(at_second(122), :defective(:too_short))]
 }

@@ -1,13 +1,17 @@
 // Cuts the log into spells, in each of which the position, the fix and the pole stay the same.
+//
+// Ignored positions make spells of their own. Those are never measured, but still show where the
+// pole went.
 import ./fixes
 import ./geometry { Length, Point, Tolerance }
 import ./receiver_log { Position, Reading, Signal, is_in_order }
 import ./criteria { Criteria }
+import ./stretches { Stretch }
 
 part proofs/runs
 
 // Why a spell can't be a measurement.
-pub type Defect = not_fixed | too_short | weak_signal
+pub type Defect = not_fixed | ignored | too_short | weak_signal
 
 // A walk is a series of very short spells. If a spell is :not_fixed, `fix` is the one before it.
 pub data Spell {
@@ -22,6 +26,7 @@ pub data Spell {
   last_point: Point,
   pole: Length,
   defect: Defect?,
+  is_ignored: Bool,
 }
 
 pub fn Spell.duration(self) -> Duration { @end - @start }
@@ -89,13 +94,14 @@ data Sample {
   fix: Int,
   is_fixed: Bool,
   is_strong: Bool,
+  is_ignored: Bool,
   position: Position,
 }
 
 // A spell that's still growing. The sums give its centre so far.
 type Run { samples: List<Sample> = [], east: Int = 0, north: Int = 0, height: Int = 0 }
 
-pub fn find(readings: [Reading], criteria: Criteria) -> List<Spell> {
+pub fn find(readings: [Reading], criteria: Criteria, ignored: [Stretch] = []) -> List<Spell> {
   proved require is_in_order(readings)
   claim are_in_order(result)
   claim every spell in result { is_logged(spell, readings, criteria.min_stay) }
@@ -116,11 +122,14 @@ pub fn find(readings: [Reading], criteria: Criteria) -> List<Spell> {
     }
   }
 
-  cut(readings, fixes.number(readings, criteria.min_loss), criteria)
+  // The fixes are numbered from the whole log. Otherwise a stretch could hide a reset, or join two
+  // flickers into one long loss.
+  numbers = fixes.number(readings, criteria.min_loss)
+  cut(readings, numbers, stretches.cover(ignored, readings), criteria)
 }
 
-fn cut(readings: [Reading], numbers: [Int], criteria: Criteria) -> List<Spell> {
-  require numbers.size == readings.size
+fn cut(readings: [Reading], numbers: [Int], is_ignored: [Bool], criteria: Criteria) -> List<Spell> {
+  require numbers.size == readings.size and is_ignored.size == readings.size
   proved require is_in_order(readings) and numbers.is_sorted()
   claim are_in_order(result)
   claim every spell in result { is_logged(spell, readings, criteria.min_stay) }
@@ -150,6 +159,7 @@ fn cut(readings: [Reading], numbers: [Int], criteria: Criteria) -> List<Spell> {
       fix: numbers[at],
       is_fixed: reading.status is :fixed,
       is_strong: is_strong(reading.signal, criteria),
+      is_ignored: is_ignored[at],
       position,
     }
 
@@ -182,6 +192,7 @@ fn Run.add(edit self, sample: Sample) {
 fn Run.is_ended_by(self, next: Sample, criteria: Criteria) -> Bool {
   last = @samples.last() else return false
   if next.fix != last.fix or next.is_fixed != last.is_fixed { return true }
+  if next.is_ignored != last.is_ignored { return true }
   if next.position.pole != last.position.pole or next.time - last.time > criteria.max_gap {
     return true
   }
@@ -208,6 +219,8 @@ fn Run.spell(self, criteria: Criteria) -> Spell {
   is_weak = 2 * strong.size < @samples.size
   defect: Defect? = if not first.is_fixed {
     :not_fixed
+  } else if first.is_ignored {
+    :ignored
   } else if last.time - first.time < criteria.min_stay {
     :too_short
   } else if is_weak {
@@ -229,5 +242,6 @@ fn Run.spell(self, criteria: Criteria) -> Spell {
     last_point: last.position.ground,
     pole: first.position.pole,
     defect,
+    is_ignored: first.is_ignored,
   }
 }

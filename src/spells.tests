@@ -1,7 +1,7 @@
-import ./fieldwork { Day, usual }
+import ./fieldwork { Day, between, usual }
 
-fn summary(day: Day) -> List<Text> {
-  find(day.readings, usual).map(spell => {
+fn summary(day: Day, ignored: [Stretch] = []) -> List<Text> {
+  find(day.readings, usual, ignored).map(spell => {
     verdict = spell.defect?.name else "usable"
     "{spell.readings} of fix {spell.fix} at {spell.point.east} {verdict}"
   })
@@ -70,3 +70,29 @@ test "weak readings are left out, and spoil a spell if they're most of it" {
 }
 
 test "an empty log has no spells" { expect summary(Day {}).is_empty() }
+
+test "what's left on each side of a stretch has to last --min-stay by itself" {
+  var day = Day {}
+  day.stand(22)
+  expect summary(day, [between(11, 11)])
+    == ["11 of fix 1 at 0 usable", "1 of fix 1 at 0 ignored", "10 of fix 1 at 0 too_short"]
+}
+
+test "ignored positions have no say in where the next spell lies, or where it ends" {
+  var day = Day {}
+  day.stand(60, error: 100)
+  for _ in 0..6 {
+    for error in [5, -5] { day.stand(1, error: error) }
+  }
+
+  expect summary(day, [between(0, 59)])
+    == ["60 of fix 1 at 100 ignored", "12 of fix 1 at -5 usable"]
+}
+
+test "a stretch that holds no position divides nothing" {
+  var day = Day {}
+  day.stand(6)
+  if each(true, false) { day.stand(2, :lost) } else { day.seconds += 2 }
+  day.stand(6)
+  expect summary(day, [between(6, 7)]) == ["12 of fix 1 at 0 usable"]
+}

@@ -8,6 +8,7 @@ import ./measurements
 import ./notes { Note, is_only_in }
 import ./receiver_log { Reading, is_in_order }
 import ./spells { Spell }
+import ./stretches { Stretch }
 import ./visits { Visit }
 
 part proofs/evidence
@@ -109,9 +110,14 @@ spec fn are_two_fixes(
   }
 }
 
-pub fn run(readings: [Reading], notes: [Note], criteria: Criteria) -> Survey {
+pub fn run(
+  readings: [Reading],
+  notes: [Note],
+  criteria: Criteria,
+  ignored: [Stretch] = [],
+) -> Survey {
   proved require is_in_order(readings)
-  spec all_visits = visits.find(spells.find(readings, criteria), readings, criteria)
+  spec all_visits = visits.find(spells.find(readings, criteria, ignored), readings, criteria)
 
   // The markers are those in the notes, once each.
   claim every note in notes {
@@ -199,7 +205,7 @@ pub fn run(readings: [Reading], notes: [Note], criteria: Criteria) -> Survey {
     }
   }
 
-  all_spells = spells.find(readings, criteria)
+  all_spells = spells.find(readings, criteria, ignored)
   found = visits.find(all_spells, readings, criteria)
   matches = notes.map(note => note.visit(found, readings, criteria))
   stops = name_stops(found, notes, matches)

@@ -1,4 +1,4 @@
-import ./fieldwork { Day, at_second, usual }
+import ./fieldwork { Day, at_second, between, usual }
 import ./receiver_log { Status }
 
 // Writes a note now, on the line after the others.
@@ -667,4 +667,65 @@ test "a marker is confirmed just when nothing around it contradicts its fixes" (
 
     expect found == confirmation(marker.name, outing.happenings)
   }
+}
+
+// The outcomes for notes that are written at these seconds.
+fn ignoring(ignored: [Stretch], day: Day, written: [(Int, Str)]) -> List<Text> {
+  notes = written.map(((second, marker)) => Note { line: 2, marker, time: at_second(second) })
+  survey = run(day.readings, notes, usual, ignored)
+  outcomes(survey) + survey.stray_notes.map(note => "{note.marker} is at no stop")
+}
+
+test "ignoring what's between two flickers doesn't make two fixes of one" {
+  var day = Day {}
+  day.stand(30)
+  day.stand(1, :float)
+  day.stand(20)
+  day.stand(1, :float)
+  day.stand(30)
+  expect ignoring([between(each(30, 31), each(50, 51))], day, [(5, "A")]) == ["A has 1"]
+}
+
+test "a reset or a long loss in a stretch still starts a new fix" {
+  var day = Day {}
+  day.stand(30)
+  if each(true, false) { day.reset() } else { day.stand(6, :float) }
+  day.stand(30, error: 10)
+  expect ignoring([between(25, 40)], day, [(5, "A")]) == ["A at 5"]
+}
+
+test "a stretch that's longer than --max-gap ends no visit, and a note in it names the stop" {
+  var day = Day {}
+  measure(edit day, [0])
+  day.stand(600, error: 500)
+  measure(edit day, [10])
+  expect ignoring([between(31, 630)], day, [(each(5, 300, 640), "A")]) == ["A at 5"]
+}
+
+test "ignoring the way to a pin doesn't give it the opening's fixes" {
+  var day = Day {}
+  measure(edit day, [0, 0])
+  day.walk_to(2000)
+  day.stand(30)
+  (until, expected) = each((70, "Pin has 1"), (200, "Pin has 0"))
+  expect ignoring([between(60, until)], day, [(80, "Pin")]) == [expected]
+}
+
+test "a pin whose fixes are all ignored doesn't get those of the next, or spoil them" {
+  var day = Day {}
+  measure(edit day, [0])
+  day.walk_to(2000)
+  measure(edit day, [0, 0])
+  ignored = [between(0, each(30, 35))]
+  expect ignoring(ignored, day, [(5, "A")]) == ["A has 0"]
+  expect ignoring(ignored, day, [(5, "A"), (50, "B")]) == ["A has 0", "B at 2000"]
+}
+
+test "a note on an ignored trip doesn't get the spot that was left" {
+  var day = Day {}
+  measure(edit day, [0])
+  day.walk_to(8000)
+  day.walk_to(0)
+  measure(edit day, [0])
+  expect ignoring([between(31, 62)], day, [(46, "Pin")]) == ["Pin has 0", "Pin is at no stop"]
 }
