@@ -7,7 +7,7 @@ import system
 import ./geometry { Length, Tolerance }
 import ./nmea
 import ./notebook
-import ./notes { Note }
+import ./notes { Written }
 import ./options { Options }
 import ./receiver_log { ReceiverLog }
 import ./report
@@ -65,7 +65,7 @@ fn read_recording(file: cli.File, tolerance: Tolerance) -> ReceiverLog {
   }
 }
 
-fn read_nmea(options: Options, pole: Length) -> (ReceiverLog, List<Note>) {
+fn read_nmea(options: Options, pole: Length) -> (ReceiverLog, Written) {
   recorded = read_recording(options.log, options.criteria().tolerance)
   book = read(options.notes, text => notebook.parse(text, pole))
   for reset in book.resets {
@@ -79,10 +79,10 @@ fn read_nmea(options: Options, pole: Length) -> (ReceiverLog, List<Note>) {
   }
 
   readings = resets.insert(book.poles.take_off(recorded.readings), book.resets)
-  (ReceiverLog(recorded.frame, readings), book.notes)
+  (ReceiverLog(recorded.frame, readings), book.written)
 }
 
-fn read_both(options: Options) -> (ReceiverLog, List<Note>) {
+fn read_both(options: Options) -> (ReceiverLog, Written) {
   claim never fails Failure { exit_code: 0, .. }
 
   // --pole is given exactly when --nmea is.
@@ -95,7 +95,7 @@ fn read_both(options: Options) -> (ReceiverLog, List<Note>) {
 fn run(options: Options) -> u8 {
   // The crew is told that it may leave exactly when every marker is confirmed.
   claim if succeeds {
-    any survey.run(_, _, _) returned surveyed {
+    any survey.run(_, _, _, _) returned surveyed {
       (result == 0) == surveyed.markers.all(marker => marker.verdict is :confirmed(_, _))
     }
   }
@@ -106,12 +106,12 @@ fn run(options: Options) -> u8 {
   (log, written) = read_both(options)
 
   // Otherwise the wrong file could tell the crew that there's nothing left to do.
-  if written.is_empty() {
+  if written.notes.is_empty() {
     fail Failure { exit_code: bad_input, message: "{options.notes.text()}: no marker is named" }
   }
 
   criteria = options.criteria()
-  outcome = survey.run(log.readings, written, criteria)
+  outcome = survey.run(log.readings, written.notes, criteria, written.ignored)
   output = if options.csv {
     report.accepted_csv(outcome, log.frame)
   } else {

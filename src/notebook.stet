@@ -1,21 +1,23 @@
 // Reads the notes that go with an NMEA log, which also give what the receiver doesn't record.
 import csv
 import ./geometry { Length, metres }
-import ./notes { Note }
+import ./notes { Written }
 import ./poles { Poles }
 import ./receiver_log { max_height, millimetres }
 import ./resets { Reset }
 import ./sheet
+import ./stretches
 
-pub data Notebook { notes: List<Note>, poles: Poles, resets: List<Reset> }
+pub data Notebook { written: Written, poles: Poles, resets: List<Reset> }
 
 pub fn parse(text: Str, first_pole: Length) -> Notebook {
-  var written = List<Note>(), spellings = Map<Text, Text>()
+  var written = Written {}, spellings = Map<Text, Text>()
   var changes = List<poles.Row>(), checks = List<poles.Row>(), noted = List<Reset>()
   var row = sheet.open(text, ["time", "marker"])
   while sheet.next(edit row) {
     (note, pole, reset) = (notes.read_row(row, edit spellings), read_pole(row), read_reset(row))
-    if note is none and pole is none and reset is none {
+    stretch = stretches.read_row(row)
+    if note is none and pole is none and reset is none and stretch is none {
       fail sheet.invalid(row, "marker is blank")
     }
 
@@ -24,12 +26,13 @@ pub fn parse(text: Str, first_pole: Length) -> Notebook {
     }
 
     if reset is some(given) { noted.push(given) }
-    if note is some(named) { written.push(named) }
+    if note is some(named) { written.notes.push(named) }
+    if stretch is some(given) { written.ignored.push(given) }
   }
 
   heights = Poles(first_pole, changes)
   for check in checks { check_pole(check, heights) }
-  Notebook { notes: written, poles: heights, resets: noted }
+  Notebook { written, poles: heights, resets: noted }
 }
 
 // A marker's note is written some time after the pole is raised, so it can't say when that was.

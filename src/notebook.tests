@@ -10,7 +10,7 @@ fn problem(text: Str) -> Text {
 
 test "notes without the new columns are read as they always were" {
   text = "time,marker\n1970-01-01T00:00:05Z,Oak\n,oak\n"
-  expect book(text).notes == notes.parse(text)
+  expect book(text).written == notes.parse(text)
 }
 
 test "a pole without a marker applies from that moment on, and the later row wins a tie" {
@@ -38,7 +38,7 @@ test "a reset is yes in either case, alone or beside a marker or a pole" {
   read = book("time,marker,pole,reset\n@30Z,,,YES\n@10Z,Oak,,yes\n@15Z,Oak,,\n@20Z,,3, Yes\n")
   expect read.resets.map(reset => (reset.line, reset.time))
     == [(2, at_second(30)), (3, at_second(10)), (5, at_second(20))]
-  expect read.notes.size == 2 and read.poles.at(at_second(20)) == 3000
+  expect read.written.notes.size == 2 and read.poles.at(at_second(20)) == 3000
 }
 
 test "any other reset is refused, and so is one without a time" {
@@ -48,9 +48,18 @@ test "any other reset is refused, and so is one without a time" {
 }
 
 test "notes for a CSV log take no notice of a pole or a reset" {
-  expect notes.parse("time,marker,pole,reset\n,Oak,tall,maybe\n").size == 1
+  expect notes.parse("time,marker,pole,reset\n,Oak,tall,maybe\n").notes.size == 1
   expect notes.parse("time,marker,pole\n1970-01-01T00:00:05Z,,2\n") fails sheet.Invalid {
     line: 2,
     ..,
   }
+}
+
+test "the other cells of a row with a stretch count as usual" {
+  read = book("time,marker,pole,reset,ignore_until\n@10Z,,3,yes,@20Z\n@30Z,Oak,3,,@40Z\n")
+  expect read.written.ignored.map(stretch => stretch.line) == [2, 3]
+  expect read.written.notes.map(note => note.line) == [3]
+  expect read.resets.size == 1 and read.poles.at(at_second(10)) == 3000
+  expect problem("time,marker,pole,ignore_until\n@30Z,Oak,3,@40Z").starts_with("2: pole is 3.000")
+  expect problem("time,marker,ignore_until\n@30Z,,") == "2: marker is blank"
 }

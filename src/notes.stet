@@ -6,21 +6,27 @@ import ./geometry
 import ./receiver_log { Reading, is_in_order }
 import ./sheet
 import ./spells { Spell }
+import ./stretches { Stretch }
 import ./trips { is_away, is_latest, max_wander }
 import ./visits { Visit }
 
 // A note without a time names a marker that has to be measured, whether or not it was visited.
 pub data Note { line: Int, marker: Text, time: Moment? }
 
-pub fn parse(text: Str) -> List<Note> {
-  var notes = List<Note>(), spellings = Map<Text, Text>()
+// What the notes say with either kind of log, in the order of their rows.
+pub data Written { notes: List<Note> = [], ignored: List<Stretch> = [] }
+
+pub fn parse(text: Str) -> Written {
+  var written = Written {}, spellings = Map<Text, Text>()
   var row = sheet.open(text, ["time", "marker"])
   while sheet.next(edit row) {
-    note = read_row(row, edit spellings) else fail sheet.invalid(row, "marker is blank")
-    notes.push(note)
+    (note, stretch) = (read_row(row, edit spellings), stretches.read_row(row))
+    if note is none and stretch is none { fail sheet.invalid(row, "marker is blank") }
+    if note is some(named) { written.notes.push(named) }
+    if stretch is some(given) { written.ignored.push(given) }
   }
 
-  notes
+  written
 }
 
 // Returns none if the row has no marker. Names that differ only in case are one marker, which keeps

@@ -4,7 +4,7 @@ import ./spells
 test "notes name markers, with or without a time" {
   expect parse(
     "marker,time,remark\nNE pin,1970-01-01T01:01:00+01:00,\"bent, rusty\"\nne PIN ,,\nOak,,\n"
-  )
+  ).notes
     == [
       Note { line: 2, marker: "NE pin", time: at_second(60) },
       Note { line: 3, marker: "NE pin", time: none },

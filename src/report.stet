@@ -16,6 +16,7 @@ pub fn text(survey: Survey, frame: Frame, criteria: Criteria) -> Text {
     + unnamed_section(survey, frame)
     + stray_section(survey)
     + section("VISIT AGAIN", ["marker", "why"], [], revisit_rows(survey, criteria))
+    + omission_lines(survey)
 }
 
 // Names are written unchanged, for a mapping program to match.
@@ -226,4 +227,16 @@ fn dispute(measurements: [Measurement], tolerance: Tolerance) -> Text {
   } else {
     "too few steady fixes: {measurements.count(each => not each.is_steady)} of {measurements.size} gave more than one position"
   }
+}
+
+fn omission_lines(survey: Survey) -> Text {
+  if survey.omissions.is_empty() { return "" }
+
+  var lines = "\n"
+  for omission in survey.omissions {
+    positions = omission.positions.with_noun("position", "positions")
+    lines.add("Line {omission.line} of the notes ignores {positions}.\n")
+  }
+
+  lines
 }

@@ -28,3 +28,18 @@ pub fn cover(stretches: [Stretch], readings: [Reading]) -> List<Bool> {
 
   is_covered
 }
+
+// How many positions the stretch on this line of the notes holds.
+pub data Omission { line: Int, positions: Int }
+
+// A position counts for each stretch that it's in.
+pub fn tally(stretches: [Stretch], readings: [Reading]) -> List<Omission> {
+  proved require is_in_order(readings)
+
+  times = readings.filter_map(reading => reading.position.map(_ => reading.time))
+  stretches.map(stretch => {
+    first = times.partition_point(time => time < stretch.from)
+    end = times.partition_point(time => time <= stretch.until)
+    Omission { line: stretch.line, positions: end - first }
+  })
+}

@@ -8,7 +8,7 @@ import ./measurements
 import ./notes { Note, is_only_in }
 import ./receiver_log { Reading, is_in_order }
 import ./spells { Spell }
-import ./stretches { Stretch }
+import ./stretches { Omission, Stretch }
 import ./visits { Visit }
 
 part proofs/evidence
@@ -27,6 +27,7 @@ pub data Survey {
   markers: List<Marker>,  // These are in the order of the notes.
   stops: List<Stop>,
   stray_notes: List<Note>,
+  omissions: List<Omission>,
 }
 
 pub fn Stop.is_shared(self) -> Bool { @names.size > 1 }
@@ -233,7 +234,7 @@ pub fn run(
     stay_has_one_visit(spell, at, found, all_spells, criteria)
   }
 
-  Survey { markers, stops, stray_notes }
+  Survey { markers, stops, stray_notes, omissions: stretches.tally(ignored, readings) }
 }
 
 // `matches` has the index of each note's visit.
