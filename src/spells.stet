@@ -27,12 +27,16 @@ pub data Spell {
   pole: Length,
   defect: Defect?,
   is_ignored: Bool,
+  stands_for_a_stay: Bool = false,  // It's the longest piece of one that a stretch divided.
 }
 
 pub fn Spell.duration(self) -> Duration { @end - @start }
 pub fn Spell.is_usable(self) -> Bool { @defect is none }
 pub fn Spell.is_fixed(self) -> Bool { @defect != :not_fixed }
-pub fn Spell.is_stay(self, criteria: Criteria) -> Bool { @duration() >= criteria.min_stay }
+
+pub fn Spell.is_stay(self, criteria: Criteria) -> Bool {
+  @duration() >= criteria.min_stay or @stands_for_a_stay
+}
 
 pub fn Spell.is_fixed_stay(self, criteria: Criteria) -> Bool { @is_fixed() and @is_stay(criteria) }
 
@@ -125,7 +129,31 @@ pub fn find(readings: [Reading], criteria: Criteria, ignored: [Stretch] = []) ->
   // The fixes are numbered from the whole log. Otherwise a stretch could hide a reset, or join two
   // flickers into one long loss.
   numbers = fixes.number(readings, criteria.min_loss)
-  cut(readings, numbers, stretches.cover(ignored, readings), criteria)
+  pieces = cut(readings, numbers, stretches.cover(ignored, readings), criteria)
+  if not pieces.any(piece => piece.is_ignored) { return pieces }
+
+  undivided = cut(readings, numbers, List.filled(readings.size, false), criteria)
+  keep_stays(pieces, undivided, criteria)
+}
+
+// A stretch can leave a stay in pieces that are all too short. The pole stood there all the same,
+// and without a stay, a note that was made there could go to the stop that the fix was carried
+// from.
+fn keep_stays(pieces: [Spell], undivided: [Spell], criteria: Criteria) -> List<Spell> {
+  var kept = copy pieces
+  for whole in undivided {
+    if not whole.is_stay(criteria) { continue }
+
+    from = pieces.partition_point(piece => piece.last < whole.first)
+    to = pieces.partition_point(piece => piece.first <= whole.last)
+    longest = pieces[from..to].find_max_by(piece => piece.duration())
+      else panic("every position is in one of the pieces")
+    if not pieces[from + longest].is_stay(criteria) {
+      kept[from + longest].stands_for_a_stay = true
+    }
+  }
+
+  kept
 }
 
 fn cut(readings: [Reading], numbers: [Int], is_ignored: [Bool], criteria: Criteria) -> List<Spell> {

@@ -729,3 +729,15 @@ test "a note on an ignored trip doesn't get the spot that was left" {
   measure(edit day, [0])
   expect ignoring([between(31, 62)], day, [(46, "Pin")]) == ["Pin has 0", "Pin is at no stop"]
 }
+
+test "a stay that a stretch leaves in short pieces is still a stop, which its note names" {
+  var day = Day {}
+  measure(edit day, [0, 0])
+  day.walk_to(each(2000, 20_000))
+  arrived = day.seconds
+  day.stand(15)
+  ignored = [between(arrived + 5, arrived + 9)]
+  written = (arrived + each(0, 7, 14), "Pin")
+  expect ignoring(ignored, day, [written]) == ["Pin has 0"]
+  expect ignoring(ignored, day, [(5, "A"), written]) == ["A at 0", "Pin has 0"]
+}
