@@ -7,13 +7,15 @@ import ./holds
 import ./measurements
 import ./notes { Note, is_only_in }
 import ./receiver_log { Reading, is_in_order }
+import ./returns
 import ./spells { Spell }
 import ./stretches { Omission, Stretch }
 import ./visits { Visit }
 
 part proofs/evidence
 
-// A visit, and the markers that the notes name during it.
+// A visit, and the markers that the notes name during it, or one that only an ignored stay parts it
+// from.
 pub data Stop { visit: Visit, names: List<Text> }
 
 pub data Marker {
@@ -42,18 +44,30 @@ pub fn Survey.unnamed(self) -> List<Visit> {
 }
 
 // Whether there's a stop for each visit, which has the names of just the notes that were matched to
-// it, once each.
-spec fn are_named(stops: [Stop], found: [Visit], notes: [Note], matches: [Int?]) -> Bool {
+// it or to another with its origin, once each.
+spec fn are_named(
+  stops: [Stop],
+  found: [Visit],
+  notes: [Note],
+  matches: [Int?],
+  origins: [Int],
+) -> Bool {
   stops.size == found.size and matches.size == notes.size and every at, stop in stops {
     stop.visit == found[at]
       and stop.names.all_distinct(name => name)
       and every index, note in notes {
-        if matches[index] == at { stop.names.has(note.marker) }
+        if shares_origin(matches[index], at, origins) { stop.names.has(note.marker) }
       }
       and every name in stop.names {
-        any index, note in notes { matches[index] == at and note.marker == name }
+        any index, note in notes {
+          shares_origin(matches[index], at, origins) and note.marker == name
+        }
       }
   }
+}
+
+spec fn shares_origin(matched: Int?, at: Int, origins: [Int]) -> Bool {
+  matched is some(other) and origins.get(other) == origins.get(at)
 }
 
 // Whether the marker has one measurement for each usable fix at the stops that have only its name,
@@ -118,7 +132,8 @@ pub fn run(
   ignored: [Stretch] = [],
 ) -> Survey {
   proved require is_in_order(readings)
-  spec all_visits = visits.find(spells.find(readings, criteria, ignored), readings, criteria)
+  spec logged = spells.find(readings, criteria, ignored)
+  spec all_visits = visits.find(logged, readings, criteria)
 
   // The markers are those in the notes, once each.
   claim every note in notes {
@@ -137,6 +152,7 @@ pub fn run(
     all_visits,
     notes,
     notes.map(note => note.visit(all_visits, readings, criteria)),
+    returns.origins(all_visits, logged, criteria),
   )
   claim every marker in result.markers {
     marker.stops == result.stops.filter(stop => stop.names.has(marker.name))
@@ -209,7 +225,7 @@ pub fn run(
   all_spells = spells.find(readings, criteria, ignored)
   found = visits.find(all_spells, readings, criteria)
   matches = notes.map(note => note.visit(found, readings, criteria))
-  stops = name_stops(found, notes, matches)
+  stops = name_stops(found, notes, matches, returns.origins(found, all_spells, criteria))
   names = Set.of(notes.map(note => note.marker)).keys()
   var stray_notes = List<Note>()
   for index, note in notes {
@@ -238,18 +254,16 @@ pub fn run(
 }
 
 // `matches` has the index of each note's visit.
-fn name_stops(found: [Visit], notes: [Note], matches: [Int?]) -> List<Stop> {
-  require matches.size == notes.size
-  claim are_named(result, found, notes, matches)
+fn name_stops(found: [Visit], notes: [Note], matches: [Int?], origins: [Int]) -> List<Stop> {
+  require matches.size == notes.size and origins.size == found.size
+  claim are_named(result, found, notes, matches, origins)
 
-  var stops = found.map(visit => Stop { visit, names: [] })
+  var names = List.filled(found.size, List<Text>())
   for index, note in notes {
-    invariant are_named(stops, found, notes[..index], matches[..index])
-
-    if matches[index] is some(at) { stops[at].names.push_unique(note.marker) }
+    if matches[index] is some(at) { names[origins[at]].push_unique(note.marker) }
   }
 
-  stops
+  List.filled_by(found.size, at => Stop { visit: found[at], names: names[origins[at]] })
 }
 
 // `stops` are one marker's.

@@ -741,3 +741,65 @@ test "a stay that a stretch leaves in short pieces is still a stop, which its no
   expect ignoring(ignored, day, [written]) == ["Pin has 0"]
   expect ignoring(ignored, day, [(5, "A"), written]) == ["A at 0", "Pin has 0"]
 }
+
+// The pole slips `reach` from the pin, with readings along the way, and stays there for `seconds`.
+// Returns the stretch that was spoilt.
+fn slip(edit day: Day, reach: Int, seconds: Int) -> Stretch {
+  began = day.seconds
+  day.stand(1, error: reach / 2)
+  day.stand(seconds, error: reach)
+  between(began, day.seconds - 1)
+}
+
+test "an ignored slip that looks like a carrying doesn't part the fixes on the pin" {
+  var day = Day {}
+  measure(edit day, [0])
+  spoilt = slip(edit day, 600, each(20, 300))
+  if each(true, false) { day.stand(1, error: 300) }
+  day.stand(each(0, 15))
+  measure(edit day, [10])
+  written = [(each(5, day.seconds - 5), "A")]
+  expect ignoring([], day, [(5, "A")]) == ["A has 1"]
+  expect ignoring([spoilt], day, written) == ["A at 5"]
+  expect ignoring([spoilt], day, written + [(40, "A")]) == ["A at 5"]
+}
+
+test "after an ignored carrying, a fix is back only within --steady of the last" {
+  (error, expected) = each((100, "A is disputed"), (101, "A has 1"))
+  var day = Day {}
+  measure(edit day, [0])
+  spoilt = slip(edit day, 600, 20)
+  measure(edit day, [error])
+  expect ignoring([spoilt], day, [(5, "A")]) == [expected]
+}
+
+test "an ignored fix from beyond the radius parts nothing, unless it outlasts --max-gap" {
+  (seconds, error, expected) =
+    each((117, 3000, "A at 0"), (118, 3000, "A has 1"), (117, 3001, "A has 1"))
+  var day = Day {}
+  measure(edit day, [0])
+  day.reset()
+  day.stand(seconds, error: -9000)
+  measure(edit day, [error, 0])
+  expect ignoring([between(32, 31 + seconds)], day, [(5, "A")]) == [expected]
+}
+
+test "a note at an ignored spot doesn't get the one that a fix was carried from and back to" {
+  var day = Day {}
+  measure(edit day, [0, 0])
+  day.walk_to(2000)
+  day.stand(30)
+  day.walk_to(0)
+  measure(edit day, [0])
+  ignored = [between(62, 99)]
+  expect ignoring(ignored, day, [(80, "Pin")]) == ["Pin has 0"]
+  expect ignoring(ignored, day, [(5, "A"), (80, "Pin")]) == ["A at 0", "Pin has 0"]
+}
+
+test "two markers' notes on either side of an ignored slip count for neither" {
+  var day = Day {}
+  measure(edit day, [0, 0])
+  spoilt = slip(edit day, 600, 20)
+  measure(edit day, [50, 50])
+  expect ignoring([spoilt], day, [(5, "A"), (100, "B")]) == ["A has 0", "B has 0"]
+}
