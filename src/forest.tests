@@ -69,6 +69,9 @@ pub type Forest {
 
   // For each pin, where each fix that stood on it with a good signal believed it to be.
   pub readonly measured: Map<Pin, Map<Int, Place>> = Map(),
+
+  // The same, whatever the signal. A part of a weak fix can be mostly strong.
+  pub readonly stood: Map<Pin, Map<Int, Place>> = Map(),
   now: Int = 0,
   rows: Int = 0,
   place: Place,
@@ -176,6 +179,7 @@ fn Forest.solve(edit self, fix: Fix, fault: Fault) {
 
 fn Forest.measure(edit self, pin: Pin, canopy: Canopy) {
   @stand(canopy)
+  @stood.get_or_insert(pin, Map()).put(@fix, @place.plus(@error))
   if canopy is not :dense {
     @measured.get_or_insert(pin, Map()).put(@fix, @place.plus(@error))
   }

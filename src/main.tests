@@ -1216,3 +1216,41 @@ test "a bad stretch is refused with its line, and a stretch names no marker" wit
   )
   expect_ignoring(leaning_at_first(), ["{clock(0)},,{clock(5)}", row], "", refusal(message))
 }
+
+type Cuts = List<(u16, u8)> where 1 <= it.size <= 8
+
+// Each cut picks a row of the log to begin at, and how many more to take in.
+test "no stretch gives a pin another's place, or a fix too many" (plan: Plan, cuts: Cuts)
+    with scenarios {
+  day = Forest(plan)
+  logged = day.log.lines()[1..].map(line => line.split(',').list())
+  var written = day.notes.replace("\n", ",\n").replace("marker,", "marker,ignore_until")
+  var ending = "\n\n"
+  for (start, length) in cuts {
+    first = Int(start) % logged.size
+    rows_cut = logged[first..].first_items(Int(length) + 1)
+    written.add("{rows_cut[0][0]},,{rows_cut[rows_cut.size - 1][0]}\n")
+    count = rows_cut.count(cells => not cells[2].is_empty())
+    noun = if count == 1 { "position" } else { "positions" }
+    ending.add("Line {written.count("\n")} of the notes ignores {count} {noun}.\n")
+  }
+
+  with_tool(() => {
+    report = run_on(Files { log: day.log.bytes, notes: written }, "").stdout
+    expect report.ends_with(ending) and not report.contains("NOTES MADE AT NO STOP")
+    for pin in Pin.all {
+      some([_, east, north, height, votes, "of", total, _, _]) =
+        row_of(report, "ACCEPTED COORDINATES", pin.name) else continue
+
+      // What's left of a fix may be as few as three readings, so it scatters as much as they do.
+      stood = day.stood.get(pin)?.values() else []
+      there = stood.count(
+        place => is_about(east, place.east, 30.0)
+          and is_about(north, place.north, 30.0)
+          and is_about(height, place.height, 60.0)
+      )
+      expect votes.to_int() is some(count) and count <= there
+      expect total.to_int() is some(all) and all <= stood.size
+    }
+  })
+}

@@ -12,7 +12,7 @@ import ./visits { Visit }
 pub fn origins(found: [Visit], spells: [Spell], criteria: Criteria) -> List<Int> {
   var all = List<Int>(), latest: Int? = none
   for at, visit in found {
-    if latest is some(before) and is_return(found, before, at, spells, criteria) {
+    if latest is some(before) and is_return(found, all[before], before, at, spells, criteria) {
       all.push(all[before])
     } else {
       all.push(at)
@@ -29,29 +29,40 @@ fn is_kept_stay(spell: Spell, criteria: Criteria) -> Bool {
   spell.is_fixed_stay(criteria) and not spell.is_ignored and not spell.stands_for_a_stay
 }
 
-fn is_return(found: [Visit], before: Int, at: Int, spells: [Spell], criteria: Criteria) -> Bool {
-  left = found[before].spells.last_where(spell => is_kept_stay(spell, criteria)) else return false
+fn is_spoilt_stay(spell: Spell, criteria: Criteria) -> Bool {
+  spell.is_fixed_stay(criteria) and not is_kept_stay(spell, criteria)
+}
+
+// Whether visit `at` goes on from `before`, which goes on from `origin`.
+fn is_return(
+  found: [Visit],
+  origin: Int,
+  before: Int,
+  at: Int,
+  spells: [Spell],
+  criteria: Criteria,
+) -> Bool {
   back = found[at].spells.first_where(spell => is_kept_stay(spell, criteria)) else return false
+  left = found[before].spells.last_where(spell => is_kept_stay(spell, criteria)) else return false
+  first = found[origin].spells.first_where(spell => is_kept_stay(spell, criteria)) else return false
 
-  // After a carrying, any other spot may be a new one. Otherwise it may be a false fix, as usual.
-  is_back = if found[before + 1..=at].any(visit => visit.was_carried_to) {
-    is_near(left.point, back.point, criteria.steady)
-  } else {
-    is_near(found[before].centre, back.point, criteria.radius)
-  }
-
-  if not is_back { return false }
-
-  var last_seen = left.end, was_parted_by_a_stretch = false
+  var last_seen = left.end, has_spoilt_stay_between = false
   for spell in spells[spells.partition_point(each => each.first <= left.first)..] {
     if spell.start - last_seen > criteria.max_gap { return false }
     if spell.first >= back.first { break }
 
-    if is_near(found[before].centre, spell.point, criteria.radius) { last_seen = spell.end }
-    if spell.is_fixed_stay(criteria) and not is_kept_stay(spell, criteria) {
-      was_parted_by_a_stretch = true
-    }
+    if is_near(first.point, spell.point, criteria.radius) { last_seen = spell.end }
+    if is_spoilt_stay(spell, criteria) { has_spoilt_stay_between = true }
   }
 
-  was_parted_by_a_stretch
+  // After a carrying, any spot but the one that was left may be a new one.
+  if found[before + 1..=at].any(visit => visit.was_carried_to) {
+    return has_spoilt_stay_between and is_near(left.point, back.point, criteria.steady)
+  }
+
+  // A spoilt stay can also end a visit by shifting the point that its radius is measured from.
+  may_be_off_centre =
+    before != origin or found[before].spells.any(spell => is_spoilt_stay(spell, criteria))
+  (has_spoilt_stay_between or may_be_off_centre)
+    and is_near(first.point, back.point, criteria.radius)
 }

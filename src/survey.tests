@@ -803,3 +803,89 @@ test "two markers' notes on either side of an ignored slip count for neither" {
   measure(edit day, [50, 50])
   expect ignoring([spoilt], day, [(5, "A"), (100, "B")]) == ["A has 0", "B has 0"]
 }
+
+test "the radius is still measured from the first fix that's kept" {
+  var day = Day {}
+  measure(edit day, [2000, 0, -2000, 0])
+  expect ignoring([between(0, 30)], day, [(5, "A")]) == ["A at 0"]
+
+  day = Day {}
+  measure(edit day, [0, 700])
+  day.east = 700
+  spoilt = slip(edit day, -202, 121)
+  day.stand(1, error: -101)
+  day.stand(15)
+  day.east = 0
+  measure(edit day, [-1100])
+  day.stand(121, error: -2301)
+  off = between(day.seconds - 121, day.seconds - 1)
+  measure(edit day, [0, 0])
+  expect ignoring([spoilt, off], day, [(5, "A")]) == ["A at 0"]
+}
+
+type Lean = Int where -1500 <= it <= 1500
+
+// The pole leaves the pin, and comes back. All that's logged meanwhile is ignored.
+data Mishap {
+  lean: Lean,
+  seconds: Seconds,
+  is_long: Bool,     // It lasts for --max-gap more.
+  is_gradual: Bool,  // There's a reading on the way out, and one on the way back.
+  upset: Break?,
+}
+
+type Deed = go_to(Corner) | solve(Fault) | spoil(Mishap) | spoil_a_whole_fix(Fault)
+
+// The model knows which fixes stood upright on each marker, and never looks at the log.
+test "once every mishap is ignored, the verdicts match what really happened" (deeds: List<Deed>) {
+  var day = Day {}, notes = List<Note>(), ignored = List<Stretch>()
+  var here = Corner.a, fix = 0, error = 0, held = Map<Text, Map<Int, Int>>()
+  for deed in [Deed.go_to(:a)] + deeds {
+    began = day.seconds
+    match deed {
+      :go_to(corner) => {
+        day.walk_to(corner.east + error)
+        here = corner
+        note(edit notes, corner.name, day)
+      }
+      :solve(fault) => {
+        day.reset()
+        (fix, error) = (fix + 1, fault.error)
+        day.east = here.east + error
+      }
+      :spoil(mishap) => {
+        // On top of a fault, a larger lean can leave the radius. After --max-gap, that ends a
+        // visit.
+        is_long = mishap.is_long and mishap.lean.abs() <= 1200
+        if mishap.is_gradual { day.stand(1, error: mishap.lean / 2) }
+        day.stand(mishap.seconds + if is_long { 120 } else { 0 }, error: mishap.lean)
+        match mishap.upset {
+          some(:flicker) => day.stand(2, :float)
+          some(:blink) => day.stand(2, :lost)
+          some(:raise_pole) => day.pole += 100
+          some(:silence) => day.seconds += 5
+          some(:reset) => {
+            day.reset()
+            fix += 1
+          }
+          none => {}
+        }
+
+        if mishap.is_gradual { day.stand(1, error: mishap.lean / 2) }
+        ignored.push(between(began, day.seconds - 1))
+      }
+      :spoil_a_whole_fix(fault) => {
+        measure(edit day, [fault.error])
+        day.reset()
+        fix += 2
+        ignored.push(between(began, day.seconds - 1))
+      }
+    }
+
+    day.stand(15)
+    held.get_or_insert(here.name, Map()).put(fix, day.east)
+  }
+
+  expect outcomes(run(day.readings, notes, usual, ignored.reversed()))
+    == held.map((name, fixes) => model(name, fixes.values()))
+}

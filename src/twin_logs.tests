@@ -17,7 +17,7 @@ data Epoch {
   errors: (Int, Int)?,  // And a GST, in tenths of a millimetre.
 }
 
-type Remark = marker(Int) | pole(Int) | reset
+type Remark = marker(Int) | pole(Int) | reset | ignore_for(Duration)
 data Row { time: Moment, remark: Remark }
 
 const statuses: [Str; 10] = [
@@ -31,15 +31,20 @@ pub fn Twins.new(seed: u32) -> Twins {
   var rng = random.new(seed)
   (epochs, rows) = draw(edit rng)
   (log, damaged) = write_nmea(epochs, edit rng)
-  var nmea_notes = "time,marker,pole,reset\n", csv_notes = "time,marker\n"
+  var nmea_notes = "time,marker,pole,reset,ignore_until\n", csv_notes = "time,marker,ignore_until\n"
   for row in rows {
     nmea_notes.add(match row.remark {
-      :marker(pin) => "{row.time},P{pin},{metres(pole_at(row.time, rows))},\n"
-      :pole(height) => "{row.time},,{metres(height)},\n"
-      :reset => "{row.time},,,yes\n"
+      :marker(pin) => "{row.time},P{pin},{metres(pole_at(row.time, rows))},,\n"
+      :pole(height) => "{row.time},,{metres(height)},,\n"
+      :reset => "{row.time},,,yes,\n"
+      :ignore_for(length) => "{row.time},,,,{row.time + length}\n"
     })
 
-    csv_notes.add(if row.remark is :marker(pin) { "{row.time},P{pin}\n" } else { "\n" })
+    csv_notes.add(match row.remark {
+      :marker(pin) => "{row.time},P{pin},\n"
+      :ignore_for(length) => "{row.time},,{row.time + length}\n"
+      else => "\n"
+    })
   }
 
   Twins {
@@ -61,6 +66,10 @@ fn draw(edit rng: Rng) -> (List<Epoch>, List<Row>) {
       north = pin * 500_000 + if rng.below(6) == 0 { 5000 } else { 0 }
       if rng.below(2) == 0 {
         rows.push(Row { time: now + 1s * (rng.below(25) - 12), remark: :reset })
+      }
+
+      if rng.below(8) == 0 {
+        rows.push(Row { time: now + 1s * rng.below(10), remark: :ignore_for(1s * rng.below(20)) })
       }
 
       while rng.below(4) == 0 {
