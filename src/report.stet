@@ -234,8 +234,8 @@ fn omission_lines(survey: Survey) -> Text {
 
   var lines = "\n"
   for omission in survey.omissions {
-    positions = omission.positions.with_noun("position", "positions")
-    lines.add("Line {omission.line} of the notes ignores {positions}.\n")
+    noun = if omission.positions == 1 { "position" } else { "positions" }
+    lines.add("Line {omission.line} of the notes ignores {omission.positions} {noun}.\n")
   }
 
   lines

@@ -79,3 +79,37 @@ grep -q '^199 of 301 markers confirmed' out
 test "$(grep -c 'fixes without a note conflict' out)" = 100
 grep -q '^P1  *same place as P300:' out
 grep -q '^P300  *same place as P1:' out
+
+# A whole day at 400 pins. The pole slips off each and is put back, and later leans for a whole fix,
+# and both are ignored. Then 50,000 more stretches overlap on the last pin, and on all that follows.
+awk "$helpers"'
+function ignore(from, until) { print clock(from) ",," clock(until) > "rows" }
+BEGIN {
+  step = 1
+  for (pin = 0; pin < 400; pin++) {
+    east = pin * 50
+    last_pin = now
+    print clock(now + 50) ",P" pin "," > "rows"
+    reset(); stand("fixed", east, 300)
+    ignore(now, now + 409)
+    for (out = 1; out <= 5; out++) row("fixed", east + out / 10)
+    stand("fixed", east + 0.6, 400)
+    for (out = 5; out >= 1; out--) row("fixed", east + out / 10)
+    stand("fixed", east, 50)
+    ignore(now, now + 599)
+    reset(); stand("fixed", east + 0.08, 600)
+    reset(); stand("fixed", east, 300)
+    for (walked = 1; walked <= 440; walked++) row("fixed", east + walked / 8.8)
+  }
+  for (more = 50000; more > 0; more--) ignore(last_pin + more % 2000, now)
+}' > log
+{ echo time,marker,ignore_until; cat rows; } > notes
+code=0
+"$PROGRAM" log notes > out || code=$?
+test "$code" = 1
+awk '/^P[0-9]/ && ($2 - substr($1, 2) * 50) ^ 2 + $3 ^ 2 < 0.01 ^ 2 && $5 $6 $7 == "2of2" { right++ }
+  END { if (right != 399) { print "only " right " pins are right"; exit 1 } }' out
+grep -q '^P399  *no usable fix$' out
+grep -q '^Line 3 of the notes ignores 410 positions\.$' out
+grep -q '^Line 51201 of the notes ignores 2099 positions\.$' out
+test "$(grep -c '^Line .* ignores ' out)" = 50800
