@@ -3,15 +3,41 @@
 // Such a stay still ends a visit, since it may have been at some other spot, which a note made
 // there has to name. But it mustn't cost a marker the fixes that are taken once the pole is back.
 import ./criteria { Criteria }
-import ./geometry { is_near }
-import ./spells { Spell }
+import ./geometry { are_near, is_near }
+import ./spells { Spell, are_untouched }
 import ./visits { Visit }
 
 // For each visit, the index of the one that it goes on from, through any number of returns. That's
 // its own index if it's no return. Visits with one origin share their notes.
 pub fn origins(found: [Visit], spells: [Spell], criteria: Criteria) -> List<Int> {
+  claim result.size == found.size and every at, origin in result { 0 <= origin <= at }
+
+  // Without a stretch, no visit is a return.
+  claim if are_untouched(spells) and every visit in found { are_untouched(visit.spells) } {
+    every at, origin in result { origin == at }
+  }
+
+  // A return is never to some other place.
+  claim every at, origin in result {
+    origin == at or any earlier in 0..at {
+      result[earlier] == origin and is_back(found[at], found[earlier], criteria)
+    }
+  }
+
   var all = List<Int>(), latest: Int? = none
   for at, visit in found {
+    invariant all.size == at and if latest is some(before) { 0 <= before < at }
+    invariant every done, origin in all { 0 <= origin <= done and all[origin] == origin }
+    invariant if are_untouched(spells) and every each in found { are_untouched(each.spells) } {
+      every done, origin in all { origin == done }
+    }
+
+    invariant every done, origin in all {
+      origin == done or any earlier in 0..done {
+        all[earlier] == origin and is_back(found[done], found[earlier], criteria)
+      }
+    }
+
     if latest is some(before) and is_return(found, all[before], before, at, spells, criteria) {
       all.push(all[before])
     } else {
@@ -22,6 +48,21 @@ pub fn origins(found: [Visit], spells: [Spell], criteria: Criteria) -> List<Int>
   }
 
   all
+}
+
+// Whether a fix stood in each visit, outside any stretch, with the two within the radius. If a fix
+// was carried to the later visit, they have to be within `steady`.
+spec fn is_back(later: Visit, earlier: Visit, criteria: Criteria) -> Bool {
+  any a in earlier.spells {
+    any b in later.spells {
+      a.is_fixed_stay(criteria)
+        and not a.is_ignored
+        and b.is_fixed_stay(criteria)
+        and not b.is_ignored
+        and (are_near(a.point, b.point, criteria.steady)
+          or (are_near(a.point, b.point, criteria.radius) and not later.was_carried_to))
+    }
+  }
 }
 
 // Whether it's a fixed stay that the stretches have left long enough.
@@ -42,6 +83,15 @@ fn is_return(
   spells: [Spell],
   criteria: Criteria,
 ) -> Bool {
+  require 0 <= origin <= before < at < found.size
+  claim if result {
+    is_back(found[at], found[before], criteria) or is_back(found[at], found[origin], criteria)
+  }
+
+  claim if origin == before and are_untouched(spells) and are_untouched(found[before].spells) {
+    not result
+  }
+
   back = found[at].spells.first_where(spell => is_kept_stay(spell, criteria)) else return false
   left = found[before].spells.last_where(spell => is_kept_stay(spell, criteria)) else return false
   first = found[origin].spells.first_where(spell => is_kept_stay(spell, criteria)) else return false

@@ -62,6 +62,15 @@ spec fn is_observed(point: Point, readings: [Reading], first: Size, last: Size) 
     and any at in first..=last { readings[at].position?.ground.height == point.height }
 }
 
+// Whether none of the positions from the spell's first reading to its last is in a stretch.
+pub spec fn is_clear_of(spell: Spell, ignored: [Stretch], readings: [Reading]) -> Bool {
+  every at, reading in readings {
+    if spell.first <= at <= spell.last and reading.position is not none {
+      not stretches.is_in_any(reading, ignored)
+    }
+  }
+}
+
 // Whether each spell comes after those before it, and shares no reading with them.
 pub spec fn are_in_order(spells: [Spell]) -> Bool {
   every later, spell in spells {
@@ -91,6 +100,11 @@ pub spec fn change_only_at_fresh_starts(
   }
 }
 
+// Whether no stretch has left its mark on any of the spells.
+pub spec fn are_untouched(spells: [Spell]) -> Bool {
+  every spell in spells { not spell.is_ignored and not spell.stands_for_a_stay }
+}
+
 // A reading that has a position.
 data Sample {
   at: Size,
@@ -114,6 +128,11 @@ pub fn find(readings: [Reading], criteria: Criteria, ignored: [Stretch] = []) ->
   claim every at, reading in readings {
     reading.position is none or any spell in result { spell.first <= at <= spell.last }
   }
+
+  // An ignored position is only ever in an ignored spell, which isn't usable.
+  claim every spell in result { spell.is_ignored != is_clear_of(spell, ignored, readings) }
+  claim every spell in result { not (spell.is_ignored and spell.is_usable()) }
+  claim if ignored.is_empty() { are_untouched(result) }
 
   claim change_only_at_fresh_starts(result, readings, criteria.min_loss)
 
@@ -140,6 +159,10 @@ pub fn find(readings: [Reading], criteria: Criteria, ignored: [Stretch] = []) ->
 // and without a stay, a note that was made there could go to the stop that the fix was carried
 // from.
 fn keep_stays(pieces: [Spell], undivided: [Spell], criteria: Criteria) -> List<Spell> {
+  claim result.size == pieces.size and every at, spell in result {
+    spell == Spell { ..pieces[at], stands_for_a_stay: spell.stands_for_a_stay }
+  }
+
   var kept = copy pieces
   for whole in undivided {
     if not whole.is_stay(criteria) { continue }
@@ -162,6 +185,7 @@ fn cut(readings: [Reading], numbers: [Int], is_ignored: [Bool], criteria: Criter
   claim are_in_order(result)
   claim every spell in result { is_logged(spell, readings, criteria.min_stay) }
   claim every spell in result { has_ends(spell, readings, numbers) }
+  claim every spell in result { is_flagged(spell, readings, is_ignored) }
   claim every at, reading in readings {
     reading.position is none or any spell in result { spell.first <= at <= spell.last }
   }
@@ -171,7 +195,9 @@ fn cut(readings: [Reading], numbers: [Int], is_ignored: [Bool], criteria: Criter
     invariant are_in_order(spells)
     invariant every spell in spells { is_logged(spell, readings, criteria.min_stay) }
     invariant every spell in spells { has_ends(spell, readings, numbers) }
+    invariant every spell in spells { is_flagged(spell, readings, is_ignored) }
     invariant is_run(run.samples, readings, numbers, at)
+    invariant is_flagged_run(run.samples, readings, is_ignored, at)
     invariant every spell in spells { run.samples.size > 0 and spell.last < run.samples[0].at }
     invariant every done in 0..at {
       readings[done].position is none

@@ -6,6 +6,14 @@ import ./sheet
 // Both ends are included.
 pub data Stretch { line: Int, from: Moment, until: Moment } where from <= until
 
+spec fn holds(stretch: Stretch, reading: Reading) -> Bool {
+  stretch.from <= reading.time <= stretch.until
+}
+
+pub spec fn is_in_any(reading: Reading, stretches: [Stretch]) -> Bool {
+  any stretch in stretches { holds(stretch, reading) }
+}
+
 // Returns none if the row gives no stretch.
 pub fn read_row(row: csv.Reader) -> Stretch? {
   until = try sheet.moment(row, "ignore_until")
@@ -17,12 +25,23 @@ pub fn read_row(row: csv.Reader) -> Stretch? {
 // Says of each reading whether it's in any of the stretches.
 pub fn cover(stretches: [Stretch], readings: [Reading]) -> List<Bool> {
   proved require is_in_order(readings)
+  claim result.size == readings.size
+  claim every at, reading in readings { result[at] == is_in_any(reading, stretches) }
 
   // Of the stretches that aren't over yet, `next` is the first to begin.
   sorted = stretches.sorted_by(stretch => stretch.from)
   var is_covered = List<Bool>(), next = 0
-  for reading in readings {
-    while next < sorted.size and sorted[next].until < reading.time { next += 1 }
+  for at, reading in readings {
+    invariant is_covered.size == at and 0 <= next <= sorted.size
+    invariant every done in 0..at { is_covered[done] == is_in_any(readings[done], sorted) }
+    invariant every over in 0..next { at > 0 and sorted[over].until < readings[at - 1].time }
+
+    while next < sorted.size and sorted[next].until < reading.time {
+      invariant every over in 0..next { sorted[over].until < reading.time }
+
+      next += 1
+    }
+
     is_covered.push(next < sorted.size and sorted[next].from <= reading.time)
   }
 
@@ -35,11 +54,48 @@ pub data Omission { line: Int, positions: Int }
 // A position counts for each stretch that it's in.
 pub fn tally(stretches: [Stretch], readings: [Reading]) -> List<Omission> {
   proved require is_in_order(readings)
+  claim result.size == stretches.size and every at, stretch in stretches {
+    result[at].line == stretch.line
+      and result[at].positions
+        == readings.count(reading => reading.position is not none and holds(stretch, reading))
+  }
 
-  times = readings.filter_map(reading => reading.position.map(_ => reading.time))
-  stretches.map(stretch => {
-    first = times.partition_point(time => time < stretch.from)
-    end = times.partition_point(time => time <= stretch.until)
-    Omission { line: stretch.line, positions: end - first }
+  // `before[at]` is how many positions come before the reading at `at`.
+  var before: List<Int> = [0]
+  for at, reading in readings {
+    invariant before.size == at + 1 and every done in 0..=at {
+      before[done] == readings[..done].count(each => each.position is not none)
+    }
+
+    before.push(before[at] + if reading.position is none { 0 } else { 1 })
+  }
+
+  stretches.map(stretch => Omission {
+    line: stretch.line,
+    positions: stretch.count(readings, before),
   })
+}
+
+fn Stretch.count(self, readings: [Reading], before: [Int]) -> Int {
+  proved require is_in_order(readings) and before.size == readings.size + 1
+  proved require every at in 0..=readings.size {
+    before[at] == readings[..at].count(each => each.position is not none)
+  }
+
+  claim result == readings.count(reading => reading.position is not none and holds(self, reading))
+
+  first = readings.partition_point(reading => reading.time < @from)
+  end = readings.partition_point(reading => reading.time <= @until)
+  proof counts_between(self, readings, first, end, readings.size)
+  before[end] - before[first]
+}
+
+proof fn counts_between(stretch: Stretch, readings: [Reading], first: Int, end: Int, done: Int) {
+  require 0 <= first <= end <= readings.size and 0 <= done <= readings.size
+  require every at, reading in readings { holds(stretch, reading) == (first <= at < end) }
+  claim readings[..done].count(reading => reading.position is not none and holds(stretch, reading))
+    == readings[..min(done, end)].count(each => each.position is not none)
+      - readings[..min(done, first)].count(each => each.position is not none)
+
+  if done > 0 { counts_between(stretch, readings, first, end, done - 1) }
 }

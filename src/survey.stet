@@ -154,6 +154,13 @@ pub fn run(
     notes.map(note => note.visit(all_visits, readings, criteria)),
     returns.origins(all_visits, logged, criteria),
   )
+
+  // Without a stretch, each stop has just the names of its own notes.
+  claim if ignored.is_empty() {
+    every at, origin in returns.origins(all_visits, logged, criteria) { origin == at }
+  }
+
+  claim result.omissions == stretches.tally(ignored, readings)
   claim every marker in result.markers {
     marker.stops == result.stops.filter(stop => stop.names.has(marker.name))
   }
@@ -195,6 +202,16 @@ pub fn run(
     are_separate_fixes(marker.measurements, readings, criteria)
   }
 
+  // No ignored position is in a spell that can be measured, or weighed against a marker.
+  claim every stop in result.stops {
+    every spell in stop.visit.spells {
+      if spell.is_usable() {
+        spells.is_logged(spell, readings, criteria.min_stay)
+          and spells.is_clear_of(spell, ignored, readings)
+      }
+    }
+  }
+
   // A confirmation rests on enough of them, which all agree, and gives their mean.
   claim every marker in result.markers {
     if marker.verdict is :confirmed(point, accepted) {
@@ -225,6 +242,12 @@ pub fn run(
   all_spells = spells.find(readings, criteria, ignored)
   found = visits.find(all_spells, readings, criteria)
   matches = notes.map(note => note.visit(found, readings, criteria))
+  prove every index, note in notes {
+    every at in 0..found.size {
+      if note.waits_for(at, found, readings, criteria) { matches[index] == at }
+    }
+  }
+
   stops = name_stops(found, notes, matches, returns.origins(found, all_spells, criteria))
   names = Set.of(notes.map(note => note.marker)).keys()
   var stray_notes = List<Note>()
@@ -250,6 +273,10 @@ pub fn run(
     stay_has_one_visit(spell, at, found, all_spells, criteria)
   }
 
+  prove every stop in stops {
+    every spell in stop.visit.spells { all_spells.has(spell) }
+  }
+
   Survey { markers, stops, stray_notes, omissions: stretches.tally(ignored, readings) }
 }
 
@@ -257,9 +284,28 @@ pub fn run(
 fn name_stops(found: [Visit], notes: [Note], matches: [Int?], origins: [Int]) -> List<Stop> {
   require matches.size == notes.size and origins.size == found.size
   claim are_named(result, found, notes, matches, origins)
+  claim every index, note in notes {
+    every at, stop in result {
+      if matches[index] == at { stop.names.has(note.marker) }
+    }
+  }
 
   var names = List.filled(found.size, List<Text>())
   for index, note in notes {
+    invariant names.size == found.size and every origin, named in names {
+      named.all_distinct(name => name)
+        and every done in 0..index {
+          if matches[done] is some(at) and origins.get(at) == origin {
+            named.has(notes[done].marker)
+          }
+        }
+        and every name in named {
+          any done in 0..index {
+            matches[done] is some(at) and origins.get(at) == origin and notes[done].marker == name
+          }
+        }
+    }
+
     if matches[index] is some(at) { names[origins[at]].push_unique(note.marker) }
   }
 

@@ -36,3 +36,33 @@ spec fn is_run(samples: [Sample], readings: [Reading], numbers: [Int], end: Int)
       readings[at].position is none or (readings[at].status is :fixed) == first.is_fixed
     }
 }
+
+// Whether the spell is ignored just if its positions are, and is otherwise as it was cut.
+spec fn is_flagged(spell: Spell, readings: [Reading], is_ignored: [Bool]) -> Bool {
+  are_flagged(spell.is_ignored, spell.first, spell.last + 1, readings, is_ignored)
+    and not (spell.is_ignored and spell.is_usable())
+    and not spell.stands_for_a_stay
+}
+
+spec fn is_flagged_run(
+  samples: [Sample],
+  readings: [Reading],
+  is_ignored: [Bool],
+  end: Int,
+) -> Bool {
+  samples.size == 0
+    or (are_flagged(samples[0].is_ignored, samples[0].at, end, readings, is_ignored)
+      and every sample in samples { sample.is_ignored == samples[0].is_ignored })
+}
+
+spec fn are_flagged(
+  flag: Bool,
+  first: Int,
+  end: Int,
+  readings: [Reading],
+  is_ignored: [Bool],
+) -> Bool {
+  is_ignored.size == readings.size and every at, reading in readings {
+    if first <= at < end and reading.position is not none { is_ignored[at] == flag }
+  }
+}
