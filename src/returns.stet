@@ -7,9 +7,22 @@ import ./geometry { are_near, is_near }
 import ./spells { Spell, are_untouched }
 import ./visits { Visit }
 
+// For each visit, the index of the first of those that it shares its notes with. `matches` has the
+// index of each note's visit.
+pub fn origins(found: [Visit], spells: [Spell], matches: [Int?], criteria: Criteria) -> List<Int> {
+  claim result.size == found.size
+
+  // Without a stretch, each visit keeps its notes to itself.
+  claim if are_untouched(spells) and every visit in found { are_untouched(visit.spells) } {
+    every at, origin in result { origin == at }
+  }
+
+  join_slips(follow_returns(found, spells, criteria), found, spells, matches, criteria)
+}
+
 // For each visit, the index of the one that it goes on from, through any number of returns. That's
-// its own index if it's no return. Visits with one origin share their notes.
-pub fn origins(found: [Visit], spells: [Spell], criteria: Criteria) -> List<Int> {
+// its own index if it's no return.
+fn follow_returns(found: [Visit], spells: [Spell], criteria: Criteria) -> List<Int> {
   claim result.size == found.size and every at, origin in result { 0 <= origin <= at }
 
   // Without a stretch, no visit is a return.
@@ -97,13 +110,13 @@ fn is_return(
   first = found[origin].spells.first_where(spell => is_kept_stay(spell, criteria)) else return false
 
   var last_seen = left.end, has_spoilt_stay_between = false
-  for spell in spells[spells.partition_point(each => each.first <= left.first)..] {
+  for spell in between(left, back, spells) {
     if spell.start - last_seen > criteria.max_gap { return false }
-    if spell.first >= back.first { break }
-
     if is_near(first.point, spell.point, criteria.radius) { last_seen = spell.end }
     if is_spoilt_stay(spell, criteria) { has_spoilt_stay_between = true }
   }
+
+  if back.start - last_seen > criteria.max_gap { return false }
 
   // After a carrying, any spot but the one that was left may be a new one.
   if found[before + 1..=at].any(visit => visit.was_carried_to) {
@@ -115,4 +128,60 @@ fn is_return(
     before != origin or found[before].spells.any(spell => is_spoilt_stay(spell, criteria))
   (has_spoilt_stay_between or may_be_off_centre)
     and is_near(first.point, back.point, criteria.radius)
+}
+
+// A note that's written while the pole is off the pin falls in the slip's own visit, so this gives
+// that visit the pin's origin. A pin with a note of its own is left alone, since the other note may
+// be for another marker.
+fn join_slips(
+  returns: [Int],
+  found: [Visit],
+  spells: [Spell],
+  matches: [Int?],
+  criteria: Criteria,
+) -> List<Int> {
+  require returns.size == found.size
+  claim result.size == returns.size
+
+  // A visit is only joined to one that's returned to later, and that has no note.
+  claim every at, origin in result {
+    origin == returns[at]
+      or (any later in at + 1..returns.size { returns[later] == origin and origin != later }
+        and every matched in matches {
+          not (matched is some(other) and returns.get(other) == origin)
+        })
+  }
+
+  noted = Set.of(matches.filter_map(matched => matched.map(at => returns[at])))
+  var joined = copy returns, latest: Int? = none
+  for at, visit in found {
+    back = visit.spells.first_where(spell => is_kept_stay(spell, criteria)) else continue
+    if latest is some(before) and returns[at] != at and not noted.has(returns[at]) {
+      left = found[before].spells.last_where(spell => is_kept_stay(spell, criteria))
+        else panic("`latest` has a kept stay")
+      if is_slip(left, back, spells, criteria) {
+        for slip in before + 1..at {
+          if found[slip].has_fix(criteria) { joined[slip] = returns[at] }
+        }
+      }
+    }
+
+    latest = at
+  }
+
+  joined
+}
+
+// Whether every fixed spell between the two is within the radius, and ignored if it's off the spot.
+// A stretch that's meant for another pin leaves some of the walk there and back in sight.
+fn is_slip(left: Spell, back: Spell, spells: [Spell], criteria: Criteria) -> Bool {
+  between(left, back, spells).all(spell => {
+    limit = if spell.is_ignored { criteria.radius } else { criteria.steady }
+    not spell.is_fixed() or is_near(left.point, spell.point, limit)
+  })
+}
+
+fn between(left: Spell, back: Spell, spells: [Spell]) -> [Spell] {
+  after = spells[spells.partition_point(spell => spell.first <= left.first)..]
+  after[..after.partition_point(spell => spell.first < back.first)]
 }

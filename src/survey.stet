@@ -134,6 +134,8 @@ pub fn run(
   proved require is_in_order(readings)
   spec logged = spells.find(readings, criteria, ignored)
   spec all_visits = visits.find(logged, readings, criteria)
+  spec all_matches = notes.map(note => note.visit(all_visits, readings, criteria))
+  spec all_origins = returns.origins(all_visits, logged, all_matches, criteria)
 
   // The markers are those in the notes, once each.
   claim every note in notes {
@@ -147,17 +149,15 @@ pub fn run(
   claim result.markers.all_distinct(marker => marker.name)
 
   // Each step's answer is what the next one is given, from the log to the verdict.
-  claim are_named(
-    result.stops,
-    all_visits,
-    notes,
-    notes.map(note => note.visit(all_visits, readings, criteria)),
-    returns.origins(all_visits, logged, criteria),
-  )
+  claim are_named(result.stops, all_visits, notes, all_matches, all_origins)
 
   // Without a stretch, each stop has just the names of its own notes.
   claim if ignored.is_empty() {
-    every at, origin in returns.origins(all_visits, logged, criteria) { origin == at }
+    every at, stop in result.stops {
+      every name in stop.names {
+        any index, note in notes { all_matches[index] == at and note.marker == name }
+      }
+    }
   }
 
   claim result.omissions == stretches.tally(ignored, readings)
@@ -248,7 +248,13 @@ pub fn run(
     }
   }
 
-  stops = name_stops(found, notes, matches, returns.origins(found, all_spells, criteria))
+  prove identical(matches, all_matches)
+  origins = returns.origins(found, all_spells, matches, criteria)
+  prove if ignored.is_empty() {
+    every at, origin in origins { origin == at }
+  }
+
+  stops = name_stops(found, notes, matches, origins)
   names = Set.of(notes.map(note => note.marker)).keys()
   var stray_notes = List<Note>()
   for index, note in notes {

@@ -764,6 +764,16 @@ test "an ignored slip that looks like a carrying doesn't part the fixes on the p
   expect ignoring([spoilt], day, written + [(40, "A")]) == ["A at 5"]
 }
 
+test "a note that's written at any moment of an ignored slip names the pin" {
+  var day = Day {}
+  measure(edit day, [0])
+  way_out = slip(edit day, 600, 20)
+  way_back = slip(edit day, 300, 1)
+  day.stand(each(0, 15))
+  measure(edit day, [10])
+  expect ignoring([way_out, way_back], day, [(each(31..=53), "A")]) == ["A at 5"]
+}
+
 test "after an ignored carrying, a fix is back only within --steady of the last" {
   (error, expected) = each((100, "A is disputed"), (101, "A has 1"))
   var day = Day {}
@@ -791,9 +801,22 @@ test "a note at an ignored spot doesn't get the one that a fix was carried from 
   day.stand(30)
   day.walk_to(0)
   measure(edit day, [0])
-  ignored = [between(62, 99)]
-  expect ignoring(ignored, day, [(80, "Pin")]) == ["Pin has 0"]
-  expect ignoring(ignored, day, [(5, "A"), (80, "Pin")]) == ["A at 0", "Pin has 0"]
+  expect ignoring([between(each(63, 65), 99)], day, [(80, "Pin")]) == ["Pin has 0"]
+  expect ignoring([between(62, each(95, 97))], day, [(80, "Pin")]) == ["Pin has 0"]
+  expect ignoring([between(62, 99)], day, [(5, "A"), (80, "Pin")]) == ["A at 0", "Pin has 0"]
+}
+
+// The first case is a wrong answer that README.md warns of.
+test "a round trip that's ignored whole looks like a slip, unless it leaves the radius" {
+  (east, expected) = each((3000, "Pin at 0"), (3001, "Pin has 0"))
+  var day = Day {}
+  measure(edit day, [0])
+  day.walk_to(east)
+  day.stand(30)
+  day.walk_to(0)
+  ignored = [between(31, day.seconds - 1)]
+  measure(edit day, [0])
+  expect ignoring(ignored, day, [(50, "Pin")]) == [expected]
 }
 
 test "two markers' notes on either side of an ignored slip count for neither" {
