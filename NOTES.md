@@ -1,10 +1,13 @@
 # Notes
 
 ## Open questions
-- Should a note that's written while the pole is off the pin name the pin, even if the slip looks like
-  a carrying? The log can't tell that slip from a walk between the pin and an opening, so rule 8 is
-  kept: the note names the spot where it was written. If every fix there is ignored, and the pin has
+- Should a note that's written during an ignored lean name the pin, if the lean looks like a carrying
+  and the pole only stood upright before it, or only after? The log can't tell that from a walk between
+  a pin and an opening, so rule 8 is kept: the note names the spot where it was written. If the pin has
   no other note, I'm sent back.
+- Is it right to take a round trip for a slip, if it's ignored whole and stays within `--radius`? A note
+  on it names the spot that I left, if that has no note. If it was really a walk from an opening to a
+  pin and back, the pin is confirmed at the opening, with exit 0.
 - Should a stretch that holds no position divide the spell that it falls in? It doesn't, so a row
   that `ignores 0 positions` changes no verdict.
 

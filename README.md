@@ -30,11 +30,44 @@ can be in any order, and others are ignored. Lengths are in metres, and a time n
 | `sats`, `pdop`, `accuracy` | Signal quality, all optional. |
 
 The notes have `time` and `marker`. Write a note during each stop at a marker. A note with no time
-names a marker that has to be measured, so that it isn't forgotten.
+names a marker that has to be measured, so that it isn't forgotten. An optional
+`ignore_until` column [leaves out readings](#ignoring-bad-readings) that you know are bad.
 
 A file with a row that can't be read is refused, with its line. But a file needn't end with a line
 break, so one that was cut off between rows, or in a row's last cell, is accepted if what's left can
 be read. Notes that are cut off can lose a marker unnoticed, or turn `P12` into `P1`.
+
+## Ignoring bad readings
+If the pole was leaning, or had slipped off the pin, say so in the notes, with either kind of log:
+
+    time,marker,ignore_until
+    2027-01-08T09:00:05Z,P1,
+    2027-01-08T09:00:00Z,,2027-01-08T09:00:25Z
+
+A row that fills `ignore_until` gives a *stretch*, from its `time` to that one, both included.
+- The positions in a stretch count neither for a marker nor against it, and aren't listed as rejected
+  spells. What's left of a spell on each side has to last `--min-stay` by itself to be measured.
+- The row needs a time, but no marker, and its other cells count as usual. A marker's note that's
+  written during a stretch still names its stop.
+- Rows can be in any order. Stretches may overlap, or hold no positions.
+- The row is refused if it has no time, or if `ignore_until` can't be read or is earlier than `time`.
+
+The report then ends with a line for each such row, such as `Line 3 of the notes ignores 6 positions.`
+That counts every position in its stretch, whatever the status. `--csv` prints no such lines.
+
+Resets and losses of fix in a stretch still count. Ignored positions also still show where you went, so
+ignoring a walk doesn't make one stop of its two ends. A slip with readings along the way can look like
+a [carrying](#how-it-decides), and so end a visit:
+- **The visits on each side of an ignored stay share their notes,** if you're never outside the radius
+  for more than `--max-gap`, and the next fix that stands for `--min-stay` is back. After a carrying,
+  that means within `--steady` of the last one, and otherwise within `--radius` of the first.
+- **A note that's written between them** counts for them too, if they have none of their own, and every
+  fixed spell that's off the spot is ignored and within the radius. So cover the whole of a slip, with
+  the way out and back. But if you walk from an opening to a pin within 3 m and back, ignore only the
+  time on the pin: with both walks ignored, **the pin's note gets the opening's coordinates.**
+
+A lean that looks like a carrying can still send you back, if no good fix stood on the pin both before
+and after it. Write the marker's note again at a time when the pole was upright.
 
 ## The receiver's own NMEA log
     tmp/standover example/log.nmea example/nmea-notes.csv --nmea --pole 2
@@ -165,7 +198,8 @@ the same side. Write the note again once you have a fix.
 
 ## What's proved, and what's only tested
 These are proved for every log and set of notes that gets a verdict. The proofs begin with the rows
-as they were read, and end before the report is laid out. A *stay* is a spell that lasts `--min-stay`.
+as they were read, and end before the report is laid out. A *stay* is a spell that lasts `--min-stay`,
+even if it's ignored, or the longest piece of one that a stretch has left in shorter pieces.
 
 **An NMEA log.** Each of these steps is proved by itself, and the rules that follow hold for it too.
 - The sentences that are passed on to be read are all sound, and no sound one is missed. Every other
@@ -186,6 +220,16 @@ as they were read, and end before the report is laid out. A *stay* is a spell th
 - Two fixed spells have the same fix number exactly when no reset or long enough loss of fix lies
   between them.
 
+**Stretches**
+- A usable spell has no position in any stretch, whatever their order and overlap. So no ignored
+  position is part of a measurement, or of a spell that holds a marker back. A spell is only marked as
+  ignored if it has a position in a stretch.
+- Each stretch is counted under its own line, in order, with just the positions that it holds.
+- Without a stretch, no spell is ignored, and no stop shares another's notes.
+- A visit only goes on from an earlier one if a fix that isn't ignored stood in each, with the two
+  within `--steady`, or within `--radius` if no fix was carried to it. A slip only joins a visit that's
+  returned to later, and has no note.
+
 **Visits**
 - A spell is in one visit at most, and every stay is in one. A visit's spells are within `--radius`
   of one of its stays, and it passes over no fixed stay.
@@ -195,7 +239,8 @@ as they were read, and end before the report is laid out. A *stay* is a spell th
 - A visit counts as one that a fix was carried to exactly when that rule says so.
 
 **Notes**
-- A stop's names are those of the notes that were matched to it, and no others.
+- A stop's names are those of the notes that were matched to it, or to a visit that it shares its
+  notes with, and no others.
 - A note is only matched to a visit that was under way, or to one in which its wait ended, within
   the limits above. One that falls at a stop with a fix stays there. Otherwise, if its wait ended
   during a visit, it names that one.
@@ -229,6 +274,9 @@ Only tested:
 - That an NMEA log gets the report, CSV and exit code of the same readings in CSV. That takes in reading
   a sentence's values, which RMCs, GSA and GST go with a reading, the refusals, the warnings and their
   lines, and which rows of the notes are changes, checks and resets.
+- Reading `ignore_until`, and printing the counts. That a stop outlasts any stretch and keeps its notes,
+  that visits do share their notes after a slip, and which visits count as slips.
+- That notes without a stretch get the report that they got before there were stretches.
 - Where one spell ends and the next begins, which spells are weak, which count as stays, that a
   good stay is usable, and that a spell's position is the median.
 - Which spells besides fixed stays a visit takes in, and so the moment at which it begins and ends.
@@ -247,5 +295,6 @@ any direction, at 0.2 to 10 readings a second, with scatter, weak signal and fal
 pins, their fixes are false only in height. Round trips, short carryings and flickers before a leap
 are drawn too, without scatter, and so are runs of stops with and without notes. Other days are
 written both as NMEA, with damage, and as CSV, and their reports compared. Fixes with flickers and real
-resets, noted up to 10 s early or late, are drawn to check that none counts twice. No test uses a real
-receiver's log.
+resets, noted up to 10 s early or late, are drawn to check that none counts twice. So are leans and
+slips that are then ignored, and stretches at any place in a noisy day. No test uses a real receiver's
+log.
