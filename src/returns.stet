@@ -111,6 +111,8 @@ fn is_return(
 
   var last_seen = left.end, has_spoilt_stay_between = false
   for spell in between(left, back, spells) {
+    invariant if are_untouched(spells) { not has_spoilt_stay_between }
+
     if spell.start - last_seen > criteria.max_gap { return false }
     if is_near(first.point, spell.point, criteria.radius) { last_seen = spell.end }
     if is_spoilt_stay(spell, criteria) { has_spoilt_stay_between = true }
@@ -182,6 +184,8 @@ fn is_slip(left: Spell, back: Spell, spells: [Spell], criteria: Criteria) -> Boo
 }
 
 fn between(left: Spell, back: Spell, spells: [Spell]) -> [Spell] {
+  claim if are_untouched(spells) { are_untouched(result) }
+
   after = spells[spells.partition_point(spell => spell.first <= left.first)..]
   after[..after.partition_point(spell => spell.first < back.first)]
 }
