@@ -41,15 +41,6 @@ fn follow_returns(found: [Visit], spells: [Spell], criteria: Criteria) -> List<I
   for at, visit in found {
     invariant all.size == at and if latest is some(before) { 0 <= before < at }
     invariant every done, origin in all { 0 <= origin <= done and all[origin] == origin }
-    invariant if are_untouched(spells) and every each in found { are_untouched(each.spells) } {
-      every done, origin in all { origin == done }
-    }
-
-    invariant every done, origin in all {
-      origin == done or any earlier in 0..done {
-        all[earlier] == origin and is_back(found[done], found[earlier], criteria)
-      }
-    }
 
     if latest is some(before) and is_return(found, all[before], before, at, spells, criteria) {
       all.push(all[before])

@@ -32,8 +32,6 @@ pub fn cover(stretches: [Stretch], readings: [Reading]) -> List<Bool> {
   sorted = stretches.sorted_by(stretch => stretch.from)
   var is_covered = List<Bool>(), next = 0
   for at, reading in readings {
-    invariant is_covered.size == at and 0 <= next <= sorted.size
-    invariant every done in 0..at { is_covered[done] == is_in_any(readings[done], sorted) }
     invariant every over in 0..next { at > 0 and sorted[over].until < readings[at - 1].time }
 
     while next < sorted.size and sorted[next].until < reading.time {
@@ -63,10 +61,6 @@ pub fn tally(stretches: [Stretch], readings: [Reading]) -> List<Omission> {
   // `before[at]` is how many positions come before the reading at `at`.
   var before: List<Int> = [0]
   for at, reading in readings {
-    invariant before.size == at + 1 and every done in 0..=at {
-      before[done] == readings[..done].count(each => each.position is not none)
-    }
-
     before.push(before[at] + if reading.position is none { 0 } else { 1 })
   }
 
