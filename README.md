@@ -198,12 +198,16 @@ the same side. Write the note again once you have a fix.
 
 ## What's proved, and what's only tested
 These are proved for every log and set of notes that gets a verdict. The proofs begin with the rows
-as they were read, and end before the report is laid out. A *stay* is a spell that lasts `--min-stay`,
-even if it's ignored, or the longest piece of one that a stretch has left in shorter pieces.
+as they were read, and end before the report is laid out. They show that the rules above are followed,
+and not that a stop is really at its marker.
+
+A *spell* is a run of readings at one position, and it's *usable* if it can be a measurement. A *stay*
+is a spell that lasts `--min-stay`, even if it's ignored. If a stretch cuts one into pieces that are
+all shorter, the longest is still a stay. A *stop* is a visit, with the markers that are named for it.
 
 **An NMEA log.** Each of these steps is proved by itself, and the rules that follow hold for it too.
-- The sentences that are passed on to be read are all sound, and no sound one is missed. Every other
-  `$` is counted as damaged.
+- Just the whole sentences with a correct checksum are passed on to be read. Every other `$` is counted
+  as damaged.
 - Of two RMCs, the one that's nearer in time of day dates a reading, and the one before wins a tie.
   The reading keeps its time of day, and is within 12 hours of that RMC.
 - Every position has the pole that's in force at its time taken off, whatever the order of the changes.
@@ -215,27 +219,33 @@ even if it's ignored, or the longest piece of one that a stretch has left in sho
 
 **Fixes and spells**
 - A log that's accepted is in order of time.
-- Every position is in just one spell. A spell is all fixed or all not, and each of its coordinates
-  is one of its readings'. A usable spell is a fixed stay.
+- Every position is in just one spell, and a spell is all fixed or all not. A usable spell is fixed,
+  and lasts `--min-stay`.
+- A spell's east, north and height each come from one of its readings, though maybe not the same one.
 - Two fixed spells have the same fix number exactly when no reset or long enough loss of fix lies
   between them.
 
 **Stretches**
-- A usable spell has no position in any stretch, whatever their order and overlap. So no ignored
-  position is part of a measurement, or of a spell that holds a marker back. A spell is only marked as
-  ignored if it has a position in a stretch.
+- No ignored position is part of a measurement, or of a spell that holds a marker back, whatever the
+  order and overlap of the stretches. A spell with no position in a stretch is never ignored.
 - Each stretch is counted under its own line, in order, with just the positions that it holds.
 - Without a stretch, no spell is ignored, and no stop shares another's notes.
-- A visit only goes on from an earlier one if a fix that isn't ignored stood in each, with the two
-  within `--steady`, or within `--radius` if no fix was carried to it. A slip only joins a visit that's
-  returned to later, and has no note.
+- A visit only counts as a return to an earlier one if a fix that isn't ignored stood in each. The two
+  fixes are within `--steady`, or within `--radius` if no fix was carried to the later visit.
+- A note that's written during a slip only passes to a spot that you return to, and that has no note.
+
+**It isn't proved that ignored positions have no say in a verdict.** They can still end a visit, and so
+decide which fixes are a marker's. [REVIEWS.md](REVIEWS.md) has a case that confirms a false position.
+A stretch can also make visits share their notes, even ones that the rules below keep apart. Beyond
+the last two rules above, which visits do so is only tested.
 
 **Visits**
 - A spell is in one visit at most, and every stay is in one. A visit's spells are within `--radius`
-  of one of its stays, and it passes over no fixed stay.
-- If a fix was carried from one fixed stay to the next, by the rule above, they're in two visits. If
+  of one of its stays, and it has every fixed stay between its start and its end.
+- If a fix was [carried](#how-it-decides) from one fixed stay to the next, they're in two visits. If
   not, they're in the same one, provided that the second comes within `--max-gap`, and within
-  `--radius` of that visit's fixed stays. A carrying that the rule misses isn't covered.
+  `--radius` of that visit's fixed stays. So a carrying that the rule misses can make one visit of two
+  spots.
 - A visit counts as one that a fix was carried to exactly when that rule says so.
 
 **Notes**
@@ -244,8 +254,9 @@ even if it's ignored, or the longest piece of one that a stretch has left in sho
 - A note is only matched to a visit that was under way, or to one in which its wait ended, within
   the limits above. One that falls at a stop with a fix stays there. Otherwise, if its wait ended
   during a visit, it names that one.
-- A note written during a trip isn't matched to the visit that was left, except by a wait. If its
-  latest reading is fixed, its stop has a spell within `--radius` of that reading, or is that spell's.
+- A note written during a trip isn't matched to the visit that was left, except by a wait.
+- If the last reading before a note is fixed, the note is only matched to a visit that has a spell
+  within `--radius` of that reading, or a fixed spell that was under way.
 - A note written between the first and last readings of a fixed stay names that stay's stop.
 
 **Verdicts**
@@ -255,14 +266,15 @@ even if it's ignored, or the longest piece of one that a stretch has left in sho
   They're more than half of its measurements, and at least twice as many as any group of rejected
   ones that agree.
 - The accepted point is their mean, and is within the tolerance of every one of them, plus 1 mm for
-  rounding. So it's never out between two clusters.
+  rounding. So it's never out between two clusters of fixes. Two clusters of readings within one spell
+  aren't covered, and a fix can leap by up to `--steady` without ending its spell.
 - If a marker has enough fixes, and all the usable spells at its own stops agree, it's confirmed or
   held back. A marker that isn't held back has the verdict and coordinates of its own fixes alone.
-- A marker is only held back by the two rules above.
-- The spells without a note that are weighed against a marker are just those that the rule gives. If
-  there are any, and it's confirmed, then more than half of its own fixes and theirs, taken together,
-  all agree, and its accepted fixes are among them. They don't hold it back if they and its own
-  usable spells all agree.
+- A marker is only held back by fixes without a note, or by another marker at the same place.
+- The spells without a note that are weighed against a marker are just those that the rule gives.
+  They don't hold it back if they and its own usable spells all agree.
+- If a marker is confirmed despite such spells, its accepted fixes are in a group that all agree. That
+  group is more than half of its own fixes and theirs, taken together.
 - No two confirmed markers are within the tolerance of each other horizontally. A marker is held back
   for being at another's place exactly when the rule says so, and for the first such marker.
 - Every marker in the notes gets one verdict, and just those that aren't confirmed get a row for
@@ -274,8 +286,8 @@ Only tested:
 - That an NMEA log gets the report, CSV and exit code of the same readings in CSV. That takes in reading
   a sentence's values, which RMCs, GSA and GST go with a reading, the refusals, the warnings and their
   lines, and which rows of the notes are changes, checks and resets.
-- Reading `ignore_until`, and printing the counts. That a stop outlasts any stretch and keeps its notes,
-  that visits do share their notes after a slip, and which visits count as slips.
+- Reading `ignore_until`, and printing the counts. That the good readings beside a stretch are kept,
+  that a stop outlasts any stretch and keeps its notes, and that visits do share them after a slip.
 - That notes without a stretch get the report that they got before there were stretches.
 - Where one spell ends and the next begins, which spells are weak, which count as stays, that a
   good stay is usable, and that a spell's position is the median.
