@@ -87,3 +87,69 @@ Sent back needlessly:
 Also, memory grows with each marker that's noted at one long, noisy stop. Eight hours of scattered
 `single` readings took 23 MB with one marker, and 477 MB with 200. With 800,000 readings and 2,000
 markers, the program was killed after 33 s. No real day looks like that, so it isn't listed as a bug.
+
+## 2027-01-09, at 1726249
+The code is the same as in the review above, whose findings aren't repeated. Tried on the built program:
+- Flickers, stray readings and weak signal within a fix, and false fixes beside a carrying.
+- 4,000 generated days of 20,000 pins far apart, with false fixes, tipping the pole to lose a fix,
+  fetching one, pole changes and silences. None crashed or gave a pin wrong coordinates.
+- Ditto marks with each kind of line end, odd times, pipes, swapped files, and latitude 90 and longitude 180.
+  NMEA with several GSAs, a clock that restarts, no altitude, and damage between flickers.
+- 480,000 readings with 360,000 notes, 180,000 stretches or extreme options. Each took under 1 s.
+
+Logs are written as in the review above.
+
+### Bugs
+**1. One `float` reading in the middle of a fix can cancel it, and confirm the wrong spot with exit 0.**
+Two fixes are taken in an opening, and the second is carried to the pin, at east 2. It stands there for
+18 s, and P1 is noted at 60, after 16 of them.
+
+| Seconds | East | |
+|-|-|-|
+| 0–19, 21–40 | 0.000 | Two fixes, with a `reset` at 20. |
+| 41, 42, 43 | 0.500, 1.000, 1.500 | The carrying. |
+| 44–62 | 2.000 | On the pin. Row 53 alone is `float`, at the same position. |
+
+- Right: P1 is sent back with `only 1 independent fix`, and exit 1. README.md says that a fix lasts
+  until a reset or a loss of 5 s, and is a measurement if it stood still for 10 s with a good signal.
+  The note also follows its advice to wait until a fix has stood on the pin for 10 s. That's the
+  answer if row 53 is `fixed`, and even if it's `lost`, which is the worse reading.
+- Got: P1 is confirmed at east 0.000, `2 of 2`, with exit 0. That's 2 m from the pin, and nothing in
+  the report shows the time on the pin, not even as a rejected spell.
+
+It needs no carrying:
+- Two false fixes at east 0.600 (0–19, 21–40), and three true ones at 0 (42–60, 62–80, 82–100), with a
+  `reset` after each. Rows 51, 71 and 91 are `float`, and P1 is noted at 5. It should be sent back,
+  since its fixes conflict three against two. It's confirmed at 0.600, with exit 0.
+- Three fixes of a minute each at east 0, with resets between, and every tenth reading `float`. P1 is
+  noted at 15. It should be confirmed by 3 of 3, by rule 4 in NOTES.md. It's sent back with `no stop in
+  the log has a note for it`, and no spell is listed.
+
+Both get the right answer with `lost` in place of `float`. All three go wrong in the same way if those
+readings are `fixed`, but 0.110 m off. README.md's section on proofs says that a spell is all fixed or
+all not, but nothing tells the surveyor that the 10 s start again at such a reading.
+
+### Gaps for the owner to decide
+Each of these was seen, and follows from a rule in README.md or NOTES.md.
+
+A wrong or unsupported position, with exit 0:
+- **Tipping the pole isn't always one visit,** though README.md says that it is. If the next fix lies
+  the way that the pole was tipped, it passes for a carrying. Take two false fixes at east 0.600, tip
+  through 0.400 and 0.200, lose the fix for 8 s, and take three true ones at 0. The pin is confirmed at
+  0.600. In the generated days, 123 of the 7,890 pins where the pole was tipped were sent back despite
+  a majority of true fixes, and none of the others was.
+- **A false fix can hide a carrying.** Take three fixes at east 0, carry the last to a pin at 1.000, and
+  reset after 3 s. A false fix at 0.400 follows, and then a true one, with the note. The pin is
+  confirmed at 0.000, by 3 of 5, though rule 8 in NOTES.md says that the two spots are two visits.
+- **Only an NMEA log is ever `too coarse`.** In a CSV log with degrees to 5 decimals, two fixes that were
+  0.33 m apart are confirmed with a spread of 0.000, and printed to 8 decimals.
+- Standing longer can cancel a fix. Two true fixes, each with 60 strong readings and then 61 weak ones,
+  count for nothing, so two false fixes confirm the pin.
+- A fix that leaps 0.19 m in height for half of its readings is accepted as steady, with no trace.
+- With `--nmea`, two flickers 5 s apart make one fix count twice, if the four fixed readings between
+  them are damaged. The only warning is the count of damaged sentences.
+- A GSA with a PDOP of 9.9 counts as strong if a blank one for another constellation follows it.
+
+A whole NMEA log is refused, with exit 2, for one sentence that's no part of any fix:
+- A `single` GGA with a blank altitude.
+- A GGA of quality 0 with the time `235947.000`, as from a clock that restarted, in a log at 09:00.
