@@ -1254,3 +1254,42 @@ test "no stretch gives a pin another's place, or a fix too many" (plan: Plan, cu
     }
   })
 }
+
+test "one stray reading doesn't cancel the fix that was carried to a pin" with scenarios {
+  (status, east) = each(("float", "102.000"), ("fixed", "102.110"))
+  readings = [
+    rows("fixed", "100.000", [0, 10]),
+    rows("reset", "", [11]),
+    rows("fixed", "100.000", [20, 30]),
+    rows("fixed", "100.500", [31]),
+    rows("fixed", "101.000", [32]),
+    rows("fixed", "101.500", [33]),
+    rows("fixed", "102.000", [34, 38, 42]),
+    rows(status, east, [43]),
+    rows("fixed", "102.000", [44, 48, 52]),
+  ]
+  with_tool(() => expect_csv(readings, [(50, "P1")], 1, ""))
+}
+
+test "fixes count across their flickers, but a leap between two stays still shows" with scenarios {
+  readings = [
+    rows("fixed", "100.000", [0, 4, 8]),
+    rows("float", "100.200", [9]),
+    rows("fixed", "100.000", [10, 14, 18]),
+    rows("reset", "", [19]),
+    rows("fixed", "100.006", [20, 24, 28]),
+    rows("fixed", "100.116", [29]),
+    rows("fixed", "100.006", [30, 34, 38]),
+    rows("reset", "", [39]),
+    rows("fixed", "100.003", [40, 44, 48]),
+    rows("float", "100.300", [49]),
+    rows("single", "101.000", [53]),
+    rows("fixed", "100.003", [54, 58, 62]),
+    rows("fixed", "200.000", [300, 305, 310]),
+    rows("float", "200.200", [311]),
+    rows("fixed", "200.060", [312, 322]),
+    rows("reset", "", [323]),
+    rows("fixed", "200.000", [330, 340]),
+  ]
+  with_tool(() => expect_csv(readings, [(14, "A"), (305, "B")], 1, "A,100.003,500.000,50.000,3\n"))
+}
