@@ -912,3 +912,75 @@ test "once every mishap is ignored, the verdicts match what really happened" (de
   expect outcomes(run(day.readings, notes, usual, ignored.reversed()))
     == held.map((name, fixes) => model(name, fixes.values()))
 }
+
+type Astray = Int where 100 < it <= 3000
+type Rough = float | dgps | single | lost
+type Loss = List<(Rough, Offset)> where 1 <= it.size <= 5
+
+// None of these shows a trip, or starts a new fix.
+type Blip = loss(Loss) | stray(Astray) | stray_up(Astray)
+
+fn blip(edit day: Day, kind: Blip) {
+  match kind {
+    :loss(readings) => for (rough, error) in readings {
+      day.stand(1, Status.from_name(rough.name) else panic("each is a status"), error: error)
+    }
+    :stray(error) => day.stand(1, error: error)
+    :stray_up(error) => {
+      day.height += 2 * error
+      day.stand(1)
+      day.height -= 2 * error
+    }
+  }
+}
+
+type Piece = Int where 2 <= it <= 10  // This many readings are too few for a stay.
+data Shaky { fault: Fault, pieces: List<(Piece, Blip)>, last: Piece }
+
+// Returns whether the fix stood for --min-stay, from its first reading to its last.
+fn stand_shakily(edit day: Day, fix: Shaky) -> Bool {
+  began = day.seconds
+  for (seconds, kind) in fix.pieces {
+    day.stand(seconds)
+    blip(edit day, kind)
+  }
+
+  day.stand(fix.last)
+  day.seconds - 1 - began >= 10
+}
+
+test "a fix that stands for --min-stay has one vote, however it flickers" (fixes: List<Shaky>) {
+  var day = Day {}, notes = List<Note>(), places = List<Int>()
+  note(edit notes, "A", day)
+  day.stand(30, :float)
+  for fix in fixes {
+    day.reset()
+    day.east = fix.fault.error
+    if stand_shakily(edit day, fix) { places.push(day.east) }
+  }
+
+  expect outcomes(run(day.readings, notes, usual)) == [model("A", places)]
+}
+
+// Any stretch may be ignored. A long piece may come last, which the others can't be joined to.
+test "a note at a pin never gets the opening, however the carried fix flickers there" (
+  fix: Shaky,
+  ends_steadily: Bool,
+  note_delay: u8,
+  stretch: (u8, u8)?,
+) {
+  var day = Day {}
+  measure(edit day, [0, 0])
+  day.walk_to(1500)
+  day.east = 2000
+  arrived = day.seconds
+  if not stand_shakily(edit day, fix) and not ends_steadily { return }
+  if ends_steadily { day.stand(11) }
+
+  written = [(arrived + Int(note_delay) % (day.seconds - arrived), "Pin")]
+  expect ignoring([], day, written)[0] == "Pin has 1"
+  if stretch is some((from, length)) {
+    start = Int(from) % day.seconds
+    expect ignoring([between(start, start + length)], day, written)[0].starts_with("Pin has ")
+  }
+}
