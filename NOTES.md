@@ -12,8 +12,8 @@
   that `ignores 0 positions` changes no verdict.
 
 ## Rules that must always hold
-1. One unbroken fix counts as one measurement, however long I stand there, and even if I walk away
-   and come back with it.
+1. One unbroken fix counts as one measurement, however long I stand there, however it flickers, and
+   even if I walk away and come back with it.
 2. A marker is confirmed only by at least two independent fixes, all within my tolerance of each other.
 3. Two conflicting clusters are never averaged into a point between them.
 4. If I have enough independent fixes and they all agree, I'm not sent back, unless rule 11 or 12
@@ -48,6 +48,11 @@
 - A logged reset is trusted. A silence in the log doesn't start a new fix.
 - Positions are rounded to the millimetre as they're read, and a difference equal to the tolerance agrees.
 - A spell's position is the median of its strong readings. It's weak if fewer than half are strong.
+- A flicker that's passed over isn't one of its spell's readings, and isn't listed. Whether it shows a
+  trip is measured from that spell's position so far.
+- Two stray fixed readings aren't lone if only a loss lies between them.
+- If `--min-loss` is long enough for a loss to stay `--min-stay` beyond `--radius`, that's a stop
+  without a fix, and it divides the spell. Any other stay in a short loss is passed over.
 - A blank quality cell counts as strong.
 - A fix's longest spell on a marker speaks for it. If another of its spells there disagrees, the fix
   is unsteady: it confirms nothing, but counts when a majority is worked out.
@@ -57,8 +62,8 @@
   flickers isn't carried.
 - A carrying begins and ends at the fix's first and last readings, or at the position of a spell in
   which it stood for `--min-stay`.
-- A carried fix has arrived once it stays within `--steady` of its end. The new visit takes in the
-  whole of the spell in which that begins.
+- A carried fix has arrived once it stays within `--steady` of its end, but for lone readings. The new
+  visit takes in the whole of the spell in which that begins.
 - If several fixes are carried towards the new spot, the old visit ends with the first carrying,
   unless a later one sets out from nearer the old spot than the new.
 - The new visit reaches back to the end of the carrying only within its own radius and `--max-gap`.

@@ -131,6 +131,12 @@ that a reset `fits more than one loss of fix`.
 These are the defaults.
 - **A fix** lasts until a reset, or until the log shows it lost for 5 s. It's one measurement of a
   marker, provided that it stood still there for 10 s with a good signal.
+- **A flicker** is a shorter loss, whatever its statuses, or a lone fixed reading more than 0.1 m off
+  (0.2 m in height). If the same fix comes back to the spot, the 10 s are counted across it, and it's
+  left out of the position. They start again at a reading that shows a trip or is ignored, and at a
+  second fixed reading off the spot. A spell that lasts 10 s by itself isn't joined to anything, so a
+  leap between two such spells shows, but one of up to 0.1 m between shorter pieces may not. A fix
+  that alternates between two places at every reading is measured at the first.
 - **A visit** takes in the fixes within 3 m of its first. Carrying a fix to a new spot ends it.
 - **A fix was carried** if, between two spells that each stood fixed for 10 s, it has fixed readings
   along the way, and ends more than 0.1 m from the first spell, and farther from it than it began.
@@ -219,9 +225,10 @@ all shorter, the longest is still a stay. A *stop* is a visit, with the markers 
 
 **Fixes and spells**
 - A log that's accepted is in order of time.
-- Every position is in just one spell, and a spell is all fixed or all not. A usable spell is fixed,
-  and lasts `--min-stay`.
+- Every position falls within just one spell. A fixed spell begins and ends with a fixed reading, and
+  any other has none. A usable spell is fixed, and lasts `--min-stay`.
 - A spell's east, north and height each come from one of its readings, though maybe not the same one.
+  A fixed spell's come from fixed readings.
 - Two fixed spells have the same fix number exactly when no reset or long enough loss of fix lies
   between them.
 
@@ -289,8 +296,8 @@ Only tested:
 - Reading `ignore_until`, and printing the counts. That the good readings beside a stretch are kept,
   that a stop outlasts any stretch and keeps its notes, and that visits do share them after a slip.
 - That notes without a stretch get the report that they got before there were stretches.
-- Where one spell ends and the next begins, which spells are weak, which count as stays, that a
-  good stay is usable, and that a spell's position is the median.
+- Where one spell ends and the next begins, which flickers are passed over, which spells are weak,
+  which count as stays, that a good stay is usable, and that a spell's position is the median.
 - Which spells besides fixed stays a visit takes in, and so the moment at which it begins and ends.
   That decides where a note goes if it's written on arriving or while waiting.
 - Which stops have a fix, which of a fix's spells speaks for it, that one which disagrees makes it

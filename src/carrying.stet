@@ -306,21 +306,23 @@ fn arrival(stay: Spell, readings: [Reading], steady: Length) -> Size {
   stay.last
 }
 
-// The index of the fixed spell from which the track stays within `steady` of its end. The one in
-// which it arrives may have only its last reading there.
+// The index of the fixed spell from which the track stays within `steady` of its end, but for lone
+// readings. The one in which it arrives may have only its last reading there.
 fn resting_place(spells: [Spell], track: Track, end: Point, steady: Length) -> Int {
   proved require track.ended < spells.size
   claim result == track.ended or track.began < result < track.ended
 
-  var rest = track.ended
+  var rest = track.ended, has_strayed = false
   for at in reverse track.began + 1..track.ended {
     spell = spells[at]
     if not spell.is_fixed() { continue }
-    if not is_near(end, spell.point, steady) and not is_near(end, spell.last_point, steady) {
+    if is_near(end, spell.point, steady) or is_near(end, spell.last_point, steady) {
+      (rest, has_strayed) = (at, false)
+    } else if has_strayed or spell.readings > 1 {
       break
+    } else {
+      has_strayed = true
     }
-
-    rest = at
   }
 
   rest

@@ -2,11 +2,15 @@
 //
 // Ignored positions make spells of their own. Those are never measured, but still show where the
 // pole went.
+//
+// A flicker is a loss that's too short to start a new fix, or a lone fixed reading that's off the
+// spot. Between two pieces that are too short to be stays, it's passed over, as `lost` would be.
 import ./fixes
 import ./geometry { Length, Point, Tolerance }
 import ./receiver_log { Position, Reading, Signal, is_in_order }
 import ./criteria { Criteria }
 import ./stretches { Stretch }
+import ./trips
 
 part proofs/runs
 
@@ -19,7 +23,7 @@ pub data Spell {
   last: Size,
   start: Moment,
   end: Moment,
-  readings: Size,
+  readings: Size,  // This leaves out any flickers.
   fix: Int,
   point: Point,
   first_point: Point,  // This and `last_point` are where those two readings lay.
@@ -47,19 +51,29 @@ pub spec fn is_logged(spell: Spell, readings: [Reading], min_stay: Duration) -> 
     and spell.end == readings[spell.last].time
     and readings[spell.first].position?.ground == spell.first_point
     and readings[spell.last].position?.ground == spell.last_point
+    and (readings[spell.first].status is :fixed) == spell.is_fixed()
+    and (readings[spell.last].status is :fixed) == spell.is_fixed()
     and every at in spell.first..=spell.last {
-      readings[at].position is none or (readings[at].status is :fixed) == spell.is_fixed()
+      spell.is_fixed() or readings[at].position is none or readings[at].status is not :fixed
     }
     and (not spell.is_usable() or spell.end - spell.start >= min_stay)
-    and is_observed(spell.point, readings, spell.first, spell.last)
+    and is_observed(spell, readings)
 }
 
-// Whether each of the point's coordinates is that of one of these readings.
-spec fn is_observed(point: Point, readings: [Reading], first: Size, last: Size) -> Bool {
-  last < readings.size
-    and any at in first..=last { readings[at].position?.ground.east == point.east }
-    and any at in first..=last { readings[at].position?.ground.north == point.north }
-    and any at in first..=last { readings[at].position?.ground.height == point.height }
+// Whether each of the spell's coordinates is that of one of its readings, which is fixed if it is.
+spec fn is_observed(spell: Spell, readings: [Reading]) -> Bool {
+  any at in spell.first..=spell.last { ground_at(at, spell, readings)?.east == spell.point.east }
+    and any at in spell.first..=spell.last {
+      ground_at(at, spell, readings)?.north == spell.point.north
+    }
+    and any at in spell.first..=spell.last {
+      ground_at(at, spell, readings)?.height == spell.point.height
+    }
+}
+
+spec fn ground_at(at: Int, spell: Spell, readings: [Reading]) -> Point? {
+  reading = try readings.get(at)
+  if (reading.status is :fixed) == spell.is_fixed() { reading.position?.ground } else { none }
 }
 
 // Whether none of the positions from the spell's first reading to its last is in a stretch.
@@ -113,8 +127,16 @@ data Sample {
   is_fixed: Bool,
   is_strong: Bool,
   is_ignored: Bool,
+  is_in_stay: Bool,
   position: Position,
 }
+
+// The log, with what's known of each reading. `is_in_stay` marks those in a spell that lasts
+// `min_stay` without passing over a flicker.
+data Source { readings: [Reading], numbers: [Int], is_ignored: [Bool], is_in_stay: [Bool] }
+  where numbers.size == readings.size,
+    is_ignored.size == readings.size,
+    is_in_stay.size == readings.size
 
 // A spell that's still growing. The sums give its centre so far.
 type Run { samples: List<Sample> = [], east: Int = 0, north: Int = 0, height: Int = 0 }
@@ -148,10 +170,10 @@ pub fn find(readings: [Reading], criteria: Criteria, ignored: [Stretch] = []) ->
   // The fixes are numbered from the whole log. Otherwise a stretch could hide a reset, or join two
   // flickers into one long loss.
   numbers = fixes.number(readings, criteria.min_loss)
-  pieces = cut(readings, numbers, stretches.cover(ignored, readings), criteria)
+  pieces = divide(readings, numbers, stretches.cover(ignored, readings), criteria)
   if not pieces.any(piece => piece.is_ignored) { return pieces }
 
-  undivided = cut(readings, numbers, List.filled(readings.size, false), criteria)
+  undivided = divide(readings, numbers, List.filled(readings.size, false), criteria)
   keep_stays(pieces, undivided, criteria)
 }
 
@@ -169,8 +191,11 @@ fn keep_stays(pieces: [Spell], undivided: [Spell], criteria: Criteria) -> List<S
 
     from = pieces.partition_point(piece => piece.last < whole.first)
     to = pieces.partition_point(piece => piece.first <= whole.last)
-    longest = pieces[from..to].find_max_by(piece => piece.duration())
-      else panic("every position is in one of the pieces")
+
+    // A flicker is a piece too, and mustn't be the one that's chosen.
+    longest = pieces[from..to].find_max_by(
+      piece => (piece.is_fixed() == whole.is_fixed(), piece.duration())
+    ) else panic("every position is in one of the pieces")
     if not pieces[from + longest].is_stay(criteria) {
       kept[from + longest].stands_for_a_stay = true
     }
@@ -179,25 +204,59 @@ fn keep_stays(pieces: [Spell], undivided: [Spell], criteria: Criteria) -> List<S
   kept
 }
 
-fn cut(readings: [Reading], numbers: [Int], is_ignored: [Bool], criteria: Criteria) -> List<Spell> {
+// The spells that last `min_stay` without passing over a flicker are found first. They're left as
+// they are, since joining two could hide a leap between them.
+fn divide(
+  readings: [Reading],
+  numbers: [Int],
+  is_ignored: [Bool],
+  criteria: Criteria,
+) -> List<Spell> {
   require numbers.size == readings.size and is_ignored.size == readings.size
   proved require is_in_order(readings) and numbers.is_sorted()
+
+  unmarked = List.filled(readings.size, false)
+  is_in_stay = mark_stays(Source { readings, numbers, is_ignored, is_in_stay: unmarked }, criteria)
+  cut(Source { readings, numbers, is_ignored, is_in_stay }, criteria)
+}
+
+fn mark_stays(source: Source, criteria: Criteria) -> List<Bool> {
+  claim result.size == source.readings.size
+
+  var is_in_stay = List.filled(source.readings.size, false), run = Run {}
+  for at in 0..source.readings.size {
+    sample = source.sample(at, criteria) else continue
+    if run.is_ended_by(sample, criteria) { run = Run {} }
+    run.add(sample)
+
+    first = run.samples[0]
+    if sample.time - first.time < criteria.min_stay { continue }
+    if not is_in_stay[first.at] { is_in_stay[first.at..at].fill(true) }
+    is_in_stay[at] = true
+  }
+
+  is_in_stay
+}
+
+fn cut(source: Source, criteria: Criteria) -> List<Spell> {
+  spec readings = source.readings
+  proved require is_in_order(readings) and source.numbers.is_sorted()
   claim are_in_order(result)
   claim every spell in result { is_logged(spell, readings, criteria.min_stay) }
-  claim every spell in result { has_ends(spell, readings, numbers) }
-  claim every spell in result { is_flagged(spell, readings, is_ignored) }
+  claim every spell in result { has_ends(spell, readings, source.numbers) }
+  claim every spell in result { is_flagged(spell, readings, source.is_ignored) }
   claim every at, reading in readings {
     reading.position is none or any spell in result { spell.first <= at <= spell.last }
   }
 
-  var spells = List<Spell>(), run = Run {}
-  for at, reading in readings {
-    invariant are_in_order(spells)
+  var spells = List<Spell>(), run = Run {}, at = 0
+  while at < source.readings.size {
+    invariant 0 <= at <= readings.size and are_in_order(spells)
     invariant every spell in spells { is_logged(spell, readings, criteria.min_stay) }
-    invariant every spell in spells { has_ends(spell, readings, numbers) }
-    invariant every spell in spells { is_flagged(spell, readings, is_ignored) }
-    invariant is_run(run.samples, readings, numbers, at)
-    invariant is_flagged_run(run.samples, readings, is_ignored, at)
+    invariant every spell in spells { has_ends(spell, readings, source.numbers) }
+    invariant every spell in spells { is_flagged(spell, readings, source.is_ignored) }
+    invariant is_run(run.samples, readings, source.numbers, at)
+    invariant is_flagged_run(run.samples, readings, source.is_ignored, at)
     invariant every spell in spells { run.samples.size > 0 and spell.last < run.samples[0].at }
     invariant every done in 0..at {
       readings[done].position is none
@@ -206,27 +265,38 @@ fn cut(readings: [Reading], numbers: [Int], is_ignored: [Bool], criteria: Criter
         or any spell in spells { spell.first <= done <= spell.last }
     }
 
-    position = reading.position else continue
-    sample = Sample {
-      at,
-      time: reading.time,
-      fix: numbers[at],
-      is_fixed: reading.status is :fixed,
-      is_strong: is_strong(reading.signal, criteria),
-      is_ignored: is_ignored[at],
-      position,
+    if source.sample(at, criteria) is some(sample) {
+      if not run.is_ended_by(sample, criteria) {
+        run.add(sample)
+      } else if run.after_flicker(at, source, criteria) is some(back) {
+        run.add(back)
+        at = back.at
+      } else {
+        spells.push(run.spell(criteria))
+        run = Run {}
+        run.add(sample)
+      }
     }
 
-    if run.is_ended_by(sample, criteria) {
-      spells.push(run.spell(criteria))
-      run = Run {}
-    }
-
-    run.add(sample)
+    at += 1
   }
 
   if not run.samples.is_empty() { spells.push(run.spell(criteria)) }
   spells
+}
+
+fn Source.sample(self, at: Size, criteria: Criteria) -> Sample? {
+  reading = @readings[at]
+  Sample {
+    at,
+    time: reading.time,
+    fix: @numbers[at],
+    is_fixed: reading.status is :fixed,
+    is_strong: is_strong(reading.signal, criteria),
+    is_ignored: @is_ignored[at],
+    is_in_stay: @is_in_stay[at],
+    position: try reading.position,
+  }
 }
 
 fn is_strong(signal: Signal, criteria: Criteria) -> Bool {
@@ -243,23 +313,68 @@ fn Run.add(edit self, sample: Sample) {
   @height += sample.position.ground.height
 }
 
+fn Run.centre(self) -> Point {
+  count = @samples.size
+  Point { east: @east / count, north: @north / count, height: @height / count }
+}
+
 fn Run.is_ended_by(self, next: Sample, criteria: Criteria) -> Bool {
   last = @samples.last() else return false
   if next.fix != last.fix or next.is_fixed != last.is_fixed { return true }
-  if next.is_ignored != last.is_ignored { return true }
+  if next.is_ignored != last.is_ignored or next.is_in_stay != last.is_in_stay { return true }
   if next.position.pole != last.position.pole or next.time - last.time > criteria.max_gap {
     return true
   }
 
-  count = @samples.size
-  centre = Point { east: @east / count, north: @north / count, height: @height / count }
+  not @is_near(next, criteria)
+}
+
+fn Run.is_near(self, next: Sample, criteria: Criteria) -> Bool {
   if not next.is_fixed {
-    return not geometry.is_near(centre, next.position.ground, criteria.radius)
+    return geometry.is_near(@centre(), next.position.ground, criteria.radius)
   }
 
   // A satellite height is about twice as noisy as a horizontal position.
   scatter = Tolerance { horizontal: criteria.steady, vertical: 2 * criteria.steady }
-  not geometry.agree(centre, next.position.ground, scatter)
+  geometry.agree(@centre(), next.position.ground, scatter)
+}
+
+// If there's only a flicker at `from`, this returns the sample with which the run goes on.
+fn Run.after_flicker(self, from: Size, source: Source, criteria: Criteria) -> Sample? {
+  claim if result is some(back) {
+    from <= back.at < source.readings.size
+      and source.sample(back.at, criteria) == back
+      and @samples.last() is some(last)
+      and last.is_fixed
+      and back.is_fixed
+      and back.fix == last.fix
+      and not last.is_ignored
+      and are_flagged(false, from, back.at + 1, source.readings, source.is_ignored)
+  }
+
+  last = try @samples.last()
+  if not last.is_fixed or last.is_ignored or last.is_in_stay { return none }
+
+  var has_strayed = false
+  for at in from..source.readings.size {
+    invariant are_flagged(false, from, at, source.readings, source.is_ignored)
+
+    next = source.sample(at, criteria) else continue
+    if not @is_ended_by(next, criteria) { return next }
+    if next.is_ignored or trips.shows_trip(source.readings[at], @centre(), criteria.radius) {
+      return none
+    }
+
+    if next.is_fixed {
+      if has_strayed or @is_near(next, criteria) { return none }
+      has_strayed = true
+    } else if next.is_in_stay and not @is_near(next, criteria) {
+      // A long `min_loss` leaves time for a stop without a fix, which has to keep its notes.
+      return none
+    }
+  }
+
+  none
 }
 
 fn Run.spell(self, criteria: Criteria) -> Spell {

@@ -2,7 +2,7 @@
 //
 // A visit goes on over a short absence, so that a fresh fix can be fetched from an opening. But a
 // note that's made out there is about some other place.
-import ./geometry { Length, are_near, is_near }
+import ./geometry { Length, Point, are_near, is_near }
 import ./receiver_log { Reading, is_in_order }
 import ./visits { Visit }
 
@@ -29,27 +29,31 @@ pub fn is_away(visit: Visit, time: Moment, readings: [Reading], radius: Length) 
 
   after = readings.partition_point(reading => reading.time <= time)
   current = readings[..after].last() else return false
-  if whereabouts(current, visit, radius) is some(shown) { return shown is :away }
+  if whereabouts(current, visit.centre, radius) is some(shown) { return shown is :away }
 
   for at in reverse visit.first()..after {
-    shown = whereabouts(readings[at], visit, radius) else continue
+    shown = whereabouts(readings[at], visit.centre, radius) else continue
     if shown is :away { return true }
     break
   }
 
   for at in after..visit.last() + 1 {
-    if whereabouts(readings[at], visit, radius) is some(shown) { return shown is :away }
+    if whereabouts(readings[at], visit.centre, radius) is some(shown) { return shown is :away }
   }
 
   false
 }
 
+pub fn shows_trip(reading: Reading, from: Point, radius: Length) -> Bool {
+  whereabouts(reading, from, radius) == :away
+}
+
 // Returns none if the reading has no position, or one that may only be wandering.
-fn whereabouts(reading: Reading, visit: Visit, radius: Length) -> Whereabouts? {
+fn whereabouts(reading: Reading, centre: Point, radius: Length) -> Whereabouts? {
   ground = (try reading.position).ground
-  if is_near(visit.centre, ground, radius) { return :here }
+  if is_near(centre, ground, radius) { return :here }
   if reading.status is :fixed { return :away }
-  if reading.status is :float and not is_near(visit.centre, ground, max_wander) { return :away }
+  if reading.status is :float and not is_near(centre, ground, max_wander) { return :away }
   none
 }
 

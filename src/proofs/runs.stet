@@ -1,12 +1,10 @@
 // What stays true of the spells, and of the one that's growing, as the log is cut up.
 part of spells
 
-// Whether both ends of the spell are readings of its kind, with its fix's number.
+// Whether both ends of the spell have its fix's number.
 spec fn has_ends(spell: Spell, readings: [Reading], numbers: [Int]) -> Bool {
   spell.first <= spell.last < readings.size
     and numbers.size == readings.size
-    and (readings[spell.first].status is :fixed) == spell.is_fixed()
-    and (readings[spell.last].status is :fixed) == spell.is_fixed()
     and numbers[spell.first] == spell.fix
     and numbers[spell.last] == spell.fix
 }
@@ -20,7 +18,8 @@ spec fn is_sample(sample: Sample, readings: [Reading], numbers: [Int]) -> Bool {
     and readings[sample.at].position == sample.position
 }
 
-// Whether the samples, and all other positions from the first of them up to `end`, are alike.
+// Whether the samples are alike. If they aren't fixed, nor is any position from the first of them
+// up to `end`.
 spec fn is_run(samples: [Sample], readings: [Reading], numbers: [Int], end: Int) -> Bool {
   if samples.size == 0 { return true }
 
@@ -33,7 +32,7 @@ spec fn is_run(samples: [Sample], readings: [Reading], numbers: [Int], end: Int)
         and sample.is_fixed == first.is_fixed
     }
     and every at in first.at..end {
-      readings[at].position is none or (readings[at].status is :fixed) == first.is_fixed
+      first.is_fixed or readings[at].position is none or readings[at].status is not :fixed
     }
 }
 
