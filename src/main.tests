@@ -1293,3 +1293,13 @@ test "fixes count across their flickers, but a leap between two stays still show
   ]
   with_tool(() => expect_csv(readings, [(14, "A"), (305, "B")], 1, "A,100.003,500.000,50.000,3\n"))
 }
+
+// Each fix stands at (0, 60 mm) for half of its time, and at (60 mm, 0) for the other half.
+test "fixes that are split between two places don't confirm a third" with scenarios {
+  readings = [0, 30].map(
+    start => rows("fixed", "100.000", [start, start + 5, start + 10]).replace("500.000", "500.060")
+      + rows("fixed", "100.060", [start + 15, start + 20, start + 25])
+      + rows("reset", "", [start + 26])
+  )
+  with_tool(() => expect_csv(readings, [(5, "P1")], 1, ""))
+}
