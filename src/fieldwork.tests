@@ -17,11 +17,12 @@ pub const usual = Criteria {
   max_accuracy: 50,
 }
 
-// Everything happens along a line that runs east.
+// Walks and errors are along a line that runs east.
 pub data Day {
   readings: List<Reading> = [],
   seconds: Int = 0,
   east: Coordinate = 0,
+  north: Coordinate = 0,
   height: Coordinate = 0,
   pole: Length = 2000,
   signal: Signal = Signal {},
@@ -36,7 +37,7 @@ pub fn between(from: Int, until: Int) -> Stretch {
 
 // `error` is how far east of the truth the receiver believes itself to be.
 pub fn Day.stand(edit self, seconds: Int, status: Status = :fixed, error: Int = 0) {
-  ground = Point { east: @east + error, north: 0, height: @height }
+  ground = Point { east: @east + error, north: @north, height: @height }
   position: Position? = if status is :lost | :reset {
     none
   } else {

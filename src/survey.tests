@@ -984,3 +984,33 @@ test "a note at a pin never gets the opening, however the carried fix flickers t
     expect ignoring([between(start, start + length)], day, written)[0].starts_with("Pin has ")
   }
 }
+
+// Any two of these are within --steady, so a fix can leap between them within one spell.
+type Notch = Int where 0 <= it <= 3
+type Huddle = (Notch, Notch, Notch)
+type Huddles = List<Huddle> where 2 <= it.size <= 5
+
+test "a marker is only confirmed where a good part of its readings lie" (huddles: Huddles) {
+  places = huddles.map(((east, north, height)) => geometry.Point {
+    east: 23 * east,
+    north: 23 * north,
+    height: 65 * height,
+  })
+
+  var day = Day {}
+  for _ in 0..2 {
+    day.reset()
+    for place in places {
+      (day.east, day.north, day.height) = (place.east, place.north, place.height)
+      day.stand(6)
+    }
+  }
+
+  verdict =
+    run(day.readings, [Note { line: 2, marker: "A", time: at_second(5) }], usual).markers[0].verdict
+  if verdict is :confirmed(point, _) {
+    expect 4 * places.count(place => geometry.agree(place, point, usual.tolerance)) >= places.size
+  } else {
+    expect places.any(a => places.any(b => not geometry.agree(a, b, usual.tolerance)))
+  }
+}
