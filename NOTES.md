@@ -15,9 +15,9 @@
 1. One unbroken fix counts as one measurement, however long I stand there, however it flickers, and
    even if I walk away and come back with it.
 2. A marker is confirmed only by at least two independent fixes, all within my tolerance of each other.
-3. Two conflicting clusters are never averaged into a point between them.
-4. If I have enough independent fixes and they all agree, I'm not sent back, unless rule 11 or 12
-   holds the marker back, or rule 19 leaves a reset uncounted.
+3. A marker never gets a point between two conflicting clusters.
+4. If I have enough independent fixes, and they're steady and all agree, I'm not sent back, unless
+   rule 11 or 12 holds the marker back, or rule 19 leaves a reset uncounted.
 5. Every marker in my notes is either confirmed or listed for another visit.
 6. A marker never gets the coordinates of a stop that my notes give to another marker.
 7. A file with a row that can't be read, or a log that's out of order, is refused, with its line, and
@@ -54,8 +54,7 @@
 - If `--min-loss` is long enough for a loss to stay `--min-stay` beyond `--radius`, that's a stop
   without a fix, and it divides the spell. Any other stay in a short loss is passed over.
 - A blank quality cell counts as strong.
-- A fix's longest spell on a marker speaks for it. If another of its spells there disagrees, the fix
-  is unsteady: it confirms nothing, but counts when a majority is worked out.
+- A fix's longest spell on a marker speaks for it.
 - Fixes that are equally at odds with the rest are dropped together, so their order never decides.
 - A leap under one fix, with no fixed reading along the way, stays in the same visit.
 - A fixed reading is along the way if it's more than `--steady` from both ends, so a fix that only

@@ -153,6 +153,12 @@ These are the defaults.
   included, and during a visit, the note belongs where one made at that moment would. If that visit
   has no fix, the marker gains none.
 - **Two fixes agree** if they're within 0.03 m horizontally and 0.06 m in height.
+- **A fix is unsteady** if one of its usable spells at the marker disagrees with its longest, or is
+  *scattered*: fewer than a quarter of that spell's strong readings agree with its position. Such a fix
+  confirms nothing, but counts when a majority is worked out. A quarter is enough, so a fix that leaps
+  up to 0.1 m for part of a spell can still be steady, and a spell's position can lie between two
+  groups of readings if it agrees with one of them. A tolerance that's much tighter than the
+  receiver's noise makes every fix unsteady.
 - **A marker is confirmed** by at least two fixes that all agree, from any of its visits. They have
   to be more than half of its fixes, and twice as many as any rival cluster. Its coordinates are
   their mean, with one vote for each.
@@ -274,12 +280,13 @@ the last two rules above, which visits do so is only tested.
   ones that agree.
 - The accepted point is their mean, and is within the tolerance of every one of them, plus 1 mm for
   rounding. So it's never out between two clusters of fixes. Two clusters of readings within one spell
-  aren't covered, and a fix can leap by up to `--steady` without ending its spell.
-- If a marker has enough fixes, and all the usable spells at its own stops agree, it's confirmed or
-  held back. A marker that isn't held back has the verdict and coordinates of its own fixes alone.
+  aren't covered: the rule for scattered spells is only tested.
+- If a marker has enough fixes, and the usable spells at its own stops all agree and aren't scattered,
+  it's confirmed or held back. A marker that isn't held back has the verdict and coordinates of its own
+  fixes alone.
 - A marker is only held back by fixes without a note, or by another marker at the same place.
 - The spells without a note that are weighed against a marker are just those that the rule gives.
-  They don't hold it back if they and its own usable spells all agree.
+  They don't hold it back if they and its own usable spells all agree, and none is scattered.
 - If a marker is confirmed despite such spells, its accepted fixes are in a group that all agree. That
   group is more than half of its own fixes and theirs, taken together.
 - No two confirmed markers are within the tolerance of each other horizontally. A marker is held back
@@ -300,8 +307,8 @@ Only tested:
   which count as stays, that a good stay is usable, and that a spell's position is the median.
 - Which spells besides fixed stays a visit takes in, and so the moment at which it begins and ends.
   That decides where a note goes if it's written on arriving or while waiting.
-- Which stops have a fix, which of a fix's spells speaks for it, that one which disagrees makes it
-  unsteady, and that a large enough majority does outvote false fixes.
+- Which stops have a fix, which of a fix's spells speaks for it, that one which disagrees or is
+  scattered makes it unsteady, and that a large enough majority does outvote false fixes.
 - Whether fixes without a note hold a marker back when some disagree, but a majority is left. That
   turns on the size of a rival cluster, and on which spell speaks for a fix.
 - That markers are in the order of the notes, and that stops with a fix are in the order of the log.

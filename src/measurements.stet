@@ -19,11 +19,13 @@ pub spec fn counts_every_fix(measurements: [Measurement], spells: [Spell]) -> Bo
   }
 }
 
-// Whether each usable spell of `these` agrees with each of `those`.
+// Whether each usable spell of `these` agrees with each of `those`, and neither is scattered.
 pub spec fn spells_agree(these: [Spell], those: [Spell], tolerance: Tolerance) -> Bool {
   every a in these {
     every b in those {
-      if a.defect is none and b.defect is none { are_within(a.point, b.point, tolerance) }
+      if a.defect is none and b.defect is none {
+        are_within(a.point, b.point, tolerance) and not a.is_scattered and not b.is_scattered
+      }
     }
   }
 }
@@ -55,6 +57,8 @@ fn measure(member: Spell, spells: [Spell], tolerance: Tolerance) -> Measurement 
   Measurement {
     fix: member.fix,
     point: longest.point,
-    is_steady: same_fix.all(spell => geometry.agree(spell.point, longest.point, tolerance)),
+    is_steady: same_fix.all(
+      spell => not spell.is_scattered and geometry.agree(spell.point, longest.point, tolerance)
+    ),
   }
 }

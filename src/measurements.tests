@@ -37,3 +37,25 @@ test "a brief spike doesn't spoil a fix, and a brief fix isn't a measurement" {
   day.stand(5)
   expect measured(day) == [(1, 0, true)]
 }
+
+test "a fix isn't steady if under a quarter of a spell's strong readings agree with it" {
+  (in_the_middle, is_steady) = each((4, true), (3, false))
+  var day = Day {}
+  day.stand(6, error: -31)
+  day.stand(in_the_middle)
+  day.stand(6, error: 31)
+  day.signal.satellites = 4.0
+  day.stand(5, error: each(0, 40))
+  expect measured(day) == [(1, 0, is_steady)]
+}
+
+test "a scattered spell spoils its fix though it isn't the longest, unless it isn't usable" {
+  (seconds, is_steady) = each((5, false), (4, true))
+  var day = Day {}
+  day.stand(60)
+  day.pole = 2500
+  day.stand(seconds, error: -40)
+  day.stand(1)
+  day.stand(seconds, error: 40)
+  expect measured(day) == [(1, 0, is_steady)]
+}

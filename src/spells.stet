@@ -30,6 +30,7 @@ pub data Spell {
   last_point: Point,
   pole: Length,
   defect: Defect?,
+  is_scattered: Bool,  // Fewer than a quarter of its strong readings agree with `point`.
   is_ignored: Bool,
   stands_for_a_stay: Bool = false,  // It's the longest piece of one that a stretch divided.
 }
@@ -399,6 +400,10 @@ fn Run.spell(self, criteria: Criteria) -> Spell {
   }
 
   used = if is_weak { @samples[..] } else { strong[..] }
+  point = geometry.median(used.map(each => each.position.ground))
+
+  // Each coordinate is a median of its own, so together they may make a point where nothing lay.
+  agreeing = strong.count(each => geometry.agree(each.position.ground, point, criteria.tolerance))
   Spell {
     first: first.at,
     last: last.at,
@@ -406,11 +411,12 @@ fn Run.spell(self, criteria: Criteria) -> Spell {
     end: last.time,
     readings: @samples.size,
     fix: first.fix,
-    point: geometry.median(used.map(each => each.position.ground)),
+    point,
     first_point: first.position.ground,
     last_point: last.position.ground,
     pole: first.position.pole,
     defect,
+    is_scattered: 4 * agreeing < strong.size,
     is_ignored: first.is_ignored,
   }
 }
