@@ -1303,3 +1303,36 @@ test "fixes that are split between two places don't confirm a third" with scenar
   )
   with_tool(() => expect_csv(readings, [(5, "P1")], 1, ""))
 }
+
+// Two fixes in degrees. Each place is a latitude, a longitude and a height.
+fn write_two_fixes(first: Str, second: Str) {
+  write_file(
+    "log",
+    """
+      time,status,lat,lon,height,pole
+      {clock(0)},fixed,{first},2
+      {clock(10)},fixed,{first},2
+      {clock(11)},reset,,,,
+      {clock(20)},fixed,{second},2
+      {clock(30)},fixed,{second},2
+      """,
+  )
+  write_file("notes", "time,marker\n{clock(5)},P1\n")
+}
+
+test "a CSV log whose fixes may only agree by rounding is refused" with scenarios {
+  with_tool(() => {
+    write_two_fixes("60.400001,25.100002,52.004", "60.400001,25.100002,52.004")
+    expect run_command("log notes --csv")
+      == refusal("log:2: the position is too coarse for --tolerance: log more decimals")
+  })
+}
+
+test "a CSV log isn't too coarse because a spreadsheet dropped its final zeros" with scenarios {
+  with_tool(() => {
+    write_two_fixes("60.4,25.1,52", "60.4000002,25.1,52.01")
+    expect run_command("log notes --csv") == CommandResult {
+      stdout: "marker,lat,lon,height,fixes\nP1,60.40000010,25.10000000,50.005,2\n",
+    }
+  })
+}
