@@ -1336,3 +1336,49 @@ test "a CSV log isn't too coarse because a spreadsheet dropped its final zeros" 
     }
   })
 }
+
+type Places = Int where 0 <= it <= 9
+type Apart = Int where 0 <= it <= 1000
+data Rounding { is_in_degrees: Bool, horizontal: Places, vertical: Places, drops_zeros: Bool }
+
+fn Rounding.write(self, value: F64, places: Int) -> Text {
+  text = value.to_fixed(places)
+  if not @drops_zeros or places == 0 { return text }
+
+  var end = text.size
+  while text[end - 1] == '0' { end -= 1 }
+  text[..end].trim_suffix(".")
+}
+
+// The second fix is really `apart` millimetres north of the first, or above it. Rounding each by
+// half of the tolerance can hide as much again, but no more.
+test "however a log is rounded, fixes that are twice the tolerance apart never confirm a marker" (
+  rounding: Rounding,
+  apart: Apart,
+  is_above: Bool,
+) with scenarios {
+  (columns, unit) = if rounding.is_in_degrees {
+    ("lat,lon", 111_412.0)
+  } else {
+    ("north,east", 1.0)
+  }
+
+  var text = "time,status,{columns},height,pole\n"
+  for (start, offset) in [(0, 0.0), (20, F64(apart) / 1000.0)] {
+    (north, up) = if is_above { (0.0, offset) } else { (offset, 0.0) }
+    place = rounding.write(60.0 + north / unit, rounding.horizontal)
+      + ",{rounding.write(25.111111111, rounding.horizontal)}"
+      + ",{rounding.write(52.111111111 + up, rounding.vertical)}"
+    for second in [start, start + 10] { text.add("{clock(second)},fixed,{place},2\n") }
+    text.add("{clock(start + 11)},reset,,,,\n")
+  }
+
+  with_tool(() => {
+    result = run_on(Files { log: text.bytes, notes: note_at_five }, "--csv")
+    if apart > (if is_above { 120 } else { 60 }) { expect result.exit_code != 0 }
+
+    is_fine =
+      rounding.horizontal >= (if rounding.is_in_degrees { 7 } else { 2 }) and rounding.vertical >= 2
+    expect (result.exit_code == 2) == not is_fine
+  })
+}
