@@ -32,7 +32,7 @@
 12. No two confirmed markers are within my tolerance of each other horizontally.
 13. A marker that neither of those holds back gets the verdict and coordinates that its own fixes give it.
 14. An NMEA log that's accepted gets the report, CSV and exit code that the same readings get from a
-    CSV log.
+    CSV log with enough decimals.
 15. No value from a damaged sentence is ever used.
 16. A reset in my notes never divides a run of readings that are all fixed.
 17. If my reset shows in the log within 10 s of my note, that note never makes one unbroken fix count
@@ -86,6 +86,8 @@
   of a whole row, it's refused, since two stray quotes would otherwise swallow the rows between.
 - Times are reported in UTC.
 - A log with both grid and geographic columns is read by its grid.
+- An exponent counts in a number's decimals, so `5.201E+01` has two. A row that can't be read is
+  reported before a CSV log is found too coarse. Pole heights are never too coarse.
 - A log in degrees has to keep its fixes within 250 km of the first, since it's projected on one plane.
 - In an NMEA log, CR and LF both break a sentence, but only LF counts towards a line's number. A `*`
   that no correct checksum follows doesn't end a sentence.

@@ -29,6 +29,13 @@ can be in any order, and others are ignored. Lengths are in metres, and a time n
 | `pole` | The pole's height. Leave it blank while it stays the same. |
 | `sats`, `pdop`, `accuracy` | Signal quality, all optional. |
 
+Rounding makes fixes agree, so a log that's `too coarse` is refused, with its first fixed reading's
+line. That's when the last decimal is worth more than `--tolerance`, at 111,120 m a degree, or the
+height's more than the height tolerance. The defaults need 7 decimals in degrees, and 2 in metres.
+Spreadsheets drop final zeros, so it goes by the most decimals that any fixed reading has in either
+coordinate, and separately in height. So rounding goes unnoticed if it's padded with zeros, or if it
+spares one reading or one coordinate. A log without fixed readings is never too coarse.
+
 The notes have `time` and `marker`. Write a note during each stop at a marker. A note with no time
 names a marker that has to be measured, so that it isn't forgotten. An optional
 `ignore_until` column [leaves out readings](#ignoring-bad-readings) that you know are bad.
@@ -295,8 +302,8 @@ the last two rules above, which visits do so is only tested.
   VISIT AGAIN. Once the output is written, the exit code is 0 exactly when all are confirmed.
 
 Only tested:
-- Reading the options and the files, refusing a row that can't be read with its line, and converting
-  degrees.
+- Reading the options and the files, refusing a row that can't be read or a log that's too coarse with
+  its line, and converting degrees.
 - That an NMEA log gets the report, CSV and exit code of the same readings in CSV. That takes in reading
   a sentence's values, which RMCs, GSA and GST go with a reading, the refusals, the warnings and their
   lines, and which rows of the notes are changes, checks and resets.

@@ -2,6 +2,7 @@
 import time
 import ./dating { TimeOfDay }
 import ./geometry { Length }
+import ./precision
 import ./sentences { Sentence }
 import ./sheet
 
@@ -35,7 +36,7 @@ pub fn to_float(units: Int) -> F64 { F64(units) / F64(one) }
 
 // Whether the last digit is worth more than `limit`, if a 1 before the point is worth `whole`.
 pub fn Number.is_coarser_than(self, limit: Length, whole: Length) -> Bool {
-  Int(10).checked_pow(@places) is some(steps) and whole.ceil_div(steps) > limit
+  precision.is_coarser(@places, limit, whole)
 }
 
 fn parse_unsigned(text: [u8]) -> Number? {

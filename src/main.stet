@@ -88,7 +88,7 @@ fn read_both(options: Options) -> (ReceiverLog, Written) {
   // --pole is given exactly when --nmea is.
   if options.pole is some(metres) { return read_nmea(options, receiver_log.millimetres(metres)) }
 
-  log = read(options.log, text => receiver_log.parse(text))
+  log = read(options.log, text => receiver_log.parse(text, options.criteria().tolerance))
   (log, read(options.notes, text => notes.parse(text)))
 }
 

@@ -86,11 +86,11 @@ test "a log in degrees is answered in degrees" with scenarios {
       "log",
       """
         time,status,lat,lon,height,pole
-        2027-01-09T10:00:00Z,fixed,-43.5000000,172.6000000,52,2
-        2027-01-09T10:00:30Z,fixed,-43.5000000,172.6000000,52,
+        2027-01-09T10:00:00Z,fixed,-43.5000000,172.6000000,52.000,2
+        2027-01-09T10:00:30Z,fixed,-43.5000000,172.6000000,52.000,
         2027-01-09T10:00:40Z,reset,,,,
-        2027-01-09T10:01:00Z,fixed,-43.5000002,172.6000000,52,
-        2027-01-09T10:01:30Z,fixed,-43.5000002,172.6000000,52,
+        2027-01-09T10:01:00Z,fixed,-43.5000002,172.6000000,52.000,
+        2027-01-09T10:01:30Z,fixed,-43.5000002,172.6000000,52.000,
         """,
     )
     expect run_command("log notes").stdout.contains("""

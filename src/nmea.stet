@@ -3,6 +3,7 @@ import ./dating { Stamp, TimeOfDay }
 import ./fields { Fields, Number, to_float }
 import ./frame { Degrees }
 import ./geometry { Length, Point, Tolerance }
+import ./precision
 import ./receiver_log { Position, Reading, ReceiverLog, Signal, Status, millimetres }
 import ./receiver_log { max_height, max_metres, max_satellites }
 import ./resets
@@ -114,7 +115,7 @@ fn read_antenna(gga: Fields, status: Status, tolerance: Tolerance) -> Antenna? {
   if status is :fixed {
     for angle in [latitude, longitude] {
       if angle.minutes.is_coarser_than(tolerance.horizontal, minute_length) {
-        fail gga.invalid("the position is too coarse for --tolerance: log more decimals")
+        fail gga.invalid(precision.position_is_too_coarse)
       }
     }
 

@@ -28,8 +28,9 @@ test "the height is the altitude plus the separation, and is rounded as in a CSV
   (separation, height) =
     each(("18.000", "70.0005"), ("", "52.0005"), ("-60.0004", "-7.9999"), ("12.07", "64.0705"))
   readings = readings_of([rmc(), gga(0, altitude: "52.0005").replace("18.000", separation)])
-  csv = "time,status,lat,lon,height,pole,sats\n2027-01-08T09:00:00Z,fixed,60.4,25.1,{height},0,12"
-  expect readings == receiver_log.parse(csv).readings
+  csv =
+    "time,status,lat,lon,height,pole,sats\n2027-01-08T09:00:00Z,fixed,60.4000000,25.1,{height},0,12"
+  expect readings == receiver_log.parse(csv, usual.tolerance).readings
 }
 
 test "only the four kinds of sentence matter, from any talker, and a GGA needs a time" {
