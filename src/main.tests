@@ -1117,6 +1117,12 @@ const p1_is_confirmed = """
 
 const p1_as_csv = "marker,east,north,height,fixes\nP1,100.003,500.000,50.002,2\n"
 
+const p1_is_sent_back = CommandResult {
+  exit_code: 1,
+  stdout: "marker,east,north,height,fixes\n",
+  stderr: "standover: visit again: P1\n",
+}
+
 test "ignoring a lean saves the fix, and the report says what was left out" with scenarios {
   written = ["{clock(5)},P1,", "{clock(0)},,{clock(25)}", "{clock(600)},,{clock(660)}"]
   stdout = p1_is_confirmed
@@ -1125,18 +1131,8 @@ test "ignoring a lean saves the fix, and the report says what was left out" with
 }
 
 test "a stretch includes its end, and may leave too little of a fix" with scenarios {
-  expected = CommandResult {
-    exit_code: 1,
-    stdout: "marker,east,north,height,fixes\n",
-    stderr: "standover: visit again: P1\n",
-  }
-
-  expect_ignoring(
-    leaning_at_first(),
-    ["{clock(5)},P1,", "{clock(0)},,{clock(30)}"],
-    "--csv",
-    expected,
-  )
+  written = ["{clock(5)},P1,", "{clock(0)},,{clock(30)}"]
+  expect_ignoring(leaning_at_first(), written, "--csv", p1_is_sent_back)
 }
 
 test "what's left out is counted last, whatever its status, and isn't rejected" with scenarios {
@@ -1381,4 +1377,26 @@ test "however a log is rounded, fixes that are twice the tolerance apart never c
       rounding.horizontal >= (if rounding.is_in_degrees { 7 } else { 2 }) and rounding.vertical >= 2
     expect (result.exit_code == 2) == not is_fine
   })
+}
+
+test "an ignored round trip doesn't give the pin the opening's coordinates" with scenarios {
+  readings = [
+    rows("fixed", "100.000", [0, 10]),
+    rows("reset", "", [11]),
+    rows("fixed", "100.000", [20, 30]),
+    rows("fixed", "100.500", [31]),
+    rows("fixed", "101.000", [32]),
+    rows("fixed", "101.500", [33]),
+    rows("fixed", "102.000", [34, 44, 54]),
+    rows("fixed", "101.500", [55]),
+    rows("fixed", "101.000", [56]),
+    rows("fixed", "100.500", [57]),
+    rows("fixed", "100.000", [58, 68]),
+  ]
+  expect_ignoring(
+    readings,
+    ["{clock(50)},P1,", "{clock(31)},,{clock(57)}"],
+    "--csv",
+    p1_is_sent_back,
+  )
 }
