@@ -1014,3 +1014,45 @@ test "a marker is only confirmed where a good part of its readings lie" (huddles
     expect places.any(a => places.any(b => not geometry.agree(a, b, usual.tolerance)))
   }
 }
+
+type Span = Int where 1000 < it <= 5000
+
+// The fix is carried back, or is lost at the pin, or the receiver leaps back.
+type Homecoming = carrying_it | after_a_reset | after_float | by_a_leap
+type Glance = Int where 0 <= it <= 15
+
+data Errand {
+  span: Span,
+  at_pin: Shaky,
+  homecoming: Homecoming,
+  seconds_back: Glance,
+  note_delay: u8,  // This picks any second at the pin.
+  early: Glance,   // The stretch begins this long before the walk, and ends this long after it.
+  late: Glance,
+}
+
+test "ignoring a round trip never gives its note the spot that was left" (errand: Errand) {
+  var day = Day {}
+  measure(edit day, [0, 0])
+  began = day.seconds
+  day.walk_to(errand.span)
+  arrived = day.seconds - 1
+  if not stand_shakily(edit day, errand.at_pin) { day.stand(11) }
+  written = (arrived + Int(errand.note_delay) % (day.seconds - arrived), "Pin")
+  match errand.homecoming {
+    :carrying_it => day.walk_to(0)
+    :after_a_reset => day.reset()
+    :after_float => {
+      day.stand(6, :float)
+      day.walk_to(0, :float)
+    }
+    :by_a_leap => {}
+  }
+
+  ignored = [between(began - errand.early, day.seconds - 1 + errand.late)]
+  day.east = 0
+  day.stand(errand.seconds_back)
+  measure(edit day, [0, 0])
+  expect ignoring(ignored, day, [written]) == ["Pin has 0"]
+  expect ignoring(ignored, day, [(5, "Opening"), written]) == ["Opening at 0", "Pin has 0"]
+}
