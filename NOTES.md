@@ -1,15 +1,7 @@
 # Notes
 
 ## Open questions
-- Should a note that's written during an ignored lean name the pin, if the lean looks like a carrying
-  and the pole only stood upright before it, or only after? The log can't tell that from a walk between
-  a pin and an opening, so rule 8 is kept: the note names the spot where it was written. If the pin has
-  no other note, I'm sent back.
-- Is it right to take a round trip for a slip, if it's ignored whole and stays within `--radius`? A note
-  on it names the spot that I left, if that has no note. If it was really a walk from an opening to a
-  pin and back, the pin is confirmed at the opening, with exit 0.
-- Should a stretch that holds no position divide the spell that it falls in? It doesn't, so a row
-  that `ignores 0 positions` changes no verdict.
+None.
 
 ## Rules that must always hold
 1. One unbroken fix counts as one measurement, however long I stand there, however it flickers, and
@@ -42,6 +34,7 @@
     doesn't hold its marker back.
 20. An ignored position never counts towards a marker's coordinates.
 21. Notes that give no stretch get the answers that they'd get without an `ignore_until` column.
+22. Ignoring a carrying never gives my note the spot that I left.
 
 ## Other rules that a user would notice
 - A cluster outvotes another at two to one: 4 against 2, but not 3 against 2.
@@ -104,6 +97,11 @@
   one of them.
 - A stretch ignores positions, and not statuses: resets and losses in it count, and fixes keep their
   numbers. Ignored positions still show stops, carryings and trips, since rules 6, 8 and 10 need them.
+- A stretch that holds no position doesn't divide the spell that it falls in.
+- A note in an ignored lean that looks like a carrying names the spot where it was written, even if
+  the pole only stood upright before it, or only after.
+- An ignored slip that looks like a carrying is a stop of its own, inside the pin's visit. If the fix
+  is lost there, the wait is part of it while it's ignored, or nearer to the slip than to the pin.
 - A reading in a stretch is still checked, so one that can't be read, is too coarse or is too far off
   is refused. A log in degrees is projected around its first fix even if that's ignored.
 - A stop without a note is timed from its first position to its last, ignored or not.

@@ -54,8 +54,8 @@ If the pole was leaning, or had slipped off the pin, say so in the notes, with e
 A row that fills `ignore_until` gives a *stretch*, from its `time` to that one, both included.
 - The positions in a stretch count neither for a marker nor against it, and aren't listed as rejected
   spells. What's left of a spell on each side has to last `--min-stay` by itself to be measured.
-- The row needs a time, but no marker, and its other cells count as usual. A marker's note that's
-  written during a stretch still names its stop.
+- The row needs a time, but no marker, and its other cells count as usual. A note names the spot
+  where it was written, ignored or not.
 - Rows can be in any order. Stretches may overlap, or hold no positions.
 - The row is refused if it has no time, or if `ignore_until` can't be read or is earlier than `time`.
 
@@ -65,16 +65,13 @@ That counts every position in its stretch, whatever the status. `--csv` prints n
 Resets and losses of fix in a stretch still count. Ignored positions also still show where you went, so
 ignoring a walk doesn't make one stop of its two ends. A slip with readings along the way can look like
 a [carrying](#how-it-decides), and so end a visit:
-- **The visits on each side of an ignored stay share their notes,** if you're never outside the radius
-  for more than `--max-gap`, and the next fix that stands for `--min-stay` is back. After a carrying,
-  that means within `--steady` of the last one, and otherwise within `--radius` of the first.
-- **A note that's written between them** counts for them too, if they have none of their own, and every
-  fixed spell that's off the spot is ignored and within the radius. So cover the whole of a slip, with
-  the way out and back. But if you walk from an opening to a pin within 3 m and back, ignore only the
-  time on the pin: with both walks ignored, **the pin's note gets the opening's coordinates.**
-
-A lean that looks like a carrying can still send you back, if no good fix stood on the pin both before
-and after it. Write the marker's note again at a time when the pole was upright.
+- **The visit goes on** if you're never outside the radius for more than `--max-gap`, and the next fix
+  that stands for `--min-stay` is within `--steady` of the last one. If the ignored stay wasn't a
+  carrying, as with a false fix from far off, within `--radius` of the first is enough.
+- **A note that's written during such a slip doesn't name the pin,** since the log can't tell it from a
+  walk to another pin and back. So if it's the marker's only note, you're sent back. Write it again at
+  a time when the pole was upright. A note on the way out, or in a slip that has no readings on the way
+  out, names the spot that you left, just as it does without a stretch.
 
 ## The receiver's own NMEA log
     tmp/standover example/log.nmea example/nmea-notes.csv --nmea --pole 2
@@ -249,10 +246,9 @@ all shorter, the longest is still a stay. A *stop* is a visit, with the markers 
 - No ignored position is part of a measurement, or of a spell that holds a marker back, whatever the
   order and overlap of the stretches. A spell with no position in a stretch is never ignored.
 - Each stretch is counted under its own line, in order, with just the positions that it holds.
-- Without a stretch, no spell is ignored, and no stop shares another's notes.
+- Without a stretch, no spell is ignored or part of a slip, and no stop shares another's notes.
 - A visit only counts as a return to an earlier one if a fix that isn't ignored stood in each. The two
-  fixes are within `--steady`, or within `--radius` if no fix was carried to the later visit.
-- A note that's written during a slip only passes to a spot that you return to, and that has no note.
+  fixes are within `--radius`, and no fix was carried to the later visit.
 
 **It isn't proved that ignored positions have no say in a verdict.** They can still end a visit, and so
 decide which fixes are a marker's. [REVIEWS.md](REVIEWS.md) has a case that confirms a false position.

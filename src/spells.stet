@@ -9,6 +9,7 @@ import ./fixes
 import ./geometry { Length, Point, Tolerance }
 import ./receiver_log { Position, Reading, Signal, is_in_order }
 import ./criteria { Criteria }
+import ./slips
 import ./stretches { Stretch }
 import ./trips
 
@@ -16,6 +17,9 @@ part proofs/runs
 
 // Why a spell can't be a measurement.
 pub type Defect = not_fixed | ignored | too_short | weak_signal
+
+// A spell in an ignored slip is set aside from its visit if a fix was carried to it.
+pub type Slipped = within_visit | aside
 
 // A walk is a series of very short spells. If a spell is :not_fixed, `fix` is the one before it.
 pub data Spell {
@@ -33,6 +37,7 @@ pub data Spell {
   is_scattered: Bool,  // Fewer than a quarter of its strong readings agree with `point`.
   is_ignored: Bool,
   stands_for_a_stay: Bool = false,  // It's the longest piece of one that a stretch divided.
+  slip: Slipped? = none,
 }
 
 pub fn Spell.duration(self) -> Duration { @end - @start }
@@ -43,7 +48,17 @@ pub fn Spell.is_stay(self, criteria: Criteria) -> Bool {
   @duration() >= criteria.min_stay or @stands_for_a_stay
 }
 
-pub fn Spell.is_fixed_stay(self, criteria: Criteria) -> Bool { @is_fixed() and @is_stay(criteria) }
+pub fn Spell.is_aside(self) -> Bool { @slip == :aside }
+
+// Visits and carryings go from one of these to the next, so a stay in a slip isn't one.
+pub fn Spell.is_fixed_stay(self, criteria: Criteria) -> Bool {
+  @is_fixed() and @is_stay(criteria) and @slip is none
+}
+
+// Whether it's a fixed stay that the stretches have left long enough.
+pub fn Spell.is_kept_stay(self, criteria: Criteria) -> Bool {
+  @is_fixed_stay(criteria) and not @is_ignored and not @stands_for_a_stay
+}
 
 // Whether the spell is a true account of its stretch of the log.
 pub spec fn is_logged(spell: Spell, readings: [Reading], min_stay: Duration) -> Bool {
@@ -117,7 +132,9 @@ pub spec fn change_only_at_fresh_starts(
 
 // Whether no stretch has left its mark on any of the spells.
 pub spec fn are_untouched(spells: [Spell]) -> Bool {
-  every spell in spells { not spell.is_ignored and not spell.stands_for_a_stay }
+  every spell in spells {
+    not spell.is_ignored and not spell.stands_for_a_stay and spell.slip is none
+  }
 }
 
 // A reading that has a position.
@@ -175,7 +192,7 @@ pub fn find(readings: [Reading], criteria: Criteria, ignored: [Stretch] = []) ->
   if not pieces.any(piece => piece.is_ignored) { return pieces }
 
   undivided = divide(readings, numbers, List.filled(readings.size, false), criteria)
-  keep_stays(pieces, undivided, criteria)
+  slips.mark(keep_stays(pieces, undivided, criteria), readings, criteria)
 }
 
 // A stretch can leave a stay in pieces that are all too short. The pole stood there all the same,

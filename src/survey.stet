@@ -135,7 +135,7 @@ pub fn run(
   spec logged = spells.find(readings, criteria, ignored)
   spec all_visits = visits.find(logged, readings, criteria)
   spec all_matches = notes.map(note => note.visit(all_visits, readings, criteria))
-  spec all_origins = returns.origins(all_visits, logged, all_matches, criteria)
+  spec all_origins = returns.origins(all_visits, logged, criteria)
 
   // The markers are those in the notes, once each.
   claim every note in notes {
@@ -249,7 +249,7 @@ pub fn run(
   }
 
   prove identical(matches, all_matches)
-  origins = returns.origins(found, all_spells, matches, criteria)
+  origins = returns.origins(found, all_spells, criteria)
   prove if ignored.is_empty() {
     every at, origin in origins { origin == at }
   }

@@ -764,14 +764,42 @@ test "an ignored slip that looks like a carrying doesn't part the fixes on the p
   expect ignoring([spoilt], day, written + [(40, "A")]) == ["A at 5"]
 }
 
-test "a note that's written at any moment of an ignored slip names the pin" {
+test "a note that's written in a slip that looks like a carrying doesn't name the pin" {
   var day = Day {}
   measure(edit day, [0])
   way_out = slip(edit day, 600, 20)
   way_back = slip(edit day, 300, 1)
   day.stand(each(0, 15))
   measure(edit day, [10])
-  expect ignoring([way_out, way_back], day, [(each(31..=53), "A")]) == ["A at 5"]
+
+  // The first reading is on the way out, which is part of the pin's visit even without a stretch.
+  second = each(31..=53)
+  expect ignoring([way_out, way_back], day, [(second, "A")])
+    == [if second == 31 { "A at 5" } else { "A has 0" }]
+}
+
+test "a note that's written in an ignored leap still names the pin" {
+  var day = Day {}
+  measure(edit day, [0])
+  day.stand(20, error: 600)
+  day.stand(each(0, 15))
+  measure(edit day, [10])
+  expect ignoring([between(31, 50)], day, [(each(31..=50), "A")]) == ["A at 5"]
+}
+
+test "a note in the wait after an ignored carrying goes by the position, unless that's ignored" {
+  (status, error, until, expected) = each(
+    (Status.float, 900, 51, "A at 5"),
+    (Status.float, 1100, 51, "A has 0"),
+    (Status.single, 1100, 51, "A has 0"),
+    (Status.float, 900, 60, "A has 0"),
+  )
+  var day = Day {}
+  measure(edit day, [0])
+  _ = slip(edit day, 2000, 20)
+  day.stand(8, status, error: error)
+  measure(edit day, [10])
+  expect ignoring([between(31, until)], day, [(55, "A")]) == [expected]
 }
 
 test "after an ignored carrying, a fix is back only within --steady of the last" {
@@ -806,9 +834,8 @@ test "a note at an ignored spot doesn't get the one that a fix was carried from 
   expect ignoring([between(62, 99)], day, [(5, "A"), (80, "Pin")]) == ["A at 0", "Pin has 0"]
 }
 
-// The first case is a wrong answer that README.md warns of.
-test "a round trip that's ignored whole looks like a slip, unless it leaves the radius" {
-  (east, expected) = each((3000, "Pin at 0"), (3001, "Pin has 0"))
+test "a round trip that's ignored whole keeps its note, inside the radius or beyond" {
+  east = each(3000, 3001)
   var day = Day {}
   measure(edit day, [0])
   day.walk_to(east)
@@ -816,7 +843,7 @@ test "a round trip that's ignored whole looks like a slip, unless it leaves the 
   day.walk_to(0)
   ignored = [between(31, day.seconds - 1)]
   measure(edit day, [0])
-  expect ignoring(ignored, day, [(50, "Pin")]) == [expected]
+  expect ignoring(ignored, day, [(50, "Pin")]) == ["Pin has 0"]
 }
 
 test "two markers' notes on either side of an ignored slip count for neither" {

@@ -21,8 +21,12 @@ pub fn Visit.end(self) -> Moment { @spells[@spells.size - 1].end }
 pub fn Visit.first(self) -> Size { @spells[0].first }
 pub fn Visit.last(self) -> Size { @spells[@spells.size - 1].last }
 
-// A fix that was too brief to be a stay doesn't count, but a weak one does.
+// A fix that was too brief to be a stay doesn't count, but a weak one does, and so does a slip.
 pub fn Visit.has_fix(self, criteria: Criteria) -> Bool {
+  @spells.any(spell => spell.is_fixed() and spell.is_stay(criteria))
+}
+
+pub fn Visit.has_fixed_stay(self, criteria: Criteria) -> Bool {
   @spells.any(spell => spell.is_fixed_stay(criteria))
 }
 
@@ -96,7 +100,7 @@ pub spec fn are_apart(visits: [Visit]) -> Bool {
 }
 
 // Returns the visits in order of their starts. A stop without a fix may lie inside another visit,
-// since the log can't tell a wandering position from a short trip.
+// since the log can't tell a wandering position from a short trip. So may a slip.
 pub fn find(spells: [Spell], readings: [Reading], criteria: Criteria) -> List<Visit> {
   proved require are_in_order(spells)
   claim every visit in result { is_one_stop(visit, spells, criteria) }
@@ -117,25 +121,33 @@ pub fn find(spells: [Spell], readings: [Reading], criteria: Criteria) -> List<Vi
   var is_taken = List.filled(spells.size, false), visits = List<Visit>()
   carried_to = carrying.ends(spells, readings, criteria)
 
-  // Fixed spells go first, so that a position without a fix can't divide a visit.
+  // Fixed stays go first, so that a slip or a position without a fix can't divide a visit.
   for pass, wants_fixed in [true, false] {
     invariant is_record_of(is_taken, visits, spells) and are_apart(visits)
     invariant every visit in visits { follows_the_pole(visit, spells, readings, criteria) }
     invariant has_no_fix_left_behind(is_taken, spells, criteria)
     invariant every at, spell in spells {
-      if spell.is_stay(criteria) and pass > (if spell.is_fixed() { 0 } else { 1 }) { is_taken[at] }
+      if spell.is_stay(criteria) and pass > (if spell.is_fixed_stay(criteria) { 0 } else { 1 }) {
+        is_taken[at]
+      }
     }
 
     for seed, spell in spells {
       invariant is_record_of(is_taken, visits, spells) and are_apart(visits)
       invariant every at, other in spells {
         if other.is_stay(criteria)
-            and (if other.is_fixed() == wants_fixed { at < seed } else { other.is_fixed() }) {
+            and (if other.is_fixed_stay(criteria) == wants_fixed {
+              at < seed
+            } else {
+              other.is_fixed_stay(criteria)
+            }) {
           is_taken[at]
         }
       }
 
-      if is_taken[seed] or spell.is_fixed() != wants_fixed or not spell.is_stay(criteria) {
+      if is_taken[seed]
+          or spell.is_fixed_stay(criteria) != wants_fixed
+          or not spell.is_stay(criteria) {
         continue
       }
 
@@ -166,7 +178,7 @@ fn take_visit(
     if spells[at].is_fixed_stay(criteria) { is_taken[at] }
   }
 
-  proved require spells[seed].is_fixed() or every at, spell in spells {
+  proved require spells[seed].is_fixed_stay(criteria) or every at, spell in spells {
     if spell.is_fixed_stay(criteria) { is_taken[at] }
   }
 
@@ -217,6 +229,9 @@ fn take_visit(
   }
 }
 
+// A spell that's set aside keeps a visit going, but is left for its slip's own stop.
+fn can_join(spell: Spell, seed: Spell) -> Bool { seed.is_aside() or not spell.is_aside() }
+
 // The indexes of the spells before `seed` that belong to its visit.
 fn arrival(spells: [Spell], seed: Int, is_taken: [Bool], criteria: Criteria) -> List<Int> {
   proved require 0 <= seed < spells.size and is_taken.size == spells.size
@@ -239,7 +254,7 @@ fn arrival(spells: [Spell], seed: Int, is_taken: [Bool], criteria: Criteria) -> 
 
     if is_taken[at] or first_seen - spells[at].end > criteria.max_gap { break }
     if not geometry.is_near(spells[seed].point, spells[at].point, criteria.radius) { continue }
-    members.push(at)
+    if can_join(spells[at], spells[seed]) { members.push(at) }
     first_seen = spells[at].start
   }
 
@@ -296,7 +311,7 @@ fn remainder(
     if is_taken[at] or carried_to.has(at) or spell.start - last_seen > criteria.max_gap { break }
 
     if geometry.is_near(spells[seed].point, spell.point, criteria.radius) {
-      members.push(at)
+      if can_join(spell, spells[seed]) { members.push(at) }
       last_seen = spell.end
     } else if spell.is_fixed_stay(criteria) {
       break

@@ -41,6 +41,7 @@ spec fn is_flagged(spell: Spell, readings: [Reading], is_ignored: [Bool]) -> Boo
   are_flagged(spell.is_ignored, spell.first, spell.last + 1, readings, is_ignored)
     and not (spell.is_ignored and spell.is_usable())
     and not spell.stands_for_a_stay
+    and spell.slip is none
 }
 
 spec fn is_flagged_run(
