@@ -1400,3 +1400,44 @@ test "an ignored round trip doesn't give the pin the opening's coordinates" with
     p1_is_sent_back,
   )
 }
+
+// The fix at `east` millimetres slips 0.45 m at second 31, and is back from 50 to 54.
+fn slip_and_return(east: Int) -> Text {
+  steps: List<(Int, List<Int>)> = [
+    (0, [20, 30]),
+    (150, [31]),
+    (300, [32]),
+    (450, [33, 40, 47]),
+    (300, [48]),
+    (150, [49]),
+    (0, [50, 54]),
+  ]
+  steps.map(((lean, seconds)) => rows("fixed", geometry.metres(east + lean), seconds)).join("")
+    + rows("reset", "", [55])
+}
+
+test "an ignored slip doesn't hide the true fixes that follow two false ones" with scenarios {
+  readings = [
+    rows("fixed", "100.600", [0, 10]),
+    rows("reset", "", [11]),
+    slip_and_return(100_600),
+    fixes_from(60, ["100.000", "100.000", "100.000"]),
+  ]
+  expect_ignoring(
+    readings,
+    ["{clock(5)},P1,", "{clock(31)},,{clock(49)}"],
+    "--csv",
+    p1_is_sent_back,
+  )
+}
+
+test "a false fix after an ignored slip doesn't cost a marker its later fixes" with scenarios {
+  readings = [slip_and_return(100_000), fixes_from(60, ["99.400", "100.006", "100.003"])]
+  stdout = "marker,east,north,height,fixes\nP1,100.003,500.000,50.000,3\n"
+  expect_ignoring(
+    readings,
+    ["{clock(25)},P1,", "{clock(31)},,{clock(54)}"],
+    "--csv",
+    CommandResult { stdout },
+  )
+}
