@@ -1083,3 +1083,69 @@ test "ignoring a round trip never gives its note the spot that was left" (errand
   expect ignoring(ignored, day, [written]) == ["Pin has 0"]
   expect ignoring(ignored, day, [(5, "Opening"), written]) == ["Opening at 0", "Pin has 0"]
 }
+
+// The pole leaves the spot and comes back, while all that's logged is ignored.
+data Wobble {
+  lean: Lean,
+  seconds: Seconds,
+  is_out_gradual: Bool,
+  is_back_gradual: Bool,
+  seconds_back: Seconds,
+  is_back_ignored: Bool,
+}
+
+type Prelude = a_long_loss | a_carrying | a_far_false_fix
+
+data Attempt {
+  prelude: Prelude?,
+  fault: Fault,
+  seconds: Seconds,
+  wobbles: List<Wobble>,
+  is_noted: Bool,  // The note is written at the fix's last reading.
+}
+
+// Without `does_lean`, the pole stays upright, and the same stretches are ignored.
+fn outcomes_of(attempts: [Attempt], does_lean: Bool) -> List<Text> {
+  var day = Day {}, ignored = List<Stretch>(), written: List<(Int, Text)> = [(5, "A")], name = "A"
+  measure(edit day, [700])
+  for attempt in attempts {
+    match attempt.prelude {
+      some(:a_long_loss) => day.stand(180, :lost)
+      some(:a_carrying) => {
+        measure(edit day, [0])
+        day.walk_to(day.east + 2000)
+        day.stand(15)
+        name = "B"
+      }
+      some(:a_far_false_fix) => measure(edit day, [-2500])
+      none => {}
+    }
+
+    day.reset()
+    error = attempt.fault.error
+    day.stand(attempt.seconds + 1, error: error)
+    for wobble in attempt.wobbles.first_items(2) {
+      (began, lean) = (day.seconds, if does_lean { wobble.lean } else { 0 })
+      if wobble.is_out_gradual { day.stand(1, error: error + lean / 2) }
+      day.stand(wobble.seconds, error: error + lean)
+      if wobble.is_back_gradual { day.stand(1, error: error + lean / 2) }
+      back = day.seconds
+      day.stand(wobble.seconds_back, error: error + 2)
+      end = if wobble.is_back_ignored { day.seconds } else { back }
+      ignored.push(between(began, end - 1))
+    }
+
+    if attempt.is_noted { written.push((day.seconds - 1, name)) }
+  }
+
+  notes = written.map(((second, marker)) => Note { line: 2, marker, time: at_second(second) })
+  survey = run(day.readings, notes, usual, ignored)
+  outcomes(survey)
+    + survey.markers.map(marker => marker.measurements.map(each => "{each.fix}").join(" "))
+}
+
+type Attempts = List<Attempt> where it.size <= 6
+
+test "an ignored slip changes nothing, if its fix is last seen back" (attempts: Attempts) {
+  expect outcomes_of(attempts, does_lean: true) == outcomes_of(attempts, does_lean: false)
+}
