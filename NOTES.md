@@ -100,6 +100,9 @@ None.
 - A stretch that holds no position doesn't divide the spell that it falls in.
 - A note in an ignored lean that looks like a carrying names the spot where it was written, even if
   the pole only stood upright before it, or only after.
+- Where a fix stood before it slipped is a stay of its own, a pause that isn't ignored, or the place
+  where it began. If it would have had a stay there but for the slip, that's still a stop.
+- A fix that ends within `--steady` of where it began wasn't carried, if any of it is ignored.
 - An ignored slip that looks like a carrying is a stop of its own, inside the pin's visit. If the fix
   is lost there, the wait is part of it while it's ignored, or nearer to the slip than to the pin.
 - A reading in a stretch is still checked, so one that can't be read, is too coarse or is too far off

@@ -65,13 +65,18 @@ That counts every position in its stretch, whatever the status. `--csv` prints n
 Resets and losses of fix in a stretch still count. Ignored positions also still show where you went, so
 ignoring a walk doesn't make one stop of its two ends. A slip with readings along the way can look like
 a [carrying](#how-it-decides), and so end a visit:
-- **The visit goes on** if you're never outside the radius for more than `--max-gap`, and the next fix
-  that stands for `--min-stay` is within `--steady` of the last one. If the ignored stay wasn't a
-  carrying, as with a false fix from far off, within `--radius` of the first is enough.
+- **The visit goes on as if there were no slip,** if the fix that slipped is last seen within `--steady`
+  of where it stood, however briefly, and whether ignored there or not. So put the pole back before you
+  reset, and don't tip it to lose that fix.
+- **Otherwise it only goes on** if the next fix that stands for `--min-stay` is within `--steady` of the
+  last one. If the ignored stay wasn't a carrying, as with a false fix from far off, within `--radius`
+  of the first is enough. If not, the later fixes aren't the marker's, and **false fixes from before the
+  slip can confirm it, with exit 0.** Write its note again after a slip.
+- **Either way, it ends** if you're outside the radius for more than `--max-gap`.
 - **A note that's written during such a slip doesn't name the pin,** since the log can't tell it from a
   walk to another pin and back. So if it's the marker's only note, you're sent back. Write it again at
-  a time when the pole was upright. A note on the way out, or in a slip that has no readings on the way
-  out, names the spot that you left, just as it does without a stretch.
+  a time when the pole was upright. A note on the way out, or in a slip with no readings along either
+  way, names the spot that you left, just as it does without a stretch.
 
 ## The receiver's own NMEA log
     tmp/standover example/log.nmea example/nmea-notes.csv --nmea --pole 2

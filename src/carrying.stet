@@ -64,6 +64,9 @@ spec fn leads_to(
     and not are_near(old_spot, ended, criteria.steady)
     and lies_nearer(old_spot, began, than: ended)
     and lies_nearer(new_spot, ended, than: old_spot)
+    and (not are_near(old_spot, new_spot, criteria.steady) or spells[track.ended].slip is none)
+    and (not are_near(began, ended, criteria.steady)
+      or every at in track.began..=track.ended { not spells[at].is_ignored })
     and any at, reading in readings {
       spells[track.began].first <= at <= spells[track.ended].last
         and (track.began != from
@@ -235,7 +238,14 @@ fn way_carried(
   is_carried_away = is_followed
     and not is_near(old_spot, way.ended, criteria.steady)
     and is_nearer(old_spot, way.began, than: way.ended)
-  if is_carried_away and is_nearer(new_spot, way.ended, than: old_spot) { way } else { none }
+  if not is_carried_away or not is_nearer(new_spot, way.ended, than: old_spot) { return none }
+
+  // An ignored slip has readings along its way too, but takes the pole nowhere.
+  is_only_a_slip = (is_near(old_spot, new_spot, criteria.steady)
+      and spells[track.ended].slip is not none)
+    or (is_near(way.began, way.ended, criteria.steady)
+      and spells[track.began..=track.ended].any(spell => spell.is_ignored))
+  if is_only_a_slip { none } else { way }
 }
 
 // A stay counts as one place. Any other spell may be on the move, so its end is a single reading.

@@ -83,12 +83,18 @@ fn is_return(
   left = found[before].spells.last_where(spell => spell.is_kept_stay(criteria)) else return false
   first = found[origin].spells.first_where(spell => spell.is_kept_stay(criteria)) else return false
 
-  var last_seen = left.end, has_spoilt_stay_between = false
+  var last_seen = left.end, is_inside = true, has_spoilt_stay_between = false
   for spell in between(left, back, spells) {
     invariant if are_untouched(spells) { not has_spoilt_stay_between }
 
     if spell.start - last_seen > criteria.max_gap { return false }
-    if is_near(first.point, spell.point, criteria.radius) { last_seen = spell.end }
+
+    // A slip counts as being where the pole stood before it.
+    if spell.slip is none {
+      is_inside = is_near(first.point, spell.point, criteria.radius)
+    }
+
+    if is_inside { last_seen = spell.end }
     if is_spoilt_stay(spell, criteria) { has_spoilt_stay_between = true }
   }
 

@@ -5,7 +5,7 @@
 // own, where a note gets none of the fixes on either side.
 import ./carrying
 import ./criteria { Criteria }
-import ./geometry { Point, is_near, is_nearer }
+import ./geometry { is_near, is_nearer }
 import ./receiver_log { Reading }
 import ./spells { Spell, are_in_order }
 
@@ -15,8 +15,61 @@ data Slip { left: Size, back: Size }
 pub fn mark(spells: [Spell], readings: [Reading], criteria: Criteria) -> List<Spell> {
   proved require are_in_order(spells)
 
-  carried_to = carrying.ends(spells, readings, criteria)
-  with_marks(spells, find_by_next_stay(spells, carried_to, criteria), carried_to, criteria)
+  seen_back = find_by_same_fix(spells, criteria)
+  stood = with_stays(spells, seen_back, criteria)
+  marked = with_marks(stood, seen_back, carrying.ends(stood, readings, criteria), criteria)
+
+  // Any carrying that's left may be a slip whose own fix doesn't show that the pole came back.
+  carried_to = carrying.ends(marked, readings, criteria)
+  with_marks(marked, find_by_next_stay(marked, carried_to, criteria), carried_to, criteria)
+}
+
+// The pole is back if a fix is last seen, or next has a kept stay, within `steady` of where it
+// stood.
+fn find_by_same_fix(spells: [Spell], criteria: Criteria) -> List<Slip> {
+  // `from` is the fix's first spell, or its latest kept stay.
+  var found = List<Slip>(), from = 0
+  for back, spell in spells {
+    if not spell.is_fixed() { continue }
+    if not spells[from].is_fixed() or spells[from].fix != spell.fix { from = back }
+
+    is_kept = spell.is_kept_stay(criteria)
+    is_last = spells[back + 1..].first_where(next => next.is_fixed())?.fix != spell.fix
+    if not is_kept and not is_last { continue }
+
+    end = if is_kept { spell.point } else { spell.last_point }
+    for left in from..back {
+      if not is_near(spells[left].point, end, criteria.steady) { continue }
+      if left != from and not is_standing(spells[left], criteria) { continue }
+
+      slip = Slip { left, back }
+      if slip.is_ignored_and_brief(spells, criteria) { found.push(slip) }
+      break
+    }
+
+    from = back
+  }
+
+  found
+}
+
+// A single reading, or a short spell that's ignored, may be a step on the way out.
+fn is_standing(spell: Spell, criteria: Criteria) -> Bool {
+  spell.is_fixed() and (spell.is_stay(criteria) or (spell.readings > 1 and not spell.is_ignored))
+}
+
+// But for its slip, the fix would have stood on the spot throughout. Without that stay, a note that
+// was made there could go to the stop that the fix was carried from.
+fn with_stays(spells: [Spell], slips: [Slip], criteria: Criteria) -> List<Spell> {
+  var stood = copy spells
+  for slip in slips {
+    left = spells[slip.left]
+    is_long = spells[slip.back].end - left.start >= criteria.min_stay
+      or spells[slip.left..=slip.back].any(spell => spell.is_fixed_stay(criteria))
+    if is_long and not left.is_stay(criteria) { stood[slip.left].stands_for_a_stay = true }
+  }
+
+  stood
 }
 
 // After a carrying, the pole is back if the next stay that's kept is within `steady` of the last.
@@ -50,35 +103,27 @@ fn Slip.has_carrying(self, carried_to: Set<Int>) -> Bool {
   false
 }
 
-// Whether a stretch touches it off the spot, and it's never outside the radius for over `max_gap`.
+// Whether a stretch touches a fix in it, and it's never outside the radius for over `max_gap`.
 fn Slip.is_ignored_and_brief(self, spells: [Spell], criteria: Criteria) -> Bool {
-  spot = spells[@left].point
   var last_seen = spells[@left].end, is_ignored = false
   for spell in spells[@left + 1..=@back] {
     if spell.start - last_seen > criteria.max_gap { return false }
-    if is_near(spot, spell.point, criteria.radius) { last_seen = spell.end }
-    if is_off(spell, spot, criteria) and (spell.is_ignored or spell.stands_for_a_stay) {
-      is_ignored = true
-    }
+    if is_near(spells[@left].point, spell.point, criteria.radius) { last_seen = spell.end }
+    if spell.is_fixed() and (spell.is_ignored or spell.stands_for_a_stay) { is_ignored = true }
   }
 
   is_ignored
 }
 
-// The spell in which the pole comes back may have only its last reading on the spot.
-fn is_off(spell: Spell, spot: Point, criteria: Criteria) -> Bool {
-  spell.is_fixed()
-    and not is_near(spot, spell.point, criteria.steady)
-    and not is_near(spot, spell.last_point, criteria.steady)
-}
-
-// The index of its last spell. That's the last fixed one off the spot, or one without a fix that
-// follows it, and is ignored or nearer to it than to the spot.
-fn Slip.last(self, spells: [Spell], criteria: Criteria) -> Size {
+// The index of its last spell that's away. That's the last fixed one off the spot, or one without a
+// fix that follows it, and is ignored or nearer to it than to the spot.
+fn Slip.last(self, spells: [Spell], criteria: Criteria) -> Int {
   spot = spells[@left].point
-  off = spells[..=@back].find_last_where(spell => is_off(spell, spot, criteria))
-    else panic("a slip leaves the spot")
+  offset = spells[@left..=@back].find_last_where(
+    spell => spell.is_fixed() and not is_near(spot, spell.point, criteria.steady)
+  ) else return @left
 
+  off = @left + offset
   var last = off
   for at in off + 1..@back {
     spell = spells[at]
@@ -97,18 +142,26 @@ fn with_marks(
 ) -> List<Spell> {
   var marked = copy spells
   for slip in slips {
-    spot = spells[slip.left].point
+    (spot, last) = (spells[slip.left].point, slip.last(spells, criteria))
+    has_carrying = slip.has_carrying(carried_to)
     var is_aside = false
-    for at in slip.left + 1..=slip.last(spells, criteria) {
+    for at in slip.left + 1..=slip.back {
       spell = spells[at]
-      is_away = is_off(spell, spot, criteria)
-      if spell.is_fixed_stay(criteria) and not is_away {
+      is_stay = spell.is_fixed_stay(criteria)
+      if spell.is_kept_stay(criteria) or (at > last and not is_stay) { continue }
+
+      is_on_spot = is_near(spot, spell.point, criteria.steady)
+
+      // It's set aside from where a fix arrives, or from its stay if only the way back was logged.
+      if carried_to.has(at) or (is_stay and has_carrying) { is_aside = true }
+
+      // The last spell can take in the first readings with which the pole is back.
+      ends_on_spot = spell.is_fixed() and is_near(spot, spell.last_point, criteria.steady)
+      if (is_on_spot and (is_stay or carried_to.has(at))) or (at == last and ends_on_spot) {
         is_aside = false
-        continue
       }
 
-      if carried_to.has(at) { is_aside = is_away }
-      marked[at].slip = if is_aside { :aside } else { :within_visit }
+      marked[at].slip = if is_aside or spell.is_aside() { :aside } else { :within_visit }
     }
   }
 

@@ -36,7 +36,7 @@ pub data Spell {
   defect: Defect?,
   is_scattered: Bool,  // Fewer than a quarter of its strong readings agree with `point`.
   is_ignored: Bool,
-  stands_for_a_stay: Bool = false,  // It's the longest piece of one that a stretch divided.
+  stands_for_a_stay: Bool = false,  // It's a piece of one that a stretch or a slip divided.
   slip: Slipped? = none,
 }
 

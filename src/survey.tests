@@ -778,6 +778,16 @@ test "a note that's written in a slip that looks like a carrying doesn't name th
     == [if second == 31 { "A at 5" } else { "A has 0" }]
 }
 
+test "a note at an ignored pin doesn't get the opening if only the way back is a carrying" {
+  var day = Day {}
+  measure(edit day, [0])
+  day.walk_to(2000, :float)
+  day.stand(20)
+  day.walk_to(0)
+  measure(edit day, [0])
+  expect ignoring([between(31, 57)], day, [(each(35, 45, 56), "Pin")]) == ["Pin has 0"]
+}
+
 test "a note that's written in an ignored leap still names the pin" {
   var day = Day {}
   measure(edit day, [0])
@@ -1062,8 +1072,9 @@ test "ignoring a round trip never gives its note the spot that was left" (errand
   var day = Day {}
   measure(edit day, [0, 0])
   began = day.seconds
-  day.walk_to(errand.span)
-  arrived = day.seconds - 1
+  day.walk_to(errand.span - 500)
+  day.east = errand.span
+  arrived = day.seconds
   if not stand_shakily(edit day, errand.at_pin) { day.stand(11) }
   written = (arrived + Int(errand.note_delay) % (day.seconds - arrived), "Pin")
   match errand.homecoming {
@@ -1148,4 +1159,106 @@ type Attempts = List<Attempt> where it.size <= 6
 
 test "an ignored slip changes nothing, if its fix is last seen back" (attempts: Attempts) {
   expect outcomes_of(attempts, does_lean: true) == outcomes_of(attempts, does_lean: false)
+}
+
+test "after an ignored slip, its fix is back only if it's last seen within --steady" {
+  (last_seen, expected) = each((100, "A at 0"), (101, "A has 1"))
+  var day = Day {}
+  measure(edit day, [0])
+  spoilt = slip(edit day, 600, 20)
+  day.stand(1, error: 300)
+  day.stand(1, error: last_seen)
+  measure(edit day, [-600, 0, 0])
+  expect ignoring([between(31, each(52, 53))], day, [(5, "A")]) == [expected]
+  expect ignoring([spoilt], day, [(40, "A")]) == ["A has 0"]
+}
+
+test "an ignored wobble doesn't make a carrying of a fresh fix" {
+  var day = Day {}
+  measure(edit day, [0, 0])
+  day.reset()
+  for error in [700, 700, 803, 751, 702] { day.stand(1, error: error) }
+  measure(edit day, [700, 700, 700])
+  expect ignoring([between(65, 66)], day, [(5, "A")]) == ["A is disputed"]
+}
+
+test "a pin that a fix only stood on around an ignored slip doesn't get the opening" {
+  var day = Day {}
+  measure(edit day, [0, 0])
+  day.walk_to(2000)
+  day.stand(3)
+  spoilt = slip(edit day, 600, 20)
+  day.stand(3)
+  expect ignoring([spoilt], day, [(each(66, 80, 91), "Pin")]) == ["Pin has 0"]
+}
+
+test "an ignored trip that outlasts --max-gap still ends a visit, though its fix comes back" {
+  (seconds, expected) = each((117, "A at 0"), (119, "A has 1"))
+  var day = Day {}
+  measure(edit day, [0])
+  spoilt = slip(edit day, 8000, seconds)
+  day.stand(1, error: 2000)
+  day.stand(2)
+  measure(edit day, [0])
+  expect ignoring([spoilt], day, [(5, "A")]) == [expected]
+}
+
+test "another marker's note in an ignored slip doesn't stop later fixes holding a pin back" {
+  var day = Day {}
+  measure(edit day, [700, 700])
+  day.east = 700
+  spoilt = slip(edit day, 600, 20)
+  day.stand(2)
+  day.stand(180, :lost)
+  measure(edit day, [-700, -700, -700])
+  expect ignoring([spoilt], day, [(5, "A"), (70, "B")]) == ["A is held back", "B has 0"]
+}
+
+test "a note names the pin once the pole is back, even within the spell of a small slip" {
+  var day = Day {}
+  measure(edit day, [0])
+  day.reset()
+  for error in [0, 0, 101, 2, -50, -101, -101, -101, -101, -101, 2] { day.stand(1, error: error) }
+  measure(edit day, [0])
+  expect ignoring([between(34, 34), between(36, 42)], day, [(42, "A")]) == ["A at 0"]
+}
+
+test "a long slip over the edge of the radius neither ends a visit nor keeps one going" {
+  (error, reach, expected) = each((2900, 600, "A at 0"), (3100, -600, "A has 1"))
+  var day = Day {}
+  measure(edit day, [0, error])
+  day.east = error
+  spoilt = slip(edit day, reach, 130)
+  day.stand(2)
+  day.east = 0
+  measure(edit day, [0])
+  expect ignoring([Stretch { ..spoilt, from: at_second(32) }], day, [(5, "A")]) == [expected]
+}
+
+test "a fix whose stay is broken by a small ignored slip still ends the visit of a far one" {
+  var day = Day {}
+  measure(edit day, [0, -4000])
+  day.reset()
+  for error in [0, 0, 101, 101, 50, 2, 0, 0, 0, 2, 2] { day.stand(1, error: error) }
+  expect ignoring([between(65, 67)], day, [(73, "A")]) == ["A has 0"]
+}
+
+test "a slip into the radius of an earlier stop doesn't cost the next stop its note" {
+  var day = Day {}
+  measure(edit day, [-3200])
+  day.reset()
+  for error in [0, 0, -200, 0] { day.stand(1, error: error) }
+  measure(edit day, [0, 0])
+  expect ignoring([between(34, 34)], day, [(32, "A")]) == ["A at 0"]
+}
+
+test "no fix is carried from an ignored lean that's just within --steady" {
+  var day = Day {}
+  measure(edit day, [0])
+  day.reset()
+  for (seconds, error) in [(2, 0), (5, -99), (4, 2), (1, 103), (11, 2)] {
+    day.stand(seconds, error: error)
+  }
+
+  expect ignoring([between(34, 38), between(43, 43)], day, [(5, "A")]) == ["A at 1"]
 }

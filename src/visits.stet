@@ -294,7 +294,7 @@ fn remainder(
     }
   }
 
-  var members = List<Int>(), last_seen = spells[seed].end
+  var members = List<Int>(), last_seen = spells[seed].end, is_inside = true
   for at in seed + 1..spells.size {
     invariant is_rising(members)
 
@@ -310,12 +310,15 @@ fn remainder(
     spell = spells[at]
     if is_taken[at] or carried_to.has(at) or spell.start - last_seen > criteria.max_gap { break }
 
-    if geometry.is_near(spells[seed].point, spell.point, criteria.radius) {
-      if can_join(spell, spells[seed]) { members.push(at) }
-      last_seen = spell.end
-    } else if spell.is_fixed_stay(criteria) {
-      break
-    }
+    is_near = geometry.is_near(spells[seed].point, spell.point, criteria.radius)
+    if not is_near and spell.is_fixed_stay(criteria) { break }
+
+    // Except at its own stop, a slip counts as being where the pole stood before it.
+    if spell.slip is none or spells[seed].slip is not none { is_inside = is_near }
+    if not is_inside { continue }
+
+    last_seen = spell.end
+    if is_near and can_join(spell, spells[seed]) { members.push(at) }
   }
 
   members
