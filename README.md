@@ -224,7 +224,8 @@ and not that a stop is really at its marker.
 
 A *spell* is a run of readings at one position, and it's *usable* if it can be a measurement. A *stay*
 is a spell that lasts `--min-stay`, even if it's ignored. If a stretch cuts one into pieces that are
-all shorter, the longest is still a stay. A *stop* is a visit, with the markers that are named for it.
+all shorter, one of them is still a stay. A *fixed stay* is a stay with a fix, unless it's part of an
+ignored slip. A *stop* is a visit, with the markers that are named for it.
 
 **An NMEA log.** Each of these steps is proved by itself, and the rules that follow hold for it too.
 - Just the whole sentences with a correct checksum are passed on to be read. Every other `$` is counted
@@ -252,13 +253,15 @@ all shorter, the longest is still a stay. A *stop* is a visit, with the markers 
   order and overlap of the stretches. A spell with no position in a stretch is never ignored.
 - Each stretch is counted under its own line, in order, with just the positions that it holds.
 - Without a stretch, no spell is ignored or part of a slip, and no stop shares another's notes.
+- A usable spell is never taken for part of a slip. A slip that's set aside as a stop of its own never
+  shares that stop with a usable spell.
 - A visit only counts as a return to an earlier one if a fix that isn't ignored stood in each. The two
   fixes are within `--radius`, and no fix was carried to the later visit.
 
 **It isn't proved that ignored positions have no say in a verdict.** They can still end a visit, and so
-decide which fixes are a marker's. [REVIEWS.md](REVIEWS.md) has a case that confirms a false position.
-A stretch can also make visits share their notes, even ones that the rules below keep apart. Beyond
-the last two rules above, which visits do so is only tested.
+decide which fixes are a marker's. Which spells are slips, which of those are set aside, and that a
+note written then is matched to the slip's stop are only tested. A stretch can also make visits share
+their notes. Beyond the rules above, which visits do so is only tested.
 
 **Visits**
 - A spell is in one visit at most, and every stay is in one. A visit's spells are within `--radius`
@@ -309,7 +312,7 @@ Only tested:
   a sentence's values, which RMCs, GSA and GST go with a reading, the refusals, the warnings and their
   lines, and which rows of the notes are changes, checks and resets.
 - Reading `ignore_until`, and printing the counts. That the good readings beside a stretch are kept,
-  that a stop outlasts any stretch and keeps its notes, and that visits do share them after a slip.
+  that a stop outlasts any stretch and keeps its notes, and that a visit goes on after a slip.
 - That notes without a stretch get the report that they got before there were stretches.
 - Where one spell ends and the next begins, which flickers are passed over, which spells are weak,
   which count as stays, that a good stay is usable, and that a spell's position is the median.
@@ -330,5 +333,6 @@ pins, their fixes are false only in height. Round trips, short carryings and fli
 are drawn too, without scatter, and so are runs of stops with and without notes. Other days are
 written both as NMEA, with damage, and as CSV, and their reports compared. Fixes with flickers and real
 resets, noted up to 10 s early or late, are drawn to check that none counts twice. So are leans and
-slips that are then ignored, and stretches at any place in a noisy day. No test uses a real receiver's
-log.
+slips that are then ignored, and stretches at any place in a noisy day. Days with ignored slips are also
+compared with the same days without them. Flickers of every kind, ignored round trips, leaps within a
+spell and rounded logs are drawn too. No test uses a real receiver's log.

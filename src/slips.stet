@@ -14,6 +14,7 @@ data Slip { left: Size, back: Size }
 
 pub fn mark(spells: [Spell], readings: [Reading], criteria: Criteria) -> List<Spell> {
   proved require are_in_order(spells)
+  claim are_only_marked(result, spells, criteria)
 
   seen_back = find_by_same_fix(spells, criteria)
   stood = with_stays(spells, seen_back, criteria)
@@ -22,6 +23,14 @@ pub fn mark(spells: [Spell], readings: [Reading], criteria: Criteria) -> List<Sp
   // Any carrying that's left may be a slip whose own fix doesn't show that the pole came back.
   carried_to = carrying.ends(marked, readings, criteria)
   with_marks(marked, find_by_next_stay(marked, carried_to, criteria), carried_to, criteria)
+}
+
+// Whether these are the same spells but for their marks, and no kept stay is part of a slip.
+spec fn are_only_marked(marked: [Spell], spells: [Spell], criteria: Criteria) -> Bool {
+  marked.size == spells.size and every at, spell in marked {
+    spell == Spell { ..spells[at], stands_for_a_stay: spell.stands_for_a_stay, slip: spell.slip }
+      and (spell.slip is none or not spells[at].is_kept_stay(criteria))
+  }
 }
 
 // The pole is back if a fix is last seen, or next has a kept stay, within `steady` of where it
@@ -61,6 +70,8 @@ fn is_standing(spell: Spell, criteria: Criteria) -> Bool {
 // But for its slip, the fix would have stood on the spot throughout. Without that stay, a note that
 // was made there could go to the stop that the fix was carried from.
 fn with_stays(spells: [Spell], slips: [Slip], criteria: Criteria) -> List<Spell> {
+  claim are_only_marked(result, spells, criteria)
+
   var stood = copy spells
   for slip in slips {
     left = spells[slip.left]
@@ -140,6 +151,8 @@ fn with_marks(
   carried_to: Set<Int>,
   criteria: Criteria,
 ) -> List<Spell> {
+  claim are_only_marked(result, spells, criteria)
+
   var marked = copy spells
   for slip in slips {
     (spot, last) = (spells[slip.left].point, slip.last(spells, criteria))

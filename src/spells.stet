@@ -57,7 +57,7 @@ pub fn Spell.is_fixed_stay(self, criteria: Criteria) -> Bool {
 
 // Whether it's a fixed stay that the stretches have left long enough.
 pub fn Spell.is_kept_stay(self, criteria: Criteria) -> Bool {
-  @is_fixed_stay(criteria) and not @is_ignored and not @stands_for_a_stay
+  @is_fixed_stay(criteria) and not @is_ignored and @duration() >= criteria.min_stay
 }
 
 // Whether the spell is a true account of its stretch of the log.
@@ -130,6 +130,16 @@ pub spec fn change_only_at_fresh_starts(
   }
 }
 
+spec fn span_no_fresh_start(spells: [Spell], readings: [Reading], min_loss: Duration) -> Bool {
+  every a in spells {
+    every b in spells {
+      if a.is_fixed() and b.is_fixed() and a.fix == b.fix {
+        not fixes.is_broken(readings, a.first, b.last, min_loss)
+      }
+    }
+  }
+}
+
 // Whether no stretch has left its mark on any of the spells.
 pub spec fn are_untouched(spells: [Spell]) -> Bool {
   every spell in spells {
@@ -174,21 +184,22 @@ pub fn find(readings: [Reading], criteria: Criteria, ignored: [Stretch] = []) ->
   claim every spell in result { not (spell.is_ignored and spell.is_usable()) }
   claim if ignored.is_empty() { are_untouched(result) }
 
+  // A good fix is never taken for a slip.
+  claim every spell in result {
+    if spell.is_usable() { spell.is_fixed_stay(criteria) }
+  }
+
   claim change_only_at_fresh_starts(result, readings, criteria.min_loss)
 
   // And one number never reaches across a fresh start, within a spell or from one to another.
-  claim every a in result {
-    every b in result {
-      if a.is_fixed() and b.is_fixed() and a.fix == b.fix {
-        not fixes.is_broken(readings, a.first, b.last, criteria.min_loss)
-      }
-    }
-  }
+  claim span_no_fresh_start(result, readings, criteria.min_loss)
 
   // The fixes are numbered from the whole log. Otherwise a stretch could hide a reset, or join two
   // flickers into one long loss.
   numbers = fixes.number(readings, criteria.min_loss)
   pieces = divide(readings, numbers, stretches.cover(ignored, readings), criteria)
+  prove change_only_at_fresh_starts(pieces, readings, criteria.min_loss)
+  prove span_no_fresh_start(pieces, readings, criteria.min_loss)
   if not pieces.any(piece => piece.is_ignored) { return pieces }
 
   undivided = divide(readings, numbers, List.filled(readings.size, false), criteria)
@@ -232,6 +243,7 @@ fn divide(
 ) -> List<Spell> {
   require numbers.size == readings.size and is_ignored.size == readings.size
   proved require is_in_order(readings) and numbers.is_sorted()
+  claim is_cut(result, readings, numbers, is_ignored, criteria.min_stay)
 
   unmarked = List.filled(readings.size, false)
   is_in_stay = mark_stays(Source { readings, numbers, is_ignored, is_in_stay: unmarked }, criteria)
@@ -259,13 +271,7 @@ fn mark_stays(source: Source, criteria: Criteria) -> List<Bool> {
 fn cut(source: Source, criteria: Criteria) -> List<Spell> {
   spec readings = source.readings
   proved require is_in_order(readings) and source.numbers.is_sorted()
-  claim are_in_order(result)
-  claim every spell in result { is_logged(spell, readings, criteria.min_stay) }
-  claim every spell in result { has_ends(spell, readings, source.numbers) }
-  claim every spell in result { is_flagged(spell, readings, source.is_ignored) }
-  claim every at, reading in readings {
-    reading.position is none or any spell in result { spell.first <= at <= spell.last }
-  }
+  claim is_cut(result, readings, source.numbers, source.is_ignored, criteria.min_stay)
 
   var spells = List<Spell>(), run = Run {}, at = 0
   while at < source.readings.size {

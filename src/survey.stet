@@ -212,6 +212,13 @@ pub fn run(
     }
   }
 
+  // The stop of a slip that's set aside has no fix to give a marker.
+  claim every stop in result.stops {
+    every a in stop.visit.spells {
+      every b in stop.visit.spells { not (a.is_aside() and b.is_usable()) }
+    }
+  }
+
   // A confirmation rests on enough of them, which all agree, and gives their mean.
   claim every marker in result.markers {
     if marker.verdict is :confirmed(point, accepted) {

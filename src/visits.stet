@@ -90,6 +90,13 @@ spec fn is_near_fixes(next: Spell, visit: Visit, criteria: Criteria) -> Bool {
   }
 }
 
+// Whether a visit that has a fixed stay has nothing that's set aside.
+pub spec fn keeps_slips_apart(visit: Visit, criteria: Criteria) -> Bool {
+  every a in visit.spells {
+    every b in visit.spells { not (a.is_aside() and b.is_fixed_stay(criteria)) }
+  }
+}
+
 // Whether no spell is in two of the visits.
 pub spec fn are_apart(visits: [Visit]) -> Bool {
   every a in 0..visits.size {
@@ -109,6 +116,7 @@ pub fn find(spells: [Spell], readings: [Reading], criteria: Criteria) -> List<Vi
     visit.was_carried_to == ends_a_carrying(visit, spells, readings, criteria)
   }
 
+  claim every visit in result { keeps_slips_apart(visit, criteria) }
   claim are_apart(result)
   claim every spell in spells {
     if spell.is_stay(criteria) {
@@ -186,6 +194,7 @@ fn take_visit(
   proved require carrying.marks_carryings(carried_to, spells, readings, criteria)
   claim is_one_stop(result, spells, criteria)
   claim follows_the_pole(result, spells, readings, criteria)
+  claim keeps_slips_apart(result, criteria)
   claim result.was_carried_to == ends_a_carrying(result, spells, readings, criteria)
   claim has_no_fix_left_behind(is_taken, spells, criteria)
   claim is_taken.size == spells.size and is_taken[seed]
@@ -238,6 +247,7 @@ fn arrival(spells: [Spell], seed: Int, is_taken: [Bool], criteria: Criteria) -> 
   claim is_rising(result)
   claim every member in result {
     0 <= member < seed
+      and can_join(spells[member], spells[seed])
       and are_near(spells[seed].point, spells[member].point, criteria.radius)
       and every at in member..seed { not is_taken[at] }
   }
@@ -274,6 +284,7 @@ fn remainder(
   claim is_rising(result)
   claim every member in result {
     seed < member < spells.size
+      and can_join(spells[member], spells[seed])
       and are_near(spells[seed].point, spells[member].point, criteria.radius)
       and every at in seed + 1..=member {
         not is_taken[at]

@@ -1,6 +1,23 @@
 // What stays true of the spells, and of the one that's growing, as the log is cut up.
 part of spells
 
+// Whether the spells are in order and true to the log, and leave no position out.
+spec fn is_cut(
+  spells: [Spell],
+  readings: [Reading],
+  numbers: [Int],
+  is_ignored: [Bool],
+  min_stay: Duration,
+) -> Bool {
+  are_in_order(spells)
+    and every spell in spells { is_logged(spell, readings, min_stay) }
+    and every spell in spells { has_ends(spell, readings, numbers) }
+    and every spell in spells { is_flagged(spell, readings, is_ignored) }
+    and every at, reading in readings {
+      reading.position is none or any spell in spells { spell.first <= at <= spell.last }
+    }
+}
+
 // Whether both ends of the spell have its fix's number.
 spec fn has_ends(spell: Spell, readings: [Reading], numbers: [Int]) -> Bool {
   spell.first <= spell.last < readings.size
