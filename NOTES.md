@@ -1,7 +1,13 @@
 # Notes
 
 ## Open questions
-None.
+- Should a note that's written on the way out of an ignored carrying be sent back? It names the spot
+  that I left, as it does without the stretch, so ignoring isn't what gives it that.
+- Should a note at an ignored pin be sent back if I lose the fix there, walk back unseen, and the next fix
+  is false? Rule 22 would have it so, but the log looks like false fixes on the pin. It gets the later
+  fixes, and they can confirm it at the spot that I left.
+- Whether a flicker shows a trip is measured from its spell's position, since visits are found from the
+  spells. Is that near enough? It differs from the visit's 3 m if a false fix came first.
 
 ## Rules that must always hold
 1. One unbroken fix counts as one measurement, however long I stand there, however it flickers, and
@@ -34,15 +40,15 @@ None.
     doesn't hold its marker back.
 20. An ignored position never counts towards a marker's coordinates.
 21. Notes that give no stretch get the answers that they'd get without an `ignore_until` column.
-22. Ignoring a carrying never gives my note the spot that I left.
+22. Within the limits that README.md gives, ignoring a carrying never gives my note the spot that I
+    left.
 
 ## Other rules that a user would notice
 - A cluster outvotes another at two to one: 4 against 2, but not 3 against 2.
 - A logged reset is trusted. A silence in the log doesn't start a new fix.
 - Positions are rounded to the millimetre as they're read, and a difference equal to the tolerance agrees.
 - A spell's position is the median of its strong readings. It's weak if fewer than half are strong.
-- A flicker that's passed over isn't one of its spell's readings, and isn't listed. Whether it shows a
-  trip is measured from that spell's position so far.
+- A flicker that's passed over isn't one of its spell's readings, and isn't listed.
 - Two stray fixed readings aren't lone if only a loss lies between them.
 - If `--min-loss` is long enough for a loss to stay `--min-stay` beyond `--radius`, that's a stop
   without a fix, and it divides the spell. Any other stay in a short loss is passed over.

@@ -77,6 +77,9 @@ a [carrying](#how-it-decides), and so end a visit:
   walk to another pin and back. So if it's the marker's only note, you're sent back. Write it again at
   a time when the pole was upright. A note on the way out, or in a slip with no readings along either
   way, names the spot that you left, just as it does without a stretch.
+- **An ignored stay has no vote.** So if you walk between it and a spot within 3 m, and the log shows no
+  carrying, a note there can get that spot's coordinates, with exit 0. That includes a walk back to the
+  spot that you left, if you lose the fix before it and the next one is false.
 
 ## The receiver's own NMEA log
     tmp/standover example/log.nmea example/nmea-notes.csv --nmea --pole 2
@@ -151,7 +154,8 @@ These are the defaults.
   along the way, and ends more than 0.1 m from the first spell, and farther from it than it began.
   If the second spell is nearer to that end than to the first spell, it's in a new visit, which
   begins when the carrying ends. So you may reset as soon as you arrive, but write your note after
-  arriving. Tipping the pole and putting it back, or carrying a fresh fix back, is still one visit.
+  arriving. Tipping the pole and putting it back, or carrying a fresh fix back, is usually still one
+  visit, but see below.
 - **A trip** shows as a `fixed` reading beyond a visit's 3 m, or a `float` one beyond 10 m. The visit
   goes on if you're back within 2 minutes, but it isn't under way while you're outside those 3 m.
   So a note made then gets no stop, even if you were only fetching a fix, or the reading was a brief
@@ -190,6 +194,15 @@ after a longer gap the other's fixes can hold the marker back.
 A carrying needs a fixed reading that's more than 0.1 m from both of its ends. So one of 0.2 m or less
 looks like a leap, as does one that falls between two readings, and the old spot's fixes can outvote
 the pin's, with exit 0.
+
+**Tipping the pole can pass for a carrying,** if you lose the fix while it's tipped and the next one lies
+that way, as when one of the two is false. The later fixes then count for nothing, so you may be sent
+back, or false fixes from before may confirm the marker, with exit 0. Reset with the pole upright.
+
+**A false or freshly fetched fix can hide a carrying.** One that you reset within 10 s of arriving is
+missed if the next fix is false, and nearer the old spot than the pin. So is a fresh fix that you bring
+to the pin from farther off than the pin is from the old spot. The old spot's fixes can then outvote the
+pin's, with exit 0. Let a carried fix stand on the pin for 10 s before you reset.
 
 **Read STOPS WITHOUT A NOTE before you leave, even with exit 0.** A visit can end while you stand on
 the marker: after 2 minutes without a position inside its radius, at a false fix from beyond it, or
