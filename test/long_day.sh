@@ -113,3 +113,34 @@ grep -q '^P399  *no usable fix$' out
 grep -q '^Line 3 of the notes ignores 410 positions\.$' out
 grep -q '^Line 51201 of the notes ignores 2099 positions\.$' out
 test "$(grep -c '^Line .* ignores ' out)" = 50800
+
+# A whole day at 400 pins, on which no fix stands for 10 s without a flicker. The first fix slips,
+# which is ignored, and is back for just 2 s. A false fix follows, and then two more true ones.
+awk "$helpers"'
+function flicker(east,   piece) {
+  for (piece = 0; piece < 8; piece++) {
+    stand("fixed", east, 40)
+    if (piece % 2) stand("float", east + 0.3, 10); else row("fixed", east + 0.2)
+  }
+  stand("fixed", east, 40)
+}
+BEGIN {
+  step = 1
+  for (pin = 0; pin < 400; pin++) {
+    east = pin * 50
+    print clock(now + 50) ",P" pin "," > "rows"
+    reset(); flicker(east)
+    print clock(now) ",," clock(now + 309) > "rows"
+    for (out = 1; out <= 5; out++) row("fixed", east + out / 10)
+    stand("fixed", east + 0.6, 300)
+    for (out = 5; out >= 1; out--) row("fixed", east + out / 10)
+    stand("fixed", east, 20)
+    reset(); flicker(east - 0.6)
+    for (again = 0; again < 2; again++) { reset(); flicker(east) }
+    for (walked = 1; walked <= 150; walked++) row("fixed", east + walked / 3)
+  }
+}' > log
+{ echo time,marker,ignore_until; cat rows; } > notes
+"$PROGRAM" log notes > out
+awk '/^P[0-9]/ && ($2 - substr($1, 2) * 50) ^ 2 + $3 ^ 2 < 0.01 ^ 2 && $5 $6 $7 == "3of4" { right++ }
+  END { if (right != 400) { print "only " right " pins are right"; exit 1 } }' out
