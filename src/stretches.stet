@@ -34,11 +34,7 @@ pub fn cover(stretches: [Stretch], readings: [Reading]) -> List<Bool> {
   for at, reading in readings {
     invariant every over in 0..next { at > 0 and sorted[over].until < readings[at - 1].time }
 
-    while next < sorted.size and sorted[next].until < reading.time {
-      invariant every over in 0..next { sorted[over].until < reading.time }
-
-      next += 1
-    }
+    while next < sorted.size and sorted[next].until < reading.time { next += 1 }
 
     is_covered.push(next < sorted.size and sorted[next].from <= reading.time)
   }

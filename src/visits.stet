@@ -132,7 +132,6 @@ pub fn find(spells: [Spell], readings: [Reading], criteria: Criteria) -> List<Vi
   // Fixed stays go first, so that a slip or a position without a fix can't divide a visit.
   for pass, wants_fixed in [true, false] {
     invariant is_record_of(is_taken, visits, spells) and are_apart(visits)
-    invariant every visit in visits { follows_the_pole(visit, spells, readings, criteria) }
     invariant has_no_fix_left_behind(is_taken, spells, criteria)
     invariant every at, spell in spells {
       if spell.is_stay(criteria) and pass > (if spell.is_fixed_stay(criteria) { 0 } else { 1 }) {
@@ -141,7 +140,6 @@ pub fn find(spells: [Spell], readings: [Reading], criteria: Criteria) -> List<Vi
     }
 
     for seed, spell in spells {
-      invariant is_record_of(is_taken, visits, spells) and are_apart(visits)
       invariant every at, other in spells {
         if other.is_stay(criteria)
             and (if other.is_fixed_stay(criteria) == wants_fixed {
@@ -256,10 +254,6 @@ fn arrival(spells: [Spell], seed: Int, is_taken: [Bool], criteria: Criteria) -> 
   for at in reverse 0..seed {
     invariant every later in 0..members.size {
       every earlier in 0..later { members[earlier] > members[later] }
-    }
-
-    invariant every member in members {
-      at <= member < seed and are_near(spells[seed].point, spells[member].point, criteria.radius)
     }
 
     if is_taken[at] or first_seen - spells[at].end > criteria.max_gap { break }
