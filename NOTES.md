@@ -1,47 +1,30 @@
 # Notes
 
-## Open questions
-- Should a note that's written on the way out of an ignored carrying be sent back? It names the spot
-  that I left, as it does without the stretch, so ignoring isn't what gives it that.
-- Should a note at an ignored pin be sent back if I lose the fix there, walk back unseen, and the next fix
-  is false? Rule 22 would have it so, but the log looks like false fixes on the pin. It gets the later
-  fixes, and they can confirm it at the spot that I left.
-- Whether a flicker shows a trip is measured from its spell's position, since visits are found from the
-  spells. Is that near enough? It differs from the visit's 3 m if a false fix came first.
-
 ## Rules that must always hold
 1. One unbroken fix counts as one measurement, however long I stand there, however it flickers, and
    even if I walk away and come back with it.
 2. A marker is confirmed only by at least two independent fixes, all within my tolerance of each other.
 3. A marker never gets a point between two conflicting clusters.
-4. If I have enough independent fixes, and they're steady and all agree, I'm not sent back, unless
-   rule 11 or 12 holds the marker back, or rule 19 leaves a reset uncounted.
+4. A marker gets the verdict and coordinates that its own fixes give it, so I'm not sent back if I
+   have enough that count as independent, and they're steady and all agree. There are just two
+   exceptions, in which it's never confirmed: the nearby fixes without a note would overturn it, by the
+   rule in README.md, or its fixes put it within my tolerance of another marker horizontally.
 5. Every marker in my notes is either confirmed or listed for another visit.
 6. A marker never gets the coordinates of a stop that my notes give to another marker.
-7. A file with a row that can't be read, or a log that's out of order, is refused, with its line, and
-   none of it is used. A file that was cut off is only refused if what's left can't be read.
-8. When the log shows that I carried a fix to a new spot and measured there, the two spots are two
-   visits, however soon I reset.
-9. Within the limits that README.md gives, writing my note while I wait for a fix doesn't send me back.
-10. A note that I write on a trip that the log shows doesn't get the spot that I left, unless the
-    rule for waits gives it that.
-11. A marker that the nearby fixes without a note would overturn, by the rule in README.md, is never
-    confirmed.
-12. No two confirmed markers are within my tolerance of each other horizontally.
-13. A marker that neither of those holds back gets the verdict and coordinates that its own fixes give it.
-14. An NMEA log that's accepted gets the report, CSV and exit code that the same readings get from a
-    CSV log with enough decimals.
-15. No value from a damaged sentence is ever used.
-16. A reset in my notes never divides a run of readings that are all fixed.
-17. If my reset shows in the log within 10 s of my note, that note never makes one unbroken fix count
-    twice.
-18. A noted reset with just one loss of fix within 10 s counts as a logged reset in that loss.
-19. A noted reset with more than one loss within 10 s counts for nothing, and I'm warned. It
-    doesn't hold its marker back.
-20. An ignored position never counts towards a marker's coordinates.
-21. Notes that give no stretch get the answers that they'd get without an `ignore_until` column.
-22. Within the limits that README.md gives, ignoring a carrying never gives my note the spot that I
-    left.
+7. My note doesn't get a spot that the log shows I left. If I carried a fix to a new spot and measured
+   there, the two spots are two visits, however soon I reset. A note on a trip only gets the spot that
+   I left by the rule for waits. Within the limits that README.md gives, ignoring a carrying never
+   gives my note that spot either.
+8. Within the limits that README.md gives, writing my note while I wait for a fix doesn't send me back.
+9. An ignored position never counts towards a marker's coordinates.
+10. A file with a row that can't be read, or a log that's out of order, is refused, with its line, and
+    none of it is used. A file that was cut off is only refused if what's left can't be read.
+11. An NMEA log that's accepted gets the report, CSV and exit code that the same readings get from a
+    CSV log with enough decimals. No value from a damaged sentence is ever used.
+12. A reset in my notes counts as a logged one, in that loss, if just one loss of fix is within 10 s of
+    it. Otherwise it counts for nothing and I'm warned, but its marker isn't held back. So it never
+    divides a run of fixed readings, and if my reset shows in the log within 10 s of its note, that
+    note never makes one unbroken fix count twice.
 
 ## Other rules that a user would notice
 - A cluster outvotes another at two to one: 4 against 2, but not 3 against 2.
@@ -102,7 +85,7 @@
 - Each noted reset is judged by itself. One that fits two losses doesn't undo another that fits just
   one of them.
 - A stretch ignores positions, and not statuses: resets and losses in it count, and fixes keep their
-  numbers. Ignored positions still show stops, carryings and trips, since rules 6, 8 and 10 need them.
+  numbers. Ignored positions still show stops, carryings and trips, since rules 6 and 7 need them.
 - A stretch that holds no position doesn't divide the spell that it falls in.
 - A note in an ignored lean that looks like a carrying names the spot where it was written, even if
   the pole only stood upright before it, or only after.

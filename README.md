@@ -146,7 +146,8 @@ These are the defaults.
 - **A flicker** is a shorter loss, whatever its statuses, or a lone fixed reading more than 0.1 m off
   (0.2 m in height). If the same fix comes back to the spot, the 10 s are counted across it, and it's
   left out of the position. They start again at a reading that shows a trip or is ignored, and at a
-  second fixed reading off the spot. A spell that lasts 10 s by itself isn't joined to anything, so a
+  second fixed reading off the spot. Here a trip is measured from the spell's own position, and not
+  from the visit's first fix. A spell that lasts 10 s by itself isn't joined to anything, so a
   leap between two such spells shows, but one of up to 0.1 m between shorter pieces may not. A fix
   that alternates between two places at every reading is measured at the first.
 - **A visit** takes in the fixes within 3 m of its first. Carrying a fix to a new spot ends it.
