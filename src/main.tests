@@ -1,8 +1,9 @@
 // These tests run the real main on a simulated machine.
-import server/scenarios { CommandResult, run_command, write_file }
+import server/scenarios { CommandResult, run_command }
+import ./command { clock, expect_csv, grid_log, notes_at, notes_ignoring, refusal, rows }
 import ./forest { Forest, Pin, Place, Plan }
 import ./recording { gga, gsa, gst, lost, record, rmc, sentence }
-import ./twin_logs { Files, Twins }
+import ./twin_logs { Twins }
 
 // Two fixes on A, which are 20 mm apart, and then one on B.
 const log = """
@@ -19,99 +20,83 @@ const log = """
 
 const note_a = "time,marker\n2027-01-09T10:00:10Z,A\n"
 
-fn with_tool(scene: fn()) {
-  scenarios.run(main, autostart: false, files: [("log", log), ("notes", note_a)], scene)
-}
+// Runs `standover log notes` with these flags, on a new machine that has just those two files.
+pub fn run_on(log_file: [u8], notes_file: [u8], flags: Str = "") -> CommandResult {
+  var result = CommandResult {}
+  scenarios.run(main, autostart: false, files: [("log", log_file), ("notes", notes_file)], () => {
+    result = run_command("log notes {flags}")
+  })
 
-fn refusal(message: Str) -> CommandResult {
-  CommandResult { exit_code: 2, stderr: "standover: {message}\n" }
+  result
 }
 
 test "the crew may leave when every marker is confirmed" with scenarios {
-  with_tool(() => {
-    expect run_command("log notes") == CommandResult {
-      stdout: """
-        1 of 1 marker confirmed, by at least 2 fixes within 0.030 m (0.060 m in height).
+  expect run_on(log, note_a) == CommandResult {
+    stdout: """
+      1 of 1 marker confirmed, by at least 2 fixes within 0.030 m (0.060 m in height).
 
-        ACCEPTED COORDINATES
-        marker     east    north  height   fixes  spread  in height
-        A       100.010  200.000  50.020  2 of 2   0.020      0.040
+      ACCEPTED COORDINATES
+      marker     east    north  height   fixes  spread  in height
+      A       100.010  200.000  50.020  2 of 2   0.020      0.040
 
-        STOPS WITHOUT A NOTE (each at its first fix, unchecked)
-        from (UTC)             for  fixes     east    north  height  nearest marker
-        2027-01-09 10:15:00  1m00s      1  180.000  200.000  52.500  79.990 m from A
+      STOPS WITHOUT A NOTE (each at its first fix, unchecked)
+      from (UTC)             for  fixes     east    north  height  nearest marker
+      2027-01-09 10:15:00  1m00s      1  180.000  200.000  52.500  79.990 m from A
 
-        """,
-    }
-  })
+      """,
+  }
 }
 
 test "markers that need a visit are listed, and the exit code says so" with scenarios {
-  with_tool(() => {
-    write_file("notes", note_a + "2027-01-09T10:15:30Z,B\n,C\n")
-    result = run_command("log notes")
-    expect result.exit_code == 1
-    expect result.stdout.contains("""
-      REJECTED SPELLS
-      marker  fix  from (UTC)             for  readings     east    north  height   pole  why
-      B         2  2027-01-09 10:15:00  1m00s         2  180.000  200.000  52.500  2.500  no other fix agrees
+  result = run_on(log, note_a + "2027-01-09T10:15:30Z,B\n,C\n")
+  expect result.exit_code == 1
+  expect result.stdout.contains("""
+    REJECTED SPELLS
+    marker  fix  from (UTC)             for  readings     east    north  height   pole  why
+    B         2  2027-01-09 10:15:00  1m00s         2  180.000  200.000  52.500  2.500  no other fix agrees
 
-      VISIT AGAIN
-      marker  why
-      B       only 1 independent fix: reset the receiver, and take 1 more
-      C       no stop in the log has a note for it
-      """)
+    VISIT AGAIN
+    marker  why
+    B       only 1 independent fix: reset the receiver, and take 1 more
+    C       no stop in the log has a note for it
+    """)
 
-    write_file("notes", note_a + "2027-01-09T10:01:10Z,B\n")
-    expect run_command("log notes").stdout.contains("A       its stop also has a note for another")
-  })
+  expect run_on(log, note_a + "2027-01-09T10:01:10Z,B\n").stdout
+    .contains("A       its stop also has a note for another")
 }
 
 test "a note in the wrong time zone is listed, and names nothing" with scenarios {
-  with_tool(() => {
-    write_file("notes", "time,marker\n2027-01-09T10:00:10+01:00,A\n")
-    result = run_command("log notes")
-    expect result.exit_code == 1
-    expect result.stdout.contains("""
-      NOTES MADE AT NO STOP
-      line  marker  time (UTC)
-         2  A       2027-01-09 09:00:10
-      """)
-  })
+  result = run_on(log, "time,marker\n2027-01-09T10:00:10+01:00,A\n")
+  expect result.exit_code == 1
+  expect result.stdout.contains("""
+    NOTES MADE AT NO STOP
+    line  marker  time (UTC)
+       2  A       2027-01-09 09:00:10
+    """)
 }
 
 test "a log in degrees is answered in degrees" with scenarios {
-  with_tool(() => {
-    write_file(
-      "log",
-      """
-        time,status,lat,lon,height,pole
-        2027-01-09T10:00:00Z,fixed,-43.5000000,172.6000000,52.000,2
-        2027-01-09T10:00:30Z,fixed,-43.5000000,172.6000000,52.000,
-        2027-01-09T10:00:40Z,reset,,,,
-        2027-01-09T10:01:00Z,fixed,-43.5000002,172.6000000,52.000,
-        2027-01-09T10:01:30Z,fixed,-43.5000002,172.6000000,52.000,
-        """,
-    )
-    expect run_command("log notes").stdout.contains("""
-      marker           lat           lon  height   fixes  spread  in height
-      A       -43.50000010  172.60000000  50.000  2 of 2   0.022      0.000
-      """)
-  })
+  logged = """
+    time,status,lat,lon,height,pole
+    2027-01-09T10:00:00Z,fixed,-43.5000000,172.6000000,52.000,2
+    2027-01-09T10:00:30Z,fixed,-43.5000000,172.6000000,52.000,
+    2027-01-09T10:00:40Z,reset,,,,
+    2027-01-09T10:01:00Z,fixed,-43.5000002,172.6000000,52.000,
+    2027-01-09T10:01:30Z,fixed,-43.5000002,172.6000000,52.000,
+    """
+  expect run_on(logged, note_a).stdout.contains("""
+    marker           lat           lon  height   fixes  spread  in height
+    A       -43.50000010  172.60000000  50.000  2 of 2   0.022      0.000
+    """)
 }
 
 test "the CSV has only confirmed markers, and the rest are named beside it" with scenarios {
-  with_tool(() => {
-    write_file(
-      "notes",
-      "time,marker\n2027-01-09T10:00:10Z,\"Pin, NE\"\n2027-01-09T10:15:30Z,B\n,C\n",
-    )
-    expect run_command("log notes --csv") == CommandResult {
-      exit_code: 1,
-      stdout: "marker,east,north,height,fixes\n\"Pin, NE\",100.010,200.000,50.020,2\n",
-      stderr: "standover: visit again: B, C\n",
-    }
-  })
+  written = "time,marker\n2027-01-09T10:00:10Z,\"Pin, NE\"\n2027-01-09T10:15:30Z,B\n,C\n"
+  expect run_on(log, written, "--csv") == CommandResult {
+    exit_code: 1,
+    stdout: "marker,east,north,height,fixes\n\"Pin, NE\",100.010,200.000,50.020,2\n",
+    stderr: "standover: visit again: B, C\n",
+  }
 }
 
 test "each threshold can withhold a confirmation" with scenarios {
@@ -126,11 +111,9 @@ test "each threshold can withhold a confirmation" with scenarios {
     ("--max-pdop 2.4", "no usable fix"),
     ("--max-accuracy 0.019", "no usable fix"),
   )
-  with_tool(() => {
-    result = run_command("log notes {option}")
-    expect result.exit_code == 1
-    expect result.stdout.contains("A       {why}")
-  })
+  result = run_on(log, note_a, option)
+  expect result.exit_code == 1
+  expect result.stdout.contains("A       {why}")
 }
 
 test "a senseless threshold is refused" with scenarios {
@@ -143,20 +126,20 @@ test "a senseless threshold is refused" with scenarios {
     "--max-pdop nan",
     "--height-tolerance 0",
   )
-  with_tool(() => {
-    result = run_command("log notes {option}")
-    expect result.exit_code == 2 and result.stdout == ""
-  })
+  result = run_on(log, note_a, option)
+  expect result.exit_code == 2 and result.stdout == ""
 }
 
 test "bad input is refused, and nothing is reported" with scenarios {
-  with_tool(() => {
-    expect run_command("log x") == refusal("\"x\": no such file or folder")
-    expect run_command("notes log") == refusal("notes:1: the header has no column named status")
-    write_file("twice", log + "\n" + log.lines()[1])
-    expect run_command("twice notes") == refusal("twice:10: time goes backwards")
-    write_file("notes", "time,marker\n")
-    expect run_command("log notes") == refusal("notes: no marker is named")
+  expect run_on(note_a, log) == refusal("log:1: the header has no column named status")
+  expect run_on(log + "\n" + log.lines()[1], note_a) == refusal("log:10: time goes backwards")
+  expect run_on(log, "time,marker\n") == refusal("notes: no marker is named")
+}
+
+test "a file that can't be read is refused, by the name that it was given" with scenarios {
+  scenarios.run(main, autostart: false, files: [("day", log), ("book", note_a)], () => {
+    expect run_command("day x") == refusal("\"x\": no such file or folder")
+    expect run_command("book day") == refusal("book:1: the header has no column named status")
   })
 }
 
@@ -165,69 +148,34 @@ test "a damaged log is reported on or refused, and never crashes" (position: u16
   var damaged = copy log.bytes
   at = Int(position) % damaged.size
   if byte is some(value) { damaged[at] = value } else { damaged.truncate(at) }
-  with_tool(() => {
-    write_file("log", damaged)
-    result = run_command("log notes")
-    expect result.exit_code <= 2
-    expect (result.exit_code == 2) == result.stdout.is_empty()
-    if result.exit_code == 2 { expect result.stderr.starts_with("standover: log:") }
-  })
+  result = run_on(damaged, note_a)
+  expect result.exit_code <= 2
+  expect (result.exit_code == 2) == result.stdout.is_empty()
+  if result.exit_code == 2 { expect result.stderr.starts_with("standover: log:") }
 }
 
 test "a byte that no cell can hold is refused with its line, wherever it falls" with scenarios {
   byte: u8 = each(0xff, '"')
-  with_tool(() => {
-    for at in 0..log.size {
-      var damaged = copy log.bytes
-      damaged[at] = byte
-      write_file("log", damaged)
-      result = run_command("log notes")
-      expect result.exit_code == 2 and result.stdout == ""
-      expect result.stderr.starts_with("standover: log:{log[..at].count("\n") + 1}: ")
-    }
-  })
+  for at in 0..log.size {
+    var damaged = copy log.bytes
+    damaged[at] = byte
+    result = run_on(damaged, note_a)
+    expect result.exit_code == 2 and result.stdout == ""
+    expect result.stderr.starts_with("standover: log:{log[..at].count("\n") + 1}: ")
+  }
 }
 
 test "notes that were saved as Latin-1 are refused with their line" with scenarios {
-  with_tool(() => {
-    write_file("notes", concat([note_a, ",M", [0xe4], "nty\n"]))
-    expect run_command("log notes") == refusal("notes:3: this isn't UTF-8 text")
-  })
+  expect run_on(log, concat([note_a, ",M", [0xe4], "nty\n"]))
+    == refusal("notes:3: this isn't UTF-8 text")
 }
 
 test "two ditto marks in the notes don't swallow the marker between them" with scenarios {
-  with_tool(() => {
-    write_file(
-      "notes",
-      "time,marker,remark\n,A,iron pin\n2027-01-09T10:00:10Z,A,\"\n2027-01-09T10:15:30Z,B,\"\n",
-    )
-    result = run_command("log notes")
-    expect result.exit_code == 2 and result.stdout == ""
-    expect result.stderr.starts_with("standover: notes:3: ")
-  })
-}
-
-// One row of a log for each of these seconds after 09:00. An empty `east` gives no position.
-fn rows(status: Str, east: Str, seconds: [Int], height: Str = "52.000") -> Text {
-  position = if east.is_empty() { ",,," } else { "{east},500.000,{height},2.000" }
-  seconds.map(second => "{clock(second)},{status},{position}\n").join("")
-}
-
-fn clock(second: Int) -> Text {
-  "2027-01-08T09:{(second / 60).zero_pad(2)}:{(second % 60).zero_pad(2)}Z"
-}
-
-fn write_day(readings: [Text], written: [(Int, Str)]) {
-  write_file("log", "time,status,east,north,height,pole\n" + readings.join(""))
-  write_file("notes", "time,marker\n" + written.map(note => "{clock(note.0)},{note.1}\n").join(""))
-}
-
-// Checks the exit code, and the rows that --csv prints under its header.
-fn expect_csv(readings: [Text], written: [(Int, Str)], exit_code: Int, accepted: Str) {
-  write_day(readings, written)
-  result = run_command("log notes --csv")
-  expect result.stdout == "marker,east,north,height,fixes\n{accepted}"
-  expect result.exit_code == exit_code
+  written =
+    "time,marker,remark\n,A,iron pin\n2027-01-09T10:00:10Z,A,\"\n2027-01-09T10:15:30Z,B,\"\n"
+  result = run_on(log, written)
+  expect result.exit_code == 2 and result.stdout == ""
+  expect result.stderr.starts_with("standover: notes:3: ")
 }
 
 fn two_fixes_in_an_opening() -> List<Text> {
@@ -250,7 +198,7 @@ fn carried_and_reset() -> List<Text> {
 
 test "fixes in an opening don't confirm the pin that one was carried to" with scenarios {
   readings = carried_and_reset() + [rows("fixed", "102.000", [70, 80, 90])]
-  with_tool(() => expect_csv(readings, [(80, "Pin")], 1, ""))
+  expect_csv(readings, [(80, "Pin")], 1, "")
 }
 
 test "a note made while waiting where a fix was carried to is for that spot" with scenarios {
@@ -261,7 +209,7 @@ test "a note made while waiting where a fix was carried to is for that spot" wit
     rows("reset", "", [91]),
     rows("fixed", "102.006", [100, 110, 120]),
   ]
-  with_tool(() => expect_csv(readings, [(62, "Pin")], 0, "Pin,102.003,500.000,50.000,2\n"))
+  expect_csv(readings, [(62, "Pin")], 0, "Pin,102.003,500.000,50.000,2\n")
 }
 
 test "carrying a fresh fix from one pin to the next makes two stops" with scenarios {
@@ -276,7 +224,7 @@ test "carrying a fresh fix from one pin to the next makes two stops" with scenar
     rows("fixed", "102.006", [100, 110, 120]),
   ]
   accepted = "Old pin,100.002,500.000,50.000,2\nNew pin,102.003,500.000,50.000,2\n"
-  with_tool(() => expect_csv(readings, [(10, "Old pin"), (75, "New pin")], 0, accepted))
+  expect_csv(readings, [(10, "Old pin"), (75, "New pin")], 0, accepted)
 }
 
 test "tipping the pole, or carrying a fresh fix back, is still one stop" with scenarios {
@@ -292,7 +240,7 @@ test "tipping the pole, or carrying a fresh fix back, is still one stop" with sc
     rows("fixed", "100.600", [72]),
     rows("fixed", "100.008", [73, 83, 93]),
   ]
-  with_tool(() => expect_csv(readings, [(10, "Pin")], 0, "Pin,100.004,500.000,50.000,3\n"))
+  expect_csv(readings, [(10, "Pin")], 0, "Pin,100.004,500.000,50.000,3\n")
 }
 
 test "a note made while the position wanders between two fixes is for their stop" with scenarios {
@@ -305,7 +253,7 @@ test "a note made while the position wanders between two fixes is for their stop
     rows("float", "100.400", [50]),
     rows("fixed", "100.004", [60, 70, 80]),
   ]
-  with_tool(() => expect_csv(readings, [(38, "Pin")], 0, "Pin,100.002,500.000,50.000,2\n"))
+  expect_csv(readings, [(38, "Pin")], 0, "Pin,100.002,500.000,50.000,2\n")
 }
 
 test "a note made while waiting reaches 10 m, and no farther" with scenarios {
@@ -318,7 +266,7 @@ test "a note made while waiting reaches 10 m, and no farther" with scenarios {
     rows("reset", "", [51]),
     rows("fixed", "100.004", [60, 70, 80]),
   ]
-  with_tool(() => expect_csv(readings, [(5, "Pin")], exit_code, accepted))
+  expect_csv(readings, [(5, "Pin")], exit_code, accepted)
 }
 
 test "a wait that ends at a stop without a fix gains none from the next stop" with scenarios {
@@ -332,7 +280,7 @@ test "a wait that ends at a stop without a fix gains none from the next stop" wi
     rows("reset", "", [71]),
     rows("fixed", "100.004", [80, 90, 100]),
   ]
-  with_tool(() => expect_csv(readings, [(5, "Pin")], 1, ""))
+  expect_csv(readings, [(5, "Pin")], 1, "")
 }
 
 // The second fix is carried 2 m to the pin, and stands there for `seconds`. The note comes 5 s
@@ -350,7 +298,7 @@ fn carried_and_lost(seconds: Int) -> List<Text> {
 // The first case is a wrong answer that README.md warns of.
 test "a carrying is missed if no fix stands at its end for --min-stay" with scenarios {
   (seconds, exit_code, accepted) = each((9, 0, "Pin,100.002,500.000,50.000,2\n"), (10, 1, ""))
-  with_tool(() => expect_csv(carried_and_lost(seconds), [(59, "Pin")], exit_code, accepted))
+  expect_csv(carried_and_lost(seconds), [(59, "Pin")], exit_code, accepted)
 }
 
 test "a note at a pin 20 m off isn't for the opening that the crew comes back to" with scenarios {
@@ -362,7 +310,7 @@ test "a note at a pin 20 m off isn't for the opening that the crew comes back to
     rows("float", "110.000", [80]),
     rows("fixed", "100.004", [90, 100, 110]),
   ]
-  with_tool(() => expect_csv(readings, [(each(42, 60), "Pin")], 1, ""))
+  expect_csv(readings, [(each(42, 60), "Pin")], 1, "")
 }
 
 test "fixes taken 30 cm from a pin don't confirm it, if one was carried there" with scenarios {
@@ -375,7 +323,7 @@ test "fixes taken 30 cm from a pin don't confirm it, if one was carried there" w
     rows("reset", "", [57]),
     rows("fixed", "100.300", [70, 80, 90]),
   ]
-  with_tool(() => expect_csv(readings, [(80, "Pin")], 1, ""))
+  expect_csv(readings, [(80, "Pin")], 1, "")
 }
 
 test "a fix that flickers and then leaps doesn't hide the fixes that come after it" with scenarios {
@@ -389,7 +337,7 @@ test "a fix that flickers and then leaps doesn't hide the fixes that come after 
     rows("reset", "", [101]),
     rows("fixed", "100.498", [110, 120, 130]),
   ]
-  with_tool(() => expect_csv(readings, [(10, "Pin")], 1, ""))
+  expect_csv(readings, [(10, "Pin")], 1, "")
 }
 
 test "a note made as the pole comes down on the pin isn't for the opening" with scenarios {
@@ -400,7 +348,7 @@ test "a note made as the pole comes down on the pin isn't for the opening" with 
     rows("fixed", "101.940", [54]),
     rows("fixed", "102.000", [55, 65, 75]),
   ]
-  with_tool(() => expect_csv(readings, [(54, "Pin")], 1, ""))
+  expect_csv(readings, [(54, "Pin")], 1, "")
 }
 
 // The place that wins the vote, by the rule in README.md.
@@ -426,31 +374,26 @@ fn is_about(metres: Str, millimetres: Int, limit: F64) -> Bool {
 
 test "on a noisy slope, the report matches what really happened" (plan: Plan) with scenarios {
   day = Forest(plan)
-  with_tool(() => {
-    write_file("log", day.log)
-    write_file("notes", day.notes)
-    result = run_command("log notes")
-    var confirmed = 0
-    for pin in Pin.all {
-      places = day.measured.get(pin)?.values() else []
-      accepted = row_of(result.stdout, "ACCEPTED COORDINATES", pin.name)
-      expect (row_of(result.stdout, "VISIT AGAIN", pin.name) is none)
-        == (winner(places) is not none)
-      if winner(places) is some(place) {
-        confirmed += 1
-        some([_, east, north, height, votes, "of", total, _, _]) =
-          accepted else panic("no row for {pin.name}")
-        expect is_about(east, place.east, 10.0) and is_about(north, place.north, 10.0)
-        expect is_about(height, place.height, 20.0)
-        expect (votes, total) == ("{places.count(each => each == place)}", "{places.size}")
-      } else {
-        expect accepted is none
-      }
+  result = run_on(day.log, day.notes)
+  var confirmed = 0
+  for pin in Pin.all {
+    places = day.measured.get(pin)?.values() else []
+    accepted = row_of(result.stdout, "ACCEPTED COORDINATES", pin.name)
+    expect (row_of(result.stdout, "VISIT AGAIN", pin.name) is none) == (winner(places) is not none)
+    if winner(places) is some(place) {
+      confirmed += 1
+      some([_, east, north, height, votes, "of", total, _, _]) =
+        accepted else panic("no row for {pin.name}")
+      expect is_about(east, place.east, 10.0) and is_about(north, place.north, 10.0)
+      expect is_about(height, place.height, 20.0)
+      expect (votes, total) == ("{places.count(each => each == place)}", "{places.size}")
+    } else {
+      expect accepted is none
     }
+  }
 
-    expect result.exit_code == if confirmed == Pin.all.size { 0 } else { 1 }
-    expect not result.stdout.contains("NOTES MADE AT NO STOP")
-  })
+  expect result.exit_code == if confirmed == Pin.all.size { 0 } else { 1 }
+  expect not result.stdout.contains("NOTES MADE AT NO STOP")
 }
 
 test "a lone unsteady fix is listed for another visit, with each of its spells" with scenarios {
@@ -459,33 +402,30 @@ test "a lone unsteady fix is listed for another visit, with each of its spells" 
     rows("fixed", "100.000", [20, 30, 40]),
     rows("fixed", "100.400", [50, 60]),
   ]
-  with_tool(() => {
-    write_file("log", "time,status,east,north,height,pole\n" + readings.join(""))
-    write_file("notes", "time,marker\n{clock(30)},Pin\n{clock(100)},Pin\n{clock(200)},Oak\n")
-    expect run_command("log notes") == CommandResult {
-      exit_code: 1,
-      stdout: """
-        0 of 2 markers confirmed, by at least 2 fixes within 0.030 m (0.060 m in height).
+  written = notes_at([(30, "Pin"), (100, "Pin"), (200, "Oak")])
+  expect run_on(grid_log(readings), written) == CommandResult {
+    exit_code: 1,
+    stdout: """
+      0 of 2 markers confirmed, by at least 2 fixes within 0.030 m (0.060 m in height).
 
-        REJECTED SPELLS
-        marker  fix  from (UTC)             for  readings     east    north  height   pole  why
-        Pin       -  2027-01-08 09:00:00  0m10s         2  100.300  500.000  50.000  2.000  not fixed
-        Pin       1  2027-01-08 09:00:20  0m20s         3  100.000  500.000  50.000  2.000  this fix gave more than one position
-        Pin       1  2027-01-08 09:00:50  0m10s         2  100.400  500.000  50.000  2.000  this fix gave more than one position
+      REJECTED SPELLS
+      marker  fix  from (UTC)             for  readings     east    north  height   pole  why
+      Pin       -  2027-01-08 09:00:00  0m10s         2  100.300  500.000  50.000  2.000  not fixed
+      Pin       1  2027-01-08 09:00:20  0m20s         3  100.000  500.000  50.000  2.000  this fix gave more than one position
+      Pin       1  2027-01-08 09:00:50  0m10s         2  100.400  500.000  50.000  2.000  this fix gave more than one position
 
-        NOTES MADE AT NO STOP
-        line  marker  time (UTC)
-           3  Pin     2027-01-08 09:01:40
-           4  Oak     2027-01-08 09:03:20
+      NOTES MADE AT NO STOP
+      line  marker  time (UTC)
+         3  Pin     2027-01-08 09:01:40
+         4  Oak     2027-01-08 09:03:20
 
-        VISIT AGAIN
-        marker  why
-        Pin     too few steady fixes: 1 of 1 gave more than one position
-        Oak     no stop in the log has a note for it
+      VISIT AGAIN
+      marker  why
+      Pin     too few steady fixes: 1 of 1 gave more than one position
+      Oak     no stop in the log has a note for it
 
-        """,
-    }
-  })
+      """,
+  }
 }
 
 // A fix of 10 s at each easting, one every 30 s from `start`, with a reset between them.
@@ -511,41 +451,36 @@ test "true fixes after a long loss hold back a pin that false ones confirm" with
     outage(50),
     fixes_from(240, ["100.000", "100.002", "100.004"]),
   ]
-  with_tool(() => {
-    write_day(readings, [(5, "A")])
-    expect run_command("log notes") == CommandResult {
-      exit_code: 1,
-      stdout: """
-        0 of 1 marker confirmed, by at least 2 fixes within 0.030 m (0.060 m in height).
+  expect run_on(grid_log(readings), notes_at([(5, "A")])) == CommandResult {
+    exit_code: 1,
+    stdout: """
+      0 of 1 marker confirmed, by at least 2 fixes within 0.030 m (0.060 m in height).
 
-        REJECTED SPELLS
-        marker  fix  from (UTC)             for  readings     east    north  height   pole  why
-        A         1  2027-01-08 09:00:00  0m10s         2  100.500  500.000  50.000  2.000  held back
-        A         2  2027-01-08 09:00:30  0m10s         2  100.500  500.000  50.004  2.000  held back
+      REJECTED SPELLS
+      marker  fix  from (UTC)             for  readings     east    north  height   pole  why
+      A         1  2027-01-08 09:00:00  0m10s         2  100.500  500.000  50.000  2.000  held back
+      A         2  2027-01-08 09:00:30  0m10s         2  100.500  500.000  50.004  2.000  held back
 
-        STOPS WITHOUT A NOTE (each at its first fix, unchecked)
-        from (UTC)             for  fixes     east    north  height  nearest marker
-        2027-01-08 09:04:00  1m10s      3  100.000  500.000  50.000  0.500 m from A
+      STOPS WITHOUT A NOTE (each at its first fix, unchecked)
+      from (UTC)             for  fixes     east    north  height  nearest marker
+      2027-01-08 09:04:00  1m10s      3  100.000  500.000  50.000  0.500 m from A
 
-        VISIT AGAIN
-        marker  why
-        A       fixes without a note conflict with it: give their stop a note
+      VISIT AGAIN
+      marker  why
+      A       fixes without a note conflict with it: give their stop a note
 
-        """,
-    }
-  })
+      """,
+  }
 }
 
 test "true fixes after a far false one hold a pin back, and don't move it" with scenarios {
   eastings = ["100.500", "100.504", "104.000", "100.000", "100.002", "100.004", "100.006"]
-  with_tool(() => {
-    write_day([fixes_from(0, eastings)], [(5, "A")])
-    expect run_command("log notes --csv") == CommandResult {
+  expect run_on(grid_log([fixes_from(0, eastings)]), notes_at([(5, "A")]), "--csv")
+    == CommandResult {
       exit_code: 1,
       stdout: "marker,east,north,height,fixes\n",
       stderr: "standover: visit again: A\n",
     }
-  })
 }
 
 test "fixes without a note count as far as --radius, even before the note" with scenarios {
@@ -558,7 +493,7 @@ test "fixes without a note count as far as --radius, even before the note" with 
     outage(530),
     fixes_from(720, ["203.001", "203.001"]),
   ]
-  with_tool(() => expect_csv(readings, [(245, "A"), (485, "B")], 1, "B,200.000,500.000,50.000,2\n"))
+  expect_csv(readings, [(245, "A"), (485, "B")], 1, "B,200.000,500.000,50.000,2\n")
 }
 
 test "fixes without a note never confirm a marker, move it or add to its count" with scenarios {
@@ -571,7 +506,7 @@ test "fixes without a note never confirm a marker, move it or add to its count" 
     outage(500),
     fixes_from(690, ["200.002", "200.004"]),
   ]
-  with_tool(() => expect_csv(readings, [(5, "A"), (485, "B")], 1, "A,100.002,500.000,50.000,2\n"))
+  expect_csv(readings, [(5, "A"), (485, "B")], 1, "A,100.002,500.000,50.000,2\n")
 }
 
 test "fixes in an opening don't hold back the pin that one was carried to" with scenarios {
@@ -586,7 +521,7 @@ test "fixes in an opening don't hold back the pin that one was carried to" with 
     rows("reset", "", [283]),
     fixes_from(293, ["100.004"]),
   ]
-  with_tool(() => expect_csv(readings, [(268, "A")], 0, "A,100.002,500.000,50.000,2\n"))
+  expect_csv(readings, [(268, "A")], 0, "A,100.002,500.000,50.000,2\n")
 }
 
 test "fixes beyond another marker's stop don't hold a pin back" with scenarios {
@@ -598,7 +533,7 @@ test "fixes beyond another marker's stop don't hold a pin back" with scenarios {
     fixes_from(480, ["101.000", "101.004"]),
   ]
   accepted = "A,100.002,500.000,50.000,2\nB,200.002,500.000,50.000,2\n"
-  with_tool(() => expect_csv(readings, [(5, "A"), (245, "B")], 0, accepted))
+  expect_csv(readings, [(5, "A"), (245, "B")], 0, accepted)
 }
 
 test "two markers at one place are both held back, whatever their heights" with scenarios {
@@ -607,29 +542,26 @@ test "two markers at one place are both held back, whatever their heights" with 
     outage(80),
     fixes_from(270, ["100.030", "100.030"], height: "52.200"),
   ]
-  with_tool(() => {
-    write_day(readings, [(5, "A"), (275, "B")])
-    expect run_command("log notes") == CommandResult {
-      exit_code: 1,
-      stdout: """
-        0 of 2 markers confirmed, by at least 2 fixes within 0.030 m (0.060 m in height).
+  expect run_on(grid_log(readings), notes_at([(5, "A"), (275, "B")])) == CommandResult {
+    exit_code: 1,
+    stdout: """
+      0 of 2 markers confirmed, by at least 2 fixes within 0.030 m (0.060 m in height).
 
-        REJECTED SPELLS
-        marker  fix  from (UTC)             for  readings     east    north  height   pole  why
-        A         1  2027-01-08 09:00:00  0m10s         2  100.000  500.000  50.000  2.000  held back
-        A         2  2027-01-08 09:00:30  0m10s         2  100.000  500.000  50.000  2.000  held back
-        A         3  2027-01-08 09:01:00  0m10s         2  100.600  500.000  50.000  2.000  outvoted: 0.600 m away, 0.000 m in height
-        B         4  2027-01-08 09:04:30  0m10s         2  100.030  500.000  50.200  2.000  held back
-        B         5  2027-01-08 09:05:00  0m10s         2  100.030  500.000  50.200  2.000  held back
+      REJECTED SPELLS
+      marker  fix  from (UTC)             for  readings     east    north  height   pole  why
+      A         1  2027-01-08 09:00:00  0m10s         2  100.000  500.000  50.000  2.000  held back
+      A         2  2027-01-08 09:00:30  0m10s         2  100.000  500.000  50.000  2.000  held back
+      A         3  2027-01-08 09:01:00  0m10s         2  100.600  500.000  50.000  2.000  outvoted: 0.600 m away, 0.000 m in height
+      B         4  2027-01-08 09:04:30  0m10s         2  100.030  500.000  50.200  2.000  held back
+      B         5  2027-01-08 09:05:00  0m10s         2  100.030  500.000  50.200  2.000  held back
 
-        VISIT AGAIN
-        marker  why
-        A       same place as B: mend the notes
-        B       same place as A: mend the notes
+      VISIT AGAIN
+      marker  why
+      A       same place as B: mend the notes
+      B       same place as A: mend the notes
 
-        """,
-    }
-  })
+      """,
+  }
 }
 
 test "a marker isn't held back by one beyond the tolerance, or one that's unconfirmed"
@@ -642,16 +574,7 @@ test "a marker isn't held back by one beyond the tolerance, or one that's unconf
     fixes_from(480, ["100.000"]),
   ]
   accepted = "A,100.000,500.000,50.000,2\nB,100.031,500.000,50.000,2\n"
-  with_tool(() => expect_csv(readings, [(5, "A"), (245, "B"), (485, "C")], 1, accepted))
-}
-
-// Checks all that's printed for this recording and these notes.
-fn expect_nmea(recorded: [u8], written: Str, flags: Str, expected: CommandResult) {
-  with_tool(() => {
-    write_file("log", recorded)
-    write_file("notes", written)
-    expect run_command("log notes --nmea {flags}") == expected
-  })
+  expect_csv(readings, [(5, "A"), (245, "B"), (485, "C")], 1, accepted)
 }
 
 const note_at_five = "time,marker\n2027-01-08T09:00:05Z,A\n"
@@ -677,7 +600,7 @@ test "an NMEA log is judged as a log in degrees" with scenarios {
     A       60.40000005  25.10000000  68.005  2 of 2   0.011      0.010
 
     """
-  expect_nmea(recorded, note_at_five, "--pole 2", CommandResult { stdout })
+  expect run_on(recorded, note_at_five, "--nmea --pole 2") == CommandResult { stdout }
 }
 
 test "an NMEA log may cross midnight, and go on another day" with scenarios {
@@ -706,7 +629,7 @@ test "an NMEA log may cross midnight, and go on another day" with scenarios {
     A       its 2 fixes conflict only in height, by up to 0.500 m: check the pole heights
 
     """
-  expect_nmea(recorded, written, "--pole 0", CommandResult { exit_code: 1, stdout })
+  expect run_on(recorded, written, "--nmea --pole 0") == CommandResult { exit_code: 1, stdout }
 }
 
 test "damaged sentences are counted, and change nothing else" with scenarios {
@@ -725,7 +648,7 @@ test "damaged sentences are counted, and change nothing else" with scenarios {
     stderr: "standover: log: 3 damaged, first on line 4\n",
   }
 
-  expect_nmea(recorded, note_at_five, "--pole 2 --csv", expected)
+  expect run_on(recorded, note_at_five, "--nmea --pole 2 --csv") == expected
 }
 
 test "GSA, GST and the satellite count can each make a fix weak" with scenarios {
@@ -750,7 +673,7 @@ test "GSA, GST and the satellite count can each make a fix weak" with scenarios 
     A       only 1 independent fix: reset the receiver, and take 1 more
 
     """
-  expect_nmea(recorded, note_at_five, "--pole 2", CommandResult { exit_code: 1, stdout })
+  expect run_on(recorded, note_at_five, "--nmea --pole 2") == CommandResult { exit_code: 1, stdout }
 }
 
 fn two_fixes(second_altitude: Str = "52.000") -> List<Text> {
@@ -768,7 +691,7 @@ fn two_fixes(second_altitude: Str = "52.000") -> List<Text> {
 test "fixes that only agree by rounding are refused" with scenarios {
   recorded = record(two_fixes().map(body => body.replace(".0000000", ".0000")))
   expected = refusal("log:2: the position is too coarse for --tolerance: log more decimals")
-  expect_nmea(recorded, note_at_five, "--pole 2", expected)
+  expect run_on(recorded, note_at_five, "--nmea --pole 2") == expected
 }
 
 test "a log with no reading or no date is refused, and its damage is still counted" with scenarios {
@@ -779,15 +702,13 @@ test "a log with no reading or no date is refused, and its damage is still count
       "1 damaged, first on line 1\nstandover: log: no GGA sentence has a time, so there's no reading",
     ),
   )
-  expect_nmea(recorded, note_at_five, "--pole 2", refusal("log: {message}"))
+  expect run_on(recorded, note_at_five, "--nmea --pole 2") == refusal("log: {message}")
 }
 
 test "--nmea and --pole need each other, and a height that makes sense" with scenarios {
   flags = each("--nmea", "--pole 2", "--nmea --pole -1", "--nmea --pole nan", "--nmea --pole 2m")
-  with_tool(() => {
-    result = run_command("log notes {flags}")
-    expect result.exit_code == 2 and result.stdout == "" and result.stderr.contains("--pole")
-  })
+  result = run_on(log, note_a, flags)
+  expect result.exit_code == 2 and result.stdout == "" and result.stderr.contains("--pole")
 }
 
 test "a change of pole applies from its time on, and a pole beside a marker checks it"
@@ -800,19 +721,21 @@ test "a change of pole applies from its time on, and a pole beside a marker chec
     2027-01-08T09:00:05Z,A,2
     """
   stdout = "marker,lat,lon,height,fixes\nA,60.40000000,25.10000000,68.003,2\n"
-  expect_nmea(record(two_fixes("53.606")), written, "--pole 2.000 --csv", CommandResult { stdout })
+  expect run_on(record(two_fixes("53.606")), written, "--nmea --pole 2.000 --csv")
+    == CommandResult { stdout }
 }
 
 test "a pole beside a marker doesn't change the height" with scenarios {
   written = "time,marker,pole\n2027-01-08T09:00:35Z,A,3.6\n"
   expected =
     refusal("notes:2: pole is 3.600, but 2.000 is in force then: give the change its own row")
-  expect_nmea(record(two_fixes("53.606")), written, "--pole 2", expected)
+  expect run_on(record(two_fixes("53.606")), written, "--nmea --pole 2") == expected
 }
 
 test "notes that only change the pole name no marker" with scenarios {
   written = "time,marker,pole\n2027-01-08T09:00:35Z,,3.6\n"
-  expect_nmea(record(two_fixes()), written, "--pole 2", refusal("notes: no marker is named"))
+  expect run_on(record(two_fixes()), written, "--nmea --pole 2")
+    == refusal("notes: no marker is named")
 }
 
 test "a noted reset divides a fix at a short loss, and only if the log shows one" with scenarios {
@@ -846,7 +769,8 @@ test "a noted reset divides a fix at a short loss, and only if the log shows one
 
     """
   stderr = "standover: notes: reset on line 4 not seen in the log\n"
-  expect_nmea(recorded, written, "--pole 2", CommandResult { exit_code: 1, stdout, stderr })
+  expect run_on(recorded, written, "--nmea --pole 2")
+    == CommandResult { exit_code: 1, stdout, stderr }
 }
 
 const reset_at_thirty = "time,marker,reset\n2027-01-08T09:00:05Z,A,\n2027-01-08T09:00:30Z,,yes\n"
@@ -879,7 +803,7 @@ test "a flicker before a noted reset doesn't let a false fix outvote a true one"
 
     """
   expected = CommandResult { exit_code: 1, stdout, stderr: fits_more_than_one(3) }
-  expect_nmea(recorded, reset_at_thirty, "--pole 2", expected)
+  expect run_on(recorded, reset_at_thirty, "--nmea --pole 2") == expected
 }
 
 test "a flicker before a noted reset doesn't let one fix confirm a marker" with scenarios {
@@ -898,7 +822,7 @@ test "a flicker before a noted reset doesn't let one fix confirm a marker" with 
 
     """
   expected = CommandResult { exit_code: 1, stdout, stderr: fits_more_than_one(3) }
-  expect_nmea(recorded, reset_at_thirty, "--pole 2", expected)
+  expect run_on(recorded, reset_at_thirty, "--nmea --pole 2") == expected
 }
 
 const two_agree = "marker,lat,lon,height,fixes\nA,60.40000000,25.10000000,68.005,2\n"
@@ -909,7 +833,8 @@ test "a long loss starts a new fix beside a flicker, and the row's marker counts
       + [gga(39, 4, "52.010"), gga(55, 4, "52.010")]
   )
   expected = CommandResult { stdout: two_agree, stderr: fits_more_than_one(2) }
-  expect_nmea(recorded, "time,marker,reset\n{clock(30)},A,yes\n", "--pole 2 --csv", expected)
+  expect run_on(recorded, "time,marker,reset\n{clock(30)},A,yes\n", "--nmea --pole 2 --csv")
+    == expected
 }
 
 test "the pole counts on a row whose reset fits more than one loss" with scenarios {
@@ -919,7 +844,7 @@ test "the pole counts on a row whose reset fits more than one loss" with scenari
   )
   written = "time,marker,pole,reset\n{clock(5)},A,,\n{clock(30)},,3.6,yes\n"
   expected = CommandResult { stdout: two_agree, stderr: fits_more_than_one(3) }
-  expect_nmea(recorded, written, "--pole 2 --csv", expected)
+  expect run_on(recorded, written, "--nmea --pole 2 --csv") == expected
 }
 
 test "a flicker exactly 10 s before the note leaves a short reset uncounted" with scenarios {
@@ -941,7 +866,7 @@ test "a flicker exactly 10 s before the note leaves a short reset uncounted" wit
 
     """
   expected = CommandResult { exit_code: 1, stdout, stderr: fits_more_than_one(3) }
-  expect_nmea(recorded, reset_at_thirty, "--pole 2", expected)
+  expect run_on(recorded, reset_at_thirty, "--nmea --pole 2") == expected
 }
 
 test "a flicker exactly 10 s after the note leaves a short reset uncounted" with scenarios {
@@ -960,7 +885,7 @@ test "a flicker exactly 10 s after the note leaves a short reset uncounted" with
 
     """
   expected = CommandResult { exit_code: 1, stdout, stderr: fits_more_than_one(3) }
-  expect_nmea(recorded, reset_at_thirty, "--pole 2", expected)
+  expect run_on(recorded, reset_at_thirty, "--nmea --pole 2") == expected
 }
 
 test "flickers just over 10 s from the note leave its reset counted" with scenarios {
@@ -969,7 +894,8 @@ test "flickers just over 10 s from the note leave its reset counted" with scenar
     [rmc(), gga(0), gga(19), early, gga(21), gga(29), gga(30, 5), gga(32, 4, "52.010")]
       + [gga(40, 4, "52.010"), late, gga(41, 4, "52.010"), gga(50, 4, "52.010")]
   )
-  expect_nmea(recorded, reset_at_thirty, "--pole 2 --csv", CommandResult { stdout: two_agree })
+  expect run_on(recorded, reset_at_thirty, "--nmea --pole 2 --csv")
+    == CommandResult { stdout: two_agree }
 }
 
 test "a noted reset counts when its one loss is a mix of statuses" with scenarios {
@@ -978,7 +904,7 @@ test "a noted reset counts when its one loss is a mix of statuses" with scenario
       + [gga(34, 4, "52.010"), gga(50, 4, "52.010")]
   )
   written = "time,marker,reset\n{clock(5)},A,\n{clock(27)},,yes\n"
-  expect_nmea(recorded, written, "--pole 2 --csv", CommandResult { stdout: two_agree })
+  expect run_on(recorded, written, "--nmea --pole 2 --csv") == CommandResult { stdout: two_agree }
 }
 
 // README.md gives these two as limits of the rule for noted resets.
@@ -986,7 +912,7 @@ test "a lone flicker is taken for a reset that doesn't show within 10 s of its n
     with scenarios {
   recorded = record([rmc()] + flickering_false_fix() + [lost(41)])
   stdout = "marker,lat,lon,height,fixes\nA,60.40000500,25.10000000,68.000,2\n"
-  expect_nmea(recorded, reset_at_thirty, "--pole 2 --csv", CommandResult { stdout })
+  expect run_on(recorded, reset_at_thirty, "--nmea --pole 2 --csv") == CommandResult { stdout }
 }
 
 test "two true fixes with an uncounted reset between them have just one vote" with scenarios {
@@ -996,18 +922,14 @@ test "two true fixes with an uncounted reset between them have just one vote" wi
   written = "time,marker,reset\n{clock(5)},A,\n{clock(70)},,yes\n"
   stdout = "marker,lat,lon,height,fixes\nA,60.40000500,25.10000000,68.000,2\n"
   expected = CommandResult { stdout, stderr: fits_more_than_one(3) }
-  expect_nmea(recorded, written, "--pole 2 --csv", expected)
+  expect run_on(recorded, written, "--nmea --pole 2 --csv") == expected
 }
 
 test "no noted reset makes two fixes of an unbroken one" (seconds: List<u8>) with scenarios {
   recorded = record([rmc(), gga(0, 5)] + List.filled_by(50, at => gga(5 * at + 1)) + [lost(250)])
   noted = seconds.map(second => "{clock(second)},,yes\n").join("")
-  with_tool(() => {
-    write_file("log", recorded)
-    write_file("notes", "time,marker,reset\n{clock(5)},A,\n{noted}")
-    result = run_command("log notes --nmea --pole 2")
-    expect result.exit_code == 1 and result.stdout.contains("A       only 1 independent fix")
-  })
+  result = run_on(recorded, "time,marker,reset\n{clock(5)},A,\n{noted}", "--nmea --pole 2")
+  expect result.exit_code == 1 and result.stdout.contains("A       only 1 independent fix")
 }
 
 type Stay = Int where 1 <= it <= 20
@@ -1039,38 +961,30 @@ test "a reset that's noted within 10 s never makes one fix count twice" (turns: 
     now += turn.loss
   }
 
-  with_tool(() => {
-    result = run_on(Files { log: record(bodies).bytes, notes: written }, "--nmea --pole 2")
-    expect result.exit_code == 1
+  result = run_on(record(bodies), written, "--nmea --pole 2")
+  expect result.exit_code == 1
 
-    // So every spell is listed as rejected, and those at one height must have one fix number.
-    var fix_at_height = Map<Text, Text>()
-    for line in result.stdout.lines() {
-      ["A", fix, "2027-01-08", _, _, _, _, _, height, ..] = line.words().list() else continue
-      expect fix_at_height.get_or_insert(height, fix) == fix
-    }
+  // So every spell is listed as rejected, and those at one height must have one fix number.
+  var fix_at_height = Map<Text, Text>()
+  for line in result.stdout.lines() {
+    ["A", fix, "2027-01-08", _, _, _, _, _, height, ..] = line.words().list() else continue
+    expect fix_at_height.get_or_insert(height, fix) == fix
+  }
 
-    expect fix_at_height.has("66.000")
-  })
-}
-
-fn run_on(files: Files, flags: Str) -> CommandResult {
-  write_file("log", files.log)
-  write_file("notes", files.notes)
-  run_command("log notes {flags}")
+  expect fix_at_height.has("66.000")
 }
 
 test "an NMEA log gets what the same readings get from a CSV log" (seed: u32) with scenarios {
   twins = Twins(seed)
-  with_tool(() => {
-    for flags in ["", "--csv", "--min-stay 0s -t 0.002"] {
-      (direct, converted) =
-        (run_on(twins.nmea, "--nmea --pole 2 {flags}"), run_on(twins.csv, flags))
-      expect converted.exit_code < 2
-      expect direct.stdout == converted.stdout and direct.exit_code == converted.exit_code
-      expect twins.damaged == 0 or direct.stderr.contains("log: {twins.damaged} damaged, first")
-    }
-  })
+  for flags in ["", "--csv", "--min-stay 0s -t 0.002"] {
+    (direct, converted) = (
+      run_on(twins.nmea.log, twins.nmea.notes, "--nmea --pole 2 {flags}"),
+      run_on(twins.csv.log, twins.csv.notes, flags),
+    )
+    expect converted.exit_code < 2
+    expect direct.stdout == converted.stdout and direct.exit_code == converted.exit_code
+    expect twins.damaged == 0 or direct.stderr.contains("log: {twins.damaged} damaged, first")
+  }
 }
 
 test "a sound sentence with any byte in it is reported on or refused" (position: u16, byte: u8?)
@@ -1080,10 +994,8 @@ test "a sound sentence with any byte in it is reported on or refused" (position:
   at = Int(position) % changed.size
   if byte is some(value) { changed[at] = value } else { changed.remove(at) }
   recorded = record(changed.utf8_lossy().lines().map(line => copy line))
-  with_tool(() => {
-    result = run_on(Files { log: recorded.bytes, notes: note_at_five }, "--nmea --pole 2")
-    expect result.exit_code <= 2 and (result.exit_code == 2) == result.stdout.is_empty()
-  })
+  result = run_on(recorded, note_at_five, "--nmea --pole 2")
+  expect result.exit_code <= 2 and (result.exit_code == 2) == result.stdout.is_empty()
 }
 
 // The pole leans by 60 mm for the first 25 s of the first fix.
@@ -1095,15 +1007,6 @@ fn leaning_at_first() -> List<Text> {
     rows("float", "100.300", [45]),
     rows("fixed", "100.006", [50, 55, 60], "52.004"),
   ]
-}
-
-// Checks all that's printed. Each row of the notes has a time, a marker and an `ignore_until`.
-fn expect_ignoring(readings: [Text], written: [Str], flags: Str, expected: CommandResult) {
-  with_tool(() => {
-    write_day(readings, [])
-    write_file("notes", "time,marker,ignore_until\n" + written.join("\n"))
-    expect run_command("log notes {flags}") == expected
-  })
 }
 
 const p1_is_confirmed = """
@@ -1127,12 +1030,12 @@ test "ignoring a lean saves the fix, and the report says what was left out" with
   written = ["{clock(5)},P1,", "{clock(0)},,{clock(25)}", "{clock(600)},,{clock(660)}"]
   stdout = p1_is_confirmed
     + "\nLine 3 of the notes ignores 6 positions.\nLine 4 of the notes ignores 0 positions.\n"
-  expect_ignoring(leaning_at_first(), written, "", CommandResult { stdout })
+  expect run_on(grid_log(leaning_at_first()), notes_ignoring(written)) == CommandResult { stdout }
 }
 
 test "a stretch includes its end, and may leave too little of a fix" with scenarios {
   written = ["{clock(5)},P1,", "{clock(0)},,{clock(30)}"]
-  expect_ignoring(leaning_at_first(), written, "--csv", p1_is_sent_back)
+  expect run_on(grid_log(leaning_at_first()), notes_ignoring(written), "--csv") == p1_is_sent_back
 }
 
 test "what's left out is counted last, whatever its status, and isn't rejected" with scenarios {
@@ -1147,7 +1050,8 @@ test "what's left out is counted last, whatever its status, and isn't rejected" 
 
     """
   expected = CommandResult { exit_code: 1, stdout }
-  expect_ignoring(leaning_at_first(), ["{clock(0)},P1,{clock(60)}"], "", expected)
+  expect run_on(grid_log(leaning_at_first()), notes_ignoring(["{clock(0)},P1,{clock(60)}"]))
+    == expected
 }
 
 test "stretches may overlap, and a row may give both a stretch and a marker" with scenarios {
@@ -1162,7 +1066,7 @@ test "stretches may overlap, and a row may give both a stretch and a marker" wit
   written = ["{clock(40)},,{clock(40)}", "{clock(15)},P1,{clock(40)}"]
   stdout = p1_is_confirmed
     + "\nLine 2 of the notes ignores 1 position.\nLine 3 of the notes ignores 6 positions.\n"
-  expect_ignoring(readings, written, "", CommandResult { stdout })
+  expect run_on(grid_log(readings), notes_ignoring(written)) == CommandResult { stdout }
 }
 
 test "fixes that are ignored whole are no rivals, and --csv doesn't count them" with scenarios {
@@ -1172,7 +1076,8 @@ test "fixes that are ignored whole are no rivals, and --csv doesn't count them" 
     fixes_from(90, ["100.006"], height: "52.004"),
   ]
   written = ["{clock(30)},,{clock(40)}", "{clock(65)},P1,", "{clock(0)},,{clock(10)}"]
-  expect_ignoring(readings, written, "--csv", CommandResult { stdout: p1_as_csv })
+  expect run_on(grid_log(readings), notes_ignoring(written), "--csv")
+    == CommandResult { stdout: p1_as_csv }
 }
 
 test "ignored fixes without a note hold no marker back" with scenarios {
@@ -1184,7 +1089,8 @@ test "ignored fixes without a note hold no marker back" with scenarios {
     fixes_from(240, ["100.500", "100.504"]),
   ]
   written = ["{clock(5)},P1,", "{clock(240)},,{clock(250)}", "{clock(270)},,{clock(280)}"]
-  expect_ignoring(readings, written, "--csv", CommandResult { stdout: p1_as_csv })
+  expect run_on(grid_log(readings), notes_ignoring(written), "--csv")
+    == CommandResult { stdout: p1_as_csv }
 }
 
 test "an NMEA log's positions are ignored too" with scenarios {
@@ -1200,7 +1106,7 @@ test "an NMEA log's positions are ignored too" with scenarios {
     2027-01-08T09:00:36Z,,yes,
     """
   stdout = "marker,lat,lon,height,fixes\nP1,60.40000000,25.10000000,68.000,2\n"
-  expect_nmea(recorded, written, "--pole 2 --csv", CommandResult { stdout })
+  expect run_on(recorded, written, "--nmea --pole 2 --csv") == CommandResult { stdout }
 }
 
 test "a bad stretch is refused with its line, and a stretch names no marker" with scenarios {
@@ -1210,7 +1116,8 @@ test "a bad stretch is refused with its line, and a stretch names no marker" wit
     ("{clock(25)},,", "notes:3: marker is blank"),
     ("{clock(25)},,{clock(30)}", "notes: no marker is named"),
   )
-  expect_ignoring(leaning_at_first(), ["{clock(0)},,{clock(5)}", row], "", refusal(message))
+  expect run_on(grid_log(leaning_at_first()), notes_ignoring(["{clock(0)},,{clock(5)}", row]))
+    == refusal(message)
 }
 
 type Cuts = List<(u16, u8)> where 1 <= it.size <= 8
@@ -1231,24 +1138,22 @@ test "no stretch gives a pin another's place, or a fix too many" (plan: Plan, cu
     ending.add("Line {written.count("\n")} of the notes ignores {count} {noun}.\n")
   }
 
-  with_tool(() => {
-    report = run_on(Files { log: day.log.bytes, notes: written }, "").stdout
-    expect report.ends_with(ending) and not report.contains("NOTES MADE AT NO STOP")
-    for pin in Pin.all {
-      some([_, east, north, height, votes, "of", total, _, _]) =
-        row_of(report, "ACCEPTED COORDINATES", pin.name) else continue
+  report = run_on(day.log, written).stdout
+  expect report.ends_with(ending) and not report.contains("NOTES MADE AT NO STOP")
+  for pin in Pin.all {
+    some([_, east, north, height, votes, "of", total, _, _]) =
+      row_of(report, "ACCEPTED COORDINATES", pin.name) else continue
 
-      // What's left of a fix may be as few as three readings, so it scatters as much as they do.
-      stood = day.stood.get(pin)?.values() else []
-      there = stood.count(
-        place => is_about(east, place.east, 30.0)
-          and is_about(north, place.north, 30.0)
-          and is_about(height, place.height, 60.0)
-      )
-      expect votes.to_int() is some(count) and count <= there
-      expect total.to_int() is some(all) and all <= stood.size
-    }
-  })
+    // What's left of a fix may be as few as three readings, so it scatters as much as they do.
+    stood = day.stood.get(pin)?.values() else []
+    there = stood.count(
+      place => is_about(east, place.east, 30.0)
+        and is_about(north, place.north, 30.0)
+        and is_about(height, place.height, 60.0)
+    )
+    expect votes.to_int() is some(count) and count <= there
+    expect total.to_int() is some(all) and all <= stood.size
+  }
 }
 
 test "one stray reading doesn't cancel the fix that was carried to a pin" with scenarios {
@@ -1264,7 +1169,7 @@ test "one stray reading doesn't cancel the fix that was carried to a pin" with s
     rows(status, east, [43]),
     rows("fixed", "102.000", [44, 48, 52]),
   ]
-  with_tool(() => expect_csv(readings, [(50, "P1")], 1, ""))
+  expect_csv(readings, [(50, "P1")], 1, "")
 }
 
 test "fixes count across their flickers, but a leap between two stays still shows" with scenarios {
@@ -1287,7 +1192,7 @@ test "fixes count across their flickers, but a leap between two stays still show
     rows("reset", "", [323]),
     rows("fixed", "200.000", [330, 340]),
   ]
-  with_tool(() => expect_csv(readings, [(14, "A"), (305, "B")], 1, "A,100.003,500.000,50.000,3\n"))
+  expect_csv(readings, [(14, "A"), (305, "B")], 1, "A,100.003,500.000,50.000,3\n")
 }
 
 // Each fix stands at (0, 60 mm) for half of its time, and at (60 mm, 0) for the other half.
@@ -1297,40 +1202,32 @@ test "fixes that are split between two places don't confirm a third" with scenar
       + rows("fixed", "100.060", [start + 15, start + 20, start + 25])
       + rows("reset", "", [start + 26])
   )
-  with_tool(() => expect_csv(readings, [(5, "P1")], 1, ""))
+  expect_csv(readings, [(5, "P1")], 1, "")
 }
 
 // Two fixes in degrees. Each place is a latitude, a longitude and a height.
-fn write_two_fixes(first: Str, second: Str) {
-  write_file(
-    "log",
+fn log_in_degrees(first: Str, second: Str) -> Text {
+  """
+    time,status,lat,lon,height,pole
+    {clock(0)},fixed,{first},2
+    {clock(10)},fixed,{first},2
+    {clock(11)},reset,,,,
+    {clock(20)},fixed,{second},2
+    {clock(30)},fixed,{second},2
     """
-      time,status,lat,lon,height,pole
-      {clock(0)},fixed,{first},2
-      {clock(10)},fixed,{first},2
-      {clock(11)},reset,,,,
-      {clock(20)},fixed,{second},2
-      {clock(30)},fixed,{second},2
-      """,
-  )
-  write_file("notes", "time,marker\n{clock(5)},P1\n")
 }
 
 test "a CSV log whose fixes may only agree by rounding is refused" with scenarios {
-  with_tool(() => {
-    write_two_fixes("60.400001,25.100002,52.004", "60.400001,25.100002,52.004")
-    expect run_command("log notes --csv")
-      == refusal("log:2: the position is too coarse for --tolerance: log more decimals")
-  })
+  logged = log_in_degrees("60.400001,25.100002,52.004", "60.400001,25.100002,52.004")
+  expect run_on(logged, notes_at([(5, "P1")]), "--csv")
+    == refusal("log:2: the position is too coarse for --tolerance: log more decimals")
 }
 
 test "a CSV log isn't too coarse because a spreadsheet dropped its final zeros" with scenarios {
-  with_tool(() => {
-    write_two_fixes("60.4,25.1,52", "60.4000002,25.1,52.01")
-    expect run_command("log notes --csv") == CommandResult {
-      stdout: "marker,lat,lon,height,fixes\nP1,60.40000010,25.10000000,50.005,2\n",
-    }
-  })
+  logged = log_in_degrees("60.4,25.1,52", "60.4000002,25.1,52.01")
+  expect run_on(logged, notes_at([(5, "P1")]), "--csv") == CommandResult {
+    stdout: "marker,lat,lon,height,fixes\nP1,60.40000010,25.10000000,50.005,2\n",
+  }
 }
 
 type Places = Int where 0 <= it <= 9
@@ -1369,14 +1266,12 @@ test "however a log is rounded, fixes that are twice the tolerance apart never c
     text.add("{clock(start + 11)},reset,,,,\n")
   }
 
-  with_tool(() => {
-    result = run_on(Files { log: text.bytes, notes: note_at_five }, "--csv")
-    if apart > (if is_above { 120 } else { 60 }) { expect result.exit_code != 0 }
+  result = run_on(text, note_at_five, "--csv")
+  if apart > (if is_above { 120 } else { 60 }) { expect result.exit_code != 0 }
 
-    is_fine =
-      rounding.horizontal >= (if rounding.is_in_degrees { 7 } else { 2 }) and rounding.vertical >= 2
-    expect (result.exit_code == 2) == not is_fine
-  })
+  is_fine =
+    rounding.horizontal >= (if rounding.is_in_degrees { 7 } else { 2 }) and rounding.vertical >= 2
+  expect (result.exit_code == 2) == not is_fine
 }
 
 test "an ignored round trip doesn't give the pin the opening's coordinates" with scenarios {
@@ -1393,12 +1288,8 @@ test "an ignored round trip doesn't give the pin the opening's coordinates" with
     rows("fixed", "100.500", [57]),
     rows("fixed", "100.000", [58, 68]),
   ]
-  expect_ignoring(
-    readings,
-    ["{clock(50)},P1,", "{clock(31)},,{clock(57)}"],
-    "--csv",
-    p1_is_sent_back,
-  )
+  written = ["{clock(50)},P1,", "{clock(31)},,{clock(57)}"]
+  expect run_on(grid_log(readings), notes_ignoring(written), "--csv") == p1_is_sent_back
 }
 
 // The fix at `east` millimetres slips 0.45 m at second 31, and is back from 50 to 54.
@@ -1423,21 +1314,13 @@ test "an ignored slip doesn't hide the true fixes that follow two false ones" wi
     slip_and_return(100_600),
     fixes_from(60, ["100.000", "100.000", "100.000"]),
   ]
-  expect_ignoring(
-    readings,
-    ["{clock(5)},P1,", "{clock(31)},,{clock(49)}"],
-    "--csv",
-    p1_is_sent_back,
-  )
+  written = ["{clock(5)},P1,", "{clock(31)},,{clock(49)}"]
+  expect run_on(grid_log(readings), notes_ignoring(written), "--csv") == p1_is_sent_back
 }
 
 test "a false fix after an ignored slip doesn't cost a marker its later fixes" with scenarios {
   readings = [slip_and_return(100_000), fixes_from(60, ["99.400", "100.006", "100.003"])]
   stdout = "marker,east,north,height,fixes\nP1,100.003,500.000,50.000,3\n"
-  expect_ignoring(
-    readings,
-    ["{clock(25)},P1,", "{clock(31)},,{clock(54)}"],
-    "--csv",
-    CommandResult { stdout },
-  )
+  written = ["{clock(25)},P1,", "{clock(31)},,{clock(54)}"]
+  expect run_on(grid_log(readings), notes_ignoring(written), "--csv") == CommandResult { stdout }
 }
