@@ -59,3 +59,11 @@ pub fn Day.walk_to(edit self, east: Coordinate, status: Status = :fixed) {
 }
 
 pub fn Day.reset(edit self) { @stand(1, :reset) }
+
+// Takes a fresh fix of 30 s for each error.
+pub fn Day.take_fixes(edit self, errors: [Int]) {
+  for error in errors {
+    @reset()
+    @stand(30, error: error)
+  }
+}

@@ -3,13 +3,9 @@ import ./fieldwork { Day, at_second, usual }
 import ./notes { Note }
 import ./survey
 
-// Takes a fresh fix at each easting, and then leaves the log silent for long enough to end a visit.
-fn take_fixes(edit day: Day, eastings: [Int]) {
-  for east in eastings {
-    day.reset()
-    day.stand(30, error: east)
-  }
-
+// After these fixes, the log is silent for long enough to end the visit.
+fn stop_for(edit day: Day, eastings: [Int]) {
+  day.take_fixes(eastings)
   day.seconds += 180
 }
 
@@ -26,8 +22,8 @@ fn is_held_back(day: Day, second: Int = 5) -> Bool {
 test "a marker is held back if it would be confirmed again without one of its fixes" {
   (east, expected) = each((30, false), (31, true))
   var day = Day {}
-  take_fixes(edit day, [0, 20])
-  take_fixes(edit day, [east, east, east])
+  stop_for(edit day, [0, 20])
+  stop_for(edit day, [east, east, east])
   expect verdict(day, [5, 250]) is :confirmed(_, _)
   expect is_held_back(day) == expected
 }
@@ -35,22 +31,22 @@ test "a marker is held back if it would be confirmed again without one of its fi
 test "fixes without a note conflict in height too" {
   (height, expected) = each((60, false), (61, true))
   var day = Day {}
-  take_fixes(edit day, [0, 0])
+  stop_for(edit day, [0, 0])
   day.height = height
-  take_fixes(edit day, [0, 0])
+  stop_for(edit day, [0, 0])
   expect is_held_back(day) == expected
 }
 
 test "an outvoted fix that goes on at a stop without a note still counts once" {
   var day = Day {}
-  take_fixes(edit day, [0, 0, 700])
+  stop_for(edit day, [0, 0, 700])
   day.stand(30, error: 700)
   expect verdict(day, [5]) is :confirmed(_, _)
 }
 
 test "an accepted fix that leaps at a stop without a note holds its marker back" {
   var day = Day {}
-  take_fixes(edit day, [0, 0, 0])
+  stop_for(edit day, [0, 0, 0])
   day.stand(30, error: 700)
   expect is_held_back(day)
 }
@@ -61,7 +57,7 @@ test "the same spell speaks for a fix as if its earlier stop had a note" {
   day.stand(readings, error: -25)
   day.seconds = 200
   day.stand(30)
-  take_fixes(edit day, [25])
+  stop_for(edit day, [25])
   expect (verdict(day, [5, 205]) is :disputed) == expected
   expect is_held_back(day, 205) == expected
 }
@@ -71,7 +67,7 @@ fn note_stops(edit day: Day, stops: [(Str, Int)]) -> List<Note> {
   var written = List<Note>()
   for (marker, east) in stops {
     written.push(Note { line: written.size + 2, marker, time: at_second(day.seconds + 5) })
-    take_fixes(edit day, [east, east])
+    stop_for(edit day, [east, east])
   }
 
   written
@@ -91,7 +87,7 @@ test "the marker that's named is the first in the notes, and not the nearest or 
 
 test "a marker that's overturned still holds back another at its place, and gives that reason" {
   var day = Day {}
-  take_fixes(edit day, [500, 500, 500])
+  stop_for(edit day, [500, 500, 500])
   written = note_stops(edit day, [("A", 0), ("B", 0)])
   expect holds_of(day, [written[0], Note { ..written[1], marker: "A" }]) == [:unnoted_conflict]
   expect holds_of(day, written) == [:same_place("B"), :same_place("A")]

@@ -934,11 +934,11 @@ test "no noted reset makes two fixes of an unbroken one" (seconds: List<u8>) wit
 
 type Stay = Int where 1 <= it <= 20
 type ShortLoss = Int where 1 <= it <= 5
-type Slip = Int where -10 <= it <= 10
+type NoteDelay = Int where -10 <= it <= 10
 
 // A fix stands for some seconds, and then is lost too briefly for that to start a new one. With a
 // `note`, the loss is a real reset, which is noted this many seconds after it begins.
-data Turn { stay: Stay, loss: ShortLoss, is_float: Bool, note: Slip? }
+data Turn { stay: Stay, loss: ShortLoss, is_float: Bool, note: NoteDelay? }
 type Turns = List<Turn> where it.size <= 8
 
 test "a reset that's noted within 10 s never makes one fix count twice" (turns: Turns)
@@ -949,8 +949,8 @@ test "a reset that's noted within 10 s never makes one fix count twice" (turns: 
   for turn in turns + [Turn { stay: 20, loss: 1, is_float: false, note: none }] {
     for second in now..now + turn.stay { bodies.push(gga(second, 4, "{49 + real_fixes}.000")) }
     now += turn.stay
-    if turn.note is some(slip) {
-      written.add("{clock(now + slip)},,yes\n")
+    if turn.note is some(delay) {
+      written.add("{clock(now + delay)},,yes\n")
       real_fixes += 1
     }
 

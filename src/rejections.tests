@@ -6,36 +6,32 @@ fn reasons(day: Day, names: [Str] = ["A"]) -> List<Reason> {
   list(survey.run(day.readings, written, usual).markers[0], usual).map(each => each.reason)
 }
 
-fn day_with_fixes(errors: [Int]) -> Day {
-  var day = Day {}
-  for error in errors {
-    day.reset()
-    day.stand(30, error: error)
-  }
-
-  day
-}
-
 test "a false fix is listed with its offset, and the accepted ones aren't" {
-  expect reasons(day_with_fixes([0, 705, 10])) == [:outvoted(700, 0)]
+  var day = Day {}
+  day.take_fixes([0, 705, 10])
+  expect reasons(day) == [:outvoted(700, 0)]
 }
 
 test "each side of a conflict shows its support" {
-  expect reasons(day_with_fixes([0, 700, 0, 700, -900]))
+  var day = Day {}
+  day.take_fixes([0, 700, 0, 700, -900])
+  expect reasons(day)
     == [:unconfirmed(1), :unconfirmed(1), :unconfirmed(1), :unconfirmed(1), :unconfirmed(0)]
 }
 
 test "a fix that comes back after a flicker is a repeat, or else unsteady" {
   (error, expected) =
     each((0, [Reason.unconfirmed(0), :repeated]), (500, [Reason.unsteady, :unsteady]))
-  var day = day_with_fixes([0])
+  var day = Day {}
+  day.take_fixes([0])
   day.stand(2, :float)
   day.stand(30, error: error)
   expect reasons(day) == expected
 }
 
 test "a wait and a brief fix are listed, but the steps of leaving aren't" {
-  var day = day_with_fixes([0, 0])
+  var day = Day {}
+  day.take_fixes([0, 0])
   day.stand(40, :float)
   day.stand(4)
   day.walk_to(10_000)
@@ -43,7 +39,8 @@ test "a wait and a brief fix are listed, but the steps of leaving aren't" {
 }
 
 test "a fix that never settled is listed by its longest spell" {
-  var day = day_with_fixes([0, 0])
+  var day = Day {}
+  day.take_fixes([0, 0])
   day.reset()
   for (seconds, error) in [(2, 300), (6, 600), (3, 900)] { day.stand(seconds, error: error) }
   notes = [Note { line: 2, marker: "A", time: at_second(5) }]
@@ -52,11 +49,14 @@ test "a fix that never settled is listed by its longest spell" {
 }
 
 test "a shared stop's fixes are all rejected" {
-  expect reasons(day_with_fixes([0, 0]), ["A", "B"]) == [:shared_stop, :shared_stop]
+  var day = Day {}
+  day.take_fixes([0, 0])
+  expect reasons(day, ["A", "B"]) == [:shared_stop, :shared_stop]
 }
 
 test "an ignored spell isn't listed, but what's left of its fix is" {
-  var day = day_with_fixes([0, 0])
+  var day = Day {}
+  day.take_fixes([0, 0])
   day.stand(30, :float, error: 400)
   day.stand(35, error: 700)
   written = [Note { line: 2, marker: "A", time: at_second(5) }]

@@ -6,14 +6,6 @@ fn note(edit notes: List<Note>, marker: Str, day: Day) {
   notes.push(Note { line: notes.size + 2, marker, time: at_second(day.seconds) })
 }
 
-// Takes a fresh fix for each error.
-fn measure(edit day: Day, errors: [Int]) {
-  for error in errors {
-    day.reset()
-    day.stand(30, error: error)
-  }
-}
-
 fn outcomes(survey: Survey) -> List<Text> {
   survey.markers.map(marker => match marker.verdict {
     :confirmed(point, _) => "{marker.name} at {point.east}"
@@ -28,9 +20,9 @@ test "an hour of a false fix loses to two short true ones" {
   note(edit notes, "A", day)
   day.stand(3600, error: 800)
   expect outcomes(run(day.readings, notes, usual)) == ["A has 1"]
-  measure(edit day, [0])
+  day.take_fixes([0])
   expect outcomes(run(day.readings, notes, usual)) == ["A is disputed"]
-  measure(edit day, [10])
+  day.take_fixes([10])
   expect outcomes(run(day.readings, notes, usual)) == ["A at 5"]
 }
 
@@ -51,7 +43,7 @@ test "a second visit confirms a marker only with a new fix" {
 
 test "fixes taken in a clearing beside the marker don't confirm it" {
   var day = Day {}, notes = List<Note>()
-  measure(edit day, [0, 0])
+  day.take_fixes([0, 0])
   day.walk_to(2000)
   note(edit notes, "A", day)
   day.stand(30)
@@ -62,12 +54,12 @@ test "fixes taken in a clearing beside the marker don't confirm it" {
 
 test "a stop with two names counts for neither" {
   var day = Day {}, notes = List<Note>()
-  measure(edit day, [0])
+  day.take_fixes([0])
   note(edit notes, "A", day)
   note(edit notes, "A", day)
-  measure(edit day, [0])
+  day.take_fixes([0])
   note(edit notes, "B", day)
-  measure(edit day, [0])
+  day.take_fixes([0])
   expect outcomes(run(day.readings, notes[..2], usual)) == ["A at 0"]
   expect outcomes(run(day.readings, notes, usual)) == ["A has 0", "B has 0"]
 }
@@ -181,7 +173,7 @@ fn refix(edit day: Day, how: Refix) {
 // The model counts the fixes that stood on each pin, and never looks at the log.
 test "each pin gets just the fixes that stood on it, however they came" (legs: List<Leg>) {
   var day = Day { east: -2000 }, notes = List<Note>(), fix = 0, held = Map<Pin, Set<Int>>()
-  measure(edit day, [0, 0])
+  day.take_fixes([0, 0])
   for leg in legs {
     if leg.pin.east == day.east { continue }
     if leg.fresh_fix_to_leave_with is some(seconds) {
@@ -233,7 +225,7 @@ test "a note made at any moment of a wait gets its own marker's fixes" (waits: L
   var day = Day {}, notes = List<Note>(), expected = List<Text>()
   for index, wait in waits {
     day.walk_to(20_000 * index, :single)
-    if wait.follows_a_fix { measure(edit day, [0]) }
+    if wait.follows_a_fix { day.take_fixes([0]) }
 
     day.reset()
     began = day.seconds
@@ -253,7 +245,7 @@ test "a note made at any moment of a wait gets its own marker's fixes" (waits: L
     last_fixed = began - 2
     keeps_first_fix = wait.follows_a_fix and day.seconds - last_fixed <= 120
     day.stand(30)
-    if not keeps_first_fix { measure(edit day, [0]) }
+    if not keeps_first_fix { day.take_fixes([0]) }
     expected.push("M{index} at {day.east}")
   }
 
@@ -265,7 +257,7 @@ test "a note made at any moment of a wait gets its own marker's fixes" (waits: L
 // Two fixes that agree, and then a note while the receiver gives this status from 5 m off.
 fn note_while_off(edit day: Day, status: Status) -> List<Note> {
   var notes = List<Note>()
-  measure(edit day, [0, 0])
+  day.take_fixes([0, 0])
   day.reset()
   day.stand(20, status, error: 5000)
   note(edit notes, "A", day)
@@ -280,7 +272,7 @@ test "a wait runs for --max-gap from the note's latest reading, past losses and 
   day.stand(seconds - 2, :lost)
   day.reset()
   day.stand(30)
-  measure(edit day, [0])
+  day.take_fixes([0])
   expect outcomes(run(day.readings, notes, usual)) == [expected]
 }
 
@@ -290,7 +282,7 @@ test "a note whose latest reading is float or lost isn't moved" {
   note(edit notes, "A", day)
   day.stand(1, each(Status.float, :lost), error: 5000)
   day.stand(20, :single, error: 5000)
-  measure(edit day, [0, 0])
+  day.take_fixes([0, 0])
   expect outcomes(run(day.readings, notes, usual)) == ["A has 0"]
 }
 
@@ -316,7 +308,7 @@ test "a note at a stop with a fix isn't moved to the next stop" {
   notes = note_while_off(edit day, :single)
   day.stand(1, :single)
   day.east = 8000
-  measure(edit day, [0, 0])
+  day.take_fixes([0, 0])
   expect outcomes(run(day.readings, [Note { ..notes[0], time: at_second(84) }], usual))
     == ["A at 0"]
 }
@@ -342,7 +334,7 @@ test "a float reading within the radius of the wandering position is part of its
 test "a wait joins the fixes on either side of it, unless they're over --max-gap apart" {
   (seconds, expected) = each((28, "A at 0"), (29, "A has 1"))
   var day = Day {}, notes = List<Note>()
-  measure(edit day, [0])
+  day.take_fixes([0])
   day.reset()
   note(edit notes, "A", day)
   for error in [-3001, -1, -3001] { day.stand(30, :single, error: error) }
@@ -381,7 +373,7 @@ test "a pin never gets the fixes of an opening that the log shows was left" (tri
 
   var day = Day {}, notes = List<Note>()
   day.stand(1, :float)
-  measure(edit day, List.filled(trip.fixes_before, 0))
+  day.take_fixes(List.filled(trip.fixes_before, 0))
   day.walk_to(trip.distance, trip.way_out.status)
   seconds = if trip.at_pin is :clear { min(trip.seconds, 7) } else { trip.seconds }
   written = at_second(day.seconds + Int(trip.note_delay) % seconds)
@@ -389,9 +381,9 @@ test "a pin never gets the fixes of an opening that the log shows was left" (tri
   day.stand(seconds, trip.at_pin.status)
   day.stand(1, trip.way_back.status)
   day.walk_to(0, trip.way_back.status)
-  measure(edit day, [0])
+  day.take_fixes([0])
   note(edit notes, "Opening", day)
-  measure(edit day, [0])
+  day.take_fixes([0])
   expect outcomes(run(day.readings, notes[..1], usual)) == ["Pin has 0"]
   expect outcomes(run(day.readings, notes, usual)) == ["Pin has 0", "Opening at 0"]
 }
@@ -400,12 +392,12 @@ test "a pin never gets the fixes of an opening that the log shows was left" (tri
 // Returns the outcome for a note that's made `delay` seconds after the first loss begins.
 fn outcome_around(status: Status, error: Int, delay: Int) -> List<Text> {
   var day = Day {}
-  measure(edit day, [0])
+  day.take_fixes([0])
   written = Note { line: 2, marker: "A", time: at_second(day.seconds + delay) }
   day.stand(1, :lost)
   day.stand(1, status, error: error)
   day.stand(1, :lost)
-  measure(edit day, [0])
+  day.take_fixes([0])
   outcomes(run(day.readings, [written], usual))
 }
 
@@ -429,13 +421,13 @@ test "a note made while waiting, after a trip or on arriving from afar, finds it
   day.stand(1, :lost)
   notes.push(Note { line: 2, marker: "A", time: at_second(day.seconds - 1) })
   day.east = 0
-  measure(edit day, [0])
+  day.take_fixes([0])
   day.walk_to(8000)
   day.stand(16, :lost)
   day.east = 0
   note(edit notes, "A", day)
   day.stand(5, :single, error: 6000)
-  measure(edit day, [0])
+  day.take_fixes([0])
   survey = run(day.readings, notes, usual)
   expect outcomes(survey) == ["A at 0"] and survey.stray_notes.is_empty()
 }
@@ -452,7 +444,7 @@ test "a pin gets just its own fixes, however short and slow the carrying" (shift
   if not way.any(east => 100 < east < shift.reach - 100) { return }
 
   var day = Day {}, notes = List<Note>()
-  measure(edit day, [0, 0])
+  day.take_fixes([0, 0])
   if shift.is_fix_fresh {
     day.reset()
     day.stand(1)
@@ -470,7 +462,7 @@ test "a pin gets just its own fixes, however short and slow the carrying" (shift
   }
 
   note(edit notes, "Pin", day)
-  measure(edit day, [0])
+  day.take_fixes([0])
   expect outcomes(run(day.readings, notes, usual))
     == [if shift.rest is :long_enough { "Pin at {shift.reach}" } else { "Pin has 1" }]
 }
@@ -520,7 +512,7 @@ data Landing { pace: Pace, steps: Steps, scatter: Scatter, flickers: Bool }
 // The first reading on the pin may be anywhere within --steady of those that follow.
 test "a note made at the first reading on a pin is for the pin" (landing: Landing) {
   var day = Day {}
-  measure(edit day, [0, 0])
+  day.take_fixes([0, 0])
   day.walk_to(1000)
   for _ in 0..landing.steps {
     day.east += landing.pace
@@ -531,7 +523,7 @@ test "a note made at the first reading on a pin is for the pin" (landing: Landin
   if landing.flickers { day.stand(2, :float) }
   day.east += landing.scatter
   day.stand(30)
-  measure(edit day, [0])
+  day.take_fixes([0])
   expect outcomes(run(day.readings, [written], usual)) == ["Pin at {day.east}"]
 }
 
@@ -542,7 +534,7 @@ table Site   | east: Int {
   far_off    | 20_000
 }
 
-table Slip | error: Int {
+table Bias | error: Int {
   exact    | 0
   short    | 500
   long     | 540
@@ -560,7 +552,7 @@ fn Naming.names(self) -> List<Text> {
 }
 
 type Repeats = Int where 1 <= it <= 3
-type Clusters = List<(Slip, Repeats)> where 1 <= it.size <= 2
+type Clusters = List<(Bias, Repeats)> where 1 <= it.size <= 2
 type Approach = after_a_loss | after_a_far_false_fix | carrying_a_fix
 
 data Halt {
@@ -579,14 +571,14 @@ type Outing { day: Day = Day {}, notes: List<Note> = [], happenings: List<Happen
 
 fn Outing.halt(edit self, halt: Halt) {
   places =
-    halt.clusters.flat_map(((slip, repeats)) => List.filled(repeats, halt.site.east + slip.error))
+    halt.clusters.flat_map(((bias, repeats)) => List.filled(repeats, halt.site.east + bias.error))
   was_carried_to = halt.approach is :carrying_a_fix
     and not @happenings.is_empty()
     and (places[0] - @day.east).abs() > 1000
   if was_carried_to {
     @day.walk_to(places[0])
   } else if halt.approach is :after_a_far_false_fix {
-    measure(edit @day, [-9000])
+    @day.take_fixes([-9000])
   } else {
     @day.seconds += 180
   }
@@ -613,7 +605,8 @@ fn Outing.halt(edit self, halt: Halt) {
   })
 }
 
-// The fixes without a note that the ticket's walk comes to, from any of the marker's own stops.
+// The fixes without a note that are met by following the log both ways from each of the marker's
+// own stops, until a fix is carried or another marker's stop comes.
 fn places_on_the_way(name: Text, happenings: [Happening]) -> List<Int> {
   var reached = Set<Int>()
   for start, own in happenings {
@@ -696,15 +689,15 @@ test "a reset or a long loss in a stretch still starts a new fix" {
 
 test "a stretch that's longer than --max-gap ends no visit, and a note in it names the stop" {
   var day = Day {}
-  measure(edit day, [0])
+  day.take_fixes([0])
   day.stand(600, error: 500)
-  measure(edit day, [10])
+  day.take_fixes([10])
   expect ignoring([between(31, 630)], day, [(each(5, 300, 640), "A")]) == ["A at 5"]
 }
 
 test "ignoring the way to a pin doesn't give it the opening's fixes" {
   var day = Day {}
-  measure(edit day, [0, 0])
+  day.take_fixes([0, 0])
   day.walk_to(2000)
   day.stand(30)
   (until, expected) = each((70, "Pin has 1"), (200, "Pin has 0"))
@@ -713,9 +706,9 @@ test "ignoring the way to a pin doesn't give it the opening's fixes" {
 
 test "a pin whose fixes are all ignored doesn't get those of the next, or spoil them" {
   var day = Day {}
-  measure(edit day, [0])
+  day.take_fixes([0])
   day.walk_to(2000)
-  measure(edit day, [0, 0])
+  day.take_fixes([0, 0])
   ignored = [between(0, each(30, 35))]
   expect ignoring(ignored, day, [(5, "A")]) == ["A has 0"]
   expect ignoring(ignored, day, [(5, "A"), (50, "B")]) == ["A has 0", "B at 2000"]
@@ -723,16 +716,16 @@ test "a pin whose fixes are all ignored doesn't get those of the next, or spoil 
 
 test "a note on an ignored trip doesn't get the spot that was left" {
   var day = Day {}
-  measure(edit day, [0])
+  day.take_fixes([0])
   day.walk_to(8000)
   day.walk_to(0)
-  measure(edit day, [0])
+  day.take_fixes([0])
   expect ignoring([between(31, 62)], day, [(46, "Pin")]) == ["Pin has 0", "Pin is at no stop"]
 }
 
 test "a stay that a stretch leaves in short pieces is still a stop, which its note names" {
   var day = Day {}
-  measure(edit day, [0, 0])
+  day.take_fixes([0, 0])
   day.walk_to(each(2000, 20_000))
   arrived = day.seconds
   day.stand(15)
@@ -753,11 +746,11 @@ fn slip(edit day: Day, reach: Int, seconds: Int) -> Stretch {
 
 test "an ignored slip that looks like a carrying doesn't part the fixes on the pin" {
   var day = Day {}
-  measure(edit day, [0])
+  day.take_fixes([0])
   spoilt = slip(edit day, 600, each(20, 300))
   if each(true, false) { day.stand(1, error: 300) }
   day.stand(each(0, 15))
-  measure(edit day, [10])
+  day.take_fixes([10])
   written = [(each(5, day.seconds - 5), "A")]
   expect ignoring([], day, [(5, "A")]) == ["A has 1"]
   expect ignoring([spoilt], day, written) == ["A at 5"]
@@ -766,11 +759,11 @@ test "an ignored slip that looks like a carrying doesn't part the fixes on the p
 
 test "a note that's written in a slip that looks like a carrying doesn't name the pin" {
   var day = Day {}
-  measure(edit day, [0])
+  day.take_fixes([0])
   way_out = slip(edit day, 600, 20)
   way_back = slip(edit day, 300, 1)
   day.stand(each(0, 15))
-  measure(edit day, [10])
+  day.take_fixes([10])
 
   // The first reading is on the way out, which is part of the pin's visit even without a stretch.
   second = each(31..=53)
@@ -780,20 +773,20 @@ test "a note that's written in a slip that looks like a carrying doesn't name th
 
 test "a note at an ignored pin doesn't get the opening if only the way back is a carrying" {
   var day = Day {}
-  measure(edit day, [0])
+  day.take_fixes([0])
   day.walk_to(2000, :float)
   day.stand(20)
   day.walk_to(0)
-  measure(edit day, [0])
+  day.take_fixes([0])
   expect ignoring([between(31, 57)], day, [(each(35, 45, 56), "Pin")]) == ["Pin has 0"]
 }
 
 test "a note that's written in an ignored leap still names the pin" {
   var day = Day {}
-  measure(edit day, [0])
+  day.take_fixes([0])
   day.stand(20, error: 600)
   day.stand(each(0, 15))
-  measure(edit day, [10])
+  day.take_fixes([10])
   expect ignoring([between(31, 50)], day, [(each(31..=50), "A")]) == ["A at 5"]
 }
 
@@ -805,19 +798,19 @@ test "a note in the wait after an ignored carrying goes by the position, unless 
     (Status.float, 900, 60, "A has 0"),
   )
   var day = Day {}
-  measure(edit day, [0])
+  day.take_fixes([0])
   _ = slip(edit day, 2000, 20)
   day.stand(8, status, error: error)
-  measure(edit day, [10])
+  day.take_fixes([10])
   expect ignoring([between(31, until)], day, [(55, "A")]) == [expected]
 }
 
 test "after an ignored carrying, a fix is back only within --steady of the last" {
   (error, expected) = each((100, "A is disputed"), (101, "A has 1"))
   var day = Day {}
-  measure(edit day, [0])
+  day.take_fixes([0])
   spoilt = slip(edit day, 600, 20)
-  measure(edit day, [error])
+  day.take_fixes([error])
   expect ignoring([spoilt], day, [(5, "A")]) == [expected]
 }
 
@@ -825,20 +818,20 @@ test "an ignored fix from beyond the radius parts nothing, unless it outlasts --
   (seconds, error, expected) =
     each((117, 3000, "A at 0"), (118, 3000, "A has 1"), (117, 3001, "A has 1"))
   var day = Day {}
-  measure(edit day, [0])
+  day.take_fixes([0])
   day.reset()
   day.stand(seconds, error: -9000)
-  measure(edit day, [error, 0])
+  day.take_fixes([error, 0])
   expect ignoring([between(32, 31 + seconds)], day, [(5, "A")]) == [expected]
 }
 
 test "a note at an ignored spot doesn't get the one that a fix was carried from and back to" {
   var day = Day {}
-  measure(edit day, [0, 0])
+  day.take_fixes([0, 0])
   day.walk_to(2000)
   day.stand(30)
   day.walk_to(0)
-  measure(edit day, [0])
+  day.take_fixes([0])
   expect ignoring([between(each(63, 65), 99)], day, [(80, "Pin")]) == ["Pin has 0"]
   expect ignoring([between(62, each(95, 97))], day, [(80, "Pin")]) == ["Pin has 0"]
   expect ignoring([between(62, 99)], day, [(5, "A"), (80, "Pin")]) == ["A at 0", "Pin has 0"]
@@ -847,39 +840,39 @@ test "a note at an ignored spot doesn't get the one that a fix was carried from 
 test "a round trip that's ignored whole keeps its note, inside the radius or beyond" {
   east = each(3000, 3001)
   var day = Day {}
-  measure(edit day, [0])
+  day.take_fixes([0])
   day.walk_to(east)
   day.stand(30)
   day.walk_to(0)
   ignored = [between(31, day.seconds - 1)]
-  measure(edit day, [0])
+  day.take_fixes([0])
   expect ignoring(ignored, day, [(50, "Pin")]) == ["Pin has 0"]
 }
 
 test "two markers' notes on either side of an ignored slip count for neither" {
   var day = Day {}
-  measure(edit day, [0, 0])
+  day.take_fixes([0, 0])
   spoilt = slip(edit day, 600, 20)
-  measure(edit day, [50, 50])
+  day.take_fixes([50, 50])
   expect ignoring([spoilt], day, [(5, "A"), (100, "B")]) == ["A has 0", "B has 0"]
 }
 
 test "the radius is still measured from the first fix that's kept" {
   var day = Day {}
-  measure(edit day, [2000, 0, -2000, 0])
+  day.take_fixes([2000, 0, -2000, 0])
   expect ignoring([between(0, 30)], day, [(5, "A")]) == ["A at 0"]
 
   day = Day {}
-  measure(edit day, [0, 700])
+  day.take_fixes([0, 700])
   day.east = 700
   spoilt = slip(edit day, -202, 121)
   day.stand(1, error: -101)
   day.stand(15)
   day.east = 0
-  measure(edit day, [-1100])
+  day.take_fixes([-1100])
   day.stand(121, error: -2301)
   off = between(day.seconds - 121, day.seconds - 1)
-  measure(edit day, [0, 0])
+  day.take_fixes([0, 0])
   expect ignoring([spoilt, off], day, [(5, "A")]) == ["A at 0"]
 }
 
@@ -935,7 +928,7 @@ test "once every mishap is ignored, the verdicts match what really happened" (de
         ignored.push(between(began, day.seconds - 1))
       }
       :spoil_a_whole_fix(fault) => {
-        measure(edit day, [fault.error])
+        day.take_fixes([fault.error])
         day.reset()
         fix += 2
         ignored.push(between(began, day.seconds - 1))
@@ -1007,7 +1000,7 @@ test "a note at a pin never gets the opening, however the carried fix flickers t
   stretch: (u8, u8)?,
 ) {
   var day = Day {}
-  measure(edit day, [0, 0])
+  day.take_fixes([0, 0])
   day.walk_to(1500)
   day.east = 2000
   arrived = day.seconds
@@ -1070,7 +1063,7 @@ data Errand {
 
 test "ignoring a round trip never gives its note the spot that was left" (errand: Errand) {
   var day = Day {}
-  measure(edit day, [0, 0])
+  day.take_fixes([0, 0])
   began = day.seconds
   day.walk_to(errand.span - 500)
   day.east = errand.span
@@ -1090,7 +1083,7 @@ test "ignoring a round trip never gives its note the spot that was left" (errand
   ignored = [between(began - errand.early, day.seconds - 1 + errand.late)]
   day.east = 0
   day.stand(errand.seconds_back)
-  measure(edit day, [0, 0])
+  day.take_fixes([0, 0])
   expect ignoring(ignored, day, [written]) == ["Pin has 0"]
   expect ignoring(ignored, day, [(5, "Opening"), written]) == ["Opening at 0", "Pin has 0"]
 }
@@ -1118,17 +1111,17 @@ data Attempt {
 // Without `does_lean`, the pole stays upright, and the same stretches are ignored.
 fn outcomes_of(attempts: [Attempt], does_lean: Bool) -> List<Text> {
   var day = Day {}, ignored = List<Stretch>(), written: List<(Int, Text)> = [(5, "A")], name = "A"
-  measure(edit day, [700])
+  day.take_fixes([700])
   for attempt in attempts {
     match attempt.prelude {
       some(:a_long_loss) => day.stand(180, :lost)
       some(:a_carrying) => {
-        measure(edit day, [0])
+        day.take_fixes([0])
         day.walk_to(day.east + 2000)
         day.stand(15)
         name = "B"
       }
-      some(:a_far_false_fix) => measure(edit day, [-2500])
+      some(:a_far_false_fix) => day.take_fixes([-2500])
       none => {}
     }
 
@@ -1164,27 +1157,27 @@ test "an ignored slip changes nothing, if its fix is last seen back" (attempts: 
 test "after an ignored slip, its fix is back only if it's last seen within --steady" {
   (last_seen, expected) = each((100, "A at 0"), (101, "A has 1"))
   var day = Day {}
-  measure(edit day, [0])
+  day.take_fixes([0])
   spoilt = slip(edit day, 600, 20)
   day.stand(1, error: 300)
   day.stand(1, error: last_seen)
-  measure(edit day, [-600, 0, 0])
+  day.take_fixes([-600, 0, 0])
   expect ignoring([between(31, each(52, 53))], day, [(5, "A")]) == [expected]
   expect ignoring([spoilt], day, [(40, "A")]) == ["A has 0"]
 }
 
 test "an ignored wobble doesn't make a carrying of a fresh fix" {
   var day = Day {}
-  measure(edit day, [0, 0])
+  day.take_fixes([0, 0])
   day.reset()
   for error in [700, 700, 803, 751, 702] { day.stand(1, error: error) }
-  measure(edit day, [700, 700, 700])
+  day.take_fixes([700, 700, 700])
   expect ignoring([between(65, 66)], day, [(5, "A")]) == ["A is disputed"]
 }
 
 test "a pin that a fix only stood on around an ignored slip doesn't get the opening" {
   var day = Day {}
-  measure(edit day, [0, 0])
+  day.take_fixes([0, 0])
   day.walk_to(2000)
   day.stand(3)
   spoilt = slip(edit day, 600, 20)
@@ -1195,49 +1188,49 @@ test "a pin that a fix only stood on around an ignored slip doesn't get the open
 test "an ignored trip that outlasts --max-gap still ends a visit, though its fix comes back" {
   (seconds, expected) = each((117, "A at 0"), (119, "A has 1"))
   var day = Day {}
-  measure(edit day, [0])
+  day.take_fixes([0])
   spoilt = slip(edit day, 8000, seconds)
   day.stand(1, error: 2000)
   day.stand(2)
-  measure(edit day, [0])
+  day.take_fixes([0])
   expect ignoring([spoilt], day, [(5, "A")]) == [expected]
 }
 
 test "another marker's note in an ignored slip doesn't stop later fixes holding a pin back" {
   var day = Day {}
-  measure(edit day, [700, 700])
+  day.take_fixes([700, 700])
   day.east = 700
   spoilt = slip(edit day, 600, 20)
   day.stand(2)
   day.stand(180, :lost)
-  measure(edit day, [-700, -700, -700])
+  day.take_fixes([-700, -700, -700])
   expect ignoring([spoilt], day, [(5, "A"), (70, "B")]) == ["A is held back", "B has 0"]
 }
 
 test "a note names the pin once the pole is back, even within the spell of a small slip" {
   var day = Day {}
-  measure(edit day, [0])
+  day.take_fixes([0])
   day.reset()
   for error in [0, 0, 101, 2, -50, -101, -101, -101, -101, -101, 2] { day.stand(1, error: error) }
-  measure(edit day, [0])
+  day.take_fixes([0])
   expect ignoring([between(34, 34), between(36, 42)], day, [(42, "A")]) == ["A at 0"]
 }
 
 test "a long slip over the edge of the radius neither ends a visit nor keeps one going" {
   (error, reach, expected) = each((2900, 600, "A at 0"), (3100, -600, "A has 1"))
   var day = Day {}
-  measure(edit day, [0, error])
+  day.take_fixes([0, error])
   day.east = error
   spoilt = slip(edit day, reach, 130)
   day.stand(2)
   day.east = 0
-  measure(edit day, [0])
+  day.take_fixes([0])
   expect ignoring([Stretch { ..spoilt, from: at_second(32) }], day, [(5, "A")]) == [expected]
 }
 
 test "a fix whose stay is broken by a small ignored slip still ends the visit of a far one" {
   var day = Day {}
-  measure(edit day, [0, -4000])
+  day.take_fixes([0, -4000])
   day.reset()
   for error in [0, 0, 101, 101, 50, 2, 0, 0, 0, 2, 2] { day.stand(1, error: error) }
   expect ignoring([between(65, 67)], day, [(73, "A")]) == ["A has 0"]
@@ -1245,16 +1238,16 @@ test "a fix whose stay is broken by a small ignored slip still ends the visit of
 
 test "a slip into the radius of an earlier stop doesn't cost the next stop its note" {
   var day = Day {}
-  measure(edit day, [-3200])
+  day.take_fixes([-3200])
   day.reset()
   for error in [0, 0, -200, 0] { day.stand(1, error: error) }
-  measure(edit day, [0, 0])
+  day.take_fixes([0, 0])
   expect ignoring([between(34, 34)], day, [(32, "A")]) == ["A at 0"]
 }
 
 test "no fix is carried from an ignored lean that's just within --steady" {
   var day = Day {}
-  measure(edit day, [0])
+  day.take_fixes([0])
   day.reset()
   for (seconds, error) in [(2, 0), (5, -99), (4, 2), (1, 103), (11, 2)] {
     day.stand(seconds, error: error)
