@@ -34,3 +34,37 @@ pub fn expect_csv(readings: [Text], written: [(Int, Str)], exit_code: Int, accep
   expect result.stdout == "marker,east,north,height,fixes\n{accepted}"
   expect result.exit_code == exit_code
 }
+
+// A fix of 10 s at each easting, one every 30 s from `start`, with a reset between them.
+pub fn fixes_from(start: Int, eastings: [Str], height: Str = "52.000") -> Text {
+  var text = ""
+  for index, east in eastings {
+    second = start + 30 * index
+    if index > 0 { text.add(rows("reset", "", [second - 10])) }
+    text.add(rows("fixed", east, [second, second + 10], height))
+  }
+
+  text
+}
+
+// The signal goes for three minutes, and the next fix can stand 190 s after `start`.
+pub fn outage(start: Int) -> Text { rows("lost", "", [start]) + rows("reset", "", [start + 180]) }
+
+pub const note_at_five = "time,marker\n2027-01-08T09:00:05Z,A\n"
+
+pub const p1_is_sent_back = CommandResult {
+  exit_code: 1,
+  stdout: "marker,east,north,height,fixes\n",
+  stderr: "standover: visit again: P1\n",
+}
+
+// The words of the report's row for this marker, in the section with this title.
+pub fn row_of(report: Str, title: Str, marker: Str) -> List<Text>? {
+  section = try report.split_text("\n\n").first_where(each => each.starts_with(title))
+  row = try section.lines().first_where(line => line.starts_with("{marker} "))
+  row.words().map(word => copy word)
+}
+
+pub fn is_about(metres: Str, millimetres: Int, limit: F64) -> Bool {
+  metres.to_float() is some(value) and (value * 1000.0 - F64(millimetres)).abs() < limit + 0.5
+}

@@ -67,3 +67,29 @@ pub fn Day.take_fixes(edit self, errors: [Int]) {
     @stand(30, error: error)
   }
 }
+
+// The pole slips `reach` from the pin, with readings along the way, and stays there for `seconds`.
+// Returns the stretch that was spoilt.
+pub fn Day.slip(edit self, reach: Int, seconds: Int) -> Stretch {
+  began = @seconds
+  @stand(1, error: reach / 2)
+  @stand(seconds, error: reach)
+  between(began, @seconds - 1)
+}
+
+// Several tests draw their days from these.
+pub table Corner | east: Int {
+  a              | 0
+  b              | 20_000
+  c              | 40_000
+}
+
+pub table Fault | error: Int {
+  true_fix      | 0
+  eastward      | 700
+  westward      | -1100
+}
+
+pub type Offset = Int where -9000 <= it <= 9000
+pub type Seconds = Int where 1 <= it <= 30
+pub type Break = flicker | blink | raise_pole | silence | reset

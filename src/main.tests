@@ -1,8 +1,11 @@
 // These tests run the real main on a simulated machine.
 import server/scenarios { CommandResult, run_command }
-import ./command { clock, expect_csv, grid_log, notes_at, notes_ignoring, refusal, rows }
+import ./command {
+  clock, expect_csv, fixes_from, grid_log, is_about, note_at_five, notes_at, notes_ignoring, outage,
+  p1_is_sent_back, refusal, row_of, rows,
+}
 import ./forest { Forest, Pin, Place, Plan }
-import ./recording { gga, gsa, gst, lost, record, rmc, sentence }
+import ./recording { gga, gsa, gst, lost, record, rmc, sentence, two_fixes }
 import ./twin_logs { Twins }
 
 // Two fixes on A, which are 20 mm apart, and then one on B.
@@ -361,17 +364,6 @@ fn winner(places: [Place]) -> Place? {
   })
 }
 
-// The words of the report's row for this marker, in the section with this title.
-fn row_of(report: Str, title: Str, marker: Str) -> List<Text>? {
-  section = try report.split_text("\n\n").first_where(each => each.starts_with(title))
-  row = try section.lines().first_where(line => line.starts_with("{marker} "))
-  row.words().map(word => copy word)
-}
-
-fn is_about(metres: Str, millimetres: Int, limit: F64) -> Bool {
-  metres.to_float() is some(value) and (value * 1000.0 - F64(millimetres)).abs() < limit + 0.5
-}
-
 test "on a noisy slope, the report matches what really happened" (plan: Plan) with scenarios {
   day = Forest(plan)
   result = run_on(day.log, day.notes)
@@ -427,21 +419,6 @@ test "a lone unsteady fix is listed for another visit, with each of its spells" 
       """,
   }
 }
-
-// A fix of 10 s at each easting, one every 30 s from `start`, with a reset between them.
-fn fixes_from(start: Int, eastings: [Str], height: Str = "52.000") -> Text {
-  var text = ""
-  for index, east in eastings {
-    second = start + 30 * index
-    if index > 0 { text.add(rows("reset", "", [second - 10])) }
-    text.add(rows("fixed", east, [second, second + 10], height))
-  }
-
-  text
-}
-
-// The signal goes for three minutes, and the next fix can stand 190 s after `start`.
-fn outage(start: Int) -> Text { rows("lost", "", [start]) + rows("reset", "", [start + 180]) }
 
 test "true fixes after a long loss hold back a pin that false ones confirm" with scenarios {
   readings = [
@@ -577,8 +554,6 @@ test "a marker isn't held back by one beyond the tolerance, or one that's unconf
   expect_csv(readings, [(5, "A"), (245, "B"), (485, "C")], 1, accepted)
 }
 
-const note_at_five = "time,marker\n2027-01-08T09:00:05Z,A\n"
-
 test "an NMEA log is judged as a log in degrees" with scenarios {
   recorded = record([
     "GNGGA,,,,,,0,00,99.99,,,,,,",
@@ -674,18 +649,6 @@ test "GSA, GST and the satellite count can each make a fix weak" with scenarios 
 
     """
   expect run_on(recorded, note_at_five, "--nmea --pole 2") == CommandResult { exit_code: 1, stdout }
-}
-
-fn two_fixes(second_altitude: Str = "52.000") -> List<Text> {
-  [
-    rmc(),
-    gga(0),
-    gga(10),
-    lost(15),
-    lost(20),
-    gga(30, 4, second_altitude),
-    gga(40, 4, second_altitude),
-  ]
 }
 
 test "fixes that only agree by rounding are refused" with scenarios {
@@ -1019,12 +982,6 @@ const p1_is_confirmed = """
   """
 
 const p1_as_csv = "marker,east,north,height,fixes\nP1,100.003,500.000,50.002,2\n"
-
-const p1_is_sent_back = CommandResult {
-  exit_code: 1,
-  stdout: "marker,east,north,height,fixes\n",
-  stderr: "standover: visit again: P1\n",
-}
 
 test "ignoring a lean saves the fix, and the report says what was left out" with scenarios {
   written = ["{clock(5)},P1,", "{clock(0)},,{clock(25)}", "{clock(600)},,{clock(660)}"]

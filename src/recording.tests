@@ -32,3 +32,16 @@ pub fn rmc(second: Int = 0, date: Str = "080127") -> Text {
 
 pub fn gsa(pdop: Str) -> Text { "GNGSA,A,3,02,05,07,09,13,15,18,20,,,,,{pdop},0.8,1.5,1" }
 pub fn gst(north: Str, east: Str) -> Text { "GNGST,090000.00,0.5,,,,{north},{east},0.090" }
+
+// Two fixes of 10 s on one spot, with a loss of 5 s between them.
+pub fn two_fixes(second_altitude: Str = "52.000") -> List<Text> {
+  [
+    rmc(),
+    gga(0),
+    gga(10),
+    lost(15),
+    lost(20),
+    gga(30, 4, second_altitude),
+    gga(40, 4, second_altitude),
+  ]
+}

@@ -1,19 +1,6 @@
-import ./fieldwork { Day, at_second, between, usual }
+import ./fieldwork { Break, Corner, Day, Fault, Offset, Seconds, at_second, between, usual }
 import ./receiver_log { Status }
-
-// Writes a note now, on the line after the others.
-fn note(edit notes: List<Note>, marker: Str, day: Day) {
-  notes.push(Note { line: notes.size + 2, marker, time: at_second(day.seconds) })
-}
-
-fn outcomes(survey: Survey) -> List<Text> {
-  survey.markers.map(marker => match marker.verdict {
-    :confirmed(point, _) => "{marker.name} at {point.east}"
-    :too_few => "{marker.name} has {marker.measurements.size}"
-    :disputed => "{marker.name} is disputed"
-    :held_back(_, _, _) => "{marker.name} is held back"
-  })
-}
+import ./verdicts { model, note, outcomes, outcomes_ignoring }
 
 test "an hour of a false fix loses to two short true ones" {
   var day = Day {}, notes = List<Note>()
@@ -74,18 +61,6 @@ test "a marker that was never reached is still listed" {
   expect survey.stray_notes == [notes[1]]
 }
 
-table Corner | east: Int {
-  a          | 0
-  b          | 20_000
-  c          | 40_000
-}
-
-table Fault | error: Int {
-  true_fix  | 0
-  eastward  | 700
-  westward  | -1100
-}
-
 type Act = go_to(Corner) | solve(Fault) | linger | flicker | raise_pole
 
 // The model knows which fix the receiver held at each marker, and never looks at the log.
@@ -116,18 +91,6 @@ test "the verdicts match what really happened" (acts: List<Act>) {
 
   expect outcomes(run(day.readings, notes, usual))
     == held.map((name, fixes) => model(name, fixes.values()))
-}
-
-fn model(name: Str, places: [Int]) -> Text {
-  if places.size < 2 { return "{name} has {places.size}" }
-  for place in places {
-    votes = places.count(each => each == place)
-    is_unrivalled =
-      places.all(other => other == place or 2 * places.count(each => each == other) <= votes)
-    if 2 * votes > places.size and is_unrivalled { return "{name} at {place}" }
-  }
-
-  "{name} is disputed"
 }
 
 // Most of these are within the radius of each other, so only the carrying tells them apart.
@@ -208,8 +171,6 @@ test "each pin gets just the fixes that stood on it, however they came" (legs: L
     == held.map((pin, fixes) => model(pin.name, List.filled(fixes.size, pin.east)))
 }
 
-type Offset = Int where -9000 <= it <= 9000
-type Seconds = Int where 1 <= it <= 30
 data Drift { error: Offset, seconds: Seconds, is_dgps: Bool }
 type Drifts = List<Drift> where 1 <= it.size <= 4  // Together they last no longer than --max-gap.
 
@@ -468,7 +429,6 @@ test "a pin gets just its own fixes, however short and slow the carrying" (shift
 }
 
 type Belief = truth | east_of_it | west_of_it
-type Break = flicker | blink | raise_pole | silence | reset
 
 data Glitch { after: Break, belief: Belief, seconds: Seconds }
 
@@ -662,13 +622,6 @@ test "a marker is confirmed just when nothing around it contradicts its fixes" (
   }
 }
 
-// The outcomes for notes that are written at these seconds.
-fn ignoring(ignored: [Stretch], day: Day, written: [(Int, Str)]) -> List<Text> {
-  notes = written.map(((second, marker)) => Note { line: 2, marker, time: at_second(second) })
-  survey = run(day.readings, notes, usual, ignored)
-  outcomes(survey) + survey.stray_notes.map(note => "{note.marker} is at no stop")
-}
-
 test "ignoring what's between two flickers doesn't make two fixes of one" {
   var day = Day {}
   day.stand(30)
@@ -676,7 +629,7 @@ test "ignoring what's between two flickers doesn't make two fixes of one" {
   day.stand(20)
   day.stand(1, :float)
   day.stand(30)
-  expect ignoring([between(each(30, 31), each(50, 51))], day, [(5, "A")]) == ["A has 1"]
+  expect outcomes_ignoring([between(each(30, 31), each(50, 51))], day, [(5, "A")]) == ["A has 1"]
 }
 
 test "a reset or a long loss in a stretch still starts a new fix" {
@@ -684,7 +637,7 @@ test "a reset or a long loss in a stretch still starts a new fix" {
   day.stand(30)
   if each(true, false) { day.reset() } else { day.stand(6, :float) }
   day.stand(30, error: 10)
-  expect ignoring([between(25, 40)], day, [(5, "A")]) == ["A at 5"]
+  expect outcomes_ignoring([between(25, 40)], day, [(5, "A")]) == ["A at 5"]
 }
 
 test "a stretch that's longer than --max-gap ends no visit, and a note in it names the stop" {
@@ -692,7 +645,7 @@ test "a stretch that's longer than --max-gap ends no visit, and a note in it nam
   day.take_fixes([0])
   day.stand(600, error: 500)
   day.take_fixes([10])
-  expect ignoring([between(31, 630)], day, [(each(5, 300, 640), "A")]) == ["A at 5"]
+  expect outcomes_ignoring([between(31, 630)], day, [(each(5, 300, 640), "A")]) == ["A at 5"]
 }
 
 test "ignoring the way to a pin doesn't give it the opening's fixes" {
@@ -701,7 +654,7 @@ test "ignoring the way to a pin doesn't give it the opening's fixes" {
   day.walk_to(2000)
   day.stand(30)
   (until, expected) = each((70, "Pin has 1"), (200, "Pin has 0"))
-  expect ignoring([between(60, until)], day, [(80, "Pin")]) == [expected]
+  expect outcomes_ignoring([between(60, until)], day, [(80, "Pin")]) == [expected]
 }
 
 test "a pin whose fixes are all ignored doesn't get those of the next, or spoil them" {
@@ -710,8 +663,8 @@ test "a pin whose fixes are all ignored doesn't get those of the next, or spoil 
   day.walk_to(2000)
   day.take_fixes([0, 0])
   ignored = [between(0, each(30, 35))]
-  expect ignoring(ignored, day, [(5, "A")]) == ["A has 0"]
-  expect ignoring(ignored, day, [(5, "A"), (50, "B")]) == ["A has 0", "B at 2000"]
+  expect outcomes_ignoring(ignored, day, [(5, "A")]) == ["A has 0"]
+  expect outcomes_ignoring(ignored, day, [(5, "A"), (50, "B")]) == ["A has 0", "B at 2000"]
 }
 
 test "a note on an ignored trip doesn't get the spot that was left" {
@@ -720,7 +673,8 @@ test "a note on an ignored trip doesn't get the spot that was left" {
   day.walk_to(8000)
   day.walk_to(0)
   day.take_fixes([0])
-  expect ignoring([between(31, 62)], day, [(46, "Pin")]) == ["Pin has 0", "Pin is at no stop"]
+  expect outcomes_ignoring([between(31, 62)], day, [(46, "Pin")])
+    == ["Pin has 0", "Pin is at no stop"]
 }
 
 test "a stay that a stretch leaves in short pieces is still a stop, which its note names" {
@@ -731,43 +685,34 @@ test "a stay that a stretch leaves in short pieces is still a stop, which its no
   day.stand(15)
   ignored = [between(arrived + 5, arrived + 9)]
   written = (arrived + each(0, 7, 14), "Pin")
-  expect ignoring(ignored, day, [written]) == ["Pin has 0"]
-  expect ignoring(ignored, day, [(5, "A"), written]) == ["A at 0", "Pin has 0"]
-}
-
-// The pole slips `reach` from the pin, with readings along the way, and stays there for `seconds`.
-// Returns the stretch that was spoilt.
-fn slip(edit day: Day, reach: Int, seconds: Int) -> Stretch {
-  began = day.seconds
-  day.stand(1, error: reach / 2)
-  day.stand(seconds, error: reach)
-  between(began, day.seconds - 1)
+  expect outcomes_ignoring(ignored, day, [written]) == ["Pin has 0"]
+  expect outcomes_ignoring(ignored, day, [(5, "A"), written]) == ["A at 0", "Pin has 0"]
 }
 
 test "an ignored slip that looks like a carrying doesn't part the fixes on the pin" {
   var day = Day {}
   day.take_fixes([0])
-  spoilt = slip(edit day, 600, each(20, 300))
+  spoilt = day.slip(600, each(20, 300))
   if each(true, false) { day.stand(1, error: 300) }
   day.stand(each(0, 15))
   day.take_fixes([10])
   written = [(each(5, day.seconds - 5), "A")]
-  expect ignoring([], day, [(5, "A")]) == ["A has 1"]
-  expect ignoring([spoilt], day, written) == ["A at 5"]
-  expect ignoring([spoilt], day, written + [(40, "A")]) == ["A at 5"]
+  expect outcomes_ignoring([], day, [(5, "A")]) == ["A has 1"]
+  expect outcomes_ignoring([spoilt], day, written) == ["A at 5"]
+  expect outcomes_ignoring([spoilt], day, written + [(40, "A")]) == ["A at 5"]
 }
 
 test "a note that's written in a slip that looks like a carrying doesn't name the pin" {
   var day = Day {}
   day.take_fixes([0])
-  way_out = slip(edit day, 600, 20)
-  way_back = slip(edit day, 300, 1)
+  way_out = day.slip(600, 20)
+  way_back = day.slip(300, 1)
   day.stand(each(0, 15))
   day.take_fixes([10])
 
   // The first reading is on the way out, which is part of the pin's visit even without a stretch.
   second = each(31..=53)
-  expect ignoring([way_out, way_back], day, [(second, "A")])
+  expect outcomes_ignoring([way_out, way_back], day, [(second, "A")])
     == [if second == 31 { "A at 5" } else { "A has 0" }]
 }
 
@@ -778,7 +723,7 @@ test "a note at an ignored pin doesn't get the opening if only the way back is a
   day.stand(20)
   day.walk_to(0)
   day.take_fixes([0])
-  expect ignoring([between(31, 57)], day, [(each(35, 45, 56), "Pin")]) == ["Pin has 0"]
+  expect outcomes_ignoring([between(31, 57)], day, [(each(35, 45, 56), "Pin")]) == ["Pin has 0"]
 }
 
 test "a note that's written in an ignored leap still names the pin" {
@@ -787,7 +732,7 @@ test "a note that's written in an ignored leap still names the pin" {
   day.stand(20, error: 600)
   day.stand(each(0, 15))
   day.take_fixes([10])
-  expect ignoring([between(31, 50)], day, [(each(31..=50), "A")]) == ["A at 5"]
+  expect outcomes_ignoring([between(31, 50)], day, [(each(31..=50), "A")]) == ["A at 5"]
 }
 
 test "a note in the wait after an ignored carrying goes by the position, unless that's ignored" {
@@ -799,19 +744,19 @@ test "a note in the wait after an ignored carrying goes by the position, unless 
   )
   var day = Day {}
   day.take_fixes([0])
-  _ = slip(edit day, 2000, 20)
+  _ = day.slip(2000, 20)
   day.stand(8, status, error: error)
   day.take_fixes([10])
-  expect ignoring([between(31, until)], day, [(55, "A")]) == [expected]
+  expect outcomes_ignoring([between(31, until)], day, [(55, "A")]) == [expected]
 }
 
 test "after an ignored carrying, a fix is back only within --steady of the last" {
   (error, expected) = each((100, "A is disputed"), (101, "A has 1"))
   var day = Day {}
   day.take_fixes([0])
-  spoilt = slip(edit day, 600, 20)
+  spoilt = day.slip(600, 20)
   day.take_fixes([error])
-  expect ignoring([spoilt], day, [(5, "A")]) == [expected]
+  expect outcomes_ignoring([spoilt], day, [(5, "A")]) == [expected]
 }
 
 test "an ignored fix from beyond the radius parts nothing, unless it outlasts --max-gap" {
@@ -822,7 +767,7 @@ test "an ignored fix from beyond the radius parts nothing, unless it outlasts --
   day.reset()
   day.stand(seconds, error: -9000)
   day.take_fixes([error, 0])
-  expect ignoring([between(32, 31 + seconds)], day, [(5, "A")]) == [expected]
+  expect outcomes_ignoring([between(32, 31 + seconds)], day, [(5, "A")]) == [expected]
 }
 
 test "a note at an ignored spot doesn't get the one that a fix was carried from and back to" {
@@ -832,9 +777,10 @@ test "a note at an ignored spot doesn't get the one that a fix was carried from 
   day.stand(30)
   day.walk_to(0)
   day.take_fixes([0])
-  expect ignoring([between(each(63, 65), 99)], day, [(80, "Pin")]) == ["Pin has 0"]
-  expect ignoring([between(62, each(95, 97))], day, [(80, "Pin")]) == ["Pin has 0"]
-  expect ignoring([between(62, 99)], day, [(5, "A"), (80, "Pin")]) == ["A at 0", "Pin has 0"]
+  expect outcomes_ignoring([between(each(63, 65), 99)], day, [(80, "Pin")]) == ["Pin has 0"]
+  expect outcomes_ignoring([between(62, each(95, 97))], day, [(80, "Pin")]) == ["Pin has 0"]
+  expect outcomes_ignoring([between(62, 99)], day, [(5, "A"), (80, "Pin")])
+    == ["A at 0", "Pin has 0"]
 }
 
 test "a round trip that's ignored whole keeps its note, inside the radius or beyond" {
@@ -846,26 +792,26 @@ test "a round trip that's ignored whole keeps its note, inside the radius or bey
   day.walk_to(0)
   ignored = [between(31, day.seconds - 1)]
   day.take_fixes([0])
-  expect ignoring(ignored, day, [(50, "Pin")]) == ["Pin has 0"]
+  expect outcomes_ignoring(ignored, day, [(50, "Pin")]) == ["Pin has 0"]
 }
 
 test "two markers' notes on either side of an ignored slip count for neither" {
   var day = Day {}
   day.take_fixes([0, 0])
-  spoilt = slip(edit day, 600, 20)
+  spoilt = day.slip(600, 20)
   day.take_fixes([50, 50])
-  expect ignoring([spoilt], day, [(5, "A"), (100, "B")]) == ["A has 0", "B has 0"]
+  expect outcomes_ignoring([spoilt], day, [(5, "A"), (100, "B")]) == ["A has 0", "B has 0"]
 }
 
 test "the radius is still measured from the first fix that's kept" {
   var day = Day {}
   day.take_fixes([2000, 0, -2000, 0])
-  expect ignoring([between(0, 30)], day, [(5, "A")]) == ["A at 0"]
+  expect outcomes_ignoring([between(0, 30)], day, [(5, "A")]) == ["A at 0"]
 
   day = Day {}
   day.take_fixes([0, 700])
   day.east = 700
-  spoilt = slip(edit day, -202, 121)
+  spoilt = day.slip(-202, 121)
   day.stand(1, error: -101)
   day.stand(15)
   day.east = 0
@@ -873,7 +819,7 @@ test "the radius is still measured from the first fix that's kept" {
   day.stand(121, error: -2301)
   off = between(day.seconds - 121, day.seconds - 1)
   day.take_fixes([0, 0])
-  expect ignoring([spoilt, off], day, [(5, "A")]) == ["A at 0"]
+  expect outcomes_ignoring([spoilt, off], day, [(5, "A")]) == ["A at 0"]
 }
 
 type Lean = Int where -1500 <= it <= 1500
@@ -1008,10 +954,11 @@ test "a note at a pin never gets the opening, however the carried fix flickers t
   if ends_steadily { day.stand(11) }
 
   written = [(arrived + Int(note_delay) % (day.seconds - arrived), "Pin")]
-  expect ignoring([], day, written)[0] == "Pin has 1"
+  expect outcomes_ignoring([], day, written)[0] == "Pin has 1"
   if stretch is some((from, length)) {
     start = Int(from) % day.seconds
-    expect ignoring([between(start, start + length)], day, written)[0].starts_with("Pin has ")
+    expect outcomes_ignoring([between(start, start + length)], day, written)[0]
+      .starts_with("Pin has ")
   }
 }
 
@@ -1084,8 +1031,8 @@ test "ignoring a round trip never gives its note the spot that was left" (errand
   day.east = 0
   day.stand(errand.seconds_back)
   day.take_fixes([0, 0])
-  expect ignoring(ignored, day, [written]) == ["Pin has 0"]
-  expect ignoring(ignored, day, [(5, "Opening"), written]) == ["Opening at 0", "Pin has 0"]
+  expect outcomes_ignoring(ignored, day, [written]) == ["Pin has 0"]
+  expect outcomes_ignoring(ignored, day, [(5, "Opening"), written]) == ["Opening at 0", "Pin has 0"]
 }
 
 // The pole leaves the spot and comes back, while all that's logged is ignored.
@@ -1158,12 +1105,12 @@ test "after an ignored slip, its fix is back only if it's last seen within --ste
   (last_seen, expected) = each((100, "A at 0"), (101, "A has 1"))
   var day = Day {}
   day.take_fixes([0])
-  spoilt = slip(edit day, 600, 20)
+  spoilt = day.slip(600, 20)
   day.stand(1, error: 300)
   day.stand(1, error: last_seen)
   day.take_fixes([-600, 0, 0])
-  expect ignoring([between(31, each(52, 53))], day, [(5, "A")]) == [expected]
-  expect ignoring([spoilt], day, [(40, "A")]) == ["A has 0"]
+  expect outcomes_ignoring([between(31, each(52, 53))], day, [(5, "A")]) == [expected]
+  expect outcomes_ignoring([spoilt], day, [(40, "A")]) == ["A has 0"]
 }
 
 test "an ignored wobble doesn't make a carrying of a fresh fix" {
@@ -1172,7 +1119,7 @@ test "an ignored wobble doesn't make a carrying of a fresh fix" {
   day.reset()
   for error in [700, 700, 803, 751, 702] { day.stand(1, error: error) }
   day.take_fixes([700, 700, 700])
-  expect ignoring([between(65, 66)], day, [(5, "A")]) == ["A is disputed"]
+  expect outcomes_ignoring([between(65, 66)], day, [(5, "A")]) == ["A is disputed"]
 }
 
 test "a pin that a fix only stood on around an ignored slip doesn't get the opening" {
@@ -1180,31 +1127,31 @@ test "a pin that a fix only stood on around an ignored slip doesn't get the open
   day.take_fixes([0, 0])
   day.walk_to(2000)
   day.stand(3)
-  spoilt = slip(edit day, 600, 20)
+  spoilt = day.slip(600, 20)
   day.stand(3)
-  expect ignoring([spoilt], day, [(each(66, 80, 91), "Pin")]) == ["Pin has 0"]
+  expect outcomes_ignoring([spoilt], day, [(each(66, 80, 91), "Pin")]) == ["Pin has 0"]
 }
 
 test "an ignored trip that outlasts --max-gap still ends a visit, though its fix comes back" {
   (seconds, expected) = each((117, "A at 0"), (119, "A has 1"))
   var day = Day {}
   day.take_fixes([0])
-  spoilt = slip(edit day, 8000, seconds)
+  spoilt = day.slip(8000, seconds)
   day.stand(1, error: 2000)
   day.stand(2)
   day.take_fixes([0])
-  expect ignoring([spoilt], day, [(5, "A")]) == [expected]
+  expect outcomes_ignoring([spoilt], day, [(5, "A")]) == [expected]
 }
 
 test "another marker's note in an ignored slip doesn't stop later fixes holding a pin back" {
   var day = Day {}
   day.take_fixes([700, 700])
   day.east = 700
-  spoilt = slip(edit day, 600, 20)
+  spoilt = day.slip(600, 20)
   day.stand(2)
   day.stand(180, :lost)
   day.take_fixes([-700, -700, -700])
-  expect ignoring([spoilt], day, [(5, "A"), (70, "B")]) == ["A is held back", "B has 0"]
+  expect outcomes_ignoring([spoilt], day, [(5, "A"), (70, "B")]) == ["A is held back", "B has 0"]
 }
 
 test "a note names the pin once the pole is back, even within the spell of a small slip" {
@@ -1213,7 +1160,7 @@ test "a note names the pin once the pole is back, even within the spell of a sma
   day.reset()
   for error in [0, 0, 101, 2, -50, -101, -101, -101, -101, -101, 2] { day.stand(1, error: error) }
   day.take_fixes([0])
-  expect ignoring([between(34, 34), between(36, 42)], day, [(42, "A")]) == ["A at 0"]
+  expect outcomes_ignoring([between(34, 34), between(36, 42)], day, [(42, "A")]) == ["A at 0"]
 }
 
 test "a long slip over the edge of the radius neither ends a visit nor keeps one going" {
@@ -1221,11 +1168,12 @@ test "a long slip over the edge of the radius neither ends a visit nor keeps one
   var day = Day {}
   day.take_fixes([0, error])
   day.east = error
-  spoilt = slip(edit day, reach, 130)
+  spoilt = day.slip(reach, 130)
   day.stand(2)
   day.east = 0
   day.take_fixes([0])
-  expect ignoring([Stretch { ..spoilt, from: at_second(32) }], day, [(5, "A")]) == [expected]
+  expect outcomes_ignoring([Stretch { ..spoilt, from: at_second(32) }], day, [(5, "A")])
+    == [expected]
 }
 
 test "a fix whose stay is broken by a small ignored slip still ends the visit of a far one" {
@@ -1233,7 +1181,7 @@ test "a fix whose stay is broken by a small ignored slip still ends the visit of
   day.take_fixes([0, -4000])
   day.reset()
   for error in [0, 0, 101, 101, 50, 2, 0, 0, 0, 2, 2] { day.stand(1, error: error) }
-  expect ignoring([between(65, 67)], day, [(73, "A")]) == ["A has 0"]
+  expect outcomes_ignoring([between(65, 67)], day, [(73, "A")]) == ["A has 0"]
 }
 
 test "a slip into the radius of an earlier stop doesn't cost the next stop its note" {
@@ -1242,7 +1190,7 @@ test "a slip into the radius of an earlier stop doesn't cost the next stop its n
   day.reset()
   for error in [0, 0, -200, 0] { day.stand(1, error: error) }
   day.take_fixes([0, 0])
-  expect ignoring([between(34, 34)], day, [(32, "A")]) == ["A at 0"]
+  expect outcomes_ignoring([between(34, 34)], day, [(32, "A")]) == ["A at 0"]
 }
 
 test "no fix is carried from an ignored lean that's just within --steady" {
@@ -1253,5 +1201,5 @@ test "no fix is carried from an ignored lean that's just within --steady" {
     day.stand(seconds, error: error)
   }
 
-  expect ignoring([between(34, 38), between(43, 43)], day, [(5, "A")]) == ["A at 1"]
+  expect outcomes_ignoring([between(34, 38), between(43, 43)], day, [(5, "A")]) == ["A at 1"]
 }
