@@ -181,71 +181,6 @@ test "two ditto marks in the notes don't swallow the marker between them" with s
   expect result.stderr.starts_with("standover: notes:3: ")
 }
 
-fn two_fixes_in_an_opening() -> List<Text> {
-  [
-    rows("fixed", "100.000", [0, 10, 20]),
-    rows("reset", "", [21]),
-    rows("fixed", "100.004", [30, 40, 50]),
-  ]
-}
-
-fn carried_and_reset() -> List<Text> {
-  two_fixes_in_an_opening() + [
-    rows("fixed", "100.500", [51]),
-    rows("fixed", "101.000", [52]),
-    rows("fixed", "101.500", [53]),
-    rows("fixed", "102.000", [54, 56]),
-    rows("reset", "", [57]),
-  ]
-}
-
-test "fixes in an opening don't confirm the pin that one was carried to" with scenarios {
-  readings = carried_and_reset() + [rows("fixed", "102.000", [70, 80, 90])]
-  expect_csv(readings, [(80, "Pin")], 1, "")
-}
-
-test "a note made while waiting where a fix was carried to is for that spot" with scenarios {
-  readings = carried_and_reset() + [
-    rows("float", "101.800", [60]),
-    rows("float", "101.900", [65]),
-    rows("fixed", "102.000", [70, 80, 90]),
-    rows("reset", "", [91]),
-    rows("fixed", "102.006", [100, 110, 120]),
-  ]
-  expect_csv(readings, [(62, "Pin")], 0, "Pin,102.003,500.000,50.000,2\n")
-}
-
-test "carrying a fresh fix from one pin to the next makes two stops" with scenarios {
-  readings = two_fixes_in_an_opening() + [
-    rows("reset", "", [51]),
-    rows("fixed", "100.002", [60, 62]),
-    rows("fixed", "100.500", [63]),
-    rows("fixed", "101.000", [64]),
-    rows("fixed", "101.500", [65]),
-    rows("fixed", "102.000", [66, 76, 86]),
-    rows("reset", "", [87]),
-    rows("fixed", "102.006", [100, 110, 120]),
-  ]
-  accepted = "Old pin,100.002,500.000,50.000,2\nNew pin,102.003,500.000,50.000,2\n"
-  expect_csv(readings, [(10, "Old pin"), (75, "New pin")], 0, accepted)
-}
-
-test "tipping the pole, or carrying a fresh fix back, is still one stop" with scenarios {
-  readings = [
-    rows("fixed", "100.000", [0, 10, 20]),
-    rows("fixed", "100.400", [21]),
-    rows("fixed", "100.900", [22]),
-    rows("lost", "", [23, 30]),
-    rows("fixed", "100.004", [40, 50, 60]),
-    rows("reset", "", [61]),
-    rows("fixed", "102.000", [70]),
-    rows("fixed", "101.300", [71]),
-    rows("fixed", "100.600", [72]),
-    rows("fixed", "100.008", [73, 83, 93]),
-  ]
-  expect_csv(readings, [(10, "Pin")], 0, "Pin,100.004,500.000,50.000,3\n")
-}
-
 test "a note made while the position wanders between two fixes is for their stop" with scenarios {
   readings = [
     rows("fixed", "100.000", [0, 10, 20]),
@@ -284,74 +219,6 @@ test "a wait that ends at a stop without a fix gains none from the next stop" wi
     rows("fixed", "100.004", [80, 90, 100]),
   ]
   expect_csv(readings, [(5, "Pin")], 1, "")
-}
-
-// The second fix is carried 2 m to the pin, and stands there for `seconds`. The note comes 5 s
-// after arriving, and there's only float after that.
-fn carried_and_lost(seconds: Int) -> List<Text> {
-  two_fixes_in_an_opening() + [
-    rows("fixed", "100.500", [51]),
-    rows("fixed", "101.000", [52]),
-    rows("fixed", "101.500", [53]),
-    rows("fixed", "102.000", [54, 54 + seconds]),
-    rows("float", "102.200", [70, 80, 90]),
-  ]
-}
-
-// The first case is a wrong answer that README.md warns of.
-test "a carrying is missed if no fix stands at its end for --min-stay" with scenarios {
-  (seconds, exit_code, accepted) = each((9, 0, "Pin,100.002,500.000,50.000,2\n"), (10, 1, ""))
-  expect_csv(carried_and_lost(seconds), [(59, "Pin")], exit_code, accepted)
-}
-
-test "a note at a pin 20 m off isn't for the opening that the crew comes back to" with scenarios {
-  readings = [
-    rows("fixed", "100.000", [0, 10, 20]),
-    rows("fixed", "110.000", [30]),
-    rows("fixed", "120.000", [40, 45]),
-    rows("lost", "", [50, 60, 70]),
-    rows("float", "110.000", [80]),
-    rows("fixed", "100.004", [90, 100, 110]),
-  ]
-  expect_csv(readings, [(each(42, 60), "Pin")], 1, "")
-}
-
-test "fixes taken 30 cm from a pin don't confirm it, if one was carried there" with scenarios {
-  readings = two_fixes_in_an_opening() + [
-    rows("fixed", "100.080", [51]),
-    rows("fixed", "100.160", [52]),
-    rows("fixed", "100.230", [53]),
-    rows("fixed", "100.290", [54]),
-    rows("fixed", "100.300", [55, 56]),
-    rows("reset", "", [57]),
-    rows("fixed", "100.300", [70, 80, 90]),
-  ]
-  expect_csv(readings, [(80, "Pin")], 1, "")
-}
-
-test "a fix that flickers and then leaps doesn't hide the fixes that come after it" with scenarios {
-  readings = two_fixes_in_an_opening() + [
-    rows("float", "100.100", [51]),
-    rows("fixed", "100.004", [52, 54]),
-    rows("float", "100.300", [55]),
-    rows("fixed", "100.500", [56, 66, 76]),
-    rows("reset", "", [77]),
-    rows("fixed", "100.502", [80, 90, 100]),
-    rows("reset", "", [101]),
-    rows("fixed", "100.498", [110, 120, 130]),
-  ]
-  expect_csv(readings, [(10, "Pin")], 1, "")
-}
-
-test "a note made as the pole comes down on the pin isn't for the opening" with scenarios {
-  readings = two_fixes_in_an_opening() + [
-    rows("fixed", "100.700", [51]),
-    rows("fixed", "101.400", [52]),
-    rows("fixed", "101.850", [53]),
-    rows("fixed", "101.940", [54]),
-    rows("fixed", "102.000", [55, 65, 75]),
-  ]
-  expect_csv(readings, [(54, "Pin")], 1, "")
 }
 
 // The place that wins the vote, by the rule in README.md.

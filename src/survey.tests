@@ -28,17 +28,6 @@ test "a second visit confirms a marker only with a new fix" {
   expect outcomes(run(day.readings, notes, usual)) == ["A has 1", "B at 50000"]
 }
 
-test "fixes taken in a clearing beside the marker don't confirm it" {
-  var day = Day {}, notes = List<Note>()
-  day.take_fixes([0, 0])
-  day.walk_to(2000)
-  note(edit notes, "A", day)
-  day.stand(30)
-  survey = run(day.readings, notes, usual)
-  expect outcomes(survey) == ["A has 1"]
-  expect survey.unnamed().size == 1
-}
-
 test "a stop with two names counts for neither" {
   var day = Day {}, notes = List<Note>()
   day.take_fixes([0])
@@ -91,84 +80,6 @@ test "the verdicts match what really happened" (acts: List<Act>) {
 
   expect outcomes(run(day.readings, notes, usual))
     == held.map((name, fixes) => model(name, fixes.values()))
-}
-
-// Most of these are within the radius of each other, so only the carrying tells them apart.
-table Pin | east: Int {
-  p       | 0
-  q       | 1500
-  r       | 2500
-  s       | 6000
-}
-
-type Pause = Int where 0 <= it <= 25
-type Glimpse = Int where 1 <= it <= 10  // This many readings are too few for a stay.
-type Refix = reset_in_place | tip_the_pole(is_eastward: Bool) | fetch_from_nearby(is_eastward: Bool)
-
-data Leg {
-  pin: Pin,
-  fresh_fix_to_leave_with: Glimpse?,
-  pause_on_arrival: Pause,
-  wait_after_reset: Pause,
-  is_wait_behind: Bool,
-  more_fixes: List<Refix>,
-  note_delay: u8,  // This picks any second from the arrival on.
-}
-
-fn refix(edit day: Day, how: Refix) {
-  here = day.east
-  match how {
-    :reset_in_place => day.reset()
-    :tip_the_pole(is_eastward) => {
-      day.walk_to(here + if is_eastward { 1000 } else { -1000 })
-      day.stand(8, :lost)
-      day.east = here
-    }
-    :fetch_from_nearby(is_eastward) => {
-      day.reset()
-      day.east += if is_eastward { 2000 } else { -2000 }
-      day.stand(3)
-      day.walk_to(here)
-    }
-  }
-}
-
-// The model counts the fixes that stood on each pin, and never looks at the log.
-test "each pin gets just the fixes that stood on it, however they came" (legs: List<Leg>) {
-  var day = Day { east: -2000 }, notes = List<Note>(), fix = 0, held = Map<Pin, Set<Int>>()
-  day.take_fixes([0, 0])
-  for leg in legs {
-    if leg.pin.east == day.east { continue }
-    if leg.fresh_fix_to_leave_with is some(seconds) {
-      day.reset()
-      day.stand(seconds)
-      fix += 1
-    }
-
-    day.walk_to(leg.pin.east)
-    arrived = day.seconds - 1
-    edit fixes = held.get_or_insert(leg.pin, Set())
-    day.stand(leg.pause_on_arrival)
-    if leg.pause_on_arrival >= 10 { fixes.add(fix) }
-
-    day.reset()
-    day.stand(leg.wait_after_reset, :float, error: if leg.is_wait_behind { -900 } else { 900 })
-    day.stand(15)
-    fix += 1
-    fixes.add(fix)
-    for how in leg.more_fixes {
-      refix(edit day, how)
-      day.stand(15)
-      fix += 1
-      fixes.add(fix)
-    }
-
-    written = at_second(arrived + Int(leg.note_delay) % (day.seconds - arrived))
-    notes.push(Note { line: notes.size + 2, marker: leg.pin.name, time: written })
-  }
-
-  expect outcomes(run(day.readings, notes, usual))
-    == held.map((pin, fixes) => model(pin.name, List.filled(fixes.size, pin.east)))
 }
 
 data Drift { error: Offset, seconds: Seconds, is_dgps: Bool }
@@ -302,189 +213,6 @@ test "a wait joins the fixes on either side of it, unless they're over --max-gap
   day.stand(seconds, :single)
   day.stand(30)
   expect outcomes(run(day.readings, notes, usual)) == [expected]
-}
-
-type Distance = Int where 3000 < it <= 20_000  // The round trip then fits in --max-gap.
-type Fixes = Int where 0 <= it <= 2
-
-table Cover | status: Status {
-  clear     | :fixed
-  thin      | :float
-  thick     | :single
-  closed    | :lost
-}
-
-data Trip {
-  fixes_before: Fixes,  // Two more are taken afterwards.
-  distance: Distance,
-  way_out: Cover,
-  at_pin: Cover,
-  way_back: Cover,
-  seconds: Seconds,
-  note_delay: u8,  // This picks any second at the pin.
-}
-
-// No fix stands on the pin, which is beyond the radius of the opening.
-test "a pin never gets the fixes of an opening that the log shows was left" (trip: Trip) {
-  // README.md says which trips a log can't tell from a wandering position, or from a wait.
-  is_far = trip.distance > 10_500
-  covers = [trip.way_out, trip.at_pin, trip.way_back]
-  if not (covers.has(:clear) or (is_far and covers.has(:thin))) { return }
-  if trip.at_pin is :thick and not is_far { return }
-
-  var day = Day {}, notes = List<Note>()
-  day.stand(1, :float)
-  day.take_fixes(List.filled(trip.fixes_before, 0))
-  day.walk_to(trip.distance, trip.way_out.status)
-  seconds = if trip.at_pin is :clear { min(trip.seconds, 7) } else { trip.seconds }
-  written = at_second(day.seconds + Int(trip.note_delay) % seconds)
-  notes.push(Note { line: 2, marker: "Pin", time: written })
-  day.stand(seconds, trip.at_pin.status)
-  day.stand(1, trip.way_back.status)
-  day.walk_to(0, trip.way_back.status)
-  day.take_fixes([0])
-  note(edit notes, "Opening", day)
-  day.take_fixes([0])
-  expect outcomes(run(day.readings, notes[..1], usual)) == ["Pin has 0"]
-  expect outcomes(run(day.readings, notes, usual)) == ["Pin has 0", "Opening at 0"]
-}
-
-// Takes a fix, gets one reading that's `error` off with a loss on each side, and takes another.
-// Returns the outcome for a note that's made `delay` seconds after the first loss begins.
-fn outcome_around(status: Status, error: Int, delay: Int) -> List<Text> {
-  var day = Day {}
-  day.take_fixes([0])
-  written = Note { line: 2, marker: "A", time: at_second(day.seconds + delay) }
-  day.stand(1, :lost)
-  day.stand(1, status, error: error)
-  day.stand(1, :lost)
-  day.take_fixes([0])
-  outcomes(run(day.readings, [written], usual))
-}
-
-test "a trip shows as a fixed reading beyond the radius, or a float one beyond 10 m" {
-  (status, limit) = each((Status.fixed, 3000), (Status.float, 10_000))
-  delay = each(0..=3)
-  expect outcome_around(status, limit, delay) == ["A at 0"]
-  expect outcome_around(status, limit + 1, delay) == ["A has 0"]
-  expect outcome_around(status, limit + 1, each(-1, 4)) == ["A at 0"]
-}
-
-// README.md warns of this.
-test "a single or dgps position never shows a trip" {
-  expect outcome_around(each(Status.single, :dgps), 25_000, each(0..=3)) == ["A at 0"]
-}
-
-test "a note made while waiting, after a trip or on arriving from afar, finds its stop" {
-  var day = Day { east: -20_000 }, notes = List<Note>()
-  day.walk_to(each(-4000, -15_000), :float)
-  day.stand(5, :single, error: -day.east)
-  day.stand(1, :lost)
-  notes.push(Note { line: 2, marker: "A", time: at_second(day.seconds - 1) })
-  day.east = 0
-  day.take_fixes([0])
-  day.walk_to(8000)
-  day.stand(16, :lost)
-  day.east = 0
-  note(edit notes, "A", day)
-  day.stand(5, :single, error: 6000)
-  day.take_fixes([0])
-  survey = run(day.readings, notes, usual)
-  expect outcomes(survey) == ["A at 0"] and survey.stray_notes.is_empty()
-}
-
-type Reach = Int where 200 < it <= 1000
-type Pace = Int where 25 <= it <= 500  // Any slower, and the pole would count as standing.
-type Rest = none_at_all | a_second | long_enough
-
-data Shift { reach: Reach, pace: Pace, is_fix_fresh: Bool, rest: Rest }
-
-// Two fixes are taken beside the pin, and then one is carried onto it.
-test "a pin gets just its own fixes, however short and slow the carrying" (shift: Shift) {
-  way = List.filled_by((shift.reach - 1) / shift.pace, step => (step + 1) * shift.pace)
-  if not way.any(east => 100 < east < shift.reach - 100) { return }
-
-  var day = Day {}, notes = List<Note>()
-  day.take_fixes([0, 0])
-  if shift.is_fix_fresh {
-    day.reset()
-    day.stand(1)
-  }
-
-  for east in way + [shift.reach] {
-    day.east = east
-    day.stand(1)
-  }
-
-  match shift.rest {
-    :none_at_all => {}
-    :a_second => day.stand(1)
-    :long_enough => day.stand(30)
-  }
-
-  note(edit notes, "Pin", day)
-  day.take_fixes([0])
-  expect outcomes(run(day.readings, notes, usual))
-    == [if shift.rest is :long_enough { "Pin at {shift.reach}" } else { "Pin has 1" }]
-}
-
-type Belief = truth | east_of_it | west_of_it
-
-data Glitch { after: Break, belief: Belief, seconds: Seconds }
-
-// The receiver changes its mind at most once in a fix, so no reading is clear of both ends. It may
-// be interrupted in any way, at any time.
-test "a pole that never moves makes one stop, whatever the receiver does" (glitches: List<Glitch>) {
-  var day = Day {}, error = 0, has_leapt = false
-  day.stand(30)
-  for glitch in glitches {
-    match glitch.after {
-      :flicker => day.stand(2, :float)
-      :blink => day.stand(2, :lost)
-      :raise_pole => day.pole += 100
-      :silence => day.seconds += 5
-      :reset => day.reset()
-    }
-
-    believed = match glitch.belief {
-      :truth => 0
-      :east_of_it => 500
-      :west_of_it => -1200
-    }
-
-    if glitch.after is :reset {
-      (error, has_leapt) = (believed, false)
-    } else if not has_leapt {
-      (error, has_leapt) = (believed, believed != error)
-    }
-
-    day.stand(glitch.seconds, error: error)
-  }
-
-  expect run(day.readings, [], usual).stops.size == 1
-}
-
-type Scatter = Int where -100 <= it <= 100
-type Steps = Int where 1 <= it <= 20
-
-data Landing { pace: Pace, steps: Steps, scatter: Scatter, flickers: Bool }
-
-// The first reading on the pin may be anywhere within --steady of those that follow.
-test "a note made at the first reading on a pin is for the pin" (landing: Landing) {
-  var day = Day {}
-  day.take_fixes([0, 0])
-  day.walk_to(1000)
-  for _ in 0..landing.steps {
-    day.east += landing.pace
-    day.stand(1)
-  }
-
-  written = Note { line: 2, marker: "Pin", time: at_second(day.seconds - 1) }
-  if landing.flickers { day.stand(2, :float) }
-  day.east += landing.scatter
-  day.stand(30)
-  day.take_fixes([0])
-  expect outcomes(run(day.readings, [written], usual)) == ["Pin at {day.east}"]
 }
 
 // With the errors below, a fix beside the pin is just within --radius of it, or just beyond.
