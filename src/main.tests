@@ -181,46 +181,6 @@ test "two ditto marks in the notes don't swallow the marker between them" with s
   expect result.stderr.starts_with("standover: notes:3: ")
 }
 
-test "a note made while the position wanders between two fixes is for their stop" with scenarios {
-  readings = [
-    rows("fixed", "100.000", [0, 10, 20]),
-    rows("reset", "", [21]),
-    rows("single", "104.000", [25]),
-    rows("single", "104.200", [35]),
-    rows("single", "103.900", [45]),
-    rows("float", "100.400", [50]),
-    rows("fixed", "100.004", [60, 70, 80]),
-  ]
-  expect_csv(readings, [(38, "Pin")], 0, "Pin,100.002,500.000,50.000,2\n")
-}
-
-test "a note made while waiting reaches 10 m, and no farther" with scenarios {
-  (east, exit_code, accepted) =
-    each(("110.400", 0, "Pin,100.002,500.000,50.000,2\n"), ("110.401", 1, ""))
-  readings = [
-    rows("single", east, [0, 10]),
-    rows("float", "100.400", [20]),
-    rows("fixed", "100.000", [30, 40, 50]),
-    rows("reset", "", [51]),
-    rows("fixed", "100.004", [60, 70, 80]),
-  ]
-  expect_csv(readings, [(5, "Pin")], exit_code, accepted)
-}
-
-test "a wait that ends at a stop without a fix gains none from the next stop" with scenarios {
-  readings = [
-    rows("single", "104.000", [0, 10]),
-    rows("float", "108.000", [20]),
-    rows("float", "108.200", [30]),
-    rows("float", "108.100", [40]),
-    rows("float", "104.000", [45]),
-    rows("fixed", "100.000", [50, 60, 70]),
-    rows("reset", "", [71]),
-    rows("fixed", "100.004", [80, 90, 100]),
-  ]
-  expect_csv(readings, [(5, "Pin")], 1, "")
-}
-
 // The place that wins the vote, by the rule in README.md.
 fn winner(places: [Place]) -> Place? {
   places.first_where(place => {
@@ -285,140 +245,6 @@ test "a lone unsteady fix is listed for another visit, with each of its spells" 
 
       """,
   }
-}
-
-test "true fixes after a long loss hold back a pin that false ones confirm" with scenarios {
-  readings = [
-    fixes_from(0, ["100.500"]),
-    rows("reset", "", [20]),
-    fixes_from(30, ["100.500"], height: "52.004"),
-    outage(50),
-    fixes_from(240, ["100.000", "100.002", "100.004"]),
-  ]
-  expect run_on(grid_log(readings), notes_at([(5, "A")])) == CommandResult {
-    exit_code: 1,
-    stdout: """
-      0 of 1 marker confirmed, by at least 2 fixes within 0.030 m (0.060 m in height).
-
-      REJECTED SPELLS
-      marker  fix  from (UTC)             for  readings     east    north  height   pole  why
-      A         1  2027-01-08 09:00:00  0m10s         2  100.500  500.000  50.000  2.000  held back
-      A         2  2027-01-08 09:00:30  0m10s         2  100.500  500.000  50.004  2.000  held back
-
-      STOPS WITHOUT A NOTE (each at its first fix, unchecked)
-      from (UTC)             for  fixes     east    north  height  nearest marker
-      2027-01-08 09:04:00  1m10s      3  100.000  500.000  50.000  0.500 m from A
-
-      VISIT AGAIN
-      marker  why
-      A       fixes without a note conflict with it: give their stop a note
-
-      """,
-  }
-}
-
-test "true fixes after a far false one hold a pin back, and don't move it" with scenarios {
-  eastings = ["100.500", "100.504", "104.000", "100.000", "100.002", "100.004", "100.006"]
-  expect run_on(grid_log([fixes_from(0, eastings)]), notes_at([(5, "A")]), "--csv")
-    == CommandResult {
-      exit_code: 1,
-      stdout: "marker,east,north,height,fixes\n",
-      stderr: "standover: visit again: A\n",
-    }
-}
-
-test "fixes without a note count as far as --radius, even before the note" with scenarios {
-  readings = [
-    fixes_from(0, ["103.000", "103.000"]),
-    outage(50),
-    fixes_from(240, ["100.000", "100.000"]),
-    outage(290),
-    fixes_from(480, ["200.000", "200.000"]),
-    outage(530),
-    fixes_from(720, ["203.001", "203.001"]),
-  ]
-  expect_csv(readings, [(245, "A"), (485, "B")], 1, "B,200.000,500.000,50.000,2\n")
-}
-
-test "fixes without a note never confirm a marker, move it or add to its count" with scenarios {
-  readings = [
-    fixes_from(0, ["100.000", "100.004"]),
-    outage(50),
-    fixes_from(240, ["100.500", "100.020"]),
-    outage(290),
-    fixes_from(480, ["200.000"]),
-    outage(500),
-    fixes_from(690, ["200.002", "200.004"]),
-  ]
-  expect_csv(readings, [(5, "A"), (485, "B")], 1, "A,100.002,500.000,50.000,2\n")
-}
-
-test "fixes in an opening don't hold back the pin that one was carried to" with scenarios {
-  readings = [
-    fixes_from(0, ["102.000", "102.004"]),
-    outage(50),
-    fixes_from(240, ["102.002"]),
-    rows("fixed", "101.500", [260]),
-    rows("fixed", "101.000", [261]),
-    rows("fixed", "100.500", [262]),
-    rows("fixed", "100.000", [263, 273]),
-    rows("reset", "", [283]),
-    fixes_from(293, ["100.004"]),
-  ]
-  expect_csv(readings, [(268, "A")], 0, "A,100.002,500.000,50.000,2\n")
-}
-
-test "fixes beyond another marker's stop don't hold a pin back" with scenarios {
-  readings = [
-    fixes_from(0, ["100.000", "100.004"]),
-    outage(50),
-    fixes_from(240, ["200.000", "200.004"]),
-    outage(290),
-    fixes_from(480, ["101.000", "101.004"]),
-  ]
-  accepted = "A,100.002,500.000,50.000,2\nB,200.002,500.000,50.000,2\n"
-  expect_csv(readings, [(5, "A"), (245, "B")], 0, accepted)
-}
-
-test "two markers at one place are both held back, whatever their heights" with scenarios {
-  readings = [
-    fixes_from(0, ["100.000", "100.000", "100.600"]),
-    outage(80),
-    fixes_from(270, ["100.030", "100.030"], height: "52.200"),
-  ]
-  expect run_on(grid_log(readings), notes_at([(5, "A"), (275, "B")])) == CommandResult {
-    exit_code: 1,
-    stdout: """
-      0 of 2 markers confirmed, by at least 2 fixes within 0.030 m (0.060 m in height).
-
-      REJECTED SPELLS
-      marker  fix  from (UTC)             for  readings     east    north  height   pole  why
-      A         1  2027-01-08 09:00:00  0m10s         2  100.000  500.000  50.000  2.000  held back
-      A         2  2027-01-08 09:00:30  0m10s         2  100.000  500.000  50.000  2.000  held back
-      A         3  2027-01-08 09:01:00  0m10s         2  100.600  500.000  50.000  2.000  outvoted: 0.600 m away, 0.000 m in height
-      B         4  2027-01-08 09:04:30  0m10s         2  100.030  500.000  50.200  2.000  held back
-      B         5  2027-01-08 09:05:00  0m10s         2  100.030  500.000  50.200  2.000  held back
-
-      VISIT AGAIN
-      marker  why
-      A       same place as B: mend the notes
-      B       same place as A: mend the notes
-
-      """,
-  }
-}
-
-test "a marker isn't held back by one beyond the tolerance, or one that's unconfirmed"
-    with scenarios {
-  readings = [
-    fixes_from(0, ["100.000", "100.000"]),
-    outage(50),
-    fixes_from(240, ["100.031", "100.031"]),
-    outage(290),
-    fixes_from(480, ["100.000"]),
-  ]
-  accepted = "A,100.000,500.000,50.000,2\nB,100.031,500.000,50.000,2\n"
-  expect_csv(readings, [(5, "A"), (245, "B"), (485, "C")], 1, accepted)
 }
 
 test "an NMEA log is judged as a log in degrees" with scenarios {

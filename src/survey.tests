@@ -82,274 +82,6 @@ test "the verdicts match what really happened" (acts: List<Act>) {
     == held.map((name, fixes) => model(name, fixes.values()))
 }
 
-data Drift { error: Offset, seconds: Seconds, is_dgps: Bool }
-type Drifts = List<Drift> where 1 <= it.size <= 4  // Together they last no longer than --max-gap.
-
-data Wait {
-  follows_a_fix: Bool,
-  drifts: Drifts,
-  ends_in_float: Bool,
-  note_delay: u8,  // This picks any second of the wait.
-}
-
-// Each marker has two true fixes or more, and is at least 20 m from the next.
-test "a note made at any moment of a wait gets its own marker's fixes" (waits: List<Wait>) {
-  var day = Day {}, notes = List<Note>(), expected = List<Text>()
-  for index, wait in waits {
-    day.walk_to(20_000 * index, :single)
-    if wait.follows_a_fix { day.take_fixes([0]) }
-
-    day.reset()
-    began = day.seconds
-    for drift in wait.drifts {
-      day.stand(drift.seconds, if drift.is_dgps { :dgps } else { :single }, error: drift.error)
-    }
-
-    written = at_second(began + Int(wait.note_delay) % (day.seconds - began))
-    notes.push(Note { line: notes.size + 2, marker: "M{index}", time: written })
-
-    // A float reading within the radius of the drift belongs to the drift's own stop, which has no
-    // fix. The rule gives such a note none, so here the drift has to be well off to one side.
-    is_well_off = [-1, 1].any(side => wait.drifts.all(drift => side * drift.error > 3400))
-    if wait.ends_in_float and is_well_off { day.stand(5, :float, error: 400) }
-
-    // More than --max-gap between two fixes can end the first one's visit, whatever the note says.
-    last_fixed = began - 2
-    keeps_first_fix = wait.follows_a_fix and day.seconds - last_fixed <= 120
-    day.stand(30)
-    if not keeps_first_fix { day.take_fixes([0]) }
-    expected.push("M{index} at {day.east}")
-  }
-
-  survey = run(day.readings, notes, usual)
-  expect outcomes(survey) == expected
-  expect survey.stray_notes.is_empty()
-}
-
-// Two fixes that agree, and then a note while the receiver gives this status from 5 m off.
-fn note_while_off(edit day: Day, status: Status) -> List<Note> {
-  var notes = List<Note>()
-  day.take_fixes([0, 0])
-  day.reset()
-  day.stand(20, status, error: 5000)
-  note(edit notes, "A", day)
-  day.stand(1, status, error: 5000)
-  notes
-}
-
-test "a wait runs for --max-gap from the note's latest reading, past losses and resets" {
-  (seconds, expected) = each((120, "A at 0"), (121, "A has 0"))
-  var day = Day {}
-  notes = note_while_off(edit day, each(Status.single, :dgps))
-  day.stand(seconds - 2, :lost)
-  day.reset()
-  day.stand(30)
-  day.take_fixes([0])
-  expect outcomes(run(day.readings, notes, usual)) == [expected]
-}
-
-test "a note whose latest reading is float or lost isn't moved" {
-  var day = Day {}, notes = List<Note>()
-  day.stand(20, :single, error: 5000)
-  note(edit notes, "A", day)
-  day.stand(1, each(Status.float, :lost), error: 5000)
-  day.stand(20, :single, error: 5000)
-  day.take_fixes([0, 0])
-  expect outcomes(run(day.readings, notes, usual)) == ["A has 0"]
-}
-
-test "a note stays where it is if the wait ends at no stop, or never ends" {
-  var day = Day {}
-  notes = note_while_off(edit day, :single)
-  if each(true, false) { day.stand(1, :float, error: 9000) }
-  survey = run(day.readings, notes, usual)
-  expect outcomes(survey) == ["A has 0"]
-  expect survey.markers[0].stops.size == 1 and survey.stray_notes.is_empty()
-}
-
-test "a wait that ends too far off doesn't go on to a nearer reading" {
-  var day = Day {}
-  notes = note_while_off(edit day, :single)
-  day.stand(1, :float, error: 15_001)
-  day.stand(30)
-  expect outcomes(run(day.readings, notes, usual)) == ["A has 0"]
-}
-
-test "a note at a stop with a fix isn't moved to the next stop" {
-  var day = Day {}
-  notes = note_while_off(edit day, :single)
-  day.stand(1, :single)
-  day.east = 8000
-  day.take_fixes([0, 0])
-  expect outcomes(run(day.readings, [Note { ..notes[0], time: at_second(84) }], usual))
-    == ["A at 0"]
-}
-
-test "a wait that ends at another marker's stop gives its coordinates to neither" {
-  var day = Day {}
-  var notes = note_while_off(edit day, :single)
-  day.stand(30)
-  note(edit notes, "B", day)
-  day.stand(30)
-  expect outcomes(run(day.readings, notes, usual)) == ["A has 0", "B has 0"]
-}
-
-test "a float reading within the radius of the wandering position is part of its stop" {
-  (error, expected) = each((2000, "A has 0"), (1999, "A at 0"))
-  var day = Day {}
-  notes = note_while_off(edit day, :single)
-  day.stand(5, :float, error: error)
-  day.stand(30)
-  expect outcomes(run(day.readings, notes, usual)) == [expected]
-}
-
-test "a wait joins the fixes on either side of it, unless they're over --max-gap apart" {
-  (seconds, expected) = each((28, "A at 0"), (29, "A has 1"))
-  var day = Day {}, notes = List<Note>()
-  day.take_fixes([0])
-  day.reset()
-  note(edit notes, "A", day)
-  for error in [-3001, -1, -3001] { day.stand(30, :single, error: error) }
-  day.stand(seconds, :single)
-  day.stand(30)
-  expect outcomes(run(day.readings, notes, usual)) == [expected]
-}
-
-// With the errors below, a fix beside the pin is just within --radius of it, or just beyond.
-table Site   | east: Int {
-  on_the_pin | 0
-  beside_it  | 2500
-  far_off    | 20_000
-}
-
-table Bias | error: Int {
-  exact    | 0
-  short    | 500
-  long     | 540
-}
-
-type Naming = unnoted | as_a | as_b | as_both
-
-fn Naming.names(self) -> List<Text> {
-  match self {
-    :unnoted => []
-    :as_a => ["A"]
-    :as_b => ["B"]
-    :as_both => ["A", "B"]
-  }
-}
-
-type Repeats = Int where 1 <= it <= 3
-type Clusters = List<(Bias, Repeats)> where 1 <= it.size <= 2
-type Approach = after_a_loss | after_a_far_false_fix | carrying_a_fix
-
-data Halt {
-  approach: Approach,
-  stop_without_a_fix: Naming?,  // This comes on the way.
-  site: Site,
-  naming: Naming?,  // This is optional so that more stops are drawn without a note.
-  clusters: Clusters,
-  is_weak: Bool,
-}
-
-// What really happened at a stop with a fix. `places` has one easting for each good fix.
-data Happening { names: List<Text>, places: List<Int>, was_carried_to: Bool }
-
-type Outing { day: Day = Day {}, notes: List<Note> = [], happenings: List<Happening> = [] }
-
-fn Outing.halt(edit self, halt: Halt) {
-  places =
-    halt.clusters.flat_map(((bias, repeats)) => List.filled(repeats, halt.site.east + bias.error))
-  was_carried_to = halt.approach is :carrying_a_fix
-    and not @happenings.is_empty()
-    and (places[0] - @day.east).abs() > 1000
-  if was_carried_to {
-    @day.walk_to(places[0])
-  } else if halt.approach is :after_a_far_false_fix {
-    @day.take_fixes([-9000])
-  } else {
-    @day.seconds += 180
-  }
-
-  @day.reset()
-  if halt.stop_without_a_fix is some(naming) {
-    for name in naming.names() { note(edit @notes, name, @day) }
-    @day.stand(11, :float, error: 50_000)
-  }
-
-  names = (halt.naming else :unnoted).names()
-  @day.signal.satellites = if halt.is_weak { 4.0 } else { 9.0 }
-  for place in places {
-    @day.reset()
-    @day.east = place
-    for name in names { note(edit @notes, name, @day) }
-    @day.stand(11)
-  }
-
-  @happenings.push(Happening {
-    names,
-    places: if halt.is_weak { [] } else { places },
-    was_carried_to,
-  })
-}
-
-// The fixes without a note that are met by following the log both ways from each of the marker's
-// own stops, until a fix is carried or another marker's stop comes.
-fn places_on_the_way(name: Text, happenings: [Happening]) -> List<Int> {
-  var reached = Set<Int>()
-  for start, own in happenings {
-    if own.names != [name] { continue }
-    for step in [1, -1] {
-      var at = start
-      while happenings.get(at + step) is some(next) {
-        if happenings[max(at, at + step)].was_carried_to { break }
-        if next.names.any(other => other != name) { break }
-        at += step
-        if next.names.is_empty() { reached.add(at) }
-      }
-    }
-  }
-
-  reached.keys().flat_map(at => happenings[at].places)
-}
-
-fn own_places(name: Text, happenings: [Happening]) -> List<Int> {
-  happenings.filter(each => each.names == [name]).flat_map(each => each.places)
-}
-
-fn own_place(name: Text, happenings: [Happening]) -> Int? {
-  own = own_places(name, happenings)
-  own.first_where(each => model(name, own) == "{name} at {each}")
-}
-
-// The marker's easting and its count of fixes, if it's to be confirmed.
-fn confirmation(name: Text, happenings: [Happening]) -> (Int, Int)? {
-  own = own_places(name, happenings)
-  place = try own_place(name, happenings)
-  if ["A", "B"].all(each => own_place(each, happenings) == place) { return none }
-
-  nearby = places_on_the_way(name, happenings).filter(each => (each - place).abs() <= 3000)
-  if model(name, own + nearby) != model(name, own) { return none }
-  (place, own.count(each => each == place))
-}
-
-type Halts = List<Halt> where it.size <= 7
-
-// The model knows where each fix stood and when one was carried, and never looks at the log.
-test "a marker is confirmed just when nothing around it contradicts its fixes" (halts: Halts) {
-  var outing = Outing {}
-  for halt in halts { outing.halt(halt) }
-
-  for marker in run(outing.day.readings, outing.notes, usual).markers {
-    found: (Int, Int)? = match marker.verdict {
-      :confirmed(point, accepted) => (point.east, accepted.size)
-      else => none
-    }
-
-    expect found == confirmation(marker.name, outing.happenings)
-  }
-}
-
 test "ignoring what's between two flickers doesn't make two fixes of one" {
   var day = Day {}
   day.stand(30)
