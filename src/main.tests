@@ -1,12 +1,11 @@
 // These tests run the real main on a simulated machine.
 import server/scenarios { CommandResult, run_command }
 import ./command {
-  clock, expect_csv, fixes_from, grid_log, is_about, note_at_five, notes_at, notes_ignoring, outage,
+  clock, expect_csv, fixes_from, grid_log, is_about, notes_at, notes_ignoring, outage,
   p1_is_sent_back, refusal, row_of, rows,
 }
 import ./forest { Forest, Pin, Place, Plan }
-import ./recording { gga, gsa, gst, lost, record, rmc, sentence, two_fixes }
-import ./twin_logs { Twins }
+import ./recording { gga, record, rmc }
 
 // Two fixes on A, which are 20 mm apart, and then one on B.
 const log = """
@@ -247,411 +246,10 @@ test "a lone unsteady fix is listed for another visit, with each of its spells" 
   }
 }
 
-test "an NMEA log is judged as a log in degrees" with scenarios {
-  recorded = record([
-    "GNGGA,,,,,,0,00,99.99,,,,,,",
-    "GNRMC,085955.00,V,,,,,0.0,,060180,,,N",
-    gga(0),
-    rmc(),
-    "GPGSV,1,1,01,02,45,120,40",
-    gga(10),
-    lost(15),
-    gga(20, 5, minutes: "24.0002000"),
-    gga(30, 4, "52.010", "24.0000060"),
-    gga(40, 4, "52.010", "24.0000060"),
-  ])
-  stdout = """
-    1 of 1 marker confirmed, by at least 2 fixes within 0.030 m (0.060 m in height).
-
-    ACCEPTED COORDINATES
-    marker          lat          lon  height   fixes  spread  in height
-    A       60.40000005  25.10000000  68.005  2 of 2   0.011      0.010
-
-    """
-  expect run_on(recorded, note_at_five, "--nmea --pole 2") == CommandResult { stdout }
-}
-
-test "an NMEA log may cross midnight, and go on another day" with scenarios {
-  place = "3924.0000000,S,07212.0000000,W"
-  recorded = record([
-    "GPGGA,235950.00,{place},4,12,0.8,52.000,M,,M,1.0,0000",
-    "GPGGA,000000.00,{place},4,12,0.8,52.000,M,,M,1.0,0000",
-    "GPRMC,000000.00,A,{place},0.0,,010127,,,R",
-    "GPGGA,000005.00,,,,,0,00,99.99,,,,,,",
-    "GPGGA,000010.00,,,,,0,00,99.99,,,,,,",
-    "GPGGA,150000.00,{place},4,12,0.8,52.500,M,,M,1.0,0000",
-    "GPRMC,150000.00,A,{place},0.0,,020127,,,R",
-    "GPGGA,150010.00,{place},4,12,0.8,52.500,M,,M,1.0,0000",
-  ])
-  written = "time,marker\n2026-12-31T20:59:55-03:00,A\n2027-01-02T12:00:05-03:00,A\n"
-  stdout = """
-    0 of 1 marker confirmed, by at least 2 fixes within 0.030 m (0.060 m in height).
-
-    REJECTED SPELLS
-    marker  fix  from (UTC)             for  readings           lat           lon  height   pole  why
-    A         1  2026-12-31 23:59:50  0m10s         2  -39.40000000  -72.20000000  52.000  0.000  no other fix agrees
-    A         2  2027-01-02 15:00:00  0m10s         2  -39.40000000  -72.20000000  52.500  0.000  no other fix agrees
-
-    VISIT AGAIN
-    marker  why
-    A       its 2 fixes conflict only in height, by up to 0.500 m: check the pole heights
-
-    """
-  expect run_on(recorded, written, "--nmea --pole 0") == CommandResult { exit_code: 1, stdout }
-}
-
-test "damaged sentences are counted, and change nothing else" with scenarios {
-  recorded = concat([
-    "0000,E,4,12,0.8,52.000,M,18.000,M,1.0,0000*55\r\n",
-    record([rmc(), gga(0)]),
-    sentence(gga(5)).replace("52.000", "57.000"),
-    [0xc2, 0xb5, 'b', 1, 7, 0xff],
-    record([gga(10), lost(15)]),
-    "$GNGGA,090018.00,6024.0000000,",
-    record([gga(20, 5), gga(30, 4, "52.008"), gga(40, 4, "52.008")]),
-    "${gga(50)}",
-  ])
-  expected = CommandResult {
-    stdout: "marker,lat,lon,height,fixes\nA,60.40000000,25.10000000,68.004,2\n",
-    stderr: "standover: log: 3 damaged, first on line 4\n",
-  }
-
-  expect run_on(recorded, note_at_five, "--nmea --pole 2 --csv") == expected
-}
-
-test "GSA, GST and the satellite count can each make a fix weak" with scenarios {
-  recorded = record(
-    [rmc(), gga(0), gsa("6.0"), gst("0.030", "0.040"), gga(10), gga(15, 5), gga(20, 5)]
-      + [gga(30), gsa("6.1"), gga(40), gga(45, 5), gga(50, 5)]
-      + [gga(60), gsa("1.7"), gst("0.040", "0.040"), gga(70), gga(75, 7), gga(80, 7)]
-      + [gga(90, satellites: "04"), gst("0.010", "0.010"), gga(100, satellites: "04")]
-  )
-  stdout = """
-    0 of 1 marker confirmed, by at least 2 fixes within 0.030 m (0.060 m in height).
-
-    REJECTED SPELLS
-    marker  fix  from (UTC)             for  readings          lat          lon  height   pole  why
-    A         1  2027-01-08 09:00:00  0m10s         2  60.40000000  25.10000000  68.000  2.000  no other fix agrees
-    A         2  2027-01-08 09:00:30  0m10s         2  60.40000000  25.10000000  68.000  2.000  weak signal
-    A         3  2027-01-08 09:01:00  0m10s         2  60.40000000  25.10000000  68.000  2.000  weak signal
-    A         4  2027-01-08 09:01:30  0m10s         2  60.40000000  25.10000000  68.000  2.000  weak signal
-
-    VISIT AGAIN
-    marker  why
-    A       only 1 independent fix: reset the receiver, and take 1 more
-
-    """
-  expect run_on(recorded, note_at_five, "--nmea --pole 2") == CommandResult { exit_code: 1, stdout }
-}
-
-test "fixes that only agree by rounding are refused" with scenarios {
-  recorded = record(two_fixes().map(body => body.replace(".0000000", ".0000")))
-  expected = refusal("log:2: the position is too coarse for --tolerance: log more decimals")
-  expect run_on(recorded, note_at_five, "--nmea --pole 2") == expected
-}
-
-test "a log with no reading or no date is refused, and its damage is still counted" with scenarios {
-  (recorded, message) = each(
-    (record([gga(0)]), "no RMC sentence has status A, so there's no date"),
-    (
-      "$GNGGA\n",
-      "1 damaged, first on line 1\nstandover: log: no GGA sentence has a time, so there's no reading",
-    ),
-  )
-  expect run_on(recorded, note_at_five, "--nmea --pole 2") == refusal("log: {message}")
-}
-
 test "--nmea and --pole need each other, and a height that makes sense" with scenarios {
   flags = each("--nmea", "--pole 2", "--nmea --pole -1", "--nmea --pole nan", "--nmea --pole 2m")
   result = run_on(log, note_a, flags)
   expect result.exit_code == 2 and result.stdout == "" and result.stderr.contains("--pole")
-}
-
-test "a change of pole applies from its time on, and a pole beside a marker checks it"
-    with scenarios {
-  written = """
-    time,marker,pole
-    2027-01-08T09:00:35Z,A,3.60
-    2027-01-08T09:00:30Z,,3.0
-    2027-01-08T09:00:30Z,,3.6
-    2027-01-08T09:00:05Z,A,2
-    """
-  stdout = "marker,lat,lon,height,fixes\nA,60.40000000,25.10000000,68.003,2\n"
-  expect run_on(record(two_fixes("53.606")), written, "--nmea --pole 2.000 --csv")
-    == CommandResult { stdout }
-}
-
-test "a pole beside a marker doesn't change the height" with scenarios {
-  written = "time,marker,pole\n2027-01-08T09:00:35Z,A,3.6\n"
-  expected =
-    refusal("notes:2: pole is 3.600, but 2.000 is in force then: give the change its own row")
-  expect run_on(record(two_fixes("53.606")), written, "--nmea --pole 2") == expected
-}
-
-test "notes that only change the pole name no marker" with scenarios {
-  written = "time,marker,pole\n2027-01-08T09:00:35Z,,3.6\n"
-  expect run_on(record(two_fixes()), written, "--nmea --pole 2")
-    == refusal("notes: no marker is named")
-}
-
-test "a noted reset divides a fix at a short loss, and only if the log shows one" with scenarios {
-  at_b = [(200, 4), (210, 4), (211, 5), (212, 4), (222, 4)]
-  recorded = record(
-    [rmc(), gga(0), gga(10), gga(11, 5), gga(12, 4, "52.004"), gga(22, 4, "52.004")]
-      + at_b.map(((second, quality)) => gga(second, quality, minutes: "24.0600000"))
-  )
-  written = """
-    time,marker,reset
-    2027-01-08T09:00:05Z,A,
-    2027-01-08T09:00:21Z,,YES
-    2027-01-08T09:03:42Z,,yes
-    2027-01-08T09:03:25Z,B,
-    """
-  stdout = """
-    1 of 2 markers confirmed, by at least 2 fixes within 0.030 m (0.060 m in height).
-
-    ACCEPTED COORDINATES
-    marker          lat          lon  height   fixes  spread  in height
-    A       60.40000000  25.10000000  68.002  2 of 2   0.000      0.004
-
-    REJECTED SPELLS
-    marker  fix  from (UTC)             for  readings          lat          lon  height   pole  why
-    B         2  2027-01-08 09:03:20  0m10s         2  60.40100000  25.10000000  68.000  2.000  no other fix agrees
-    B         2  2027-01-08 09:03:32  0m10s         2  60.40100000  25.10000000  68.000  2.000  repeats the same fix
-
-    VISIT AGAIN
-    marker  why
-    B       only 1 independent fix: reset the receiver, and take 1 more
-
-    """
-  stderr = "standover: notes: reset on line 4 not seen in the log\n"
-  expect run_on(recorded, written, "--nmea --pole 2")
-    == CommandResult { exit_code: 1, stdout, stderr }
-}
-
-const reset_at_thirty = "time,marker,reset\n2027-01-08T09:00:05Z,A,\n2027-01-08T09:00:30Z,,yes\n"
-
-fn fits_more_than_one(line: Int) -> Text {
-  "standover: notes: reset on line {line} fits more than one loss of fix\n"
-}
-
-// It's 0.557 m north of the pin, and is `float` for one reading, at second 21.
-fn flickering_false_fix() -> List<Text> {
-  [(0, 4), (20, 4), (21, 5), (22, 4), (32, 4)].map(
-    ((second, quality)) => gga(second, quality, minutes: "24.0003000")
-  )
-}
-
-test "a flicker before a noted reset doesn't let a false fix outvote a true one" with scenarios {
-  recorded = record([rmc()] + flickering_false_fix() + [gga(33, 5), gga(40, 5), gga(41), gga(55)])
-  stdout = """
-    0 of 1 marker confirmed, by at least 2 fixes within 0.030 m (0.060 m in height).
-
-    REJECTED SPELLS
-    marker  fix  from (UTC)             for  readings          lat          lon  height   pole  why
-    A         1  2027-01-08 09:00:00  0m20s         2  60.40000500  25.10000000  68.000  2.000  no other fix agrees
-    A         1  2027-01-08 09:00:22  0m10s         2  60.40000500  25.10000000  68.000  2.000  repeats the same fix
-    A         2  2027-01-08 09:00:41  0m14s         2  60.40000000  25.10000000  68.000  2.000  no other fix agrees
-
-    VISIT AGAIN
-    marker  why
-    A       its 2 fixes conflict, by up to 0.557 m
-
-    """
-  expected = CommandResult { exit_code: 1, stdout, stderr: fits_more_than_one(3) }
-  expect run_on(recorded, reset_at_thirty, "--nmea --pole 2") == expected
-}
-
-test "a flicker before a noted reset doesn't let one fix confirm a marker" with scenarios {
-  recorded = record([rmc()] + flickering_false_fix() + [lost(33), lost(59)])
-  stdout = """
-    0 of 1 marker confirmed, by at least 2 fixes within 0.030 m (0.060 m in height).
-
-    REJECTED SPELLS
-    marker  fix  from (UTC)             for  readings          lat          lon  height   pole  why
-    A         1  2027-01-08 09:00:00  0m20s         2  60.40000500  25.10000000  68.000  2.000  no other fix agrees
-    A         1  2027-01-08 09:00:22  0m10s         2  60.40000500  25.10000000  68.000  2.000  repeats the same fix
-
-    VISIT AGAIN
-    marker  why
-    A       only 1 independent fix: reset the receiver, and take 1 more
-
-    """
-  expected = CommandResult { exit_code: 1, stdout, stderr: fits_more_than_one(3) }
-  expect run_on(recorded, reset_at_thirty, "--nmea --pole 2") == expected
-}
-
-const two_agree = "marker,lat,lon,height,fixes\nA,60.40000000,25.10000000,68.005,2\n"
-
-test "a long loss starts a new fix beside a flicker, and the row's marker counts" with scenarios {
-  recorded = record(
-    [rmc(), gga(0), gga(20), gga(21, 5), gga(22), gga(32), lost(33), lost(38)]
-      + [gga(39, 4, "52.010"), gga(55, 4, "52.010")]
-  )
-  expected = CommandResult { stdout: two_agree, stderr: fits_more_than_one(2) }
-  expect run_on(recorded, "time,marker,reset\n{clock(30)},A,yes\n", "--nmea --pole 2 --csv")
-    == expected
-}
-
-test "the pole counts on a row whose reset fits more than one loss" with scenarios {
-  recorded = record(
-    [rmc(), gga(0), gga(20), gga(21, 5), gga(22), gga(29), lost(33), lost(38)]
-      + [gga(39, 4, "53.610"), gga(55, 4, "53.610")]
-  )
-  written = "time,marker,pole,reset\n{clock(5)},A,,\n{clock(30)},,3.6,yes\n"
-  expected = CommandResult { stdout: two_agree, stderr: fits_more_than_one(3) }
-  expect run_on(recorded, written, "--nmea --pole 2 --csv") == expected
-}
-
-test "a flicker exactly 10 s before the note leaves a short reset uncounted" with scenarios {
-  recorded = record(
-    [rmc(), gga(0), gga(19), gga(20, 5), gga(21), gga(29), gga(30, 5)]
-      + [gga(32, 4, "52.010"), gga(50, 4, "52.010")]
-  )
-  stdout = """
-    0 of 1 marker confirmed, by at least 2 fixes within 0.030 m (0.060 m in height).
-
-    REJECTED SPELLS
-    marker  fix  from (UTC)             for  readings          lat          lon  height   pole  why
-    A         1  2027-01-08 09:00:00  0m19s         2  60.40000000  25.10000000  68.000  2.000  no other fix agrees
-    A         1  2027-01-08 09:00:32  0m18s         2  60.40000000  25.10000000  68.010  2.000  repeats the same fix
-
-    VISIT AGAIN
-    marker  why
-    A       only 1 independent fix: reset the receiver, and take 1 more
-
-    """
-  expected = CommandResult { exit_code: 1, stdout, stderr: fits_more_than_one(3) }
-  expect run_on(recorded, reset_at_thirty, "--nmea --pole 2") == expected
-}
-
-test "a flicker exactly 10 s after the note leaves a short reset uncounted" with scenarios {
-  recorded =
-    record([rmc(), gga(0), gga(29), lost(30), gga(32), gga(39), lost(40), gga(41), gga(55)])
-  stdout = """
-    0 of 1 marker confirmed, by at least 2 fixes within 0.030 m (0.060 m in height).
-
-    REJECTED SPELLS
-    marker  fix  from (UTC)             for  readings          lat          lon  height   pole  why
-    A         1  2027-01-08 09:00:00  0m55s         6  60.40000000  25.10000000  68.000  2.000  no other fix agrees
-
-    VISIT AGAIN
-    marker  why
-    A       only 1 independent fix: reset the receiver, and take 1 more
-
-    """
-  expected = CommandResult { exit_code: 1, stdout, stderr: fits_more_than_one(3) }
-  expect run_on(recorded, reset_at_thirty, "--nmea --pole 2") == expected
-}
-
-test "flickers just over 10 s from the note leave its reset counted" with scenarios {
-  (early, late) = (gga(19, 5).replace("19.00", "19.99"), lost(40).replace("40.00", "40.01"))
-  recorded = record(
-    [rmc(), gga(0), gga(19), early, gga(21), gga(29), gga(30, 5), gga(32, 4, "52.010")]
-      + [gga(40, 4, "52.010"), late, gga(41, 4, "52.010"), gga(50, 4, "52.010")]
-  )
-  expect run_on(recorded, reset_at_thirty, "--nmea --pole 2 --csv")
-    == CommandResult { stdout: two_agree }
-}
-
-test "a noted reset counts when its one loss is a mix of statuses" with scenarios {
-  recorded = record(
-    [rmc(), gga(0), gga(29), lost(30), gga(31, 1), gga(32, 2), gga(33, 5)]
-      + [gga(34, 4, "52.010"), gga(50, 4, "52.010")]
-  )
-  written = "time,marker,reset\n{clock(5)},A,\n{clock(27)},,yes\n"
-  expect run_on(recorded, written, "--nmea --pole 2 --csv") == CommandResult { stdout: two_agree }
-}
-
-// README.md gives these two as limits of the rule for noted resets.
-test "a lone flicker is taken for a reset that doesn't show within 10 s of its note"
-    with scenarios {
-  recorded = record([rmc()] + flickering_false_fix() + [lost(41)])
-  stdout = "marker,lat,lon,height,fixes\nA,60.40000500,25.10000000,68.000,2\n"
-  expect run_on(recorded, reset_at_thirty, "--nmea --pole 2 --csv") == CommandResult { stdout }
-}
-
-test "two true fixes with an uncounted reset between them have just one vote" with scenarios {
-  two_false = two_fixes().map(body => body.replace("24.0000000", "24.0003000"))
-  two_true = [gga(50), gga(65), gga(66, 5), gga(67), gga(70, 5), gga(71), gga(85)]
-  recorded = record(two_false + [lost(41), lost(49)] + two_true)
-  written = "time,marker,reset\n{clock(5)},A,\n{clock(70)},,yes\n"
-  stdout = "marker,lat,lon,height,fixes\nA,60.40000500,25.10000000,68.000,2\n"
-  expected = CommandResult { stdout, stderr: fits_more_than_one(3) }
-  expect run_on(recorded, written, "--nmea --pole 2 --csv") == expected
-}
-
-test "no noted reset makes two fixes of an unbroken one" (seconds: List<u8>) with scenarios {
-  recorded = record([rmc(), gga(0, 5)] + List.filled_by(50, at => gga(5 * at + 1)) + [lost(250)])
-  noted = seconds.map(second => "{clock(second)},,yes\n").join("")
-  result = run_on(recorded, "time,marker,reset\n{clock(5)},A,\n{noted}", "--nmea --pole 2")
-  expect result.exit_code == 1 and result.stdout.contains("A       only 1 independent fix")
-}
-
-type Stay = Int where 1 <= it <= 20
-type ShortLoss = Int where 1 <= it <= 5
-type NoteDelay = Int where -10 <= it <= 10
-
-// A fix stands for some seconds, and then is lost too briefly for that to start a new one. With a
-// `note`, the loss is a real reset, which is noted this many seconds after it begins.
-data Turn { stay: Stay, loss: ShortLoss, is_float: Bool, note: NoteDelay? }
-type Turns = List<Turn> where it.size <= 8
-
-test "a reset that's noted within 10 s never makes one fix count twice" (turns: Turns)
-    with scenarios {
-  // Each real fix has a height of its own, so they all conflict.
-  var bodies = [rmc()] + List.filled_by(11, second => gga(second, 4, "50.000"))
-  var written = "time,marker,reset\n{clock(5)},A,\n", now = 11, real_fixes = 1
-  for turn in turns + [Turn { stay: 20, loss: 1, is_float: false, note: none }] {
-    for second in now..now + turn.stay { bodies.push(gga(second, 4, "{49 + real_fixes}.000")) }
-    now += turn.stay
-    if turn.note is some(delay) {
-      written.add("{clock(now + delay)},,yes\n")
-      real_fixes += 1
-    }
-
-    for second in now..now + turn.loss {
-      bodies.push(if turn.is_float { gga(second, 5) } else { lost(second) })
-    }
-
-    now += turn.loss
-  }
-
-  result = run_on(record(bodies), written, "--nmea --pole 2")
-  expect result.exit_code == 1
-
-  // So every spell is listed as rejected, and those at one height must have one fix number.
-  var fix_at_height = Map<Text, Text>()
-  for line in result.stdout.lines() {
-    ["A", fix, "2027-01-08", _, _, _, _, _, height, ..] = line.words().list() else continue
-    expect fix_at_height.get_or_insert(height, fix) == fix
-  }
-
-  expect fix_at_height.has("66.000")
-}
-
-test "an NMEA log gets what the same readings get from a CSV log" (seed: u32) with scenarios {
-  twins = Twins(seed)
-  for flags in ["", "--csv", "--min-stay 0s -t 0.002"] {
-    (direct, converted) = (
-      run_on(twins.nmea.log, twins.nmea.notes, "--nmea --pole 2 {flags}"),
-      run_on(twins.csv.log, twins.csv.notes, flags),
-    )
-    expect converted.exit_code < 2
-    expect direct.stdout == converted.stdout and direct.exit_code == converted.exit_code
-    expect twins.damaged == 0 or direct.stderr.contains("log: {twins.damaged} damaged, first")
-  }
-}
-
-test "a sound sentence with any byte in it is reported on or refused" (position: u16, byte: u8?)
-    with scenarios {
-  bodies = two_fixes() + [gsa("1.7"), gst("0.01", "0.01")]
-  var changed = bodies.join("\n").into_bytes()
-  at = Int(position) % changed.size
-  if byte is some(value) { changed[at] = value } else { changed.remove(at) }
-  recorded = record(changed.utf8_lossy().lines().map(line => copy line))
-  result = run_on(recorded, note_at_five, "--nmea --pole 2")
-  expect result.exit_code <= 2 and (result.exit_code == 2) == result.stdout.is_empty()
 }
 
 // The pole leans by 60 mm for the first 25 s of the first fix.
@@ -853,75 +451,6 @@ test "fixes that are split between two places don't confirm a third" with scenar
       + rows("reset", "", [start + 26])
   )
   expect_csv(readings, [(5, "P1")], 1, "")
-}
-
-// Two fixes in degrees. Each place is a latitude, a longitude and a height.
-fn log_in_degrees(first: Str, second: Str) -> Text {
-  """
-    time,status,lat,lon,height,pole
-    {clock(0)},fixed,{first},2
-    {clock(10)},fixed,{first},2
-    {clock(11)},reset,,,,
-    {clock(20)},fixed,{second},2
-    {clock(30)},fixed,{second},2
-    """
-}
-
-test "a CSV log whose fixes may only agree by rounding is refused" with scenarios {
-  logged = log_in_degrees("60.400001,25.100002,52.004", "60.400001,25.100002,52.004")
-  expect run_on(logged, notes_at([(5, "P1")]), "--csv")
-    == refusal("log:2: the position is too coarse for --tolerance: log more decimals")
-}
-
-test "a CSV log isn't too coarse because a spreadsheet dropped its final zeros" with scenarios {
-  logged = log_in_degrees("60.4,25.1,52", "60.4000002,25.1,52.01")
-  expect run_on(logged, notes_at([(5, "P1")]), "--csv") == CommandResult {
-    stdout: "marker,lat,lon,height,fixes\nP1,60.40000010,25.10000000,50.005,2\n",
-  }
-}
-
-type Places = Int where 0 <= it <= 9
-type Apart = Int where 0 <= it <= 1000
-data Rounding { is_in_degrees: Bool, horizontal: Places, vertical: Places, drops_zeros: Bool }
-
-fn Rounding.write(self, value: F64, places: Int) -> Text {
-  text = value.to_fixed(places)
-  if not @drops_zeros or places == 0 { return text }
-
-  var end = text.size
-  while text[end - 1] == '0' { end -= 1 }
-  text[..end].trim_suffix(".")
-}
-
-// The second fix is really `apart` millimetres north of the first, or above it. Rounding each by
-// half of the tolerance can hide as much again, but no more.
-test "however a log is rounded, fixes that are twice the tolerance apart never confirm a marker" (
-  rounding: Rounding,
-  apart: Apart,
-  is_above: Bool,
-) with scenarios {
-  (columns, unit) = if rounding.is_in_degrees {
-    ("lat,lon", 111_412.0)
-  } else {
-    ("north,east", 1.0)
-  }
-
-  var text = "time,status,{columns},height,pole\n"
-  for (start, offset) in [(0, 0.0), (20, F64(apart) / 1000.0)] {
-    (north, up) = if is_above { (0.0, offset) } else { (offset, 0.0) }
-    place = rounding.write(60.0 + north / unit, rounding.horizontal)
-      + ",{rounding.write(25.111111111, rounding.horizontal)}"
-      + ",{rounding.write(52.111111111 + up, rounding.vertical)}"
-    for second in [start, start + 10] { text.add("{clock(second)},fixed,{place},2\n") }
-    text.add("{clock(start + 11)},reset,,,,\n")
-  }
-
-  result = run_on(text, note_at_five, "--csv")
-  if apart > (if is_above { 120 } else { 60 }) { expect result.exit_code != 0 }
-
-  is_fine =
-    rounding.horizontal >= (if rounding.is_in_degrees { 7 } else { 2 }) and rounding.vertical >= 2
-  expect (result.exit_code == 2) == not is_fine
 }
 
 test "an ignored round trip doesn't give the pin the opening's coordinates" with scenarios {

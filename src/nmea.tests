@@ -1,6 +1,10 @@
 import time
+import server/scenarios { CommandResult }
+import ./command { note_at_five, refusal }
 import ./fieldwork { usual }
-import ./recording { gga, gsa, gst, lost, record, rmc }
+import ./main { run_on }
+import ./recording { gga, gsa, gst, lost, record, rmc, sentence, two_fixes }
+import ./twin_logs { Twins }
 
 fn readings_of(bodies: [Text], tolerance: Tolerance = usual.tolerance) -> List<Reading> {
   parse(sentences.scan(record(bodies)).sound, tolerance).readings
@@ -129,4 +133,136 @@ test "positions are measured from the first fix, as in a CSV log" {
   readings = readings_of([rmc(), far, gga(1), gga(2, minutes: "24.0006000")])
   expect readings.map(each => each.position?.ground.north) == [none, 0, 1114]
   expect problem([rmc(), gga(1), farther]).starts_with("3: this is over 250 km")
+}
+
+test "an NMEA log is judged as a log in degrees" with scenarios {
+  recorded = record([
+    "GNGGA,,,,,,0,00,99.99,,,,,,",
+    "GNRMC,085955.00,V,,,,,0.0,,060180,,,N",
+    gga(0),
+    rmc(),
+    "GPGSV,1,1,01,02,45,120,40",
+    gga(10),
+    lost(15),
+    gga(20, 5, minutes: "24.0002000"),
+    gga(30, 4, "52.010", "24.0000060"),
+    gga(40, 4, "52.010", "24.0000060"),
+  ])
+  stdout = """
+    1 of 1 marker confirmed, by at least 2 fixes within 0.030 m (0.060 m in height).
+
+    ACCEPTED COORDINATES
+    marker          lat          lon  height   fixes  spread  in height
+    A       60.40000005  25.10000000  68.005  2 of 2   0.011      0.010
+
+    """
+  expect run_on(recorded, note_at_five, "--nmea --pole 2") == CommandResult { stdout }
+}
+
+test "an NMEA log may cross midnight, and go on another day" with scenarios {
+  place = "3924.0000000,S,07212.0000000,W"
+  recorded = record([
+    "GPGGA,235950.00,{place},4,12,0.8,52.000,M,,M,1.0,0000",
+    "GPGGA,000000.00,{place},4,12,0.8,52.000,M,,M,1.0,0000",
+    "GPRMC,000000.00,A,{place},0.0,,010127,,,R",
+    "GPGGA,000005.00,,,,,0,00,99.99,,,,,,",
+    "GPGGA,000010.00,,,,,0,00,99.99,,,,,,",
+    "GPGGA,150000.00,{place},4,12,0.8,52.500,M,,M,1.0,0000",
+    "GPRMC,150000.00,A,{place},0.0,,020127,,,R",
+    "GPGGA,150010.00,{place},4,12,0.8,52.500,M,,M,1.0,0000",
+  ])
+  written = "time,marker\n2026-12-31T20:59:55-03:00,A\n2027-01-02T12:00:05-03:00,A\n"
+  stdout = """
+    0 of 1 marker confirmed, by at least 2 fixes within 0.030 m (0.060 m in height).
+
+    REJECTED SPELLS
+    marker  fix  from (UTC)             for  readings           lat           lon  height   pole  why
+    A         1  2026-12-31 23:59:50  0m10s         2  -39.40000000  -72.20000000  52.000  0.000  no other fix agrees
+    A         2  2027-01-02 15:00:00  0m10s         2  -39.40000000  -72.20000000  52.500  0.000  no other fix agrees
+
+    VISIT AGAIN
+    marker  why
+    A       its 2 fixes conflict only in height, by up to 0.500 m: check the pole heights
+
+    """
+  expect run_on(recorded, written, "--nmea --pole 0") == CommandResult { exit_code: 1, stdout }
+}
+
+test "damaged sentences are counted, and change nothing else" with scenarios {
+  recorded = concat([
+    "0000,E,4,12,0.8,52.000,M,18.000,M,1.0,0000*55\r\n",
+    record([rmc(), gga(0)]),
+    sentence(gga(5)).replace("52.000", "57.000"),
+    [0xc2, 0xb5, 'b', 1, 7, 0xff],
+    record([gga(10), lost(15)]),
+    "$GNGGA,090018.00,6024.0000000,",
+    record([gga(20, 5), gga(30, 4, "52.008"), gga(40, 4, "52.008")]),
+    "${gga(50)}",
+  ])
+  expected = CommandResult {
+    stdout: "marker,lat,lon,height,fixes\nA,60.40000000,25.10000000,68.004,2\n",
+    stderr: "standover: log: 3 damaged, first on line 4\n",
+  }
+
+  expect run_on(recorded, note_at_five, "--nmea --pole 2 --csv") == expected
+}
+
+test "GSA, GST and the satellite count can each make a fix weak" with scenarios {
+  recorded = record(
+    [rmc(), gga(0), gsa("6.0"), gst("0.030", "0.040"), gga(10), gga(15, 5), gga(20, 5)]
+      + [gga(30), gsa("6.1"), gga(40), gga(45, 5), gga(50, 5)]
+      + [gga(60), gsa("1.7"), gst("0.040", "0.040"), gga(70), gga(75, 7), gga(80, 7)]
+      + [gga(90, satellites: "04"), gst("0.010", "0.010"), gga(100, satellites: "04")]
+  )
+  stdout = """
+    0 of 1 marker confirmed, by at least 2 fixes within 0.030 m (0.060 m in height).
+
+    REJECTED SPELLS
+    marker  fix  from (UTC)             for  readings          lat          lon  height   pole  why
+    A         1  2027-01-08 09:00:00  0m10s         2  60.40000000  25.10000000  68.000  2.000  no other fix agrees
+    A         2  2027-01-08 09:00:30  0m10s         2  60.40000000  25.10000000  68.000  2.000  weak signal
+    A         3  2027-01-08 09:01:00  0m10s         2  60.40000000  25.10000000  68.000  2.000  weak signal
+    A         4  2027-01-08 09:01:30  0m10s         2  60.40000000  25.10000000  68.000  2.000  weak signal
+
+    VISIT AGAIN
+    marker  why
+    A       only 1 independent fix: reset the receiver, and take 1 more
+
+    """
+  expect run_on(recorded, note_at_five, "--nmea --pole 2") == CommandResult { exit_code: 1, stdout }
+}
+
+test "a log with no reading or no date is refused, and its damage is still counted" with scenarios {
+  (recorded, message) = each(
+    (record([gga(0)]), "no RMC sentence has status A, so there's no date"),
+    (
+      "$GNGGA\n",
+      "1 damaged, first on line 1\nstandover: log: no GGA sentence has a time, so there's no reading",
+    ),
+  )
+  expect run_on(recorded, note_at_five, "--nmea --pole 2") == refusal("log: {message}")
+}
+
+test "an NMEA log gets what the same readings get from a CSV log" (seed: u32) with scenarios {
+  twins = Twins(seed)
+  for flags in ["", "--csv", "--min-stay 0s -t 0.002"] {
+    (direct, converted) = (
+      run_on(twins.nmea.log, twins.nmea.notes, "--nmea --pole 2 {flags}"),
+      run_on(twins.csv.log, twins.csv.notes, flags),
+    )
+    expect converted.exit_code < 2
+    expect direct.stdout == converted.stdout and direct.exit_code == converted.exit_code
+    expect twins.damaged == 0 or direct.stderr.contains("log: {twins.damaged} damaged, first")
+  }
+}
+
+test "a sound sentence with any byte in it is reported on or refused" (position: u16, byte: u8?)
+    with scenarios {
+  bodies = two_fixes() + [gsa("1.7"), gst("0.01", "0.01")]
+  var changed = bodies.join("\n").into_bytes()
+  at = Int(position) % changed.size
+  if byte is some(value) { changed[at] = value } else { changed.remove(at) }
+  recorded = record(changed.utf8_lossy().lines().map(line => copy line))
+  result = run_on(recorded, note_at_five, "--nmea --pole 2")
+  expect result.exit_code <= 2 and (result.exit_code == 2) == result.stdout.is_empty()
 }
