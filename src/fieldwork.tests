@@ -91,5 +91,6 @@ pub table Fault | error: Int {
 }
 
 pub type Offset = Int where -9000 <= it <= 9000
+pub type Lean = Int where -1500 <= it <= 1500
 pub type Seconds = Int where 1 <= it <= 30
 pub type Break = flicker | blink | raise_pole | silence | reset

@@ -1,11 +1,10 @@
 // These tests run the real main on a simulated machine.
 import server/scenarios { CommandResult, run_command }
 import ./command {
-  clock, expect_csv, fixes_from, grid_log, is_about, notes_at, notes_ignoring, outage,
-  p1_is_sent_back, refusal, row_of, rows,
+  clock, expect_csv, fixes_from, grid_log, is_about, notes_at, notes_ignoring, p1_is_sent_back,
+  refusal, row_of, rows,
 }
 import ./forest { Forest, Pin, Place, Plan }
-import ./recording { gga, record, rmc }
 
 // Two fixes on A, which are 20 mm apart, and then one on B.
 const log = """
@@ -250,158 +249,6 @@ test "--nmea and --pole need each other, and a height that makes sense" with sce
   flags = each("--nmea", "--pole 2", "--nmea --pole -1", "--nmea --pole nan", "--nmea --pole 2m")
   result = run_on(log, note_a, flags)
   expect result.exit_code == 2 and result.stdout == "" and result.stderr.contains("--pole")
-}
-
-// The pole leans by 60 mm for the first 25 s of the first fix.
-fn leaning_at_first() -> List<Text> {
-  [
-    rows("fixed", "100.060", [0, 5, 10, 15, 20, 25]),
-    rows("fixed", "100.000", [30, 35, 40]),
-    rows("reset", "", [41]),
-    rows("float", "100.300", [45]),
-    rows("fixed", "100.006", [50, 55, 60], "52.004"),
-  ]
-}
-
-const p1_is_confirmed = """
-  1 of 1 marker confirmed, by at least 2 fixes within 0.030 m (0.060 m in height).
-
-  ACCEPTED COORDINATES
-  marker     east    north  height   fixes  spread  in height
-  P1      100.003  500.000  50.002  2 of 2   0.006      0.004
-
-  """
-
-const p1_as_csv = "marker,east,north,height,fixes\nP1,100.003,500.000,50.002,2\n"
-
-test "ignoring a lean saves the fix, and the report says what was left out" with scenarios {
-  written = ["{clock(5)},P1,", "{clock(0)},,{clock(25)}", "{clock(600)},,{clock(660)}"]
-  stdout = p1_is_confirmed
-    + "\nLine 3 of the notes ignores 6 positions.\nLine 4 of the notes ignores 0 positions.\n"
-  expect run_on(grid_log(leaning_at_first()), notes_ignoring(written)) == CommandResult { stdout }
-}
-
-test "a stretch includes its end, and may leave too little of a fix" with scenarios {
-  written = ["{clock(5)},P1,", "{clock(0)},,{clock(30)}"]
-  expect run_on(grid_log(leaning_at_first()), notes_ignoring(written), "--csv") == p1_is_sent_back
-}
-
-test "what's left out is counted last, whatever its status, and isn't rejected" with scenarios {
-  stdout = """
-    0 of 1 marker confirmed, by at least 2 fixes within 0.030 m (0.060 m in height).
-
-    VISIT AGAIN
-    marker  why
-    P1      no usable fix
-
-    Line 2 of the notes ignores 13 positions.
-
-    """
-  expected = CommandResult { exit_code: 1, stdout }
-  expect run_on(grid_log(leaning_at_first()), notes_ignoring(["{clock(0)},P1,{clock(60)}"]))
-    == expected
-}
-
-test "stretches may overlap, and a row may give both a stretch and a marker" with scenarios {
-  readings = [
-    rows("fixed", "100.000", [0, 5, 10]),
-    rows("fixed", "100.150", [15, 20, 25]),
-    rows("float", "100.400", [30]),
-    rows("fixed", "100.150", [35, 40]),
-    rows("reset", "", [41]),
-    rows("fixed", "100.006", [50, 55, 60], "52.004"),
-  ]
-  written = ["{clock(40)},,{clock(40)}", "{clock(15)},P1,{clock(40)}"]
-  stdout = p1_is_confirmed
-    + "\nLine 2 of the notes ignores 1 position.\nLine 3 of the notes ignores 6 positions.\n"
-  expect run_on(grid_log(readings), notes_ignoring(written)) == CommandResult { stdout }
-}
-
-test "fixes that are ignored whole are no rivals, and --csv doesn't count them" with scenarios {
-  readings = [
-    fixes_from(0, ["100.080", "100.084", "100.000"]),
-    rows("reset", "", [80]),
-    fixes_from(90, ["100.006"], height: "52.004"),
-  ]
-  written = ["{clock(30)},,{clock(40)}", "{clock(65)},P1,", "{clock(0)},,{clock(10)}"]
-  expect run_on(grid_log(readings), notes_ignoring(written), "--csv")
-    == CommandResult { stdout: p1_as_csv }
-}
-
-test "ignored fixes without a note hold no marker back" with scenarios {
-  readings = [
-    fixes_from(0, ["100.000"]),
-    rows("reset", "", [20]),
-    fixes_from(30, ["100.006"], height: "52.004"),
-    outage(50),
-    fixes_from(240, ["100.500", "100.504"]),
-  ]
-  written = ["{clock(5)},P1,", "{clock(240)},,{clock(250)}", "{clock(270)},,{clock(280)}"]
-  expect run_on(grid_log(readings), notes_ignoring(written), "--csv")
-    == CommandResult { stdout: p1_as_csv }
-}
-
-test "an NMEA log's positions are ignored too" with scenarios {
-  recorded = record(
-    [rmc()]
-      + List.filled_by(5, at => gga(5 * at, minutes: "24.0000400"))
-      + [gga(25), gga(30), gga(35), gga(37, 5), gga(40), gga(45), gga(50)]
-  )
-  written = """
-    time,marker,reset,ignore_until
-    2027-01-08T09:00:00Z,,,2027-01-08T11:00:22+02:00
-    2027-01-08T09:00:30Z,P1,,
-    2027-01-08T09:00:36Z,,yes,
-    """
-  stdout = "marker,lat,lon,height,fixes\nP1,60.40000000,25.10000000,68.000,2\n"
-  expect run_on(recorded, written, "--nmea --pole 2 --csv") == CommandResult { stdout }
-}
-
-test "a bad stretch is refused with its line, and a stretch names no marker" with scenarios {
-  (row, message) = each(
-    ("{clock(25)},P1,{clock(24)}", "notes:3: ignore_until is earlier than time"),
-    (",P1,{clock(25)}", "notes:3: a row with an ignore_until needs a time"),
-    ("{clock(25)},,", "notes:3: marker is blank"),
-    ("{clock(25)},,{clock(30)}", "notes: no marker is named"),
-  )
-  expect run_on(grid_log(leaning_at_first()), notes_ignoring(["{clock(0)},,{clock(5)}", row]))
-    == refusal(message)
-}
-
-type Cuts = List<(u16, u8)> where 1 <= it.size <= 8
-
-// Each cut picks a row of the log to begin at, and how many more to take in.
-test "no stretch gives a pin another's place, or a fix too many" (plan: Plan, cuts: Cuts)
-    with scenarios {
-  day = Forest(plan)
-  logged = day.log.lines()[1..].map(line => line.split(',').list())
-  var written = day.notes.replace("\n", ",\n").replace("marker,", "marker,ignore_until")
-  var ending = "\n\n"
-  for (start, length) in cuts {
-    first = Int(start) % logged.size
-    rows_cut = logged[first..].first_items(Int(length) + 1)
-    written.add("{rows_cut[0][0]},,{rows_cut[rows_cut.size - 1][0]}\n")
-    count = rows_cut.count(cells => not cells[2].is_empty())
-    noun = if count == 1 { "position" } else { "positions" }
-    ending.add("Line {written.count("\n")} of the notes ignores {count} {noun}.\n")
-  }
-
-  report = run_on(day.log, written).stdout
-  expect report.ends_with(ending) and not report.contains("NOTES MADE AT NO STOP")
-  for pin in Pin.all {
-    some([_, east, north, height, votes, "of", total, _, _]) =
-      row_of(report, "ACCEPTED COORDINATES", pin.name) else continue
-
-    // What's left of a fix may be as few as three readings, so it scatters as much as they do.
-    stood = day.stood.get(pin)?.values() else []
-    there = stood.count(
-      place => is_about(east, place.east, 30.0)
-        and is_about(north, place.north, 30.0)
-        and is_about(height, place.height, 60.0)
-    )
-    expect votes.to_int() is some(count) and count <= there
-    expect total.to_int() is some(all) and all <= stood.size
-  }
 }
 
 test "one stray reading doesn't cancel the fix that was carried to a pin" with scenarios {

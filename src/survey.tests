@@ -1,4 +1,4 @@
-import ./fieldwork { Break, Corner, Day, Fault, Offset, Seconds, at_second, between, usual }
+import ./fieldwork { Corner, Day, Fault, Lean, Offset, Seconds, at_second, between, usual }
 import ./receiver_log { Status }
 import ./verdicts { model, note, outcomes, outcomes_ignoring }
 
@@ -80,73 +80,6 @@ test "the verdicts match what really happened" (acts: List<Act>) {
 
   expect outcomes(run(day.readings, notes, usual))
     == held.map((name, fixes) => model(name, fixes.values()))
-}
-
-test "ignoring what's between two flickers doesn't make two fixes of one" {
-  var day = Day {}
-  day.stand(30)
-  day.stand(1, :float)
-  day.stand(20)
-  day.stand(1, :float)
-  day.stand(30)
-  expect outcomes_ignoring([between(each(30, 31), each(50, 51))], day, [(5, "A")]) == ["A has 1"]
-}
-
-test "a reset or a long loss in a stretch still starts a new fix" {
-  var day = Day {}
-  day.stand(30)
-  if each(true, false) { day.reset() } else { day.stand(6, :float) }
-  day.stand(30, error: 10)
-  expect outcomes_ignoring([between(25, 40)], day, [(5, "A")]) == ["A at 5"]
-}
-
-test "a stretch that's longer than --max-gap ends no visit, and a note in it names the stop" {
-  var day = Day {}
-  day.take_fixes([0])
-  day.stand(600, error: 500)
-  day.take_fixes([10])
-  expect outcomes_ignoring([between(31, 630)], day, [(each(5, 300, 640), "A")]) == ["A at 5"]
-}
-
-test "ignoring the way to a pin doesn't give it the opening's fixes" {
-  var day = Day {}
-  day.take_fixes([0, 0])
-  day.walk_to(2000)
-  day.stand(30)
-  (until, expected) = each((70, "Pin has 1"), (200, "Pin has 0"))
-  expect outcomes_ignoring([between(60, until)], day, [(80, "Pin")]) == [expected]
-}
-
-test "a pin whose fixes are all ignored doesn't get those of the next, or spoil them" {
-  var day = Day {}
-  day.take_fixes([0])
-  day.walk_to(2000)
-  day.take_fixes([0, 0])
-  ignored = [between(0, each(30, 35))]
-  expect outcomes_ignoring(ignored, day, [(5, "A")]) == ["A has 0"]
-  expect outcomes_ignoring(ignored, day, [(5, "A"), (50, "B")]) == ["A has 0", "B at 2000"]
-}
-
-test "a note on an ignored trip doesn't get the spot that was left" {
-  var day = Day {}
-  day.take_fixes([0])
-  day.walk_to(8000)
-  day.walk_to(0)
-  day.take_fixes([0])
-  expect outcomes_ignoring([between(31, 62)], day, [(46, "Pin")])
-    == ["Pin has 0", "Pin is at no stop"]
-}
-
-test "a stay that a stretch leaves in short pieces is still a stop, which its note names" {
-  var day = Day {}
-  day.take_fixes([0, 0])
-  day.walk_to(each(2000, 20_000))
-  arrived = day.seconds
-  day.stand(15)
-  ignored = [between(arrived + 5, arrived + 9)]
-  written = (arrived + each(0, 7, 14), "Pin")
-  expect outcomes_ignoring(ignored, day, [written]) == ["Pin has 0"]
-  expect outcomes_ignoring(ignored, day, [(5, "A"), written]) == ["A at 0", "Pin has 0"]
 }
 
 test "an ignored slip that looks like a carrying doesn't part the fixes on the pin" {
@@ -280,73 +213,6 @@ test "the radius is still measured from the first fix that's kept" {
   off = between(day.seconds - 121, day.seconds - 1)
   day.take_fixes([0, 0])
   expect outcomes_ignoring([spoilt, off], day, [(5, "A")]) == ["A at 0"]
-}
-
-type Lean = Int where -1500 <= it <= 1500
-
-// The pole leaves the pin, and comes back. All that's logged meanwhile is ignored.
-data Mishap {
-  lean: Lean,
-  seconds: Seconds,
-  is_long: Bool,     // It lasts for --max-gap more.
-  is_gradual: Bool,  // There's a reading on the way out, and one on the way back.
-  upset: Break?,
-}
-
-type Deed = go_to(Corner) | solve(Fault) | spoil(Mishap) | spoil_a_whole_fix(Fault)
-
-// The model knows which fixes stood upright on each marker, and never looks at the log.
-test "once every mishap is ignored, the verdicts match what really happened" (deeds: List<Deed>) {
-  var day = Day {}, notes = List<Note>(), ignored = List<Stretch>()
-  var here = Corner.a, fix = 0, error = 0, held = Map<Text, Map<Int, Int>>()
-  for deed in [Deed.go_to(:a)] + deeds {
-    began = day.seconds
-    match deed {
-      :go_to(corner) => {
-        day.walk_to(corner.east + error)
-        here = corner
-        note(edit notes, corner.name, day)
-      }
-      :solve(fault) => {
-        day.reset()
-        (fix, error) = (fix + 1, fault.error)
-        day.east = here.east + error
-      }
-      :spoil(mishap) => {
-        // On top of a fault, a larger lean can leave the radius. After --max-gap, that ends a
-        // visit.
-        is_long = mishap.is_long and mishap.lean.abs() <= 1200
-        if mishap.is_gradual { day.stand(1, error: mishap.lean / 2) }
-        day.stand(mishap.seconds + if is_long { 120 } else { 0 }, error: mishap.lean)
-        match mishap.upset {
-          some(:flicker) => day.stand(2, :float)
-          some(:blink) => day.stand(2, :lost)
-          some(:raise_pole) => day.pole += 100
-          some(:silence) => day.seconds += 5
-          some(:reset) => {
-            day.reset()
-            fix += 1
-          }
-          none => {}
-        }
-
-        if mishap.is_gradual { day.stand(1, error: mishap.lean / 2) }
-        ignored.push(between(began, day.seconds - 1))
-      }
-      :spoil_a_whole_fix(fault) => {
-        day.take_fixes([fault.error])
-        day.reset()
-        fix += 2
-        ignored.push(between(began, day.seconds - 1))
-      }
-    }
-
-    day.stand(15)
-    held.get_or_insert(here.name, Map()).put(fix, day.east)
-  }
-
-  expect outcomes(run(day.readings, notes, usual, ignored.reversed()))
-    == held.map((name, fixes) => model(name, fixes.values()))
 }
 
 type Astray = Int where 100 < it <= 3000
