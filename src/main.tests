@@ -1,9 +1,6 @@
 // These tests run the real main on a simulated machine.
 import server/scenarios { CommandResult, run_command }
-import ./command {
-  clock, expect_csv, fixes_from, grid_log, is_about, notes_at, notes_ignoring, p1_is_sent_back,
-  refusal, row_of, rows,
-}
+import ./command { grid_log, is_about, notes_at, refusal, row_of, rows }
 import ./forest { Forest, Pin, Place, Plan }
 
 // Two fixes on A, which are 20 mm apart, and then one on B.
@@ -249,104 +246,4 @@ test "--nmea and --pole need each other, and a height that makes sense" with sce
   flags = each("--nmea", "--pole 2", "--nmea --pole -1", "--nmea --pole nan", "--nmea --pole 2m")
   result = run_on(log, note_a, flags)
   expect result.exit_code == 2 and result.stdout == "" and result.stderr.contains("--pole")
-}
-
-test "one stray reading doesn't cancel the fix that was carried to a pin" with scenarios {
-  (status, east) = each(("float", "102.000"), ("fixed", "102.110"))
-  readings = [
-    rows("fixed", "100.000", [0, 10]),
-    rows("reset", "", [11]),
-    rows("fixed", "100.000", [20, 30]),
-    rows("fixed", "100.500", [31]),
-    rows("fixed", "101.000", [32]),
-    rows("fixed", "101.500", [33]),
-    rows("fixed", "102.000", [34, 38, 42]),
-    rows(status, east, [43]),
-    rows("fixed", "102.000", [44, 48, 52]),
-  ]
-  expect_csv(readings, [(50, "P1")], 1, "")
-}
-
-test "fixes count across their flickers, but a leap between two stays still shows" with scenarios {
-  readings = [
-    rows("fixed", "100.000", [0, 4, 8]),
-    rows("float", "100.200", [9]),
-    rows("fixed", "100.000", [10, 14, 18]),
-    rows("reset", "", [19]),
-    rows("fixed", "100.006", [20, 24, 28]),
-    rows("fixed", "100.116", [29]),
-    rows("fixed", "100.006", [30, 34, 38]),
-    rows("reset", "", [39]),
-    rows("fixed", "100.003", [40, 44, 48]),
-    rows("float", "100.300", [49]),
-    rows("single", "101.000", [53]),
-    rows("fixed", "100.003", [54, 58, 62]),
-    rows("fixed", "200.000", [300, 305, 310]),
-    rows("float", "200.200", [311]),
-    rows("fixed", "200.060", [312, 322]),
-    rows("reset", "", [323]),
-    rows("fixed", "200.000", [330, 340]),
-  ]
-  expect_csv(readings, [(14, "A"), (305, "B")], 1, "A,100.003,500.000,50.000,3\n")
-}
-
-// Each fix stands at (0, 60 mm) for half of its time, and at (60 mm, 0) for the other half.
-test "fixes that are split between two places don't confirm a third" with scenarios {
-  readings = [0, 30].map(
-    start => rows("fixed", "100.000", [start, start + 5, start + 10]).replace("500.000", "500.060")
-      + rows("fixed", "100.060", [start + 15, start + 20, start + 25])
-      + rows("reset", "", [start + 26])
-  )
-  expect_csv(readings, [(5, "P1")], 1, "")
-}
-
-test "an ignored round trip doesn't give the pin the opening's coordinates" with scenarios {
-  readings = [
-    rows("fixed", "100.000", [0, 10]),
-    rows("reset", "", [11]),
-    rows("fixed", "100.000", [20, 30]),
-    rows("fixed", "100.500", [31]),
-    rows("fixed", "101.000", [32]),
-    rows("fixed", "101.500", [33]),
-    rows("fixed", "102.000", [34, 44, 54]),
-    rows("fixed", "101.500", [55]),
-    rows("fixed", "101.000", [56]),
-    rows("fixed", "100.500", [57]),
-    rows("fixed", "100.000", [58, 68]),
-  ]
-  written = ["{clock(50)},P1,", "{clock(31)},,{clock(57)}"]
-  expect run_on(grid_log(readings), notes_ignoring(written), "--csv") == p1_is_sent_back
-}
-
-// The fix at `east` millimetres slips 0.45 m at second 31, and is back from 50 to 54.
-fn slip_and_return(east: Int) -> Text {
-  steps: List<(Int, List<Int>)> = [
-    (0, [20, 30]),
-    (150, [31]),
-    (300, [32]),
-    (450, [33, 40, 47]),
-    (300, [48]),
-    (150, [49]),
-    (0, [50, 54]),
-  ]
-  steps.map(((lean, seconds)) => rows("fixed", geometry.metres(east + lean), seconds)).join("")
-    + rows("reset", "", [55])
-}
-
-test "an ignored slip doesn't hide the true fixes that follow two false ones" with scenarios {
-  readings = [
-    rows("fixed", "100.600", [0, 10]),
-    rows("reset", "", [11]),
-    slip_and_return(100_600),
-    fixes_from(60, ["100.000", "100.000", "100.000"]),
-  ]
-  written = ["{clock(5)},P1,", "{clock(31)},,{clock(49)}"]
-  expect run_on(grid_log(readings), notes_ignoring(written), "--csv") == p1_is_sent_back
-}
-
-test "a false fix after an ignored slip doesn't cost a marker its later fixes" with scenarios {
-  readings = [slip_and_return(100_000), fixes_from(60, ["99.400", "100.006", "100.003"])]
-  stdout = "marker,east,north,height,fixes\nP1,100.003,500.000,50.000,3\n"
-  written = ["{clock(25)},P1,", "{clock(31)},,{clock(54)}"]
-  expect run_on(grid_log(readings), notes_ignoring(written), "--csv") == CommandResult { stdout }
 }

@@ -1,4 +1,8 @@
-import ./fieldwork { Day, usual }
+import server/scenarios
+import ./command { expect_csv, rows }
+import ./fieldwork { Day, at_second, usual }
+import ./notes { Note }
+import ./survey { run }
 
 fn measured(day: Day) -> List<(Int, Int, Bool)> {
   collect(spells.find(day.readings, usual), usual.tolerance)
@@ -58,4 +62,44 @@ test "a scattered spell spoils its fix though it isn't the longest, unless it is
   day.stand(1)
   day.stand(seconds, error: 40)
   expect measured(day) == [(1, 0, is_steady)]
+}
+
+// Each fix stands at (0, 60 mm) for half of its time, and at (60 mm, 0) for the other half.
+test "fixes that are split between two places don't confirm a third" with scenarios {
+  readings = [0, 30].map(
+    start => rows("fixed", "100.000", [start, start + 5, start + 10]).replace("500.000", "500.060")
+      + rows("fixed", "100.060", [start + 15, start + 20, start + 25])
+      + rows("reset", "", [start + 26])
+  )
+  expect_csv(readings, [(5, "P1")], 1, "")
+}
+
+// Any two of these are within --steady, so a fix can leap between them within one spell.
+type Notch = Int where 0 <= it <= 3
+type Huddle = (Notch, Notch, Notch)
+type Huddles = List<Huddle> where 2 <= it.size <= 5
+
+test "a marker is only confirmed where a good part of its readings lie" (huddles: Huddles) {
+  places = huddles.map(((east, north, height)) => geometry.Point {
+    east: 23 * east,
+    north: 23 * north,
+    height: 65 * height,
+  })
+
+  var day = Day {}
+  for _ in 0..2 {
+    day.reset()
+    for place in places {
+      (day.east, day.north, day.height) = (place.east, place.north, place.height)
+      day.stand(6)
+    }
+  }
+
+  verdict =
+    run(day.readings, [Note { line: 2, marker: "A", time: at_second(5) }], usual).markers[0].verdict
+  if verdict is :confirmed(point, _) {
+    expect 4 * places.count(place => geometry.agree(place, point, usual.tolerance)) >= places.size
+  } else {
+    expect places.any(a => places.any(b => not geometry.agree(a, b, usual.tolerance)))
+  }
 }

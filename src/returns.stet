@@ -84,7 +84,7 @@ fn is_return(
   first = found[origin].spells.first_where(spell => spell.is_kept_stay(criteria)) else return false
 
   var last_seen = left.end, is_inside = true, has_spoilt_stay_between = false
-  for spell in between(left, back, spells) {
+  for spell in spells_between(left, back, spells) {
     invariant if are_untouched(spells) { not has_spoilt_stay_between }
 
     if spell.start - last_seen > criteria.max_gap { return false }
@@ -109,7 +109,7 @@ fn is_return(
     and is_near(first.point, back.point, criteria.radius)
 }
 
-fn between(left: Spell, back: Spell, spells: [Spell]) -> [Spell] {
+fn spells_between(left: Spell, back: Spell, spells: [Spell]) -> [Spell] {
   claim if are_untouched(spells) { are_untouched(result) }
 
   after = spells[spells.partition_point(spell => spell.first <= left.first)..]
