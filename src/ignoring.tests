@@ -1,6 +1,6 @@
 // Ignored positions are never measured, but still show where the pole went.
-import server/scenarios
-import ./command { is_about, row_of }
+import server/scenarios { CommandResult }
+import ./command { clock, grid_log, is_about, notes_ignoring, row_of, rows }
 import ./fieldwork { Break, Corner, Day, Fault, Lean, Seconds, between, usual }
 import ./forest { Forest, Pin, Plan }
 import ./main { run_on }
@@ -56,6 +56,24 @@ test "a stay that a stretch leaves in short pieces is still a stop, which its no
   written = (arrived + each(0, 7, 14), "Pin")
   expect outcomes_ignoring(ignored, day, [written]) == ["Pin has 0"]
   expect outcomes_ignoring(ignored, day, [(5, "A"), written]) == ["A at 0", "Pin has 0"]
+}
+
+test "a stretch in a pin's only stay sends it back, and leaves the opening alone" with scenarios {
+  readings = [
+    rows("fixed", "100.000", [0, 10]),
+    rows("reset", "", [11]),
+    rows("fixed", "100.004", [20, 30]),
+    rows("fixed", "100.500", [31]),
+    rows("fixed", "101.000", [32]),
+    rows("fixed", "101.500", [33]),
+    rows("fixed", "102.000", [34, 38, 40, 42, 44, 48]),
+  ]
+  written = notes_ignoring(["{clock(5)},Opening,", "{clock(41)},Pin,", "{clock(40)},,{clock(42)}"])
+  expect run_on(grid_log(readings), written, "--csv") == CommandResult {
+    exit_code: 1,
+    stdout: "marker,east,north,height,fixes\nOpening,100.002,500.000,50.000,2\n",
+    stderr: "standover: visit again: Pin\n",
+  }
 }
 
 // The pole leaves the pin, and comes back. All that's logged meanwhile is ignored.

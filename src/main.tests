@@ -1,6 +1,6 @@
 // These tests run the real main on a simulated machine.
 import server/scenarios { CommandResult, run_command }
-import ./command { grid_log, is_about, notes_at, refusal, row_of, rows }
+import ./command { is_about, refusal, row_of }
 import ./forest { Forest, Pin, Place, Plan }
 
 // Two fixes on A, which are 20 mm apart, and then one on B.
@@ -208,38 +208,6 @@ test "on a noisy slope, the report matches what really happened" (plan: Plan) wi
 
   expect result.exit_code == if confirmed == Pin.all.size { 0 } else { 1 }
   expect not result.stdout.contains("NOTES MADE AT NO STOP")
-}
-
-test "a lone unsteady fix is listed for another visit, with each of its spells" with scenarios {
-  readings = [
-    rows("float", "100.300", [0, 10]),
-    rows("fixed", "100.000", [20, 30, 40]),
-    rows("fixed", "100.400", [50, 60]),
-  ]
-  written = notes_at([(30, "Pin"), (100, "Pin"), (200, "Oak")])
-  expect run_on(grid_log(readings), written) == CommandResult {
-    exit_code: 1,
-    stdout: """
-      0 of 2 markers confirmed, by at least 2 fixes within 0.030 m (0.060 m in height).
-
-      REJECTED SPELLS
-      marker  fix  from (UTC)             for  readings     east    north  height   pole  why
-      Pin       -  2027-01-08 09:00:00  0m10s         2  100.300  500.000  50.000  2.000  not fixed
-      Pin       1  2027-01-08 09:00:20  0m20s         3  100.000  500.000  50.000  2.000  this fix gave more than one position
-      Pin       1  2027-01-08 09:00:50  0m10s         2  100.400  500.000  50.000  2.000  this fix gave more than one position
-
-      NOTES MADE AT NO STOP
-      line  marker  time (UTC)
-         3  Pin     2027-01-08 09:01:40
-         4  Oak     2027-01-08 09:03:20
-
-      VISIT AGAIN
-      marker  why
-      Pin     too few steady fixes: 1 of 1 gave more than one position
-      Oak     no stop in the log has a note for it
-
-      """,
-  }
 }
 
 test "--nmea and --pole need each other, and a height that makes sense" with scenarios {

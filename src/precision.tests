@@ -1,5 +1,5 @@
 import server/scenarios { CommandResult }
-import ./command { clock, note_at_five, notes_at, refusal }
+import ./command { clock, grid_log, note_at_five, notes_at, refusal, rows }
 import ./main { run_on }
 import ./recording { record, two_fixes }
 
@@ -91,4 +91,15 @@ test "however a log is rounded, fixes that are twice the tolerance apart never c
   is_fine =
     rounding.horizontal >= (if rounding.is_in_degrees { 7 } else { 2 }) and rounding.vertical >= 2
   expect (result.exit_code == 2) == not is_fine
+}
+
+test "a float reading's decimals don't make up for the fixed readings' heights" with scenarios {
+  readings = [
+    rows("float", "100.300", [0], "52.123"),
+    rows("fixed", "100.000", [10, 20], "52.1"),
+    rows("reset", "", [21]),
+    rows("fixed", "100.004", [30, 40], "52"),
+  ]
+  expect run_on(grid_log(readings), notes_at([(15, "P1")]))
+    == refusal("log:3: the height is too coarse for the height tolerance: log more decimals")
 }

@@ -1,5 +1,8 @@
 // When the pole counts as back, after it left a spot in a stretch.
+import server/scenarios { CommandResult }
+import ./command { clock, grid_log, notes_ignoring, rows }
 import ./fieldwork { Day, between }
+import ./main { run_on }
 import ./verdicts { outcomes_ignoring }
 
 test "after an ignored slip, its fix is back only if it's last seen within --steady" {
@@ -62,4 +65,17 @@ test "the radius is still measured from the first fix that's kept" {
   off = between(day.seconds - 121, day.seconds - 1)
   day.take_fixes([0, 0])
   expect outcomes_ignoring([spoilt, off], day, [(5, "A")]) == ["A at 0"]
+}
+
+test "the fixes on either side of an ignored one from far off confirm a marker" with scenarios {
+  readings = [
+    rows("fixed", "100.000", [0, 10]),
+    rows("reset", "", [11]),
+    rows("fixed", "109.000", [20, 30, 40]),
+    rows("reset", "", [41]),
+    rows("fixed", "100.006", [50, 60]),
+  ]
+  written = notes_ignoring(["{clock(5)},P1,", "{clock(20)},,{clock(40)}"])
+  stdout = "marker,east,north,height,fixes\nP1,100.003,500.000,50.000,2\n"
+  expect run_on(grid_log(readings), written, "--csv") == CommandResult { stdout }
 }

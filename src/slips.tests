@@ -343,3 +343,29 @@ test "ignoring a round trip never gives its note the spot that was left" (errand
   expect outcomes_ignoring(ignored, day, [written]) == ["Pin has 0"]
   expect outcomes_ignoring(ignored, day, [(5, "Opening"), written]) == ["Opening at 0", "Pin has 0"]
 }
+
+test "a marker that's noted in an ignored slip has no fix, and spoils no other's" with scenarios {
+  readings = [
+    rows("fixed", "100.000", [0, 10]),
+    rows("fixed", "100.300", [11]),
+    rows("fixed", "100.600", [12, 22, 32]),
+    rows("reset", "", [33]),
+    rows("fixed", "100.006", [40, 50]),
+  ]
+  written = notes_ignoring(["{clock(5)},P1,", "{clock(11)},,{clock(32)}", "{clock(22)},P2,"])
+  stdout = """
+    1 of 2 markers confirmed, by at least 2 fixes within 0.030 m (0.060 m in height).
+
+    ACCEPTED COORDINATES
+    marker     east    north  height   fixes  spread  in height
+    P1      100.003  500.000  50.000  2 of 2   0.006      0.000
+
+    VISIT AGAIN
+    marker  why
+    P2      no usable fix
+
+    Line 3 of the notes ignores 4 positions.
+
+    """
+  expect run_on(grid_log(readings), written) == CommandResult { exit_code: 1, stdout }
+}

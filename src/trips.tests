@@ -1,7 +1,8 @@
 // A note that's made on a trip doesn't name the visit that was left.
-import server/scenarios
-import ./command { expect_csv, rows }
+import server/scenarios { CommandResult }
+import ./command { expect_csv, grid_log, notes_at, rows }
 import ./fieldwork { Day, Seconds, at_second, usual }
+import ./main { run_on }
 import ./notes { Note }
 import ./receiver_log { Status }
 import ./survey { run }
@@ -17,6 +18,23 @@ test "a note at a pin 20 m off isn't for the opening that the crew comes back to
     rows("fixed", "100.004", [90, 100, 110]),
   ]
   expect_csv(readings, [(each(42, 60), "Pin")], 1, "")
+}
+
+test "a note on a trip under one fix gets no stop, and spoils no other marker's" with scenarios {
+  readings = [
+    rows("fixed", "100.000", [0, 10]),
+    rows("fixed", "104.000", [15]),
+    rows("fixed", "108.000", [20, 25]),
+    rows("fixed", "104.000", [30]),
+    rows("fixed", "100.000", [35]),
+    rows("reset", "", [36]),
+    rows("fixed", "100.004", [40, 50]),
+  ]
+  expect run_on(grid_log(readings), notes_at([(5, "P1"), (22, "P2")]), "--csv") == CommandResult {
+    exit_code: 1,
+    stdout: "marker,east,north,height,fixes\nP1,100.002,500.000,50.000,2\n",
+    stderr: "standover: visit again: P2\n",
+  }
 }
 
 // Takes a fix, gets one reading that's `error` off with a loss on each side, and takes another.
