@@ -4,7 +4,6 @@ import ./consensus { Hold }
 import ./fieldwork { Day, at_second, usual }
 import ./main { run_on }
 import ./notes { Note }
-import ./survey
 import ./survey { run }
 import ./verdicts { model, note }
 
@@ -17,7 +16,7 @@ fn stop_for(edit day: Day, eastings: [Int]) {
 // The verdict on A, which has a note at each of these seconds.
 fn verdict(day: Day, seconds: [Int]) -> Verdict {
   written = seconds.map(second => Note { line: 2, marker: "A", time: at_second(second) })
-  survey.run(day.readings, written, usual).markers[0].verdict
+  run(day.readings, written, usual).markers[0].verdict
 }
 
 fn is_held_back(day: Day, second: Int = 5) -> Bool {
@@ -79,7 +78,7 @@ fn note_stops(edit day: Day, stops: [(Str, Int)]) -> List<Note> {
 }
 
 fn holds_of(day: Day, written: [Note]) -> List<Hold?> {
-  survey.run(day.readings, written, usual).markers
+  run(day.readings, written, usual).markers
     .map(marker => if marker.verdict is :held_back(_, _, hold) { some(hold) } else { none })
 }
 

@@ -146,6 +146,24 @@ data Wait {
   note_delay: u8,  // This picks any second of the wait.
 }
 
+fn end_in_float(edit day: Day) { day.stand(5, :float, error: 400) }
+
+// This is README.md's "A wait can still send you back". The positions since the last fix, those of
+// the walk included, make one spell for as long as each is within 3 m of their mean. So `float`
+// readings can join a spell whose median is more than 3 m from the marker.
+fn would_join_a_stop_without_a_fix(take day: Day) -> Bool {
+  end_in_float(edit day)
+  since_fix = (day.readings.find_last_where(reading => reading.status is :fixed) else -1) + 1
+  var spell = List<Int>()
+  for reading in day.readings[since_fix..] {
+    east = reading.position?.ground.east else continue
+    if not spell.is_empty() and (east - spell.sum() / spell.size).abs() > 3000 { spell.clear() }
+    spell.push(east)
+  }
+
+  (spell.sorted()[(spell.size - 1) / 2] - day.east).abs() > 3000
+}
+
 // Each marker has two true fixes or more, and is at least 20 m from the next.
 test "a note made at any moment of a wait gets its own marker's fixes" (waits: List<Wait>) {
   var day = Day {}, notes = List<Note>(), expected = List<Text>()
@@ -162,10 +180,7 @@ test "a note made at any moment of a wait gets its own marker's fixes" (waits: L
     written = at_second(began + Int(wait.note_delay) % (day.seconds - began))
     notes.push(Note { line: notes.size + 2, marker: "M{index}", time: written })
 
-    // A float reading within the radius of the drift belongs to the drift's own stop, which has no
-    // fix. The rule gives such a note none, so here the drift has to be well off to one side.
-    is_well_off = [-1, 1].any(side => wait.drifts.all(drift => side * drift.error > 3400))
-    if wait.ends_in_float and is_well_off { day.stand(5, :float, error: 400) }
+    if wait.ends_in_float and not would_join_a_stop_without_a_fix(day) { end_in_float(edit day) }
 
     // More than --max-gap between two fixes can end the first one's visit, whatever the note says.
     last_fixed = began - 2
@@ -178,4 +193,21 @@ test "a note made at any moment of a wait gets its own marker's fixes" (waits: L
   survey = run(day.readings, notes, usual)
   expect outcomes(survey) == expected
   expect survey.stray_notes.is_empty()
+}
+
+// The middle case is the limit that README.md gives. With the last steps of the walk, the position
+// makes a stop without a fix, which is just near enough to take in the `float` readings.
+test "a wait after a walk on single can end at a stop without a fix" {
+  (seconds, expected) = each((8, "A at 20000"), (9, "A has 0"), (10, "A at 20000"))
+  var day = Day {}, notes = List<Note>()
+  day.walk_to(20_000, :single)
+  day.reset()
+  note(edit notes, "A", day)
+  day.stand(seconds, :single, error: -3401)
+  expect would_join_a_stop_without_a_fix(day) == (expected == "A has 0")
+
+  end_in_float(edit day)
+  day.stand(30)
+  day.take_fixes([0])
+  expect outcomes(run(day.readings, notes, usual)) == [expected]
 }
