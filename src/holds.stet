@@ -3,7 +3,7 @@ import ./consensus { Measurement, Verdict }
 import ./criteria { Criteria }
 import ./geometry { Point, Tolerance, are_near, is_near }
 import ./measurements
-import ./spells { Spell }
+import ./spells { Spell, can_be_measured }
 import ./survey { Marker, Stop }
 
 part proofs/majority
@@ -204,11 +204,13 @@ spec fn is_nearby(
   stops: [Stop],
   criteria: Criteria,
 ) -> Bool {
-  spell.defect is none and are_near(point, spell.point, criteria.radius) and any at, stop in stops {
-    stop.names.is_empty()
-      and stop.visit.spells.has(spell)
-      and is_on_the_way(at, name, stops, criteria)
-  }
+  can_be_measured(spell)
+    and are_near(point, spell.point, criteria.radius)
+    and any at, stop in stops {
+      stop.names.is_empty()
+        and stop.visit.spells.has(spell)
+        and is_on_the_way(at, name, stops, criteria)
+    }
 }
 
 spec fn is_on_the_way(at: Int, name: Text, stops: [Stop], criteria: Criteria) -> Bool {

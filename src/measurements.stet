@@ -1,7 +1,7 @@
 // Turns the spells on one marker into one measurement for each unbroken fix.
 import ./consensus { Measurement, all_agree, are_independent }
 import ./geometry { Tolerance, are_within }
-import ./spells { Spell }
+import ./spells { Spell, can_be_measured }
 
 // Whether the measurement is the position of one of its fix's usable spells.
 pub spec fn comes_from(measurement: Measurement, spells: [Spell]) -> Bool {
@@ -9,13 +9,13 @@ pub spec fn comes_from(measurement: Measurement, spells: [Spell]) -> Bool {
 }
 
 pub spec fn speaks_for(spell: Spell, measurement: Measurement) -> Bool {
-  spell.defect is none and spell.fix == measurement.fix and spell.point == measurement.point
+  can_be_measured(spell) and spell.fix == measurement.fix and spell.point == measurement.point
 }
 
 // Whether the fix of each usable spell has a measurement.
 pub spec fn counts_every_fix(measurements: [Measurement], spells: [Spell]) -> Bool {
   every spell in spells {
-    spell.defect is not none or any each in measurements { each.fix == spell.fix }
+    not can_be_measured(spell) or any each in measurements { each.fix == spell.fix }
   }
 }
 
@@ -23,7 +23,7 @@ pub spec fn counts_every_fix(measurements: [Measurement], spells: [Spell]) -> Bo
 pub spec fn spells_agree(these: [Spell], those: [Spell], tolerance: Tolerance) -> Bool {
   every a in these {
     every b in those {
-      if a.defect is none and b.defect is none {
+      if can_be_measured(a) and can_be_measured(b) {
         are_within(a.point, b.point, tolerance) and not a.is_scattered and not b.is_scattered
       }
     }

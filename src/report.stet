@@ -106,7 +106,6 @@ fn rejected_section(survey: Survey, frame: Frame, criteria: Criteria) -> Text {
 fn explain(reason: Reason) -> Text {
   match reason {
     :defective(:not_fixed) => "not fixed"
-    :defective(:ignored) => panic("an ignored spell isn't listed")
     :defective(:too_short) => "too short"
     :defective(:weak_signal) => "weak signal"
     :shared_stop => "the stop has two markers' notes"

@@ -15,8 +15,8 @@ import ./trips
 
 part proofs/runs
 
-// Why a spell can't be a measurement.
-pub type Defect = not_fixed | ignored | too_short | weak_signal
+// What's wrong with a spell's own readings, so that it can't be a measurement.
+pub type Defect = not_fixed | too_short | weak_signal
 
 // A spell in an ignored slip is set aside from its visit if a fix was carried to it.
 pub type Slipped = within_visit | aside
@@ -41,7 +41,7 @@ pub data Spell {
 }
 
 pub fn Spell.duration(self) -> Duration { @end - @start }
-pub fn Spell.is_usable(self) -> Bool { @defect is none }
+pub fn Spell.is_usable(self) -> Bool { @defect is none and not @is_ignored }
 pub fn Spell.is_fixed(self) -> Bool { @defect != :not_fixed }
 
 pub fn Spell.is_stay(self, criteria: Criteria) -> Bool {
@@ -59,6 +59,9 @@ pub fn Spell.is_fixed_stay(self, criteria: Criteria) -> Bool {
 pub fn Spell.is_kept_stay(self, criteria: Criteria) -> Bool {
   @is_fixed_stay(criteria) and not @is_ignored and @duration() >= criteria.min_stay
 }
+
+// This is `is_usable` as the claims say it, so that one mistake can't change both.
+pub spec fn can_be_measured(spell: Spell) -> Bool { spell.defect is none and not spell.is_ignored }
 
 // Whether the spell is a true account of its stretch of the log.
 pub spec fn is_logged(spell: Spell, readings: [Reading], min_stay: Duration) -> Bool {
@@ -412,8 +415,6 @@ fn Run.spell(self, criteria: Criteria) -> Spell {
   is_weak = 2 * strong.size < @samples.size
   defect: Defect? = if not first.is_fixed {
     :not_fixed
-  } else if first.is_ignored {
-    :ignored
   } else if last.time - first.time < criteria.min_stay {
     :too_short
   } else if is_weak {

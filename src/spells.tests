@@ -2,7 +2,7 @@ import ./fieldwork { Day, between, usual }
 
 fn summary(day: Day, ignored: [Stretch] = []) -> List<Text> {
   find(day.readings, usual, ignored).map(spell => {
-    verdict = spell.defect?.name else "usable"
+    verdict = if spell.is_ignored { "ignored" } else { spell.defect?.name else "usable" }
     "{spell.readings} of fix {spell.fix} at {spell.point.east} {verdict}"
   })
 }

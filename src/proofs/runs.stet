@@ -56,7 +56,6 @@ spec fn is_run(samples: [Sample], readings: [Reading], numbers: [Int], end: Int)
 // Whether the spell is ignored just if its positions are, and is otherwise as it was cut.
 spec fn is_flagged(spell: Spell, readings: [Reading], is_ignored: [Bool]) -> Bool {
   are_flagged(spell.is_ignored, spell.first, spell.last + 1, readings, is_ignored)
-    and not (spell.is_ignored and spell.is_usable())
     and not spell.stands_for_a_stay
     and spell.slip is none
 }
