@@ -1,4 +1,4 @@
-// Finds where an unbroken fix was carried from one stay towards the next.
+// Finds where an unbroken fix was carried from one anchor towards the next.
 //
 // A spell on the move is about twice `steady` long, so the way is followed reading by reading.
 import ./criteria { Criteria }
@@ -6,21 +6,21 @@ import ./geometry { Length, Point, are_near, is_near, is_nearer, lies_nearer }
 import ./receiver_log { Reading }
 import ./spells { Spell, are_in_order }
 
-// The indexes of the first and last fixed spell that one fix has between two stays, or at them.
+// The indexes of the first and last fixed spell that one fix has between two anchors, or at them.
 data Track { began: Size, ended: Size }
 
 // Where a track began and ended, and the indexes of its readings from the one place to the other.
 data Way { began: Point, ended: Point, first: Size, last: Size }
 
-// Whether these are two fixed stays, with no other between them.
+// Whether these are two anchors, with no other between them.
 pub spec fn are_successive(spells: [Spell], from: Int, to: Int, criteria: Criteria) -> Bool {
   0 <= from < to < spells.size
-    and spells[from].is_fixed_stay(criteria)
-    and spells[to].is_fixed_stay(criteria)
-    and every at in from + 1..to { not spells[at].is_fixed_stay(criteria) }
+    and spells[from].is_anchor(criteria)
+    and spells[to].is_anchor(criteria)
+    and every at in from + 1..to { not spells[at].is_anchor(criteria) }
 }
 
-// Whether the log shows that a fix was carried from the first stay to the spot of the second.
+// Whether the log shows that a fix was carried from the first anchor to the spot of the second.
 pub spec fn is_carried(
   spells: [Spell],
   from: Int,
@@ -88,7 +88,7 @@ spec fn avoids(spot: Point, readings: [Reading], first: Int, last: Int, steady: 
   }
 }
 
-// Whether `ends` parts just those successive stays that a fix was carried between.
+// Whether `ends` parts just those successive anchors that a fix was carried between.
 pub spec fn marks_carryings(
   ends: Set<Int>,
   spells: [Spell],
@@ -109,15 +109,15 @@ pub fn ends(spells: [Spell], readings: [Reading], criteria: Criteria) -> Set<Int
   proved require are_in_order(spells)
   claim marks_carryings(result, spells, readings, criteria)
 
-  var found = Set<Int>(), last_stay: Int? = none
+  var found = Set<Int>(), last_anchor: Int? = none
   for at, spell in spells {
-    invariant if last_stay is some(stay) { 0 <= stay < at and spells[stay].is_fixed_stay(criteria) }
-    invariant every passed in (last_stay else -1) + 1..at {
-      not spells[passed].is_fixed_stay(criteria)
+    invariant if last_anchor is some(last) { 0 <= last < at and spells[last].is_anchor(criteria) }
+    invariant every passed in (last_anchor else -1) + 1..at {
+      not spells[passed].is_anchor(criteria)
     }
 
     invariant every end: Int {
-      if found.has(end) { end <= (last_stay else -1) and last_stay is not none }
+      if found.has(end) { end <= (last_anchor else -1) and last_anchor is not none }
     }
 
     invariant every to in 0..at {
@@ -129,31 +129,32 @@ pub fn ends(spells: [Spell], readings: [Reading], criteria: Criteria) -> Set<Int
       }
     }
 
-    if not spell.is_fixed_stay(criteria) { continue }
-    if last_stay is some(from) and carrying_end(spells, from, at, readings, criteria) is some(end) {
+    if not spell.is_anchor(criteria) { continue }
+    if last_anchor is some(from)
+        and carrying_end(spells, from, at, readings, criteria) is some(end) {
       found.add(end)
     }
 
-    last_stay = at
+    last_anchor = at
   }
 
   found
 }
 
-// Whether the spell at `to` is a fixed stay that a fix was carried to, from the one before it.
+// Whether the spell at `to` is an anchor that a fix was carried to, from the one before it.
 pub fn is_destination(spells: [Spell], to: Int, readings: [Reading], criteria: Criteria) -> Bool {
   proved require are_in_order(spells) and 0 <= to < spells.size
   claim result == any from in 0..to {
     are_successive(spells, from, to, criteria) and is_carried(spells, from, to, readings, criteria)
   }
 
-  if not spells[to].is_fixed_stay(criteria) { return false }
-  from = spells[..to].find_last_where(spell => spell.is_fixed_stay(criteria)) else return false
+  if not spells[to].is_anchor(criteria) { return false }
+  from = spells[..to].find_last_where(spell => spell.is_anchor(criteria)) else return false
   carrying_end(spells, from, to, readings, criteria) is not none
 }
 
-// If a fix was carried from the stay at `from` towards the one at `to`, this returns the index of
-// the spell at which it came to rest.
+// If a fix was carried from the anchor at `from` towards the one at `to`, this returns the index
+// of the spell at which it came to rest.
 fn carrying_end(
   spells: [Spell],
   from: Int,
@@ -216,7 +217,7 @@ fn tracks(spells: [Spell], from: Int, to: Int) -> List<Track> {
   found
 }
 
-// Returns none unless the track carried its fix from the stay at `from` towards the one at `to`.
+// Returns none unless the track carried its fix from the anchor at `from` towards the one at `to`.
 fn way_carried(
   track: Track,
   spells: [Spell],

@@ -132,11 +132,11 @@ fn walk(name: Text, stops: [Stop], criteria: Criteria) -> List<Bool> {
   is_reached
 }
 
-// The marker's own stop begins a walk, and another marker's ends it, unless that stop has no fix,
-// or is only a slip. Looking for its fix is the slow part, so that comes last.
+// The marker's own stop begins a walk, and another marker's ends it, unless that stop has no
+// anchor. Looking for one is the slow part, so that comes last.
 fn walks_on(is_walking: Bool, stop: Stop, name: Text, criteria: Criteria) -> Bool {
   if stop.names.is_empty() or stop.is_only_for(name) == is_walking { return is_walking }
-  if stop.visit.has_fixed_stay(criteria) { not is_walking } else { is_walking }
+  if stop.visit.has_anchor(criteria) { not is_walking } else { is_walking }
 }
 
 // Whether the marker is held back for the first other one at its place, or else there's none.
@@ -230,15 +230,15 @@ spec fn is_behind(at: Int, name: Text, stops: [Stop], criteria: Criteria) -> Boo
 }
 
 spec fn is_start(stop: Stop, name: Text, criteria: Criteria) -> Bool {
-  stop.names == [name] and stop.visit.has_fixed_stay(criteria)
+  stop.names == [name] and stop.visit.has_anchor(criteria)
 }
 
 // Whether the log goes from the first stop to the last with no carrying, and no other marker's
-// stop with a fix.
+// stop with an anchor.
 spec fn is_clear(first: Int, last: Int, name: Text, stops: [Stop], criteria: Criteria) -> Bool {
   every at, stop in stops {
     if first <= at <= last {
-      (stop.names.is_empty() or stop.names == [name] or not stop.visit.has_fixed_stay(criteria))
+      (stop.names.is_empty() or stop.names == [name] or not stop.visit.has_anchor(criteria))
         and (at == first or not stop.visit.was_carried_to)
     }
   }

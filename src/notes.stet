@@ -81,7 +81,7 @@ pub fn Note.visit(self, visits: [Visit], readings: [Reading], criteria: Criteria
   // So one that's made while a fix stands goes to that fix's visit, whatever lies around it.
   claim every at, visit in visits {
     every spell in visit.spells {
-      if @is_during(spell) and spell.is_fixed_stay(criteria) and is_only_in(spell, at, visits) {
+      if @is_during(spell) and spell.is_anchor(criteria) and is_only_in(spell, at, visits) {
         result == at
       }
     }

@@ -47,9 +47,9 @@ pub fn origins(found: [Visit], spells: [Spell], criteria: Criteria) -> List<Int>
 spec fn is_back(later: Visit, earlier: Visit, criteria: Criteria) -> Bool {
   any a in earlier.spells {
     any b in later.spells {
-      a.is_fixed_stay(criteria)
+      a.is_anchor(criteria)
         and not a.is_ignored
-        and b.is_fixed_stay(criteria)
+        and b.is_anchor(criteria)
         and not b.is_ignored
         and are_near(a.point, b.point, criteria.radius)
         and not later.was_carried_to
@@ -57,8 +57,10 @@ spec fn is_back(later: Visit, earlier: Visit, criteria: Criteria) -> Bool {
   }
 }
 
-fn is_spoilt_stay(spell: Spell, criteria: Criteria) -> Bool {
-  spell.is_fixed_stay(criteria) and not spell.is_kept_stay(criteria)
+// Whether it's an anchor that's ignored, or that only stands for a stay. It shows where the pole
+// was, and so can end a visit, but it gives no marker a fix.
+fn is_spoilt_by_stretch(spell: Spell, criteria: Criteria) -> Bool {
+  spell.is_anchor(criteria) and not spell.is_kept_stay(criteria)
 }
 
 // Whether visit `at` goes on from `before`, which goes on from `origin`.
@@ -95,7 +97,7 @@ fn is_return(
     }
 
     if is_inside { last_seen = spell.end }
-    if is_spoilt_stay(spell, criteria) { has_spoilt_stay_between = true }
+    if is_spoilt_by_stretch(spell, criteria) { has_spoilt_stay_between = true }
   }
 
   if back.start - last_seen > criteria.max_gap { return false }
@@ -104,7 +106,7 @@ fn is_return(
 
   // A spoilt stay can also end a visit by shifting the point that its radius is measured from.
   may_be_off_centre =
-    before != origin or found[before].spells.any(spell => is_spoilt_stay(spell, criteria))
+    before != origin or found[before].spells.any(spell => is_spoilt_by_stretch(spell, criteria))
   (has_spoilt_stay_between or may_be_off_centre)
     and is_near(first.point, back.point, criteria.radius)
 }

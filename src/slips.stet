@@ -76,7 +76,7 @@ fn with_stays(spells: [Spell], slips: [Slip], criteria: Criteria) -> List<Spell>
   for slip in slips {
     left = spells[slip.left]
     is_long = spells[slip.back].end - left.start >= criteria.min_stay
-      or spells[slip.left..=slip.back].any(spell => spell.is_fixed_stay(criteria))
+      or spells[slip.left..=slip.back].any(spell => spell.is_anchor(criteria))
     if is_long and not left.is_stay(criteria) { stood[slip.left].stands_for_a_stay = true }
   }
 
@@ -91,7 +91,7 @@ fn find_by_next_stay(spells: [Spell], carried_to: Set<Int>, criteria: Criteria) 
     if not spell.is_kept_stay(criteria) { continue }
 
     stood = spells[from..back].find_where(
-      each => each.is_fixed_stay(criteria) and is_near(each.point, spell.point, criteria.steady)
+      each => each.is_anchor(criteria) and is_near(each.point, spell.point, criteria.steady)
     )
     if stood is some(offset) {
       slip = Slip { left: from + offset, back }
@@ -160,7 +160,7 @@ fn with_marks(
     var is_aside = false
     for at in slip.left + 1..=slip.back {
       spell = spells[at]
-      is_stay = spell.is_fixed_stay(criteria)
+      is_stay = spell.is_anchor(criteria)
       if spell.is_kept_stay(criteria) or (at > last and not is_stay) { continue }
 
       is_on_spot = is_near(spot, spell.point, criteria.steady)

@@ -50,14 +50,17 @@ pub fn Spell.is_stay(self, criteria: Criteria) -> Bool {
 
 pub fn Spell.is_aside(self) -> Bool { @slip == :aside }
 
-// Visits and carryings go from one of these to the next, so a stay in a slip isn't one.
-pub fn Spell.is_fixed_stay(self, criteria: Criteria) -> Bool {
-  @is_fixed() and @is_stay(criteria) and @slip is none
+pub fn Spell.is_fixed_stay(self, criteria: Criteria) -> Bool { @is_fixed() and @is_stay(criteria) }
+
+// An anchor is a fixed stay that isn't part of an ignored slip. Visits and carryings go from one
+// anchor to the next.
+pub fn Spell.is_anchor(self, criteria: Criteria) -> Bool {
+  @is_fixed_stay(criteria) and @slip is none
 }
 
-// Whether it's a fixed stay that the stretches have left long enough.
+// Whether it's an anchor that isn't ignored, and lasts `min_stay` by itself.
 pub fn Spell.is_kept_stay(self, criteria: Criteria) -> Bool {
-  @is_fixed_stay(criteria) and not @is_ignored and @duration() >= criteria.min_stay
+  @is_anchor(criteria) and not @is_ignored and @duration() >= criteria.min_stay
 }
 
 // This is `is_usable` as the claims say it, so that one mistake can't change both.
@@ -189,7 +192,7 @@ pub fn find(readings: [Reading], criteria: Criteria, ignored: [Stretch] = []) ->
 
   // A good fix is never taken for a slip.
   claim every spell in result {
-    if spell.is_usable() { spell.is_fixed_stay(criteria) }
+    if spell.is_usable() { spell.is_anchor(criteria) }
   }
 
   claim change_only_at_fresh_starts(result, readings, criteria.min_loss)

@@ -234,7 +234,7 @@ pub fn run(
   claim every note in notes {
     every stop in result.stops {
       every spell in stop.visit.spells {
-        if spell.is_fixed_stay(criteria) and note.is_during(spell) { stop.names.has(note.marker) }
+        if spell.is_anchor(criteria) and note.is_during(spell) { stop.names.has(note.marker) }
       }
     }
   }
@@ -280,7 +280,7 @@ pub fn run(
 
   prove every at, visit in found {
     every spell in visit.spells {
-      if spell.is_fixed_stay(criteria) { is_only_in(spell, at, found) }
+      if spell.is_anchor(criteria) { is_only_in(spell, at, found) }
     }
   } by {
     stay_has_one_visit(spell, at, found, all_spells, criteria)

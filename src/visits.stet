@@ -23,22 +23,22 @@ pub fn Visit.last(self) -> Size { @spells[@spells.size - 1].last }
 
 // A fix that was too brief to be a stay doesn't count, but a weak one does, and so does a slip.
 pub fn Visit.has_fix(self, criteria: Criteria) -> Bool {
-  @spells.any(spell => spell.is_fixed() and spell.is_stay(criteria))
-}
-
-pub fn Visit.has_fixed_stay(self, criteria: Criteria) -> Bool {
   @spells.any(spell => spell.is_fixed_stay(criteria))
 }
 
+pub fn Visit.has_anchor(self, criteria: Criteria) -> Bool {
+  @spells.any(spell => spell.is_anchor(criteria))
+}
+
 // Whether the visit has just the log's own spells, in order, all within the radius of one stay. It
-// passes over no fixed stay, so stops with a fix never overlap.
+// passes over no anchor, so visits that have one never overlap.
 pub spec fn is_one_stop(visit: Visit, spells: [Spell], criteria: Criteria) -> Bool {
   are_in_order(visit.spells)
     and every spell in visit.spells { spells.has(spell) }
     and any stay in visit.spells { stay.is_stay(criteria) and stay.point == visit.centre }
     and every spell in visit.spells { are_near(visit.centre, spell.point, criteria.radius) }
     and every spell in spells {
-      if spell.is_fixed_stay(criteria) and reaches_over(visit, spell) { visit.spells.has(spell) }
+      if spell.is_anchor(criteria) and reaches_over(visit, spell) { visit.spells.has(spell) }
     }
 }
 
@@ -47,7 +47,7 @@ pub spec fn reaches_over(visit: Visit, spell: Spell) -> Bool {
 }
 
 // Whether the visit ends where a fix was carried to a new spot. If none was, it has to go on to the
-// next fixed stay, provided that this comes within `max_gap`, and within the radius of the others.
+// next anchor, provided that this comes within `max_gap`, and within the radius of the others.
 pub spec fn follows_the_pole(
   visit: Visit,
   spells: [Spell],
@@ -60,7 +60,7 @@ pub spec fn follows_the_pole(
         if is_carried(spells, from, to, readings, criteria) {
           not visit.spells.has(spells[to])
         } else if spells[to].start - spells[from].end <= criteria.max_gap
-            and is_near_fixes(spells[to], visit, criteria) {
+            and is_near_anchors(spells[to], visit, criteria) {
           visit.spells.has(spells[to])
         }
       }
@@ -68,7 +68,7 @@ pub spec fn follows_the_pole(
   }
 }
 
-// Whether a fix was carried to one of the visit's stays.
+// Whether a fix was carried to one of the visit's anchors.
 pub spec fn ends_a_carrying(
   visit: Visit,
   spells: [Spell],
@@ -84,16 +84,16 @@ pub spec fn ends_a_carrying(
   }
 }
 
-spec fn is_near_fixes(next: Spell, visit: Visit, criteria: Criteria) -> Bool {
+spec fn is_near_anchors(next: Spell, visit: Visit, criteria: Criteria) -> Bool {
   every spell in visit.spells {
-    if spell.is_fixed_stay(criteria) { are_near(spell.point, next.point, criteria.radius) }
+    if spell.is_anchor(criteria) { are_near(spell.point, next.point, criteria.radius) }
   }
 }
 
-// Whether a visit that has a fixed stay has nothing that's set aside.
+// Whether a visit that has an anchor has nothing that's set aside.
 pub spec fn keeps_slips_apart(visit: Visit, criteria: Criteria) -> Bool {
   every a in visit.spells {
-    every b in visit.spells { not (a.is_aside() and b.is_fixed_stay(criteria)) }
+    every b in visit.spells { not (a.is_aside() and b.is_anchor(criteria)) }
   }
 }
 
@@ -129,12 +129,12 @@ pub fn find(spells: [Spell], readings: [Reading], criteria: Criteria) -> List<Vi
   var is_taken = List.filled(spells.size, false), visits = List<Visit>()
   carried_to = carrying.ends(spells, readings, criteria)
 
-  // Fixed stays go first, so that a slip or a position without a fix can't divide a visit.
-  for pass, wants_fixed in [true, false] {
+  // Anchors go first, so that a slip or a position without a fix can't divide a visit.
+  for pass, wants_anchor in [true, false] {
     invariant is_record_of(is_taken, visits, spells) and are_apart(visits)
-    invariant has_no_fix_left_behind(is_taken, spells, criteria)
+    invariant has_no_anchor_left_behind(is_taken, spells, criteria)
     invariant every at, spell in spells {
-      if spell.is_stay(criteria) and pass > (if spell.is_fixed_stay(criteria) { 0 } else { 1 }) {
+      if spell.is_stay(criteria) and pass > (if spell.is_anchor(criteria) { 0 } else { 1 }) {
         is_taken[at]
       }
     }
@@ -142,17 +142,17 @@ pub fn find(spells: [Spell], readings: [Reading], criteria: Criteria) -> List<Vi
     for seed, spell in spells {
       invariant every at, other in spells {
         if other.is_stay(criteria)
-            and (if other.is_fixed_stay(criteria) == wants_fixed {
+            and (if other.is_anchor(criteria) == wants_anchor {
               at < seed
             } else {
-              other.is_fixed_stay(criteria)
+              other.is_anchor(criteria)
             }) {
           is_taken[at]
         }
       }
 
       if is_taken[seed]
-          or spell.is_fixed_stay(criteria) != wants_fixed
+          or spell.is_anchor(criteria) != wants_anchor
           or not spell.is_stay(criteria) {
         continue
       }
@@ -181,20 +181,20 @@ fn take_visit(
   proved require are_in_order(spells) and is_taken.size == spells.size
   proved require 0 <= seed < spells.size and not is_taken[seed] and spells[seed].is_stay(criteria)
   proved require every at in 0..seed {
-    if spells[at].is_fixed_stay(criteria) { is_taken[at] }
+    if spells[at].is_anchor(criteria) { is_taken[at] }
   }
 
-  proved require spells[seed].is_fixed_stay(criteria) or every at, spell in spells {
-    if spell.is_fixed_stay(criteria) { is_taken[at] }
+  proved require spells[seed].is_anchor(criteria) or every at, spell in spells {
+    if spell.is_anchor(criteria) { is_taken[at] }
   }
 
-  proved require has_no_fix_left_behind(is_taken, spells, criteria)
+  proved require has_no_anchor_left_behind(is_taken, spells, criteria)
   proved require carrying.marks_carryings(carried_to, spells, readings, criteria)
   claim is_one_stop(result, spells, criteria)
   claim follows_the_pole(result, spells, readings, criteria)
   claim keeps_slips_apart(result, criteria)
   claim result.was_carried_to == ends_a_carrying(result, spells, readings, criteria)
-  claim has_no_fix_left_behind(is_taken, spells, criteria)
+  claim has_no_anchor_left_behind(is_taken, spells, criteria)
   claim is_taken.size == spells.size and is_taken[seed]
   claim every at, spell in spells {
     if result.spells.has(spell) {
@@ -219,7 +219,7 @@ fn take_visit(
     members.map(each => spells[each]).has(spells[at]) == members.has(at)
   }
 
-  prove every at in members { at >= seed or not spells[at].is_fixed_stay(criteria) }
+  prove every at in members { at >= seed or not spells[at].is_anchor(criteria) }
   prove every at in seed + 1..spells.size {
     if members.has(at) {
       every from in 0..at {
@@ -283,7 +283,7 @@ fn remainder(
       and every at in seed + 1..=member {
         not is_taken[at]
           and not carried_to.has(at)
-          and (result.has(at) or not spells[at].is_fixed_stay(criteria))
+          and (result.has(at) or not spells[at].is_anchor(criteria))
       }
   }
 
@@ -306,7 +306,7 @@ fn remainder(
     invariant every passed in seed + 1..at {
       not is_taken[passed]
         and not carried_to.has(passed)
-        and (members.has(passed) or not spells[passed].is_fixed_stay(criteria))
+        and (members.has(passed) or not spells[passed].is_anchor(criteria))
     }
 
     invariant spells[seed].end <= last_seen
@@ -316,7 +316,7 @@ fn remainder(
     if is_taken[at] or carried_to.has(at) or spell.start - last_seen > criteria.max_gap { break }
 
     is_near = geometry.is_near(spells[seed].point, spell.point, criteria.radius)
-    if not is_near and spell.is_fixed_stay(criteria) { break }
+    if not is_near and spell.is_anchor(criteria) { break }
 
     // Except at its own stop, a slip counts as being where the pole stood before it.
     if spell.slip is none or spells[seed].slip is not none { is_inside = is_near }

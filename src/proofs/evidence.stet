@@ -29,7 +29,7 @@ proof fn stay_has_one_visit(
   all_spells: [Spell],
   criteria: Criteria,
 ) {
-  require 0 <= at < found.size, found[at].spells.has(spell), spell.is_fixed_stay(criteria)
+  require 0 <= at < found.size, found[at].spells.has(spell), spell.is_anchor(criteria)
   require spells.are_in_order(all_spells), visits.are_apart(found)
   require every visit in found { visits.is_one_stop(visit, all_spells, criteria) }
   claim is_only_in(spell, at, found)

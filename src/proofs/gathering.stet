@@ -14,11 +14,11 @@ spec fn is_record_of(is_taken: [Bool], visits: [Visit], spells: [Spell]) -> Bool
   }
 }
 
-// Whether every fixed stay that comes before a taken spell is taken too.
-spec fn has_no_fix_left_behind(is_taken: [Bool], spells: [Spell], criteria: Criteria) -> Bool {
+// Whether every anchor that comes before a taken spell is taken too.
+spec fn has_no_anchor_left_behind(is_taken: [Bool], spells: [Spell], criteria: Criteria) -> Bool {
   is_taken.size == spells.size and every later in 0..spells.size {
     every earlier in 0..later {
-      if is_taken[later] and spells[earlier].is_fixed_stay(criteria) { is_taken[earlier] }
+      if is_taken[later] and spells[earlier].is_anchor(criteria) { is_taken[earlier] }
     }
   }
 }
