@@ -1,11 +1,82 @@
 // A flicker neither cancels a fix nor makes two of it.
 import server/scenarios
 import ./command { expect_csv, rows }
+import ./cutting { summary }
 import ./fieldwork { Day, Fault, Offset, between, usual }
 import ./notes { Note }
 import ./receiver_log { Status }
 import ./survey { run }
 import ./verdicts { model, note, outcomes, outcomes_ignoring }
+
+// Two pieces of 6 readings, with one between them that's `error` off.
+fn flickering(status: Status, error: Int) -> Day {
+  var day = Day {}
+  day.stand(6)
+  day.stand(1, status, error: error)
+  day.stand(6)
+  day
+}
+
+test "a flicker is passed over and left out, unless it shows a trip" {
+  (status, limit) = each((Status.fixed, 3000), (Status.float, 10_000))
+  expect summary(flickering(status, each(101, limit))) == ["12 of fix 1 at 0 usable"]
+  expect summary(flickering(status, limit + 1)).size == 3
+  expect summary(flickering(:single, 50_000)) == ["12 of fix 1 at 0 usable"]
+}
+
+test "an ignored flicker still divides a spell" {
+  day = flickering(each(Status.fixed, :float), 200)
+  expect summary(day, [between(6, 6)]).size == 3
+}
+
+test "two stray readings divide a spell, and so does a fix that doesn't come back as it was" {
+  var day = Day {}
+  day.stand(6)
+  day.stand(1, error: 200)
+  match each(0..5) {
+    0 => day.stand(1, error: -200)
+    1 => day.stand(6, :float)
+    2 => day.east = -101
+    3 => day.pole = 2500
+    else => day.seconds += 119
+  }
+
+  day.stand(6)
+  expect cutting.find(day.readings, usual).all(spell => not spell.is_usable())
+}
+
+test "a stray reading is left out, though the next is within --steady of it" {
+  var day = Day {}
+  day.stand(6)
+  day.stand(1, error: 110)
+  day.stand(6, error: 20)
+  expect summary(day) == ["12 of fix 1 at 0 usable"]
+}
+
+test "a spell that lasts --min-stay by itself takes in nothing across a flicker" {
+  var day = flickering(:float, 0)
+  for seconds in [11, 5] {
+    day.stand(1, :float)
+    day.stand(seconds, error: 60)
+  }
+
+  expect summary(day) == [
+    "12 of fix 1 at 0 usable",
+    "1 of fix 1 at 0 not_fixed",
+    "11 of fix 1 at 60 usable",
+    "1 of fix 1 at 0 not_fixed",
+    "5 of fix 1 at 60 too_short",
+  ]
+}
+
+test "a flicker may last almost --min-loss, unless it's a stop somewhere else" {
+  (error, count) = each((3000, 1), (3001, 3))
+  var day = Day {}
+  day.stand(6)
+  day.stand(20, :float, error: error)
+  day.stand(6)
+  expect cutting.find(day.readings, Criteria { ..usual, min_loss: 20s }).size == count
+}
 
 test "fixes count across their flickers, but a leap between two stays still shows" with scenarios {
   readings = [

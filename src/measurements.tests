@@ -1,11 +1,12 @@
 import server/scenarios
 import ./command { expect_csv, rows }
+import ./cutting
 import ./fieldwork { Day, at_second, usual }
 import ./notes { Note }
 import ./survey { run }
 
 fn measured(day: Day) -> List<(Int, Int, Bool)> {
-  collect(spells.find(day.readings, usual), usual.tolerance)
+  collect(cutting.find(day.readings, usual), usual.tolerance)
     .map(each => (each.fix, Int(each.point.east), each.is_steady))
 }
 

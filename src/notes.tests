@@ -1,5 +1,5 @@
+import ./cutting
 import ./fieldwork { Day, at_second, usual }
-import ./spells
 
 test "notes name markers, with or without a time" {
   expect parse(
@@ -25,7 +25,7 @@ test "a note belongs to the visit that was under way, and to no other" {
   day.stand(30)
   day.seconds = 1000
   day.stand(30)
-  found = visits.find(spells.find(day.readings, usual), day.readings, usual)
+  found = visits.find(cutting.find(day.readings, usual), day.readings, usual)
   times = [-1, 0, 45, 89, 90, 999, 1000]
   expect times.map(
     second => Note { line: 2, marker: "Oak", time: at_second(second) }.visit(

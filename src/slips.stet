@@ -25,6 +25,33 @@ pub fn mark(spells: [Spell], readings: [Reading], criteria: Criteria) -> List<Sp
   with_marks(marked, find_by_next_stay(marked, carried_to, criteria), carried_to, criteria)
 }
 
+// A stretch can leave a stay in pieces that are all too short. The pole stood there all the same,
+// and without a stay, a note that was made there could go to the stop that the fix was carried
+// from.
+pub fn keep_stays(pieces: [Spell], undivided: [Spell], criteria: Criteria) -> List<Spell> {
+  claim result.size == pieces.size and every at, spell in result {
+    spell == Spell { ..pieces[at], stands_for_a_stay: spell.stands_for_a_stay }
+  }
+
+  var kept = copy pieces
+  for whole in undivided {
+    if not whole.is_stay(criteria) { continue }
+
+    from = pieces.partition_point(piece => piece.last < whole.first)
+    to = pieces.partition_point(piece => piece.first <= whole.last)
+
+    // A flicker is a piece too, and mustn't be the one that's chosen.
+    longest = pieces[from..to].find_max_by(
+      piece => (piece.is_fixed() == whole.is_fixed(), piece.duration())
+    ) else panic("every position is in one of the pieces")
+    if not pieces[from + longest].is_stay(criteria) {
+      kept[from + longest].stands_for_a_stay = true
+    }
+  }
+
+  kept
+}
+
 // Whether these are the same spells but for their marks, and no kept stay is part of a slip.
 spec fn are_only_marked(marked: [Spell], spells: [Spell], criteria: Criteria) -> Bool {
   marked.size == spells.size and every at, spell in marked {

@@ -1,6 +1,7 @@
 // Puts the log and the notes together, and reaches a verdict on every marker.
 import ./consensus { Measurement, Verdict }
 import ./criteria { Criteria }
+import ./cutting
 import ./fixes
 import ./geometry
 import ./holds
@@ -132,7 +133,7 @@ pub fn run(
   ignored: [Stretch] = [],
 ) -> Survey {
   proved require is_in_order(readings)
-  spec logged = spells.find(readings, criteria, ignored)
+  spec logged = cutting.find(readings, criteria, ignored)
   spec all_visits = visits.find(logged, readings, criteria)
   spec all_matches = notes.map(note => note.visit(all_visits, readings, criteria))
   spec all_origins = returns.origins(all_visits, logged, criteria)
@@ -246,7 +247,7 @@ pub fn run(
     }
   }
 
-  all_spells = spells.find(readings, criteria, ignored)
+  all_spells = cutting.find(readings, criteria, ignored)
   found = visits.find(all_spells, readings, criteria)
   matches = notes.map(note => note.visit(found, readings, criteria))
   prove every index, note in notes {

@@ -1,8 +1,9 @@
+import ./cutting
 import ./fieldwork { Day, at_second, usual }
 import ./receiver_log { Signal, Status }
 
 fn visits_of(day: Day) -> List<Visit> {
-  find(spells.find(day.readings, usual), day.readings, usual)
+  find(cutting.find(day.readings, usual), day.readings, usual)
 }
 
 // The eastings of each visit's usable spells.

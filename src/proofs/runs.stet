@@ -1,5 +1,5 @@
 // What stays true of the spells, and of the one that's growing, as the log is cut up.
-part of spells
+part of cutting
 
 // Whether the spells are in order and true to the log, and leave no position out.
 spec fn is_cut(
@@ -69,16 +69,4 @@ spec fn is_flagged_run(
   samples.size == 0
     or (are_flagged(samples[0].is_ignored, samples[0].at, end, readings, is_ignored)
       and every sample in samples { sample.is_ignored == samples[0].is_ignored })
-}
-
-spec fn are_flagged(
-  flag: Bool,
-  first: Int,
-  end: Int,
-  readings: [Reading],
-  is_ignored: [Bool],
-) -> Bool {
-  is_ignored.size == readings.size and every at, reading in readings {
-    if first <= at < end and reading.position is not none { is_ignored[at] == flag }
-  }
 }

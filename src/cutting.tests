@@ -1,6 +1,7 @@
 import ./fieldwork { Day, between, usual }
+import ./receiver_log { Signal }
 
-fn summary(day: Day, ignored: [Stretch] = []) -> List<Text> {
+pub fn summary(day: Day, ignored: [Stretch] = []) -> List<Text> {
   find(day.readings, usual, ignored).map(spell => {
     verdict = if spell.is_ignored { "ignored" } else { spell.defect?.name else "usable" }
     "{spell.readings} of fix {spell.fix} at {spell.point.east} {verdict}"
@@ -95,74 +96,4 @@ test "a stretch that holds no position divides nothing" {
   if each(true, false) { day.stand(2, :lost) } else { day.seconds += 2 }
   day.stand(6)
   expect summary(day, [between(6, 7)]) == ["12 of fix 1 at 0 usable"]
-}
-
-// Two pieces of 6 readings, with one between them that's `error` off.
-fn flickering(status: receiver_log.Status, error: Int) -> Day {
-  var day = Day {}
-  day.stand(6)
-  day.stand(1, status, error: error)
-  day.stand(6)
-  day
-}
-
-test "a flicker is passed over and left out, unless it shows a trip" {
-  (status, limit) = each((receiver_log.Status.fixed, 3000), (receiver_log.Status.float, 10_000))
-  expect summary(flickering(status, each(101, limit))) == ["12 of fix 1 at 0 usable"]
-  expect summary(flickering(status, limit + 1)).size == 3
-  expect summary(flickering(:single, 50_000)) == ["12 of fix 1 at 0 usable"]
-}
-
-test "an ignored flicker still divides a spell" {
-  day = flickering(each(receiver_log.Status.fixed, :float), 200)
-  expect summary(day, [between(6, 6)]).size == 3
-}
-
-test "two stray readings divide a spell, and so does a fix that doesn't come back as it was" {
-  var day = Day {}
-  day.stand(6)
-  day.stand(1, error: 200)
-  match each(0..5) {
-    0 => day.stand(1, error: -200)
-    1 => day.stand(6, :float)
-    2 => day.east = -101
-    3 => day.pole = 2500
-    else => day.seconds += 119
-  }
-
-  day.stand(6)
-  expect find(day.readings, usual).all(spell => not spell.is_usable())
-}
-
-test "a stray reading is left out, though the next is within --steady of it" {
-  var day = Day {}
-  day.stand(6)
-  day.stand(1, error: 110)
-  day.stand(6, error: 20)
-  expect summary(day) == ["12 of fix 1 at 0 usable"]
-}
-
-test "a spell that lasts --min-stay by itself takes in nothing across a flicker" {
-  var day = flickering(:float, 0)
-  for seconds in [11, 5] {
-    day.stand(1, :float)
-    day.stand(seconds, error: 60)
-  }
-
-  expect summary(day) == [
-    "12 of fix 1 at 0 usable",
-    "1 of fix 1 at 0 not_fixed",
-    "11 of fix 1 at 60 usable",
-    "1 of fix 1 at 0 not_fixed",
-    "5 of fix 1 at 60 too_short",
-  ]
-}
-
-test "a flicker may last almost --min-loss, unless it's a stop somewhere else" {
-  (error, count) = each((3000, 1), (3001, 3))
-  var day = Day {}
-  day.stand(6)
-  day.stand(20, :float, error: error)
-  day.stand(6)
-  expect find(day.readings, Criteria { ..usual, min_loss: 20s }).size == count
 }
