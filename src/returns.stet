@@ -5,6 +5,7 @@
 // come after it.
 import ./criteria { Criteria }
 import ./geometry { are_near, is_near }
+import ./presence { Presence }
 import ./spells { Spell, are_untouched }
 import ./visits { Visit }
 
@@ -85,35 +86,22 @@ fn is_return(
   left = found[before].spells.last_where(spell => spell.is_kept_stay(criteria)) else return false
   first = found[origin].spells.first_where(spell => spell.is_kept_stay(criteria)) else return false
 
-  var last_seen = left.end, is_inside = true, has_spoilt_stay_between = false
-  for spell in spells_between(left, back, spells) {
-    invariant if are_untouched(spells) { not has_spoilt_stay_between }
-
-    if spell.start - last_seen > criteria.max_gap { return false }
-
-    // A slip counts as being where the pole stood before it.
-    if spell.slip is none {
-      is_inside = is_near(first.point, spell.point, criteria.radius)
-    }
-
-    if is_inside { last_seen = spell.end }
-    if is_spoilt_by_stretch(spell, criteria) { has_spoilt_stay_between = true }
-  }
-
-  if back.start - last_seen > criteria.max_gap { return false }
-
+  since = spells_after(left, spells, until: back)
+  pole = Presence(first.point, left.end, :where_the_pole_stood)
+  if not pole.lasts_through(since, criteria) { return false }
   if found[before + 1..=at].any(visit => visit.was_carried_to) { return false }
 
   // A spoilt stay can also end a visit by shifting the point that its radius is measured from.
   may_be_off_centre =
     before != origin or found[before].spells.any(spell => is_spoilt_by_stretch(spell, criteria))
-  (has_spoilt_stay_between or may_be_off_centre)
+  (may_be_off_centre or since.any(spell => is_spoilt_by_stretch(spell, criteria)))
     and is_near(first.point, back.point, criteria.radius)
 }
 
-fn spells_between(left: Spell, back: Spell, spells: [Spell]) -> [Spell] {
+// This includes `until`.
+fn spells_after(left: Spell, spells: [Spell], until: Spell) -> [Spell] {
   claim if are_untouched(spells) { are_untouched(result) }
 
   after = spells[spells.partition_point(spell => spell.first <= left.first)..]
-  after[..after.partition_point(spell => spell.first < back.first)]
+  after[..after.partition_point(spell => spell.first <= until.first)]
 }

@@ -6,6 +6,7 @@
 import ./carrying
 import ./criteria { Criteria }
 import ./geometry { is_near, is_nearer }
+import ./presence { Presence }
 import ./receiver_log { Reading }
 import ./spells { Spell, are_in_order }
 
@@ -143,14 +144,9 @@ fn Slip.has_carrying(self, carried_to: Set<Int>) -> Bool {
 
 // Whether a stretch touches a fix in it, and it's never outside the radius for over `max_gap`.
 fn Slip.is_ignored_and_brief(self, spells: [Spell], criteria: Criteria) -> Bool {
-  var last_seen = spells[@left].end, is_ignored = false
-  for spell in spells[@left + 1..=@back] {
-    if spell.start - last_seen > criteria.max_gap { return false }
-    if is_near(spells[@left].point, spell.point, criteria.radius) { last_seen = spell.end }
-    if spell.is_fixed() and (spell.is_ignored or spell.stands_for_a_stay) { is_ignored = true }
-  }
-
-  is_ignored
+  (left, later) = (spells[@left], spells[@left + 1..=@back])
+  Presence(left.point, left.end, :as_logged).lasts_through(later, criteria)
+    and later.any(spell => spell.is_fixed() and (spell.is_ignored or spell.stands_for_a_stay))
 }
 
 // The index of its last spell that's away. That's the last fixed one off the spot, or one without a

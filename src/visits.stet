@@ -5,6 +5,7 @@
 import ./carrying { are_successive, is_carried }
 import ./criteria { Criteria }
 import ./geometry { Point, are_near }
+import ./presence { Presence, SlipView }
 import ./receiver_log { Reading }
 import ./spells { Spell, are_in_order }
 
@@ -239,6 +240,11 @@ fn take_visit(
 // A spell that's set aside keeps a visit going, but is left for its slip's own stop.
 fn can_join(spell: Spell, seed: Spell) -> Bool { seed.is_aside() or not spell.is_aside() }
 
+// Except at its own stop, a slip counts as being where the pole stood before it.
+fn slip_view(seed: Spell) -> SlipView {
+  if seed.slip is none { :where_the_pole_stood } else { :as_logged }
+}
+
 // The indexes of the spells before `seed` that belong to its visit.
 fn arrival(spells: [Spell], seed: Int, is_taken: [Bool], criteria: Criteria) -> List<Int> {
   proved require 0 <= seed < spells.size and is_taken.size == spells.size
@@ -299,7 +305,8 @@ fn remainder(
     }
   }
 
-  var members = List<Int>(), last_seen = spells[seed].end, is_inside = true
+  var members = List<Int>()
+  var pole = Presence(spells[seed].point, spells[seed].end, slip_view(spells[seed]))
   for at in seed + 1..spells.size {
     invariant is_rising(members)
 
@@ -309,21 +316,17 @@ fn remainder(
         and (members.has(passed) or not spells[passed].is_anchor(criteria))
     }
 
-    invariant spells[seed].end <= last_seen
-      and every member in members { spells[member].end <= last_seen }
+    invariant spells[seed].end <= pole.last_seen
+      and every member in members { spells[member].end <= pole.last_seen }
 
     spell = spells[at]
-    if is_taken[at] or carried_to.has(at) or spell.start - last_seen > criteria.max_gap { break }
+    if is_taken[at] or carried_to.has(at) or pole.lapses_before(spell, criteria) { break }
 
     is_near = geometry.is_near(spells[seed].point, spell.point, criteria.radius)
     if not is_near and spell.is_anchor(criteria) { break }
 
-    // Except at its own stop, a slip counts as being where the pole stood before it.
-    if spell.slip is none or spells[seed].slip is not none { is_inside = is_near }
-    if not is_inside { continue }
-
-    last_seen = spell.end
-    if is_near and can_join(spell, spells[seed]) { members.push(at) }
+    pole.follow(spell, criteria)
+    if pole.is_inside and is_near and can_join(spell, spells[seed]) { members.push(at) }
   }
 
   members
