@@ -3,6 +3,7 @@
 // A spell on the move is about twice `steady` long, so the way is followed reading by reading.
 import ./criteria { Criteria }
 import ./geometry { Length, Point, are_near, is_near, is_nearer, lies_nearer }
+import ./ignoring/exceptions { ends_in_a_slip, is_ignored_round_trip }
 import ./receiver_log { Reading }
 import ./spells { Spell, are_in_order }
 
@@ -241,11 +242,13 @@ fn way_carried(
     and is_nearer(old_spot, way.began, than: way.ended)
   if not is_carried_away or not is_nearer(new_spot, way.ended, than: old_spot) { return none }
 
-  // An ignored slip has readings along its way too, but takes the pole nowhere.
-  is_only_a_slip = (is_near(old_spot, new_spot, criteria.steady)
-      and spells[track.ended].slip is not none)
-    or (is_near(way.began, way.ended, criteria.steady)
-      and spells[track.began..=track.ended].any(spell => spell.is_ignored))
+  is_only_a_slip = ends_in_a_slip(spells[track.ended], old_spot, new_spot, criteria.steady)
+    or is_ignored_round_trip(
+      spells[track.began..=track.ended],
+      way.began,
+      way.ended,
+      criteria.steady,
+    )
   if is_only_a_slip { none } else { way }
 }
 

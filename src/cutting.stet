@@ -2,9 +2,9 @@
 import ./criteria { Criteria }
 import ./fixes
 import ./flickers
+import ./ignoring
 import ./receiver_log { Reading, is_in_order }
 import ./runs { Run, Sample, Source, are_flagged }
-import ./slips
 import ./spells { Spell, are_in_order, are_untouched, is_clear_of, is_logged }
 import ./spells { change_only_at_fresh_starts, span_no_fresh_start }
 import ./stretches { Stretch }
@@ -47,7 +47,7 @@ pub fn find(readings: [Reading], criteria: Criteria, ignored: [Stretch] = []) ->
 
   nothing_ignored = List.filled(readings.size, false)
   undivided = cut(Source { readings, numbers, is_ignored: nothing_ignored }, criteria)
-  slips.mark(slips.keep_stays(pieces, undivided, criteria), readings, criteria)
+  ignoring.mark(pieces, undivided, readings, criteria)
 }
 
 fn cut(source: Source, criteria: Criteria) -> List<Spell> {

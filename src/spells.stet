@@ -26,6 +26,8 @@ pub data Spell {
   pole: Length,
   defect: Defect?,
   is_scattered: Bool,  // Fewer than a quarter of its strong readings agree with `point`.
+
+  // ignoring.stet explains these three.
   is_ignored: Bool,
   stands_for_a_stay: Bool = false,  // It's a piece of one that a stretch or a slip divided.
   slip: Slipped? = none,

@@ -8,7 +8,7 @@ import ./holds
 import ./measurements
 import ./notes { Note, is_only_in }
 import ./receiver_log { Reading, is_in_order }
-import ./returns
+import ./ignoring/returns
 import ./spells { Spell }
 import ./stretches { Omission, Stretch }
 import ./visits { Visit }

@@ -5,7 +5,8 @@
 import ./carrying { are_successive, is_carried }
 import ./criteria { Criteria }
 import ./geometry { Point, are_near }
-import ./presence { Presence, SlipView }
+import ./ignoring/exceptions { can_join, slip_view }
+import ./presence { Presence }
 import ./receiver_log { Reading }
 import ./spells { Spell, are_in_order }
 
@@ -235,14 +236,6 @@ fn take_visit(
     centre: spells[seed].point,
     was_carried_to: carrying.is_destination(spells, seed, readings, criteria),
   }
-}
-
-// A spell that's set aside keeps a visit going, but is left for its slip's own stop.
-fn can_join(spell: Spell, seed: Spell) -> Bool { seed.is_aside() or not spell.is_aside() }
-
-// Except at its own stop, a slip counts as being where the pole stood before it.
-fn slip_view(seed: Spell) -> SlipView {
-  if seed.slip is none { :where_the_pole_stood } else { :as_logged }
 }
 
 // The indexes of the spells before `seed` that belong to its visit.

@@ -1,9 +1,9 @@
 // When the pole counts as back, after it left a spot in a stretch.
 import server/scenarios { CommandResult }
-import ./command { clock, grid_log, notes_ignoring, rows }
-import ./fieldwork { Day, between }
-import ./main { run_on }
-import ./verdicts { outcomes_ignoring }
+import ../command { clock, grid_log, notes_ignoring, rows }
+import ../fieldwork { Day, between }
+import ../main { run_on }
+import ../verdicts { outcomes_ignoring }
 
 test "after an ignored slip, its fix is back only if it's last seen within --steady" {
   (last_seen, expected) = each((100, "A at 0"), (101, "A has 1"))

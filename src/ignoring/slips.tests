@@ -1,14 +1,14 @@
 // A visit goes on around an ignored slip, and a note in one that looks like a carrying stays apart.
 import server/scenarios { CommandResult }
-import ./command { clock, fixes_from, grid_log, notes_ignoring, p1_is_sent_back, rows }
-import ./fieldwork { Day, Fault, Lean, Seconds, at_second, between, usual }
-import ./flickers { Shaky, stand_shakily }
-import ./main { run_on }
-import ./notes { Note }
-import ./receiver_log { Status }
-import ./stretches { Stretch }
-import ./survey { run }
-import ./verdicts { outcomes, outcomes_ignoring }
+import ../command { clock, fixes_from, grid_log, notes_ignoring, p1_is_sent_back, rows }
+import ../fieldwork { Day, Fault, Lean, Seconds, at_second, between, usual }
+import ../flickers { Shaky, stand_shakily }
+import ../main { run_on }
+import ../notes { Note }
+import ../receiver_log { Status }
+import ../stretches { Stretch }
+import ../survey { run }
+import ../verdicts { outcomes, outcomes_ignoring }
 
 test "an ignored slip that looks like a carrying doesn't part the fixes on the pin" {
   var day = Day {}
