@@ -28,7 +28,7 @@ pub fn Slip.has_carrying(self, carried_to: Set<Int>) -> Bool {
 
 // The index of its last spell that's away. That's the last fixed one off the spot, or one without a
 // fix that follows it, and is ignored or nearer to it than to the spot.
-fn Slip.last(self, spells: [Spell], criteria: Criteria) -> Int {
+fn Slip.last_away(self, spells: [Spell], criteria: Criteria) -> Int {
   spot = spells[@left].point
   offset = spells[@left..=@back].find_last_where(
     spell => spell.is_fixed() and not is_near(spot, spell.point, criteria.steady)
@@ -45,6 +45,7 @@ fn Slip.last(self, spells: [Spell], criteria: Criteria) -> Int {
   last
 }
 
+// `carried_to` has the indexes of the spells at which a carried fix came to rest.
 pub fn mark(
   spells: [Spell],
   slips: [Slip],
@@ -55,25 +56,27 @@ pub fn mark(
 
   var marked = copy spells
   for slip in slips {
-    (spot, last) = (spells[slip.left].point, slip.last(spells, criteria))
+    (spot, last_away) = (spells[slip.left].point, slip.last_away(spells, criteria))
     has_carrying = slip.has_carrying(carried_to)
     var is_aside = false
     for at in slip.left + 1..=slip.back {
       spell = spells[at]
-      is_stay = spell.is_anchor(criteria)
-      if spell.is_kept_stay(criteria) or (at > last and not is_stay) { continue }
+      is_anchor = spell.is_anchor(criteria)
+      is_in_slip = (at <= last_away or is_anchor) and not spell.is_kept_stay(criteria)
+      if not is_in_slip { continue }
 
-      is_on_spot = is_near(spot, spell.point, criteria.steady)
-
-      // It's set aside from where a fix arrives, or from its stay if only the way back was logged.
-      if carried_to.has(at) or (is_stay and has_carrying) { is_aside = true }
+      // If only the way back was logged, it's the stay that shows where the fix came to rest.
+      has_arrived = carried_to.has(at) or (is_anchor and has_carrying)
+      rests_on_spot =
+        (is_anchor or carried_to.has(at)) and is_near(spot, spell.point, criteria.steady)
 
       // The last spell can take in the first readings with which the pole is back.
-      ends_on_spot = spell.is_fixed() and is_near(spot, spell.last_point, criteria.steady)
-      if (is_on_spot and (is_stay or carried_to.has(at))) or (at == last and ends_on_spot) {
-        is_aside = false
-      }
+      ends_on_spot =
+        at == last_away and spell.is_fixed() and is_near(spot, spell.last_point, criteria.steady)
 
+      // It's set aside from when it arrives somewhere else until it's back.
+      is_back = rests_on_spot or ends_on_spot
+      is_aside = (is_aside or has_arrived) and not is_back
       marked[at].slip = if is_aside or spell.is_aside() { :aside } else { :within_visit }
     }
   }
