@@ -1,11 +1,30 @@
 // Which visit a note names, above all if it's made while waiting for a fix.
 import server/scenarios
 import ./command { expect_csv, rows }
+import ./cutting
 import ./fieldwork { Day, Offset, Seconds, at_second, usual }
-import ./notes { Note }
 import ./receiver_log { Status }
 import ./survey { run }
 import ./verdicts { note, outcomes }
+
+test "a note belongs to the visit that was under way, and to no other" {
+  var day = Day {}
+  day.stand(30)
+  day.stand(30, :float, error: 8000)
+  day.stand(30)
+  day.seconds = 1000
+  day.stand(30)
+  found = visits.find(cutting.find(day.readings, usual), day.readings, usual)
+  times = [-1, 0, 45, 89, 90, 999, 1000]
+  expect times.map(
+    second => visit_of(
+      Note { line: 2, marker: "Oak", time: at_second(second) },
+      found,
+      day.readings,
+      usual,
+    )
+  ) == [none, 0, 1, 0, none, none, 2]
+}
 
 test "a note made while the position wanders between two fixes is for their stop" with scenarios {
   readings = [

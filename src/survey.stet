@@ -5,8 +5,9 @@ import ./cutting
 import ./fixes
 import ./geometry
 import ./holds
+import ./matching { is_during, is_only_in, waits_for }
 import ./measurements
-import ./notes { Note, is_only_in }
+import ./notes { Note }
 import ./receiver_log { Reading, is_in_order }
 import ./ignoring/returns
 import ./spells { Spell }
@@ -135,7 +136,7 @@ pub fn run(
   proved require is_in_order(readings)
   spec logged = cutting.find(readings, criteria, ignored)
   spec all_visits = visits.find(logged, readings, criteria)
-  spec all_matches = notes.map(note => note.visit(all_visits, readings, criteria))
+  spec all_matches = notes.map(note => matching.visit_of(note, all_visits, readings, criteria))
   spec all_origins = returns.origins(all_visits, logged, criteria)
 
   // The markers are those in the notes, once each.
@@ -235,7 +236,7 @@ pub fn run(
   claim every note in notes {
     every stop in result.stops {
       every spell in stop.visit.spells {
-        if spell.is_anchor(criteria) and note.is_during(spell) { stop.names.has(note.marker) }
+        if spell.is_anchor(criteria) and is_during(note, spell) { stop.names.has(note.marker) }
       }
     }
   }
@@ -243,16 +244,16 @@ pub fn run(
   // A note that's made while waiting names the stop at which the wait ended.
   claim every note in notes {
     every at, stop in result.stops {
-      if note.waits_for(at, all_visits, readings, criteria) { stop.names.has(note.marker) }
+      if waits_for(note, at, all_visits, readings, criteria) { stop.names.has(note.marker) }
     }
   }
 
   all_spells = cutting.find(readings, criteria, ignored)
   found = visits.find(all_spells, readings, criteria)
-  matches = notes.map(note => note.visit(found, readings, criteria))
+  matches = notes.map(note => matching.visit_of(note, found, readings, criteria))
   prove every index, note in notes {
     every at in 0..found.size {
-      if note.waits_for(at, found, readings, criteria) { matches[index] == at }
+      if waits_for(note, at, found, readings, criteria) { matches[index] == at }
     }
   }
 
