@@ -6,29 +6,20 @@ import ./poles { Poles }
 import ./receiver_log { max_height, millimetres }
 import ./resets { Reset }
 import ./sheet
-import ./stretches
 
 pub data Notebook { written: Written, poles: Poles, resets: List<Reset> }
 
 pub fn parse(text: Str, first_pole: Length) -> Notebook {
-  var written = Written {}, spellings = Map<Text, Text>()
   var changes = List<poles.Row>(), checks = List<poles.Row>(), noted = List<Reset>()
-  var row = sheet.open(text, ["time", "marker"])
-  while sheet.next(edit row) {
-    (note, pole, reset) = (notes.read_row(row, edit spellings), read_pole(row), read_reset(row))
-    stretch = stretches.read_row(row)
-    if note is none and pole is none and reset is none and stretch is none {
-      fail sheet.invalid(row, "marker is blank")
-    }
-
+  written = notes.parse_with(text, (row, note) => {
+    (pole, reset) = (read_pole(row), read_reset(row))
     if pole is some(given) {
       if note is none { changes.push(given) } else { checks.push(given) }
     }
 
     if reset is some(given) { noted.push(given) }
-    if note is some(named) { written.notes.push(named) }
-    if stretch is some(given) { written.ignored.push(given) }
-  }
+    pole is not none or reset is not none
+  })
 
   heights = Poles(first_pole, changes)
   for check in checks { check_pole(check, heights) }
