@@ -4,6 +4,7 @@
 import cli
 import io
 import system
+import ./csv_log
 import ./geometry { Length, Tolerance }
 import ./nmea
 import ./notebook
@@ -88,7 +89,7 @@ fn read_both(options: Options) -> (ReceiverLog, Written) {
   // --pole is given exactly when --nmea is.
   if options.pole is some(metres) { return read_nmea(options, receiver_log.millimetres(metres)) }
 
-  log = read(options.log, text => receiver_log.parse(text, options.criteria().tolerance))
+  log = read(options.log, text => csv_log.parse(text, options.criteria().tolerance))
   (log, read(options.notes, text => notes.parse(text)))
 }
 

@@ -1,6 +1,7 @@
 import time
 import server/scenarios { CommandResult }
 import ./command { note_at_five, refusal }
+import ./csv_log
 import ./fieldwork { usual }
 import ./main { run_on }
 import ./recording { gga, gsa, gst, lost, record, rmc, sentence, two_fixes }
@@ -34,7 +35,7 @@ test "the height is the altitude plus the separation, and is rounded as in a CSV
   readings = readings_of([rmc(), gga(0, altitude: "52.0005").replace("18.000", separation)])
   csv =
     "time,status,lat,lon,height,pole,sats\n2027-01-08T09:00:00Z,fixed,60.4000000,25.1,{height},0,12"
-  expect readings == receiver_log.parse(csv, usual.tolerance).readings
+  expect readings == csv_log.parse(csv, usual.tolerance).readings
 }
 
 test "only the four kinds of sentence matter, from any talker, and a GGA needs a time" {
