@@ -2,14 +2,14 @@
 import csv
 import ./frame { Degrees, Frame }
 import ./geometry { Length, Point, Tolerance }
-import ./precision
+import ./precision { Digits }
 import ./receiver_log { Position, Reading, ReceiverLog, Signal, Status, millimetres, project }
 import ./receiver_log { max_height, max_metres, max_satellites }
 import ./sheet
 
 pub fn parse(text: Str, tolerance: Tolerance) -> ReceiverLog {
   log_frame = choose_frame(text)
-  var readings = List<Reading>(), pole: Length? = none, digits = Digits {}
+  var readings = List<Reading>(), pole: Length? = none, digits = Digits()
   var row = sheet.open(text, log_frame.columns() + ["pole"])
   while sheet.next(edit row) {
     time = sheet.moment(row) else fail sheet.invalid(row, "time is blank")
@@ -28,50 +28,6 @@ pub fn parse(text: Str, tolerance: Tolerance) -> ReceiverLog {
 
   digits.check()
   ReceiverLog(log_frame, readings)
-}
-
-// Whether any fixed reading so far has enough decimals. One is enough, since a spreadsheet drops
-// final zeros.
-type Digits {
-  first_line: Int? = none,
-  is_position_fine: Bool = false,
-  is_height_fine: Bool = false,
-}
-
-// In millimetres. A degree of longitude is taken to be as long as one of latitude.
-const degree_length = 111_120_000
-const metre_length = 1000
-
-fn Digits.add(edit self, row: csv.Reader, log_frame: Frame, tolerance: Tolerance) {
-  if @first_line is none { @first_line = row.line }
-  if not @is_position_fine {
-    whole = if log_frame is :grid { metre_length } else { degree_length }
-    @is_position_fine =
-      log_frame.columns()[..2].any(column => is_fine(row, column, tolerance.horizontal, whole))
-  }
-
-  if not @is_height_fine {
-    @is_height_fine = is_fine(row, "height", tolerance.vertical, metre_length)
-  }
-}
-
-fn is_fine(row: csv.Reader, column: Str, limit: Length, whole: Length) -> Bool {
-  number = sheet.cell(row, column) else panic("a fixed reading's position has been read")
-  not precision.is_coarser(precision.last_place(number), limit, whole)
-}
-
-fn Digits.check(self) {
-  line = @first_line else return
-  if not @is_position_fine {
-    fail sheet.Invalid { line, message: precision.position_is_too_coarse }
-  }
-
-  if not @is_height_fine {
-    fail sheet.Invalid {
-      line,
-      message: "the height is too coarse for the height tolerance: log more decimals",
-    }
-  }
 }
 
 // A geographic log's origin is its first fixed position, since one from before that can be

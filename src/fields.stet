@@ -1,8 +1,6 @@
 // Reads the values in a sound NMEA sentence, with errors that name its line.
 import time
 import ./dating { TimeOfDay }
-import ./geometry { Length }
-import ./precision
 import ./sentences { Sentence }
 import ./sheet
 
@@ -33,11 +31,6 @@ pub const one = 10_000_000_000
 pub data Number { units: Int, places: Size }
 
 pub fn to_float(units: Int) -> F64 { F64(units) / F64(one) }
-
-// Whether the last digit is worth more than `limit`, if a 1 before the point is worth `whole`.
-pub fn Number.is_coarser_than(self, limit: Length, whole: Length) -> Bool {
-  precision.is_coarser(@places, limit, whole)
-}
 
 fn parse_unsigned(text: [u8]) -> Number? {
   (whole, rest) = text.cut('.')

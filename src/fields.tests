@@ -20,14 +20,6 @@ test "anything else is refused, with its line" {
   expect height(text) fails sheet.Invalid { line: 7, .. }
 }
 
-test "a last digit that's worth just the limit isn't too coarse" {
-  (places, whole, worth) =
-    each((0, 1000, 1000), (2, 1000, 10), (3, 1_852_000, 1852), (5, 1_852_000, 19))
-  expect not Number { units: 0, places }.is_coarser_than(worth, whole)
-  expect Number { units: 0, places }.is_coarser_than(worth - 1, whole)
-  expect not Number { units: 0, places: 40 }.is_coarser_than(1, whole)
-}
-
 test "degrees and minutes give just the number that decimal degrees do" {
   expect latitude("6024.0000003,N") == 60.400000005
   expect latitude("0030,S") == -0.5

@@ -98,9 +98,6 @@ fn read_status(gga: Fields) -> Quality {
   }
 }
 
-// In millimetres. A minute of longitude is taken to be this long too, at any latitude.
-const minute_length = 1_852_000
-
 fn read_antenna(gga: Fields, status: Status, tolerance: Tolerance) -> Antenna? {
   if not status.has_position() { return none }
 
@@ -111,17 +108,10 @@ fn read_antenna(gga: Fields, status: Status, tolerance: Tolerance) -> Antenna? {
   height = to_float(altitude.units + separation)
   if height.abs() > max_height { fail gga.invalid("the height is beyond {max_height} m") }
 
-  // Rounding would make fixes agree.
   if status is :fixed {
-    for angle in [latitude, longitude] {
-      if angle.minutes.is_coarser_than(tolerance.horizontal, minute_length) {
-        fail gga.invalid(precision.position_is_too_coarse)
-      }
-    }
-
-    if altitude.is_coarser_than(tolerance.vertical, 1000) {
-      fail gga.invalid("the altitude is too coarse for the height tolerance: log more decimals")
-    }
+    precision.check_gga(
+      gga.line, latitude.minutes.places, longitude.minutes.places, altitude.places, tolerance,
+    )
   }
 
   Antenna { place: Degrees { latitude: latitude.degrees, longitude: longitude.degrees }, height }

@@ -8,14 +8,22 @@ test "a number's last place counts the zeros that were written, and any exponent
     == [0, 0, 1, 3, 2, -2, 3]
 }
 
+test "a last digit that's worth just the limit isn't too coarse" {
+  (places, unit, worth) =
+    each((0, Unit.metre, 1000), (2, Unit.metre, 10), (3, Unit.minute, 1852), (5, Unit.minute, 19))
+  expect not is_coarser(places, unit, worth)
+  expect is_coarser(places, unit, worth - 1)
+  expect not is_coarser(40, unit, 1)
+}
+
 test "a last digit before the point is worth more than a whole" {
-  expect is_coarser(-2, 99_999, 1000) and not is_coarser(-2, 100_000, 1000)
+  expect is_coarser(-2, :metre, 99_999) and not is_coarser(-2, :metre, 100_000)
 }
 
 test "no exponent is too large to judge" {
   power = each("30", "9223372036854775807", "9223372036854775808", "99999999999999999999")
-  expect is_coarser(last_place("0.0e{power}"), 2_000_000, 1000)
-  expect not is_coarser(last_place("0.0e-{power}"), 1, 1000)
+  expect is_coarser(last_place("0.0e{power}"), :metre, 2_000_000)
+  expect not is_coarser(last_place("0.0e-{power}"), :metre, 1)
 }
 
 test "fixes that only agree by rounding are refused" with scenarios {
