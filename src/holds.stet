@@ -2,9 +2,10 @@
 import ./consensus { Measurement, Verdict }
 import ./criteria { Criteria }
 import ./geometry { Point, Tolerance, are_near, is_near }
+import ./markers { Marker, are_enough, own_spells, rests_on_own_spells }
 import ./measurements
 import ./spells { Spell, can_be_measured }
-import ./survey { Marker, Stop }
+import ./stops { Stop }
 
 part proofs/majority
 
@@ -49,8 +50,7 @@ fn review(marker: Marker, markers: [Marker], stops: [Stop], criteria: Criteria) 
 fn is_overturned(marker: Marker, stops: [Stop], criteria: Criteria) -> Bool {
   :confirmed(point, accepted) = marker.verdict.without_hold() else return false
   nearby = nearby_spells(marker.name, point, stops, criteria)
-  not nearby.is_empty()
-    and not survives(accepted, survey.own_spells(marker.stops) + nearby, criteria)
+  not nearby.is_empty() and not survives(accepted, own_spells(marker.stops) + nearby, criteria)
 }
 
 // Whether these spells confirm a marker, and accept each fix that was accepted before.
@@ -166,7 +166,7 @@ pub spec fn heeds_nearby_fixes(marker: Marker, stops: [Stop], criteria: Criteria
   opaque
   :confirmed(point, accepted) = marker.verdict.without_hold() else return true
   nearby = nearby_spells(marker.name, point, stops, criteria)
-  together = survey.own_spells(marker.stops) + nearby
+  together = own_spells(marker.stops) + nearby
   if marker.is_confirmed() {
     not is_overturned(marker, stops, criteria)
       and (nearby.is_empty() or are_in_majority(accepted, together, criteria.tolerance))
@@ -242,16 +242,4 @@ spec fn is_clear(first: Int, last: Int, name: Text, stops: [Stop], criteria: Cri
         and (at == first or not stop.visit.was_carried_to)
     }
   }
-}
-
-pub spec fn rests_on_own_spells(marker: Marker, quorum: Int) -> Bool {
-  if marker.verdict is :confirmed(_, accepted) {
-    are_enough(accepted, survey.own_spells(marker.stops), quorum)
-  }
-}
-
-spec fn are_enough(accepted: [Measurement], spells: [Spell], quorum: Int) -> Bool {
-  accepted.size >= quorum
-    and consensus.are_independent(accepted)
-    and every each in accepted { measurements.comes_from(each, spells) }
 }

@@ -2,8 +2,9 @@
 import ./consensus { Measurement }
 import ./criteria { Criteria }
 import ./geometry
+import ./markers { Marker }
 import ./spells { Defect, Spell }
-import ./survey { Marker, Stop }
+import ./stops { Stop }
 
 pub type Reason =
   | defective(Defect)

@@ -1,5 +1,6 @@
 import ./fieldwork { Day, at_second, between, usual }
 import ./notes { Note }
+import ./survey
 
 fn reasons(day: Day, names: [Str] = ["A"]) -> List<Reason> {
   written = names.map(marker => Note { line: 2, marker, time: at_second(5) })

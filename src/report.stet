@@ -6,8 +6,9 @@ import ./consensus { Hold, Measurement }
 import ./criteria { Criteria }
 import ./frame { Frame }
 import ./geometry { Point, Tolerance, metres }
+import ./markers { Marker }
 import ./rejections { Reason }
-import ./survey { Marker, Survey }
+import ./survey { Survey }
 
 pub fn text(survey: Survey, frame: Frame, criteria: Criteria) -> Text {
   headline(survey, criteria)

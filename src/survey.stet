@@ -1,31 +1,22 @@
 // Puts the log and the notes together, and reaches a verdict on every marker.
-import ./consensus { Measurement, Verdict }
+import ./consensus { Measurement }
 import ./criteria { Criteria }
 import ./cutting
 import ./fixes
 import ./geometry
 import ./holds
+import ./markers { Marker, assess, is_beyond_doubt, is_measured_at_own_stops }
 import ./matching { is_during, is_only_in, waits_for }
 import ./measurements
 import ./notes { Note }
 import ./receiver_log { Reading, is_in_order }
 import ./ignoring/returns
 import ./spells { Spell }
+import ./stops { Stop, are_named, name_stops }
 import ./stretches { Omission, Stretch }
 import ./visits { Visit }
 
 part proofs/evidence
-
-// A visit, and the markers that the notes name during it, or one that only an ignored stay parts it
-// from.
-pub data Stop { visit: Visit, names: List<Text> }
-
-pub data Marker {
-  name: Text,
-  stops: List<Stop>,  // These include any that it shares with another marker.
-  measurements: List<Measurement>,
-  verdict: Verdict,
-}
 
 pub data Survey {
   markers: List<Marker>,  // These are in the order of the notes.
@@ -34,72 +25,11 @@ pub data Survey {
   omissions: List<Omission>,
 }
 
-pub fn Stop.is_shared(self) -> Bool { @names.size > 1 }
-pub fn Stop.is_only_for(self, name: Str) -> Bool { @names.size == 1 and @names[0] == name }
-pub fn Marker.is_confirmed(self) -> Bool { @verdict is :confirmed(_, _) }
-
 // The visits that have a usable fix, but no note.
 pub fn Survey.unnamed(self) -> List<Visit> {
   @stops
     .filter(stop => stop.names.is_empty() and stop.visit.spells.any(spell => spell.is_usable()))
     .map(stop => stop.visit)
-}
-
-// Whether there's a stop for each visit, which has the names of just the notes that were matched to
-// it or to another with its origin, once each.
-spec fn are_named(
-  stops: [Stop],
-  found: [Visit],
-  notes: [Note],
-  matches: [Int?],
-  origins: [Int],
-) -> Bool {
-  stops.size == found.size and matches.size == notes.size and every at, stop in stops {
-    stop.visit == found[at]
-      and stop.names.all_distinct(name => name)
-      and every index, note in notes {
-        if shares_origin(matches[index], at, origins) { stop.names.has(note.marker) }
-      }
-      and every name in stop.names {
-        any index, note in notes {
-          shares_origin(matches[index], at, origins) and note.marker == name
-        }
-      }
-  }
-}
-
-spec fn shares_origin(matched: Int?, at: Int, origins: [Int]) -> Bool {
-  matched is some(other) and origins.get(other) == origins.get(at)
-}
-
-// Whether the marker has one measurement for each usable fix at the stops that have only its name,
-// and no others.
-spec fn is_measured_at_own_stops(marker: Marker, stops: [Stop]) -> Bool {
-  consensus.are_independent(marker.measurements)
-    and every each in marker.measurements {
-      any stop in stops {
-        is_own(stop, marker) and measurements.comes_from(each, stop.visit.spells)
-      }
-    }
-    and every stop in stops {
-      if is_own(stop, marker) {
-        measurements.counts_every_fix(marker.measurements, stop.visit.spells)
-      }
-    }
-}
-
-spec fn is_own(stop: Stop, marker: Marker) -> Bool { stop.names == [marker.name] }
-
-// Whether the marker has enough fixes, and every usable spell at its own stops agrees with the
-// rest.
-spec fn is_beyond_doubt(marker: Marker, stops: [Stop], criteria: Criteria) -> Bool {
-  marker.measurements.size >= criteria.quorum and every a in stops {
-    every b in stops {
-      if is_own(a, marker) and is_own(b, marker) {
-        measurements.spells_agree(a.visit.spells, b.visit.spells, criteria.tolerance)
-      }
-    }
-  }
 }
 
 spec fn are_separate_fixes(all: [Measurement], readings: [Reading], criteria: Criteria) -> Bool {
@@ -293,80 +223,4 @@ pub fn run(
   }
 
   Survey { markers, stops, stray_notes, omissions: stretches.tally(ignored, readings) }
-}
-
-// `matches` has the index of each note's visit.
-fn name_stops(found: [Visit], notes: [Note], matches: [Int?], origins: [Int]) -> List<Stop> {
-  require matches.size == notes.size and origins.size == found.size
-  claim are_named(result, found, notes, matches, origins)
-  claim every index, note in notes {
-    every at, stop in result {
-      if matches[index] == at { stop.names.has(note.marker) }
-    }
-  }
-
-  var names = List.filled(found.size, List<Text>())
-  for index, note in notes {
-    invariant names.size == found.size and every origin, named in names {
-      named.all_distinct(name => name)
-        and every done in 0..index {
-          if matches[done] is some(at) and origins.get(at) == origin {
-            named.has(notes[done].marker)
-          }
-        }
-        and every name in named {
-          any done in 0..index {
-            matches[done] is some(at) and origins.get(at) == origin and notes[done].marker == name
-          }
-        }
-    }
-
-    if matches[index] is some(at) { names[origins[at]].push_unique(note.marker) }
-  }
-
-  List.filled_by(found.size, at => Stop { visit: found[at], names: names[origins[at]] })
-}
-
-// `stops` are one marker's.
-pub fn own_spells(stops: [Stop]) -> List<Spell> {
-  claim every spell in result {
-    any stop in stops { not stop.is_shared() and stop.visit.spells.has(spell) }
-  }
-
-  claim every stop in stops {
-    stop.is_shared() or every spell in stop.visit.spells { result.has(spell) }
-  }
-
-  stops.filter(stop => not stop.is_shared()).flat_map(stop => stop.visit.spells)
-}
-
-fn assess(name: Text, all_stops: [Stop], criteria: Criteria) -> Marker {
-  claim result.name == name and is_measured_at_own_stops(result, all_stops)
-  claim result.stops == all_stops.filter(stop => stop.names.has(name))
-  claim result.verdict == consensus.judge(result.measurements, criteria.tolerance, criteria.quorum)
-  claim holds.rests_on_own_spells(result, criteria.quorum)
-  claim if is_beyond_doubt(result, all_stops, criteria) { result.is_confirmed() }
-
-  // A confirmation rests on different fixes that agree, each from a stop that has only this name.
-  claim if result.verdict is :confirmed(_, accepted) {
-    accepted.size >= criteria.quorum
-      and consensus.are_independent(accepted)
-      and consensus.all_agree(accepted, criteria.tolerance)
-      and every each in accepted {
-        any stop in all_stops {
-          stop.names == [name] and measurements.comes_from(each, stop.visit.spells)
-        }
-      }
-  }
-
-  stops = all_stops.filter(stop => stop.names.has(name))
-  own = own_spells(stops)
-  collected = measurements.collect(own, criteria.tolerance)
-  verdict = consensus.judge(collected, criteria.tolerance, criteria.quorum)
-  marker = Marker { name, stops, measurements: collected, verdict }
-  prove every spell in own {
-    any stop in all_stops { is_own(stop, marker) and stop.visit.spells.has(spell) }
-  }
-
-  marker
 }
