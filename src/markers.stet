@@ -21,18 +21,6 @@ pub fn assess(name: Text, all_stops: [Stop], criteria: Criteria) -> Marker {
   claim rests_on_own_spells(result, criteria.quorum)
   claim if is_beyond_doubt(result, all_stops, criteria) { result.is_confirmed() }
 
-  // A confirmation rests on different fixes that agree, each from a stop that has only this name.
-  claim if result.verdict is :confirmed(_, accepted) {
-    accepted.size >= criteria.quorum
-      and consensus.are_independent(accepted)
-      and consensus.all_agree(accepted, criteria.tolerance)
-      and every each in accepted {
-        any stop in all_stops {
-          stop.names == [name] and measurements.comes_from(each, stop.visit.spells)
-        }
-      }
-  }
-
   stops = all_stops.filter(stop => stop.names.has(name))
   own = own_spells(stops)
   collected = measurements.collect(own, criteria.tolerance)
