@@ -23,7 +23,10 @@ pub fn find(readings: [Reading], criteria: Criteria, ignored: [Stretch] = []) ->
 
   // An ignored position is only ever in an ignored spell, which isn't usable.
   claim every spell in result { spell.is_ignored != is_clear_of(spell, ignored, readings) }
-  claim every spell in result { not (spell.is_ignored and spell.is_usable()) }
+  claim every spell in result {
+    not spell.is_usable() or is_clear_of(spell, ignored, readings)
+  }
+
   claim if ignored.is_empty() { are_untouched(result) }
 
   // A good fix is never taken for a slip.

@@ -5,7 +5,27 @@ import ./notes { Note }
 import ./receiver_log { Reading, is_in_order }
 import ./spells { Spell }
 import ./trips { is_away, is_latest, max_wander }
-import ./visits { Visit }
+import ./visits { Visit, is_innermost }
+
+// For each note, the index of its visit.
+pub fn match_all(
+  notes: [Note],
+  visits: [Visit],
+  readings: [Reading],
+  criteria: Criteria,
+) -> List<Int?> {
+  claim result.size == notes.size
+  claim every index, note in notes { result[index] == visit_of(note, visits, readings, criteria) }
+  claim every index, note in notes {
+    every at in 0..visits.size {
+      if is_in_order(readings) and waits_for(note, at, visits, readings, criteria) {
+        result[index] == at
+      }
+    }
+  }
+
+  notes.map(note => visit_of(note, visits, readings, criteria))
+}
 
 // Returns the index of the visit that was under way. If that gives the note no fix, and it was made
 // while waiting for one, it's the visit in which the wait ended. The nearest visit won't do, since
@@ -49,7 +69,9 @@ pub fn visit_of(note: Note, visits: [Visit], readings: [Reading], criteria: Crit
   // So one that's made while a fix stands goes to that fix's visit, whatever lies around it.
   claim every at, visit in visits {
     every spell in visit.spells {
-      if is_during(note, spell) and spell.is_anchor(criteria) and is_only_in(spell, at, visits) {
+      if is_during(note, spell)
+          and spell.is_fixed_stay(criteria)
+          and is_innermost(spell, at, visits) {
         result == at
       }
     }
@@ -167,15 +189,4 @@ spec fn falls_at(
   0 <= at < visits.size
     and is_under_way(visits[at], time, readings, criteria)
     and every later in at + 1..visits.size { not spans(visits[later], time) }
-}
-
-// Whether no visit but `at` is under way during the spell.
-pub spec fn is_only_in(spell: Spell, at: Int, visits: [Visit]) -> Bool {
-  every other, visit in visits {
-    if other == at {
-      visit.start() <= spell.start and spell.end <= visit.end()
-    } else {
-      visit.end() <= spell.start or spell.end <= visit.start()
-    }
-  }
 }

@@ -108,6 +108,17 @@ pub spec fn are_apart(visits: [Visit]) -> Bool {
   }
 }
 
+// Whether visit `at` is under way throughout the spell, and no later one is during any of it.
+pub spec fn is_innermost(spell: Spell, at: Int, visits: [Visit]) -> Bool {
+  every other, visit in visits {
+    if other == at {
+      visit.start() <= spell.start and spell.end <= visit.end()
+    } else {
+      other < at or visit.end() <= spell.start or spell.end <= visit.start()
+    }
+  }
+}
+
 // Returns the visits in order of their starts. A stop without a fix may lie inside another visit,
 // since the log can't tell a wandering position from a short trip. So may a slip.
 pub fn find(spells: [Spell], readings: [Reading], criteria: Criteria) -> List<Visit> {
@@ -128,13 +139,18 @@ pub fn find(spells: [Spell], readings: [Reading], criteria: Criteria) -> List<Vi
 
   claim every at in 1..result.size { result[at - 1].start() <= result[at].start() }
 
+  // Of the visits that are under way during a spell, its own is the last to have begun.
+  claim every at, visit in result {
+    every spell in visit.spells { is_innermost(spell, at, result) }
+  }
+
   var is_taken = List.filled(spells.size, false), visits = List<Visit>()
   carried_to = carrying.ends(spells, readings, criteria)
 
   // Anchors go first, so that a slip or a position without a fix can't divide a visit.
   for pass, wants_anchor in [true, false] {
     invariant is_record_of(is_taken, visits, spells) and are_apart(visits)
-    invariant has_no_anchor_left_behind(is_taken, spells, criteria)
+    invariant has_no_anchor_left_behind(is_taken, spells, criteria) and are_nested(visits)
     invariant every at, spell in spells {
       if spell.is_stay(criteria) and pass > (if spell.is_anchor(criteria) { 0 } else { 1 }) {
         is_taken[at]
@@ -142,6 +158,7 @@ pub fn find(spells: [Spell], readings: [Reading], criteria: Criteria) -> List<Vi
     }
 
     for seed, spell in spells {
+      invariant are_nested(visits)
       invariant every at, other in spells {
         if other.is_stay(criteria)
             and (if other.is_anchor(criteria) == wants_anchor {
@@ -164,11 +181,16 @@ pub fn find(spells: [Spell], readings: [Reading], criteria: Criteria) -> List<Vi
         every member in visit.spells { not other.spells.has(member) }
       }
 
+      prove every other in visits { keeps_out_of(visit, other) }
       visits.push(visit)
     }
   }
 
-  visits.sorted_by(visit => visit.start())
+  spec gathered = visits
+  sorted = visits.sorted_by(visit => visit.start())
+  proof sorting_keeps_nesting(sorted, gathered, spells, criteria)
+  proof own_visit_is_innermost(sorted, spells, criteria)
+  sorted
 }
 
 // Gathers the visit around `seed`, and marks its spells as taken.
@@ -198,6 +220,7 @@ fn take_visit(
   claim result.was_carried_to == ends_a_carrying(result, spells, readings, criteria)
   claim has_no_anchor_left_behind(is_taken, spells, criteria)
   claim is_taken.size == spells.size and is_taken[seed]
+  claim every at, spell in spells { not ((old is_taken)[at] and reaches_over(result, spell)) }
   claim every at, spell in spells {
     if result.spells.has(spell) {
       is_taken[at] and not (old is_taken)[at]
