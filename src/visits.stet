@@ -176,12 +176,13 @@ pub fn find(spells: [Spell], readings: [Reading], criteria: Criteria) -> List<Vi
         continue
       }
 
+      spec was_taken = is_taken
       visit = take_visit(spells, seed, edit is_taken, carried_to, readings, criteria)
       prove every other in visits {
         every member in visit.spells { not other.spells.has(member) }
       }
 
-      prove every other in visits { keeps_out_of(visit, other) }
+      proof keeps_out_of_taken(visit, visits, was_taken, spells, criteria)
       visits.push(visit)
     }
   }

@@ -35,6 +35,19 @@ spec fn are_nested(visits: [Visit]) -> Bool {
   }
 }
 
+proof fn keeps_out_of_taken(
+  visit: Visit,
+  others: [Visit],
+  is_taken: [Bool],
+  spells: [Spell],
+  criteria: Criteria,
+) {
+  require is_record_of(is_taken, others, spells)
+  require every other in others { is_one_stop(other, spells, criteria) }
+  require every at, spell in spells { not (is_taken[at] and reaches_over(visit, spell)) }
+  claim every other in others { keeps_out_of(visit, other) }
+}
+
 // A visit that lies inside another was gathered after it, and starts no earlier. If they start at
 // one time, the sort leaves them in that order.
 proof fn sorting_keeps_nesting(
