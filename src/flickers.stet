@@ -25,6 +25,7 @@ pub fn find_unbroken_stays(source: Source, criteria: Criteria) -> List<Bool> {
 }
 
 // If there's only a flicker at `from`, this returns the sample with which the run goes on.
+// `is_in_stay` is from `find_unbroken_stays`.
 pub fn pass_over(
   run: Run,
   from: Size,

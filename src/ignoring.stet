@@ -23,18 +23,20 @@ import ./spells { Spell, are_in_order }
 
 // `undivided` has the spells that the log would have without any stretch.
 pub fn mark(
-  pieces: [Spell],
+  take pieces: List<Spell>,
   undivided: [Spell],
   readings: [Reading],
   criteria: Criteria,
 ) -> List<Spell> {
   proved require are_in_order(pieces)
-  claim are_only_marked(result, pieces, criteria)
+  claim are_only_marked(result, old pieces, criteria)
 
-  kept = stays.keep(pieces, stays.under_stretches(pieces, undivided, criteria), criteria)
+  divided = stays.under_stretches(pieces, undivided, criteria)
+  kept = stays.keep(pieces, divided, criteria)
 
   seen_back = returns.by_same_fix(kept, criteria)
-  stood = stays.keep(kept, stays.before_slips(kept, seen_back, criteria), criteria)
+  interrupted = stays.before_slips(kept, seen_back, criteria)
+  stood = stays.keep(kept, interrupted, criteria)
   marked = slips.mark(stood, seen_back, carrying.ends(stood, readings, criteria), criteria)
 
   // Any carrying that's left may be a slip whose own fix doesn't show that the pole came back.

@@ -5,12 +5,12 @@ import ./cutting
 import ./fixes
 import ./geometry
 import ./holds
+import ./ignoring/returns
 import ./markers { Marker, assess, is_beyond_doubt, is_measured_at_own_stops }
 import ./matching { is_during, waits_for }
 import ./measurements
 import ./notes { Note }
 import ./receiver_log { Reading, is_in_order }
-import ./ignoring/returns
 import ./spells { Spell }
 import ./stops { Stop, are_named, name_stops }
 import ./stretches { Omission, Stretch }

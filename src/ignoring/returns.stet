@@ -2,8 +2,8 @@
 // each gets what those before it have left.
 //
 // 1. `by_same_fix`: the fix that left is back within `steady`. This is the surest sign.
-// 2. `by_next_stay`: that fix was lost on what looks like a carrying, but the next one that stands
-//    is within `steady` of the spot.
+// 2. `by_next_stay`: that fix doesn't show it, and the log looks like a carrying, but the next stay
+//    that's kept is within `steady` of the spot.
 // 3. `origins`: no fix was carried, but an ignored one ended the visit, and the next is within the
 //    radius.
 //

@@ -7,17 +7,16 @@ import ../spells { Spell }
 import ./slips { Slip }
 
 // `chosen` has the indexes of the spells that are to count as stays.
-pub fn keep(spells: [Spell], chosen: [Int], criteria: Criteria) -> List<Spell> {
-  claim result.size == spells.size and every at, spell in result {
-    spell == Spell { ..spells[at], stands_for_a_stay: spell.stands_for_a_stay }
+pub fn keep(take spells: List<Spell>, chosen: [Int], criteria: Criteria) -> List<Spell> {
+  claim result.size == (old spells).size and every at, spell in result {
+    spell == Spell { ..(old spells)[at], stands_for_a_stay: spell.stands_for_a_stay }
   }
 
-  var kept = copy spells
   for at in chosen {
-    if not spells[at].is_stay(criteria) { kept[at].stands_for_a_stay = true }
+    if not spells[at].is_stay(criteria) { spells[at].stands_for_a_stay = true }
   }
 
-  kept
+  spells
 }
 
 // For each stay that the log has without its stretches, the index of its longest piece.
