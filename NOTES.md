@@ -27,68 +27,41 @@
     note never makes one unbroken fix count twice.
 
 ## Other rules that a user would notice
-- A cluster outvotes another at two to one: 4 against 2, but not 3 against 2.
-- A logged reset is trusted. A silence in the log doesn't start a new fix.
-- Positions are rounded to the millimetre as they're read, and a difference equal to the tolerance agrees.
-- A spell's position is the median of its strong readings. It's weak if fewer than half are strong.
-- A flicker that's passed over isn't one of its spell's readings, and isn't listed.
-- Two stray fixed readings aren't lone if only a loss lies between them.
+### Fixes and spells
+- A logged reset is trusted. A silence in the log doesn't start a new fix. A silence of over
+  `--max-gap` ends a spell, and a shorter one counts towards its length.
+- Positions are rounded to the millimetre as they're read, and a difference equal to the tolerance
+  agrees.
+- A flicker that's passed over isn't one of its spell's readings, and isn't listed. Two stray fixed
+  readings aren't lone if only a loss lies between them.
 - If `--min-loss` is long enough for a loss to stay `--min-stay` beyond `--radius`, that's a stop
   without a fix, and it divides the spell. Any other stay in a short loss is passed over.
-- A blank quality cell counts as strong.
-- A fix's longest spell on a marker speaks for it.
 - Fixes that are equally at odds with the rest are dropped together, so their order never decides.
-- A leap under one fix, with no fixed reading along the way, stays in the same visit.
-- A fixed reading is along the way if it's more than `--steady` from both ends, so a fix that only
-  flickers isn't carried.
+
+### Carryings, visits and notes
 - A carrying begins and ends at the fix's first and last readings, or at the position of a spell in
   which it stood for `--min-stay`.
 - A carried fix has arrived once it stays within `--steady` of its end, but for lone readings. The new
   visit takes in the whole of the spell in which that begins.
-- If several fixes are carried towards the new spot, the old visit ends with the first carrying,
-  unless a later one sets out from nearer the old spot than the new.
+- If several fixes are carried towards the new spot, the old visit ends with the first carrying, unless
+  a later one sets out from nearer the old spot than the new.
 - The new visit reaches back to the end of the carrying only within its own radius and `--max-gap`.
   Beyond those, a note made there belongs to neither visit. After a walk that left the old visit's
   radius, the new one also takes in the last steps, within its own.
-- A visit ends after `--max-gap` without a spell inside its radius, even during a wait.
 - A trip lasts from the last position inside the visit's radius to the next, whatever their status.
-- A false fix from beyond the radius ends the visit, and shows as a stop without a note.
-- A stop without a note is listed only if it has a usable fix. Its distance from a marker that's held
-  back is measured to the point that would have been accepted.
+- A stop has a fix if one stood there for `--min-stay`, even with a weak signal.
+- A stop without a note is timed from its first position to its last, ignored or not. Its distance from
+  a marker that's held back is measured to the point that would have been accepted.
 - Only a carrying that ends a visit ends the search for fixes without a note. Tipping the pole, or
   carrying a fresh fix back, doesn't.
 - A fix that goes on from a marker's stop to one without a note is still one fix when it's judged
   again. If it leaps there, within the radius, it's unsteady and no longer accepted.
-- A stop with notes for two markers counts for neither, even if one of them came to it from a wait.
-- A stop has a fix if one stood there for `--min-stay`, even with a weak signal.
-- A note that belongs to no stop is listed, and isn't moved to the nearest one. It doesn't undo a
-  confirmation.
-- Marker names that differ only in case are one marker. Notes that name no marker are refused.
-- A quoted cell may have several lines. But if the row's first and last lines each have the commas
-  of a whole row, it's refused, since two stray quotes would otherwise swallow the rows between.
-- Times are reported in UTC.
-- A log with both grid and geographic columns is read by its grid.
-- An exponent counts in a number's decimals, so `5.201E+01` has two. A row that can't be read is
-  reported before a CSV log is found too coarse. Pole heights are never too coarse.
-- A log in degrees has to keep its fixes within 250 km of the first, since it's projected on one plane.
-- In an NMEA log, CR and LF both break a sentence, but only LF counts towards a line's number. A `*`
-  that no correct checksum follows doesn't end a sentence.
-- Damaged sentences are reported even if the log is then refused.
-- An address that begins with `P` is a maker's own, and has no talker. So `$PGRMC` isn't an RMC.
-- These values are needed: a reading's time, quality and satellite count, its position and heights
-  unless it's `lost`, the time and date of every RMC with status `A`, and the PDOP and the two errors
-  of every GSA and GST, even one that a later one replaces. A field that's left off is blank.
-- A quality is one digit, and a blank one is refused. So is a leap second, as in a CSV log. NMEA
-  values and pole heights have the ranges that they have in a CSV log.
-- A reading that's exactly 12 hours from its RMC has that RMC's date.
-- A row of the notes with a marker and a `reset` is both a note and a reset.
-- Each noted reset is judged by itself. One that fits two losses doesn't undo another that fits just
-  one of them.
-- A stretch ignores positions, and not statuses: resets and losses in it count, and fixes keep their
-  numbers. Ignored positions still show stops, carryings and trips, since rules 6 and 7 need them.
-- A stretch that holds no position doesn't divide the spell that it falls in.
-- A note in an ignored lean that looks like a carrying names the spot where it was written, even if
-  the pole only stood upright before it, or only after.
+
+### Stretches
+- A stretch that holds no position doesn't divide the spell that it falls in. Fixes keep their numbers,
+  whatever is ignored.
+- A note in an ignored lean that looks like a carrying names the spot where it was written, even if the
+  pole only stood upright before it, or only after.
 - Where a fix stood before it slipped is a stay of its own, a pause that isn't ignored, or the place
   where it began. If it would have had a stay there but for the slip, that's still a stop.
 - A fix that ends within `--steady` of where it began wasn't carried, if any of it is ignored.
@@ -96,4 +69,27 @@
   is lost there, the wait is part of it while it's ignored, or nearer to the slip than to the pin.
 - A reading in a stretch is still checked, so one that can't be read, is too coarse or is too far off
   is refused. A log in degrees is projected around its first fix even if that's ignored.
-- A stop without a note is timed from its first position to its last, ignored or not.
+
+### Reading the files
+- Marker names that differ only in case are one marker. Notes that name no marker are refused.
+- A quoted cell may have several lines. But if the row's first and last lines each have the commas of a
+  whole row, it's refused, since two stray quotes would otherwise swallow the rows between.
+- A log with both grid and geographic columns is read by its grid. A log in degrees has to keep its
+  fixes within 250 km of the first, since it's projected on one plane.
+- An exponent counts in a number's decimals, so `5.201E+01` has two. A row that can't be read is
+  reported before a CSV log is found too coarse. Pole heights are never too coarse.
+
+### NMEA
+- CR and LF both break a sentence, but only LF counts towards a line's number. A `*` that no correct
+  checksum follows doesn't end a sentence.
+- Damaged sentences are reported even if the log is then refused.
+- An address that begins with `P` is a maker's own, and has no talker. So `$PGRMC` isn't an RMC.
+- These values are needed: a reading's time, quality and satellite count, its position and heights
+  unless it's `lost`, the time and date of every RMC with status `A`, and the PDOP and the two errors
+  of every GSA and GST, even one that a later one replaces. A field that's left off is blank.
+- A quality is one digit, and a blank one is refused. So is a leap second, as in a CSV log. NMEA values
+  and pole heights have the ranges that they have in a CSV log.
+- A reading that's exactly 12 hours from its RMC has that RMC's date.
+- A row of the notes with a marker and a `reset` is both a note and a reset.
+- Each noted reset is judged by itself. One that fits two losses doesn't undo another that fits just
+  one of them.

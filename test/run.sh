@@ -21,6 +21,11 @@ expect_text() {
 example=$(dirname "$0")/../example
 expect_exit 1 "$PROGRAM" "$example/log.csv" "$example/notes.csv"
 diff "$example/report.txt" out
+
+# README.md shows that report.
+sed -n '/^    [0-9]* of [0-9]* markers confirmed/,/^[^ ]/p' "$example/../README.md" | sed '$d; s/^    //' > shown
+{ cat out; echo; } | diff - shown
+
 expect_exit 0 "$PROGRAM" "$example/log.nmea" "$example/nmea-notes.csv" --nmea --pole 2
 diff "$example/nmea-report.txt" out
 test ! -s err
