@@ -103,7 +103,6 @@ pub fn origins(found: [Visit], spells: [Spell], criteria: Criteria) -> List<Int>
 
   var all = List<Int>(), latest: Int? = none
   for at, visit in found {
-    invariant all.size == at and if latest is some(before) { 0 <= before < at }
     invariant every done, origin in all { 0 <= origin <= done and all[origin] == origin }
 
     if latest is some(before) and is_return(found, all[before], before, at, spells, criteria) {

@@ -69,8 +69,6 @@ proof fn sorting_keeps_nesting(
     every earlier in 0..later { keeps_out_of(sorted[later], sorted[earlier]) }
   } by {
     tied_items_kept_order(sorted, gathered, earlier, later, (a, b) => a.start() < b.start())
-    prove keeps_out_of(sorted[later], sorted[earlier])
-      or keeps_out_of(sorted[earlier], sorted[later])
     later_start_keeps_out(sorted[later], sorted[earlier], spells, criteria)
   }
 }
