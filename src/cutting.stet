@@ -93,5 +93,9 @@ fn cut(source: Source, criteria: Criteria) -> List<Spell> {
   }
 
   if not run.samples.is_empty() { spells.push(run.spell(criteria)) }
+
+  // Taking these parts of `is_cut` one at a time keeps the proof quick.
+  prove are_in_order(spells)
+  prove every spell in spells { is_logged(spell, readings, criteria.min_stay) }
   spells
 }
